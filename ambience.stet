@@ -1,0 +1,3 @@
+// A fixed-point lossy codec for sounds that play as loops.
+
+pub module
