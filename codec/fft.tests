@@ -1,0 +1,40 @@
+import math { tau }
+import random
+
+// Checks some bins against the transform's definition, in floating point.
+fn expect_definition<n>(signal: Signal<n>, step: Int) {
+  result = transform(signal)
+  for bin in 0..n by step {
+    var re = 0.0, im = 0.0
+    for at in 0..n {
+      radians = -tau * F64(bin * at % n) / F64(n)
+      re += F64(signal.re[at]) * radians.cos() - F64(signal.im[at]) * radians.sin()
+      im += F64(signal.re[at]) * radians.sin() + F64(signal.im[at]) * radians.cos()
+    }
+
+    expect (F64(result.re[bin]) - re / F64(n).sqrt()).abs() < 16.0
+    expect (F64(result.im[bin]) - im / F64(n).sqrt()).abs() < 16.0
+  }
+}
+
+fn noise<n>(seed: Int) -> Signal<n> {
+  var rng = random.new(seed), signal = Signal<n>.zero()
+  for at in 0..n {
+    signal.re[at] = i32(rng.between(-1 << 23, 1 << 23))
+    signal.im[at] = i32(rng.between(-1 << 23, 1 << 23))
+  }
+
+  signal
+}
+
+test "the transform follows its definition at each size" (seed: Int) {
+  expect_definition(noise<64>(seed), 1)
+  expect_definition(noise<256>(seed), 5)
+  expect_definition(noise<512>(seed), 11)
+  expect_definition(noise<2048>(seed), 67)
+}
+
+test "the largest norm fits, even when it all ends in one bin" {
+  level = i32((1 << 27) - 1)
+  expect_definition(Signal { re: [level; 64], im: [0; 64] }, 1)
+}

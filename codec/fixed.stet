@@ -1,0 +1,53 @@
+// Fixed-point arithmetic. Every result is an exact integer, so every machine gets the same samples.
+
+// A fraction is stored as a multiple of 2^-30.
+pub const fraction_bits = 30
+pub const one = 1 << fraction_bits
+pub const root_half = (one * one / 2).isqrt()
+
+// An angle is stored as a multiple of 2^-32 of a turn.
+const quarter_turn = 1 << 30
+const half_pi = 1_686_629_713
+
+// A point on the unit circle.
+pub data Rotation { cos: i32, sin: i32 }
+
+// Divides by 2^bits, and rounds to the nearest whole number.
+pub inline fn round_off(value: Int, bits: Int) -> Int {
+  require 1 <= bits <= 62
+
+  (value + (1 << (bits - 1))) >> bits
+}
+
+// Multiplies a value by a fraction.
+pub inline fn scale(value: Int, fraction: Int) -> Int { round_off(value * fraction, fraction_bits) }
+
+// Returns the rotation by numerator / denominator of a turn.
+pub fn turn(numerator: Int, denominator: Int) -> Rotation {
+  require 0 < denominator <= 1 << 30
+
+  angle = (numerator.floor_mod(denominator) << 32) / denominator
+  sin = quarter_sine(angle % quarter_turn)
+  cos = quarter_sine(quarter_turn - angle % quarter_turn)
+  match angle / quarter_turn {
+    0 => Rotation { cos, sin }
+    1 => Rotation { cos: -sin, sin: cos }
+    2 => Rotation { cos: -cos, sin: -sin }
+    else => Rotation { cos: sin, sin: -cos }
+  }
+}
+
+// Returns the sine of a fraction of a right angle, by its Taylor series up to the 15th power.
+pub fn quarter_sine(fraction: Int) -> i32 {
+  require 0 <= fraction <= one
+
+  radians = scale(fraction, half_pi)
+  square = scale(radians, radians)
+  var series = one
+  for divisor in [14 * 15, 12 * 13, 10 * 11, 8 * 9, 6 * 7, 4 * 5, 2 * 3] {
+    series = one - scale(series, square) / divisor
+  }
+
+  // Rounding can take the series just past 1.
+  i32(min(scale(radians, series), one))
+}

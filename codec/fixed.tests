@@ -1,0 +1,16 @@
+import math { tau }
+
+test round_off {
+  5, 2  => 1
+  6, 2  => 2
+  -5, 2 => -1
+  -7, 2 => -2
+}
+
+test "a rotation agrees with floating point to eight places" (numerator: i16, denominator: u16) {
+  parts = Int(denominator) + 1
+  radians = tau * F64(numerator) / F64(parts)
+  rotation = turn(numerator, parts)
+  expect (F64(rotation.cos) / F64(one) - radians.cos()).abs() < 1e-8
+  expect (F64(rotation.sin) / F64(one) - radians.sin()).abs() < 1e-8
+}
