@@ -118,4 +118,5 @@ inline fn butterfly<n>(signal: Signal<n>, at: Int, span: Int) -> ([i32; 4], [i32
 
 inline fn sum_and_gap(a: i32, b: i32) -> (i32, i32) { (a + b, a - b) }
 
-inline fn halve(value: i32) -> i32 { (value >> 1) + (value & 1) }
+// A half is rounded to even. If it always went up, the errors would add up in the first bin.
+inline fn halve(value: i32) -> i32 { (value >> 1) + (value & (value >> 1) & 1) }
