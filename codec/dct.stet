@@ -42,7 +42,7 @@ simd fn by_pairs<n>(edit block: [i32], rotations: [Rotation]) {
     packed.put_rotated(k, block[2 * k], block[2 * n - 1 - 2 * k], rotations[k])
   }
 
-  var spectrum = fft.transform(packed)
+  var spectrum = fft.transform(edit packed)
   for k in 0..n {
     spectrum.put_rotated(k, spectrum.re[k], spectrum.im[k], rotations[k])
   }
@@ -68,7 +68,7 @@ fn by_chirp<n>(edit block: [i32]) {
     rotated.put_rotated(k, value, 0, outer[k])
   }
 
-  var product = fft.transform(rotated)
+  var product = fft.transform(edit rotated)
   chirp = chirp_spectrum<n>(block.size)
   for k in 0..n {
     (re, im) = (Int(product.re[k]), Int(product.im[k]))
@@ -78,7 +78,7 @@ fn by_chirp<n>(edit block: [i32]) {
     product.im[k] = i32(-fixed.round_off(re * chirp.im[k] + im * chirp.re[k], chirp_bits))
   }
 
-  conjugate = fft.transform(product)
+  conjugate = fft.transform(edit product)
   for k in 0..block.size {
     half = Int(conjugate.re[k]) * outer[k].cos + Int(conjugate.im[k]) * outer[k].sin
     block[k] = i32(fixed.round_off(half, fixed.fraction_bits - 1))
@@ -97,5 +97,5 @@ fn chirp_spectrum<n>(size: Int) -> Signal<n> {
     chirp.put_rotated((n - k) % n, height, 0, rotation)
   }
 
-  fft.transform(chirp)
+  fft.transform(edit chirp)
 }

@@ -48,7 +48,8 @@ fn twiddles<n>(part: Int, parts: Int) -> Twiddles<n> {
 inline fn Twiddles.at<n>(self, at: Int) -> Rotation { Rotation { cos: @cos[at], sin: @sin[at] } }
 
 // Returns the discrete Fourier transform, divided by √n. The signal's norm has to be under 2^30.
-pub simd fn transform<n>(take signal: Signal<n>) -> Signal<n> {
+// The signal is used as scratch space.
+pub simd fn transform<n>(edit signal: Signal<n>) -> Signal<n> {
   require n.is_power_of_two(), 16 <= n <= max_size
 
   if n.trailing_zeros() % 2 == 1 { split_in_two(edit signal) }

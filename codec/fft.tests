@@ -3,7 +3,8 @@ import random
 
 // Checks some bins against the transform's definition, in floating point.
 fn expect_definition<n>(signal: Signal<n>, step: Int) {
-  result = transform(signal)
+  var scratch = copy signal
+  result = transform(edit scratch)
   for bin in 0..n by step {
     var re = 0.0, im = 0.0
     for at in 0..n {
