@@ -51,3 +51,27 @@ pub fn quarter_sine(fraction: Int) -> i32 {
   // Rounding can take the series just past 1.
   i32(min(scale(radians, series), one))
 }
+
+// Logarithms have this many steps for each doubling.
+pub const log_steps = 64
+
+// Returns log_steps × log₂(value), rounded down. Each squaring gives one more bit of it.
+pub fn log(value: Int) -> Int {
+  require value > 0
+
+  var result = value.bit_width() - 1
+  var mantissa = if result > fraction_bits {
+    value >> (result - fraction_bits)
+  } else {
+    value << (fraction_bits - result)
+  }
+
+  for _ in 0..log_steps.trailing_zeros() {
+    mantissa = (mantissa * mantissa) >> fraction_bits
+    carry = mantissa >> (fraction_bits + 1)
+    result = 2 * result + carry
+    mantissa >>= carry
+  }
+
+  result
+}

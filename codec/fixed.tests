@@ -14,3 +14,8 @@ test "a rotation agrees with floating point to eight places" (numerator: i16, de
   expect (F64(rotation.cos) / F64(one) - radians.cos()).abs() < 1e-8
   expect (F64(rotation.sin) / F64(one) - radians.sin()).abs() < 1e-8
 }
+
+test "a logarithm agrees with floating point" (number: Size) {
+  exact = F64(log_steps) * F64(number + 1).log2()
+  expect exact - 1.001 < F64(log(number + 1)) <= exact + 0.001
+}
