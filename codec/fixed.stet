@@ -75,3 +75,20 @@ pub fn log(value: Int) -> Int {
 
   result
 }
+
+// Returns the square root of the number whose logarithm is given, rounded down.
+pub fn root_of_log(logarithm: Int) -> Int {
+  require 0 <= logarithm < 2 * log_steps * 32
+
+  (roots[logarithm % (2 * log_steps)] << (logarithm / (2 * log_steps))) >> fraction_bits
+}
+
+// These are the fractions from 1 up to 2, in equal ratios.
+const roots = root_table()
+
+fn root_table() -> [Int; 2 * log_steps] {
+  var ratio = 2 * one, table = [one; 2 * log_steps]
+  for _ in 0..table.size.trailing_zeros() { ratio = (ratio * one).isqrt() }
+  for at in 1..table.size { table[at] = scale(table[at - 1], ratio) }
+  table
+}

@@ -19,3 +19,10 @@ test "a logarithm agrees with floating point" (number: Size) {
   exact = F64(log_steps) * F64(number + 1).log2()
   expect exact - 1.001 < F64(log(number + 1)) <= exact + 0.001
 }
+
+test "a root agrees with floating point" {
+  for logarithm in 0..2 * log_steps * 32 {
+    exact = 2.0.pow(F64(logarithm) / F64(2 * log_steps))
+    expect (F64(root_of_log(logarithm)) - exact).abs() <= 1.0 + exact * 1e-6
+  }
+}
