@@ -1,0 +1,86 @@
+import random
+
+const mono = Settings { sample_rate: 48_000, channels: 1, cutoff: masking.highest_cutoff }
+
+fn noise_frame(shape: FrameLayout, channels: Channels, seed: Int) -> Frame {
+  var rng = random.new(seed), frame = Frame.silent(shape, channels)
+  for channel in 0..channels {
+    for at in 0..shape.size {
+      frame.values[channel][at] = i32(rng.between(-500_000, 500_000))
+    }
+  }
+
+  frame
+}
+
+test "a frame's bits, worked by hand" {
+  // A long window is 0. An energy of 2 is the change numbered 4, which is 001 and then 00.
+  var frame = Frame.silent(FrameLayout { size: 1, window: :long }, 1)
+  frame.values[0][0] = 2 << lapped.extra_bits
+  expect encode(frame, mono) == [0b00_100_0]
+  expect decode([0b00_100_0], 1, mono, 0).values[0][0].abs() == 2 << lapped.extra_bits
+}
+
+test "every change of energy comes back" {
+  for change in -masking.max_energy..=masking.max_energy {
+    var writer = Writer.new()
+    write_change(change, edit writer)
+    bytes = writer.finish()
+    var reader = low_bits.reader(bytes)
+    expect read_change(edit reader) == change
+  }
+}
+
+test "a frame reads back, at the size that its survey foretold" (
+  shape: FrameLayout,
+  settings: Settings,
+  seed: Int,
+) {
+  frame = noise_frame(shape, settings.channels, seed)
+  var demands = List<Demand>()
+  bits = survey(frame, settings.sample_rate, edit demands)
+  bytes = encode(frame, settings)
+  expect bytes.size
+    == (bits + demands.sum(demand => demand.plan(settings.cutoff).bits())).ceil_div(8)
+  expect check(bytes, shape.size, settings) succeeds
+  expect decode(bytes, shape.size, settings, 0).layout == shape
+}
+
+test "with every bit that it can use, a frame's low bands come back closely" {
+  shape = FrameLayout { size: each(1024, 777), window: each(Window.all) }
+  settings = Settings { ..mono, channels: 2, cutoff: masking.lowest_cutoff }
+  frame = noise_frame(shape, 2, 1)
+  result = decode(encode(frame, settings), shape.size, settings, 0)
+  (start, _) = shape.block(shape.block_count() - 1)
+  for channel in 0..2 {
+    for at in start..start + 12 {
+      expect (result.values[channel][at] - frame.values[channel][at]).abs() < 15_000
+    }
+  }
+}
+
+test "a frame that's cut short or has bytes left over is refused" {
+  settings = Settings { ..mono, cutoff: 0 }
+  bytes = encode(noise_frame(FrameLayout { size: 1024, window: :long }, 1, 1), settings)
+  for size in 0..bytes.size {
+    expect check(bytes[..size], 1024, settings) fails Malformed {}
+  }
+
+  expect check(bytes + [0], 1024, settings) fails Malformed {}
+}
+
+// Returns a frame of two bands with no details.
+fn with_energies(first: Int, second: Int) -> List<u8> {
+  var writer = Writer.new()
+  writer.put(0, 1)
+  write_change(first, edit writer)
+  write_change(second - first, edit writer)
+  writer.finish()
+}
+
+test "a frame that's impossibly loud or quiet is refused" {
+  expect check(with_energies(42, 42), 2, mono) succeeds
+  expect check(with_energies(42, 43), 2, mono) fails Malformed {}
+  expect check(with_energies(44, 1), 2, mono) fails Malformed {}
+  expect check(with_energies(5, -1), 2, mono) fails Malformed {}
+}
