@@ -1,0 +1,37 @@
+# The file format
+
+Numbers are little-endian, and lengths count the samples of one channel.
+
+| Offset | Bytes | Field |
+|-|-|-|
+| 0 | 4 | `AMB1` |
+| 4 | 4 | CRC-32 of everything after this field |
+| 8 | 8 | The file's size |
+| 16 | 4 | The loop's length, from 1 |
+| 20 | 4 | Sample rate, from 1 |
+| 24 | 2 | Cutoff, signed, from -4096 to 4096. Bands of lower priority get no bits |
+| 26 | 1 | Channels, 1 or 2 |
+| 27 | | The index |
+| | | The frames, in order, with nothing between or after them |
+
+A loop has one frame for each 1,024 samples, rounded up. The last two frames share what's left
+evenly, and the last one gets the odd sample.
+
+The index has a record for each group of 32 frames: 8 bytes for the offset of the group's first
+frame, and then 2 bytes for the size of each of its frames.
+
+## A frame
+
+Bits are packed lowest first, and padded with zeros to a whole byte.
+
+1. One bit for the window: 0 for one long block, or 1 for eight short ones.
+2. For each block, and within it for each channel:
+   1. Each band's energy, from 0 for silence to 43, in steps of 3 dB. It's stored as a change from
+      the band below, or after the first block from the same band of the block before. The changes
+      0, 1, -1, 2… are numbered from 1, and written in Elias's gamma code.
+   2. For each band that isn't silent: its fine energy, its share of noise, and its shape's index.
+
+The widths of those three fields aren't stored. They follow from the energies and the cutoff, by
+codec/masking.stet and codec/quantiser.stet, and may all be zero. The bands are in codec/bands.stet.
+
+A block is refused if 2^energy, summed over its bands and channels, is more than 2^43.

@@ -1,0 +1,141 @@
+// The file that holds a loop's frames. FORMAT.md describes it.
+
+import crc
+import ./frames { Settings }
+import ./lapped { Frame }
+import ./layout { Length }
+import ./masking { Cutoff }
+import ./sound { Channels, SampleRate }
+
+const magic = "AMB1"
+
+// Where the header's fields are. The checksum covers everything from size_at on.
+const checksum_at = 4
+const size_at = 8
+const length_at = 16
+const sample_rate_at = 20
+const cutoff_at = 24
+const channels_at = 26
+const header_size = 27
+
+// The index has an offset for each group of frames, and a size for each frame.
+const group_frames = 32
+const group_size = 8 + 2 * group_frames
+
+pub type Damaged =
+  | wrong_format
+  | truncated
+  | trailing_bytes
+  | bad_checksum
+  | bad_header
+  | bad_frame(Int)
+
+Damaged is Shown {
+  fn text(self) -> Text {
+    match self {
+      :wrong_format => "this isn't an ambience file"
+      :truncated => "the file is incomplete"
+      :trailing_bytes => "there's more data after the end of the file"
+      :bad_checksum => "the file doesn't match its checksum"
+      :bad_header => "the file's header is impossible"
+      :bad_frame(frame) => "frame {frame} of the file is impossible"
+    }
+  }
+}
+
+// Returns the size of a file's header and index.
+pub fn overhead(length: Length) -> Int {
+  count = layout.frame_count(length)
+  header_size + 8 * count.ceil_div(group_frames) + 2 * count
+}
+
+// Returns the file that holds some encoded frames.
+pub fn pack(length: Length, settings: Settings, encoded: [List<u8>]) -> List<u8> {
+  require encoded.size == layout.frame_count(length)
+
+  var file = List.filled(overhead(length), u8(0))
+  for frame, bytes in encoded {
+    if frame % group_frames == 0 { file.store_le64(group_at(frame), u64(file.size)) }
+    file.store_le16(group_at(frame) + 8 + 2 * (frame % group_frames), u16(bytes.size))
+    file.extend(bytes)
+  }
+
+  file[..checksum_at].copy_from(magic)
+  file.store_le64(size_at, u64(file.size))
+  file.store_le32(length_at, u32(length))
+  file.store_le32(sample_rate_at, u32(settings.sample_rate))
+  file.store_le16(cutoff_at, u16.wrap(settings.cutoff))
+  file[channels_at] = u8(settings.channels)
+  file.store_le32(checksum_at, crc.crc32(0, file[size_at..]))
+  file
+}
+
+fn group_at(frame: Int) -> Int { header_size + frame / group_frames * group_size }
+
+// A compressed loop that has been checked from end to end. It borrows the file's bytes.
+pub type Clip { bytes: [u8], pub readonly length: Length, settings: Settings }
+
+pub fn Clip.sample_rate(self) -> SampleRate { @settings.sample_rate }
+pub fn Clip.channels(self) -> Channels { @settings.channels }
+
+// Checks every frame, and not just the checksum, so that even a forged file can't fail as it plays.
+pub fn Clip.open(bytes: [u8]) -> Clip fails Damaged {
+  check_seal(bytes)
+  length = Length.of(Int(bytes.load_le32(length_at))) else fail :bad_header
+  settings = Settings {
+    sample_rate: SampleRate.of(Int(bytes.load_le32(sample_rate_at))) else fail :bad_header,
+    channels: Channels.of(Int(bytes[channels_at])) else fail :bad_header,
+    cutoff: Cutoff.of(Int(i16.wrap(bytes.load_le16(cutoff_at)))) else fail :bad_header,
+  }
+
+  if overhead(length) > bytes.size { fail :bad_header }
+  check_frames(bytes, length, settings)
+  Clip { bytes, length, settings }
+}
+
+// Checks that the file is as it was when it was written.
+fn check_seal(bytes: [u8]) fails Damaged {
+  if not magic.starts_with(bytes.first_items(magic.size)) { fail :wrong_format }
+  if bytes.size < header_size or u64(bytes.size) < bytes.load_le64(size_at) { fail :truncated }
+  if u64(bytes.size) > bytes.load_le64(size_at) { fail :trailing_bytes }
+  if bytes.load_le32(checksum_at) != crc.crc32(0, bytes[size_at..]) { fail :bad_checksum }
+}
+
+fn check_frames(bytes: [u8], length: Length, settings: Settings) fails Damaged {
+  var start = overhead(length)
+  for frame in 0..layout.frame_count(length) {
+    is_in_place = frame % group_frames != 0 or bytes.load_le64(group_at(frame)) == u64(start)
+    end = start + stored_size(bytes, frame)
+    if not is_in_place or end > bytes.size { fail :bad_frame(frame) }
+    frames.check(bytes[start..end], layout.size_of_frame(length, frame), settings) catch _ {
+      fail :bad_frame(frame)
+    }
+
+    start = end
+  }
+
+  if start < bytes.size { fail :trailing_bytes }
+}
+
+fn stored_size(bytes: [u8], frame: Int) -> Int {
+  bytes.load_le16(group_at(frame) + 8 + 2 * (frame % group_frames))
+}
+
+// Returns a frame's folded samples.
+pub fn folded_frame(clip: Clip, frame: Int) -> Frame {
+  require 0 <= frame < layout.frame_count(clip.length)
+
+  var start = Int(clip.bytes.load_le64(group_at(frame)))
+  for earlier in frame.round_down(group_frames)..frame { start += stored_size(clip.bytes, earlier) }
+  bytes = clip.bytes[start..start + stored_size(clip.bytes, frame)]
+
+  // The checksum is in the seed, so that two loops that play together don't share their noise.
+  seed = (u64(clip.bytes.load_le32(checksum_at)) << 32) +% (u64(frame) << 16)
+  size = layout.size_of_frame(clip.length, frame)
+  var result = frames.decode(bytes, size, clip.settings, seed) catch _ {
+    panic("every frame was checked when the clip was opened")
+  }
+
+  result.transform_blocks()
+  result
+}

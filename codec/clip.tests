@@ -1,0 +1,74 @@
+import ./layout { FrameLayout }
+
+const settings = Settings { sample_rate: 44_100, channels: 1, cutoff: -300 }
+
+// Returns a file whose frames are silent, except that the last has one coefficient.
+fn sample_file(length: Length) -> List<u8> {
+  count = layout.frame_count(length)
+  encoded = List.filled_by(count, index => {
+    var frame =
+      Frame.silent(FrameLayout { size: layout.size_of_frame(length, index), window: :long }, 1)
+    if index == count - 1 { frame.values[0][0] = 1 << 20 }
+    frames.encode(frame, settings)
+  })
+
+  pack(length, settings, encoded)
+}
+
+fn resealed(take file: List<u8>) -> List<u8> {
+  file.store_le64(size_at, u64(file.size))
+  file.store_le32(checksum_at, crc.crc32(0, file[size_at..]))
+  file
+}
+
+test "the header and index, worked by hand" {
+  file = pack(3, settings, [[0b1110]])
+  expect file[..4] == "AMB1".bytes
+  expect file[8..16] == [38, 0, 0, 0, 0, 0, 0, 0]
+  expect file[16..27] == [3, 0, 0, 0, 0x44, 0xac, 0, 0, 0xd4, 0xfe, 1]
+  expect file[27..] == [37, 0, 0, 0, 0, 0, 0, 0, 1, 0, 0b1110]
+}
+
+test "each frame is found, in any group of the index" {
+  count = each(1, 32, 33, 70)
+  file = sample_file(1024 * count - 5)
+  clip = Clip.open(file)
+  expect clip.length == 1024 * count - 5 and clip.sample_rate() == 44_100 and clip.channels() == 1
+  for frame in 0..count {
+    expect folded_frame(clip, frame).values[0].any(value => value != 0) == (frame == count - 1)
+  }
+}
+
+test "a file that's cut short anywhere, or has grown, is refused" {
+  file = sample_file(3000)
+  for size in 0..file.size { expect Clip.open(file[..size]) fails :truncated }
+  expect Clip.open(file + [0]) fails :trailing_bytes
+  expect Clip.open("RIFF") fails :wrong_format
+}
+
+test "a file with any bit flipped is refused" {
+  var file = sample_file(3000)
+  for bit in 0..8 * file.size {
+    file[bit / 8] ^= u8(1) << (bit % 8)
+    expect Clip.open(file) fails _
+    file[bit / 8] ^= u8(1) << (bit % 8)
+  }
+}
+
+fn forged(at: Int, bytes: [u8]) -> List<u8> {
+  var file = sample_file(3000)
+  file[at..at + bytes.size].copy_from(bytes)
+  resealed(file)
+}
+
+test "an impossible file is refused even if its checksum is right" {
+  expect Clip.open(forged(length_at, [0, 0, 0, 0])) fails :bad_header
+  expect Clip.open(forged(length_at, [255, 255, 255, 255])) fails :bad_header
+  expect Clip.open(forged(sample_rate_at, [0, 0, 0, 0])) fails :bad_header
+  expect Clip.open(forged(cutoff_at, [0, 128])) fails :bad_header
+  expect Clip.open(forged(channels_at, [3])) fails :bad_header
+  expect Clip.open(forged(header_size + 7, [128])) fails :bad_frame(0)
+  expect Clip.open(forged(header_size + 10, [255, 255])) fails :bad_frame(1)
+  expect Clip.open(forged(overhead(3000), [0, 0])) fails :bad_frame(0)
+  expect Clip.open(resealed(sample_file(3000) + [0])) fails :trailing_bytes
+}
