@@ -6,23 +6,31 @@ import ./codec/attacks
 import ./codec/clip
 import ./codec/encoder
 import ./codec/lapped
-import ./codec/sound
 import ./codec/layout
-
-pub type Length = layout.Length
+import ./codec/player
+import ./codec/sound
 
 pub type Sound = sound.Sound
 pub type Channels = sound.Channels
+pub type Length = layout.Length
 pub type SampleRate = sound.SampleRate
 pub type BitRate = encoder.BitRate
 pub type BitRateTooLow = encoder.BitRateTooLow
 pub type Clip = clip.Clip
 pub type Damaged = clip.Damaged
+pub type Player = player.Player
 
 // Compresses one pass of a loop. The whole file fits in bit_rate kilobits a second for each
 // channel.
 pub fn encode(input: Sound, bit_rate: BitRate = 32) -> List<u8> fails BitRateTooLow {
   encoder.encode(input, bit_rate)
+}
+
+// Returns one whole pass of a loop. To stream it instead, use a Player.
+pub fn decode(source: Clip) -> List<i16> {
+  var samples = List.filled(source.length * source.channels(), i16(0)), playing = Player(source)
+  playing.play(edit samples)
+  samples
 }
 
 // Runs a sound through the encoder's windows and transform and back, with quantisation bypassed.

@@ -8,3 +8,11 @@ test "with quantisation bypassed, each scene comes back to within one step" {
   expect result.size == samples.size
   for at, sample in samples { expect (Int(result[at]) - sample).abs() <= 1 }
 }
+
+test "a clip says what was encoded, and decodes to the same length" {
+  samples = Scene.market.synthesise(5001)
+  file = encode(Sound { sample_rate: 44_100, channels: 2, samples })
+  opened = Clip.open(file)
+  expect opened.length == 5001 and opened.sample_rate() == 44_100 and opened.channels() == 2
+  expect decode(opened).size == samples.size
+}

@@ -1,0 +1,73 @@
+import random
+import ./encoder
+import ./sound { Channels, Sound }
+
+type TestLength = Int where 1 <= it <= 4200
+type Count = Int where 0 <= it <= 2500
+type Step = play(Count) | seek(Int)
+type Steps = List<Step> where it.size <= 6
+
+// Returns a file of quiet noise with one click, so that it's likely to have both windows.
+fn sample_file(length: Int, channels: Channels, seed: Int) -> List<u8> {
+  var rng = random.new(seed)
+  var samples = List.filled_by(length * channels, _ => i16(rng.below(1000) - 500))
+  samples[rng.below(samples.size)] = 30_000
+  encoder.encode(Sound { sample_rate: 48_000, channels, samples }, 32)
+}
+
+// Decodes every frame by itself, with no player.
+fn plain_pass(source: Clip) -> List<i16> {
+  count = layout.frame_count(source.length)
+  folded = List.filled_by(count, frame => clip.folded_frame(source, frame))
+  var samples = List<i16>()
+  for frame, here in folded {
+    unfolded = lapped.unfold(folded[(frame + count - 1) % count], here, folded[(frame + 1) % count])
+    samples.extend(unfolded[..here.layout.size * source.channels()])
+  }
+
+  samples
+}
+
+fn Player.next(edit self, count: Size) -> List<i16> {
+  var out = List.filled(count * @clip.channels(), i16(0))
+  @play(edit out)
+  out
+}
+
+test "every pass has the original length and the same samples" {
+  (length, channels) = (each(1, 2, 9, 1023, 1024, 1025, 2048, 3073), each(1, 2))
+  file = sample_file(length, channels, 1)
+  pass = plain_pass(Clip.open(file))
+  expect pass.size == length * channels and pass.any(sample => sample != 0)
+
+  var player = Player(Clip.open(file))
+  expect player.next(3 * length) == pass + pass + pass
+  expect player.position == 0
+}
+
+test "a player agrees with one decoded pass, however it's started, read and moved" (
+  length: TestLength,
+  channels: Channels,
+  start: Int,
+  steps: Steps,
+) {
+  file = sample_file(length, channels, start)
+  pass = plain_pass(Clip.open(file))
+  var player = Player(Clip.open(file), start), position = start.floor_mod(length)
+  for step in steps + [Step.play(50)] {
+    match step {
+      :play(count) => {
+        expected =
+          List.filled_by(count * channels, at => pass[(position * channels + at) % pass.size])
+        expect player.next(count) == expected
+        position = (position + count) % length
+      }
+      :seek(target) => {
+        player.seek(target)
+        position = target.floor_mod(length)
+      }
+    }
+
+    expect player.position == position
+  }
+}
