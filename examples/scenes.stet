@@ -31,7 +31,7 @@ type Mix { length: Size, values: List<F64>, rng: Rng }
 
 fn Mix.add_rain(edit self) {
   showers = @drift(3.0)
-  @add_noise(Noise { hertz: 3500.0, sweep: 0.3, width: 1.6, level: 0.035, swell: 0.4 }, showers)
+  @add_noise(Noise { hertz: 2200.0, sweep: 0.3, width: 1.6, level: 0.035, swell: 0.4 }, showers)
   @add_noise(Noise { hertz: 250.0, sweep: 0.2, width: 1.5, level: 0.07, swell: 0.3 }, showers)
   for _ in 0..@count(60.0) {  // These are the distant drops.
     @add_ring(@place(), @within(2000.0, 7000.0), 0.0, 0.0015, @within(0.005, 0.04))
@@ -44,9 +44,9 @@ fn Mix.add_rain(edit self) {
 
 fn Mix.add_wind(edit self) {
   gusts = @drift(1.7)
-  @add_noise(Noise { hertz: 70.0, sweep: 0.8, width: 1.2, level: 0.6, swell: 0.7 }, gusts)
-  @add_noise(Noise { hertz: 280.0, sweep: 1.6, width: 0.6, level: 0.16, swell: 0.85 }, gusts)
-  @add_noise(Noise { hertz: 650.0, sweep: 0.9, width: 0.02, level: 0.3, swell: 0.95 }, @drift(2.3))
+  @add_noise(Noise { hertz: 70.0, sweep: 0.8, width: 1.2, level: 0.9, swell: 0.7 }, gusts)
+  @add_noise(Noise { hertz: 280.0, sweep: 1.6, width: 0.6, level: 0.3, swell: 0.85 }, gusts)
+  @add_noise(Noise { hertz: 650.0, sweep: 0.9, width: 0.02, level: 0.7, swell: 0.95 }, @drift(2.3))
 }
 
 fn Mix.add_market(edit self) {
@@ -70,14 +70,16 @@ data Noise { hertz: F64, sweep: F64, width: F64, level: F64, swell: F64 }
 fn Mix.add_noise(edit self, noise: Noise, drift: Drift) {
   for channel in 0..channels {
     seed = @rng.next()
-    var filter = Resonator {}
+    var filter = Resonator {}, value = 0.0
 
     // The filter first hears the end of the loop, so it starts in the state that it will end in.
     for time in -sample_rate / 4..@length {
       at = time.floor_mod(@length)
       strength = drift.at(F64(at) / F64(@length))
       hertz = noise.hertz * (1.0 + noise.sweep * strength)
-      value = filter.step(white(seed, at), hertz, noise.width)
+
+      // Following the filter slowly takes the hiss off it.
+      value += (filter.step(white(seed, at), hertz, noise.width) - value) * 1.5 * tau * hertz / rate
       gain = noise.level * (1.0 - noise.swell * (1.0 - strength))
       if time >= 0 { @values[at * channels + channel] += value * gain }
     }
