@@ -45,8 +45,12 @@ fn plan_table() -> [[Plan; max_bits + 1]; max_width] {
 fn plan_for(width: Width, pulses: Pulses) -> Plan {
   index_bits = (pyramid.shape_count(width, pulses) - 1).bit_width()
 
-  // This makes the energy about as accurate as any one coefficient of the shape.
-  fine_bits = (2 * index_bits / width + width.bit_width() - 6) / 2
+  // This makes the energy about as accurate as each of the shape's width - 1 degrees of freedom.
+  fine_bits = if width == 1 {
+    max_fine_bits
+  } else {
+    (2 * index_bits / (width - 1) + width.bit_width() - 6) / 2
+  }
 
   // Noise doubles the error where it's put, so it's only for shapes that would sound full of holes.
   is_sparse = width >= 8 and 2 * pulses < width

@@ -1,0 +1,92 @@
+// What a listener would notice, measured through the package's public calls.
+
+import ambience { Channels, Clip, Sound }
+import math { tau }
+import ../examples/scenes { Scene }
+
+fn coded(samples: [i16], channels: Channels, bit_rate: Int) -> List<i16> {
+  file = ambience.encode(Sound { sample_rate: 48_000, channels, samples }, bit_rate)
+  ambience.decode(Clip.open(file))
+}
+
+fn power(samples: [i16]) -> F64 {
+  F64(samples.sum(sample => Int(sample) * sample)) / F64(samples.size)
+}
+
+fn errors(a: [i16], b: [i16]) -> List<Int> { List.filled_by(a.size, at => Int(a[at]) - b[at]) }
+
+fn error_power(a: [i16], b: [i16]) -> F64 {
+  F64(errors(a, b).sum(error => error * error)) / F64(a.size)
+}
+
+fn decibels(ratio: F64) -> F64 { 10.0 * ratio.log10() }
+
+fn sine(level: F64, turns: F64) -> i16 {
+  i16((level * (tau * turns).sin()).round().to_int() else panic("a sine is finite"))
+}
+
+test "more bits sound closer, and the loudness is kept at any rate" {
+  (scene, least) = each((Scene.rain, 4.0), (Scene.wind, 20.0), (Scene.market, 17.0))
+  samples = scene.synthesise(30_000)
+  ratios = [12, 32, 64].map(bit_rate => {
+    result = coded(samples, 2, bit_rate)
+    expect decibels(power(result) / power(samples)).abs() < 0.5
+    decibels(power(samples) / error_power(result, samples))
+  })
+
+  expect ratios[1] > least
+  expect ratios[0] + 3.0 < ratios[1] < ratios[2] - 3.0
+}
+
+// A smooth sound hides nothing. A click would show as a sudden change in the error's slope.
+test "a low hum has no click at the join, and no more error there than elsewhere" {
+  length = each(10_240, 10_241, 10_700, 11_263)
+  samples = List.filled_by(length, at => sine(20_000.0, 0.1 + F64(23 * at) / F64(length)))
+  error = errors(coded(samples, 1, 32), samples)
+  bends = List.filled_by(length, at => {
+    (error[(at + length - 1) % length] - 2 * error[at] + error[(at + 1) % length]).abs()
+  })
+
+  expect bends.all(bend => bend <= 8)
+  worst_elsewhere = error[1024..length - 2048].map(value => value.abs()).max() else 0
+  expect (error.first_items(256) + error.last_items(256)).all(
+    value => value.abs() <= 2 * worst_elsewhere
+  )
+}
+
+test "wind is as accurate around the join as it is elsewhere" {
+  length = each(20_480, 20_481, 21_000)
+  samples = Scene.wind.synthesise(length)
+  result = coded(samples, 2, 32)
+  around_join = error_power(
+    result.last_items(2048) + result.first_items(2048),
+    samples.last_items(2048) + samples.first_items(2048),
+  )
+
+  expect decibels(around_join / error_power(result, samples)) < 3.0
+}
+
+test "a drip has no noise ahead of it, even across the join" {
+  (length, start) = (6001, each(10, 900, 1024, 1030, 2040, 5200, 5990))
+  var samples = List.filled(length, i16(0))
+  for time in 0..1500 {
+    samples[(start + time) % length] = sine(20_000.0 * (-F64(time) / 200.0).exp(), F64(time) / 30.0)
+  }
+
+  // Two short blocks may overlap the start. A long block would reach up to 2,048 samples ahead.
+  result = coded(samples, 1, 32)
+  for ahead in 256..2048 { expect result[(start - ahead).floor_mod(length)] == 0 }
+  expect decibels(power(samples) / error_power(result, samples)) > 20.0
+}
+
+test "silence stays silent" {
+  silence = List.filled(6000, i16(0))
+  expect coded(silence, each(1, 2), 32) == silence
+}
+
+test "a sound at full scale clips, and doesn't wrap around" {
+  (period, channels) = (each(300, 9999), each(1, 2))
+  samples = List.filled_by(6000, at => if at / period % 2 == 0 { i16(32_767) } else { -32_768 })
+  result = coded(samples, channels, 96)
+  for at, sample in samples { expect result[at].sign() == sample.sign() }
+}
