@@ -25,7 +25,8 @@ frame, and then 2 bytes for the size of each of its frames.
 Bits are packed lowest first, and padded with zeros to a whole byte.
 
 1. One bit for the window: 0 for one long block, or 1 for eight short ones.
-2. For each block, and within it for each channel:
+2. In stereo, one bit that's 1 if the channels are (left + right) / √2 and (left - right) / √2.
+3. For each block, and within it for each channel:
    1. Each band's energy, from 0 for silence to 43, in steps of 3 dB. It's stored as a change from
       the band below, or after the first block from the same band of the block before. The changes
       0, 1, -1, 2… are numbered from 1, and written in Elias's gamma code.

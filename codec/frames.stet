@@ -11,6 +11,7 @@ import ./masking { Cutoff, Energy }
 import ./pyramid { Width }
 import ./quantiser { CodedBand, Detail, Plan }
 import ./sound { Channels, SampleRate, max_channels }
+import ./stereo
 
 // What all of a loop's frames share.
 pub data Settings { sample_rate: SampleRate, channels: Channels, cutoff: Cutoff }
@@ -50,12 +51,19 @@ pub fn encode(frame: Frame, settings: Settings) -> List<u8> {
 
 // Writes everything but the bands' details, which it leaves to write_detail.
 fn write_with(
-  frame: Frame,
+  original: Frame,
   sample_rate: SampleRate,
   edit writer: Writer,
   write_detail: fn(edit Writer, [i32], Demand),
 ) {
+  var frame = copy original
   writer.put(Int(frame.layout.window), 1)
+  if frame.channels == 2 {
+    is_coupled = stereo.is_worth_coupling(frame)
+    if is_coupled { stereo.exchange(edit frame) }
+    writer.put(Int(is_coupled), 1)
+  }
+
   var by_channel: [Energies; max_channels] = [[0; max_bands]; max_channels]
   for block in 0..frame.layout.block_count() {
     (start, end) = frame.layout.block(block)
@@ -89,14 +97,18 @@ pub fn check(bytes: [u8], size: FrameSize, settings: Settings) fails Malformed {
 pub fn decode(bytes: [u8], size: FrameSize, settings: Settings, seed: u64) -> Frame
     fails Malformed {
   var frame = Frame.silent(FrameLayout { size, window: :long }, settings.channels)
-  window = read_with(bytes, size, settings, (channel, start, width, coded) => {
+  mode = read_with(bytes, size, settings, (channel, start, width, coded) => {
     signs = scramble(seed +% u64(channel * frame_size + start))
     coded.rebuild(signs, edit frame.values[channel][start..start + width])
   })
 
-  frame.layout.window = window
+  frame.layout.window = mode.window
+  if mode.is_coupled { stereo.exchange(edit frame) }
   frame
 }
+
+// What a frame's first bits say.
+data Mode { window: Window, is_coupled: Bool }
 
 // Calls visit with the channel, start and width of each band that isn't silent.
 inline fn read_with(
@@ -104,9 +116,10 @@ inline fn read_with(
   size: FrameSize,
   settings: Settings,
   visit: fn(Int, Int, Width, CodedBand),
-) -> Window fails Malformed {
+) -> Mode fails Malformed {
   var reader = low_bits.reader(bytes)
   shape = FrameLayout { size, window: Window.all[read_bits(edit reader, 1)] }
+  is_coupled = settings.channels == 2 and read_bits(edit reader, 1) == 1
   var by_channel: [Energies; max_channels] = [[0; max_bands]; max_channels]
   for block in 0..shape.block_count() {
     (start, end) = shape.block(block)
@@ -135,7 +148,7 @@ inline fn read_with(
   }
 
   if reader.align() != 0 or reader.remaining() > 0 { fail Malformed {} }
-  shape.window
+  Mode { window: shape.window, is_coupled }
 }
 
 inline fn read_detail(edit reader: Reader, width: Width, plan: Plan) -> Detail fails Malformed {

@@ -90,3 +90,16 @@ test "a sound at full scale clips, and doesn't wrap around" {
   result = coded(samples, channels, 96)
   for at, sample in samples { expect result[at].sign() == sample.sign() }
 }
+
+fn channel_of(samples: [i16], channel: Int) -> List<i16> {
+  List.filled_by(samples.size / 2, at => samples[2 * at + channel])
+}
+
+test "a sound in the centre stays there, and so does one at the side" {
+  rain = Scene.rain.synthesise(10_000)
+  centred = coded(List.filled_by(rain.size, at => rain[at - at % 2]), 2, 16)
+  expect channel_of(centred, 0) == channel_of(centred, 1) and power(centred) > power(rain) / 4.0
+
+  at_left = coded(List.filled_by(rain.size, at => if at % 2 == 0 { rain[at] } else { 0 }), 2, 16)
+  expect power(channel_of(at_left, 1)) == 0.0 and power(at_left) > power(rain) / 8.0
+}
