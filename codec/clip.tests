@@ -1,3 +1,4 @@
+import ./bands { Bands }
 import ./layout { FrameLayout }
 
 const settings = Settings { sample_rate: 44_100, channels: 1, cutoff: -300 }
@@ -71,4 +72,27 @@ test "an impossible file is refused even if its checksum is right" {
   expect Clip.open(forged(header_size + 10, [255, 255])) fails :bad_frame(1)
   expect Clip.open(forged(overhead(3000), [0, 0])) fails :bad_frame(0)
   expect Clip.open(resealed(sample_file(3000) + [0])) fails :trailing_bytes
+}
+
+// The bands' energies are 42, 41, 40… which add up to just under the limit. When the channels are
+// alike, the frame is coupled, so that all of it is in one channel again.
+test "the loudest frames that a file may hold play without overflow" {
+  (length, window) = (each(1, 100, 777, 1024), each(layout.Window.all))
+  shape = FrameLayout { size: length, window }
+  var frame = Frame.silent(shape, 2)
+  first = each((318_000_000, 0), (224_000_000, 224_000_000))
+  for block in 0..shape.block_count() {
+    (start, end) = shape.block(block)
+    var (left, right) = first
+    for band in Bands(end - start, window).all().first_items(10) {
+      frame.values[0][start + band.start] = i32(left)
+      frame.values[1][start + band.start] = i32(right)
+      (left, right) = (left * 707 / 1000, right * 707 / 1000)
+    }
+  }
+
+  loud = Settings { ..settings, channels: 2, cutoff: masking.lowest_cutoff }
+  file = pack(length, loud, [frames.encode(frame, loud)])
+  folded = folded_frame(Clip.open(file), 0)
+  expect lapped.unfold(folded, folded, folded).has(32_767)
 }
