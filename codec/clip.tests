@@ -74,6 +74,15 @@ test "an impossible file is refused even if its checksum is right" {
   expect Clip.open(resealed(sample_file(3000) + [0])) fails :trailing_bytes
 }
 
+fn energy(frame: Frame) -> F64 {
+  var sum = 0.0
+  for values in frame.values {
+    for value in values { sum += F64(value) * F64(value) }
+  }
+
+  sum
+}
+
 // The bands' energies are 42, 41, 40… which add up to just under the limit. When the channels are
 // alike, the frame is coupled, so that all of it is in one channel again.
 test "the loudest frames that a file may hold play without overflow" {
@@ -95,4 +104,8 @@ test "the loudest frames that a file may hold play without overflow" {
   file = pack(length, loud, [frames.encode(frame, loud)])
   folded = folded_frame(Clip.open(file), 0)
   expect lapped.unfold(folded, folded, folded).has(32_767)
+
+  // A sum that wrapped inside the transform would change the frame's energy.
+  coefficients = frames.decode(file[overhead(length)..], length, loud, 0)
+  expect (energy(folded) / energy(coefficients) - 1.0).abs() < 1e-5
 }

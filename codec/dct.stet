@@ -37,9 +37,10 @@ pub fn transform(edit block: [i32]) {
 simd fn by_pairs<n>(edit block: [i32], rotations: [Rotation]) {
   require block.size == 2 * n, rotations.size == n
 
-  var packed = Signal<n>.zero()
+  var packed = Signal<n>.zero(), odd = [i32(0); n]
+  for k in 0..n { (packed.re[k], odd[k]) = (block[2 * k], block[2 * k + 1]) }
   for k in 0..n {
-    packed.put_rotated(k, block[2 * k], block[2 * n - 1 - 2 * k], rotations[k])
+    packed.put_rotated(k, packed.re[k], odd[n - 1 - k], rotations[k])
   }
 
   var spectrum = fft.transform(edit packed)

@@ -22,8 +22,8 @@ pub inline fn Signal.put_rotated<n>(
   halvings: Int = 0,
 ) {
   bits = fixed.fraction_bits + halvings
-  @re[at] = i32(fixed.round_off(Int(re) * rotation.cos - Int(im) * rotation.sin, bits))
-  @im[at] = i32(fixed.round_off(Int(re) * rotation.sin + Int(im) * rotation.cos, bits))
+  @re[at] = fixed.narrow(Int(re) * rotation.cos -% Int(im) * rotation.sin, bits)
+  @im[at] = fixed.narrow(Int(re) * rotation.sin +% Int(im) * rotation.cos, bits)
 }
 
 // The rotations of every pass. One whose parts have `span` values uses those from span to 2 × span.
@@ -63,13 +63,16 @@ pub simd fn transform<n>(edit signal: Signal<n>) -> Signal<n> {
 inline fn split_in_two<n>(edit signal: Signal<n>) {
   for a in 0..n / 2 {
     b = a + n / 2
-    (a_re, a_im) = (Int(signal.re[a]), Int(signal.im[a]))
-    (b_re, b_im) = (Int(signal.re[b]), Int(signal.im[b]))
-    signal.re[a] = i32(fixed.scale(a_re + b_re, fixed.root_half))
-    signal.im[a] = i32(fixed.scale(a_im + b_im, fixed.root_half))
-    re = i32(fixed.scale(a_re - b_re, fixed.root_half))
-    im = i32(fixed.scale(a_im - b_im, fixed.root_half))
-    signal.put_rotated(b, re, im, by_halves.at(b))
+    (sum_re, gap_re) = sum_and_gap(signal.re[a], signal.re[b])
+    (sum_im, gap_im) = sum_and_gap(signal.im[a], signal.im[b])
+    signal.re[a] = fixed.times_root_half(sum_re)
+    signal.im[a] = fixed.times_root_half(sum_im)
+    signal.put_rotated(
+      b,
+      fixed.times_root_half(gap_re),
+      fixed.times_root_half(gap_im),
+      by_halves.at(b),
+    )
   }
 }
 
@@ -117,7 +120,8 @@ inline fn butterfly<n>(signal: Signal<n>, at: Int, span: Int) -> ([i32; 4], [i32
   ([re0, re1, re2, re3], [im0, im1, im2, im3])
 }
 
-inline fn sum_and_gap(a: i32, b: i32) -> (i32, i32) { (a + b, a - b) }
+// Four values add up to at most twice the norm, so these never wrap.
+inline fn sum_and_gap(a: i32, b: i32) -> (i32, i32) { (a +% b, a -% b) }
 
 // A half is rounded to even. If it always went up, the errors would add up in the first bin.
 inline fn halve(value: i32) -> i32 { (value >> 1) + (value & (value >> 1) & 1) }

@@ -19,6 +19,16 @@ pub inline fn round_off(value: Int, bits: Int) -> Int {
   (value + (1 << (bits - 1))) >> bits
 }
 
+// The same as round_off, for the transforms' inner loops, where guards cost too much. They
+// keep a signal's norm, so a limit on that shows that the result fits.
+pub inline fn narrow(value: Int, bits: Int) -> i32 {
+  require 1 <= bits <= 31
+
+  i32.wrap(u64.wrap(value +% (1 << (bits - 1))) >> bits)
+}
+
+pub inline fn times_root_half(value: i32) -> i32 { narrow(Int(value) * root_half, fraction_bits) }
+
 // Multiplies a value by a fraction.
 pub inline fn scale(value: Int, fraction: Int) -> Int { round_off(value * fraction, fraction_bits) }
 

@@ -152,8 +152,9 @@ simd fn blend(own: [i32], across: [i32], slope: [Rotation], sign: Int, edit out:
 
   for at, value in own {
     mirrored = Int(across[own.size - 1 - at]) * slope[at].sin
-    mixed = Int(value) * slope[at].cos + if sign < 0 { -mirrored } else { mirrored }
-    out[at] = i32(fixed.round_off(mixed, fixed.fraction_bits))
+    kept = Int(value) * slope[at].cos
+    mixed = if sign < 0 { kept -% mirrored } else { kept +% mirrored }
+    out[at] = fixed.narrow(mixed, fixed.fraction_bits)
   }
 }
 

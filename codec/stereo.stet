@@ -32,5 +32,5 @@ pub simd fn exchange(edit frame: Frame) {
 }
 
 inline fn rotate(a: i32, b: i32) -> (i32, i32) {
-  (i32(fixed.scale(Int(a) + b, fixed.root_half)), i32(fixed.scale(Int(a) - b, fixed.root_half)))
+  (fixed.times_root_half(a + b), fixed.times_root_half(a - b))
 }
