@@ -48,11 +48,14 @@ pub fn index_of(shape: [i32]) -> Int {
   index
 }
 
+// What it takes to scale a shape: its sum of squares, and how many of its numbers are 0.
+pub data Tally { squares: Int, zeros: Int }
+
 // Writes the shape that has an index.
-pub fn shape_at(index: Int, pulses: Pulses, edit shape: [i32]) {
+pub fn shape_at(index: Int, pulses: Pulses, edit shape: [i32]) -> Tally {
   require 1 <= shape.size <= max_width, 0 <= index < shape_count(shape.size, pulses)
 
-  var rest = index, left = pulses
+  var rest = index, left = pulses, squares = 0, zeros = 0
   for at in 0..shape.size {
     counts = fewer[shape.size - 1 - at]
     is_negative = rest >= counts[left + 1]
@@ -61,8 +64,12 @@ pub fn shape_at(index: Int, pulses: Pulses, edit shape: [i32]) {
     while counts[later] > rest { later -= 1 }
     rest -= counts[later]
     shape[at] = i32(if is_negative { later - left } else { left - later })
+    squares += (left - later) * (left - later)
+    zeros += Int(left == later)
     left = later
   }
+
+  Tally { squares, zeros }
 }
 
 // The search works on magnitudes of this many bits, so that its products fit in 64.

@@ -13,7 +13,9 @@ test shape_count {
 
 fn expect_round_trip(width: Width, pulses: Pulses, index: Int) {
   var shape = List.filled(width, i32(0))
-  shape_at(index, pulses, edit shape)
+  tally = shape_at(index, pulses, edit shape)
+  expect tally.squares == shape.sum(value => Int(value) * value)
+  expect tally.zeros == shape.count(value => value == 0)
   expect shape.sum(value => Int(value.abs())) == pulses
   expect index_of(shape) == index
 }
@@ -54,7 +56,7 @@ test "a search comes close to the best of all shapes" {
   var rng = random.new(each(0..30)), shape = [i32(0); 4], best = 0.0
   target = List.filled_by(4, _ => i32(rng.between(-1_000_000, 1_000_000)))
   for index in 0..shape_count(4, 7) {
-    shape_at(index, 7, edit shape)
+    _ = shape_at(index, 7, edit shape)
     best = max(best, cosine(target, shape))
   }
 

@@ -97,29 +97,53 @@ pub fn quantise(band: [i32], plan: Plan) -> Detail {
 }
 
 // Writes a band's coefficients. Each bit of `signs` gives the sign of one coefficient's noise.
-pub fn CodedBand.rebuild(self, signs: u64, edit band: [i32]) {
+pub simd fn CodedBand.rebuild(self, signs: u64, edit band: [i32]) {
   require 1 <= band.size <= max_width
 
-  band.fill(0)
-  if @energy == 0 { return }
+  if @energy == 0 {
+    band.fill(0)
+    return
+  }
 
   fine = ((2 * @detail.fine + 1) * log_steps / 2) >> @plan.fine_bits
   norm = fixed.root_of_log(@energy * log_steps + log_offset + fine)
-  var step = 0, noise = all_noise
-  if @plan.pulses > 0 {
-    pyramid.shape_at(@detail.index, @plan.pulses, edit band)
-    noise = @detail.noise
-    step = share_of(norm, all_noise - noise, sum_of_squares(band))
+  if @plan.pulses == 0 {
+    height = share_of(norm, all_noise, band.size)
+    for at, edit value in band { value = with_sign(height, signs, at) }
+    return
   }
 
-  height = if noise > 0 { share_of(norm, noise, band.count(value => value == 0)) } else { 0 }
+  tally = pyramid.shape_at(@detail.index, @plan.pulses, edit band)
+  step = share_of(norm, all_noise - @detail.noise, tally.squares)
+  height = if @detail.noise > 0 { share_of(norm, @detail.noise, tally.zeros) } else { 0 }
+
+  // No coefficient is larger than the band's norm, so the product never wraps.
   for at, edit value in band {
-    filler = if (signs >> at) & 1 == 0 { height } else { -height }
-    value = i32(if value == 0 { filler } else { value * step })
+    value = if value == 0 { with_sign(height, signs, at) } else { value *% step }
   }
 }
+
+inline fn with_sign(height: Height, signs: u64, at: Int) -> i32 {
+  if (signs >> at) & 1 == 0 { height } else { -height }
+}
+
+type Height = i32 where it >= 0
 
 // Returns the factor that gives a vector some eighths of norm², from its own sum of squares.
-fn share_of(norm: Int, eighths: Int, squares: Int) -> Int {
-  fixed.scale(norm, (eighths * (fixed.one * fixed.one / all_noise) / squares).isqrt())
+inline fn share_of(norm: Int, eighths: Int, squares: Int) -> Height {
+  inverse = if squares <= inverse_roots.size {
+    inverse_roots[squares - 1]
+  } else {
+    inverse_root(squares)
+  }
+
+  i32(fixed.scale(fixed.scale(norm, roots_of_eighths[eighths]), inverse))
 }
+
+fn inverse_root(number: Int) -> Int { (fixed.one * fixed.one / number).isqrt() }
+
+// Most shapes have few pulses, so this table saves most of the square roots.
+const inverse_roots = List.filled_by(512, below => inverse_root(below + 1))
+
+const roots_of_eighths =
+  List.filled_by(all_noise + 1, eighths => (fixed.one * fixed.one / all_noise * eighths).isqrt())
