@@ -15,9 +15,29 @@ pub type Player {
   after: Frame,
   samples: Samples,
 }
+  claim 0 <= @position < @clip.length and @frame == layout.frame_at(@clip.length, @position)
+  claim @before == clip.folded_frame(@clip, layout.frame_before(@clip.length, @frame))
+  claim @here == clip.folded_frame(@clip, @frame)
+  claim @after == clip.folded_frame(@clip, layout.frame_after(@clip.length, @frame))
+  claim @samples == lapped.unfold(@before, @here, @after)
+
+// What a loop sounds like at one place. It depends on nothing but the clip.
+pub spec fn sample_at(source: Clip, position: Int, channel: Int) -> i16 {
+  require 0 <= position < source.length, 0 <= channel < source.channels()
+
+  frame = layout.frame_at(source.length, position)
+  samples = lapped.unfold(
+    clip.folded_frame(source, layout.frame_before(source.length, frame)),
+    clip.folded_frame(source, frame),
+    clip.folded_frame(source, layout.frame_after(source.length, frame)),
+  )
+
+  samples[(position - layout.frame_start(source.length, frame)) * source.channels() + channel]
+}
 
 // Starts at any position, which wraps around the loop.
 pub fn Player.new(source: Clip, position: Int = 0) -> Player {
+  claim identical(result.clip, source) and result.position == position.floor_mod(source.length)
   claim never allocates
   claim never frees
 
@@ -32,6 +52,7 @@ pub fn Player.new(source: Clip, position: Int = 0) -> Player {
 
 // Jumps to any position, which wraps around the loop.
 pub fn Player.seek(edit self, position: Int) {
+  claim identical(@clip, old @clip) and @position == position.floor_mod(@clip.length)
   claim never allocates
   claim never frees
 
@@ -42,12 +63,31 @@ pub fn Player.seek(edit self, position: Int) {
 pub fn Player.play(edit self, edit out: [i16]) {
   require out.size % @clip.channels() == 0
 
+  claim identical(@clip, old @clip)
+  claim @position == (old @position + out.size / @clip.channels()) % @clip.length
+  claim every at in 0..out.size {
+    out[at] == sample_at(
+      @clip,
+      (old @position + at / @clip.channels()) % @clip.length,
+      at % @clip.channels(),
+    )
+  }
+
   claim never allocates
   claim never frees
 
   channels = @clip.channels()
   var done = 0
   while done < out.size {
+    invariant 0 <= done <= out.size and done % channels == 0
+    invariant identical(@clip, old @clip)
+    invariant @position == (old @position + done / channels) % @clip.length
+    invariant every at in 0..done {
+      out[at] == sample_at(@clip, (old @position + at / channels) % @clip.length, at % channels)
+    }
+
+    decreases out.size - done
+
     start = layout.frame_start(@clip.length, @frame)
     end = layout.frame_start(@clip.length, @frame + 1)
     count = min(end - @position, (out.size - done) / channels)
@@ -59,6 +99,9 @@ pub fn Player.play(edit self, edit out: [i16]) {
 }
 
 fn Player.enter_next_frame(edit self) {
+  claim identical(@clip, old @clip)
+  claim @position == layout.frame_start(@clip.length, old @frame + 1) % @clip.length
+
   frame = layout.frame_after(@clip.length, @frame)
   @frame = frame
   @position = layout.frame_start(@clip.length, frame)
