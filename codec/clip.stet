@@ -80,6 +80,9 @@ pub fn Clip.channels(self) -> Channels { @settings.channels }
 
 // Checks every frame, and not just the checksum, so that even a forged file can't fail as it plays.
 pub fn Clip.open(bytes: [u8]) -> Clip fails Damaged {
+  claim if succeeds { is_sealed(bytes) }
+  claim never allocates
+
   check_seal(bytes)
   length = Length.of(Int(bytes.load_le32(length_at))) else fail :bad_header
   settings = Settings {
@@ -93,8 +96,37 @@ pub fn Clip.open(bytes: [u8]) -> Clip fails Damaged {
   Clip { bytes, length, settings }
 }
 
-// Checks that the file is as it was when it was written.
+// Whether a file has the size and the checksum that it was written with.
+pub spec fn is_sealed(bytes: [u8]) -> Bool {
+  bytes.size >= header_size
+    and bytes[..checksum_at] == magic.bytes
+    and bytes.load_le64(size_at) == bytes.size
+    and bytes.load_le32(checksum_at) == crc.crc32_of(0, bytes[size_at..])
+}
+
+pub proof fn a_cut_breaks_the_seal(bytes: [u8], size: Int) {
+  require is_sealed(bytes), 0 <= size < bytes.size
+
+  claim not is_sealed(bytes[..size])
+}
+
+pub proof fn a_changed_byte_breaks_the_seal(bytes: [u8], at: Int, byte: u8) {
+  require is_sealed(bytes), 0 <= at < bytes.size, byte != bytes[at]
+
+  claim not is_sealed(bytes.with_item_at(at, byte))
+
+  if at >= size_at {
+    crc.crc32_shows_change(0, bytes[size_at..], at - size_at, byte)
+    prove bytes.with_item_at(at, byte)[size_at..]
+      == bytes[size_at..].with_item_at(at - size_at, byte)
+  } else {
+    prove bytes.with_item_at(at, byte)[size_at..] == bytes[size_at..]
+  }
+}
+
 fn check_seal(bytes: [u8]) fails Damaged {
+  claim succeeds == is_sealed(bytes)
+
   if not magic.starts_with(bytes.first_items(magic.size)) { fail :wrong_format }
   if bytes.size < header_size or u64(bytes.size) < bytes.load_le64(size_at) { fail :truncated }
   if u64(bytes.size) > bytes.load_le64(size_at) { fail :trailing_bytes }
