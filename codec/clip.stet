@@ -82,6 +82,7 @@ pub fn Clip.channels(self) -> Channels { @settings.channels }
 pub fn Clip.open(bytes: [u8]) -> Clip fails Damaged {
   claim if succeeds { is_sealed(bytes) }
   claim never allocates
+  claim never panics
 
   check_seal(bytes)
   length = Length.of(Int(bytes.load_le32(length_at))) else fail :bad_header

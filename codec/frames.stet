@@ -7,7 +7,7 @@ import cursor/low_bits { Reader, Writer }
 import ./bands { Bands, max_bands }
 import ./lapped { Frame }
 import ./layout { FrameLayout, FrameSize, Window, frame_size }
-import ./masking { Cutoff, Energy }
+import ./masking { Cutoff, Energy, Priority }
 import ./pyramid { Width }
 import ./quantiser { CodedBand, Detail, Plan }
 import ./sound { Channels, SampleRate, max_channels }
@@ -20,7 +20,7 @@ pub data Settings { sample_rate: SampleRate, channels: Channels, cutoff: Cutoff 
 pub data Malformed {}
 
 // A band's claim on the loop's bits.
-pub data Demand { width: Width, priority: Int }
+pub data Demand { width: Width, priority: Priority }
 
 pub fn Demand.plan(self, cutoff: Cutoff) -> Plan {
   Plan.within(masking.deserved_bits(@width, @priority, cutoff), @width)
@@ -124,17 +124,17 @@ inline fn read_with(
   for block in 0..shape.block_count() {
     (start, end) = shape.block(block)
     bands = Bands(end - start, shape.window)
-    var total = 0
+    var headroom = 1 << masking.max_energy
     for channel in 0..settings.channels {
       edit energies = by_channel[channel]
       for at in 0..bands.all().size {
         energy = predict(energies, block, at) + read_change(edit reader)
         energies[at] = Energy.of(energy) else fail Malformed {}
-        total += 1 << energies[at]
-      }
 
-      // No 16-bit sound is this loud, and a louder block could overflow the transform.
-      if total > 1 << masking.max_energy { fail Malformed {} }
+        // No 16-bit sound is this loud, and a louder block could overflow the transform.
+        headroom -= 1 << energies[at]
+        if headroom < 0 { fail Malformed {} }
+      }
 
       priorities = masking.priorities(bands, energies[..bands.all().size], settings.sample_rate)
       for at, band in bands.all() {
@@ -184,6 +184,8 @@ inline fn read_change(edit reader: Reader) -> Int fails Malformed {
 }
 
 inline fn read_bits(edit reader: Reader, count: Int) -> Int fails Malformed {
+  require 0 <= count <= pyramid.max_index_bits
+
   reader.unsigned(count) catch cursor.Error(_) { fail Malformed {} }
 }
 

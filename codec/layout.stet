@@ -71,5 +71,8 @@ pub fn FrameLayout.block_count(self) -> Int {
 pub fn FrameLayout.block(self, block: Int) -> (Int, Int) {
   require 0 <= block < @block_count()
 
+  claim 0 <= result.0 < result.1 <= @size
+  claim @window == :long or result.1 - result.0 <= dct.short_size
+
   (block * @size / @block_count(), (block + 1) * @size / @block_count())
 }

@@ -15,8 +15,11 @@ pub type Pulses = Int where 0 <= it <= max_pulses
 const fewer = count_vectors()
 const too_many = 1 << 60
 
-fn count_vectors() -> [[Int; max_pulses + 2]; max_width] {
-  var counts = [[0; max_pulses + 2]; max_width]
+type Count = Int where 0 <= it <= too_many
+type Counts = [[Count; max_pulses + 2]; max_width]
+
+fn count_vectors() -> Counts {
+  var counts: Counts = [[0; max_pulses + 2]; max_width]
   for k in 1..max_pulses + 2 {
     counts[0][k] = 1
     for n in 1..max_width {

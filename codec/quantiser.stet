@@ -9,7 +9,16 @@ import ./masking { Energy }
 import ./pyramid { Pulses, Width, max_width }
 
 // How a band's bits are spent. With no pulses, it costs nothing beyond its energy.
-pub data Plan { pulses: u8 = 0, index_bits: u8 = 0, fine_bits: u8 = 0, noise_bits: u8 = 0 }
+pub data Plan {
+  pulses: PlannedPulses = 0,
+  index_bits: FieldBits = 0,
+  fine_bits: FieldBits = 0,
+  noise_bits: FieldBits = 0,
+}
+
+// These are bytes to keep the table of plans small.
+pub type PlannedPulses = u8 where it <= pyramid.max_pulses
+pub type FieldBits = u8 where it <= pyramid.max_index_bits
 
 // What's stored for a band, apart from its energy. `fine` refines that, `index` numbers its shape,
 // and `noise` is how many eighths of its energy lie between the pulses.
@@ -25,7 +34,7 @@ const max_bits = pyramid.max_index_bits + max_fine_bits + noise_bits
 pub fn Plan.bits(self) -> Int { Int(@index_bits) + @fine_bits + @noise_bits }
 
 // Returns the plan with the most pulses that fits in some number of bits.
-pub fn Plan.within(bits: Int, width: Width) -> Plan { plans[width - 1][min(bits, max_bits)] }
+pub fn Plan.within(bits: Size, width: Width) -> Plan { plans[width - 1][min(bits, max_bits)] }
 
 const plans = plan_table()
 
@@ -33,8 +42,8 @@ fn plan_table() -> [[Plan; max_bits + 1]; max_width] {
   var table = [[Plan {}; max_bits + 1]; max_width]
   for width in 1..=max_width {
     for pulses in 1..=pyramid.max_pulses {
+      if pyramid.shape_count(width, pulses) > 1 << pyramid.max_index_bits { break }
       plan = plan_for(width, pulses)
-      if plan.index_bits > pyramid.max_index_bits { break }
       for bits in plan.bits()..=max_bits { table[width - 1][bits] = plan }
     }
   }
