@@ -53,6 +53,8 @@ pub fn overhead(length: Length) -> Int {
 pub fn pack(length: Length, settings: Settings, encoded: [List<u8>]) -> List<u8> {
   require encoded.size == layout.frame_count(length)
 
+  claim has_length(result, length)
+
   var file = List.filled(overhead(length), u8(0))
   for frame, bytes in encoded {
     if frame % group_frames == 0 { file.store_le64(group_at(frame), u64(file.size)) }
@@ -70,6 +72,11 @@ pub fn pack(length: Length, settings: Settings, encoded: [List<u8>]) -> List<u8>
   file
 }
 
+// Whether a file's header gives this length for its loop.
+pub spec fn has_length(bytes: [u8], length: Int) -> Bool {
+  bytes.size >= header_size and bytes.load_le32(length_at) == length
+}
+
 fn group_at(frame: Int) -> Int { header_size + frame / group_frames * group_size }
 
 // A compressed loop that has been checked from end to end. It borrows the file's bytes.
@@ -80,7 +87,7 @@ pub fn Clip.channels(self) -> Channels { @settings.channels }
 
 // Checks every frame, and not just the checksum, so that even a forged file can't fail as it plays.
 pub fn Clip.open(bytes: [u8]) -> Clip fails Damaged {
-  claim if succeeds { is_sealed(bytes) }
+  claim if succeeds { is_sealed(bytes) and has_length(bytes, result.length) }
   claim never allocates
   claim never panics
 

@@ -24,6 +24,8 @@ BitRateTooLow is Shown {
 }
 
 pub fn encode(input: Sound, bit_rate: BitRate) -> List<u8> fails BitRateTooLow {
+  claim if succeeds { clip.has_length(result, input.samples.size / input.channels) }
+
   length = input.length()
   windows = attacks.choose_windows(input)
   var demands = List<Demand>(), fixed_bits = 8 * clip.overhead(length)
