@@ -12,3 +12,11 @@
 5. A truncated or damaged file is refused when I open it, and never crashes my game.
 6. Playing never allocates.
 7. A file is never larger than the bit rate that I asked for allows.
+
+## Other rules
+- A loop has from 1 to 2^32 - 1 samples in each channel, which is over a day at 48 kHz.
+- The bit rate covers the whole file, header included. A loop of under a tenth of a second may use the bytes of a tenth.
+- The bit rate is a ceiling. A simple sound may need less, and above about 90 kbit/s for each channel at 48 kHz, a higher rate adds little.
+- A position outside the loop, even a negative one, wraps around it.
+- Digital silence stays silent, and a sound that quantisation pushes past full scale clips.
+- A saved file always gives the same samples. Changing the bands, the masking model or the quantiser needs a new format.

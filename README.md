@@ -1,3 +1,80 @@
 # ambience
 
-A fixed-point lossy codec for a game's looping background sound. SPEC.md describes it.
+A fixed-point lossy codec for a game's looping background sound, such as rain, wind or a market. It
+stores 16-bit mono or stereo loops of any length, at a 24th of their size by default, and plays them
+with no join, straight from the compressed bytes.
+
+## Using it
+
+Add the package with `stet add PATH/TO/THIS/FOLDER local/ambience`.
+
+```stet
+import local/ambience { Clip, Player, Sound }
+
+fn main() {
+  // When you build your assets, encode one pass of the loop. This one is a second of a buzz.
+  samples = List.filled_by(48_000, at => i16(at % 200 * 50 - 5000))
+  file = ambience.encode(Sound { sample_rate: 48_000, channels: 1, samples }, bit_rate: 32)
+
+  // When a level loads, open the file. This fails with Damaged if it's truncated or changed.
+  clip = Clip.open(file)
+  var player = Player(clip, position: 47_900)
+
+  // In the audio callback, fill a buffer. The loop never ends.
+  var buffer = [i16(0); 256]
+  player.play(edit buffer)
+  Console.print("{file.size} bytes, now at {player.position}")
+}
+```
+
+| Call | What it does |
+|-|-|
+| `encode(sound, bit_rate: 32)` | Returns a file. The rate is in kbit/s for each channel, and 12 to 64 suits 48 kHz. If it's too low, `BitRateTooLow` says what's needed. |
+| `Clip.open(bytes)` | Checks a whole file, and borrows it. A clip has `length`, `sample_rate()` and `channels()`. |
+| `Player(clip, position: 0)` | Starts anywhere. A player is about 29 KB, and any number can share a clip. |
+| `player.play(edit out)`, `player.seek(position)` | Fills a buffer, or jumps. |
+| `decode(clip)` | Returns one whole pass as a list. |
+| `bypass(sound)` | Runs the transform there and back, with no quantisation. |
+
+Lengths and positions count the samples of one channel. In stereo, left and right alternate, so
+samples and buffers need an even size. An odd one is a caller's mistake and panics, as does an empty
+sound. A recording should already loop, since the codec keeps any click that it has at its ends.
+
+## The demo
+
+    stet build examples/demo.stet -o tmp/demo && tmp/demo
+
+That synthesises the three scenes, and writes each to demo/ as an original WAV, a compressed file,
+and a WAV of two passes, with the join in the middle.
+
+## How it works
+
+A loop is a ring of frames of 1,024 samples. The last two share what's left over, so nothing is
+padded, and the last overlaps the first like any other pair. Each frame is one MDCT block, or eight
+around a sudden sound. Each band is an energy and a pyramid-quantised shape, and what gets too few
+bits is filled with noise of the right energy. The masking model runs on the stored energies, in
+the player too, so a file needn't say where its bits went. FORMAT.md has the bytes.
+
+On one core of a server's Xeon, with 48 kHz stereo at the default rate, three minutes encode in
+0.5 s and open in 15 ms, and half an hour plays in 1.8 s. A loop's last two frames cost more, at up
+to about 0.2 ms each, so a loop of under a twentieth of a second takes 2 to 4% of a core.
+
+## What's proved
+
+- A clip has the length of the sound that was encoded, and `decode` returns that many samples.
+- A player goes around in exactly that length. Each sample depends only on the clip and its place in
+  the loop, whatever the pass, the starting point, the seeks and the buffers' sizes were.
+- A file that opens is refused once it's cut short anywhere, or any one byte is changed.
+- No bytes can make `Clip.open` panic.
+- Opening, starting, seeking and playing never allocate.
+
+## What's only tested or checked
+
+- With quantisation bypassed, each sample comes back to within one step, across window switches and
+  the join. The transform is also compared with a floating-point MDCT.
+- An encoded file opens, and one that opens plays without a panic or an overflow, even if it was
+  forged. The transforms' inner loops have no overflow guards, and rely on a limit that `open` checks.
+- The sound is close to the original, has no click or extra error at the join, and has no noise
+  ahead of a drip. These are measurements, and nobody has judged it by ear.
+- Damage to several bytes is left to a CRC-32, which misses about one case in four billion.
+- That a file fits its bit rate is checked on every call of `encode`.
