@@ -125,10 +125,6 @@ pub proof fn a_changed_byte_breaks_the_seal(bytes: [u8], at: Int, byte: u8) {
 
   if at >= size_at {
     crc.crc32_shows_change(0, bytes[size_at..], at - size_at, byte)
-    prove bytes.with_item_at(at, byte)[size_at..]
-      == bytes[size_at..].with_item_at(at - size_at, byte)
-  } else {
-    prove bytes.with_item_at(at, byte)[size_at..] == bytes[size_at..]
   }
 }
 

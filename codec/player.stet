@@ -80,7 +80,6 @@ pub fn Player.play(edit self, edit out: [i16]) {
   var done = 0
   while done < out.size {
     invariant 0 <= done <= out.size and done % channels == 0
-    invariant identical(@clip, old @clip)
     invariant @position == (old @position + done / channels) % @clip.length
     invariant every at in 0..done {
       out[at] == sample_at(@clip, (old @position + at / channels) % @clip.length, at % channels)
