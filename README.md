@@ -66,7 +66,7 @@ to about 0.2 ms each, so a loop of under a twentieth of a second takes 2 to 4% o
   the loop, whatever the pass, the starting point, the seeks and the buffers' sizes were.
 - A file that opens is refused once it's cut short anywhere, or any one byte is changed.
 - No bytes can make `Clip.open` panic.
-- Opening, starting, seeking and playing never allocate.
+- Opening, starting, seeking and playing never allocate, and a call of `play` always ends.
 
 ## What's only tested or checked
 

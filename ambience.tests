@@ -16,3 +16,9 @@ test "a clip says what was encoded, and decodes to the same length" {
   expect opened.length == 5001 and opened.sample_rate() == 44_100 and opened.channels() == 2
   expect decode(opened).size == samples.size
 }
+
+test "failures say what's wrong" {
+  expect "{Damaged.truncated}" == "the file is incomplete"
+  expect "{Damaged.bad_frame(7)}" == "frame 7 of the file is impossible"
+  expect "{BitRateTooLow { needed: 9 }}" == "this sound needs at least 9 kbit/s for each channel"
+}

@@ -75,6 +75,7 @@ pub fn Player.play(edit self, edit out: [i16]) {
 
   claim never allocates
   claim never frees
+  claim terminates
 
   channels = @clip.channels()
   var done = 0
