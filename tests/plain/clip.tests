@@ -1,0 +1,78 @@
+// The file that holds a loop's frames, and a decoder for a whole pass.
+
+import crc
+import ./frames { Settings }
+import ./lapped
+import ./layout { Length }
+
+const magic = "AMB1"
+
+// Where the header's fields are. The checksum covers everything from size_at on.
+const checksum_at = 4
+const size_at = 8
+const length_at = 16
+const sample_rate_at = 20
+const cutoff_at = 24
+const channels_at = 26
+const header_size = 27
+
+// The index has an offset for each group of frames, and a size for each frame.
+const group_frames = 32
+const group_size = 8 + 2 * group_frames
+
+// Returns the size of a file's header and index.
+pub fn overhead(length: Length) -> Int {
+  count = layout.frame_count(length)
+  header_size + 8 * count.ceil_div(group_frames) + 2 * count
+}
+
+// Returns the file that holds some encoded frames.
+pub fn pack(length: Length, settings: Settings, encoded: [List<u8>]) -> List<u8> {
+  require encoded.size == layout.frame_count(length)
+
+  var file = List.filled(overhead(length), u8(0))
+  for frame, bytes in encoded {
+    if frame % group_frames == 0 { file.store_le64(group_at(frame), u64(file.size)) }
+    file.store_le16(group_at(frame) + 8 + 2 * (frame % group_frames), u16(bytes.size))
+    file.extend(bytes)
+  }
+
+  file[..checksum_at].copy_from(magic)
+  file.store_le64(size_at, u64(file.size))
+  file.store_le32(length_at, u32(length))
+  file.store_le32(sample_rate_at, u32(settings.sample_rate))
+  file.store_le16(cutoff_at, u16.wrap(settings.cutoff))
+  file[channels_at] = u8(settings.channels)
+  file.store_le32(checksum_at, crc.crc32(0, file[size_at..]))
+  file
+}
+
+fn group_at(frame: Int) -> Int { header_size + frame / group_frames * group_size }
+
+// Fails if a frame is malformed. The header and the index have to be sound.
+pub fn decode(file: [u8]) -> List<i16> fails frames.Malformed {
+  length = Int(file.load_le32(length_at))
+  settings = Settings {
+    sample_rate: Int(file.load_le32(sample_rate_at)),
+    channels: Int(file[channels_at]),
+    cutoff: Int(i16.wrap(file.load_le16(cutoff_at))),
+  }
+
+  var start = overhead(length), folded = List<lapped.Frame>(), samples = List<i16>()
+  for index in 0..layout.frame_count(length) {
+    end = start + file.load_le16(group_at(index) + 8 + 2 * (index % group_frames))
+    seed = (u64(file.load_le32(checksum_at)) << 32) +% (u64(index) << 16)
+    var frame = frames.decode(file[start..end], layout.size_of_frame(length, index), settings, seed)
+    frame.transform_blocks()
+    folded.push(frame)
+    start = end
+  }
+
+  for index, here in folded {
+    before = folded[layout.frame_before(length, index)]
+    after = folded[layout.frame_after(length, index)]
+    samples.extend(lapped.unfold(before, here, after)[..here.layout.size * here.channels])
+  }
+
+  samples
+}

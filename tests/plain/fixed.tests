@@ -1,0 +1,104 @@
+// Fixed-point arithmetic. Every result is an exact integer, so every machine gets the same samples.
+
+// A fraction is stored as a multiple of 2^-30.
+pub const fraction_bits = 30
+pub const one = 1 << fraction_bits
+pub const root_half = (one * one / 2).isqrt()
+
+// An angle is stored as a multiple of 2^-32 of a turn.
+const quarter_turn = 1 << 30
+const half_pi = 1_686_629_713
+
+// A point on the unit circle.
+pub data Rotation { cos: i32, sin: i32 }
+
+// Divides by 2^bits, and rounds to the nearest whole number.
+pub fn round_off(value: Int, bits: Int) -> Int {
+  require 1 <= bits <= 62
+
+  (value + (1 << (bits - 1))) >> bits
+}
+
+// The same as round_off, for the transforms' inner loops, where guards cost too much. They
+// keep a signal's norm, so a limit on that shows that the result fits.
+pub fn narrow(value: Int, bits: Int) -> i32 {
+  require 1 <= bits <= 31
+
+  i32.wrap(u64.wrap(value +% (1 << (bits - 1))) >> bits)
+}
+
+pub fn times_root_half(value: i32) -> i32 { narrow(Int(value) * root_half, fraction_bits) }
+
+// Multiplies a value by a fraction.
+pub fn scale(value: Int, fraction: Int) -> Int { round_off(value * fraction, fraction_bits) }
+
+// Returns the rotation by numerator / denominator of a turn.
+pub fn turn(numerator: Int, denominator: Int) -> Rotation {
+  require 0 < denominator <= 1 << 30
+
+  angle = (numerator.floor_mod(denominator) << 32) / denominator
+  sin = quarter_sine(angle % quarter_turn)
+  cos = quarter_sine(quarter_turn - angle % quarter_turn)
+  match angle / quarter_turn {
+    0 => Rotation { cos, sin }
+    1 => Rotation { cos: -sin, sin: cos }
+    2 => Rotation { cos: -cos, sin: -sin }
+    else => Rotation { cos: sin, sin: -cos }
+  }
+}
+
+// Returns the sine of a fraction of a right angle, by its Taylor series up to the 15th power.
+pub fn quarter_sine(fraction: Int) -> i32 {
+  require 0 <= fraction <= one
+
+  radians = scale(fraction, half_pi)
+  square = scale(radians, radians)
+  var series = one
+  for divisor in [14 * 15, 12 * 13, 10 * 11, 8 * 9, 6 * 7, 4 * 5, 2 * 3] {
+    series = one - scale(series, square) / divisor
+  }
+
+  // Rounding can take the series just past 1.
+  i32(min(scale(radians, series), one))
+}
+
+// Logarithms have this many steps for each doubling.
+pub const log_steps = 64
+
+// Returns log_steps × log₂(value), rounded down. Each squaring gives one more bit of it.
+pub fn log(value: Int) -> Int {
+  require value > 0
+
+  var result = value.bit_width() - 1
+  var mantissa = if result > fraction_bits {
+    value >> (result - fraction_bits)
+  } else {
+    value << (fraction_bits - result)
+  }
+
+  for _ in 0..log_steps.trailing_zeros() {
+    mantissa = (mantissa * mantissa) >> fraction_bits
+    carry = mantissa >> (fraction_bits + 1)
+    result = 2 * result + carry
+    mantissa >>= carry
+  }
+
+  result
+}
+
+// Returns the square root of the number whose logarithm is given, rounded down.
+pub fn root_of_log(logarithm: Int) -> Int {
+  require 0 <= logarithm < 2 * log_steps * 32
+
+  (roots[logarithm % (2 * log_steps)] << (logarithm / (2 * log_steps))) >> fraction_bits
+}
+
+// These are the fractions from 1 up to 2, in equal ratios.
+const roots = root_table()
+
+fn root_table() -> [Int; 2 * log_steps] {
+  var ratio = 2 * one, table = [one; 2 * log_steps]
+  for _ in 0..table.size.trailing_zeros() { ratio = (ratio * one).isqrt() }
+  for at in 1..table.size { table[at] = scale(table[at - 1], ratio) }
+  table
+}

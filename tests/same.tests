@@ -1,0 +1,97 @@
+// Compares the package with the plain codec in plain/, which is the code from before it was tuned.
+// They have to agree on every byte and every sample.
+
+import ambience { BitRate, Channels, Clip, SampleRate, Sound }
+import crc
+import random
+import ../examples/scenes { Scene }
+import ./plain/attacks
+import ./plain/clip
+import ./plain/encoder
+import ./plain/lapped
+
+fn expect_same(sound: Sound, bit_rate: BitRate) {
+  expect ambience.bypass(sound) == lapped.round_trip(sound, attacks.choose_windows(sound))
+  file = encoder.encode(sound, bit_rate) catch e {
+    expect ambience.encode(sound, bit_rate) fails ambience.BitRateTooLow { needed: e.needed }
+    return
+  }
+
+  expect ambience.encode(sound, bit_rate) == file
+  expect ambience.decode(Clip.open(file)) == clip.decode(file)
+}
+
+test "each scene gives the plain codec's bytes and samples" {
+  samples = each(Scene.all).synthesise(9001)
+  expect_same(Sound { sample_rate: 48_000, channels: each(1, 2), samples }, each(16, 32, 64, 200))
+}
+
+test "so does a loop whose index has several groups" {
+  samples = Scene.market.synthesise(70_001)
+  expect_same(Sound { sample_rate: 48_000, channels: 2, samples }, 32)
+}
+
+// Some of these are as loud as a sound can be, and some give many coefficients the same size.
+type Texture = silence | hiss | noise | square | clicks | centred
+
+fn Texture.sample(self, at: Int, period: Int, edit rng: random.Rng) -> i16 {
+  i16(match self {
+    :silence => 0
+    :hiss => rng.below(5) - 2
+    :noise => rng.below(65_536) - 32_768
+    :square => if at / period % 2 == 0 { 32_767 } else { -32_768 }
+    :clicks => if at % (7 * period) == 0 { 30_000 } else { 0 }
+    :centred => at / 2 * (at / 2) * period % 20_011 - 10_000
+  })
+}
+
+// Returns a sound that changes its texture now and then.
+fn patchwork(size: Size, seed: Int) -> List<i16> {
+  var rng = random.new(seed), samples = List<i16>()
+  while samples.size < size {
+    (texture, period) = (Texture.all[rng.below(Texture.all.size)], 1 << rng.below(12))
+    for at in 0..rng.below(6000) { samples.push(texture.sample(at, period, edit rng)) }
+  }
+
+  samples.truncate(size)
+  samples
+}
+
+test "so do loops of the lengths where the frames change" {
+  length = each(1, 2, 7, 9, 127, 128, 129, 1023, 1024, 1025, 2047, 3072, 3073, 4095, 4096, 5121)
+  channels = each(1, 2)
+  samples = patchwork(length * channels, length)
+  expect_same(Sound { sample_rate: 48_000, channels, samples }, 64)
+}
+
+test "so does each texture by itself" {
+  var rng = random.new(1)
+  (texture, period, channels) = (each(Texture.all), each(1, 9999), each(1, 2))
+  samples = List.filled_by(5500 * channels, at => texture.sample(at, period, edit rng))
+  expect_same(Sound { sample_rate: 48_000, channels, samples }, 100)
+}
+
+test "so does any sound" (channels: Channels, odd_rate: SampleRate, seed: Int) {
+  var rng = random.new(seed)
+  samples = patchwork((1 + rng.below(8000)) * channels, seed)
+  sample_rate = [8000, 44_100, 48_000, 96_000, odd_rate][rng.below(5)]
+  expect_same(Sound { sample_rate, channels, samples }, 1 + rng.below(4 << rng.below(8)))
+}
+
+test "a forged frame is refused or played as it is by the plain codec" (seed: Int) {
+  var rng = random.new(seed)
+  (length, channels) = (1 + rng.below(5000), 1 + rng.below(2))
+  sound = Sound { sample_rate: 48_000, channels, samples: patchwork(length * channels, seed) }
+  original = ambience.encode(sound, 40 + rng.below(80))
+  for _ in 0..8 {
+    var file = copy original
+    file[rng.between(clip.overhead(length), file.size - 1)] ^= u8(1) << rng.below(8)
+    file.store_le32(4, crc.crc32(0, file[8..]))
+    expected = clip.decode(file) catch _ {
+      expect Clip.open(file) fails :bad_frame(_)
+      continue
+    }
+
+    expect ambience.decode(Clip.open(file)) == expected
+  }
+}
