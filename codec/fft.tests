@@ -3,8 +3,14 @@ import random
 
 // Checks some bins against the transform's definition, in floating point.
 fn expect_definition<n>(signal: Signal<n>, step: Int) {
-  var scratch = copy signal
-  result = transform(edit scratch)
+  var result = copy signal
+  if n == 64 {
+    bins = transform_64(load_four(signal.re, signal.im, 0, lanes))
+    store_four(bins, edit result.re, edit result.im, 0, lanes)
+  } else {
+    transform(edit result)
+  }
+
   for bin in 0..n by step {
     var re = 0.0, im = 0.0
     for at in 0..n {

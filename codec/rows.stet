@@ -1,0 +1,122 @@
+// Arithmetic on rows of 16 numbers, which become vectors in a `simd fn`.
+
+import ./fixed { Rotation }
+
+pub const lanes = 16
+pub type Row = [i32; lanes]
+
+pub inline fn row_by(value_at: fn(Int) -> i32) -> Row {
+  var row: Row = [0; lanes]
+  for lane in 0..lanes { row[lane] = value_at(lane) }
+  row
+}
+
+pub inline fn load(values: [i32], at: Int) -> Row {
+  require 0 <= at <= values.size - lanes
+
+  row_by(lane => values[at + lane])
+}
+
+pub inline fn store(edit values: [i32], at: Int, row: Row) {
+  require 0 <= at <= values.size - lanes
+
+  for lane in 0..lanes { values[at + lane] = row[lane] }
+}
+
+// The transforms keep a signal's norm, so the limit on that shows that these never wrap.
+pub inline fn sum(a: Row, b: Row) -> Row { row_by(lane => a[lane] +% b[lane]) }
+pub inline fn gap(a: Row, b: Row) -> Row { row_by(lane => a[lane] -% b[lane]) }
+
+pub inline fn reversed(row: Row) -> Row { row_by(lane => row[lanes - 1 - lane]) }
+
+// Takes numbers from two rows in turn.
+pub inline fn zip(a: Row, b: Row) -> (Row, Row) {
+  (
+    row_by(lane => if lane % 2 == 0 { a[lane / 2] } else { b[lane / 2] }),
+    row_by(lane => if lane % 2 == 0 { a[8 + lane / 2] } else { b[8 + lane / 2] }),
+  )
+}
+
+// Products need twice the room, so a row's even and odd lanes are multiplied apart.
+type Wide = [Int; lanes / 2]
+
+// Returns the top 32 bits of each lane's product, which `product` gives from the lane's parity and
+// its place among the lanes of that parity.
+inline fn tops_by(product: fn(Int, Int) -> Int) -> Row {
+  even = halves_by(k => product(0, k))
+  odd = halves_by(k => product(1, k))
+  row_by(lane => if lane % 2 == 0 { even[lane + 1] } else { odd[lane] })
+}
+
+inline fn halves_by(number_at: fn(Int) -> Int) -> Row {
+  var numbers: Wide = [0; lanes / 2], row: Row = [0; lanes]
+  for k in 0..lanes / 2 { numbers[k] = number_at(k) }
+  for k in 0..lanes / 2 {
+    (row[2 * k], row[2 * k + 1]) = (i32.wrap(numbers[k]), i32.wrap(numbers[k] >> 32))
+  }
+
+  row
+}
+
+// Adding this rounds a product's top 32 bits to the nearest.
+const half = 1 << 31
+
+// Does fixed.times_root_half in each lane. 2^32 √½ is too large for a lane, but 2^32 (√½ - 1)
+// isn't.
+pub inline fn times_root_half(row: Row) -> Row {
+  excess = 4 * (fixed.root_half - fixed.one)
+  sum(row, tops_by((parity, k) => Int(row[2 * k + parity]) * excess + half))
+}
+
+// Sixteen rotations, ready to multiply a row's even and odd lanes. They're doubled, so that a
+// result needs no shift, and the cosine is negated, since an i32 can hold -2^31 and not 2^31.
+pub type Turns { minus_cos: [Wide; 2], sin: [Wide; 2] }
+
+pub fn Turns.by(rotation_at: fn(Int) -> Rotation) -> Turns {
+  var turns = Turns { minus_cos: [[0; lanes / 2]; 2], sin: [[0; lanes / 2]; 2] }
+  for lane in 0..lanes {
+    rotation = rotation_at(lane)
+    turns.minus_cos[lane % 2][lane / 2] = i32(-2 * Int(rotation.cos))
+    turns.sin[lane % 2][lane / 2] = i32(2 * Int(rotation.sin))
+  }
+
+  turns
+}
+
+// Returns a row times a cosine or a sine, in one lane. Turns.by made sure that those fit an i32.
+inline fn times(row: Row, factors: [Wide; 2], parity: Int, k: Int) -> Int {
+  Int(row[2 * k + parity]) * i32.wrap(factors[parity][k])
+}
+
+// Sixteen complex numbers.
+pub data Points { re: Row, im: Row }
+
+pub inline fn Points.load(re: [i32], im: [i32], at: Int) -> Points {
+  Points { re: load(re, at), im: load(im, at) }
+}
+
+pub inline fn Points.store(self, edit re: [i32], edit im: [i32], at: Int) {
+  store(edit re, at, @re)
+  store(edit im, at, @im)
+}
+
+pub inline fn Points.plus(self, other: Points) -> Points {
+  Points { re: sum(@re, other.re), im: sum(@im, other.im) }
+}
+
+pub inline fn Points.minus(self, other: Points) -> Points {
+  Points { re: gap(@re, other.re), im: gap(@im, other.im) }
+}
+
+// Returns half of each point's rotation, rounded to the nearest.
+pub inline fn Points.half_rotated(self, turns: Turns) -> Points {
+  Points {
+    re: tops_by((p, k) => half -% times(@re, turns.minus_cos, p, k) -% times(@im, turns.sin, p, k)),
+    im: tops_by((p, k) => half +% times(@re, turns.sin, p, k) -% times(@im, turns.minus_cos, p, k)),
+  }
+}
+
+// The parts have to be under 2^30.
+pub inline fn Points.rotated(self, turns: Turns) -> Points { @plus(self).half_rotated(turns) }
+
+pub inline fn Points.conjugate(self) -> Points { Points { re: @re, im: gap([0; lanes], @im) } }
