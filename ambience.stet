@@ -5,10 +5,10 @@ pub module
 import ./codec/attacks
 import ./codec/clip
 import ./codec/encoder
-import ./codec/lapped
 import ./codec/layout
 import ./codec/player
 import ./codec/sound
+import ./codec/steady
 
 pub type Sound = sound.Sound
 pub type Channels = sound.Channels
@@ -37,4 +37,4 @@ pub fn decode(source: Clip) -> List<i16> {
 
 // Runs a sound through the encoder's windows and transform and back, with quantisation bypassed.
 // Each sample comes back to within one step.
-pub fn bypass(input: Sound) -> List<i16> { lapped.round_trip(input, attacks.choose_windows(input)) }
+pub fn bypass(input: Sound) -> List<i16> { steady.round_trip(input, attacks.choose_windows(input)) }

@@ -157,8 +157,7 @@ fn stored_size(bytes: [u8], frame: Int) -> Int {
   bytes.load_le16(group_at(frame) + 8 + 2 * (frame % group_frames))
 }
 
-// Returns a frame's folded samples.
-pub fn folded_frame(clip: Clip, frame: Int) -> Frame {
+pub fn coefficients(clip: Clip, frame: Int) -> Frame {
   require 0 <= frame < layout.frame_count(clip.length)
 
   var start = Int(clip.bytes.load_le64(group_at(frame)))
@@ -168,10 +167,7 @@ pub fn folded_frame(clip: Clip, frame: Int) -> Frame {
   // The checksum is in the seed, so that two loops that play together don't share their noise.
   seed = (u64(clip.bytes.load_le32(checksum_at)) << 32) +% (u64(frame) << 16)
   size = layout.size_of_frame(clip.length, frame)
-  var result = frames.decode(bytes, size, clip.settings, seed) catch _ {
+  frames.decode(bytes, size, clip.settings, seed) catch _ {
     panic("every frame was checked when the clip was opened")
   }
-
-  result.transform_blocks()
-  result
 }

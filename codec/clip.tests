@@ -36,7 +36,7 @@ test "each frame is found, in any group of the index" {
   clip = Clip.open(file)
   expect clip.length == 1024 * count - 5 and clip.sample_rate() == 44_100 and clip.channels() == 1
   for frame in 0..count {
-    expect folded_frame(clip, frame).values[0].any(value => value != 0) == (frame == count - 1)
+    expect coefficients(clip, frame).values[0].any(value => value != 0) == (frame == count - 1)
   }
 }
 
@@ -102,10 +102,12 @@ test "the loudest frames that a file may hold play without overflow" {
 
   loud = Settings { ..settings, channels: 2, cutoff: masking.lowest_cutoff }
   file = pack(length, loud, [frames.encode(frame, loud)])
-  folded = folded_frame(Clip.open(file), 0)
-  expect lapped.unfold(folded, folded, folded).has(32_767)
+  opened = Clip.open(file)
+  expect lapped.synthesise_seam(length, index => coefficients(opened, index)).has(32_767)
 
   // A sum that wrapped inside the transform would change the frame's energy.
-  coefficients = frames.decode(file[overhead(length)..], length, loud, 0)
-  expect (energy(folded) / energy(coefficients) - 1.0).abs() < 1e-5
+  decoded = coefficients(opened, 0)
+  var folded = copy decoded
+  folded.transform_blocks()
+  expect (energy(folded) / energy(decoded) - 1.0).abs() < 1e-5
 }

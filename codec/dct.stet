@@ -3,7 +3,7 @@
 import hint
 import ./fft { Signal }
 import ./fixed { Rotation }
-import ./rows { Points, Turns, lanes }
+import ./rows { Points, Row, Turns, lanes }
 
 // The two sizes that nearly all blocks have.
 pub const long_size = 1024
@@ -27,11 +27,13 @@ pub fn transform(edit block: [i32]) {
   if block.size == 1 { return }
 
   if block.size == long_size {
-    var pairs = pair_up<long_size / 2>(block)
+    var pairs = Signal<long_size / 2>.zero()
+    pair_up(block, edit pairs)
     transform_long(edit pairs)
     unpair(pairs, edit block)
   } else if block.size == short_size {
-    var pairs = pair_up<short_size / 2>(block)
+    var pairs = Signal<short_size / 2>.zero()
+    pair_up(block, edit pairs)
     transform_shorts(edit pairs)
     unpair(pairs, edit block)
   } else if block.size < short_size {
@@ -43,19 +45,23 @@ pub fn transform(edit block: [i32]) {
 
 // Packs values into half as many complex numbers, so that one Fourier transform does the job. The
 // real parts are the even values, and the imaginary parts are the odd ones, from last to first.
-pub simd fn pair_up<n>(values: [i32]) -> Signal<n> {
+pub simd fn pair_up<n>(values: [i32], edit pairs: Signal<n>) {
   require values.size == 2 * n, n % lanes == 0
 
-  var pairs = Signal<n>.zero()
+  pair_up_by(edit pairs, at => rows.load(values, at))
+}
+
+// Does the same, given the row of values that starts at any place.
+pub inline fn pair_up_by<n>(edit pairs: Signal<n>, row_at: fn(Int) -> Row) {
+  require n % lanes == 0
+
   for at in 0..n by lanes {
-    (a, b) = (rows.load(values, 2 * at), rows.load(values, 2 * at + lanes))
+    (a, b) = (row_at(2 * at), row_at(2 * at + lanes))
     even = rows.row_by(lane => if lane < 8 { a[2 * lane] } else { b[2 * lane - 16] })
     odd = rows.row_by(lane => if lane < 8 { b[15 - 2 * lane] } else { a[31 - 2 * lane] })
     rows.store(edit pairs.re, at, even)
     rows.store(edit pairs.im, n - lanes - at, odd)
   }
-
-  pairs
 }
 
 pub simd fn unpair<n>(pairs: Signal<n>, edit values: [i32]) {
@@ -70,18 +76,9 @@ pub simd fn unpair<n>(pairs: Signal<n>, edit values: [i32]) {
 
 // Transforms a long block that has been paired up.
 pub fn transform_long(edit pairs: Signal<long_size / 2>) {
-  rotate(edit pairs.re, edit pairs.im, long_turns)
+  rows.rotate(edit pairs.re, edit pairs.im, long_turns)
   fft.transform(edit pairs)
   rotate_and_conjugate(edit pairs.re, edit pairs.im, long_turns)
-}
-
-simd fn rotate(edit re: [i32], edit im: [i32], turns: [Turns]) {
-  require re.size == lanes * turns.size, im.size == re.size
-
-  hint.no_inline()
-  for row, turn in turns {
-    Points.load(re, im, row * lanes).rotated(turn).store(edit re, edit im, row * lanes)
-  }
 }
 
 simd fn rotate_and_conjugate(edit re: [i32], edit im: [i32], turns: [Turns]) {

@@ -7,9 +7,9 @@
 import ./attacks
 import ./clip
 import ./frames { Demand, Settings }
-import ./lapped
 import ./masking { Cutoff }
 import ./sound { Sound }
+import ./steady
 
 // Kilobits a second, for each channel.
 pub type BitRate = Int where 1 <= it <= 0xffff
@@ -29,12 +29,10 @@ pub fn encode(input: Sound, bit_rate: BitRate) -> List<u8> fails BitRateTooLow {
   length = input.length()
   windows = attacks.choose_windows(input)
   var demands = List<Demand>(), fixed_bits = 8 * clip.overhead(length)
-  for frame in 0..windows.size {
-    coefficients = lapped.analyse(input, windows, frame)
-
+  steady.analyse_each(input, windows, 0, windows.size, (_, edit coefficients) => {
     // Up to seven bits may pad a frame to a whole byte.
     fixed_bits += frames.survey(coefficients, input.sample_rate, edit demands) + 7
-  }
+  })
 
   allowed = allowed_size(input, bit_rate)
   if fixed_bits > 8 * allowed {
@@ -43,8 +41,9 @@ pub fn encode(input: Sound, bit_rate: BitRate) -> List<u8> fails BitRateTooLow {
 
   cutoff = lowest_cutoff_within(8 * allowed - fixed_bits, demands)
   settings = Settings { sample_rate: input.sample_rate, channels: input.channels, cutoff }
-  encoded = List.filled_by(windows.size, frame => {
-    frames.encode(lapped.analyse(input, windows, frame), settings)
+  var encoded = List<List<u8>>()
+  steady.analyse_each(input, windows, 0, windows.size, (_, edit coefficients) => {
+    encoded.push(frames.encode(coefficients, settings))
   })
 
   file = clip.pack(length, settings, encoded)

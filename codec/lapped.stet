@@ -4,10 +4,13 @@
 // rotations that follow the window's slope. Then each block gets its own cosine transform. Both
 // stages are orthogonal whatever the blocks' sizes are, so window switches and the loop's join need
 // no special cases.
+//
+// This module takes frames of any size, and is used in a loop's seam. steady.stet gives the same
+// answers faster, for the full frames that make up the rest.
 
 import ./dct
 import ./fixed { Rotation }
-import ./layout { FrameLayout, Window, frame_size }
+import ./layout { FrameLayout, Length, Window, frame_size }
 import ./sound { Channels, Sound, max_channels }
 
 // Samples get this many fraction bits, which absorb the transform's rounding errors.
@@ -20,20 +23,20 @@ pub data Frame {
   values: [[i32; frame_size]; max_channels],
 }
 
-// A frame's finished samples. In stereo, left and right alternate.
-pub type Samples = [i16; frame_size * max_channels]
-
-pub fn Frame.silent(layout: FrameLayout, channels: Channels) -> Frame {
+pub inline fn Frame.silent(layout: FrameLayout, channels: Channels) -> Frame {
   Frame { layout, channels, values: [[0; frame_size]; max_channels] }
 }
 
 // Returns the coefficients of one frame of a loop, given the windows of all its frames.
 pub fn analyse(sound: Sound, windows: [Window], frame: Int) -> Frame {
-  before = load(sound, windows, layout.frame_before(sound.length(), frame))
-  after = load(sound, windows, layout.frame_after(sound.length(), frame))
-  var folded = lap(before, load(sound, windows, frame), after, :fold)
-  folded.transform_blocks()
-  folded
+  var before = load(sound, windows, layout.frame_before(sound.length(), frame))
+  var here = load(sound, windows, frame)
+  var after = load(sound, windows, layout.frame_after(sound.length(), frame))
+  lap_frames(edit before, edit here, :fold)
+  lap_frames(edit here, edit after, :fold)
+  here.lap_blocks(:fold)
+  here.transform_blocks()
+  here
 }
 
 // Turns folded samples into coefficients, or back again.
@@ -44,150 +47,129 @@ pub fn Frame.transform_blocks(edit self) {
   }
 }
 
-// Returns the samples of a folded frame, which depend on those of its folded neighbours.
-pub simd fn unfold(before: Frame, here: Frame, after: Frame) -> Samples {
-  values = lap(before, here, after, :unfold).values
-  var samples: Samples = [0; frame_size * max_channels]
-  if here.channels == 1 {
-    for at in 0..frame_size { samples[at] = to_sample(values[0][at]) }
+// The finished samples of a loop's seam. In stereo, left and right alternate.
+pub type Seam = [i16; layout.max_seam_size * max_channels]
+
+// Returns the samples of a loop's seam, given each frame's coefficients.
+pub inline fn synthesise_seam(length: Length, coefficients_of: fn(Int) -> Frame) -> Seam {
+  var seam: Seam = [0; layout.max_seam_size * max_channels], done = 0
+  first = layout.first_seam_frame(length)
+  var before = unfolded_inside(coefficients_of(first))
+  for frame in first..layout.frame_count(length) {
+    var after = unfolded_inside(coefficients_of(layout.frame_after(length, frame)))
+    lap_frames(edit before, edit after, :unfold)
+    done += before.write(before.layout.size / 2, before.layout.size, edit seam[done..])
+    done += after.write(0, after.layout.size / 2, edit seam[done..])
+    before = copy after
+  }
+
+  seam
+}
+
+fn unfolded_inside(take frame: Frame) -> Frame {
+  frame.transform_blocks()
+  frame.lap_blocks(:unfold)
+  frame
+}
+
+// Writes some of a frame's values as samples, and returns how many that makes.
+simd fn Frame.write(self, start: Int, end: Int, edit out: [i16]) -> Int {
+  require 0 <= start <= end <= frame_size, out.size >= (end - start) * @channels
+
+  if @channels == 1 {
+    for at in 0..end - start { out[at] = to_sample(@values[0][start + at]) }
   } else {
-    for at in 0..frame_size {
-      samples[2 * at] = to_sample(values[0][at])
-      samples[2 * at + 1] = to_sample(values[1][at])
+    for at in 0..end - start {
+      out[2 * at] = to_sample(@values[0][start + at])
+      out[2 * at + 1] = to_sample(@values[1][start + at])
     }
   }
 
-  samples
+  (end - start) * @channels
 }
 
+pub inline fn from_sample(sample: i16) -> i32 { i32(sample) * (1 << extra_bits) }
+
 // Quantisation can push a loud sound past full scale, and then it clips.
-inline fn to_sample(value: i32) -> i16 {
+pub inline fn to_sample(value: i32) -> i16 {
   i16((((value >> (extra_bits - 1)) + 1) >> 1).clamp(-32_768, 32_767))
 }
 
-// Runs a loop through the transform and back, with no quantisation.
-pub fn round_trip(sound: Sound, windows: [Window]) -> List<i16> {
-  folded = List.filled_by(windows.size, index => {
-    var frame = analyse(sound, windows, index)
-    frame.transform_blocks()
-    frame
-  })
-
-  var samples = List<i16>()
-  for index, here in folded {
-    before = folded[layout.frame_before(sound.length(), index)]
-    after = folded[layout.frame_after(sound.length(), index)]
-    samples.extend(unfold(before, here, after)[..here.layout.size * here.channels])
-  }
-
-  samples
-}
-
-fn load(sound: Sound, windows: [Window], index: Int) -> Frame {
+simd fn load(sound: Sound, windows: [Window], index: Int) -> Frame {
   start = layout.frame_start(sound.length(), index)
   size = layout.size_of_frame(sound.length(), index)
   samples = sound.samples[start * sound.channels..(start + size) * sound.channels]
   var frame = Frame.silent(FrameLayout { size, window: windows[index] }, sound.channels)
-  for channel in 0..sound.channels {
-    for at in 0..size {
-      frame.values[channel][at] = i32(samples[at * sound.channels + channel]) * (1 << extra_bits)
-    }
+  if sound.channels == 1 {
+    for at in 0..size { frame.values[0][at] = from_sample(samples[at]) }
+  } else {
+    for at in 0..size { frame.values[0][at] = from_sample(samples[2 * at]) }
+    for at in 0..size { frame.values[1][at] = from_sample(samples[2 * at + 1]) }
   }
 
   frame
 }
 
-table Direction | sign: Int {
-  fold          | 1
-  unfold        | -1
+pub type Direction = fold | unfold
+
+// Folds or unfolds the edge between two frames.
+fn lap_frames(edit before: Frame, edit after: Frame, direction: Direction) {
+  (start, end) = before.layout.block(before.layout.block_count() - 1)
+  reach = min(end - start, after.layout.block(0).1) / 2
+  slope = Slope(reach)
+  for channel in 0..before.channels {
+    edit earlier = before.values[channel][end - reach..end]
+    slope.blend(edit earlier, edit after.values[channel][..reach], direction)
+  }
 }
 
-// Folds or unfolds both edges of each of a frame's blocks.
-fn lap(before: Frame, here: Frame, after: Frame, direction: Direction) -> Frame {
-  var result = Frame.silent(here.layout, here.channels)
-  last = here.layout.block_count() - 1
-  for block in 0..=last {
-    (start, end) = here.layout.block(block)
-    for channel in 0..here.channels {
-      earlier = if block > 0 {
-        here.block(channel, block - 1)
-      } else {
-        before.block(channel, before.layout.block_count() - 1)
-      }
-
-      later = if block < last { here.block(channel, block + 1) } else { after.block(channel, 0) }
-      values = here.values[channel][start..end]
-      lap_block(earlier, values, later, direction.sign, edit result.values[channel][start..end])
+// Folds or unfolds the edges inside a frame. An overlap reaches halfway into the smaller of its two
+// blocks, so no value belongs to two edges.
+fn Frame.lap_blocks(edit self, direction: Direction) {
+  var slope = Slope(0)
+  for block in 1..@layout.block_count() {
+    (start, end) = @layout.block(block)
+    reach = min(end - start, start - @layout.block(block - 1).0) / 2
+    if reach != slope.reach { slope = Slope(reach) }
+    for channel in 0..@channels {
+      edit values = @values[channel]
+      slope.blend(edit values[start - reach..start], edit values[start..start + reach], direction)
     }
   }
-
-  result
 }
 
-fn Frame.block(self, channel: Int, block: Int) -> [i32] {
-  (start, end) = @layout.block(block)
-  @values[channel][start..end]
-}
+pub const max_reach = frame_size / 2
+pub type Reach = Int where 0 <= it <= max_reach
 
-// An overlap reaches halfway into the smaller of its two blocks. The cosine transform is even at a
-// block's start and odd at its end, so the two edges have opposite signs.
-fn lap_block(earlier: [i32], block: [i32], later: [i32], sign: Int, edit out: [i32]) {
-  head = min(earlier.size, block.size) / 2
-  tail = min(later.size, block.size) / 2
-  end = block.size - tail
-  with_slope(head, :rising, slope => {
-    blend(block[..head], earlier[earlier.size - head..], slope, sign, edit out[..head])
-  })
-
-  out[head..end].copy_from(block[head..end])
-  with_slope(tail, :falling, slope => {
-    blend(block[end..], later[..tail], slope, -sign, edit out[end..])
-  })
-}
-
-// Mixes each of a block's values with its mirror image across the edge.
-simd fn blend(own: [i32], across: [i32], slope: [Rotation], sign: Int, edit out: [i32]) {
-  require across.size == own.size, slope.size == own.size, out.size == own.size
-  require -1 <= sign <= 1
-
-  for at, value in own {
-    mirrored = Int(across[own.size - 1 - at]) * slope[at].sin
-    kept = Int(value) * slope[at].cos
-    mixed = if sign < 0 { kept -% mirrored } else { kept +% mirrored }
-    out[at] = fixed.narrow(mixed, fixed.fraction_bits)
-  }
-}
-
-type Side = rising | falling
-
-const long_rise = slope_table(dct.long_size / 2, :rising)
-const long_fall = slope_table(dct.long_size / 2, :falling)
-const short_rise = slope_table(dct.short_size / 2, :rising)
-const short_fall = slope_table(dct.short_size / 2, :falling)
-
-fn slope_table(reach: Size, side: Side) -> List<Rotation> {
-  List.filled_by(reach, at => slope_at(reach, side, at))
-}
-
-// Lends the part of a window's slope that's inside its own block. Unusual sizes only come up in a
-// loop's last two frames, and are worked out on the stack.
-inline fn with_slope(reach: Size, side: Side, visit: fn([Rotation])) {
-  if reach == dct.long_size / 2 {
-    visit(if side == :rising { long_rise } else { long_fall })
-  } else if reach == dct.short_size / 2 {
-    visit(if side == :rising { short_rise } else { short_fall })
-  } else {
-    var slope = [Rotation { cos: 0, sin: 0 }; frame_size / 2]
-    for at in 0..reach { slope[at] = slope_at(reach, side, at) }
-    visit(slope[..reach])
-  }
-}
+// The part of a window's slope that leads up to an edge. `cos` weights a block's own value, and
+// `sin` its mirror image.
+pub type Slope { reach: Reach, cos: [i32; max_reach], sin: [i32; max_reach] }
 
 // The window is Vorbis's, sin(π/2 sin² x). Its leakage falls fast enough that wind's loud rumble
-// stays out of the higher bands. `cos` weights a block's own value, and `sin` its mirror image.
-fn slope_at(reach: Size, side: Side, at: Int) -> Rotation {
-  from_far_end = if side == :rising { reach - 1 - at } else { at }
-  sine = fixed.quarter_sine((2 * from_far_end + 1) * fixed.one / (4 * reach))
-  angle = fixed.scale(sine, sine)
-  Rotation { cos: fixed.quarter_sine(fixed.one - angle), sin: fixed.quarter_sine(angle) }
+// stays out of the higher bands.
+pub simd fn Slope.new(reach: Reach) -> Slope {
+  var slope = Slope { reach, cos: [0; max_reach], sin: [0; max_reach] }
+  for at in 0..reach {
+    sine = fixed.quarter_sine((2 * at + 1) * fixed.one / (4 * reach))
+    angle = fixed.scale(sine, sine)
+    (slope.cos[at], slope.sin[at]) =
+      (fixed.quarter_sine(fixed.one - angle), fixed.quarter_sine(angle))
+  }
+
+  slope
+}
+
+pub fn Slope.at(self, at: Int) -> Rotation { Rotation { cos: @cos[at], sin: @sin[at] } }
+
+// Mixes each value with its mirror image across an edge. The cosine transform is even at a block's
+// start and odd at its end, so the two sides have opposite signs.
+simd fn Slope.blend(self, edit before: [i32], edit after: [i32], direction: Direction) {
+  require before.size == @reach, after.size == @reach
+
+  for at in 0..@reach {
+    (early, late) = (Int(before[at]), Int(after[@reach - 1 - at]))
+    (cos, sin) = (@cos[at], if direction == :fold { @sin[at] } else { 0 -% @sin[at] })
+    before[at] = fixed.narrow(early * cos -% late * sin, fixed.fraction_bits)
+    after[@reach - 1 - at] = fixed.narrow(late * cos +% early * sin, fixed.fraction_bits)
+  }
 }

@@ -1,7 +1,8 @@
 import math { pi }
 import random
+import ./steady
 
-type TestLength = Int where 1 <= it <= 5000
+type TestLength = Int where 1 <= it <= 8000
 
 fn loud_noise(size: Size, seed: Int) -> List<i16> {
   var rng = random.new(seed)
@@ -15,13 +16,17 @@ fn windows_from(pattern: Int, length: Int) -> List<Window> {
 
 fn expect_round_trip(samples: [i16], channels: Channels, pattern: Int) {
   sound = Sound { sample_rate: 48_000, channels, samples }
-  result = round_trip(sound, windows_from(pattern, sound.length()))
+  result = steady.round_trip(sound, windows_from(pattern, sound.length()))
   expect result.size == samples.size
   for at, sample in samples { expect (Int(result[at]) - sample).abs() <= 1 }
 }
 
 test "a loop comes back across every sequence of windows" {
   expect_round_trip(loud_noise(each(4096, 3073, 3700), 1), 1, each(0..16))
+}
+
+test "so does one with full frames outside its seam" {
+  expect_round_trip(loud_noise(6000, 1), 1, each(0..16))
 }
 
 test "the shortest loops come back" {

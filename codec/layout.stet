@@ -55,6 +55,29 @@ pub fn frame_after(length: Length, frame: Int) -> Int {
   if frame == frame_count(length) - 1 { 0 } else { frame + 1 }
 }
 
+// The last two frames may have odd sizes. The seam is all that they overlap, from the middle of the
+// frame before them, across the join, to the middle of the first frame. The rest of the loop is
+// steady, and a short loop has none of that.
+pub const max_seam_size = 3 * frame_size
+
+pub fn first_seam_frame(length: Length) -> Int { max(frame_count(length) - 3, 0) }
+
+pub fn steady_start(length: Length) -> Int { size_of_frame(length, 0) / 2 }
+
+pub fn steady_end(length: Length) -> Int {
+  first_seam_frame(length) * frame_size + steady_start(length)
+}
+
+pub fn is_steady(length: Length, position: Int) -> Bool {
+  frame_size / 2 <= position < first_seam_frame(length) * frame_size + frame_size / 2
+}
+
+// Returns how far into the seam a position is.
+pub fn place_in_seam(length: Length, position: Int) -> Int {
+  end = steady_end(length)
+  if position >= end { position - end } else { position + length - end }
+}
+
 // A frame is one long block, or several short ones if it has a sudden sound.
 pub type Window = long | short
 

@@ -1,70 +1,85 @@
 // Plays a clip around and around, straight from its compressed bytes.
 
 import ./clip { Clip }
-import ./lapped { Frame, Samples }
-import ./layout
+import ./lapped { Seam }
+import ./layout { frame_size }
+import ./sound { max_channels }
+import ./steady { Folded, Stretch, Tail }
 
-// A frame's samples depend on its two neighbours, so a player holds three folded frames. Each is
-// decoded from its own bytes alone, and so nothing depends on where playback began.
+// A player holds the stretch of samples that leads up to the middle of one frame, and the rest of
+// that frame. Each frame is decoded from its own bytes alone, and so nothing depends on where
+// playback began.
+//
+// The seam's odd frames are much slower to transform, so it's decoded once and kept.
 pub type Player {
   clip: Clip,
   pub readonly position: Int,  // This is the next sample to be played, counted in one channel.
-  frame: Int,
-  before: Frame,
-  here: Frame,
-  after: Frame,
-  samples: Samples,
+  frame: Int,                  // This is 0 until there's a stretch.
+  stretch: Stretch,
+  tail: Tail,
+  has_seam: Bool,
+  seam: Seam,
 }
-  claim 0 <= @position < @clip.length and @frame == layout.frame_at(@clip.length, @position)
-  claim @before == clip.folded_frame(@clip, layout.frame_before(@clip.length, @frame))
-  claim @here == clip.folded_frame(@clip, @frame)
-  claim @after == clip.folded_frame(@clip, layout.frame_after(@clip.length, @frame))
-  claim @samples == lapped.unfold(@before, @here, @after)
+  claim 0 <= @position < @clip.length
+  claim @frame == 0
+    or @stretch == stretch_of(@clip, @frame) and @tail == folded(@clip, @frame).tail()
+  claim not @has_seam or @seam == seam_of(@clip)
+
+fn folded(source: Clip, frame: Int) -> Folded { Folded.of(clip.coefficients(source, frame)) }
+
+fn seam_of(source: Clip) -> Seam {
+  lapped.synthesise_seam(source.length, frame => clip.coefficients(source, frame))
+}
+
+spec fn stretch_of(source: Clip, frame: Int) -> Stretch {
+  steady.unfold(folded(source, frame - 1).tail(), folded(source, frame))
+}
 
 // What a loop sounds like at one place. It depends on nothing but the clip.
 pub spec fn sample_at(source: Clip, position: Int, channel: Int) -> i16 {
   require 0 <= position < source.length, 0 <= channel < source.channels()
 
-  frame = layout.frame_at(source.length, position)
-  samples = lapped.unfold(
-    clip.folded_frame(source, layout.frame_before(source.length, frame)),
-    clip.folded_frame(source, frame),
-    clip.folded_frame(source, layout.frame_after(source.length, frame)),
-  )
-
-  samples[(position - layout.frame_start(source.length, frame)) * source.channels() + channel]
+  if layout.is_steady(source.length, position) {
+    shifted = position + frame_size / 2
+    stretch_of(source, shifted / frame_size)[shifted % frame_size * source.channels() + channel]
+  } else {
+    seam_of(source)[layout.place_in_seam(source.length, position) * source.channels() + channel]
+  }
 }
 
 // Starts at any position, which wraps around the loop.
 pub fn Player.new(source: Clip, position: Int = 0) -> Player {
-  claim identical(result.clip, source) and result.position == position.floor_mod(source.length)
+  tested claim identical(result.clip, source)
+    and result.position == position.floor_mod(source.length)
   claim never allocates
   claim never frees
 
-  start = position.floor_mod(source.length)
-  frame = layout.frame_at(source.length, start)
-  before = clip.folded_frame(source, layout.frame_before(source.length, frame))
-  here = clip.folded_frame(source, frame)
-  after = clip.folded_frame(source, layout.frame_after(source.length, frame))
-  samples = lapped.unfold(before, here, after)
-  Player { clip: source, position: start, frame, before, here, after, samples }
+  Player {
+    clip: source,
+    position: position.floor_mod(source.length),
+    frame: 0,
+    stretch: [0; frame_size * max_channels],
+    tail: Tail.silent(),
+    has_seam: false,
+    seam: [0; layout.max_seam_size * max_channels],
+  }
 }
 
 // Jumps to any position, which wraps around the loop.
 pub fn Player.seek(edit self, position: Int) {
-  claim identical(@clip, old @clip) and @position == position.floor_mod(@clip.length)
+  tested claim identical(@clip, old @clip) and @position == position.floor_mod(@clip.length)
   claim never allocates
   claim never frees
 
-  self = Player(@clip, position)
+  @position = position.floor_mod(@clip.length)
 }
 
 // Fills `out` with the next samples. In stereo, left and right alternate, so its size must be even.
 pub fn Player.play(edit self, edit out: [i16]) {
   require out.size % @clip.channels() == 0
 
-  claim identical(@clip, old @clip)
-  claim @position == (old @position + out.size / @clip.channels()) % @clip.length
+  tested claim identical(@clip, old @clip)
+  tested claim @position == (old @position + out.size / @clip.channels()) % @clip.length
   claim every at in 0..out.size {
     out[at] == sample_at(
       @clip,
@@ -88,25 +103,43 @@ pub fn Player.play(edit self, edit out: [i16]) {
 
     decreases out.size - done
 
-    start = layout.frame_start(@clip.length, @frame)
-    end = layout.frame_start(@clip.length, @frame + 1)
-    count = min(end - @position, (out.size - done) / channels)
-    offset = (@position - start) * channels
-    out[done..done + count * channels].copy_from(@samples[offset..offset + count * channels])
-    done += count * channels
-    if @position + count < end { @position += count } else { @enter_next_frame() }
+    done += @play_some(edit out[done..])
   }
 }
 
-fn Player.enter_next_frame(edit self) {
-  claim identical(@clip, old @clip)
-  claim @position == layout.frame_start(@clip.length, old @frame + 1) % @clip.length
+// Fills the start of `out`, as far as the end of the stretch or the seam that the player is in, or
+// the join. Returns how much it filled.
+inline fn Player.play_some(edit self, edit out: [i16]) -> Int {
+  (length, channels) = (@clip.length, @clip.channels())
+  wanted = out.size >> (channels - 1)
+  var count = 0
+  if layout.is_steady(length, @position) {
+    shifted = @position + frame_size / 2
+    if @frame != shifted / frame_size { @decode_stretch(shifted / frame_size) }
+    place = shifted % frame_size
+    count = min(frame_size - place, wanted)
+    out[..count * channels].copy_from(@stretch[place * channels..(place + count) * channels])
+  } else {
+    if not @has_seam { @decode_seam() }
+    place = layout.place_in_seam(length, @position)
+    end = if @position < layout.steady_start(length) { layout.steady_start(length) } else { length }
+    count = min(end - @position, wanted)
+    out[..count * channels].copy_from(@seam[place * channels..(place + count) * channels])
+  }
 
-  frame = layout.frame_after(@clip.length, @frame)
+  @position = if @position + count == length { 0 } else { @position + count }
+  count * channels
+}
+
+fn Player.decode_stretch(edit self, frame: Int) {
+  if @frame == 0 or @frame != frame - 1 { @tail = folded(@clip, frame - 1).tail() }
+  next = folded(@clip, frame)
+  @stretch = steady.unfold(@tail, next)
+  @tail = next.tail()
   @frame = frame
-  @position = layout.frame_start(@clip.length, frame)
-  @before = @here
-  @here = @after
-  @after = clip.folded_frame(@clip, layout.frame_after(@clip.length, frame))
-  @samples = lapped.unfold(@before, @here, @after)
+}
+
+fn Player.decode_seam(edit self) {
+  @seam = seam_of(@clip)
+  @has_seam = true
 }

@@ -1,8 +1,9 @@
 import random
 import ./encoder
 import ./sound { Channels, Sound }
+import /tests/plain/clip as plain_clip
 
-type TestLength = Int where 1 <= it <= 4200
+type TestLength = Int where 1 <= it <= 7200
 type Count = Int where 0 <= it <= 2500
 type Step = play(Count) | seek(Int)
 type Steps = List<Step> where it.size <= 6
@@ -15,19 +16,6 @@ fn sample_file(length: Int, channels: Channels, seed: Int) -> List<u8> {
   encoder.encode(Sound { sample_rate: 48_000, channels, samples }, 32)
 }
 
-// Decodes every frame by itself, with no player.
-fn plain_pass(source: Clip) -> List<i16> {
-  count = layout.frame_count(source.length)
-  folded = List.filled_by(count, frame => clip.folded_frame(source, frame))
-  var samples = List<i16>()
-  for frame, here in folded {
-    unfolded = lapped.unfold(folded[(frame + count - 1) % count], here, folded[(frame + 1) % count])
-    samples.extend(unfolded[..here.layout.size * source.channels()])
-  }
-
-  samples
-}
-
 fn Player.next(edit self, count: Size) -> List<i16> {
   var out = List.filled(count * @clip.channels(), i16(0))
   @play(edit out)
@@ -35,9 +23,9 @@ fn Player.next(edit self, count: Size) -> List<i16> {
 }
 
 test "every pass has the original length and the same samples" {
-  (length, channels) = (each(1, 2, 9, 1023, 1024, 1025, 2048, 3073), each(1, 2))
+  (length, channels) = (each(1, 2, 9, 1023, 1024, 1025, 2048, 3073, 5000), each(1, 2))
   file = sample_file(length, channels, 1)
-  pass = plain_pass(Clip.open(file))
+  pass = plain_clip.decode(file)
   expect pass.size == length * channels and pass.any(sample => sample != 0)
 
   var player = Player(Clip.open(file))
@@ -52,7 +40,7 @@ test "a player agrees with one decoded pass, however it's started, read and move
   steps: Steps,
 ) {
   file = sample_file(length, channels, start)
-  pass = plain_pass(Clip.open(file))
+  pass = plain_clip.decode(file)
   var player = Player(Clip.open(file), start), position = start.floor_mod(length)
   for step in steps + [Step.play(50)] {
     match step {

@@ -1,5 +1,6 @@
 // Arithmetic on rows of 16 numbers, which become vectors in a `simd fn`.
 
+import hint
 import ./fixed { Rotation }
 
 pub const lanes = 16
@@ -120,3 +121,13 @@ pub inline fn Points.half_rotated(self, turns: Turns) -> Points {
 pub inline fn Points.rotated(self, turns: Turns) -> Points { @plus(self).half_rotated(turns) }
 
 pub inline fn Points.conjugate(self) -> Points { Points { re: @re, im: gap([0; lanes], @im) } }
+
+// Rotates each of some points. It's kept out of line so that its loop isn't unrolled.
+pub simd fn rotate(edit re: [i32], edit im: [i32], turns: [Turns]) {
+  require re.size == lanes * turns.size, im.size == re.size
+
+  hint.no_inline()
+  for row, turn in turns {
+    Points.load(re, im, row * lanes).rotated(turn).store(edit re, edit im, row * lanes)
+  }
+}
