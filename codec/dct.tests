@@ -7,10 +7,15 @@ fn basis(size: Int, at: Int, bin: Int) -> F64 {
   (2.0 / F64(size)).sqrt() * (pi / F64(size) * (F64(at) + 0.5) * (F64(bin) + 0.5)).cos()
 }
 
+fn transform_one(edit block: [i32]) {
+  var nothing = List<i32>()
+  transform(edit block, edit nothing)
+}
+
 // Checks some bins against the transform's definition, in floating point.
 fn expect_definition(block: [i32], tolerance: F64) {
   var result = copy block
-  transform(edit result)
+  transform_one(edit result)
   for bin in 0..block.size by 1 + block.size / 32 {
     var exact = 0.0
     for at, value in block { exact += F64(value) * basis(block.size, at, bin) }
@@ -34,8 +39,8 @@ test "the transform follows its definition at any size" (size: BlockSize, seed: 
 test "the transform undoes itself" (size: BlockSize, seed: Int) {
   block = noise(size, seed)
   var result = copy block
-  transform(edit result)
-  transform(edit result)
+  transform_one(edit result)
+  transform_one(edit result)
   for at, value in block { expect (result[at] - value).abs() <= 32 }
 }
 

@@ -6,19 +6,8 @@
 // Where it rounds is part of the file format, since a saved file always gives the same samples.
 
 import hint
-import ./fixed { Rotation }
-import ./rows { Points, Turns, lanes }
-
-// The real and imaginary parts are kept apart, so that a vector can hold several of either.
-pub data Signal<n> { re: [i32; n], im: [i32; n] }
-
-pub inline fn Signal.zero<n>() -> Signal<n> { Signal { re: [0; n], im: [0; n] } }
-
-// Stores a real value, rotated.
-pub inline fn Signal.put_rotated<n>(edit self, at: Int, value: i32, rotation: Rotation) {
-  @re[at] = fixed.narrow(Int(value) * rotation.cos, fixed.fraction_bits)
-  @im[at] = fixed.narrow(Int(value) * rotation.sin, fixed.fraction_bits)
-}
+import ./fixed
+import ./rows { Points, Turns, lanes, row_size }
 
 // The rotations of each pass, by the size of the transforms that it splits.
 const halves_of_2048 = half_turns(2048)
@@ -40,23 +29,24 @@ fn quarter_turns(size: Int, place_of: fn(Int) -> Int) -> [Turns; 3] {
   ]
 }
 
-// Does the discrete Fourier transform, divided by √n. The signal's norm has to be under 2^30.
+// Does the discrete Fourier transform of 256, 512 or 2,048 points, divided by the root of that
+// number. The signal's norm has to be under 2^30.
 //
-// Each pass is a function of its own, which doesn't know n. Otherwise its loop would be unrolled,
-// and the code for a frame would no longer fit the processor's cache.
-pub inline fn transform<n>(edit signal: Signal<n>) {
-  require n is 256 | 512 | 2048
+// Each pass is a function of its own, which doesn't know the size. Otherwise its loop would be
+// unrolled, and the code for a frame would no longer fit the processor's cache.
+pub inline fn transform(edit signal: [i32]) {
+  require signal.size is 512 | 1024 | 4096
 
-  if n == 2048 {
-    split_in_two(edit signal.re, edit signal.im, halves_of_2048)
-    split_in_four(edit signal.re, edit signal.im, quarters_of_1024)
-  } else if n == 512 {
-    split_in_two(edit signal.re, edit signal.im, halves_of_512)
+  if signal.size == 2 * 2048 {
+    split_in_two(edit signal, halves_of_2048)
+    split_in_four(edit signal, quarters_of_1024)
+  } else if signal.size == 2 * 512 {
+    split_in_two(edit signal, halves_of_512)
   }
 
-  split_in_four(edit signal.re, edit signal.im, quarters_of_256)
-  split_in_four(edit signal.re, edit signal.im, quarters_of_64)
-  finish_rows(edit signal.re, edit signal.im)
+  split_in_four(edit signal, quarters_of_256)
+  split_in_four(edit signal, quarters_of_64)
+  finish_rows(edit signal)
 }
 
 // Does the same for 64 points, which fit in registers.
@@ -66,16 +56,16 @@ pub inline fn transform_64(points: Four) -> Four {
   [across(bins[0]), across(bins[1]), across(bins[2]), across(bins[3])]
 }
 
-simd fn split_in_two(edit re: [i32], edit im: [i32], turns: [Turns]) {
-  require re.size == 2 * lanes * turns.size, im.size == re.size
+simd fn split_in_two(edit signal: [i32], turns: [Turns]) {
+  require signal.size == 2 * row_size * turns.size
 
   hint.no_inline()
-  span = lanes * turns.size
+  span = row_size * turns.size
   for row, turn in turns {
-    at = row * lanes
-    (a, b) = (Points.load(re, im, at), Points.load(re, im, at + span))
-    times_root_half(a.plus(b)).store(edit re, edit im, at)
-    times_root_half(a.minus(b)).rotated(turn).store(edit re, edit im, at + span)
+    at = row * row_size
+    (a, b) = (Points.load(signal, at), Points.load(signal, at + span))
+    times_root_half(a.plus(b)).store(edit signal, at)
+    times_root_half(a.minus(b)).rotated(turn).store(edit signal, at + span)
   }
 }
 
@@ -85,16 +75,16 @@ inline fn times_root_half(points: Points) -> Points {
 
 // Turns each transform of 4 × span values into four of span values. The middle two change places,
 // which leaves the transforms in bit-reversed order.
-simd fn split_in_four(edit re: [i32], edit im: [i32], turns: [[Turns; 3]]) {
-  require im.size == re.size, 0 < turns.size <= 16
+simd fn split_in_four(edit signal: [i32], turns: [[Turns; 3]]) {
+  require 0 < turns.size <= 16
 
   hint.no_inline()
-  span = lanes * turns.size
+  span = row_size * turns.size
   var start: Size = 0
-  while start + 4 * span <= re.size {
+  while start + 4 * span <= signal.size {
     for row, turn in turns {
-      at = start + row * lanes
-      store_four(swap_middle(split(load_four(re, im, at, span), turn)), edit re, edit im, at, span)
+      at = start + row * row_size
+      store_four(swap_middle(split(load_four(signal, at, span), turn)), edit signal, at, span)
     }
 
     start += 4 * span
@@ -103,54 +93,54 @@ simd fn split_in_four(edit re: [i32], edit im: [i32], turns: [[Turns; 3]]) {
 
 // By now each row is a transform of its own. The last two passes transpose them, so that they still
 // combine whole rows, and each lane ends up where its result belongs.
-simd fn finish_rows(edit re: [i32], edit im: [i32]) {
-  require im.size == re.size, re.size is 256 | 512 | 2048
+simd fn finish_rows(edit signal: [i32]) {
+  require signal.size is 512 | 1024 | 4096
 
   hint.no_inline()
-  (quarter, span) = (re.size / 4, re.size / 16)
+  (quarter, span) = (signal.size / 4, signal.size / 16)
   var start = 0
-  while start < re.size {
-    for at in start..start + span by lanes {
-      points = transposed(swap_middle(load_four(re, im, at, span)))
-      store_four(split(points, quarters_of_16), edit re, edit im, at, span)
+  while start < signal.size {
+    for at in start..start + span by row_size {
+      points = transposed(swap_middle(load_four(signal, at, span)))
+      store_four(split(points, quarters_of_16), edit signal, at, span)
     }
 
     start += quarter
   }
 
-  for at in 0..quarter by lanes {
-    points = transposed(swap_middle(load_four(re, im, at, quarter)))
-    store_four(finish(points), edit re, edit im, at, quarter)
+  for at in 0..quarter by row_size {
+    points = transposed(swap_middle(load_four(signal, at, quarter)))
+    store_four(finish(points), edit signal, at, quarter)
   }
 
   // The rows of each span are still in bit-reversed order, which only matters if it has eight.
-  if span == 8 * lanes {
-    for at in 0..re.size by 8 * lanes {
-      swap_rows(edit re, edit im, at + lanes, at + 4 * lanes)
-      swap_rows(edit re, edit im, at + 3 * lanes, at + 6 * lanes)
+  if span == 8 * row_size {
+    for at in 0..signal.size by 8 * row_size {
+      swap_rows(edit signal, at + row_size, at + 4 * row_size)
+      swap_rows(edit signal, at + 3 * row_size, at + 6 * row_size)
     }
   }
 }
 
 pub type Four = [Points; 4]
 
-pub inline fn load_four(re: [i32], im: [i32], at: Int, span: Int) -> Four {
+inline fn load_four(signal: [i32], at: Int, span: Int) -> Four {
   [
-    Points.load(re, im, at),
-    Points.load(re, im, at + span),
-    Points.load(re, im, at + 2 * span),
-    Points.load(re, im, at + 3 * span),
+    Points.load(signal, at),
+    Points.load(signal, at + span),
+    Points.load(signal, at + 2 * span),
+    Points.load(signal, at + 3 * span),
   ]
 }
 
-pub inline fn store_four(points: Four, edit re: [i32], edit im: [i32], at: Int, span: Int) {
-  for k in 0..4 { points[k].store(edit re, edit im, at + k * span) }
+inline fn store_four(points: Four, edit signal: [i32], at: Int, span: Int) {
+  for k in 0..4 { points[k].store(edit signal, at + k * span) }
 }
 
-inline fn swap_rows(edit re: [i32], edit im: [i32], a: Int, b: Int) {
-  (at_a, at_b) = (Points.load(re, im, a), Points.load(re, im, b))
-  at_a.store(edit re, edit im, b)
-  at_b.store(edit re, edit im, a)
+inline fn swap_rows(edit signal: [i32], a: Int, b: Int) {
+  (at_a, at_b) = (Points.load(signal, a), Points.load(signal, b))
+  at_a.store(edit signal, b)
+  at_b.store(edit signal, a)
 }
 
 inline fn swap_middle(points: Four) -> Four { [points[0], points[2], points[1], points[3]] }

@@ -1,16 +1,31 @@
 import math { tau }
 import random
 
-// Checks some bins against the transform's definition, in floating point.
-fn expect_definition<n>(signal: Signal<n>, step: Int) {
-  var result = copy signal
-  if n == 64 {
-    bins = transform_64(load_four(signal.re, signal.im, 0, lanes))
-    store_four(bins, edit result.re, edit result.im, 0, lanes)
-  } else {
-    transform(edit result)
+data Signal<n> { re: [i32; n], im: [i32; n] }
+
+fn transformed<n>(signal: Signal<n>) -> Signal<n> {
+  var values = List<i32>(), result = copy signal
+  for at in 0..n by lanes {
+    values += signal.re[at..at + lanes] + signal.im[at..at + lanes]
   }
 
+  if n == 64 {
+    store_four(transform_64(load_four(values, 0, row_size)), edit values, 0, row_size)
+  } else {
+    transform(edit values)
+  }
+
+  for at in 0..n by lanes {
+    result.re[at..at + lanes].copy_from(values[2 * at..][..lanes])
+    result.im[at..at + lanes].copy_from(values[2 * at + lanes..][..lanes])
+  }
+
+  result
+}
+
+// Checks some bins against the transform's definition, in floating point.
+fn expect_definition<n>(signal: Signal<n>, step: Int) {
+  result = transformed(signal)
   for bin in 0..n by step {
     var re = 0.0, im = 0.0
     for at in 0..n {
@@ -25,7 +40,7 @@ fn expect_definition<n>(signal: Signal<n>, step: Int) {
 }
 
 fn noise<n>(seed: Int) -> Signal<n> {
-  var rng = random.new(seed), signal = Signal<n>.zero()
+  var rng = random.new(seed), signal = Signal { re: [i32(0); n], im: [i32(0); n] }
   for at in 0..n {
     signal.re[at] = i32(rng.between(-1 << 23, 1 << 23))
     signal.im[at] = i32(rng.between(-1 << 23, 1 << 23))

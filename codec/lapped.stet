@@ -43,7 +43,8 @@ pub fn analyse(sound: Sound, windows: [Window], frame: Int) -> Frame {
 pub fn Frame.transform_blocks(edit self) {
   for block in 0..@layout.block_count() {
     (start, end) = @layout.block(block)
-    for channel in 0..@channels { dct.transform(edit @values[channel][start..end]) }
+    right_end = if @channels == 2 { end } else { start }
+    dct.transform(edit @values[0][start..end], edit @values[1][start..right_end])
   }
 }
 

@@ -4,7 +4,7 @@ import ./clip { Clip }
 import ./lapped { Seam }
 import ./layout { frame_size }
 import ./sound { max_channels }
-import ./steady { Folded, Stretch, Tail }
+import ./steady { Stretch }
 
 // A player holds the stretch of samples that leads up to the middle of one frame, and the rest of
 // that frame. Each frame is decoded from its own bytes alone, and so nothing depends on where
@@ -16,23 +16,27 @@ pub type Player {
   pub readonly position: Int,  // This is the next sample to be played, counted in one channel.
   frame: Int,                  // This is 0 until there's a stretch.
   stretch: Stretch,
-  tail: Tail,
   has_seam: Bool,
   seam: Seam,
 }
   claim 0 <= @position < @clip.length
-  claim @frame == 0
-    or @stretch == stretch_of(@clip, @frame) and @tail == folded(@clip, @frame).tail()
   claim not @has_seam or @seam == seam_of(@clip)
-
-fn folded(source: Clip, frame: Int) -> Folded { Folded.of(clip.coefficients(source, frame)) }
 
 fn seam_of(source: Clip) -> Seam {
   lapped.synthesise_seam(source.length, frame => clip.coefficients(source, frame))
 }
 
 spec fn stretch_of(source: Clip, frame: Int) -> Stretch {
-  steady.unfold(folded(source, frame - 1).tail(), folded(source, frame))
+  var stretch = Stretch.silent()
+  advance(edit stretch, source, frame - 1)
+  advance(edit stretch, source, frame)
+  stretch
+}
+
+fn advance(edit stretch: Stretch, source: Clip, frame: Int) {
+  var next = clip.coefficients(source, frame)
+  steady.to_pairs(edit next)
+  stretch.advance(next)
 }
 
 // What a loop sounds like at one place. It depends on nothing but the clip.
@@ -41,7 +45,9 @@ pub spec fn sample_at(source: Clip, position: Int, channel: Int) -> i16 {
 
   if layout.is_steady(source.length, position) {
     shifted = position + frame_size / 2
-    stretch_of(source, shifted / frame_size)[shifted % frame_size * source.channels() + channel]
+    stretch_of(source, shifted / frame_size).samples[
+      shifted % frame_size * source.channels() + channel
+    ]
   } else {
     seam_of(source)[layout.place_in_seam(source.length, position) * source.channels() + channel]
   }
@@ -58,8 +64,7 @@ pub fn Player.new(source: Clip, position: Int = 0) -> Player {
     clip: source,
     position: position.floor_mod(source.length),
     frame: 0,
-    stretch: [0; frame_size * max_channels],
-    tail: Tail.silent(),
+    stretch: Stretch.silent(),
     has_seam: false,
     seam: [0; layout.max_seam_size * max_channels],
   }
@@ -118,7 +123,9 @@ inline fn Player.play_some(edit self, edit out: [i16]) -> Int {
     if @frame != shifted / frame_size { @decode_stretch(shifted / frame_size) }
     place = shifted % frame_size
     count = min(frame_size - place, wanted)
-    out[..count * channels].copy_from(@stretch[place * channels..(place + count) * channels])
+    out[..count * channels].copy_from(
+      @stretch.samples[place * channels..(place + count) * channels]
+    )
   } else {
     if not @has_seam { @decode_seam() }
     place = layout.place_in_seam(length, @position)
@@ -132,10 +139,8 @@ inline fn Player.play_some(edit self, edit out: [i16]) -> Int {
 }
 
 fn Player.decode_stretch(edit self, frame: Int) {
-  if @frame == 0 or @frame != frame - 1 { @tail = folded(@clip, frame - 1).tail() }
-  next = folded(@clip, frame)
-  @stretch = steady.unfold(@tail, next)
-  @tail = next.tail()
+  if @frame == 0 or @frame != frame - 1 { advance(edit @stretch, @clip, frame - 1) }
+  advance(edit @stretch, @clip, frame)
   @frame = frame
 }
 

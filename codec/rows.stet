@@ -1,6 +1,5 @@
 // Arithmetic on rows of 16 numbers, which become vectors in a `simd fn`.
 
-import hint
 import ./fixed { Rotation }
 
 pub const lanes = 16
@@ -35,6 +34,14 @@ pub inline fn zip(a: Row, b: Row) -> (Row, Row) {
   (
     row_by(lane => if lane % 2 == 0 { a[lane / 2] } else { b[lane / 2] }),
     row_by(lane => if lane % 2 == 0 { a[8 + lane / 2] } else { b[8 + lane / 2] }),
+  )
+}
+
+// Returns the even and the odd places of two rows.
+pub inline fn unzip(a: Row, b: Row) -> (Row, Row) {
+  (
+    row_by(lane => if lane < 8 { a[2 * lane] } else { b[2 * lane - 16] }),
+    row_by(lane => if lane < 8 { a[2 * lane + 1] } else { b[2 * lane - 15] }),
   )
 }
 
@@ -92,14 +99,19 @@ inline fn times(row: Row, factors: [Wide; 2], parity: Int, k: Int) -> Int {
 // Sixteen complex numbers.
 pub data Points { re: Row, im: Row }
 
-pub inline fn Points.load(re: [i32], im: [i32], at: Int) -> Points {
-  Points { re: load(re, at), im: load(im, at) }
+// A signal is stored a row at a time, as 16 real parts and then 16 imaginary ones.
+pub const row_size = 2 * lanes
+
+pub inline fn Points.load(signal: [i32], at: Int) -> Points {
+  Points { re: load(signal, at), im: load(signal, at + lanes) }
 }
 
-pub inline fn Points.store(self, edit re: [i32], edit im: [i32], at: Int) {
-  store(edit re, at, @re)
-  store(edit im, at, @im)
+pub inline fn Points.store(self, edit signal: [i32], at: Int) {
+  store(edit signal, at, @re)
+  store(edit signal, at + lanes, @im)
 }
+
+pub inline fn Points.swapped(self) -> Points { Points { re: @im, im: @re } }
 
 pub inline fn Points.plus(self, other: Points) -> Points {
   Points { re: sum(@re, other.re), im: sum(@im, other.im) }
@@ -121,13 +133,3 @@ pub inline fn Points.half_rotated(self, turns: Turns) -> Points {
 pub inline fn Points.rotated(self, turns: Turns) -> Points { @plus(self).half_rotated(turns) }
 
 pub inline fn Points.conjugate(self) -> Points { Points { re: @re, im: gap([0; lanes], @im) } }
-
-// Rotates each of some points. It's kept out of line so that its loop isn't unrolled.
-pub simd fn rotate(edit re: [i32], edit im: [i32], turns: [Turns]) {
-  require re.size == lanes * turns.size, im.size == re.size
-
-  hint.no_inline()
-  for row, turn in turns {
-    Points.load(re, im, row * lanes).rotated(turn).store(edit re, edit im, row * lanes)
-  }
-}

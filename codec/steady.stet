@@ -1,21 +1,19 @@
 // The lapped transform of full frames, which is all of a loop but its seam.
 //
-// Values stay paired up as the cosine transform wants them, with the even ones in `re` and the odd
-// ones backwards in `im`. That also puts each value in the same lane as its mirror image across an
-// edge, so that folding is a rotation of whole rows.
+// Values stay paired up as the cosine transform wants them, with the even ones as real parts and
+// the odd ones backwards as imaginary parts. That also puts each value in the same lane as its
+// mirror image across an edge, so that folding is a rotation of whole rows.
 
-import ./dct
-import ./fft { Signal }
-import ./lapped { Frame, Reach, Slope }
+import hint
+import ./dct { short_size }
+import ./lapped { Direction, Frame, Reach, Slope }
 import ./layout { FrameLayout, Window, frame_size }
-import ./rows { Points, Row, Turns, lanes }
-import ./sound { Channels, Sound, max_channels }
+import ./rows { Points, Row, Turns, lanes, row_size }
+import ./sound { Sound, max_channels }
 
-const pair_count = frame_size / 2
-const half = pair_count / 2
-const short_half = dct.short_size / 4
+const half = frame_size / 2
 
-type Pairs = Signal<pair_count>
+type Pairs = [i32; frame_size]
 
 // A slope's first half is for the even values before an edge, and its second for those after it.
 const long_slope = slope_turns(dct.long_size / 2)
@@ -31,9 +29,6 @@ fn slope_turns(reach: Reach) -> List<Turns> {
   })
 }
 
-// A frame's samples, before or after they're folded.
-pub type Folded { window: Window, channels: Channels, pairs: [Pairs; max_channels] }
-
 // Calls `visit` with each of some frames and its coefficients, in order.
 pub inline fn analyse_each(
   sound: Sound,
@@ -44,184 +39,220 @@ pub inline fn analyse_each(
 ) {
   require 0 <= first <= end <= windows.size
 
-  blank = Folded { window: :long, channels: sound.channels, pairs: [Pairs.zero(); max_channels] }
-  var even = copy blank, odd = copy blank
-  var frame = Frame.silent(FrameLayout { size: frame_size, window: :long }, sound.channels)
+  full = FrameLayout { size: frame_size, window: :long }
+  var frames = [Frame.silent(full, sound.channels), Frame.silent(full, sound.channels)]
   for index in first..end {
-    if 0 < index < layout.first_seam_frame(sound.length()) {
-      // Each frame's start is folded along with the end of the frame before.
-      is_first = index == max(first, 1)
-      if index % 2 == 0 {
-        analyse(sound, windows, index, is_first, edit even, edit odd, edit frame)
+    frames.edit_two(index % 2, 1 - index % 2, (edit here, edit other) => {
+      if 0 < index < layout.first_seam_frame(sound.length()) {
+        // Each frame's start is folded along with the end of the frame before.
+        if index == max(first, 1) {
+          load(sound, windows, index - 1, edit other)
+          load(sound, windows, index, edit here)
+          fold_frames(edit other, edit here)
+        }
+
+        load(sound, windows, index + 1, edit other)
+        fold_frames(edit here, edit other)
+        to_coefficients(edit here)
       } else {
-        analyse(sound, windows, index, is_first, edit odd, edit even, edit frame)
+        here = lapped.analyse(sound, windows, index)
       }
-    } else {
-      frame = lapped.analyse(sound, windows, index)
-    }
+    })
 
-    visit(index, edit frame)
+    visit(index, edit frames[index % 2])
   }
 }
 
-fn analyse(
-  sound: Sound,
-  windows: [Window],
-  index: Int,
-  is_first: Bool,
-  edit here: Folded,
-  edit other: Folded,
-  edit frame: Frame,
-) {
-  if is_first {
-    other.load(sound, windows, index - 1)
-    here.load(sound, windows, index)
-    fold_frames(edit other, edit here)
-  }
-
-  other.load(sound, windows, index + 1)
-  fold_frames(edit here, edit other)
-  frame.layout = FrameLayout { size: frame_size, window: here.window }
-  for channel in 0..sound.channels {
-    edit pairs = here.pairs[channel]
-    if here.window == :short { lap_blocks(edit pairs, :fold) }
-    transform(edit pairs, here.window)
-    dct.unpair(pairs, edit frame.values[channel])
-  }
-}
-
-simd fn Folded.load(edit self, sound: Sound, windows: [Window], index: Int) {
-  @window = windows[index]
-  samples = sound.samples.chunk(index, frame_size * @channels)
-  if @channels == 1 {
-    dct.pair_up_by(
-      edit @pairs[0],
-      at => rows.row_by(lane => lapped.from_sample(samples[at + lane])),
-    )
+// Loads a full frame's samples, paired up.
+simd fn load(sound: Sound, windows: [Window], index: Int, edit frame: Frame) {
+  hint.no_inline()
+  frame.layout = FrameLayout { size: frame_size, window: windows[index] }
+  samples = sound.samples.chunk(index, frame_size * sound.channels)
+  if sound.channels == 1 {
+    load_channel<1>(samples, 0, edit frame.values[0])
   } else {
     for channel in 0..2 {
-      dct.pair_up_by(edit @pairs[channel], at => {
-        rows.row_by(lane => lapped.from_sample(samples[2 * (at + lane) + channel]))
-      })
+      load_channel<2>(samples, channel, edit frame.values[channel])
     }
   }
 }
 
-fn fold_frames(edit before: Folded, edit after: Folded) {
-  slope = if before.window == :long and after.window == :long { long_slope } else { short_slope }
-  size = slope.size / 2 * lanes
-  for channel in 0..before.channels {
-    edit early = before.pairs[channel]
-    edit late = after.pairs[channel]
-    from = pair_count - size
-    rows.rotate(edit early.re[from..], edit late.im[from..], slope[..slope.size / 2])
-    rows.rotate(edit early.im[..size], edit late.re[..size], slope[slope.size / 2..])
+inline fn load_channel<channels>(samples: [i16], channel: Int, edit pairs: Pairs) {
+  require samples.size == frame_size * channels, 0 <= channel < channels
+
+  for at in 0..half by row_size {
+    mirror = frame_size - row_size - at
+    (early, late) = dct.paired(
+      load_row<channels>(samples, channel, at),
+      load_row<channels>(samples, channel, mirror),
+    )
+
+    early.store(edit pairs, at)
+    late.store(edit pairs, mirror)
   }
+}
+
+inline fn load_row<channels>(samples: [i16], channel: Int, at: Int) -> Points {
+  Points {
+    re: rows.row_by(k => lapped.from_sample(samples[(at + k) * channels + channel])),
+    im: rows.row_by(k => lapped.from_sample(samples[(at + lanes + k) * channels + channel])),
+  }
+}
+
+inline fn slope_between(before: Window, after: Window) -> [Turns] {
+  if before == :long and after == :long { long_slope } else { short_slope }
+}
+
+simd fn fold_frames(edit before: Frame, edit after: Frame) {
+  hint.no_inline()
+  slope = slope_between(before.layout.window, after.layout.window)
+  for channel in 0..before.channels {
+    edit early = before.values[channel]
+    edit late = after.values[channel]
+    count = slope.size / 2
+    for row in 0..count {
+      (at, from_end) = (row * row_size, frame_size - (count - row) * row_size)
+      fold_rows(edit early, from_end, edit late, from_end + lanes, slope[row])
+      fold_rows(edit early, at + lanes, edit late, at, slope[count + row])
+    }
+  }
+}
+
+inline fn fold_rows(
+  edit before: Pairs,
+  before_at: Int,
+  edit after: Pairs,
+  after_at: Int,
+  turns: Turns,
+) {
+  folded =
+    Points { re: rows.load(before, before_at), im: rows.load(after, after_at) }.rotated(turns)
+  rows.store(edit before, before_at, folded.re)
+  rows.store(edit after, after_at, folded.im)
 }
 
 // Folds or unfolds the edges between a frame's short blocks.
-simd fn lap_blocks(edit pairs: Pairs, direction: lapped.Direction) {
-  for edge in 2 * short_half..pair_count by 2 * short_half {
+simd fn lap_blocks(edit pairs: Pairs, direction: Direction) {
+  hint.no_inline()
+  for edge in short_size..frame_size by short_size {
     for row in 0..short_slope.size {
-      offset = row * lanes - short_half
-      (re_at, im_at) = (edge + offset, pair_count - edge + offset)
-      (re, im) = (rows.load(pairs.re, re_at), rows.load(pairs.im, im_at))
-      if (offset < 0) == (direction == :fold) {
-        turned = Points { re, im }.rotated(short_slope[row])
-        rows.store(edit pairs.re, re_at, turned.re)
-        rows.store(edit pairs.im, im_at, turned.im)
-      } else {
-        turned = Points { re: im, im: re }.rotated(short_slope[row])
-        rows.store(edit pairs.re, re_at, turned.im)
-        rows.store(edit pairs.im, im_at, turned.re)
-      }
+      offset = row * row_size - short_size / 2
+      (even, odd) = (edge + offset, frame_size - edge + offset + lanes)
+      (re_at, im_at) = if (offset < 0) == (direction == :fold) { (even, odd) } else { (odd, even) }
+      points = Points { re: rows.load(pairs, re_at), im: rows.load(pairs, im_at) }
+      turned = points.rotated(short_slope[row])
+      rows.store(edit pairs, re_at, turned.re)
+      rows.store(edit pairs, im_at, turned.im)
     }
   }
 }
 
-fn transform(edit pairs: Pairs, window: Window) {
-  match window {
-    :long => dct.transform_long(edit pairs)
-    :short => dct.transform_shorts(edit pairs)
-  }
-}
-
-// Transforms a full frame's coefficients back, and unfolds all but its two outer edges.
-pub fn Folded.of(frame: Frame) -> Folded {
-  window = frame.layout.window
-  var folded = Folded { window, channels: frame.channels, pairs: [Pairs.zero(); max_channels] }
+fn to_coefficients(edit frame: Frame) {
   for channel in 0..frame.channels {
-    edit pairs = folded.pairs[channel]
-    dct.pair_up(frame.values[channel], edit pairs)
-    transform(edit pairs, window)
-    if window == :short { lap_blocks(edit pairs, :unfold) }
-  }
-
-  folded
-}
-
-// The second half of a folded frame, which can't be finished until the next frame is known.
-pub type Tail { window: Window, pairs: [Signal<half>; max_channels] }
-
-pub fn Tail.silent() -> Tail {
-  Tail { window: :long, pairs: [Signal<half>.zero(); max_channels] }
-}
-
-pub fn Folded.tail(self) -> Tail {
-  var tail = Tail { window: @window, pairs: [Signal<half>.zero(); max_channels] }
-  for channel in 0..@channels {
-    tail.pairs[channel].re.copy_from(@pairs[channel].re[half..])
-    tail.pairs[channel].im.copy_from(@pairs[channel].im[..half])
-  }
-
-  tail
-}
-
-// The finished samples from the middle of one frame to the middle of the next. In stereo, left and
-// right alternate.
-pub type Stretch = [i16; frame_size * max_channels]
-
-pub simd fn unfold(tail: Tail, next: Folded) -> Stretch {
-  var samples: Stretch = [0; frame_size * max_channels]
-  is_long = tail.window == :long and next.window == :long
-  for at in 0..half by lanes {
-    left = unfold_rows(tail.pairs[0], next.pairs[0], at, is_long)
-    starts = [2 * at, 2 * at + lanes, frame_size - 2 * at - 2 * lanes, frame_size - 2 * at - lanes]
-    if next.channels == 1 {
-      for k in 0..4 {
-        for lane in 0..lanes { samples[starts[k] + lane] = lapped.to_sample(left[k][lane]) }
+    edit pairs = frame.values[channel]
+    match frame.layout.window {
+      :long => dct.transform_long(edit pairs)
+      :short => {
+        lap_blocks(edit pairs, :fold)
+        dct.transform_shorts(edit pairs)
       }
-    } else {
-      right = unfold_rows(tail.pairs[1], next.pairs[1], at, is_long)
-      for k in 0..4 {
-        var both = [i16(0); 2 * lanes]
-        for lane in 0..lanes {
-          both[2 * lane] = lapped.to_sample(left[k][lane])
-          both[2 * lane + 1] = lapped.to_sample(right[k][lane])
-        }
+    }
 
-        for lane in 0..2 * lanes { samples[2 * starts[k] + lane] = both[lane] }
+    dct.unpair(edit pairs)
+  }
+}
+
+// Transforms a full frame's coefficients back, and unfolds all but its two outer edges. That leaves
+// its values paired up.
+pub fn to_pairs(edit frame: Frame) {
+  for channel in 0..frame.channels {
+    edit pairs = frame.values[channel]
+    dct.pair_up(edit pairs)
+    match frame.layout.window {
+      :long => dct.transform_long(edit pairs)
+      :short => {
+        dct.transform_shorts(edit pairs)
+        lap_blocks(edit pairs, :unfold)
       }
     }
   }
-
-  samples
 }
 
-// Returns the two rows that start 2 × at values into a stretch, and the two that mirror them.
-inline fn unfold_rows(tail: Signal<half>, next: Pairs, at: Int, is_long: Bool) -> [Row; 4] {
-  mirror = half - lanes - at
-  var early = Points { re: rows.load(next.im, half + at), im: rows.load(tail.re, at) }
-  var late = Points { re: rows.load(next.re, mirror), im: rows.load(tail.im, mirror) }
-  if is_long or mirror < short_half {
-    slope = if is_long { long_slope } else { short_slope }
-    early = early.rotated(slope[slope.size / 2 - 1 - mirror / lanes])
-    late = late.rotated(slope[slope.size / 2 + mirror / lanes])
+// The finished samples from the middle of one frame to the middle of the next, and the rest of that
+// frame, which can't be finished until the one after is known.
+pub type Stretch {
+  pub readonly samples: [i16; frame_size * max_channels],  // In stereo, left and right alternate.
+  tails: [[i32; half]; max_channels],
+  window: Window,
+}
+
+pub inline fn Stretch.silent() -> Stretch {
+  Stretch {
+    samples: [0; frame_size * max_channels],
+    tails: [[0; half]; max_channels],
+    window: :long,
+  }
+}
+
+// Moves on to the stretch that ends in the middle of a frame, which to_pairs has prepared. Its
+// samples are right if the last call was given the frame before.
+pub simd fn Stretch.advance(edit self, next: Frame) {
+  hint.no_inline()
+  slope = slope_between(@window, next.layout.window)
+  @window = next.layout.window
+  for at in 0..half by row_size {
+    mirror = frame_size - row_size - at
+    (early, late) = unfold_rows(edit @tails[0], next.values[0], at, slope)
+    if next.channels == 1 {
+      @write_mono(at, early)
+      @write_mono(mirror, late)
+    } else {
+      (early_right, late_right) = unfold_rows(edit @tails[1], next.values[1], at, slope)
+      @write_stereo(at, early.re, early_right.re)
+      @write_stereo(at + lanes, early.im, early_right.im)
+      @write_stereo(mirror, late.re, late_right.re)
+      @write_stereo(mirror + lanes, late.im, late_right.im)
+    }
+  }
+}
+
+// Returns 32 values of a stretch and the 32 that mirror them, and replaces their part of the tail.
+inline fn unfold_rows(
+  edit tail: [i32; half],
+  next: Pairs,
+  at: Int,
+  slope: [Turns],
+) -> (Points, Points) {
+  mirror = half - row_size - at
+  (before, outer, inner) =
+    (Points.load(tail, at), Points.load(next, half + at), Points.load(next, mirror))
+  Points { re: outer.re, im: inner.im }.store(edit tail, at)
+  var early = Points { re: outer.im, im: before.re }, late = Points { re: inner.re, im: before.im }
+  (count, from_edge) = (slope.size / 2, mirror / row_size)
+  if from_edge < count {
+    early = early.rotated(slope[count - 1 - from_edge])
+    late = late.rotated(slope[count + from_edge])
   }
 
-  (a, b) = rows.zip(early.im, rows.reversed(late.im))
-  (c, d) = rows.zip(late.re, rows.reversed(early.re))
-  [a, b, c, d]
+  (dct.unpaired(early.im, late.im), dct.unpaired(late.re, early.re))
+}
+
+inline fn Stretch.write_mono(edit self, at: Int, values: Points) {
+  var both = [i16(0); row_size]
+  for k in 0..row_size {
+    both[k] = lapped.to_sample(if k < lanes { values.re[k] } else { values.im[k - lanes] })
+  }
+
+  for k in 0..row_size { @samples[at + k] = both[k] }
+}
+
+inline fn Stretch.write_stereo(edit self, at: Int, left: Row, right: Row) {
+  var both = [i16(0); 2 * lanes]
+  for k in 0..lanes {
+    (both[2 * k], both[2 * k + 1]) = (lapped.to_sample(left[k]), lapped.to_sample(right[k]))
+  }
+
+  for k in 0..2 * lanes { @samples[2 * at + k] = both[k] }
 }
 
 // Runs a loop through the transform and back, with no quantisation.
@@ -230,17 +261,14 @@ pub fn round_trip(sound: Sound, windows: [Window]) -> List<i16> {
   (start, end) = (layout.steady_start(length), layout.steady_end(length))
   seam = lapped.synthesise_seam(length, frame => lapped.analyse(sound, windows, frame))
   to_join = (length - end) * channels
-  var samples = List<i16>(), tail = Tail.silent()
+  var samples = List<i16>(), stretch = Stretch.silent()
   samples.reserve_exact(sound.samples.size)
   samples.extend(seam[to_join..to_join + start * channels])
   if start < end {
     analyse_each(sound, windows, 0, layout.first_seam_frame(length) + 1, (index, edit frame) => {
-      folded = Folded.of(frame)
-      if index > 0 {
-        samples.extend(unfold(tail, folded)[..frame_size * channels])
-      }
-
-      tail = folded.tail()
+      to_pairs(edit frame)
+      stretch.advance(frame)
+      if index > 0 { samples.extend(stretch.samples[..frame_size * channels]) }
     })
   }
 
