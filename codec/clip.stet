@@ -1,10 +1,12 @@
 // The file that holds a loop's frames. FORMAT.md describes it.
 
 import crc
+import ./decoder
 import ./frames { Settings }
 import ./lapped { Frame }
-import ./layout { Length }
+import ./layout { FrameLayout, Length }
 import ./masking { Cutoff }
+import ./reader { Reader }
 import ./sound { Channels, SampleRate }
 
 const magic = "AMB1"
@@ -80,10 +82,10 @@ pub spec fn has_length(bytes: [u8], length: Int) -> Bool {
 fn group_at(frame: Int) -> Int { header_size + frame / group_frames * group_size }
 
 // A compressed loop that has been checked from end to end. It borrows the file's bytes.
-pub type Clip { bytes: [u8], pub readonly length: Length, settings: Settings }
+pub type Clip { bytes: [u8], pub readonly length: Length, reader: Reader }
 
-pub fn Clip.sample_rate(self) -> SampleRate { @settings.sample_rate }
-pub fn Clip.channels(self) -> Channels { @settings.channels }
+pub fn Clip.sample_rate(self) -> SampleRate { @reader.settings.sample_rate }
+pub fn Clip.channels(self) -> Channels { @reader.settings.channels }
 
 // Checks every frame, and not just the checksum, so that even a forged file can't fail as it plays.
 pub fn Clip.open(bytes: [u8]) -> Clip fails Damaged {
@@ -100,8 +102,9 @@ pub fn Clip.open(bytes: [u8]) -> Clip fails Damaged {
   }
 
   if overhead(length) > bytes.size { fail :bad_header }
-  check_frames(bytes, length, settings)
-  Clip { bytes, length, settings }
+  reader = Reader(settings)
+  check_frames(bytes, length, reader)
+  Clip { bytes, length, reader }
 }
 
 // Whether a file has the size and the checksum that it was written with.
@@ -137,13 +140,13 @@ fn check_seal(bytes: [u8]) fails Damaged {
   if bytes.load_le32(checksum_at) != crc.crc32(0, bytes[size_at..]) { fail :bad_checksum }
 }
 
-fn check_frames(bytes: [u8], length: Length, settings: Settings) fails Damaged {
+fn check_frames(bytes: [u8], length: Length, reader: Reader) fails Damaged {
   var start = overhead(length)
   for frame in 0..layout.frame_count(length) {
     is_in_place = frame % group_frames != 0 or bytes.load_le64(group_at(frame)) == u64(start)
     end = start + stored_size(bytes, frame)
     if not is_in_place or end > bytes.size { fail :bad_frame(frame) }
-    frames.check(bytes[start..end], layout.size_of_frame(length, frame), settings) catch _ {
+    reader.check(bytes[start..], end - start, layout.size_of_frame(length, frame)) catch _ {
       fail :bad_frame(frame)
     }
 
@@ -162,12 +165,20 @@ pub fn coefficients(clip: Clip, frame: Int) -> Frame {
 
   var start = Int(clip.bytes.load_le64(group_at(frame)))
   for earlier in frame.round_down(group_frames)..frame { start += stored_size(clip.bytes, earlier) }
-  bytes = clip.bytes[start..start + stored_size(clip.bytes, frame)]
 
   // The checksum is in the seed, so that two loops that play together don't share their noise.
   seed = (u64(clip.bytes.load_le32(checksum_at)) << 32) +% (u64(frame) << 16)
-  size = layout.size_of_frame(clip.length, frame)
-  frames.decode(bytes, size, clip.settings, seed) catch _ {
+  shape = FrameLayout { size: layout.size_of_frame(clip.length, frame), window: :long }
+  var result = Frame.silent(shape, clip.channels())
+  decoder.decode(
+    clip.reader,
+    clip.bytes[start..],
+    stored_size(clip.bytes, frame),
+    seed,
+    edit result,
+  ) catch _ {
     panic("every frame was checked when the clip was opened")
   }
+
+  result
 }

@@ -90,15 +90,20 @@ pub fn log(value: Int) -> Int {
 pub fn root_of_log(logarithm: Int) -> Int {
   require 0 <= logarithm < 2 * log_steps * 32
 
-  (roots[logarithm % (2 * log_steps)] << (logarithm / (2 * log_steps))) >> fraction_bits
+  (Int(roots[logarithm % (2 * log_steps)]) << (logarithm / (2 * log_steps))) >> fraction_bits
+}
+
+// The same in 32 bits, with no guards. The root has to be below 2^31.
+pub inline fn root_of_small_log(logarithm: i32) -> i32 {
+  roots[logarithm & (2 * log_steps - 1)] >> ((fraction_bits - (logarithm >> 7)) & 31)
 }
 
 // These are the fractions from 1 up to 2, in equal ratios.
 const roots = root_table()
 
-fn root_table() -> [Int; 2 * log_steps] {
-  var ratio = 2 * one, table = [one; 2 * log_steps]
+fn root_table() -> [i32; 2 * log_steps] {
+  var ratio = 2 * one, table = [i32(one); 2 * log_steps]
   for _ in 0..table.size.trailing_zeros() { ratio = (ratio * one).isqrt() }
-  for at in 1..table.size { table[at] = scale(table[at - 1], ratio) }
+  for at in 1..table.size { table[at] = i32(scale(table[at - 1], ratio)) }
   table
 }

@@ -3,9 +3,10 @@
 // It only looks at the bands' stored energies, so the decoder runs it too, and a file doesn't have
 // to say where its bits went. That makes every number here part of the file format.
 
-import ./bands { Bands, max_bands }
+import ./bands { BandCount, Bands, max_bands }
 import ./fixed { log_steps }
 import ./pyramid { Width }
+import ./rows { Row, lanes }
 import ./sound { SampleRate }
 
 // A band's sum of squares is about 2^energy, in steps of a 16-bit sample. 0 stands for silence.
@@ -17,44 +18,95 @@ pub type Energy = Int where 0 <= it <= max_energy
 const upward_slope = 16    // Masking falls by 12 dB for each Bark above a sound,
 const downward_slope = 32  // and by 24 dB for each Bark below it.
 
-type Level = Int where -1 << 16 <= it <= max_energy * log_steps
 pub type Priority = Int where -1 << 18 <= it <= 1 << 18
 
 const log_widths = List.filled_by(pyramid.max_width, below => u16(fixed.log(below + 1)))
 
-// Returns a priority for each band. Its error should be smaller by 3 dB for every log_steps.
-pub fn priorities(
-  bands: Bands,
-  energies: [Energy],
-  sample_rate: SampleRate,
-) -> [Priority; max_bands] {
-  require energies.size == bands.all().size
+// A number for each band of a block, padded to whole rows.
+pub const padded_bands = (max_bands + lanes - 1) / lanes * lanes
+pub type PerBand = [i32; padded_bands]
 
-  var ears = [Ear { pitch: 0, quiet: 0, breadth: 0 }; max_bands]
-  var levels: [Level; max_bands] = [0; max_bands], masks: [Level; max_bands] = [0; max_bands]
+// How the ear treats each band of one kind of block.
+pub type Hearing {
+  count: BandCount,
+  log_widths: [u16; padded_bands],
+  pitches: [u16; padded_bands],
+  quiets: [u16; padded_bands],
+  breadths: [u16; padded_bands],
+}
+
+// The padding counts as this wide, which puts it too far below any band to mask it.
+const padding_log_width = 0xffff
+const inaudible = -1 << 20
+
+pub fn Hearing.new(bands: Bands, sample_rate: SampleRate) -> Hearing {
+  var hearing = Hearing {
+    count: bands.all().size,
+    log_widths: [padding_log_width; padded_bands],
+    pitches: [0; padded_bands],
+    quiets: [0; padded_bands],
+    breadths: [0; padded_bands],
+  }
+
   for at, band in bands.all() {
-    ears[at] = Ear.at((band.start + band.end()) * sample_rate / (4 * bands.block_size))
-    levels[at] = energies[at] * log_steps - log_widths[band.width - 1]
-    masks[at] = levels[at]
-    if at > 0 {
-      spread = masks[at - 1] - upward_slope * ears[at].distance(ears[at - 1])
-      masks[at] = max(masks[at], spread)
+    ear = Ear.at((band.start + band.end()) * sample_rate / (4 * bands.block_size))
+    hearing.log_widths[at] = log_widths[band.width - 1]
+    hearing.pitches[at] = ear.pitch
+    hearing.quiets[at] = ear.quiet
+    hearing.breadths[at] = ear.breadth
+  }
+
+  hearing
+}
+
+// Returns a priority for each band. Its error should be smaller by 3 dB for every log_steps.
+//
+// A mask spreads along a straight slope in pitch. So if the levels are tilted by that slope, the
+// mask from either side is a running maximum.
+pub inline fn Hearing.priorities(self, energies: PerBand) -> PerBand {
+  if @count <= lanes { @rank<1>(energies) } else { @rank<padded_bands / lanes>(energies) }
+}
+
+// Energies are at most max_energy, and the rest are from 16-bit tables, so nothing here wraps.
+inline fn Hearing.rank<row_count>(self, energies: PerBand) -> PerBand {
+  var levels = [[i32(0); lanes]; row_count], from_below = [[i32(0); lanes]; row_count]
+  var highest: Row = [inaudible; lanes], result: PerBand = [0; padded_bands]
+  for row in 0..row_count {
+    at = row * lanes
+    levels[row] = rows.row_by(k => energies[at + k] *% log_steps -% i32(@log_widths[at + k]))
+    tilt = rows.row_by(k => upward_slope * i32(@pitches[at + k]))
+    running = running_max(rows.sum(levels[row], tilt), 1)
+    highest = rows.row_by(k => max(running[k], highest[lanes - 1]))
+    from_below[row] = rows.gap(highest, tilt)
+  }
+
+  highest = [inaudible; lanes]
+  for back in 0..row_count {
+    row = row_count - 1 - back
+    at = row * lanes
+    tilt = rows.row_by(k => downward_slope * i32(@pitches[at + k]))
+    running = running_max(rows.gap(levels[row], tilt), -1)
+    highest = rows.row_by(k => max(running[k], highest[0]))
+
+    // A mask only counts for three quarters, since errors in loud sounds are noticed more. And
+    // where a critical band has many coefficients, each of them matters less.
+    for k in 0..lanes {
+      mask = max(max(from_below[row][k], highest[k] +% tilt[k]), i32(@quiets[at + k]))
+      result[at + k] = levels[row][k] -% ((mask +% mask +% mask) >> 2) -% i32(@breadths[at + k])
     }
   }
 
-  for at in reverse 1..energies.size {
-    spread = masks[at] - downward_slope * ears[at].distance(ears[at - 1])
-    masks[at - 1] = max(masks[at - 1], spread)
-  }
-
-  // A mask only counts for three quarters, since errors in loud sounds are noticed more. And where
-  // a critical band has many coefficients, each of them matters less.
-  var result: [Priority; max_bands] = [0; max_bands]
-  for at in 0..energies.size {
-    result[at] = levels[at] - 3 * max(masks[at], Int(ears[at].quiet)) / 4 - ears[at].breadth
-  }
-
   result
+}
+
+// Gives each lane the maximum of those up to it, or with a step of -1, of those from it on.
+inline fn running_max(row: Row, step: Int) -> Row {
+  max_with(max_with(max_with(max_with(row, step), 2 * step), 4 * step), 8 * step)
+}
+
+inline fn max_with(row: Row, back: Int) -> Row {
+  shifted = rows.row_by(k => row[(k - back).clamp(0, lanes - 1)])
+  rows.row_by(k => max(row[k], shifted[k]))
 }
 
 // Bands whose priority is no higher than a loop's cutoff get no bits. At the highest, none do.
@@ -74,8 +126,6 @@ data Ear { pitch: u16, quiet: u16, breadth: u16 }
 // The table stops at 24 kHz, since nothing above that is heard either.
 const hertz_step = 25
 const ears_by_step = List.filled_by(24_000 / hertz_step + 1, step => model_ear(step * hertz_step))
-
-fn Ear.distance(self, other: Ear) -> Int { (Int(@pitch) - other.pitch).abs() }
 
 fn Ear.at(hertz: Size) -> Ear { ears_by_step[min(hertz / hertz_step, ears_by_step.size - 1)] }
 

@@ -12,7 +12,7 @@ pub type Pulses = Int where 0 <= it <= max_pulses
 
 // fewer[n][k] is how many vectors of n numbers have fewer than k pulses. Counts stop growing at
 // too_many, which is far more than any index that's used.
-const fewer = count_vectors()
+pub const fewer = count_vectors()
 const too_many = 1 << 60
 
 type Count = Int where 0 <= it <= too_many

@@ -3,10 +3,13 @@
 // A rebuilt band always has its stored energy, however few bits it got. Whatever its pulses don't
 // describe is filled with noise, which keeps rain sounding like rain at low bit rates.
 
+import arrays
+import hint
 import ./fixed { log_steps }
 import ./lapped { extra_bits }
 import ./masking { Energy }
 import ./pyramid { Pulses, Width, max_width }
+import ./rows { Row }
 
 // How a band's bits are spent. With no pulses, it costs nothing beyond its energy.
 pub data Plan {
@@ -27,9 +30,9 @@ pub data Detail { fine: Int = 0, noise: Int = 0, index: Int = 0 }
 pub data CodedBand { energy: Energy = 0, plan: Plan = Plan {}, detail: Detail = Detail {} }
 
 const noise_bits = 3
-const all_noise = 1 << noise_bits
+pub const all_noise = 1 << noise_bits
 const max_fine_bits = 5
-const max_bits = pyramid.max_index_bits + max_fine_bits + noise_bits
+pub const max_bits = pyramid.max_index_bits + max_fine_bits + noise_bits
 
 pub fn Plan.bits(self) -> Int { Int(@index_bits) + @fine_bits + @noise_bits }
 
@@ -72,7 +75,7 @@ fn plan_for(width: Width, pulses: Pulses) -> Plan {
 }
 
 // The logarithm of a band's sum of squares is energy × log_steps + this + a part of one step.
-const log_offset = 2 * extra_bits * log_steps - log_steps / 2
+pub const log_offset = 2 * extra_bits * log_steps - log_steps / 2
 
 pub fn energy_of(band: [i32]) -> Energy { level_of(sum_of_squares(band)) / log_steps }
 
@@ -118,7 +121,7 @@ pub simd fn CodedBand.rebuild(self, signs: u64, edit band: [i32]) {
   norm = fixed.root_of_log(@energy * log_steps + log_offset + fine)
   if @plan.pulses == 0 {
     height = share_of(norm, all_noise, band.size)
-    for at, edit value in band { value = with_sign(height, signs, at) }
+    for at, edit value in band { value = coefficient(0, 0, height, (signs >> at) & 1 != 0) }
     return
   }
 
@@ -126,22 +129,22 @@ pub simd fn CodedBand.rebuild(self, signs: u64, edit band: [i32]) {
   step = share_of(norm, all_noise - @detail.noise, tally.squares)
   height = if @detail.noise > 0 { share_of(norm, @detail.noise, tally.zeros) } else { 0 }
 
-  // No coefficient is larger than the band's norm, so the product never wraps.
   for at, edit value in band {
-    value = if value == 0 { with_sign(height, signs, at) } else { value *% step }
+    value = coefficient(value, step, height, (signs >> at) & 1 != 0)
   }
 }
 
-inline fn with_sign(height: Height, signs: u64, at: Int) -> i32 {
-  if (signs >> at) & 1 == 0 { height } else { -height }
+// No coefficient is larger than its band's norm, so nothing wraps.
+pub inline fn coefficient(pulses: i32, step: i32, height: i32, is_negative: Bool) -> i32 {
+  if pulses != 0 { pulses *% step } else if is_negative { 0 -% height } else { height }
 }
 
 type Height = i32 where it >= 0
 
 // Returns the factor that gives a vector some eighths of norm², from its own sum of squares.
 inline fn share_of(norm: Int, eighths: Int, squares: Int) -> Height {
-  inverse = if squares <= inverse_roots.size {
-    inverse_roots[squares - 1]
+  inverse = if squares < inverse_roots.size {
+    inverse_roots[squares]
   } else {
     inverse_root(squares)
   }
@@ -149,10 +152,40 @@ inline fn share_of(norm: Int, eighths: Int, squares: Int) -> Height {
   i32(fixed.scale(fixed.scale(norm, roots_of_eighths[eighths]), inverse))
 }
 
-fn inverse_root(number: Int) -> Int { (fixed.one * fixed.one / number).isqrt() }
+// Does the same for a row of bands. Where the sum of squares is 0, so is the factor.
+pub inline fn shares_of(norms: Row, eighths: Row, squares: Row) -> Row {
+  var inverses = rows.row_by(k => inverse_roots[min(u32.wrap(squares[k]), inverse_roots.size - 1)])
+  if rows.lanes_where(k => squares[k] >= inverse_roots.size) != 0 {
+    inverses = inverse_root_row(squares)
+  }
+
+  rows.scaled(rows.scaled(norms, rows.row_by(k => roots_of_eighths[eighths[k]])), inverses)
+}
+
+// Returns the root of each band's sum of squares, or 0 if it's silent.
+pub inline fn norms_of(energies: Row, fine: Row, fine_bits: Row) -> Row {
+  rows.row_by(k => {
+    part = (fine[k] *% log_steps +% log_steps / 2) >> (fine_bits[k] & 7)
+    norm = fixed.root_of_small_log(energies[k] *% log_steps +% log_offset +% part)
+    if energies[k] == 0 { 0 } else { norm }
+  })
+}
+
+fn inverse_root_row(numbers: Row) -> Row {
+  hint.no_inline()
+  rows.row_by(k => if numbers[k] < inverse_roots.size {
+    inverse_roots[numbers[k]]
+  } else {
+    inverse_root(numbers[k])
+  })
+}
+
+fn inverse_root(number: Int) -> i32 {
+  if number == 0 { 0 } else { i32((fixed.one * fixed.one / number).isqrt()) }
+}
 
 // Most shapes have few pulses, so this table saves most of the square roots.
-const inverse_roots = List.filled_by(512, below => inverse_root(below + 1))
+const inverse_roots: [i32; 2048] = arrays.filled_by(number => inverse_root(number))
 
-const roots_of_eighths =
-  List.filled_by(all_noise + 1, eighths => (fixed.one * fixed.one / all_noise * eighths).isqrt())
+const roots_of_eighths: [i32; all_noise + 1] =
+  arrays.filled_by(eighths => i32((fixed.one * fixed.one / all_noise * eighths).isqrt()))

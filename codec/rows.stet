@@ -1,5 +1,6 @@
 // Arithmetic on rows of 16 numbers, which become vectors in a `simd fn`.
 
+import masks
 import ./fixed { Rotation }
 
 pub const lanes = 16
@@ -23,6 +24,11 @@ pub inline fn store(edit values: [i32], at: Int, row: Row) {
   for lane in 0..lanes { values[at + lane] = row[lane] }
 }
 
+// Returns a bit for each lane that passes a test.
+pub inline fn lanes_where(passes: fn(Int) -> Bool) -> u16 {
+  masks.bitmask_x16(lane => passes(lane))
+}
+
 // The transforms keep a signal's norm, so the limit on that shows that these never wrap.
 pub inline fn sum(a: Row, b: Row) -> Row { row_by(lane => a[lane] +% b[lane]) }
 pub inline fn gap(a: Row, b: Row) -> Row { row_by(lane => a[lane] -% b[lane]) }
@@ -35,6 +41,13 @@ pub inline fn zip(a: Row, b: Row) -> (Row, Row) {
     row_by(lane => if lane % 2 == 0 { a[lane / 2] } else { b[lane / 2] }),
     row_by(lane => if lane % 2 == 0 { a[8 + lane / 2] } else { b[8 + lane / 2] }),
   )
+}
+
+// Takes numbers from four rows in turn.
+pub inline fn zip_four(a: Row, b: Row, c: Row, d: Row) -> [Row; 4] {
+  (outer, inner) = (zip(a, c), zip(b, d))
+  (low, high) = (zip(outer.0, inner.0), zip(outer.1, inner.1))
+  [low.0, low.1, high.0, high.1]
 }
 
 // Returns the even and the odd places of two rows.
@@ -64,6 +77,11 @@ inline fn halves_by(number_at: fn(Int) -> Int) -> Row {
   }
 
   row
+}
+
+// Does fixed.scale in each lane.
+pub inline fn scaled(row: Row, fractions: Row) -> Row {
+  row_by(k => fixed.narrow(Int(row[k]) * fractions[k], fixed.fraction_bits))
 }
 
 // Adding this rounds a product's top 32 bits to the nearest.

@@ -1,0 +1,155 @@
+// Rebuilds a full frame's coefficients, 16 bands at a time. frames.decode does the same for a frame
+// of any size, one band at a time.
+
+import hint
+import masks
+import cpu/simd
+import cpu/simd512
+import ./bands { Bands }
+import ./frames { Malformed }
+import ./lapped { Frame }
+import ./layout { FrameLayout, Window, frame_size }
+import ./pyramid { max_width }
+import ./quantiser { all_noise }
+import ./reader { Reader, Slots, head_byte, max_slots }
+import ./rows { Row, lanes }
+import ./shapes { Numbers, Remainders }
+import ./sound { Channels }
+import ./stereo
+
+// Where each slot's band is in its channel. The slots that pad the last row are silent, and lie on
+// the frame's first band.
+data Places { count: Size, starts: [u16; max_slots], widths: [u8; max_slots] }
+
+const all_places = [
+  [places_of(:long, 1), places_of(:long, 2)],
+  [places_of(:short, 1), places_of(:short, 2)],
+]
+
+fn places_of(window: Window, channels: Channels) -> Places {
+  blocks = FrameLayout { size: frame_size, window }.block_count()
+  var places = Places { count: 0, starts: [0; max_slots], widths: [4; max_slots] }
+  for band in Bands(frame_size / blocks, window).all() {
+    for block in 0..blocks {
+      for _ in 0..channels {
+        places.starts[places.count] = u16(block * frame_size / blocks + band.start)
+        places.widths[places.count] = u8(band.width)
+        places.count += 1
+      }
+    }
+  }
+
+  places
+}
+
+// Fills a silent frame from the first `stored` of some bytes. The same seed always gives the same
+// noise.
+pub fn decode(reader: Reader, bytes: [u8], stored: Size, seed: u64, edit frame: Frame)
+    fails Malformed {
+  if frame.layout.size < frame_size {
+    frame = frames.decode(bytes[..stored], frame.layout.size, reader.settings, seed)
+    return
+  }
+
+  var slots = Slots {}, numbers: Numbers = [[0; lanes]; max_width]
+  reader.read(bytes, stored, edit slots)
+  frame.layout.window = slots.window
+  places = all_places[Int(slots.window)][frame.channels - 1]
+
+  // The first row is last, so that it replaces the padding.
+  for row in reverse 0..places.count.ceil_div(lanes) {
+    rebuild_row(slots, places, row * lanes, seed, edit numbers, edit frame)
+  }
+
+  if slots.is_coupled { stereo.exchange(edit frame) }
+}
+
+simd fn rebuild_row(
+  slots: Slots,
+  places: Places,
+  first: Int,
+  seed: u64,
+  edit numbers: Numbers,
+  edit frame: Frame,
+) {
+  require 0 <= first <= max_slots - lanes
+
+  hint.no_inline()
+  simd512.enable()
+  simd.enable_gathers()
+  starts = rows.row_by(k => places.starts[first + k])
+  widths = rows.row_by(k => places.widths[first + k])
+  pulses = rows.row_by(k => head_byte(slots.heads[first + k], 0))
+
+  // Bands that are wider than this are all noise, and are filled in directly.
+  var widest: i32 = 0
+  for k in 0..lanes {
+    widest = max(widest, if (pulses[k] > 0) | (widths[k] < lanes) { widths[k] } else { 0 })
+  }
+
+  fine_bits = rows.row_by(k => head_byte(slots.heads[first + k], 1))
+  noise_bits = rows.row_by(k => head_byte(slots.heads[first + k], 2))
+  bits = rows.row_by(k => i32.wrap(slots.details[first + k]))
+  fine = rows.row_by(k => low_part(bits[k], fine_bits[k]))
+  noise = rows.row_by(k => {
+    if pulses[k] == 0 { all_noise } else { low_part(bits[k] >> (fine_bits[k] & 7), noise_bits[k]) }
+  })
+
+  var bands = Remainders { low: [0; lanes], high: [0; lanes], pulses }, signs = [u64(0); lanes]
+  for k in 0..lanes {
+    index = slots.details[first + k] >> ((fine_bits[k] + noise_bits[k]) & 63)
+    (bands.low[k], bands.high[k]) = (u32.wrap(index), u32.wrap(index >> 32))
+  }
+
+  energies = rows.row_by(k => head_byte(slots.heads[first + k], 3))
+  norms = quantiser.norms_of(energies, fine, fine_bits)
+  tallies = shapes.decode(bands, widths, widest, edit numbers)
+  steps = quantiser.shares_of(norms, rows.gap([all_noise; lanes], noise), tallies.squares)
+  heights = quantiser.shares_of(norms, noise, rows.gap(widths, tallies.filled))
+  right = Int(frame.channels == 2)
+  for k in 0..lanes {
+    signs[k] = frames.scramble(seed +% u64(((k % 2) & right) * frame_size + starts[k]))
+  }
+
+  // Groups of four are written from each band's start to its end. A band that has fewer groups
+  // writes over its own first one, until that's due.
+  for group in reverse 0..Int(widest) / 4 {
+    skipped = rows.row_by(k => max(widths[k] -% i32(4 * group + 4), 0))
+    negative = rows.row_by(k => i32.wrap(signs[k] >> (skipped[k] & 63)))
+    var four = [[i32(0); lanes]; 4]
+    for at in 0..4 {
+      row = numbers[4 * group + 3 - at]
+      for k in 0..lanes {
+        four[at][k] =
+          quantiser.coefficient(row[k], steps[k], heights[k], negative[k] & (1 << at) != 0)
+      }
+    }
+
+    by_band = rows.zip_four(four[0], four[1], four[2], four[3])
+    var targets = [u8(0); lanes]
+    for k in 0..lanes { targets[k] = u8.wrap((starts[k] +% skipped[k]) >> 2) }
+    for k in 0..lanes {
+      edit values = frame.values[(k % 2) & right]
+      for at in 0..4 {
+        values[4 * Int(targets[k]) + at] = by_band[k / 4][k % 4 * 4 + at]
+      }
+    }
+  }
+
+  var noisy = u64(rows.lanes_where(k => widths[k] > widest))
+  while noisy != 0 {
+    k = masks.first_set_bit(noisy)
+    noisy = masks.clear_first_set_bit(noisy)
+    edit band = frame.values[k & right][starts[k]..][..widths[k]]
+    var negative = signs[k]
+    for at in 0..band.size by lanes {
+      rows.store(edit band, at, rows.row_by(lane => {
+        quantiser.coefficient(0, 0, heights[k], (u16.wrap(negative) >> lane) & 1 != 0)
+      }))
+
+      negative >>= lanes
+    }
+  }
+}
+
+inline fn low_part(bits: i32, count: i32) -> i32 { bits & ((i32(1) << (count & 7)) - 1) }

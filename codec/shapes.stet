@@ -1,0 +1,162 @@
+// Does pyramid.shape_at for 16 bands side by side.
+//
+// The bands are lined up by their ends, so at each step they all have as many numbers to come, and
+// use the same list of counts. A band that hasn't started has no pulses, and so stays as it is.
+
+import arrays
+import ./pyramid { max_pulses, max_width }
+import ./rows { Row, lanes }
+
+// Row n has each band's number that's followed by n more.
+pub type Numbers = [Row; max_width]
+
+// What's left to decode of each band. An index is kept as its two halves.
+pub data Remainders { low: [u32; lanes], high: [u32; lanes], pulses: Row }
+
+// What it takes to scale each shape: its sum of squares, and how many of its numbers aren't 0.
+pub data Tallies { squares: Row = [0; lanes], filled: Row = [0; lanes] }
+
+inline fn Tallies.add(edit self, numbers: Row) {
+  for k in 0..lanes {
+    @squares[k] +%= numbers[k] *% numbers[k]
+    @filled[k] +%= i32(numbers[k] != 0)
+  }
+}
+
+// Nearly all shapes at the usual bit rates have fewer pulses than this, and an index of 32 bits.
+const narrow_pulses = 31
+const narrow_limit = 0xffff_ffff
+
+const narrow_counts: [[u32; narrow_pulses + 2]; max_width] =
+  arrays.filled_by(n => arrays.filled_by(k => u32(min(pyramid.fewer[n][k], narrow_limit))))
+
+// Finds the numbers of bands whose widths are powers of two, from 4 up to `widest`.
+pub inline fn decode(
+  bands: Remainders,
+  widths: Row,
+  widest: Int,
+  edit numbers: Numbers,
+) -> Tallies {
+  require 0 <= widest <= max_width
+
+  var rest = Remainders { low: [0; lanes], high: [0; lanes], pulses: [0; lanes] }
+  var tallies = Tallies {}, end = widest
+  while end > 2 {
+    for k in 0..lanes {
+      starts = widths[k] == i32(end)
+      rest.low[k] = if starts { bands.low[k] } else { rest.low[k] }
+      rest.high[k] = if starts { bands.high[k] } else { rest.high[k] }
+      rest.pulses[k] = if starts { bands.pulses[k] } else { rest.pulses[k] }
+    }
+
+    start = max(end / 2, end - 8)
+    is_wide = rows.lanes_where(k => (rest.high[k] != 0) | (rest.low[k] == narrow_limit)) != 0
+    if is_wide or rows.lanes_where(k => rest.pulses[k] > narrow_pulses) != 0 {
+      wide_steps(start, end, edit rest, edit tallies, edit numbers)
+    } else if rows.lanes_where(k => rest.pulses[k] > 7) == 0 {
+      narrow_steps<8>(start, end, edit rest, edit tallies, edit numbers)
+    } else if rows.lanes_where(k => rest.pulses[k] > 15) == 0 {
+      narrow_steps<16>(start, end, edit rest, edit tallies, edit numbers)
+    } else {
+      narrow_steps<32>(start, end, edit rest, edit tallies, edit numbers)
+    }
+
+    end = start
+  }
+
+  // The last two numbers need no search. With one to come, the counts are 0, 1, 3, 5…
+  limits = rows.row_by(k => 2 *% rest.pulses[k] +% 1)
+  indexes = rows.row_by(k => i32.wrap(rest.low[k]))
+  places =
+    rows.row_by(k => if indexes[k] >= limits[k] { indexes[k] -% limits[k] } else { indexes[k] })
+  later = rows.row_by(k => (places[k] +% 1) >> 1)
+  second = rows.row_by(k => number(rest.pulses[k], later[k], indexes[k] >= limits[k]))
+  last = rows.row_by(k => number(later[k], 0, places[k] & 1 == 0))
+  (numbers[1], numbers[0]) = (second, last)
+  tallies.add(second)
+  tallies.add(last)
+  tallies
+}
+
+// Returns the number that takes a band from some pulses to fewer.
+inline fn number(pulses: i32, later: i32, is_negative: Bool) -> i32 {
+  if is_negative { later -% pulses } else { pulses -% later }
+}
+
+// No band has as many as `reach` pulses left, so the counts that matter fit in a vector or two.
+inline fn narrow_steps<reach>(
+  start: Int,
+  end: Int,
+  edit rest: Remainders,
+  edit tallies: Tallies,
+  edit numbers: Numbers,
+) {
+  require 0 <= start <= end <= max_width
+
+  for n in reverse start..end {
+    counts = narrow_counts[n]
+    var fewer = [u32(0); max(reach, lanes)], up_to = [u32(0); max(reach, lanes)]
+    for k in 0..fewer.size { (fewer[k], up_to[k]) = (counts[k], counts[k + 1]) }
+    var limits = [u32(0); lanes], places = [u32(0); lanes], sums = [[i32(0); lanes]; 2]
+    for k in 0..lanes { limits[k] = up_to[rest.pulses[k] & (max(reach, lanes) - 1)] }
+    for k in 0..lanes { places[k] = min(rest.low[k], rest.low[k] -% limits[k]) }
+    for pulses in 1..reach {
+      for k in 0..lanes { sums[pulses % 2][k] +%= i32(places[k] >= counts[pulses]) }
+    }
+
+    later = rows.sum(sums[0], sums[1])
+    found = rows.row_by(k => number(rest.pulses[k], later[k], rest.low[k] >= limits[k]))
+    numbers[n] = found
+    tallies.add(found)
+    for k in 0..lanes {
+      rest.low[k] = places[k] -% fewer[later[k] & (max(reach, lanes) - 1)]
+    }
+
+    rest.pulses = later
+  }
+}
+
+inline fn wide_steps(
+  start: Int,
+  end: Int,
+  edit rest: Remainders,
+  edit tallies: Tallies,
+  edit numbers: Numbers,
+) {
+  require 0 <= start <= end <= max_width
+
+  var most: i32 = 0, indexes = [0; lanes], left = [0; lanes]
+  for k in 0..lanes { most = max(most, rest.pulses[k]) }
+  for k in 0..lanes {
+    indexes[k] = Int.wrap((u64(rest.high[k]) << 32) | rest.low[k])
+  }
+
+  for k in 0..lanes { left[k] = rest.pulses[k] }
+  for n in reverse start..end {
+    counts = pyramid.fewer[n]
+    var limits = [0; lanes], places = [0; lanes], later = [0; lanes], sizes = [0; lanes]
+    for k in 0..lanes { limits[k] = counts[left[k] +% 1] }
+    for k in 0..lanes {
+      places[k] = if indexes[k] >= limits[k] { indexes[k] -% limits[k] } else { indexes[k] }
+    }
+
+    for count in counts[1..=most] {
+      for k in 0..lanes { later[k] +%= Int(places[k] >= count) }
+    }
+
+    for k in 0..lanes {
+      sizes[k] = if indexes[k] >= limits[k] { later[k] -% left[k] } else { left[k] -% later[k] }
+    }
+
+    found = rows.row_by(k => i32.wrap(sizes[k]))
+    numbers[n] = found
+    tallies.add(found)
+    for k in 0..lanes { indexes[k] = places[k] -% counts[later[k]] }
+    left = copy later
+  }
+
+  for k in 0..lanes {
+    (rest.low[k], rest.high[k]) = (u32.wrap(indexes[k]), u32.wrap(indexes[k] >> 32))
+    rest.pulses[k] = i32.wrap(left[k])
+  }
+}
