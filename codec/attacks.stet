@@ -3,8 +3,11 @@
 // A block's quantisation noise spreads over its whole length. In a long block, that would put a
 // smear of noise before a drip, where nothing masks it.
 
+import hint
+import parallel
 import ./layout { Window }
-import ./sound { Sound }
+import ./rows { lanes }
+import ./sound { Channels, Sound, max_channels }
 
 // The loop is examined in hops of half a short block, which is also how far one overlaps the next.
 const hop_size = 64
@@ -18,29 +21,25 @@ const least_energy = hop_size * 8 * 8
 
 // Energy is measured in the differences between samples that are this far apart, which leaves out
 // rumble. The first lag favours clicks, and the second the lower pitch of drips.
-const lags = [1, 8]
+const lags = [1, longest_lag]
+const longest_lag = 8
+
+// This many hops make one job for a core.
+const job_hops = 1024
 
 pub fn choose_windows(sound: Sound) -> List<Window> {
   length = sound.length()
+  hops = length.ceil_div(hop_size)
+  found = parallel.filled_by(hops.ceil_div(job_hops), job => {
+    find_attacks(sound, job * job_hops, min((job + 1) * job_hops, hops))
+  })
+
   var windows = List.filled(layout.frame_count(length), Window.long)
-  for channel in 0..sound.channels {
-    for lag in lags {
-      // These are the hops before the loop's start, which are at its end.
-      var recent = [0; history]
-      for hop in 0..history {
-        recent[hop] = hop_energy(sound, channel, (hop - history) * hop_size, lag)
-      }
-
-      for start in 0..length by hop_size {
-        energy = hop_energy(sound, channel, start, lag)
-        if energy > least_energy and energy * history > attack_ratio * recent.sum() {
-          // The attack also reaches into any block that overlaps this hop.
-          for position in [start - hop_size, start + hop_size - 1] {
-            windows[layout.frame_at(length, position.floor_mod(length))] = :short
-          }
-        }
-
-        recent[start / hop_size % history] = energy
+  for starts in found {
+    for start in starts {
+      // The attack also reaches into any block that overlaps this hop.
+      for position in [start - hop_size, start + hop_size - 1] {
+        windows[layout.frame_at(length, position.floor_mod(length))] = :short
       }
     }
   }
@@ -48,21 +47,75 @@ pub fn choose_windows(sound: Sound) -> List<Window> {
   windows
 }
 
-fn hop_energy(sound: Sound, channel: Int, start: Int, lag: Int) -> Int {
-  length = sound.length()
-  wraps = start < lag or start + hop_size > length
-  var energy = 0
-  for at in start..start + hop_size {
-    (now, then) = if wraps {
-      (at.floor_mod(length), (at - lag).floor_mod(length))
-    } else {
-      (at, at - lag)
+// A hop has an energy for each lag and channel.
+type Energies = [Int; 2 * max_channels]
+
+// Returns where the attacks among some hops start.
+simd fn find_attacks(sound: Sound, first: Int, end: Int) -> List<Int> {
+  var starts = List<Int>(), recent: [Energies; history] = [[0; 4]; history], sums: Energies = [0; 4]
+
+  // The hops before the loop's start are at its end.
+  for hop in first - history..end {
+    energies = hop_energies(sound, hop * hop_size)
+    var is_attack = false
+    for k, energy in energies {
+      is_attack =
+        is_attack | ((energy > least_energy) & (energy * history > attack_ratio * sums[k]))
+      sums[k] += energy - recent[hop & (history - 1)][k]
     }
 
-    change = Int(sound.samples[now * sound.channels + channel])
-      - sound.samples[then * sound.channels + channel]
-    energy += change * change
+    recent[hop & (history - 1)] = energies
+    if is_attack and hop >= first { starts.push(hop * hop_size) }
   }
 
-  energy
+  starts
+}
+
+inline fn hop_energies(sound: Sound, start: Int) -> Energies {
+  (length, channels) = (sound.length(), sound.channels)
+  if start < longest_lag or start + hop_size > length { return wrapped_energies(sound, start) }
+  measure(sound.samples[(start - longest_lag) * channels..(start + hop_size) * channels], channels)
+}
+
+fn wrapped_energies(sound: Sound, start: Int) -> Energies {
+  hint.no_inline()
+  var samples = [i16(0); (longest_lag + hop_size) * max_channels]
+  var from = ((start - longest_lag) * sound.channels).floor_mod(sound.samples.size)
+  for edit sample in samples {
+    sample = sound.samples[from]
+    from = if from + 1 == sound.samples.size { 0 } else { from + 1 }
+  }
+
+  measure(samples[..(longest_lag + hop_size) * sound.channels], sound.channels)
+}
+
+// Takes a hop's samples, with those of the longest lag before them.
+inline fn measure(samples: [i16], channels: Channels) -> Energies {
+  if channels == 2 { return sum_changes<2>(samples) }
+  sums = sum_changes<1>(samples)
+  [sums[0] + sums[1], 0, sums[2] + sums[3], 0]
+}
+
+// Returns the energy at each lag, of the even samples and of the odd ones.
+inline fn sum_changes<channels>(samples: [i16]) -> Energies {
+  require samples.size == (longest_lag + hop_size) * channels
+
+  var sums = [[0; lanes / 2]; 4]
+  for row in 0..hop_size * channels / lanes {
+    at = longest_lag * channels + row * lanes
+    for which in 0..2 {
+      changes = rows.row_by(k => i32(samples[at + k]) - samples[at + k - lags[which] * channels])
+      for parity in 0..2 {
+        for k in 0..lanes / 2 {
+          sums[2 * which + parity][k] +%= Int(changes[2 * k + parity]) * changes[2 * k + parity]
+        }
+      }
+    }
+  }
+
+  // A square has 32 bits, so none of these sums wraps.
+  totals = rows.pair_sums(rows.pair_sums(sums[0], sums[1]), rows.pair_sums(sums[2], sums[3]))
+  var energies: Energies = [0; 4]
+  for k in 0..4 { energies[k] = totals[2 * k] +% totals[2 * k + 1] }
+  energies
 }

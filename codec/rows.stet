@@ -59,7 +59,22 @@ pub inline fn unzip(a: Row, b: Row) -> (Row, Row) {
 }
 
 // Products need twice the room, so a row's even and odd lanes are multiplied apart.
-type Wide = [Int; lanes / 2]
+pub type Wide = [Int; lanes / 2]
+
+// Adds each two neighbours in `a` and then in `b`. The caller knows that the sums fit.
+pub inline fn pair_sums(a: Wide, b: Wide) -> Wide {
+  var evens: Wide = [0; 8], odds: Wide = [0; 8], sums: Wide = [0; 8]
+  for k in 0..8 {
+    evens[k] = if k < 4 { a[2 * k] } else { b[2 * k - 8] }
+  }
+
+  for k in 0..8 {
+    odds[k] = if k < 4 { a[2 * k + 1] } else { b[2 * k - 7] }
+  }
+
+  for k in 0..8 { sums[k] = evens[k] +% odds[k] }
+  sums
+}
 
 // Returns the top 32 bits of each lane's product, which `product` gives from the lane's parity and
 // its place among the lanes of that parity.

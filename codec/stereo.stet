@@ -3,34 +3,43 @@
 // That saves bits where they're alike. It also keeps a sound in the centre, since noise that was
 // filled in for left and right separately would spread it out.
 
-import ./fixed
+import hint
 import ./lapped { Frame, extra_bits }
+import ./rows { Row, lanes }
 
 // Whether the sum and difference look cheaper, by at least an eighth of a bit for each pair.
-pub fn is_worth_coupling(frame: Frame) -> Bool {
+pub simd fn is_worth_coupling(frame: Frame) -> Bool {
   require frame.channels == 2
 
-  var saving = 0
-  for at in 0..frame.layout.size {
-    (left, right) = (frame.values[0][at], frame.values[1][at])
+  // A last row may go past the frame's size, where the values are 0 and save nothing.
+  hint.no_inline()
+  var savings: Row = [0; lanes]
+  for at in 0..frame.layout.size by lanes {
+    (left, right) = (rows.load(frame.values[0], at), rows.load(frame.values[1], at))
     (mid, side) = rotate(left, right)
-    saving += cost(left) + cost(right) - cost(mid) - cost(side)
+    for k in 0..lanes {
+      savings[k] +%= spare(mid[k]) + spare(side[k]) - spare(left[k]) - spare(right[k])
+    }
   }
 
-  8 * saving > frame.layout.size
+  8 * savings.sum() > frame.layout.size
 }
 
-fn cost(coefficient: i32) -> Int { (coefficient.abs() >> extra_bits).bit_width() }
+// Returns how many of 32 bits a coefficient doesn't need.
+inline fn spare(coefficient: i32) -> i32 { i32((coefficient.abs() >> extra_bits).leading_zeros()) }
 
 // Turns left and right into mid and side, or back again. It keeps their total energy.
 pub simd fn exchange(edit frame: Frame) {
   require frame.channels == 2
 
-  for at in 0..frame.layout.size {
-    (frame.values[0][at], frame.values[1][at]) = rotate(frame.values[0][at], frame.values[1][at])
+  hint.no_inline()
+  for at in 0..frame.layout.size by lanes {
+    (a, b) = rotate(rows.load(frame.values[0], at), rows.load(frame.values[1], at))
+    rows.store(edit frame.values[0], at, a)
+    rows.store(edit frame.values[1], at, b)
   }
 }
 
-inline fn rotate(a: i32, b: i32) -> (i32, i32) {
-  (fixed.times_root_half(a + b), fixed.times_root_half(a - b))
+inline fn rotate(a: Row, b: Row) -> (Row, Row) {
+  (rows.times_root_half(rows.sum(a, b)), rows.times_root_half(rows.gap(a, b)))
 }
