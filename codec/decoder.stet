@@ -5,42 +5,16 @@ import hint
 import masks
 import cpu/simd
 import cpu/simd512
-import ./bands { Bands }
 import ./frames { Malformed }
 import ./lapped { Frame }
-import ./layout { FrameLayout, Window, frame_size }
+import ./layout { frame_size }
 import ./pyramid { max_width }
 import ./quantiser { all_noise }
-import ./reader { Reader, Slots, head_byte, max_slots }
+import ./reader { Contents, Reader }
 import ./rows { Row, lanes }
 import ./shapes { Numbers, Remainders }
-import ./sound { Channels }
+import ./slots { Places, channel_of, head_byte, max_slots }
 import ./stereo
-
-// Where each slot's band is in its channel. The slots that pad the last row are silent, and lie on
-// the frame's first band.
-data Places { count: Size, starts: [u16; max_slots], widths: [u8; max_slots] }
-
-const all_places = [
-  [places_of(:long, 1), places_of(:long, 2)],
-  [places_of(:short, 1), places_of(:short, 2)],
-]
-
-fn places_of(window: Window, channels: Channels) -> Places {
-  blocks = FrameLayout { size: frame_size, window }.block_count()
-  var places = Places { count: 0, starts: [0; max_slots], widths: [4; max_slots] }
-  for band in Bands(frame_size / blocks, window).all() {
-    for block in 0..blocks {
-      for _ in 0..channels {
-        places.starts[places.count] = u16(block * frame_size / blocks + band.start)
-        places.widths[places.count] = u8(band.width)
-        places.count += 1
-      }
-    }
-  }
-
-  places
-}
 
 // Fills a silent frame from the first `stored` of some bytes. The same seed always gives the same
 // noise.
@@ -51,21 +25,21 @@ pub fn decode(reader: Reader, bytes: [u8], stored: Size, seed: u64, edit frame: 
     return
   }
 
-  var slots = Slots {}, numbers: Numbers = [[0; lanes]; max_width]
-  reader.read(bytes, stored, edit slots)
-  frame.layout.window = slots.window
-  places = all_places[Int(slots.window)][frame.channels - 1]
+  var contents = Contents {}, numbers: Numbers = [[0; lanes]; max_width]
+  reader.read(bytes, stored, edit contents)
+  frame.layout.window = contents.window
+  places = slots.places_of(contents.window, frame.channels)
 
   // The first row is last, so that it replaces the padding.
   for row in reverse 0..places.count.ceil_div(lanes) {
-    rebuild_row(slots, places, row * lanes, seed, edit numbers, edit frame)
+    rebuild_row(contents, places, row * lanes, seed, edit numbers, edit frame)
   }
 
-  if slots.is_coupled { stereo.exchange(edit frame) }
+  if contents.is_coupled { stereo.exchange(edit frame) }
 }
 
 simd fn rebuild_row(
-  slots: Slots,
+  contents: Contents,
   places: Places,
   first: Int,
   seed: u64,
@@ -79,7 +53,7 @@ simd fn rebuild_row(
   simd.enable_gathers()
   starts = rows.row_by(k => places.starts[first + k])
   widths = rows.row_by(k => places.widths[first + k])
-  pulses = rows.row_by(k => head_byte(slots.heads[first + k], 0))
+  pulses = rows.row_by(k => head_byte(contents.heads[first + k], 0))
 
   // Bands that are wider than this are all noise, and are filled in directly.
   var widest: i32 = 0
@@ -87,9 +61,9 @@ simd fn rebuild_row(
     widest = max(widest, if (pulses[k] > 0) | (widths[k] < lanes) { widths[k] } else { 0 })
   }
 
-  fine_bits = rows.row_by(k => head_byte(slots.heads[first + k], 1))
-  noise_bits = rows.row_by(k => head_byte(slots.heads[first + k], 2))
-  bits = rows.row_by(k => i32.wrap(slots.details[first + k]))
+  fine_bits = rows.row_by(k => head_byte(contents.heads[first + k], 1))
+  noise_bits = rows.row_by(k => head_byte(contents.heads[first + k], 2))
+  bits = rows.row_by(k => i32.wrap(contents.details[first + k]))
   fine = rows.row_by(k => low_part(bits[k], fine_bits[k]))
   noise = rows.row_by(k => {
     if pulses[k] == 0 { all_noise } else { low_part(bits[k] >> (fine_bits[k] & 7), noise_bits[k]) }
@@ -97,18 +71,17 @@ simd fn rebuild_row(
 
   var bands = Remainders { low: [0; lanes], high: [0; lanes], pulses }, signs = [u64(0); lanes]
   for k in 0..lanes {
-    index = slots.details[first + k] >> ((fine_bits[k] + noise_bits[k]) & 63)
+    index = contents.details[first + k] >> ((fine_bits[k] + noise_bits[k]) & 63)
     (bands.low[k], bands.high[k]) = (u32.wrap(index), u32.wrap(index >> 32))
   }
 
-  energies = rows.row_by(k => head_byte(slots.heads[first + k], 3))
+  energies = rows.row_by(k => head_byte(contents.heads[first + k], 3))
   norms = quantiser.norms_of(energies, fine, fine_bits)
   tallies = shapes.decode(bands, widths, widest, edit numbers)
   steps = quantiser.shares_of(norms, rows.gap([all_noise; lanes], noise), tallies.squares)
   heights = quantiser.shares_of(norms, noise, rows.gap(widths, tallies.filled))
-  right = Int(frame.channels == 2)
   for k in 0..lanes {
-    signs[k] = frames.scramble(seed +% u64(((k % 2) & right) * frame_size + starts[k]))
+    signs[k] = frames.scramble(seed +% u64(channel_of(k, frame.channels) * frame_size + starts[k]))
   }
 
   // Groups of four are written from each band's start to its end. A band that has fewer groups
@@ -129,7 +102,7 @@ simd fn rebuild_row(
     var targets = [u8(0); lanes]
     for k in 0..lanes { targets[k] = u8.wrap((starts[k] +% skipped[k]) >> 2) }
     for k in 0..lanes {
-      edit values = frame.values[(k % 2) & right]
+      edit values = frame.values[channel_of(k, frame.channels)]
       for at in 0..4 {
         values[4 * Int(targets[k]) + at] = by_band[k / 4][k % 4 * 4 + at]
       }
@@ -140,7 +113,7 @@ simd fn rebuild_row(
   while noisy != 0 {
     k = masks.first_set_bit(noisy)
     noisy = masks.clear_first_set_bit(noisy)
-    edit band = frame.values[k & right][starts[k]..][..widths[k]]
+    edit band = frame.values[channel_of(k, frame.channels)][starts[k]..][..widths[k]]
     var negative = signs[k]
     for at in 0..band.size by lanes {
       rows.store(edit band, at, rows.row_by(lane => {

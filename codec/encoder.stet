@@ -8,10 +8,13 @@ import parallel
 import ./attacks
 import ./clip
 import ./frames { Demand, Settings }
-import ./layout { Window }
+import ./layout { Window, frame_size }
 import ./masking { Cutoff }
+import ./slots { Hearings }
 import ./sound { Sound }
 import ./steady
+import ./stereo
+import ./writer { PackedDemand, Surveyor, Writer }
 
 // Kilobits a second, for each channel.
 pub type BitRate = Int where 1 <= it <= 0xffff
@@ -30,18 +33,21 @@ pub fn encode(input: Sound, bit_rate: BitRate) -> List<u8> fails BitRateTooLow {
 
   length = input.length()
   windows = attacks.choose_windows(input)
-  surveys = in_jobs(windows.size, (first, end) => survey(input, windows, first, end))
-  fixed_bits = 8 * clip.overhead(length) + surveys.sum(part => part.fixed_bits)
+  hearings = Hearings(input.sample_rate)
+  Survey { fixed_bits, demands, couplings } = survey(input, windows, hearings)
   allowed = allowed_size(input, bit_rate)
   if fixed_bits > 8 * allowed {
     fail BitRateTooLow { needed: rate_for_size(input, fixed_bits.ceil_div(8)) }
   }
 
-  cutoff = lowest_cutoff_within(8 * allowed - fixed_bits, tally(surveys))
+  cutoff = lowest_cutoff_within(8 * allowed - fixed_bits, demands)
   settings = Settings { sample_rate: input.sample_rate, channels: input.channels, cutoff }
   var encoded = List<List<u8>>()
   encoded.reserve_exact(windows.size)
-  parts = in_jobs(windows.size, (first, end) => write(input, windows, settings, first, end))
+  parts = in_jobs(
+    windows.size,
+    (first, end) => write(input, windows, couplings, hearings, settings, first, end),
+  )
   for part in take parts { encoded.append(part) }
   file = clip.pack(length, settings, encoded)
   if file.size > allowed { panic("the frames are no larger than their survey foretold") }
@@ -56,42 +62,81 @@ inline fn in_jobs<T>(frame_count: Size, job: pure fn(Int, Int) -> T) -> List<T> 
   })
 }
 
-// What some frames ask for, and the bits that they need even if they get none of it.
-data Survey { fixed_bits: Int = 0, demands: List<Demand> = [] }
+// The bits that a loop needs even if none of its demands is met, each demand with how often it's
+// made, and which of its full frames have their channels coupled.
+data Survey { fixed_bits: Int, demands: List<(Demand, Int)>, couplings: List<Bool> }
 
-fn survey(input: Sound, windows: [Window], first: Int, end: Int) -> Survey {
-  var result = Survey {}
-  steady.analyse_each(input, windows, first, end, (_, edit coefficients) => {
-    // Up to seven bits may pad a frame to a whole byte.
-    result.fixed_bits += frames.survey(coefficients, input.sample_rate, edit result.demands) + 7
-  })
+fn survey(input: Sound, windows: [Window], hearings: Hearings) -> Survey {
+  parts = in_jobs(windows.size, (first, end) => survey_part(input, windows, hearings, first, end))
+  var result = Survey { fixed_bits: 8 * clip.overhead(input.length()), demands: [], couplings: [] }
+  var counts = List<u32>()
+  for part in take parts {
+    result.fixed_bits += part.fixed_bits
+    result.couplings.extend(part.couplings)
+    for demand in part.odd_demands { result.demands.push((demand, 1)) }
+    if not part.demands.is_empty() { counts.grow_to(writer.packed_demand_count, 0) }
+    for demand in part.demands { counts[demand] += 1 }
+  }
+
+  for demand, count in counts {
+    if count > 0 { result.demands.push((writer.unpack(demand), count)) }
+  }
 
   result
+}
+
+data Part {
+  fixed_bits: Int = 0,
+  demands: List<PackedDemand> = [],
+  odd_demands: List<Demand> = [],
+  couplings: List<Bool> = [],
+}
+
+fn survey_part(input: Sound, windows: [Window], hearings: Hearings, first: Int, end: Int) -> Part {
+  var part = Part {}, surveyor = Surveyor(hearings)
+  part.demands.reserve_exact(
+    windows[first..end].sum(window => slots.places_of(window, input.channels).count)
+  )
+  steady.analyse_each(input, windows, first, end, (_, edit frame) => {
+    is_full = frame.layout.size == frame_size
+    is_coupled = is_full and frame.channels == 2 and stereo.is_worth_coupling(frame)
+    if is_coupled { stereo.exchange(edit frame) }
+    part.couplings.push(is_coupled)
+    bits = if is_full {
+      surveyor.survey(frame, edit part.demands)
+    } else {
+      frames.survey(frame, input.sample_rate, edit part.odd_demands)
+    }
+
+    // Up to seven bits may pad a frame to a whole byte.
+    part.fixed_bits += bits + 7
+  })
+
+  part
 }
 
 fn write(
   input: Sound,
   windows: [Window],
+  couplings: [Bool],
+  hearings: Hearings,
   settings: Settings,
   first: Int,
   end: Int,
 ) -> List<List<u8>> {
-  var encoded = List<List<u8>>()
-  steady.analyse_each(input, windows, first, end, (_, edit coefficients) => {
-    encoded.push(frames.encode(coefficients, settings))
+  var encoded = List<List<u8>>(), output = Writer(hearings, settings.cutoff)
+  steady.analyse_each(input, windows, first, end, (index, edit frame) => {
+    if couplings[index] { stereo.exchange(edit frame) }
+    encoded.push(
+      if frame.layout.size == frame_size {
+        output.encode(frame, couplings[index])
+      } else {
+        frames.encode(frame, settings)
+      }
+    )
   })
 
   encoded
-}
-
-// Returns each demand with how often it's made.
-fn tally(surveys: [Survey]) -> List<(Demand, Int)> {
-  var counts = Map<(Int, Int), Int>()
-  for part in surveys {
-    for demand in part.demands { counts.increment((demand.width, demand.priority)) }
-  }
-
-  counts.map((key, count) => (Demand { width: key.0, priority: key.1 }, count))
 }
 
 // A loop counts as lasting at least a tenth of a second, which leaves room for its header.

@@ -76,7 +76,7 @@ pub fn shape_at(index: Int, pulses: Pulses, edit shape: [i32]) -> Tally {
 }
 
 // The search works on magnitudes of this many bits, so that its products fit in 64.
-const search_bits = 14
+pub const search_bits = 14
 
 // Writes a shape that points in nearly the same direction as the target.
 pub fn search(target: [i32], pulses: Pulses, edit shape: [i32]) {

@@ -9,7 +9,7 @@ import ./fixed { log_steps }
 import ./lapped { extra_bits }
 import ./masking { Energy }
 import ./pyramid { Pulses, Width, max_width }
-import ./rows { Row }
+import ./rows { Row, lanes }
 
 // How a band's bits are spent. With no pulses, it costs nothing beyond its energy.
 pub data Plan {
@@ -81,6 +81,26 @@ pub fn energy_of(band: [i32]) -> Energy { level_of(sum_of_squares(band)) / log_s
 
 fn level_of(squares: Int) -> Int {
   if squares == 0 { 0 } else { max(fixed.log(squares) - log_offset, 0) }
+}
+
+// Does level_of for a row of bands, by the method of fixed.log.
+pub inline fn levels_of(squares: [Int; lanes]) -> Row {
+  var logs = [0; lanes], mantissas = [u64(0); lanes]
+  for k in 0..lanes {
+    spare = (u64.wrap(squares[k]) | 1).leading_zeros()
+    (logs[k], mantissas[k]) = (63 - spare, (u64.wrap(squares[k]) <<% (spare & 63)) >> 33)
+  }
+
+  for _ in 0..log_steps.trailing_zeros() {
+    for k in 0..lanes {
+      square = u64(u32.wrap(mantissas[k])) * u32.wrap(mantissas[k])
+      carry = square >> (2 * fixed.fraction_bits + 1)
+      logs[k] = 2 *% logs[k] +% Int(carry)
+      mantissas[k] = (square >> fixed.fraction_bits) >> carry
+    }
+  }
+
+  rows.row_by(k => max(i32.wrap(logs[k]) -% log_offset, 0))
 }
 
 fn sum_of_squares(values: [i32]) -> Int { values.sum(value => Int(value) * value) }

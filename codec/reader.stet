@@ -1,80 +1,29 @@
 // Reads a full frame's bits into slots, so that its bands can be rebuilt 16 at a time.
-//
-// A frame has a slot for each band of each block and channel. They're in order of band, then block,
-// then channel, so a row of slots has bands of about the same width.
 
 import arrays
 import hint
 import cpu/simd512
 import cursor/low_bits
-import ./bands { Bands }
-import ./dct
+import ./bands { BandCount }
 import ./frames { Malformed, Settings, max_low_width }
 import ./layout { FrameSize, Window, frame_size }
-import ./masking { Hearing, PerBand, max_energy, padded_bands }
-import ./pyramid
-import ./quantiser { Plan }
+import ./masking { PerBand, max_energy, padded_bands }
 import ./rows { Row, lanes }
+import ./slots { Hearings, all_fields, max_slots }
 import ./sound { max_channels }
 
-// That's for ten bands, in eight short blocks of two channels.
-pub const max_slots = 160
-
-// A slot's head has a byte each for its pulses, its fine bits, its noise bits and its energy. Its
-// details are the bits of its fine energy, its noise and its index, as they were in the frame.
-pub data Slots {
+// A frame's first bits, and each slot's head and details.
+pub data Contents {
   window: Window = :long,
   is_coupled: Bool = false,
   heads: [u32; max_slots] = [0; max_slots],
   details: [u64; max_slots] = [0; max_slots],
 }
 
-pub inline fn head_byte(head: u32, byte: Int) -> i32 { i32(u8.wrap(head >> (8 * byte))) }
-
-// A plan, in the form that's quickest to read by. Details above `most` have an impossible index.
-data Fields { most: u64, head: u32, size: u8 where it < 64 }
-
-// A full frame's bands have these widths.
-const widths = [4, 8, 16, 32, 64]
-const plans_per_width = quantiser.max_bits + 1
-const all_fields: [Fields; 5 * plans_per_width] = arrays.filled_by(at => fields_at(at))
-
-fn fields_at(at: Int) -> Fields {
-  width = widths[at / plans_per_width]
-  plan = Plan.within(at % plans_per_width, width)
-  low_size = plan.fine_bits + plan.noise_bits
-  Fields {
-    most: (u64(pyramid.shape_count(width, plan.pulses)) << low_size) - 1,
-    head: u32(plan.pulses) | (u32(plan.fine_bits) << 8) | (u32(plan.noise_bits) << 16),
-    size: u8(plan.bits()),
-  }
-}
-
-// What's the same about the bands of every block that has some window.
-data Shape { count: bands.BandCount, blocks: Int, log_widths: PerBand, first_fields: PerBand }
-
-const long_shape = shape_of(dct.long_size, :long)
-const short_shape = shape_of(dct.short_size, :short)
-
-fn shape_of(block_size: FrameSize, window: Window) -> Shape {
-  all = Bands(block_size, window)
-  var log_widths: PerBand = [0; padded_bands], first_fields: PerBand = [0; padded_bands]
-  for at, band in all.all() {
-    log_widths[at] = i32(band.width.trailing_zeros())
-    first_fields[at] = (log_widths[at] - 2) * plans_per_width
-  }
-
-  Shape { count: all.all().size, blocks: frame_size / block_size, log_widths, first_fields }
-}
-
-pub type Reader { pub readonly settings: Settings, long: Hearing, short: Hearing }
+pub type Reader { pub readonly settings: Settings, hearings: Hearings }
 
 pub fn Reader.new(settings: Settings) -> Reader {
-  Reader {
-    settings,
-    long: Hearing(Bands(dct.long_size, :long), settings.sample_rate),
-    short: Hearing(Bands(dct.short_size, :short), settings.sample_rate),
-  }
+  Reader { settings, hearings: Hearings(settings.sample_rate) }
 }
 
 // Checks a frame of any size, which is the first `stored` of some bytes.
@@ -82,34 +31,34 @@ pub fn Reader.check(self, bytes: [u8], stored: Size, size: FrameSize) fails Malf
   require stored <= bytes.size
 
   if size == frame_size {
-    var slots = Slots {}
-    @read(bytes, stored, edit slots)
+    var contents = Contents {}
+    @read(bytes, stored, edit contents)
   } else {
     frames.check(bytes[..stored], size, @settings)
   }
 }
 
-// Reads a full frame into empty slots. It may look beyond the frame's `stored` bytes, which saves a
-// test on each read, but then the frame is refused.
-pub simd fn Reader.read(self, bytes: [u8], stored: Size, edit slots: Slots) fails Malformed {
+// Reads a full frame into empty contents. It may look beyond the frame's `stored` bytes, which
+// saves a test on each read, but then the frame is refused.
+pub simd fn Reader.read(self, bytes: [u8], stored: Size, edit contents: Contents) fails Malformed {
   hint.no_inline()
   simd512.enable()
   channels = @settings.channels
   first = low_bits.peek_at(bytes, 0)
-  slots.window = if first & 1 == 0 { :long } else { :short }
-  slots.is_coupled = channels == 2 and first & 2 != 0
-  shape = if slots.window == :long { long_shape } else { short_shape }
-  hearing = if slots.window == :long { @long } else { @short }
+  contents.window = if first & 1 == 0 { :long } else { :short }
+  contents.is_coupled = channels == 2 and first & 2 != 0
+  blocks = slots.blocks_of(contents.window)
   var by_channel: [PerBand; max_channels] = [[0; padded_bands]; max_channels], position = channels
-  for block in 0..shape.blocks {
+  for block in 0..blocks.count {
     var is_loud = false
     for channel in 0..channels {
       edit energies = by_channel[channel]
       position =
-        read_energies(bytes, position, shape.count, block == 0, edit energies, edit is_loud)
-      choices = choose_fields(shape, energies, hearing.priorities(energies), @settings.cutoff)
+        read_energies(bytes, position, blocks.bands, block == 0, edit energies, edit is_loud)
+      choices =
+        blocks.choose_fields(@hearings.priorities(contents.window, energies), @settings.cutoff)
       var slot = block * channels + channel
-      for at in 0..shape.count {
+      for at in 0..blocks.bands {
         fields = all_fields[choices[at]]
         var details = low_bits.peek_at(bytes, position)
         if fields.size > peek_size {
@@ -118,14 +67,14 @@ pub simd fn Reader.read(self, bytes: [u8], stored: Size, edit slots: Slots) fail
 
         details &= (u64(1) << fields.size) - 1
         if details > fields.most { fail Malformed {} }
-        slots.heads[slot] = fields.head | (u32.wrap(energies[at]) <<% 24)
-        slots.details[slot] = details
+        contents.heads[slot] = fields.head | (u32.wrap(energies[at]) <<% 24)
+        contents.details[slot] = details
         position += fields.size
-        slot += shape.blocks * channels
+        slot += blocks.count * channels
       }
     }
 
-    if is_loud and is_too_loud(by_channel[..channels], shape.count) { fail Malformed {} }
+    if is_loud and is_too_loud(by_channel[..channels], blocks.bands) { fail Malformed {} }
   }
 
   padding = low_bits.peek_at(bytes, position) & ((u64(1) << (-position & 7)) - 1)
@@ -138,7 +87,7 @@ const peek_size = 57
 // A block whose bands are all below this energy can't be too loud.
 const loud_energy = max_energy - 7
 
-fn is_too_loud(by_channel: [PerBand], count: bands.BandCount) -> Bool {
+fn is_too_loud(by_channel: [PerBand], count: BandCount) -> Bool {
   by_channel.sum(energies => energies[..count].sum(energy => 1 << energy)) > 1 << max_energy
 }
 
@@ -181,7 +130,7 @@ inline fn first_code(bits: u64) -> (Int, Int)? {
 inline fn read_changes(
   bytes: [u8],
   start: Size,
-  count: bands.BandCount,
+  count: BandCount,
   edit changes: [u8; padded_bands],
 ) -> Size fails Malformed {
   var position = start, done = 0
@@ -211,7 +160,7 @@ inline fn read_changes(
 inline fn read_energies(
   bytes: [u8],
   start: Size,
-  count: bands.BandCount,
+  count: BandCount,
   is_first: Bool,
   edit energies: PerBand,
   edit is_loud: Bool,
@@ -243,21 +192,4 @@ inline fn running_sum(row: Row) -> Row {
 
 inline fn plus_back(row: Row, back: Int) -> Row {
   rows.sum(row, rows.row_by(k => if k >= back { row[k - back] } else { 0 }))
-}
-
-// Returns each band's place in all_fields. This is masking.deserved_bits, for a power of two.
-inline fn choose_fields(
-  shape: Shape,
-  energies: PerBand,
-  priorities: PerBand,
-  cutoff: masking.Cutoff,
-) -> PerBand {
-  var choices: PerBand = [0; padded_bands]
-  for at in 0..padded_bands {
-    excess = if energies[at] == 0 { 0 } else { max(priorities[at] -% i32(cutoff), 0) }
-    bits = (excess <<% (shape.log_widths[at] & 7)) >> 7
-    choices[at] = shape.first_fields[at] +% min(bits, quantiser.max_bits)
-  }
-
-  choices
 }

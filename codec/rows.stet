@@ -58,6 +58,13 @@ pub inline fn unzip(a: Row, b: Row) -> (Row, Row) {
   )
 }
 
+// Undoes zip_four.
+pub inline fn unzip_four(four: [Row; 4]) -> [Row; 4] {
+  (low, high) = (unzip(four[0], four[1]), unzip(four[2], four[3]))
+  (outer, inner) = (unzip(low.0, high.0), unzip(low.1, high.1))
+  [outer.0, inner.0, outer.1, inner.1]
+}
+
 // Products need twice the room, so a row's even and odd lanes are multiplied apart.
 pub type Wide = [Int; lanes / 2]
 

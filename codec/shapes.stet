@@ -24,10 +24,10 @@ inline fn Tallies.add(edit self, numbers: Row) {
 }
 
 // Nearly all shapes at the usual bit rates have fewer pulses than this, and an index of 32 bits.
-const narrow_pulses = 31
+pub const narrow_pulses = 31
 const narrow_limit = 0xffff_ffff
 
-const narrow_counts: [[u32; narrow_pulses + 2]; max_width] =
+pub const narrow_counts: [[u32; narrow_pulses + 2]; max_width] =
   arrays.filled_by(n => arrays.filled_by(k => u32(min(pyramid.fewer[n][k], narrow_limit))))
 
 // Finds the numbers of bands whose widths are powers of two, from 4 up to `widest`.

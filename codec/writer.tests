@@ -1,0 +1,21 @@
+import ./frames { Settings }
+import ./stereo
+import ./uneven { uneven_frame }
+
+test "a full frame is surveyed and written as it is one band at a time" (
+  window: Window,
+  settings: Settings,
+  seed: Int,
+) {
+  original = uneven_frame(window, settings.channels, seed)
+  var frame = copy original, expected = List<Demand>(), demands = List<PackedDemand>()
+  is_coupled = frame.channels == 2 and stereo.is_worth_coupling(frame)
+  if is_coupled { stereo.exchange(edit frame) }
+  hearings = Hearings(settings.sample_rate)
+  var surveyor = Surveyor(hearings), writer = Writer(hearings, settings.cutoff)
+  expect surveyor.survey(frame, edit demands)
+    == frames.survey(original, settings.sample_rate, edit expected)
+  expect demands.sum(demand => unpack(demand).plan(settings.cutoff).bits())
+    == expected.sum(demand => demand.plan(settings.cutoff).bits())
+  expect writer.encode(frame, is_coupled) == frames.encode(original, settings)
+}
