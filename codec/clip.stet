@@ -164,7 +164,8 @@ pub fn coefficients(clip: Clip, frame: Int) -> Frame {
   require 0 <= frame < layout.frame_count(clip.length)
 
   var start = Int(clip.bytes.load_le64(group_at(frame)))
-  for earlier in frame.round_down(group_frames)..frame { start += stored_size(clip.bytes, earlier) }
+  sizes = clip.bytes[group_at(frame) + 8..][..2 * (frame % group_frames)]
+  for at in 0..sizes.size / 2 { start += sizes.load_le16(2 * at) }
 
   // The checksum is in the seed, so that two loops that play together don't share their noise.
   seed = (u64(clip.bytes.load_le32(checksum_at)) << 32) +% (u64(frame) << 16)

@@ -78,8 +78,8 @@ simd fn rebuild_row(
   energies = rows.row_by(k => head_byte(contents.heads[first + k], 3))
   norms = quantiser.norms_of(energies, fine, fine_bits)
   tallies = shapes.decode(bands, widths, widest, edit numbers)
-  steps = quantiser.shares_of(norms, rows.gap([all_noise; lanes], noise), tallies.squares)
-  heights = quantiser.shares_of(norms, noise, rows.gap(widths, tallies.filled))
+  steps = quantiser.shares_of(norms, rows.gap([all_noise; lanes], noise), tallies.squares())
+  heights = quantiser.shares_of(norms, noise, rows.gap(widths, tallies.filled()))
   for k in 0..lanes {
     signs[k] = frames.scramble(seed +% u64(channel_of(k, frame.channels) * frame_size + starts[k]))
   }
@@ -113,15 +113,22 @@ simd fn rebuild_row(
   while noisy != 0 {
     k = masks.first_set_bit(noisy)
     noisy = masks.clear_first_set_bit(noisy)
-    edit band = frame.values[channel_of(k, frame.channels)][starts[k]..][..widths[k]]
-    var negative = signs[k]
-    for at in 0..band.size by lanes {
-      rows.store(edit band, at, rows.row_by(lane => {
-        quantiser.coefficient(0, 0, heights[k], (u16.wrap(negative) >> lane) & 1 != 0)
-      }))
-
-      negative >>= lanes
+    edit band = frame.values[channel_of(k, frame.channels)][starts[k]..]
+    match widths[k] {
+      16 => fill_noise<1>(edit band, heights[k], signs[k])
+      32 => fill_noise<2>(edit band, heights[k], signs[k])
+      else => fill_noise<4>(edit band, heights[k], signs[k])
     }
+  }
+}
+
+inline fn fill_noise<row_count>(edit band: [i32], height: i32, signs: u64) {
+  require band.size >= row_count * lanes
+
+  for row in 0..row_count {
+    negative = u16.wrap(signs >> (row * lanes))
+    noise = rows.row_by(k => quantiser.coefficient(0, 0, height, (negative >> k) & 1 != 0))
+    rows.store(edit band, row * lanes, noise)
   }
 }
 

@@ -13,14 +13,21 @@ pub type Numbers = [Row; max_width]
 // What's left to decode of each band. An index is kept as its two halves.
 pub data Remainders { low: [u32; lanes], high: [u32; lanes], pulses: Row }
 
-// What it takes to scale each shape: its sum of squares, and how many of its numbers aren't 0.
-pub data Tallies { squares: Row = [0; lanes], filled: Row = [0; lanes] }
+// What it takes to scale each shape. The low half of a tally is its sum of squares, and the high
+// half is how many of its numbers aren't 0.
+pub data Tallies { both: Row = [0; lanes] }
+
+pub inline fn Tallies.squares(self) -> Row { rows.row_by(k => @both[k] & 0xffff) }
+pub inline fn Tallies.filled(self) -> Row { rows.row_by(k => @both[k] >> 16) }
+
+inline fn tally_of(number: i32) -> i32 {
+  number *% number +% if number == 0 { 0 } else { 1 << 16 }
+}
+
+const small_tallies: [i32; narrow_pulses + 1] = arrays.filled_by(size => tally_of(i32(size)))
 
 inline fn Tallies.add(edit self, numbers: Row) {
-  for k in 0..lanes {
-    @squares[k] +%= numbers[k] *% numbers[k]
-    @filled[k] +%= i32(numbers[k] != 0)
-  }
+  @both = rows.sum(@both, rows.row_by(k => tally_of(numbers[k])))
 }
 
 // Nearly all shapes at the usual bit rates have fewer pulses than this, and an index of 32 bits.
@@ -93,27 +100,41 @@ inline fn narrow_steps<reach>(
 ) {
   require 0 <= start <= end <= max_width
 
+  var left = rows.row_by(k => rest.pulses[k] & i32(max(reach, lanes) - 1))
   for n in reverse start..end {
     counts = narrow_counts[n]
     var fewer = [u32(0); max(reach, lanes)], up_to = [u32(0); max(reach, lanes)]
-    for k in 0..fewer.size { (fewer[k], up_to[k]) = (counts[k], counts[k + 1]) }
-    var limits = [u32(0); lanes], places = [u32(0); lanes], sums = [[i32(0); lanes]; 2]
-    for k in 0..lanes { limits[k] = up_to[rest.pulses[k] & (max(reach, lanes) - 1)] }
+    var by_size = [i32(0); max(reach, lanes)], limits = [u32(0); lanes], places = [u32(0); lanes]
+    for k in 0..fewer.size {
+      (fewer[k], up_to[k], by_size[k]) = (counts[k], counts[k + 1], small_tallies[k])
+    }
+
+    for k in 0..lanes { limits[k] = up_to[left[k]] }
+
+    // The difference wraps, and so is the larger, unless the number is negative.
     for k in 0..lanes { places[k] = min(rest.low[k], rest.low[k] -% limits[k]) }
-    for pulses in 1..reach {
-      for k in 0..lanes { sums[pulses % 2][k] +%= i32(places[k] >= counts[pulses]) }
-    }
 
-    later = rows.sum(sums[0], sums[1])
-    found = rows.row_by(k => number(rest.pulses[k], later[k], rest.low[k] >= limits[k]))
-    numbers[n] = found
-    tallies.add(found)
-    for k in 0..lanes {
-      rest.low[k] = places[k] -% fewer[later[k] & (max(reach, lanes) - 1)]
-    }
+    // The counts that a place has reached are added up in two sums, which don't wait for each
+    // other.
+    later = rows.row_by(k => {
+      var odd = i32(min(places[k], 1)), even: i32 = 0
+      for half in 1..reach / 2 {
+        even += i32(places[k] >= counts[2 * half])
+        odd += i32(places[k] >= counts[2 * half + 1])
+      }
 
-    rest.pulses = later
+      odd + even
+    })
+
+    sizes = rows.row_by(k => left[k] - later[k])
+    numbers[n] = rows.row_by(k => if rest.low[k] >= limits[k] { 0 -% sizes[k] } else { sizes[k] })
+    added = rows.row_by(k => by_size[sizes[k] & i32(max(reach, lanes) - 1)])
+    tallies.both = rows.sum(tallies.both, added)
+    for k in 0..lanes { rest.low[k] = places[k] -% fewer[later[k]] }
+    left = later
   }
+
+  rest.pulses = left
 }
 
 inline fn wide_steps(

@@ -19,7 +19,7 @@ test "shapes come out as they do one at a time" (seed: Int, most_pulses: pyramid
   tallies = decode(bands, widths, max_width, edit numbers)
   for lane, shape in expected {
     expect numbers.map(row => row[lane]) == shape
-    expect tallies.squares[lane] == shape.sum(value => value * value)
-    expect tallies.filled[lane] == shape.count(value => value != 0)
+    expect tallies.squares()[lane] == shape.sum(value => value * value)
+    expect tallies.filled()[lane] == shape.count(value => value != 0)
   }
 }
