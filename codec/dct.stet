@@ -161,8 +161,24 @@ inline fn place_of(point: Size) -> Size { point / lanes * row_size + point % lan
 inline fn fill_rotations(edit signal: [i32], count: Size, fraction_at: fn(Int) -> (Int, Int)) {
   for k in 0..count {
     (numerator, denominator) = fraction_at(k)
-    rotation = fixed.turn(numerator, denominator)
-    (signal[place_of(k)], signal[place_of(k) + lanes]) = (rotation.cos, rotation.sin)
+    signal[place_of(k)] = i32.wrap(fixed.angle_of(numerator, denominator))
+  }
+
+  angles_to_rotations(edit signal, count)
+}
+
+// Replaces the angles in a signal's first real parts.
+simd fn angles_to_rotations(edit signal: [i32], count: Size) {
+  hint.no_inline()
+  for first in 0..count by lanes {
+    edit re = signal[2 * first..][..lanes]
+    var im = [i32(0); lanes]
+    for k in 0..min(count - first, lanes) {
+      rotation = fixed.rotation_by(u32.wrap(re[k]))
+      (re[k], im[k]) = (rotation.cos, rotation.sin)
+    }
+
+    rows.store(edit signal, 2 * first + lanes, im)
   }
 }
 

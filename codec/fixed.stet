@@ -34,32 +34,47 @@ pub inline fn scale(value: Int, fraction: Int) -> Int { round_off(value * fracti
 
 // Returns the rotation by numerator / denominator of a turn.
 pub fn turn(numerator: Int, denominator: Int) -> Rotation {
+  rotation_by(angle_of(numerator, denominator))
+}
+
+pub inline fn angle_of(numerator: Int, denominator: Int) -> u32 {
   require 0 < denominator <= 1 << 30
 
-  angle = (numerator.floor_mod(denominator) << 32) / denominator
-  sin = quarter_sine(angle % quarter_turn)
-  cos = quarter_sine(quarter_turn - angle % quarter_turn)
-  match angle / quarter_turn {
-    0 => Rotation { cos, sin }
-    1 => Rotation { cos: -sin, sin: cos }
-    2 => Rotation { cos: -cos, sin: -sin }
-    else => Rotation { cos: sin, sin: -cos }
-  }
+  u32((numerator.floor_mod(denominator) << 32) / denominator)
+}
+
+// This has no branches, so that a loop over it can be vectorised.
+pub inline fn rotation_by(angle: u32) -> Rotation {
+  part = angle % quarter_turn
+  (sin, cos) = (quarter_sine(part), quarter_sine(quarter_turn - part))
+  is_turned = angle & quarter_turn != 0
+  (x, y) = (if is_turned { -sin } else { cos }, if is_turned { cos } else { sin })
+  is_opposite = angle >= 2 * quarter_turn
+  Rotation { cos: if is_opposite { -x } else { x }, sin: if is_opposite { -y } else { y } }
 }
 
 // Returns the sine of a fraction of a right angle, by its Taylor series up to the 15th power.
-pub fn quarter_sine(fraction: Int) -> i32 {
-  require 0 <= fraction <= one
+pub inline fn quarter_sine(fraction: u32) -> i32 {
+  require fraction <= one
 
-  radians = scale(fraction, half_pi)
-  square = scale(radians, radians)
-  var series = one
-  for divisor in [14 * 15, 12 * 13, 10 * 11, 8 * 9, 6 * 7, 4 * 5, 2 * 3] {
-    series = one - scale(series, square) / divisor
-  }
+  radians = product(fraction, half_pi)
+  square = product(radians, radians)
+  var series: u32 = one
+  series = one - product(series, square) / (14 * 15)
+  series = one - product(series, square) / (12 * 13)
+  series = one - product(series, square) / (10 * 11)
+  series = one - product(series, square) / (8 * 9)
+  series = one - product(series, square) / (6 * 7)
+  series = one - product(series, square) / (4 * 5)
+  series = one - product(series, square) / (2 * 3)
 
   // Rounding can take the series just past 1.
-  i32(min(scale(radians, series), one))
+  i32(min(product(radians, series), one))
+}
+
+// Multiplies two fractions, whose product has to be under 4.
+pub inline fn product(a: u32, b: u32) -> u32 {
+  u32((u64(a) * b + (1 << (fraction_bits - 1))) >> fraction_bits)
 }
 
 // Logarithms have this many steps for each doubling.

@@ -149,15 +149,25 @@ pub type Slope { reach: Reach, cos: [i32; max_reach], sin: [i32; max_reach] }
 
 // The window is Vorbis's, sin(π/2 sin² x). Its leakage falls fast enough that wind's loud rumble
 // stays out of the higher bands.
-pub simd fn Slope.new(reach: Reach) -> Slope {
+pub fn Slope.new(reach: Reach) -> Slope {
+  if reach == max_reach { return long_slope }
+  if reach == dct.short_size / 2 { short_slope } else { work_out_slope(reach) }
+}
+
+const long_slope = work_out_slope(max_reach)
+const short_slope = work_out_slope(dct.short_size / 2)
+
+simd fn work_out_slope(reach: Reach) -> Slope {
   var slope = Slope { reach, cos: [0; max_reach], sin: [0; max_reach] }
+  var angles = [u32(0); max_reach]
+  for at in 0..reach { angles[at] = u32((2 * at + 1) * fixed.one / (4 * reach)) }
   for at in 0..reach {
-    sine = fixed.quarter_sine((2 * at + 1) * fixed.one / (4 * reach))
-    angle = fixed.scale(sine, sine)
-    (slope.cos[at], slope.sin[at]) =
-      (fixed.quarter_sine(fixed.one - angle), fixed.quarter_sine(angle))
+    sine = u32(fixed.quarter_sine(angles[at]))
+    angles[at] = fixed.product(sine, sine)
   }
 
+  for at in 0..reach { slope.cos[at] = fixed.quarter_sine(fixed.one - angles[at]) }
+  for at in 0..reach { slope.sin[at] = fixed.quarter_sine(angles[at]) }
   slope
 }
 

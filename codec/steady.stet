@@ -53,7 +53,7 @@ pub inline fn analyse_each(
 
         load(sound, windows, index + 1, edit other)
         fold_frames(edit here, edit other)
-        to_coefficients(edit here)
+        to_coefficients(edit here, sound.samples[(index + 2) * frame_size * sound.channels..])
       } else {
         here = lapped.analyse(sound, windows, index)
       }
@@ -147,8 +147,11 @@ simd fn lap_blocks(edit pairs: Pairs, direction: Direction) {
   }
 }
 
-fn to_coefficients(edit frame: Frame) {
+// The samples that will be loaded next are fetched meanwhile, since a sound is too large for the
+// cache.
+fn to_coefficients(edit frame: Frame, upcoming: [i16]) {
   for channel in 0..frame.channels {
+    for at in 0..frame_size by 32 { upcoming.prefetch(channel * frame_size + at) }
     edit pairs = frame.values[channel]
     match frame.layout.window {
       :long => dct.transform_long(edit pairs)
