@@ -51,17 +51,32 @@ pub fn overhead(length: Length) -> Int {
   header_size + 8 * count.ceil_div(group_frames) + 2 * count
 }
 
-// Returns the file that holds some encoded frames.
-pub fn pack(length: Length, settings: Settings, encoded: [List<u8>]) -> List<u8> {
-  require encoded.size == layout.frame_count(length)
+// Some encoded frames, end to end.
+pub data Run { bytes: List<u8> = [], sizes: List<u16> = [] }
+
+pub fn Run.add(edit self, frame: [u8]) {
+  @bytes.extend(frame)
+  @sizes.push(u16(frame.size))
+}
+
+// Returns the file that holds some runs of frames.
+pub fn pack(length: Length, settings: Settings, runs: [Run]) -> List<u8> {
+  require runs.sum(run => run.sizes.size) == layout.frame_count(length)
 
   claim has_length(result, length)
 
-  var file = List.filled(overhead(length), u8(0))
-  for frame, bytes in encoded {
-    if frame % group_frames == 0 { file.store_le64(group_at(frame), u64(file.size)) }
-    file.store_le16(group_at(frame) + 8 + 2 * (frame % group_frames), u16(bytes.size))
-    file.extend(bytes)
+  var file = List<u8>(), frame = 0
+  file.reserve_exact(overhead(length) + runs.sum(run => run.bytes.size))
+  file.grow_to(overhead(length), 0)
+  for run in runs {
+    var start = file.size
+    for size in run.sizes {
+      if frame % group_frames == 0 { file.store_le64(group_at(frame), u64(start)) }
+      file.store_le16(group_at(frame) + 8 + 2 * (frame % group_frames), size)
+      (frame, start) = (frame + 1, start + size)
+    }
+
+    file.extend(run.bytes)
   }
 
   file[..checksum_at].copy_from(magic)

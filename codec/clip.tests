@@ -3,6 +3,12 @@ import ./layout { FrameLayout }
 
 const settings = Settings { sample_rate: 44_100, channels: 1, cutoff: -300 }
 
+fn pack_frames(length: Length, with_settings: Settings, encoded: [List<u8>]) -> List<u8> {
+  var runs = List.filled(encoded.size.ceil_div(5), Run {})
+  for frame, bytes in encoded { runs[frame / 5].add(bytes) }
+  pack(length, with_settings, runs)
+}
+
 // Returns a file whose frames are silent, except that the last has one coefficient.
 fn sample_file(length: Length) -> List<u8> {
   count = layout.frame_count(length)
@@ -13,7 +19,7 @@ fn sample_file(length: Length) -> List<u8> {
     frames.encode(frame, settings)
   })
 
-  pack(length, settings, encoded)
+  pack_frames(length, settings, encoded)
 }
 
 fn resealed(take file: List<u8>) -> List<u8> {
@@ -23,7 +29,7 @@ fn resealed(take file: List<u8>) -> List<u8> {
 }
 
 test "the header and index, worked by hand" {
-  file = pack(3, settings, [[0b1110]])
+  file = pack_frames(3, settings, [[0b1110]])
   expect file[..4] == "AMB1".bytes
   expect file[8..16] == [38, 0, 0, 0, 0, 0, 0, 0]
   expect file[16..27] == [3, 0, 0, 0, 0x44, 0xac, 0, 0, 0xd4, 0xfe, 1]
@@ -101,7 +107,7 @@ test "the loudest frames that a file may hold play without overflow" {
   }
 
   loud = Settings { ..settings, channels: 2, cutoff: masking.lowest_cutoff }
-  file = pack(length, loud, [frames.encode(frame, loud)])
+  file = pack_frames(length, loud, [frames.encode(frame, loud)])
   opened = Clip.open(file)
   expect lapped.synthesise_seam(length, index => coefficients(opened, index)).has(32_767)
 

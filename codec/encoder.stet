@@ -6,7 +6,7 @@
 
 import parallel
 import ./attacks
-import ./clip
+import ./clip { Run }
 import ./frames { Demand, Settings }
 import ./layout { Window, frame_size }
 import ./masking { Cutoff }
@@ -42,14 +42,11 @@ pub fn encode(input: Sound, bit_rate: BitRate) -> List<u8> fails BitRateTooLow {
 
   cutoff = lowest_cutoff_within(8 * allowed - fixed_bits, demands)
   settings = Settings { sample_rate: input.sample_rate, channels: input.channels, cutoff }
-  var encoded = List<List<u8>>()
-  encoded.reserve_exact(windows.size)
-  parts = in_jobs(
-    windows.size,
-    (first, end) => write(input, windows, couplings, hearings, settings, first, end),
-  )
-  for part in take parts { encoded.append(part) }
-  file = clip.pack(length, settings, encoded)
+  runs = in_jobs(windows.size, (first, end) => {
+    write(input, windows, couplings, hearings, settings, first, end)
+  })
+
+  file = clip.pack(length, settings, runs)
   if file.size > allowed { panic("the frames are no larger than their survey foretold") }
   file
 }
@@ -123,20 +120,19 @@ fn write(
   settings: Settings,
   first: Int,
   end: Int,
-) -> List<List<u8>> {
-  var encoded = List<List<u8>>(), output = Writer(hearings, settings.cutoff)
+) -> Run {
+  var run = Run {}, output = Writer(hearings, settings.cutoff)
   steady.analyse_each(input, windows, first, end, (index, edit frame) => {
     if couplings[index] { stereo.exchange(edit frame) }
-    encoded.push(
-      if frame.layout.size == frame_size {
-        output.encode(frame, couplings[index])
-      } else {
-        frames.encode(frame, settings)
-      }
-    )
+    if frame.layout.size == frame_size {
+      output.encode(frame, couplings[index], edit run)
+    } else {
+      run.add(frames.encode(frame, settings))
+    }
   })
 
-  encoded
+  run.bytes.shrink_to_fit()
+  run
 }
 
 // A loop counts as lasting at least a tenth of a second, which leaves room for its header.

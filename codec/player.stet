@@ -55,8 +55,7 @@ pub spec fn sample_at(source: Clip, position: Int, channel: Int) -> i16 {
 
 // Starts at any position, which wraps around the loop.
 pub fn Player.new(source: Clip, position: Int = 0) -> Player {
-  tested claim identical(result.clip, source)
-    and result.position == position.floor_mod(source.length)
+  tested claim identical(result.clip, source) and result.position == position.floor_mod(source.length)
   claim never allocates
   claim never frees
 

@@ -5,6 +5,7 @@ import hint
 import cpu/simd
 import cpu/simd512
 import cursor/low_bits
+import ./clip { Run }
 import ./fixed { log_steps }
 import ./frames { Demand }
 import ./lapped { Frame }
@@ -190,13 +191,13 @@ pub inline fn Writer.new(hearings: Hearings, cutoff: Cutoff) -> Writer {
   }
 }
 
-// Returns the bytes of a frame whose channels are already coupled if they're to be.
-pub fn Writer.encode(edit self, frame: Frame, is_coupled: Bool) -> List<u8> {
+// Adds a frame to a run. Its channels are already coupled if they're to be.
+pub fn Writer.encode(edit self, frame: Frame, is_coupled: Bool, edit run: Run) {
   @plan(frame)
   places = slots.places_of(frame.layout.window, frame.channels)
   for first in 0..places.count by lanes { @quantise_row(frame, places, first) }
   size = @write(frame, is_coupled)
-  copy @bytes[..size]
+  run.add(@bytes[..size])
 }
 
 // Works out the energies' codes, and each slot's level and choice of fields.

@@ -17,5 +17,7 @@ test "a full frame is surveyed and written as it is one band at a time" (
     == frames.survey(original, settings.sample_rate, edit expected)
   expect demands.sum(demand => unpack(demand).plan(settings.cutoff).bits())
     == expected.sum(demand => demand.plan(settings.cutoff).bits())
-  expect writer.encode(frame, is_coupled) == frames.encode(original, settings)
+  var run = Run {}
+  writer.encode(frame, is_coupled, edit run)
+  expect run.bytes == frames.encode(original, settings)
 }
