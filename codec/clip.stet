@@ -161,7 +161,11 @@ fn check_frames(bytes: [u8], length: Length, reader: Reader) fails Damaged {
     is_in_place = frame % group_frames != 0 or bytes.load_le64(group_at(frame)) == u64(start)
     end = start + stored_size(bytes, frame)
     if not is_in_place or end > bytes.size { fail :bad_frame(frame) }
-    reader.check(bytes[start..], end - start, layout.size_of_frame(length, frame)) catch _ {
+    reader.check(
+      bytes[start..],
+      stored_size(bytes, frame),
+      layout.size_of_frame(length, frame),
+    ) catch _ {
       fail :bad_frame(frame)
     }
 
@@ -171,7 +175,7 @@ fn check_frames(bytes: [u8], length: Length, reader: Reader) fails Damaged {
   if start < bytes.size { fail :trailing_bytes }
 }
 
-fn stored_size(bytes: [u8], frame: Int) -> Int {
+fn stored_size(bytes: [u8], frame: Int) -> u16 {
   bytes.load_le16(group_at(frame) + 8 + 2 * (frame % group_frames))
 }
 

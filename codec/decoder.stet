@@ -18,7 +18,7 @@ import ./stereo
 
 // Fills a silent frame from the first `stored` of some bytes. The same seed always gives the same
 // noise.
-pub fn decode(reader: Reader, bytes: [u8], stored: Size, seed: u64, edit frame: Frame)
+pub fn decode(reader: Reader, bytes: [u8], stored: u16, seed: u64, edit frame: Frame)
     fails Malformed {
   if frame.layout.size < frame_size {
     frame = frames.decode(bytes[..stored], frame.layout.size, reader.settings, seed)

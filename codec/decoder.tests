@@ -9,6 +9,6 @@ test "a full frame comes out as it does one band at a time" (
 ) {
   bytes = frames.encode(uneven_frame(window, settings.channels, Int.wrap(seed)), settings)
   var frame = Frame.silent(FrameLayout { size: frame_size, window: :long }, settings.channels)
-  decode(Reader(settings), bytes + [0xff, 0xff], bytes.size, seed, edit frame)
+  decode(Reader(settings), bytes + [0xff, 0xff], u16(bytes.size), seed, edit frame)
   expect frame == frames.decode(bytes, frame_size, settings, seed)
 }

@@ -29,7 +29,7 @@ BitRateTooLow is Shown {
 }
 
 pub fn encode(input: Sound, bit_rate: BitRate) -> List<u8> fails BitRateTooLow {
-  tested claim if succeeds { clip.has_length(result, input.samples.size / input.channels) }
+  claim if succeeds { clip.has_length(result, input.samples.size / input.channels) }
 
   length = input.length()
   windows = attacks.choose_windows(input)

@@ -1,13 +1,14 @@
 // Writes a frame's coefficients as bits, and reads them back. FORMAT.md describes the bits.
 //
-// A frame depends on no other, which is what lets playback start anywhere.
+// A frame depends on no other, which is what lets playback start anywhere. This module takes frames
+// of any size, one band at a time. Full frames go by reader.stet, decoder.stet and writer.stet.
 
 import cursor
 import cursor/low_bits { Reader, Writer }
-import ./bands { Bands }
+import ./bands { Bands, max_bands }
 import ./lapped { Frame }
 import ./layout { FrameLayout, FrameSize, Window, frame_size }
-import ./masking { Cutoff, Energy, Hearing, PerBand, Priority, padded_bands }
+import ./masking { Cutoff, Energy, Priority }
 import ./pyramid { Width }
 import ./quantiser { CodedBand, Detail, Plan }
 import ./sound { Channels, SampleRate, max_channels }
@@ -25,6 +26,8 @@ pub data Demand { width: Width, priority: Priority }
 pub fn Demand.plan(self, cutoff: Cutoff) -> Plan {
   Plan.within(masking.deserved_bits(@width, @priority, cutoff), @width)
 }
+
+type Energies = [Energy; max_bands]
 
 // Lists a frame's demands, and returns how many bits it needs even if none of them is met.
 pub fn survey(frame: Frame, sample_rate: SampleRate, edit demands: List<Demand>) -> Int {
@@ -62,7 +65,7 @@ fn write_with(
     writer.put(Int(is_coupled), 1)
   }
 
-  var by_channel: [PerBand; max_channels] = [[0; padded_bands]; max_channels]
+  var by_channel: [Energies; max_channels] = [[0; max_bands]; max_channels]
   for block in 0..frame.layout.block_count() {
     (start, end) = frame.layout.block(block)
     bands = Bands(end - start, frame.layout.window)
@@ -72,10 +75,10 @@ fn write_with(
       for at, band in bands.all() {
         energy = quantiser.energy_of(values[band.start..band.end()])
         write_change(energy - predict(energies, block, at), edit writer)
-        energies[at] = i32(energy)
+        energies[at] = energy
       }
 
-      priorities = Hearing(bands, sample_rate).priorities(energies)
+      priorities = masking.priorities(bands, energies, sample_rate)
       for at, band in bands.all() {
         demand = Demand { width: band.width, priority: priorities[at] }
         if energies[at] > 0 {
@@ -118,7 +121,7 @@ inline fn read_with(
   var reader = low_bits.reader(bytes)
   shape = FrameLayout { size, window: Window.all[read_bits(edit reader, 1)] }
   is_coupled = settings.channels == 2 and read_bits(edit reader, 1) == 1
-  var by_channel: [PerBand; max_channels] = [[0; padded_bands]; max_channels]
+  var by_channel: [Energies; max_channels] = [[0; max_bands]; max_channels]
   for block in 0..shape.block_count() {
     (start, end) = shape.block(block)
     bands = Bands(end - start, shape.window)
@@ -127,14 +130,14 @@ inline fn read_with(
       edit energies = by_channel[channel]
       for at in 0..bands.all().size {
         energy = predict(energies, block, at) + read_change(edit reader)
-        energies[at] = i32(Energy.of(energy) else fail Malformed {})
+        energies[at] = Energy.of(energy) else fail Malformed {}
 
         // No 16-bit sound is this loud, and a louder block could overflow the transform.
         headroom -= 1 << energies[at]
         if headroom < 0 { fail Malformed {} }
       }
 
-      priorities = Hearing(bands, settings.sample_rate).priorities(energies)
+      priorities = masking.priorities(bands, energies, settings.sample_rate)
       for at, band in bands.all() {
         if energies[at] == 0 { continue }
         plan = Demand { width: band.width, priority: priorities[at] }.plan(settings.cutoff)
@@ -159,7 +162,7 @@ inline fn read_detail(edit reader: Reader, width: Width, plan: Plan) -> Detail f
 
 // In a frame's first block, an energy is predicted from the band below. After that it's predicted
 // from the same band of the block before, which `energies` still holds.
-fn predict(energies: PerBand, block: Int, at: Int) -> Energy {
+fn predict(energies: Energies, block: Int, at: Int) -> Energy {
   if block == 0 and at > 0 { energies[at - 1] } else { energies[at] }
 }
 

@@ -18,7 +18,7 @@ pub type Energy = Int where 0 <= it <= max_energy
 const upward_slope = 16    // Masking falls by 12 dB for each Bark above a sound,
 const downward_slope = 32  // and by 24 dB for each Bark below it.
 
-pub type Priority = Int where -1 << 18 <= it <= 1 << 18
+pub type Priority = i32
 
 const log_widths = List.filled_by(pyramid.max_width, below => u16(fixed.log(below + 1)))
 
@@ -57,6 +57,13 @@ pub fn Hearing.new(bands: Bands, sample_rate: SampleRate) -> Hearing {
   }
 
   hearing
+}
+
+// Returns a priority for each band of a block of any size.
+pub fn priorities(bands: Bands, energies: [Energy; max_bands], sample_rate: SampleRate) -> PerBand {
+  var padded: PerBand = [0; padded_bands]
+  for at, energy in energies { padded[at] = i32(energy) }
+  Hearing(bands, sample_rate).priorities(padded)
 }
 
 // Returns a priority for each band. Its error should be smaller by 3 dB for every log_steps.
@@ -116,7 +123,7 @@ pub const highest_cutoff = 4096
 
 // Returns the bits that a band deserves. One more for each coefficient lowers its error by 6 dB.
 pub fn deserved_bits(width: Width, priority: Priority, cutoff: Cutoff) -> Size {
-  width * max(priority - cutoff, 0) / (2 * log_steps)
+  width * max(Int(priority) - cutoff, 0) / (2 * log_steps)
 }
 
 // How the ear treats one frequency. `quiet` is the faintest level that it hears, and `breadth` is

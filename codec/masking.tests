@@ -1,8 +1,8 @@
 // Returns a long block's priorities at 48 kHz, where all but some bands have an energy of 16.
 fn priorities_with(changes: [(Int, Energy)]) -> PerBand {
-  var energies: PerBand = [16; padded_bands]
-  for (band, energy) in changes { energies[band] = i32(energy) }
-  Hearing(Bands(1024, :long), 48_000).priorities(energies)
+  var energies: [Energy; max_bands] = [16; max_bands]
+  for (band, energy) in changes { energies[band] = energy }
+  priorities(Bands(1024, :long), energies, 48_000)
 }
 
 test "a loud band takes bits from its neighbours, most of all from those above it" {
@@ -22,9 +22,7 @@ test "no band deserves bits at the highest cutoff" (
   energies: [Energy; max_bands],
   sample_rate: SampleRate,
 ) {
-  var padded: PerBand = [0; padded_bands]
-  for at, energy in energies { padded[at] = i32(energy) }
-  for priority in Hearing(Bands(1024, :long), sample_rate).priorities(padded)[..max_bands] {
+  for priority in priorities(Bands(1024, :long), energies, sample_rate)[..max_bands] {
     expect deserved_bits(64, priority, highest_cutoff) == 0
   }
 }

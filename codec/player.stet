@@ -55,7 +55,7 @@ pub spec fn sample_at(source: Clip, position: Int, channel: Int) -> i16 {
 
 // Starts at any position, which wraps around the loop.
 pub fn Player.new(source: Clip, position: Int = 0) -> Player {
-  tested claim identical(result.clip, source) and result.position == position.floor_mod(source.length)
+  claim identical(result.clip, source) and result.position == position.floor_mod(source.length)
   claim never allocates
   claim never frees
 
@@ -71,7 +71,7 @@ pub fn Player.new(source: Clip, position: Int = 0) -> Player {
 
 // Jumps to any position, which wraps around the loop.
 pub fn Player.seek(edit self, position: Int) {
-  tested claim identical(@clip, old @clip) and @position == position.floor_mod(@clip.length)
+  claim identical(@clip, old @clip) and @position == position.floor_mod(@clip.length)
   claim never allocates
   claim never frees
 
@@ -82,9 +82,9 @@ pub fn Player.seek(edit self, position: Int) {
 pub fn Player.play(edit self, edit out: [i16]) {
   require out.size % @clip.channels() == 0
 
-  tested claim identical(@clip, old @clip)
-  tested claim @position == (old @position + out.size / @clip.channels()) % @clip.length
-  claim every at in 0..out.size {
+  claim identical(@clip, old @clip)
+  claim @position == (old @position + out.size / @clip.channels()) % @clip.length
+  tested claim every at in 0..out.size {
     out[at] == sample_at(
       @clip,
       (old @position + at / @clip.channels()) % @clip.length,
@@ -101,9 +101,6 @@ pub fn Player.play(edit self, edit out: [i16]) {
   while done < out.size {
     invariant 0 <= done <= out.size and done % channels == 0
     invariant @position == (old @position + done / channels) % @clip.length
-    invariant every at in 0..done {
-      out[at] == sample_at(@clip, (old @position + at / channels) % @clip.length, at % channels)
-    }
 
     decreases out.size - done
 

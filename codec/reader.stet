@@ -7,7 +7,7 @@ import cursor/low_bits
 import ./bands { BandCount }
 import ./frames { Malformed, Settings, max_low_width }
 import ./layout { FrameSize, Window, frame_size }
-import ./masking { PerBand, max_energy, padded_bands }
+import ./masking { Energy, PerBand, max_energy, padded_bands }
 import ./rows { Row, lanes }
 import ./slots { Hearings, all_fields, max_slots }
 import ./sound { max_channels }
@@ -27,7 +27,7 @@ pub fn Reader.new(settings: Settings) -> Reader {
 }
 
 // Checks a frame of any size, which is the first `stored` of some bytes.
-pub fn Reader.check(self, bytes: [u8], stored: Size, size: FrameSize) fails Malformed {
+pub fn Reader.check(self, bytes: [u8], stored: u16, size: FrameSize) fails Malformed {
   require stored <= bytes.size
 
   if size == frame_size {
@@ -40,7 +40,7 @@ pub fn Reader.check(self, bytes: [u8], stored: Size, size: FrameSize) fails Malf
 
 // Reads a full frame into empty contents. It may look beyond the frame's `stored` bytes, which
 // saves a test on each read, but then the frame is refused.
-pub simd fn Reader.read(self, bytes: [u8], stored: Size, edit contents: Contents) fails Malformed {
+pub simd fn Reader.read(self, bytes: [u8], stored: u16, edit contents: Contents) fails Malformed {
   hint.no_inline()
   simd512.enable()
   channels = @settings.channels
@@ -50,8 +50,12 @@ pub simd fn Reader.read(self, bytes: [u8], stored: Size, edit contents: Contents
   blocks = slots.blocks_of(contents.window)
   var by_channel: [PerBand; max_channels] = [[0; padded_bands]; max_channels], position = channels
   for block in 0..blocks.count {
+    invariant 0 <= position <= 8 * Int(stored) + 2
+
     var is_loud = false
     for channel in 0..channels {
+      invariant 0 <= position <= 8 * Int(stored) + 2
+
       edit energies = by_channel[channel]
       position =
         read_energies(bytes, position, blocks.bands, block == 0, edit energies, edit is_loud)
@@ -59,6 +63,9 @@ pub simd fn Reader.read(self, bytes: [u8], stored: Size, edit contents: Contents
         blocks.choose_fields(@hearings.priorities(contents.window, energies), @settings.cutoff)
       var slot = block * channels + channel
       for at in 0..blocks.bands {
+        invariant 0 <= position <= (1 << 20) + 64 * at
+        invariant slot == block * channels + channel + at * blocks.count * channels
+
         fields = all_fields[choices[at]]
         var details = low_bits.peek_at(bytes, position)
         if fields.size > peek_size {
@@ -72,6 +79,8 @@ pub simd fn Reader.read(self, bytes: [u8], stored: Size, edit contents: Contents
         position += fields.size
         slot += blocks.count * channels
       }
+
+      if position > 8 * Int(stored) { fail Malformed {} }
     }
 
     if is_loud and is_too_loud(by_channel[..channels], blocks.bands) { fail Malformed {} }
@@ -88,7 +97,15 @@ const peek_size = 57
 const loud_energy = max_energy - 7
 
 fn is_too_loud(by_channel: [PerBand], count: BandCount) -> Bool {
-  by_channel.sum(energies => energies[..count].sum(energy => 1 << energy)) > 1 << max_energy
+  var headroom = 1 << max_energy
+  for energies in by_channel {
+    for value in energies[..count] {
+      headroom -= 1 << (Energy.of(value) else return true)
+      if headroom < 0 { return true }
+    }
+  }
+
+  false
 }
 
 // The gamma codes that fit in a few bits, up to four of them. `ends` says where each one ends.
@@ -133,10 +150,20 @@ inline fn read_changes(
   count: BandCount,
   edit changes: [u8; padded_bands],
 ) -> Size fails Malformed {
+  require start < 600_000, count > 0
+
+  claim if succeeds { result <= start + 64 * count + 256 }
+
   var position = start, done = 0
   loop {
+    invariant 0 <= done < count and start <= position <= start + 64 * done
+    decreases count - done
+
     var bits = low_bits.peek_at(bytes, position)
-    for _ in 0..peek_size / run_bits {
+    spec before = done
+    for tried in 0..peek_size / run_bits {
+      invariant before + tried <= done < count and start <= position <= start + 64 * done
+
       run = Int(bits & ((1 << run_bits) - 1))
       step = run_steps[run]
       if step == 0 {
@@ -165,6 +192,10 @@ inline fn read_energies(
   edit energies: PerBand,
   edit is_loud: Bool,
 ) -> Size fails Malformed {
+  require start < 600_000, count > 0
+
+  claim if succeeds { result <= start + 64 * count + 256 }
+
   var all_changes = [u8(0); padded_bands], below: Row = [0; lanes], bad: u16 = 0
   position = read_changes(bytes, start, count, edit all_changes)
   for at in 0..count by lanes {

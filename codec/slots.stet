@@ -54,7 +54,7 @@ pub data Blocks {
   bands: BandCount,
   starts: PerBand,
   classes: PerBand,
-}
+} where bands > 0 and count * bands * sound.max_channels <= max_slots
 
 pub const class_count = 5
 const all_blocks = [divide(:long), divide(:short)]

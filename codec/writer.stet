@@ -119,7 +119,7 @@ pub const packed_demand_count = slots.class_count << priority_bits
 pub fn unpack(demand: Int) -> Demand {
   Demand {
     width: 4 << (demand >> priority_bits),
-    priority: demand % (1 << priority_bits) + lowest_cutoff,
+    priority: i32(demand % (1 << priority_bits) + lowest_cutoff),
   }
 }
 
