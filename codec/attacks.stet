@@ -3,7 +3,6 @@
 // A block's quantisation noise spreads over its whole length. In a long block, that would put a
 // smear of noise before a drip, where nothing masks it.
 
-import hint
 import parallel
 import ./layout { Window }
 import ./rows { lanes }
@@ -78,7 +77,6 @@ inline fn hop_energies(sound: Sound, start: Int) -> Energies {
 }
 
 fn wrapped_energies(sound: Sound, start: Int) -> Energies {
-  hint.no_inline()
   var samples = [i16(0); (longest_lag + hop_size) * max_channels]
   var from = ((start - longest_lag) * sound.channels).floor_mod(sound.samples.size)
   for edit sample in samples {

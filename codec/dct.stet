@@ -1,6 +1,5 @@
 // The orthonormal cosine transform of type IV, in fixed point. It's its own inverse.
 
-import hint
 import ./fft
 import ./fixed
 import ./rows { Points, Row, Turns, lanes, row_size }
@@ -48,7 +47,6 @@ fn by_pairs(edit block: [i32]) {
 pub simd fn pair_up(edit values: [i32]) {
   require values.size % (2 * row_size) == 0
 
-  hint.no_inline()
   for at in 0..values.size / 2 by row_size {
     mirror = values.size - row_size - at
     (early, late) = paired(Points.load(values, at), Points.load(values, mirror))
@@ -70,7 +68,6 @@ pub inline fn paired(early: Points, late: Points) -> (Points, Points) {
 pub simd fn unpair(edit values: [i32]) {
   require values.size % (2 * row_size) == 0
 
-  hint.no_inline()
   for at in 0..values.size / 2 by row_size {
     mirror = values.size - row_size - at
     (early, late) = (Points.load(values, at), Points.load(values, mirror))
@@ -97,7 +94,6 @@ pub fn transform_long(edit pairs: [i32]) {
 simd fn rotate(edit pairs: [i32], turns: [Turns]) {
   require pairs.size == row_size * turns.size
 
-  hint.no_inline()
   for row, turn in turns {
     Points.load(pairs, row * row_size).rotated(turn).store(edit pairs, row * row_size)
   }
@@ -106,7 +102,6 @@ simd fn rotate(edit pairs: [i32], turns: [Turns]) {
 simd fn rotate_and_conjugate(edit pairs: [i32], turns: [Turns]) {
   require pairs.size == row_size * turns.size
 
-  hint.no_inline()
   for row, turn in turns {
     Points.load(pairs, row * row_size).rotated(turn).conjugate().store(edit pairs, row * row_size)
   }
@@ -117,7 +112,6 @@ simd fn rotate_and_conjugate(edit pairs: [i32], turns: [Turns]) {
 pub simd fn transform_shorts(edit pairs: [i32]) {
   require pairs.size % short_size == 0
 
-  hint.no_inline()
   for re_at in 0..pairs.size by short_size {
     im_at = pairs.size - short_size - re_at + lanes
     var points: fft.Four = [Points { re: [0; lanes], im: [0; lanes] }; 4]
@@ -169,7 +163,6 @@ inline fn fill_rotations(edit signal: [i32], count: Size, fraction_at: fn(Int) -
 
 // Replaces the angles in a signal's first real parts.
 simd fn angles_to_rotations(edit signal: [i32], count: Size) {
-  hint.no_inline()
   for first in 0..count by lanes {
     edit re = signal[2 * first..][..lanes]
     var im = [i32(0); lanes]
@@ -228,7 +221,6 @@ simd fn convolve<n>(edit block: [i32], outer: [i32; n], spectrum: [i32; 2 * n]) 
 simd fn multiply_and_conjugate(edit signal: [i32], by: [i32]) {
   require by.size == signal.size, signal.size % row_size == 0
 
-  hint.no_inline()
   for at in 0..signal.size by row_size {
     (a, b) = (Points.load(signal, at), Points.load(by, at))
     Points {

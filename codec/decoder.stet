@@ -1,7 +1,6 @@
 // Rebuilds a full frame's coefficients, 16 bands at a time. frames.decode does the same for a frame
 // of any size, one band at a time.
 
-import hint
 import masks
 import cpu/simd
 import cpu/simd512
@@ -48,7 +47,6 @@ simd fn rebuild_row(
 ) {
   require 0 <= first <= max_slots - lanes
 
-  hint.no_inline()
   simd512.enable()
   simd.enable_gathers()
   starts = rows.row_by(k => places.starts[first + k])

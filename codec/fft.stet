@@ -5,7 +5,6 @@
 //
 // Where it rounds is part of the file format, since a saved file always gives the same samples.
 
-import hint
 import ./fixed
 import ./rows { Points, Turns, lanes, row_size }
 
@@ -59,7 +58,6 @@ pub inline fn transform_64(points: Four) -> Four {
 simd fn split_in_two(edit signal: [i32], turns: [Turns]) {
   require signal.size == 2 * row_size * turns.size
 
-  hint.no_inline()
   span = row_size * turns.size
   for row, turn in turns {
     at = row * row_size
@@ -78,7 +76,6 @@ inline fn times_root_half(points: Points) -> Points {
 simd fn split_in_four(edit signal: [i32], turns: [[Turns; 3]]) {
   require 0 < turns.size <= 16
 
-  hint.no_inline()
   span = row_size * turns.size
   var start: Size = 0
   while start + 4 * span <= signal.size {
@@ -96,7 +93,6 @@ simd fn split_in_four(edit signal: [i32], turns: [[Turns; 3]]) {
 simd fn finish_rows(edit signal: [i32]) {
   require signal.size is 512 | 1024 | 4096
 
-  hint.no_inline()
   (quarter, span) = (signal.size / 4, signal.size / 16)
   var start = 0
   while start < signal.size {

@@ -3,13 +3,12 @@
 // A rebuilt band always has its stored energy, however few bits it got. Whatever its pulses don't
 // describe is filled with noise, which keeps rain sounding like rain at low bit rates.
 
-import arrays
-import hint
 import ./fixed { log_steps }
 import ./lapped { extra_bits }
 import ./masking { Energy }
 import ./pyramid { Pulses, Width, max_width }
 import ./rows { Row, lanes }
+import ./tables
 
 // How a band's bits are spent. With no pulses, it costs nothing beyond its energy.
 pub data Plan {
@@ -192,7 +191,6 @@ pub inline fn norms_of(energies: Row, fine: Row, fine_bits: Row) -> Row {
 }
 
 fn inverse_root_row(numbers: Row) -> Row {
-  hint.no_inline()
   rows.row_by(k => if numbers[k] < inverse_roots.size {
     inverse_roots[numbers[k]]
   } else {
@@ -205,7 +203,7 @@ fn inverse_root(number: Int) -> i32 {
 }
 
 // Most shapes have few pulses, so this table saves most of the square roots.
-const inverse_roots: [i32; 2048] = arrays.filled_by(number => inverse_root(number))
+const inverse_roots: [i32; 2048] = tables.filled_by(number => inverse_root(number))
 
 const roots_of_eighths: [i32; all_noise + 1] =
-  arrays.filled_by(eighths => i32((fixed.one * fixed.one / all_noise * eighths).isqrt()))
+  tables.filled_by(eighths => i32((fixed.one * fixed.one / all_noise * eighths).isqrt()))

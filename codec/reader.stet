@@ -1,7 +1,5 @@
 // Reads a full frame's bits into slots, so that its bands can be rebuilt 16 at a time.
 
-import arrays
-import hint
 import cpu/simd512
 import cursor/low_bits
 import ./bands { BandCount }
@@ -11,6 +9,7 @@ import ./masking { Energy, PerBand, max_energy, padded_bands }
 import ./rows { Row, lanes }
 import ./slots { Hearings, all_fields, max_slots }
 import ./sound { max_channels }
+import ./tables
 
 // A frame's first bits, and each slot's head and details.
 pub data Contents {
@@ -41,7 +40,6 @@ pub fn Reader.check(self, bytes: [u8], stored: u16, size: FrameSize) fails Malfo
 // Reads a full frame into empty contents. It may look beyond the frame's `stored` bytes, which
 // saves a test on each read, but then the frame is refused.
 pub simd fn Reader.read(self, bytes: [u8], stored: u16, edit contents: Contents) fails Malformed {
-  hint.no_inline()
   simd512.enable()
   channels = @settings.channels
   first = low_bits.peek_at(bytes, 0)
@@ -112,10 +110,10 @@ fn is_too_loud(by_channel: [PerBand], count: BandCount) -> Bool {
 const run_bits = 9
 data Run { changes: u32, ends: [u8; 4] }
 
-const runs: [Run; 1 << run_bits] = arrays.filled_by(bits => run_of(bits))
+const runs: [Run; 1 << run_bits] = tables.filled_by(bits => run_of(bits))
 
 // For each run, this is its size in the low six bits, and above that, one less than its count.
-const run_steps: [u8; 1 << run_bits] = arrays.filled_by(bits => step_of(runs[bits]))
+const run_steps: [u8; 1 << run_bits] = tables.filled_by(bits => step_of(runs[bits]))
 
 fn run_of(bits: Int) -> Run {
   var run = Run { changes: 0, ends: [0; 4] }, position = 0

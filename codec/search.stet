@@ -5,7 +5,6 @@
 //
 // Magnitudes have 14 bits, and a band has at most 128 pulses, so nothing here wraps.
 
-import hint
 import cpu/simd512
 import ./pyramid { max_width, search_bits }
 import ./rows { Row, lanes }
@@ -44,7 +43,6 @@ pub inline fn Search.new() -> Search {
 pub simd fn Search.find(edit self, targets: [Row], widths: Row, pulses: Row, edit shapes: Numbers) {
   require targets.size <= max_width
 
-  hint.no_inline()
   simd512.enable()
   totals = @make_keys(targets, widths)
 

@@ -3,9 +3,9 @@
 // The bands are lined up by their ends, so at each step they all have as many numbers to come, and
 // use the same list of counts. A band that hasn't started has no pulses, and so stays as it is.
 
-import arrays
 import ./pyramid { max_pulses, max_width }
 import ./rows { Row, lanes }
+import ./tables
 
 // Row n has each band's number that's followed by n more.
 pub type Numbers = [Row; max_width]
@@ -24,7 +24,7 @@ inline fn tally_of(number: i32) -> i32 {
   number *% number +% if number == 0 { 0 } else { 1 << 16 }
 }
 
-const small_tallies: [i32; narrow_pulses + 1] = arrays.filled_by(size => tally_of(i32(size)))
+const small_tallies: [i32; narrow_pulses + 1] = tables.filled_by(size => tally_of(i32(size)))
 
 inline fn Tallies.add(edit self, numbers: Row) {
   @both = rows.sum(@both, rows.row_by(k => tally_of(numbers[k])))
@@ -35,7 +35,7 @@ pub const narrow_pulses = 31
 const narrow_limit = 0xffff_ffff
 
 pub const narrow_counts: [[u32; narrow_pulses + 2]; max_width] =
-  arrays.filled_by(n => arrays.filled_by(k => u32(min(pyramid.fewer[n][k], narrow_limit))))
+  tables.filled_by(n => tables.filled_by(k => u32(min(pyramid.fewer[n][k], narrow_limit))))
 
 // Finds the numbers of bands whose widths are powers of two, from 4 up to `widest`.
 pub inline fn decode(

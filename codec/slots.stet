@@ -3,7 +3,6 @@
 // A frame has a slot for each band of each block and channel. They're in order of band, then block,
 // then channel, so a row of slots has bands of about the same width. Every width is a power of two.
 
-import arrays
 import ./bands { BandCount, Bands }
 import ./dct
 import ./layout { FrameLayout, Window, frame_size }
@@ -11,6 +10,7 @@ import ./masking { Cutoff, Hearing, PerBand, padded_bands }
 import ./pyramid
 import ./quantiser { Plan }
 import ./sound { Channels, SampleRate }
+import ./tables
 
 // That's for ten bands, in eight short blocks of two channels.
 pub const max_slots = 160
@@ -100,9 +100,10 @@ pub inline fn head_byte(head: u32, byte: Int) -> i32 { i32(u8.wrap(head >> (8 * 
 const plans_per_class = quantiser.max_bits + 1
 
 pub const all_fields: [Fields; class_count * plans_per_class] =
-  arrays.filled_by(at => fields_of(4 << (at / plans_per_class), at % plans_per_class))
+  tables.filled_by(at => fields_of(4 << (at / plans_per_class), at % plans_per_class))
 
-pub const all_heads = arrays.map(all_fields, fields => fields.head)
+pub const all_heads: [u32; class_count * plans_per_class] =
+  tables.filled_by(at => all_fields[at].head)
 
 fn fields_of(width: Int, bits: Size) -> Fields {
   plan = Plan.within(bits, width)

@@ -4,7 +4,6 @@
 // the odd ones backwards as imaginary parts. That also puts each value in the same lane as its
 // mirror image across an edge, so that folding is a rotation of whole rows.
 
-import hint
 import ./dct { short_size }
 import ./lapped { Direction, Frame, Reach, Slope }
 import ./layout { FrameLayout, Window, frame_size }
@@ -65,7 +64,6 @@ pub inline fn analyse_each(
 
 // Loads a full frame's samples, paired up.
 simd fn load(sound: Sound, windows: [Window], index: Int, edit frame: Frame) {
-  hint.no_inline()
   frame.layout = FrameLayout { size: frame_size, window: windows[index] }
   samples = sound.samples.chunk(index, frame_size * sound.channels)
   if sound.channels == 1 {
@@ -104,7 +102,6 @@ inline fn slope_between(before: Window, after: Window) -> [Turns] {
 }
 
 simd fn fold_frames(edit before: Frame, edit after: Frame) {
-  hint.no_inline()
   slope = slope_between(before.layout.window, after.layout.window)
   for channel in 0..before.channels {
     edit early = before.values[channel]
@@ -133,7 +130,6 @@ inline fn fold_rows(
 
 // Folds or unfolds the edges between a frame's short blocks.
 simd fn lap_blocks(edit pairs: Pairs, direction: Direction) {
-  hint.no_inline()
   for edge in short_size..frame_size by short_size {
     for row in 0..short_slope.size {
       offset = row * row_size - short_size / 2
@@ -200,7 +196,6 @@ pub inline fn Stretch.silent() -> Stretch {
 // Moves on to the stretch that ends in the middle of a frame, which to_pairs has prepared. Its
 // samples are right if the last call was given the frame before.
 pub simd fn Stretch.advance(edit self, next: Frame) {
-  hint.no_inline()
   slope = slope_between(@window, next.layout.window)
   @window = next.layout.window
   for at in 0..half by row_size {

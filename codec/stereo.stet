@@ -3,7 +3,6 @@
 // That saves bits where they're alike. It also keeps a sound in the centre, since noise that was
 // filled in for left and right separately would spread it out.
 
-import hint
 import ./lapped { Frame, extra_bits }
 import ./rows { Row, lanes }
 
@@ -12,7 +11,6 @@ pub simd fn is_worth_coupling(frame: Frame) -> Bool {
   require frame.channels == 2
 
   // A last row may go past the frame's size, where the values are 0 and save nothing.
-  hint.no_inline()
   var savings: Row = [0; lanes]
   for at in 0..frame.layout.size by lanes {
     (left, right) = (rows.load(frame.values[0], at), rows.load(frame.values[1], at))
@@ -32,7 +30,6 @@ inline fn spare(coefficient: i32) -> i32 { i32((coefficient.abs() >> extra_bits)
 pub simd fn exchange(edit frame: Frame) {
   require frame.channels == 2
 
-  hint.no_inline()
   for at in 0..frame.layout.size by lanes {
     (a, b) = rotate(rows.load(frame.values[0], at), rows.load(frame.values[1], at))
     rows.store(edit frame.values[0], at, a)

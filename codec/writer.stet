@@ -1,7 +1,6 @@
 // Surveys and writes full frames, 16 bands at a time. frames.survey and frames.encode do the same
 // for a frame of any size, one band at a time.
 
-import hint
 import cpu/simd
 import cpu/simd512
 import cursor/low_bits
@@ -29,7 +28,6 @@ inline fn sum_at(start: i32, class: i32) -> i32 {
 }
 
 simd fn add_squares(values: [i32; frame_size], edit sums: Sums) {
-  hint.no_inline()
   for at in 0..frame_size by 2 * lanes {
     fours =
       rows.pair_sums(squares_of(rows.load(values, at)), squares_of(rows.load(values, at + lanes)))
@@ -132,7 +130,6 @@ pub inline fn Surveyor.new(hearings: Hearings) -> Surveyor {
 // Lists the demands of a frame whose channels are already coupled if they're to be. Returns how
 // many bits it needs even if none of them is met.
 pub simd fn Surveyor.survey(edit self, frame: Frame, edit demands: List<PackedDemand>) -> Int {
-  hint.no_inline()
   simd512.enable()
   simd.enable_gathers()
   blocks = slots.blocks_of(frame.layout.window)
@@ -202,7 +199,6 @@ pub fn Writer.encode(edit self, frame: Frame, is_coupled: Bool, edit run: Run) {
 
 // Works out the energies' codes, and each slot's level and choice of fields.
 simd fn Writer.plan(edit self, frame: Frame) {
-  hint.no_inline()
   simd512.enable()
   simd.enable_gathers()
   blocks = slots.blocks_of(frame.layout.window)
@@ -226,7 +222,6 @@ simd fn Writer.plan(edit self, frame: Frame) {
 simd fn Writer.quantise_row(edit self, frame: Frame, places: slots.Places, first: Int) {
   require 0 <= first <= max_slots - lanes
 
-  hint.no_inline()
   simd512.enable()
   simd.enable_gathers()
   var heads = [u32(0); lanes], widest: i32 = 0
@@ -325,7 +320,6 @@ inline fn noise_of(targets: [Row], shapes: [Row]) -> Row {
 
 // Packs the frame into `bytes`, and returns its size.
 simd fn Writer.write(edit self, frame: Frame, is_coupled: Bool) -> Size {
-  hint.no_inline()
   blocks = slots.blocks_of(frame.layout.window)
   streams = blocks.count * frame.channels
   var word = u64(Int(frame.layout.window) + 2 * Int(is_coupled))
