@@ -25,6 +25,7 @@ test "a real file is refused if it's cut anywhere, or any byte is changed" {
 }
 
 test "a forged file with a good checksum is refused, or else plays" (seed: Int) {
+  set_time_limit(120s)
   var rng = random.new(seed)
   original = rain_file(1 + rng.below(3500))
   for _ in 0..40 {

@@ -1,13 +1,28 @@
 // Encodes three minutes of each scene, plays half an hour of it, and prints how long that took.
 
 import ambience { Clip, Player, Sound }
-import ../examples/scenes { Scene, channels, sample_rate }
+import crc
+import ./scenes { Scene, channels, sample_rate }
 
 const length = 180 * sample_rate + 77
 const passes = 10
 
 // The spec asks for "seconds". This leaves room for a slow and busy machine.
 const time_limit = 30s
+
+// Checksums of each scene's file and of one pass of it, from the plain codec. The tests compare
+// the two a lane at a time, on one core. This holds the built program to the same answers.
+table checksums(scene: Scene) -> (u32, u32) {
+  :rain   => (0x6b1d_6e7c, 0x2f5f_9e00)
+  :wind   => (0x2e54_1715, 0x5c21_4699)
+  :market => (0x9ddd_5a2b, 0x0e7b_4a3b)
+}
+
+fn checksum(samples: [i16]) -> u32 {
+  var bytes = List<u8>()
+  bytes.put_le16s(samples, sample => u16.wrap(sample))
+  crc.crc32(0, bytes)
+}
 
 fn main() {
   for scene in Scene.all {
@@ -22,6 +37,8 @@ fn main() {
     Console.print("{scene.name}: encoded as {file.size} bytes in {encoded - started}")
     Console.print("  opened in {opened - encoded}, and half an hour played in {played - opened}")
 
+    sums = (crc.crc32(0, file), checksum(ambience.decode(clip)))
+    if sums != checksums(scene) { panic("the answers aren't the plain codec's") }
     if file.size > 8000 * length / sample_rate { panic("the file is over its bit rate") }
     if max(encoded - started, played - encoded) > time_limit { panic("that was too slow") }
   }
