@@ -8,9 +8,9 @@ import ./frames { Malformed }
 import ./lapped { Frame }
 import ./layout { frame_size }
 import ./pyramid { max_width }
-import ./quantiser { all_noise }
+import ./quantiser { Height, all_noise }
 import ./reader { Contents, Reader }
-import ./rows { Row, lanes }
+import ./rows { Byte, Row, lanes }
 import ./shapes { Numbers, Remainders }
 import ./slots { Places, channel_of, head_byte, max_slots }
 import ./stereo
@@ -59,10 +59,10 @@ simd fn rebuild_row(
     widest = max(widest, if (pulses[k] > 0) | (widths[k] < lanes) { widths[k] } else { 0 })
   }
 
-  fine_bits = rows.row_by(k => head_byte(contents.heads[first + k], 1))
-  noise_bits = rows.row_by(k => head_byte(contents.heads[first + k], 2))
+  fine_bits = rows.of<Byte>(k => head_byte(contents.heads[first + k], 1))
+  noise_bits = rows.of<Byte>(k => head_byte(contents.heads[first + k], 2))
   bits = rows.row_by(k => i32.wrap(contents.details[first + k]))
-  fine = rows.row_by(k => low_part(bits[k], fine_bits[k]))
+  fine = rows.of<Byte>(k => low_part(bits[k], fine_bits[k]))
   noise = rows.row_by(k => {
     if pulses[k] == 0 { all_noise } else { low_part(bits[k] >> (fine_bits[k] & 7), noise_bits[k]) }
   })
@@ -73,7 +73,7 @@ simd fn rebuild_row(
     (bands.low[k], bands.high[k]) = (u32.wrap(index), u32.wrap(index >> 32))
   }
 
-  energies = rows.row_by(k => head_byte(contents.heads[first + k], 3))
+  energies = rows.of<Byte>(k => head_byte(contents.heads[first + k], 3))
   norms = quantiser.norms_of(energies, fine, fine_bits)
   tallies = shapes.decode(bands, widths, widest, edit numbers)
   steps = quantiser.shares_of(norms, rows.gap([all_noise; lanes], noise), tallies.squares())
@@ -85,7 +85,7 @@ simd fn rebuild_row(
   // Groups of four are written from each band's start to its end. A band that has fewer groups
   // writes over its own first one, until that's due.
   for group in reverse 0..Int(widest) / 4 {
-    skipped = rows.row_by(k => max(widths[k] -% i32(4 * group + 4), 0))
+    skipped = rows.row_by(k => max(widths[k] - i32(4 * group + 4), 0))
     negative = rows.row_by(k => i32.wrap(signs[k] >> (skipped[k] & 63)))
     var four = [[i32(0); lanes]; 4]
     for at in 0..4 {
@@ -98,7 +98,7 @@ simd fn rebuild_row(
 
     by_band = rows.zip_four(four[0], four[1], four[2], four[3])
     var targets = [u8(0); lanes]
-    for k in 0..lanes { targets[k] = u8.wrap((starts[k] +% skipped[k]) >> 2) }
+    for k in 0..lanes { targets[k] = u8((starts[k] + skipped[k]) >> 2) }
     for k in 0..lanes {
       edit values = frame.values[channel_of(k, frame.channels)]
       for at in 0..4 {
@@ -120,7 +120,7 @@ simd fn rebuild_row(
   }
 }
 
-inline fn fill_noise<row_count>(edit band: [i32], height: i32, signs: u64) {
+inline fn fill_noise<row_count>(edit band: [i32], height: Height, signs: u64) {
   require band.size >= row_count * lanes
 
   for row in 0..row_count {
@@ -130,4 +130,4 @@ inline fn fill_noise<row_count>(edit band: [i32], height: i32, signs: u64) {
   }
 }
 
-inline fn low_part(bits: i32, count: i32) -> i32 { bits & ((i32(1) << (count & 7)) - 1) }
+inline fn low_part(bits: i32, count: i32) -> Byte { bits & ((i32(1) << (count & 7)) - 1) }

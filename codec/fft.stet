@@ -185,9 +185,15 @@ inline fn butterfly(points: Four) -> Four {
   (odd_sum, odd_gap) = (points[1].plus(points[3]), points[1].minus(points[3]))
   [
     even_sum.plus(odd_sum),
-    Points { re: rows.sum(even_gap.re, odd_gap.im), im: rows.gap(even_gap.im, odd_gap.re) },
+    Points {
+      re: rows.signal_sum(even_gap.re, odd_gap.im),
+      im: rows.signal_gap(even_gap.im, odd_gap.re),
+    },
     even_sum.minus(odd_sum),
-    Points { re: rows.gap(even_gap.re, odd_gap.im), im: rows.sum(even_gap.im, odd_gap.re) },
+    Points {
+      re: rows.signal_gap(even_gap.re, odd_gap.im),
+      im: rows.signal_sum(even_gap.im, odd_gap.re),
+    },
   ]
 }
 

@@ -91,10 +91,9 @@ simd fn Frame.write(self, start: Int, end: Int, edit out: [i16]) -> Int {
 
 pub inline fn from_sample(sample: i16) -> i32 { i32(sample) * (1 << extra_bits) }
 
-// Quantisation can push a loud sound past full scale, and then it clips. The limit on a block's
-// energy keeps a value far from wrapping.
+// Quantisation can push a loud sound past full scale, and then it clips.
 pub inline fn to_sample(value: i32) -> i16 {
-  i16(((value +% (1 << (extra_bits - 1))) >> extra_bits).clamp(-32_768, 32_767))
+  i16((((value >> (extra_bits - 1)) + 1) >> 1).clamp(-32_768, 32_767))
 }
 
 simd fn load(sound: Sound, windows: [Window], index: Int) -> Frame {

@@ -6,7 +6,7 @@
 import ./bands { BandCount, Bands, max_bands }
 import ./fixed { log_steps }
 import ./pyramid { Width }
-import ./rows { Row, lanes }
+import ./rows { lanes }
 import ./sound { SampleRate }
 
 // A band's sum of squares is about 2^energy, in steps of a 16-bit sample. 0 stands for silence.
@@ -18,13 +18,15 @@ pub type Energy = Int where 0 <= it <= max_energy
 const upward_slope = 16    // Masking falls by 12 dB for each Bark above a sound,
 const downward_slope = 32  // and by 24 dB for each Bark below it.
 
-pub type Priority = i32
+pub type Priority = i32 where -1 << 24 <= it <= 1 << 24
 
 const log_widths = List.filled_by(pyramid.max_width, below => u16(fixed.log(below + 1)))
 
 // A number for each band of a block, padded to whole rows.
 pub const padded_bands = (max_bands + lanes - 1) / lanes * lanes
 pub type PerBand = [i32; padded_bands]
+pub type Energies = [u8; padded_bands]
+pub type Priorities = [Priority; padded_bands]
 
 // How the ear treats each band of one kind of block.
 pub type Hearing {
@@ -60,9 +62,13 @@ pub fn Hearing.new(bands: Bands, sample_rate: SampleRate) -> Hearing {
 }
 
 // Returns a priority for each band of a block of any size.
-pub fn priorities(bands: Bands, energies: [Energy; max_bands], sample_rate: SampleRate) -> PerBand {
-  var padded: PerBand = [0; padded_bands]
-  for at, energy in energies { padded[at] = i32(energy) }
+pub fn priorities(
+  bands: Bands,
+  energies: [Energy; max_bands],
+  sample_rate: SampleRate,
+) -> Priorities {
+  var padded: Energies = [0; padded_bands]
+  for at, energy in energies { padded[at] = u8(energy) }
   Hearing(bands, sample_rate).priorities(padded)
 }
 
@@ -70,36 +76,42 @@ pub fn priorities(bands: Bands, energies: [Energy; max_bands], sample_rate: Samp
 //
 // A mask spreads along a straight slope in pitch. So if the levels are tilted by that slope, the
 // mask from either side is a running maximum.
-pub inline fn Hearing.priorities(self, energies: PerBand) -> PerBand {
+pub inline fn Hearing.priorities(self, energies: Energies) -> Priorities {
   if @count <= lanes { @rank<1>(energies) } else { @rank<padded_bands / lanes>(energies) }
 }
 
-// Energies are at most max_energy, and the rest are from 16-bit tables, so nothing here wraps.
-inline fn Hearing.rank<row_count>(self, energies: PerBand) -> PerBand {
-  var levels = [[i32(0); lanes]; row_count], from_below = [[i32(0); lanes]; row_count]
-  var highest: Row = [inaudible; lanes], result: PerBand = [0; padded_bands]
+// Levels come from energies and 16-bit tables, which bounds them even once they're tilted.
+type Level = i32 where -1 << 16 <= it <= 1 << 16
+type Tilted = i32 where -1 << 22 <= it <= 1 << 22
+
+inline fn Hearing.rank<row_count>(self, energies: Energies) -> Priorities {
+  var levels: [[Level; lanes]; row_count] = [[0; lanes]; row_count]
+  var from_below: [[Tilted; lanes]; row_count] = [[0; lanes]; row_count]
+  var highest: [Tilted; lanes] = [inaudible; lanes], result: Priorities = [0; padded_bands]
   for row in 0..row_count {
     at = row * lanes
-    levels[row] = rows.row_by(k => energies[at + k] *% log_steps -% i32(@log_widths[at + k]))
-    tilt = rows.row_by(k => upward_slope * i32(@pitches[at + k]))
-    running = running_max(rows.sum(levels[row], tilt), 1)
-    highest = rows.row_by(k => max(running[k], highest[lanes - 1]))
-    from_below[row] = rows.gap(highest, tilt)
+    levels[row] = rows.of<Level>(k => i32(energies[at + k]) * log_steps - @log_widths[at + k])
+    tilted = rows.of<Tilted>(k => levels[row][k] + upward_slope * i32(@pitches[at + k]))
+    running = running_max(tilted, 1)
+    highest = rows.of<Tilted>(k => max(running[k], highest[lanes - 1]))
+    from_below[row] = highest
   }
 
   highest = [inaudible; lanes]
   for back in 0..row_count {
     row = row_count - 1 - back
     at = row * lanes
-    tilt = rows.row_by(k => downward_slope * i32(@pitches[at + k]))
-    running = running_max(rows.gap(levels[row], tilt), -1)
-    highest = rows.row_by(k => max(running[k], highest[0]))
+    tilted = rows.of<Tilted>(k => levels[row][k] - downward_slope * i32(@pitches[at + k]))
+    running = running_max(tilted, -1)
+    highest = rows.of<Tilted>(k => max(running[k], highest[0]))
 
     // A mask only counts for three quarters, since errors in loud sounds are noticed more. And
     // where a critical band has many coefficients, each of them matters less.
     for k in 0..lanes {
-      mask = max(max(from_below[row][k], highest[k] +% tilt[k]), i32(@quiets[at + k]))
-      result[at + k] = levels[row][k] -% ((mask +% mask +% mask) >> 2) -% i32(@breadths[at + k])
+      pitch = i32(@pitches[at + k])
+      spread = max(from_below[row][k] - upward_slope * pitch, highest[k] + downward_slope * pitch)
+      mask = max(spread, i32(@quiets[at + k]))
+      result[at + k] = levels[row][k] - ((mask + mask + mask) >> 2) - i32(@breadths[at + k])
     }
   }
 
@@ -107,13 +119,13 @@ inline fn Hearing.rank<row_count>(self, energies: PerBand) -> PerBand {
 }
 
 // Gives each lane the maximum of those up to it, or with a step of -1, of those from it on.
-inline fn running_max(row: Row, step: Int) -> Row {
+inline fn running_max(row: [Tilted; lanes], step: Int) -> [Tilted; lanes] {
   max_with(max_with(max_with(max_with(row, step), 2 * step), 4 * step), 8 * step)
 }
 
-inline fn max_with(row: Row, back: Int) -> Row {
-  shifted = rows.row_by(k => row[(k - back).clamp(0, lanes - 1)])
-  rows.row_by(k => max(row[k], shifted[k]))
+inline fn max_with(row: [Tilted; lanes], back: Int) -> [Tilted; lanes] {
+  shifted = rows.of<Tilted>(k => row[(k - back).clamp(0, lanes - 1)])
+  rows.of<Tilted>(k => max(row[k], shifted[k]))
 }
 
 // Bands whose priority is no higher than a loop's cutoff get no bits. At the highest, none do.

@@ -1,5 +1,5 @@
 // Returns a long block's priorities at 48 kHz, where all but some bands have an energy of 16.
-fn priorities_with(changes: [(Int, Energy)]) -> PerBand {
+fn priorities_with(changes: [(Int, Energy)]) -> Priorities {
   var energies: [Energy; max_bands] = [16; max_bands]
   for (band, energy) in changes { energies[band] = energy }
   priorities(Bands(1024, :long), energies, 48_000)

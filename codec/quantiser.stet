@@ -7,7 +7,7 @@ import ./fixed { log_steps }
 import ./lapped { extra_bits }
 import ./masking { Energy }
 import ./pyramid { Pulses, Width, max_width }
-import ./rows { Row, lanes }
+import ./rows { Byte, Row, lanes }
 import ./tables
 
 // How a band's bits are spent. With no pulses, it costs nothing beyond its energy.
@@ -154,11 +154,11 @@ pub simd fn CodedBand.rebuild(self, signs: u64, edit band: [i32]) {
 }
 
 // No coefficient is larger than its band's norm, so nothing wraps.
-pub inline fn coefficient(pulses: i32, step: i32, height: i32, is_negative: Bool) -> i32 {
-  if pulses != 0 { pulses *% step } else if is_negative { 0 -% height } else { height }
+pub inline fn coefficient(pulses: i32, step: i32, height: Height, is_negative: Bool) -> i32 {
+  if pulses != 0 { pulses *% step } else if is_negative { -height } else { height }
 }
 
-type Height = i32 where it >= 0
+pub type Height = i32 where it >= 0
 
 // Returns the factor that gives a vector some eighths of norm², from its own sum of squares.
 inline fn share_of(norm: Int, eighths: Int, squares: Int) -> Height {
@@ -172,20 +172,25 @@ inline fn share_of(norm: Int, eighths: Int, squares: Int) -> Height {
 }
 
 // Does the same for a row of bands. Where the sum of squares is 0, so is the factor.
-pub inline fn shares_of(norms: Row, eighths: Row, squares: Row) -> Row {
-  var inverses = rows.row_by(k => inverse_roots[min(u32.wrap(squares[k]), inverse_roots.size - 1)])
+pub inline fn shares_of(norms: Row, eighths: Row, squares: Row) -> [Height; lanes] {
+  var inverses = rows.row_by(k => inverse_roots[min(u32(squares[k]), inverse_roots.size - 1)])
   if rows.lanes_where(k => squares[k] >= inverse_roots.size) != 0 {
     inverses = inverse_root_row(squares)
   }
 
-  rows.scaled(rows.scaled(norms, rows.row_by(k => roots_of_eighths[eighths[k]])), inverses)
+  shares = rows.scaled(rows.scaled(norms, rows.row_by(k => roots_of_eighths[eighths[k]])), inverses)
+  rows.of<Height>(k => shares[k])
 }
 
 // Returns the root of each band's sum of squares, or 0 if it's silent.
-pub inline fn norms_of(energies: Row, fine: Row, fine_bits: Row) -> Row {
+pub inline fn norms_of(
+  energies: [Byte; lanes],
+  fine: [Byte; lanes],
+  fine_bits: [Byte; lanes],
+) -> Row {
   rows.row_by(k => {
-    part = (fine[k] *% log_steps +% log_steps / 2) >> (fine_bits[k] & 7)
-    norm = fixed.root_of_small_log(energies[k] *% log_steps +% log_offset +% part)
+    part = (fine[k] * log_steps + log_steps / 2) >> (fine_bits[k] & 7)
+    norm = fixed.root_of_small_log(energies[k] * log_steps + log_offset + part)
     if energies[k] == 0 { 0 } else { norm }
   })
 }

@@ -5,7 +5,7 @@ import cursor/low_bits
 import ./bands { BandCount }
 import ./frames { Malformed, Settings, max_low_width }
 import ./layout { FrameSize, Window, frame_size }
-import ./masking { Energy, PerBand, max_energy, padded_bands }
+import ./masking { Energies, Energy, max_energy, padded_bands }
 import ./rows { Row, lanes }
 import ./slots { Hearings, all_fields, max_slots }
 import ./sound { max_channels }
@@ -46,7 +46,7 @@ pub simd fn Reader.read(self, bytes: [u8], stored: u16, edit contents: Contents)
   contents.window = if first & 1 == 0 { :long } else { :short }
   contents.is_coupled = channels == 2 and first & 2 != 0
   blocks = slots.blocks_of(contents.window)
-  var by_channel: [PerBand; max_channels] = [[0; padded_bands]; max_channels], position = channels
+  var by_channel: [Energies; max_channels] = [[0; padded_bands]; max_channels], position = channels
   for block in 0..blocks.count {
     invariant 0 <= position <= 8 * Int(stored) + 2
 
@@ -72,7 +72,7 @@ pub simd fn Reader.read(self, bytes: [u8], stored: u16, edit contents: Contents)
 
         details &= (u64(1) << fields.size) - 1
         if details > fields.most { fail Malformed {} }
-        contents.heads[slot] = fields.head | (u32.wrap(energies[at]) <<% 24)
+        contents.heads[slot] = fields.head | (u32(energies[at]) << 24)
         contents.details[slot] = details
         position += fields.size
         slot += blocks.count * channels
@@ -94,7 +94,7 @@ const peek_size = 57
 // A block whose bands are all below this energy can't be too loud.
 const loud_energy = max_energy - 7
 
-fn is_too_loud(by_channel: [PerBand], count: BandCount) -> Bool {
+fn is_too_loud(by_channel: [Energies], count: BandCount) -> Bool {
   var headroom = 1 << max_energy
   for energies in by_channel {
     for value in energies[..count] {
@@ -187,38 +187,41 @@ inline fn read_energies(
   start: Size,
   count: BandCount,
   is_first: Bool,
-  edit energies: PerBand,
+  edit energies: Energies,
   edit is_loud: Bool,
 ) -> Size fails Malformed {
   require start < 600_000, count > 0
 
   claim if succeeds { result <= start + 64 * count + 256 }
 
-  var all_changes = [u8(0); padded_bands], below: Row = [0; lanes], bad: u16 = 0
+  var all_changes = [u8(0); padded_bands], below = [u8(0); lanes]
   position = read_changes(bytes, start, count, edit all_changes)
   for at in 0..count by lanes {
-    changes = rows.row_by(k => i8.wrap(all_changes[at + k]))
-    if is_first {
-      sums = running_sum(changes)
-      below = rows.row_by(k => sums[k] +% below[lanes - 1])
+    changes = rows.of<Change>(k => i8.wrap(all_changes[at + k]))
+    sums = if is_first {
+      totals = running_sum(changes)
+      rows.row_by(k => totals[k] + below[lanes - 1])
     } else {
-      below = rows.sum(rows.load(energies, at), changes)
+      rows.row_by(k => changes[k] + energies[at + k])
     }
 
-    row = rows.row_by(k => if i32(k) < i32(count - at) { below[k] } else { 0 })
-    rows.store(edit energies, at, row)
-    bad |= rows.lanes_where(k => u32.wrap(row[k]) > max_energy)
+    row = rows.row_by(k => if i32(k) < i32(count - at) { sums[k] } else { 0 })
+    if rows.lanes_where(k => (row[k] < 0) | (row[k] > max_energy)) != 0 { fail Malformed {} }
+    below = rows.of<u8>(k => u8(row[k]))
+    for k in 0..lanes { energies[at + k] = below[k] }
     is_loud = is_loud | (rows.lanes_where(k => row[k] >= loud_energy) != 0)
   }
 
-  if bad != 0 { fail Malformed {} }
   position
 }
 
-inline fn running_sum(row: Row) -> Row {
-  plus_back(plus_back(plus_back(plus_back(row, 1), 2), 4), 8)
+type Change = i32 where -128 <= it <= 127
+
+inline fn running_sum(changes: [Change; lanes]) -> Row {
+  plus_back(plus_back(plus_back(plus_back(rows.row_by(k => changes[k]), 1), 2), 4), 8)
 }
 
+// Turns sums of `back` changes into sums of twice as many.
 inline fn plus_back(row: Row, back: Int) -> Row {
   rows.sum(row, rows.row_by(k => if k >= back { row[k - back] } else { 0 }))
 }

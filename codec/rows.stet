@@ -6,8 +6,18 @@ import ./fixed { Rotation }
 pub const lanes = 16
 pub type Row = [i32; lanes]
 
+// A byte that has been widened to fill a lane.
+pub type Byte = i32 where 0 <= it <= 255
+
 pub inline fn row_by(value_at: fn(Int) -> i32) -> Row {
   var row: Row = [0; lanes]
+  for lane in 0..lanes { row[lane] = value_at(lane) }
+  row
+}
+
+// Makes a row of any type. Arithmetic on one whose type has a range needs fewer guards.
+pub inline fn of<T: Plain>(value_at: fn(Int) -> T) -> [T; lanes] {
+  var row = [value_at(0); lanes]
   for lane in 0..lanes { row[lane] = value_at(lane) }
   row
 }
@@ -29,9 +39,13 @@ pub inline fn lanes_where(passes: fn(Int) -> Bool) -> u16 {
   masks.bitmask_x16(lane => passes(lane))
 }
 
-// The transforms keep a signal's norm, so the limit on that shows that these never wrap.
-pub inline fn sum(a: Row, b: Row) -> Row { row_by(lane => a[lane] +% b[lane]) }
-pub inline fn gap(a: Row, b: Row) -> Row { row_by(lane => a[lane] -% b[lane]) }
+pub inline fn sum(a: Row, b: Row) -> Row { row_by(lane => a[lane] + b[lane]) }
+pub inline fn gap(a: Row, b: Row) -> Row { row_by(lane => a[lane] - b[lane]) }
+
+// These are only for the transforms, whose inner loops have no guards. Those keep a signal's norm,
+// so the limit on that shows that they never wrap.
+pub inline fn signal_sum(a: Row, b: Row) -> Row { row_by(lane => a[lane] +% b[lane]) }
+pub inline fn signal_gap(a: Row, b: Row) -> Row { row_by(lane => a[lane] -% b[lane]) }
 
 pub inline fn reversed(row: Row) -> Row { row_by(lane => row[lanes - 1 - lane]) }
 
@@ -103,7 +117,7 @@ inline fn halves_by(number_at: fn(Int) -> Int) -> Row {
 
 // Does fixed.scale in each lane.
 pub inline fn scaled(row: Row, fractions: Row) -> Row {
-  row_by(k => fixed.narrow(Int(row[k]) * fractions[k], fixed.fraction_bits))
+  row_by(k => i32(fixed.scale(row[k], fractions[k])))
 }
 
 // Adding this rounds a product's top 32 bits to the nearest.
@@ -113,7 +127,7 @@ const half = 1 << 31
 // isn't.
 pub inline fn times_root_half(row: Row) -> Row {
   excess = 4 * (fixed.root_half - fixed.one)
-  sum(row, tops_by((parity, k) => Int(row[2 * k + parity]) * excess + half))
+  signal_sum(row, tops_by((parity, k) => Int(row[2 * k + parity]) * excess + half))
 }
 
 // Sixteen rotations, ready to multiply a row's even and odd lanes. They're doubled, so that a
@@ -154,11 +168,11 @@ pub inline fn Points.store(self, edit signal: [i32], at: Int) {
 pub inline fn Points.swapped(self) -> Points { Points { re: @im, im: @re } }
 
 pub inline fn Points.plus(self, other: Points) -> Points {
-  Points { re: sum(@re, other.re), im: sum(@im, other.im) }
+  Points { re: signal_sum(@re, other.re), im: signal_sum(@im, other.im) }
 }
 
 pub inline fn Points.minus(self, other: Points) -> Points {
-  Points { re: gap(@re, other.re), im: gap(@im, other.im) }
+  Points { re: signal_gap(@re, other.re), im: signal_gap(@im, other.im) }
 }
 
 // Returns half of each point's rotation, rounded to the nearest.
@@ -172,4 +186,6 @@ pub inline fn Points.half_rotated(self, turns: Turns) -> Points {
 // The parts have to be under 2^30.
 pub inline fn Points.rotated(self, turns: Turns) -> Points { @plus(self).half_rotated(turns) }
 
-pub inline fn Points.conjugate(self) -> Points { Points { re: @re, im: gap([0; lanes], @im) } }
+pub inline fn Points.conjugate(self) -> Points {
+  Points { re: @re, im: signal_gap([0; lanes], @im) }
+}

@@ -6,9 +6,10 @@
 import ./bands { BandCount, Bands }
 import ./dct
 import ./layout { FrameLayout, Window, frame_size }
-import ./masking { Cutoff, Hearing, PerBand, padded_bands }
+import ./masking { Cutoff, Energies, Hearing, PerBand, Priorities, padded_bands }
 import ./pyramid
 import ./quantiser { Plan }
+import ./rows { Byte }
 import ./sound { Channels, SampleRate }
 import ./tables
 
@@ -53,17 +54,19 @@ pub data Blocks {
   count: Int where 1 <= it <= layout.max_blocks,
   bands: BandCount,
   starts: PerBand,
-  classes: PerBand,
+  classes: [Class; padded_bands],
 } where bands > 0 and count * bands * sound.max_channels <= max_slots
 
 pub const class_count = 5
+pub type Class = i32 where 0 <= it < class_count
+
 const all_blocks = [divide(:long), divide(:short)]
 
 pub inline fn blocks_of(window: Window) -> read Blocks { all_blocks[Int(window)] }
 
 fn divide(window: Window) -> Blocks {
   count = FrameLayout { size: frame_size, window }.block_count()
-  var starts: PerBand = [0; padded_bands], classes: PerBand = [0; padded_bands]
+  var starts: PerBand = [0; padded_bands], classes: [Class; padded_bands] = [0; padded_bands]
   block = Bands(frame_size / count, window)
   for at, band in block.all() {
     (starts[at], classes[at]) = (i32(band.start), i32(band.width.trailing_zeros() - 2))
@@ -81,7 +84,7 @@ pub fn Hearings.new(sample_rate: SampleRate) -> Hearings {
 }
 
 // A silent band gets the lowest priority, which never deserves a bit.
-pub inline fn Hearings.priorities(self, window: Window, energies: PerBand) -> PerBand {
+pub inline fn Hearings.priorities(self, window: Window, energies: Energies) -> Priorities {
   var priorities = @by_window[Int(window)].priorities(energies)
   for at in 0..padded_bands {
     priorities[at] = if energies[at] == 0 { masking.lowest_cutoff } else { priorities[at] }
@@ -95,7 +98,7 @@ pub inline fn Hearings.priorities(self, window: Window, energies: PerBand) -> Pe
 pub data Fields { most: u64, head: u32, size: u8 where it < 64 }
 
 // A head has a byte each for a band's pulses, its fine bits, its noise bits and its energy.
-pub inline fn head_byte(head: u32, byte: Int) -> i32 { i32(u8.wrap(head >> (8 * byte))) }
+pub inline fn head_byte(head: u32, byte: Int) -> Byte { i32(u8.wrap(head >> (8 * byte))) }
 
 const plans_per_class = quantiser.max_bits + 1
 
@@ -114,13 +117,12 @@ fn fields_of(width: Int, bits: Size) -> Fields {
   }
 }
 
-// Returns each band's place in all_fields, by the rule of masking.deserved_bits. Priorities and
-// cutoffs are small, so nothing wraps.
-pub inline fn Blocks.choose_fields(self, priorities: PerBand, cutoff: Cutoff) -> PerBand {
+// Returns each band's place in all_fields, by the rule of masking.deserved_bits.
+pub inline fn Blocks.choose_fields(self, priorities: Priorities, cutoff: Cutoff) -> PerBand {
   var choices: PerBand = [0; padded_bands]
   for at in 0..padded_bands {
-    bits = max(priorities[at] -% i32(cutoff), 0) >> ((5 -% @classes[at]) & 7)
-    choices[at] = @classes[at] *% plans_per_class +% min(bits, quantiser.max_bits)
+    bits = max(priorities[at] - i32(cutoff), 0) >> (5 - @classes[at])
+    choices[at] = @classes[at] * plans_per_class + min(bits, quantiser.max_bits)
   }
 
   choices

@@ -9,7 +9,7 @@ import ./fixed { log_steps }
 import ./frames { Demand }
 import ./lapped { Frame }
 import ./layout { Window, frame_size, max_blocks }
-import ./masking { Cutoff, PerBand, lowest_cutoff, padded_bands }
+import ./masking { Cutoff, Energies, PerBand, lowest_cutoff, padded_bands }
 import ./pyramid { max_width }
 import ./quantiser { all_noise }
 import ./rows { Row, Wide, lanes }
@@ -83,14 +83,14 @@ inline fn next_energies(
   levels: PerBand,
   blocks: Blocks,
   is_first: Bool,
-  edit energies: PerBand,
+  edit energies: Energies,
 ) -> Codes {
   var codes = Codes { bits: [0; padded_bands], sizes: [0; padded_bands] }, below: Row = [0; lanes]
   for at in 0..padded_bands by lanes {
     row = rows.row_by(k => levels[at + k] >> log_steps.trailing_zeros())
     shifted = rows.row_by(k => if k == 0 { below[lanes - 1] } else { row[k - 1] })
-    changes = rows.gap(row, if is_first { shifted } else { rows.load(energies, at) })
-    rows.store(edit energies, at, row)
+    changes = rows.gap(row, if is_first { shifted } else { rows.row_by(k => energies[at + k]) })
+    for k in 0..lanes { energies[at + k] = u8(row[k]) }
     below = row
     for k in 0..lanes {
       number = if changes[k] > 0 { 2 *% changes[k] } else { 1 -% 2 *% changes[k] }
@@ -136,7 +136,7 @@ pub simd fn Surveyor.survey(edit self, frame: Frame, edit demands: List<PackedDe
   var sizes: Row = [0; lanes]
   for channel in 0..frame.channels {
     add_squares(frame.values[channel], edit @sums[channel])
-    var energies: PerBand = [0; padded_bands], packed = [u16(0); padded_bands]
+    var energies: Energies = [0; padded_bands], packed = [u16(0); padded_bands]
     for block in 0..blocks.count {
       codes =
         next_energies(levels_of(@sums[channel], blocks, block), blocks, block == 0, edit energies)
@@ -205,7 +205,7 @@ simd fn Writer.plan(edit self, frame: Frame) {
   @choices.fill(0)
   for channel in 0..frame.channels {
     add_squares(frame.values[channel], edit @sums[channel])
-    var energies: PerBand = [0; padded_bands]
+    var energies: Energies = [0; padded_bands]
     for block in 0..blocks.count {
       levels = levels_of(@sums[channel], blocks, block)
       var slot = block * frame.channels + channel
