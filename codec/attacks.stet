@@ -98,22 +98,21 @@ inline fn measure(samples: [i16], channels: Channels) -> Energies {
 inline fn sum_changes<channels>(samples: [i16]) -> Energies {
   require samples.size == (longest_lag + hop_size) * channels
 
-  var sums = [[0; lanes / 2]; 4]
+  var sums = [[u64(0); lanes / 2]; 4]
   for row in 0..hop_size * channels / lanes {
     at = longest_lag * channels + row * lanes
     for which in 0..2 {
       changes = rows.row_by(k => i32(samples[at + k]) - samples[at + k - lags[which] * channels])
       for parity in 0..2 {
         for k in 0..lanes / 2 {
-          sums[2 * which + parity][k] +%= Int(changes[2 * k + parity]) * changes[2 * k + parity]
+          sums[2 * which + parity][k] += rows.square(changes[2 * k + parity])
         }
       }
     }
   }
 
-  // A square has 32 bits, so none of these sums wraps.
   totals = rows.pair_sums(rows.pair_sums(sums[0], sums[1]), rows.pair_sums(sums[2], sums[3]))
   var energies: Energies = [0; 4]
-  for k in 0..4 { energies[k] = totals[2 * k] +% totals[2 * k + 1] }
+  for k in 0..4 { energies[k] = Int(totals[2 * k] + totals[2 * k + 1]) }
   energies
 }

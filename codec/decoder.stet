@@ -59,10 +59,10 @@ simd fn rebuild_row(
     widest = max(widest, if (pulses[k] > 0) | (widths[k] < lanes) { widths[k] } else { 0 })
   }
 
-  fine_bits = rows.of<Byte>(k => head_byte(contents.heads[first + k], 1))
-  noise_bits = rows.of<Byte>(k => head_byte(contents.heads[first + k], 2))
+  fine_bits = rows.of<Byte>(0, k => head_byte(contents.heads[first + k], 1))
+  noise_bits = rows.of<Byte>(0, k => head_byte(contents.heads[first + k], 2))
   bits = rows.row_by(k => i32.wrap(contents.details[first + k]))
-  fine = rows.of<Byte>(k => low_part(bits[k], fine_bits[k]))
+  fine = rows.of<Byte>(0, k => low_part(bits[k], fine_bits[k]))
   noise = rows.row_by(k => {
     if pulses[k] == 0 { all_noise } else { low_part(bits[k] >> (fine_bits[k] & 7), noise_bits[k]) }
   })
@@ -73,7 +73,7 @@ simd fn rebuild_row(
     (bands.low[k], bands.high[k]) = (u32.wrap(index), u32.wrap(index >> 32))
   }
 
-  energies = rows.of<Byte>(k => head_byte(contents.heads[first + k], 3))
+  energies = rows.of<Byte>(0, k => head_byte(contents.heads[first + k], 3))
   norms = quantiser.norms_of(energies, fine, fine_bits)
   tallies = shapes.decode(bands, widths, widest, edit numbers)
   steps = quantiser.shares_of(norms, rows.gap([all_noise; lanes], noise), tallies.squares())

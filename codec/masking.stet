@@ -90,10 +90,10 @@ inline fn Hearing.rank<row_count>(self, energies: Energies) -> Priorities {
   var highest: [Tilted; lanes] = [inaudible; lanes], result: Priorities = [0; padded_bands]
   for row in 0..row_count {
     at = row * lanes
-    levels[row] = rows.of<Level>(k => i32(energies[at + k]) * log_steps - @log_widths[at + k])
-    tilted = rows.of<Tilted>(k => levels[row][k] + upward_slope * i32(@pitches[at + k]))
+    levels[row] = rows.of<Level>(0, k => i32(energies[at + k]) * log_steps - @log_widths[at + k])
+    tilted = rows.of<Tilted>(0, k => levels[row][k] + upward_slope * i32(@pitches[at + k]))
     running = running_max(tilted, 1)
-    highest = rows.of<Tilted>(k => max(running[k], highest[lanes - 1]))
+    highest = rows.of<Tilted>(0, k => max(running[k], highest[lanes - 1]))
     from_below[row] = highest
   }
 
@@ -101,9 +101,9 @@ inline fn Hearing.rank<row_count>(self, energies: Energies) -> Priorities {
   for back in 0..row_count {
     row = row_count - 1 - back
     at = row * lanes
-    tilted = rows.of<Tilted>(k => levels[row][k] - downward_slope * i32(@pitches[at + k]))
+    tilted = rows.of<Tilted>(0, k => levels[row][k] - downward_slope * i32(@pitches[at + k]))
     running = running_max(tilted, -1)
-    highest = rows.of<Tilted>(k => max(running[k], highest[0]))
+    highest = rows.of<Tilted>(0, k => max(running[k], highest[0]))
 
     // A mask only counts for three quarters, since errors in loud sounds are noticed more. And
     // where a critical band has many coefficients, each of them matters less.
@@ -124,8 +124,8 @@ inline fn running_max(row: [Tilted; lanes], step: Int) -> [Tilted; lanes] {
 }
 
 inline fn max_with(row: [Tilted; lanes], back: Int) -> [Tilted; lanes] {
-  shifted = rows.of<Tilted>(k => row[(k - back).clamp(0, lanes - 1)])
-  rows.of<Tilted>(k => max(row[k], shifted[k]))
+  shifted = rows.of<Tilted>(0, k => row[(k - back).clamp(0, lanes - 1)])
+  rows.of<Tilted>(0, k => max(row[k], shifted[k]))
 }
 
 // Bands whose priority is no higher than a loop's cutoff get no bits. At the highest, none do.

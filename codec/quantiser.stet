@@ -28,9 +28,9 @@ pub data Detail { fine: Int = 0, noise: Int = 0, index: Int = 0 }
 
 pub data CodedBand { energy: Energy = 0, plan: Plan = Plan {}, detail: Detail = Detail {} }
 
-const noise_bits = 3
+pub const noise_bits = 3
 pub const all_noise = 1 << noise_bits
-const max_fine_bits = 5
+pub const max_fine_bits = 5
 pub const max_bits = pyramid.max_index_bits + max_fine_bits + noise_bits
 
 pub fn Plan.bits(self) -> Int { Int(@index_bits) + @fine_bits + @noise_bits }
@@ -83,24 +83,27 @@ fn level_of(squares: Int) -> Int {
 }
 
 // Does level_of for a row of bands, by the method of fixed.log.
-pub inline fn levels_of(squares: [Int; lanes]) -> Row {
-  var logs = [0; lanes], mantissas = [u64(0); lanes]
+pub inline fn levels_of(squares: [u64; lanes]) -> Row {
+  var logs = [u64(0); lanes], mantissas: [Mantissa; lanes] = [0; lanes]
   for k in 0..lanes {
-    spare = (u64.wrap(squares[k]) | 1).leading_zeros()
-    (logs[k], mantissas[k]) = (63 - spare, (u64.wrap(squares[k]) <<% (spare & 63)) >> 33)
+    // The shift drops the leading zeros.
+    spare = (squares[k] | 1).leading_zeros() & 63
+    (logs[k], mantissas[k]) = (u64(63 - spare) * log_steps, (squares[k] <<% spare) >> 33)
   }
 
-  for _ in 0..log_steps.trailing_zeros() {
+  for bit in reverse 0..log_steps.trailing_zeros() {
     for k in 0..lanes {
-      square = u64(u32.wrap(mantissas[k])) * u32.wrap(mantissas[k])
+      square = u64(u32(mantissas[k])) * u32(mantissas[k])
       carry = square >> (2 * fixed.fraction_bits + 1)
-      logs[k] = 2 *% logs[k] +% Int(carry)
+      logs[k] |= carry << bit
       mantissas[k] = (square >> fixed.fraction_bits) >> carry
     }
   }
 
-  rows.row_by(k => max(i32.wrap(logs[k]) -% log_offset, 0))
+  rows.row_by(k => max(i32(logs[k]) - log_offset, 0))
 }
+
+type Mantissa = u64 where it < 2 * fixed.one
 
 fn sum_of_squares(values: [i32]) -> Int { values.sum(value => Int(value) * value) }
 
@@ -179,7 +182,7 @@ pub inline fn shares_of(norms: Row, eighths: Row, squares: Row) -> [Height; lane
   }
 
   shares = rows.scaled(rows.scaled(norms, rows.row_by(k => roots_of_eighths[eighths[k]])), inverses)
-  rows.of<Height>(k => shares[k])
+  rows.of<Height>(0, k => shares[k])
 }
 
 // Returns the root of each band's sum of squares, or 0 if it's silent.

@@ -197,7 +197,7 @@ inline fn read_energies(
   var all_changes = [u8(0); padded_bands], below = [u8(0); lanes]
   position = read_changes(bytes, start, count, edit all_changes)
   for at in 0..count by lanes {
-    changes = rows.of<Change>(k => i8.wrap(all_changes[at + k]))
+    changes = rows.of<Change>(0, k => i8.wrap(all_changes[at + k]))
     sums = if is_first {
       totals = running_sum(changes)
       rows.row_by(k => totals[k] + below[lanes - 1])
@@ -207,7 +207,7 @@ inline fn read_energies(
 
     row = rows.row_by(k => if i32(k) < i32(count - at) { sums[k] } else { 0 })
     if rows.lanes_where(k => (row[k] < 0) | (row[k] > max_energy)) != 0 { fail Malformed {} }
-    below = rows.of<u8>(k => u8(row[k]))
+    below = rows.of<u8>(0, k => u8(row[k]))
     for k in 0..lanes { energies[at + k] = below[k] }
     is_loud = is_loud | (rows.lanes_where(k => row[k] >= loud_energy) != 0)
   }

@@ -15,9 +15,10 @@ pub inline fn row_by(value_at: fn(Int) -> i32) -> Row {
   row
 }
 
-// Makes a row of any type. Arithmetic on one whose type has a range needs fewer guards.
-pub inline fn of<T: Plain>(value_at: fn(Int) -> T) -> [T; lanes] {
-  var row = [value_at(0); lanes]
+// Makes a row of any type, given its zero. Arithmetic on a type that has a range needs fewer
+// guards.
+pub inline fn of<T: Plain>(zero: T, value_at: fn(Int) -> T) -> [T; lanes] {
+  var row = [zero; lanes]
   for lane in 0..lanes { row[lane] = value_at(lane) }
   row
 }
@@ -82,9 +83,13 @@ pub inline fn unzip_four(four: [Row; 4]) -> [Row; 4] {
 // Products need twice the room, so a row's even and odd lanes are multiplied apart.
 pub type Wide = [Int; lanes / 2]
 
-// Adds each two neighbours in `a` and then in `b`. The caller knows that the sums fit.
-pub inline fn pair_sums(a: Wide, b: Wide) -> Wide {
-  var evens: Wide = [0; 8], odds: Wide = [0; 8], sums: Wide = [0; 8]
+pub type Squares = [u64; lanes / 2]
+
+pub inline fn square(value: i32) -> u64 { u64(Int(value) * value) }
+
+// Adds each two neighbours in `a` and then in `b`.
+pub inline fn pair_sums(a: Squares, b: Squares) -> Squares {
+  var evens: Squares = [0; 8], odds: Squares = [0; 8], sums: Squares = [0; 8]
   for k in 0..8 {
     evens[k] = if k < 4 { a[2 * k] } else { b[2 * k - 8] }
   }
@@ -93,7 +98,7 @@ pub inline fn pair_sums(a: Wide, b: Wide) -> Wide {
     odds[k] = if k < 4 { a[2 * k + 1] } else { b[2 * k - 7] }
   }
 
-  for k in 0..8 { sums[k] = evens[k] +% odds[k] }
+  for k in 0..8 { sums[k] = evens[k] + odds[k] }
   sums
 }
 

@@ -46,3 +46,13 @@ test "shapes are the ones that are found one at a time" (most_pulses: pyramid.Pu
 test "so are those where the products change size" {
   expect_same_shapes(each(5, small_pulses, small_pulses + 1, 63, pyramid.max_pulses), each(0..20))
 }
+
+test "a band whose pulses are all placed at once waits for one that places them singly" {
+  pulses = i32(each(small_pulses, max_pulses))
+  var targets = [[i32(0); lanes]; 4], shapes: Numbers = [[7; lanes]; max_width]
+  var search = Search.new()
+  targets[0][0] = magnitude_mask
+  search.find(targets, [4; lanes], [pulses; lanes], edit shapes)
+  expect shapes[..4].map(row => row[0]) == [pulses, 0, 0, 0]
+  expect shapes[..4].map(row => row[1]) == [0, 0, 0, pulses]
+}

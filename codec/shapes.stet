@@ -29,7 +29,7 @@ inline fn tally_of(number: Number) -> u32 {
 const small_tallies: [u32; narrow_pulses + 1] = tables.filled_by(size => tally_of(i32(size)))
 
 inline fn Tallies.add(edit self, row: Row) {
-  numbers = rows.of<Number>(k => row[k])
+  numbers = rows.of<Number>(0, k => row[k])
   for k in 0..lanes { @both[k] += tally_of(numbers[k]) }
 }
 
@@ -76,10 +76,10 @@ pub inline fn decode(
   }
 
   // The last two numbers need no search. With one to come, the counts are 0, 1, 3, 5…
-  left = rows.of<Byte>(k => rest.pulses[k])
-  limits = rows.of<u32>(k => 2 * u32(left[k]) + 1)
-  places = rows.of<u32>(k => rest.low[k] - if rest.low[k] >= limits[k] { limits[k] } else { 0 })
-  later = rows.of<Byte>(k => i32((places[k] + 1) >> 1))
+  left = rows.of<Byte>(0, k => rest.pulses[k])
+  limits = rows.of<u32>(0, k => 2 * u32(left[k]) + 1)
+  places = rows.of<u32>(0, k => rest.low[k] - if rest.low[k] >= limits[k] { limits[k] } else { 0 })
+  later = rows.of<Byte>(0, k => i32((places[k] + 1) >> 1))
   second = rows.row_by(k => number(left[k], later[k], rest.low[k] >= limits[k]))
   last = rows.row_by(k => number(later[k], 0, places[k] & 1 == 0))
   (numbers[1], numbers[0]) = (second, last)
@@ -103,7 +103,7 @@ inline fn narrow_steps<reach>(
 ) {
   require 0 <= start <= end <= max_width
 
-  var left = rows.of<FewPulses>(k => rest.pulses[k] & i32(max(reach, lanes) - 1))
+  var left = rows.of<FewPulses>(0, k => rest.pulses[k] & i32(max(reach, lanes) - 1))
   for n in reverse start..end {
     counts = narrow_counts[n]
     var fewer = [u32(0); max(reach, lanes)], up_to = [u32(0); max(reach, lanes)]
@@ -119,7 +119,7 @@ inline fn narrow_steps<reach>(
 
     // The counts that a place has reached are added up in two sums, which don't wait for each
     // other.
-    later = rows.of<FewPulses>(k => {
+    later = rows.of<FewPulses>(0, k => {
       var odd = i32(min(places[k], 1)), even: i32 = 0
       for half in 1..reach / 2 {
         even += i32(places[k] >= counts[2 * half])
@@ -129,9 +129,9 @@ inline fn narrow_steps<reach>(
       odd + even
     })
 
-    sizes = rows.of<Number>(k => left[k] - later[k])
+    sizes = rows.of<Number>(0, k => left[k] - later[k])
     numbers[n] = rows.row_by(k => if rest.low[k] >= limits[k] { 0 - sizes[k] } else { sizes[k] })
-    added = rows.of<u32>(k => by_size[sizes[k] & i32(max(reach, lanes) - 1)])
+    added = rows.of<u32>(0, k => by_size[sizes[k] & i32(max(reach, lanes) - 1)])
     for k in 0..lanes { tallies.both[k] += added[k] }
     for k in 0..lanes { rest.low[k] = places[k] - fewer[later[k]] }
     left = later
@@ -173,7 +173,7 @@ inline fn wide_steps(
     found = rows.row_by(k => i32(sizes[k]))
     numbers[n] = found
     tallies.add(found)
-    passed = rows.of<Int>(k => counts[later[k]])
+    passed = rows.of<Int>(0, k => counts[later[k]])
     for k in 0..lanes { indexes[k] = places[k] - passed[k] }
     left = copy later
   }

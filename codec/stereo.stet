@@ -16,7 +16,7 @@ pub simd fn is_worth_coupling(frame: Frame) -> Bool {
     (left, right) = (rows.load(frame.values[0], at), rows.load(frame.values[1], at))
     (mid, side) = rotate(left, right)
     for k in 0..lanes {
-      savings[k] +%= spare(mid[k]) + spare(side[k]) - spare(left[k]) - spare(right[k])
+      savings[k] += spare(mid[k]) + spare(side[k]) - spare(left[k]) - spare(right[k])
     }
   }
 

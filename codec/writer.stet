@@ -12,19 +12,19 @@ import ./layout { Window, frame_size, max_blocks }
 import ./masking { Cutoff, Energies, PerBand, lowest_cutoff, padded_bands }
 import ./pyramid { max_width }
 import ./quantiser { all_noise }
-import ./rows { Row, Wide, lanes }
+import ./rows { Byte, Row, Squares, lanes }
 import ./search { Search }
 import ./shapes { Numbers, narrow_pulses }
-import ./slots { Blocks, Hearings, all_fields, head_byte, max_slots }
+import ./slots { Blocks, Class, Hearings, all_fields, head_byte, max_slots }
 import ./sound { SampleRate, max_channels }
 
 // A channel's sums of squares, of each 4 coefficients, then of each 8, and so on up to 64. Every
 // band starts at a multiple of its width, so each has its sum here.
-type Sums = [Int; frame_size / 2]
+type Sums = [u64; frame_size / 2]
 
 // Returns where the sum is for the band that has some start and class of width.
-inline fn sum_at(start: i32, class: i32) -> i32 {
-  (((start >> 2) -% frame_size / 2) >> (class & 7)) & (frame_size / 2 - 1)
+inline fn sum_at(start: i32, class: Class) -> i32 {
+  (((start >> 2) - frame_size / 2) >> class) & (frame_size / 2 - 1)
 }
 
 simd fn add_squares(values: [i32; frame_size], edit sums: Sums) {
@@ -35,18 +35,18 @@ simd fn add_squares(values: [i32; frame_size], edit sums: Sums) {
   }
 
   for at in 0..sums.size - 32 by 16 {
-    var a: Wide = [0; 8], b: Wide = [0; 8]
+    var a: Squares = [0; 8], b: Squares = [0; 8]
     for k in 0..8 { (a[k], b[k]) = (sums[at + k], sums[at + 8 + k]) }
     pairs = rows.pair_sums(a, b)
     for k in 0..8 { sums[sums.size / 2 + at / 2 + k] = pairs[k] }
   }
 }
 
-// Returns the sum of squares of each two values. A whole frame's is under 2^58.
-inline fn squares_of(row: Row) -> Wide {
-  var squares: Wide = [0; 8]
+// Returns the sum of squares of each two values.
+inline fn squares_of(row: Row) -> Squares {
+  var squares: Squares = [0; 8]
   for k in 0..8 {
-    squares[k] = Int(row[2 * k]) * row[2 * k] +% Int(row[2 * k + 1]) * row[2 * k + 1]
+    squares[k] = rows.square(row[2 * k]) + rows.square(row[2 * k + 1])
   }
 
   squares
@@ -58,11 +58,11 @@ inline fn levels_of(sums: Sums, blocks: Blocks, block: Int) -> PerBand {
   for at in 0..blocks.bands by lanes {
     places = rows.row_by(
       k => sum_at(
-        i32(block * frame_size / max_blocks) +% blocks.starts[at + k],
+        i32(block * frame_size / max_blocks) + blocks.starts[at + k],
         blocks.classes[at + k],
       )
     )
-    var squares = [0; lanes]
+    var squares = [u64(0); lanes]
     for k in 0..lanes { squares[k] = sums[places[k]] }
     row = quantiser.levels_of(squares)
     rows.store(edit levels, at, rows.row_by(k => if i32(k) < i32(blocks.bands - at) {
@@ -85,23 +85,21 @@ inline fn next_energies(
   is_first: Bool,
   edit energies: Energies,
 ) -> Codes {
-  var codes = Codes { bits: [0; padded_bands], sizes: [0; padded_bands] }, below: Row = [0; lanes]
+  var codes = Codes { bits: [0; padded_bands], sizes: [0; padded_bands] }
+  var below: [Byte; lanes] = [0; lanes]
   for at in 0..padded_bands by lanes {
-    row = rows.row_by(k => levels[at + k] >> log_steps.trailing_zeros())
-    shifted = rows.row_by(k => if k == 0 { below[lanes - 1] } else { row[k - 1] })
-    changes = rows.gap(row, if is_first { shifted } else { rows.row_by(k => energies[at + k]) })
+    row = rows.of<Byte>(0, k => levels[at + k] >> log_steps.trailing_zeros())
+    shifted = rows.of<Byte>(0, k => if k == 0 { below[lanes - 1] } else { row[k - 1] })
+    before = if is_first { shifted } else { rows.of<Byte>(0, k => energies[at + k]) }
     for k in 0..lanes { energies[at + k] = u8(row[k]) }
     below = row
     for k in 0..lanes {
-      number = if changes[k] > 0 { 2 *% changes[k] } else { 1 -% 2 *% changes[k] }
-      low_width = i32(31 - u32.wrap(number).leading_zeros()) & 31
+      change = row[k] - before[k]
+      number = if change > 0 { 2 * change } else { 1 - 2 * change }
+      low_width = i32(31 - u32(number).leading_zeros())
+      code = (2 * (number ^ (i32(1) << low_width)) + 1) << low_width
       is_band = i32(at + k) < i32(blocks.bands)
-      codes.bits[at + k] = if is_band {
-        (2 *% (number ^ (i32(1) <<% low_width)) +% 1) <<% low_width
-      } else {
-        0
-      }
-
+      codes.bits[at + k] = if is_band { code } else { 0 }
       codes.sizes[at + k] = if is_band { 2 * low_width + 1 } else { 0 }
     }
   }
@@ -144,7 +142,7 @@ pub simd fn Surveyor.survey(edit self, frame: Frame, edit demands: List<PackedDe
       priorities = @hearings.priorities(frame.layout.window, energies)
       for at in 0..padded_bands {
         packed[at] =
-          u16.wrap((blocks.classes[at] <<% priority_bits) | max(priorities[at] -% lowest_cutoff, 0))
+          u16((blocks.classes[at] << priority_bits) | max(priorities[at] - lowest_cutoff, 0))
       }
 
       demands.extend(packed[..blocks.bands])
@@ -242,20 +240,26 @@ simd fn Writer.quantise_row(edit self, frame: Frame, places: slots.Places, first
   load_targets(frame, starts, widths, edit targets)
   @search.find(targets, widths, pulses, edit @shapes)
   shapes = @shapes[..widest]
-  fine_bits = rows.row_by(k => head_byte(heads[k], 1) & 7)
-  noise_bits = rows.row_by(k => head_byte(heads[k], 2) & 7)
-  var noise: Row = [0; lanes]
+  fine_bits = rows.of<FineBits>(0, k => head_byte(heads[k], 1))
+  noise_bits = rows.of<NoiseBits>(0, k => head_byte(heads[k], 2))
+  var noise: [Byte; lanes] = [0; lanes]
   if rows.lanes_where(k => noise_bits[k] > 0) != 0 { noise = noise_of(targets, shapes) }
 
   indexes = search.indexes_of(shapes, widths, are_narrow(pulses, widths))
+  lows = rows.of<u32>(0, k => {
+    fine = ((@levels[first + k] & (log_steps - 1)) << fine_bits[k]) >> log_steps.trailing_zeros()
+    u32(fine | if noise_bits[k] > 0 { noise[k] << fine_bits[k] } else { 0 })
+  })
+
+  highs = rows.of<Index>(0, k => u64(indexes[k]))
   for k in 0..lanes {
-    fine =
-      ((@levels[first + k] & (log_steps - 1)) << (fine_bits[k] & 7)) >> log_steps.trailing_zeros()
-    low = fine | if noise_bits[k] > 0 { noise[k] <<% (fine_bits[k] & 7) } else { 0 }
-    @details[first + k] =
-      u64(u32.wrap(low)) | (u64.wrap(indexes[k]) <<% ((fine_bits[k] +% noise_bits[k]) & 63))
+    @details[first + k] = u64(lows[k]) | (highs[k] << (fine_bits[k] + noise_bits[k]))
   }
 }
+
+type Index = u64 where it < 1 << pyramid.max_index_bits
+type FineBits = i32 where 0 <= it <= quantiser.max_fine_bits
+type NoiseBits = i32 where 0 <= it <= quantiser.noise_bits
 
 // For each class of width, this is the most pulses that a narrow shape has.
 const narrow_limits: Row = rows.row_by(class => {
@@ -271,16 +275,16 @@ const narrow_limits: Row = rows.row_by(class => {
 })
 
 inline fn are_narrow(pulses: Row, widths: Row) -> Bool {
-  limits = rows.row_by(k => narrow_limits[(29 - u32.wrap(widths[k]).leading_zeros()) & 15])
+  limits = rows.row_by(k => narrow_limits[(29 - u32(widths[k]).leading_zeros()) & 15])
   rows.lanes_where(k => pulses[k] > limits[k]) == 0
 }
 
 // Sets row n to each band's coefficient that's followed by n more, or to 0 if it's too narrow.
 inline fn load_targets(frame: Frame, starts: Row, widths: Row, edit targets: [Row]) {
   for group in 0..targets.size / 4 {
-    skipped = rows.row_by(k => widths[k] -% i32(4 * group + 4))
+    skipped = rows.row_by(k => widths[k] - i32(4 * group + 4))
     var places = [u8(0); lanes], by_band = [[i32(0); lanes]; 4]
-    for k in 0..lanes { places[k] = u8.wrap((starts[k] +% max(skipped[k], 0)) >> 2) }
+    for k in 0..lanes { places[k] = u8((starts[k] + max(skipped[k], 0)) >> 2) }
     for k in 0..lanes {
       values = frame.values[slots.channel_of(k, frame.channels)]
       for at in 0..4 {
@@ -296,27 +300,33 @@ inline fn load_targets(frame: Frame, starts: Row, widths: Row, edit targets: [Ro
 }
 
 // Returns how many eighths of each band's energy lie between its pulses, to the nearest, up to 7.
-inline fn noise_of(targets: [Row], shapes: [Row]) -> Row {
+inline fn noise_of(targets: [Row], shapes: [Row]) -> [Byte; lanes] {
   require shapes.size == targets.size
 
-  var squares = [0; lanes], missed = [0; lanes], eighths = [0; lanes], limits = [0; lanes]
+  var squares = [u64(0); lanes], missed = [u64(0); lanes]
   for n, row in targets {
     between = rows.row_by(k => if shapes[n][k] == 0 { row[k] } else { 0 })
     for k in 0..lanes {
-      squares[k] +%= Int(row[k]) * row[k]
-      missed[k] +%= Int(between[k]) * between[k]
+      squares[k] += rows.square(row[k])
+      missed[k] += rows.square(between[k])
     }
   }
 
-  for _ in 1..all_noise {
+  (whole, part) = (rows.of<Power>(0, k => squares[k]), rows.of<Power>(0, k => missed[k]))
+  rounded = rows.of<u64>(0, k => all_noise * part[k] + (whole[k] >> 1))
+  var eighths = [u64(0); lanes], limits = [u64(0); lanes]
+  for count in 1..all_noise {
     for k in 0..lanes {
-      limits[k] +%= squares[k]
-      eighths[k] +%= Int(all_noise *% missed[k] +% (squares[k] >> 1) >= limits[k])
+      limits[k] += whole[k]
+      eighths[k] = if rounded[k] >= limits[k] { u64(count) } else { eighths[k] }
     }
   }
 
-  rows.row_by(k => i32.wrap(eighths[k]))
+  rows.of<Byte>(0, k => i32(eighths[k]))
 }
+
+// Even a whole frame's sum of squares fits this.
+type Power = u64 where it < 1 << 58
 
 // Packs the frame into `bytes`, and returns its size.
 simd fn Writer.write(edit self, frame: Frame, is_coupled: Bool) -> Size {
@@ -328,7 +338,7 @@ simd fn Writer.write(edit self, frame: Frame, is_coupled: Bool) -> Size {
   for stream, codes in @codes[..streams] {
     for group in 0..blocks.bands by 4 {
       for band in group..group + 4 {
-        word |= u64.wrap(codes.bits[band]) <<% (count & 63)
+        word |= u64(codes.bits[band]) << (count & 63)
         count += codes.sizes[band]
       }
 
@@ -344,7 +354,7 @@ simd fn Writer.write(edit self, frame: Frame, is_coupled: Bool) -> Size {
         (details, size) = (details >> 32, size - 32)
       }
 
-      word |= details <<% (count & 63)
+      word |= details << (count & 63)
       count += size
       low_bits.flush_bytes(edit @bytes, edit at, edit word, edit count)
     }
