@@ -8,7 +8,7 @@ import ./frames { Malformed }
 import ./lapped { Frame }
 import ./layout { frame_size }
 import ./pyramid { max_width }
-import ./quantiser { Height, all_noise }
+import ./quantiser { FineBits, Height, NoiseBits, all_noise }
 import ./reader { Contents, Reader }
 import ./rows { Byte, Row, lanes }
 import ./shapes { Numbers, Remainders }
@@ -59,17 +59,17 @@ simd fn rebuild_row(
     widest = max(widest, if (pulses[k] > 0) | (widths[k] < lanes) { widths[k] } else { 0 })
   }
 
-  fine_bits = rows.of<Byte>(0, k => head_byte(contents.heads[first + k], 1))
-  noise_bits = rows.of<Byte>(0, k => head_byte(contents.heads[first + k], 2))
+  fine_bits = rows.of<FineBits>(0, k => head_byte(contents.heads[first + k], 1))
+  noise_bits = rows.of<NoiseBits>(0, k => head_byte(contents.heads[first + k], 2))
   bits = rows.row_by(k => i32.wrap(contents.details[first + k]))
   fine = rows.of<Byte>(0, k => low_part(bits[k], fine_bits[k]))
   noise = rows.row_by(k => {
-    if pulses[k] == 0 { all_noise } else { low_part(bits[k] >> (fine_bits[k] & 7), noise_bits[k]) }
+    if pulses[k] == 0 { all_noise } else { low_part(bits[k] >> fine_bits[k], noise_bits[k]) }
   })
 
   var bands = Remainders { low: [0; lanes], high: [0; lanes], pulses }, signs = [u64(0); lanes]
   for k in 0..lanes {
-    index = contents.details[first + k] >> ((fine_bits[k] + noise_bits[k]) & 63)
+    index = contents.details[first + k] >> (fine_bits[k] + noise_bits[k])
     (bands.low[k], bands.high[k]) = (u32.wrap(index), u32.wrap(index >> 32))
   }
 
@@ -86,7 +86,7 @@ simd fn rebuild_row(
   // writes over its own first one, until that's due.
   for group in reverse 0..Int(widest) / 4 {
     skipped = rows.row_by(k => max(widths[k] - i32(4 * group + 4), 0))
-    negative = rows.row_by(k => i32.wrap(signs[k] >> (skipped[k] & 63)))
+    negative = rows.row_by(k => i32.wrap(signs[k] >> skipped[k]))
     var four = [[i32(0); lanes]; 4]
     for at in 0..4 {
       row = numbers[4 * group + 3 - at]
@@ -130,4 +130,4 @@ inline fn fill_noise<row_count>(edit band: [i32], height: Height, signs: u64) {
   }
 }
 
-inline fn low_part(bits: i32, count: i32) -> Byte { bits & ((i32(1) << (count & 7)) - 1) }
+inline fn low_part(bits: i32, count: FineBits) -> Byte { bits & ((i32(1) << count) - 1) }

@@ -108,9 +108,11 @@ pub fn root_of_log(logarithm: Int) -> Int {
   (Int(roots[logarithm % (2 * log_steps)]) << (logarithm / (2 * log_steps))) >> fraction_bits
 }
 
-// The same in 32 bits, with no guards. The root has to be below 2^31.
-pub inline fn root_of_small_log(logarithm: i32) -> i32 {
-  roots[logarithm & (2 * log_steps - 1)] >> ((fraction_bits - (logarithm >> 7)) & 31)
+pub type SmallLog = u32 where it < 2 * log_steps * 31
+
+// Does root_of_log in 32 bits.
+pub inline fn root_of_small_log(logarithm: SmallLog) -> i32 {
+  roots[logarithm & (2 * log_steps - 1)] >> (fraction_bits - (logarithm >> 7))
 }
 
 // These are the fractions from 1 up to 2, in equal ratios.

@@ -3,7 +3,7 @@
 // A rebuilt band always has its stored energy, however few bits it got. Whatever its pulses don't
 // describe is filled with noise, which keeps rain sounding like rain at low bit rates.
 
-import ./fixed { log_steps }
+import ./fixed { SmallLog, log_steps }
 import ./lapped { extra_bits }
 import ./masking { Energy }
 import ./pyramid { Pulses, Width, max_width }
@@ -28,10 +28,13 @@ pub data Detail { fine: Int = 0, noise: Int = 0, index: Int = 0 }
 
 pub data CodedBand { energy: Energy = 0, plan: Plan = Plan {}, detail: Detail = Detail {} }
 
-pub const noise_bits = 3
+const noise_bits = 3
 pub const all_noise = 1 << noise_bits
-pub const max_fine_bits = 5
+const max_fine_bits = 5
 pub const max_bits = pyramid.max_index_bits + max_fine_bits + noise_bits
+
+pub type FineBits = i32 where 0 <= it <= max_fine_bits
+pub type NoiseBits = i32 where 0 <= it <= noise_bits
 
 pub fn Plan.bits(self) -> Int { Int(@index_bits) + @fine_bits + @noise_bits }
 
@@ -87,7 +90,7 @@ pub inline fn levels_of(squares: [u64; lanes]) -> Row {
   var logs = [u64(0); lanes], mantissas: [Mantissa; lanes] = [0; lanes]
   for k in 0..lanes {
     // The shift drops the leading zeros.
-    spare = (squares[k] | 1).leading_zeros() & 63
+    spare = (squares[k] | 1).leading_zeros()
     (logs[k], mantissas[k]) = (u64(63 - spare) * log_steps, (squares[k] <<% spare) >> 33)
   }
 
@@ -189,13 +192,16 @@ pub inline fn shares_of(norms: Row, eighths: Row, squares: Row) -> [Height; lane
 pub inline fn norms_of(
   energies: [Byte; lanes],
   fine: [Byte; lanes],
-  fine_bits: [Byte; lanes],
+  fine_bits: [FineBits; lanes],
 ) -> Row {
-  rows.row_by(k => {
-    part = (fine[k] * log_steps + log_steps / 2) >> (fine_bits[k] & 7)
-    norm = fixed.root_of_small_log(energies[k] * log_steps + log_offset + part)
-    if energies[k] == 0 { 0 } else { norm }
+  sums = rows.of<u32>(0, k => {
+    part = (fine[k] * log_steps + log_steps / 2) >> fine_bits[k]
+    u32(energies[k] * log_steps + log_offset + part)
   })
+
+  logs = rows.of<SmallLog>(0, k => sums[k])
+  norms = rows.row_by(k => fixed.root_of_small_log(logs[k]))
+  rows.row_by(k => if energies[k] == 0 { 0 } else { norms[k] })
 }
 
 fn inverse_root_row(numbers: Row) -> Row {

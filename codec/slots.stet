@@ -20,9 +20,12 @@ pub const max_slots = 160
 // the frame's first band.
 pub data Places {
   count: Size where it <= max_slots,
-  starts: [u16; max_slots],
-  widths: [u8; max_slots],
+  starts: [SlotStart; max_slots],
+  widths: [SlotWidth; max_slots],
 }
+
+type SlotStart = u16 where it < frame_size
+type SlotWidth = u8 where it <= pyramid.max_width
 
 const all_places = [[place(:long, 1), place(:long, 2)], [place(:short, 1), place(:short, 2)]]
 

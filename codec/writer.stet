@@ -11,7 +11,7 @@ import ./lapped { Frame }
 import ./layout { Window, frame_size, max_blocks }
 import ./masking { Cutoff, Energies, PerBand, lowest_cutoff, padded_bands }
 import ./pyramid { max_width }
-import ./quantiser { all_noise }
+import ./quantiser { FineBits, NoiseBits, all_noise }
 import ./rows { Byte, Row, Squares, lanes }
 import ./search { Search }
 import ./shapes { Numbers, narrow_pulses }
@@ -258,8 +258,6 @@ simd fn Writer.quantise_row(edit self, frame: Frame, places: slots.Places, first
 }
 
 type Index = u64 where it < 1 << pyramid.max_index_bits
-type FineBits = i32 where 0 <= it <= quantiser.max_fine_bits
-type NoiseBits = i32 where 0 <= it <= quantiser.noise_bits
 
 // For each class of width, this is the most pulses that a narrow shape has.
 const narrow_limits: Row = rows.row_by(class => {
@@ -338,7 +336,7 @@ simd fn Writer.write(edit self, frame: Frame, is_coupled: Bool) -> Size {
   for stream, codes in @codes[..streams] {
     for group in 0..blocks.bands by 4 {
       for band in group..group + 4 {
-        word |= u64(codes.bits[band]) << (count & 63)
+        word |= u64(codes.bits[band]) << count
         count += codes.sizes[band]
       }
 
@@ -354,7 +352,7 @@ simd fn Writer.write(edit self, frame: Frame, is_coupled: Bool) -> Size {
         (details, size) = (details >> 32, size - 32)
       }
 
-      word |= details << (count & 63)
+      word |= details << count
       count += size
       low_bits.flush_bytes(edit @bytes, edit at, edit word, edit count)
     }
