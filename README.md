@@ -31,7 +31,7 @@ fn main() {
 |-|-|
 | `encode(sound, bit_rate: 32)` | Returns a file. The rate is in kbit/s for each channel, and 12 to 64 suits 48 kHz. If it's too low, `BitRateTooLow` says what's needed. |
 | `Clip.open(bytes)` | Checks a whole file, and borrows it. A clip has `length`, `sample_rate()` and `channels()`. |
-| `Player(clip, position: 0)` | Starts anywhere. A player is about 29 KB, and any number can share a clip. |
+| `Player(clip, position: 0)` | Starts anywhere. A player is about 21 KB, and any number can share a clip. |
 | `player.play(edit out)`, `player.seek(position)` | Fills a buffer, or jumps. |
 | `decode(clip)` | Returns one whole pass as a list. |
 | `bypass(sound)` | Runs the transform there and back, with no quantisation. |
@@ -55,21 +55,41 @@ around a sudden sound. Each band is an energy and a pyramid-quantised shape, and
 bits is filled with noise of the right energy. The masking model runs on the stored energies, in
 the player too, so a file needn't say where its bits went. FORMAT.md has the bytes.
 
-On one core of a server's Xeon, with 48 kHz stereo at the default rate, three minutes encode in
-0.5 s and open in 15 ms, and half an hour plays in 1.8 s. A loop's last two frames cost more, at up
-to about 0.2 ms each, so a loop of under a twentieth of a second takes 2 to 4% of a core.
+Full frames are transformed and coded in vectors, 16 values or bands at a time. A loop's last two
+frames take a slower path, so a player decodes the samples around them once and keeps those. That
+one call of `play` takes up to about 0.3 ms. Encoding uses every core, and gives the same file on
+any number of them. Playing stays on the caller's thread.
+
+## Speed
+
+    stet build examples/benchmark.stet -o tmp/benchmark && tmp/benchmark
+
+That encodes a game's set of 24 loops, about 20 minutes of sound, and plays two hours of them. These
+are its times on a busy Xeon server with four cores:
+
+| | Encoding | Opening | Playing |
+|-|-|-|-|
+| With AVX-512 | 0.33 s, or 1 s on one core | 40 ms | 2.3 s |
+| With only AVX2 | 0.6 s | 90 ms | 4.4 s |
+| The plain codec, from before tuning | 5.2 s | 130 ms | 13 s |
+
+Encoding three minutes of stereo needs 4 MB beyond the samples, the file included.
 
 ## What's proved
 
 - A clip has the length of the sound that was encoded, and `decode` returns that many samples.
-- A player goes around in exactly that length. Each sample depends only on the clip and its place in
-  the loop, whatever the pass, the starting point, the seeks and the buffers' sizes were.
+- A player's position goes around in exactly that length, whatever the starting point, the seeks and
+  the buffers' sizes were. Which samples it plays there is only tested.
 - A file that opens is refused once it's cut short anywhere, or any one byte is changed.
 - No bytes can make `Clip.open` panic.
 - Opening, starting, seeking and playing never allocate, and a call of `play` always ends.
 
 ## What's only tested or checked
 
+- Each sample depends only on the clip and its place in the loop, whatever the pass, the starting
+  point, the seeks and the buffers' sizes were.
+- Every byte of a file and every sample is the same as from the plain codec in tests/plain, and the
+  same forged frames are refused. test/full_size.sh compares builds with and without AVX-512.
 - With quantisation bypassed, each sample comes back to within one step, across window switches and
   the join. The transform is also compared with a floating-point MDCT.
 - An encoded file opens, and one that opens plays without a panic or an overflow, even if it was
