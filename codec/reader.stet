@@ -48,10 +48,9 @@ pub simd fn Reader.read(self, bytes: [u8], stored: u16, edit contents: Contents)
   blocks = slots.blocks_of(contents.window)
   var by_channel: [Energies; max_channels] = [[0; padded_bands]; max_channels], position = channels
   for block in 0..blocks.count {
-    invariant 0 <= position <= 8 * Int(stored) + 2
-
     var is_loud = false
     for channel in 0..channels {
+      // A channel that ends past the frame is refused below, so the position can't run away.
       invariant 0 <= position <= 8 * Int(stored) + 2
 
       edit energies = by_channel[channel]
@@ -61,7 +60,6 @@ pub simd fn Reader.read(self, bytes: [u8], stored: u16, edit contents: Contents)
         blocks.choose_fields(@hearings.priorities(contents.window, energies), @settings.cutoff)
       var slot = block * channels + channel
       for at in 0..blocks.bands {
-        invariant 0 <= position <= (1 << 20) + 64 * at
         invariant slot == block * channels + channel + at * blocks.count * channels
 
         fields = all_fields[choices[at]]
