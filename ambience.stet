@@ -29,6 +29,9 @@ pub fn encode(input: Sound, bit_rate: BitRate = 32) -> List<u8> fails BitRateToo
 // Returns one whole pass of a loop. To stream it instead, use a Player.
 pub fn decode(source: Clip) -> List<i16> {
   claim result.size == source.length * source.channels()
+  claim every at in 0..result.size {
+    result[at] == player.sample_at(source, at / source.channels(), at % source.channels())
+  }
 
   var samples = List.filled(source.length * source.channels(), i16(0)), playing = Player(source)
   playing.play(edit samples)

@@ -1,7 +1,7 @@
 // Plays a clip around and around, straight from its compressed bytes.
 
 import ./clip { Clip }
-import ./lapped { Seam }
+import ./lapped { Frame, Seam }
 import ./layout { frame_size }
 import ./sound { max_channels }
 import ./steady { Stretch }
@@ -20,23 +20,22 @@ pub type Player {
   seam: Seam,
 }
   claim 0 <= @position < @clip.length
+  claim 0 <= @frame <= layout.first_seam_frame(@clip.length)
+  claim @frame == 0 or @stretch.is_between(pairs_of(@clip, @frame - 1), pairs_of(@clip, @frame))
+  claim @frame == 0 or @stretch.last == pairs_of(@clip, @frame)
+  claim @frame == 0 or @stretch.last.channels == @clip.channels()
   claim not @has_seam or @seam == seam_of(@clip)
 
 fn seam_of(source: Clip) -> Seam {
   lapped.synthesise_seam(source.length, frame => clip.coefficients(source, frame))
 }
 
-spec fn stretch_of(source: Clip, frame: Int) -> Stretch {
-  var stretch = Stretch.silent()
-  advance(edit stretch, source, frame - 1)
-  advance(edit stretch, source, frame)
-  stretch
-}
+inline fn pairs_of(source: Clip, frame: Int) -> Frame {
+  claim result.channels == source.channels()
 
-fn advance(edit stretch: Stretch, source: Clip, frame: Int) {
-  var next = clip.coefficients(source, frame)
-  steady.to_pairs(edit next)
-  stretch.advance(next)
+  var pairs = clip.coefficients(source, frame)
+  steady.to_pairs(edit pairs)
+  pairs
 }
 
 // What a loop sounds like at one place. It depends on nothing but the clip.
@@ -45,9 +44,13 @@ pub spec fn sample_at(source: Clip, position: Int, channel: Int) -> i16 {
 
   if layout.is_steady(source.length, position) {
     shifted = position + frame_size / 2
-    stretch_of(source, shifted / frame_size).samples[
-      shifted % frame_size * source.channels() + channel
-    ]
+    frame = shifted / frame_size
+    steady.sample_between(
+      pairs_of(source, frame - 1),
+      pairs_of(source, frame),
+      source.channels(),
+      shifted % frame_size * source.channels() + channel,
+    )
   } else {
     seam_of(source)[layout.place_in_seam(source.length, position) * source.channels() + channel]
   }
@@ -84,7 +87,7 @@ pub fn Player.play(edit self, edit out: [i16]) {
 
   claim identical(@clip, old @clip)
   claim @position == (old @position + out.size / @clip.channels()) % @clip.length
-  tested claim every at in 0..out.size {
+  claim every at in 0..out.size {
     out[at] == sample_at(
       @clip,
       (old @position + at / @clip.channels()) % @clip.length,
@@ -101,6 +104,9 @@ pub fn Player.play(edit self, edit out: [i16]) {
   while done < out.size {
     invariant 0 <= done <= out.size and done % channels == 0
     invariant @position == (old @position + done / channels) % @clip.length
+    invariant every at in 0..done {
+      out[at] == sample_at(@clip, (old @position + at / channels) % @clip.length, at % channels)
+    }
 
     decreases out.size - done
 
@@ -111,6 +117,16 @@ pub fn Player.play(edit self, edit out: [i16]) {
 // Fills the start of `out`, as far as the end of the stretch or the seam that the player is in, or
 // the join. Returns how much it filled.
 inline fn Player.play_some(edit self, edit out: [i16]) -> Int {
+  proved require out.size > 0 and out.size % @clip.channels() == 0
+
+  claim identical(@clip, old @clip)
+  claim 0 < result <= out.size and result % @clip.channels() == 0
+  claim old @position + result / @clip.channels() <= @clip.length
+  claim @position == (old @position + result / @clip.channels()) % @clip.length
+  claim every at in 0..result {
+    out[at] == sample_at(@clip, old @position + at / @clip.channels(), at % @clip.channels())
+  }
+
   (length, channels) = (@clip.length, @clip.channels())
   wanted = out.size >> (channels - 1)
   var count = 0
@@ -135,8 +151,12 @@ inline fn Player.play_some(edit self, edit out: [i16]) -> Int {
 }
 
 fn Player.decode_stretch(edit self, frame: Int) {
-  if @frame == 0 or @frame != frame - 1 { advance(edit @stretch, @clip, frame - 1) }
-  advance(edit @stretch, @clip, frame)
+  require 1 <= frame <= layout.first_seam_frame(@clip.length)
+
+  claim identical(@clip, old @clip) and @position == old @position and @frame == frame
+
+  if @frame == 0 or @frame != frame - 1 { @stretch.advance(pairs_of(@clip, frame - 1)) }
+  @stretch.advance(pairs_of(@clip, frame))
   @frame = frame
 }
 

@@ -33,15 +33,10 @@ test "every pass has the original length and the same samples" {
   expect player.position == 0
 }
 
-test "a player agrees with one decoded pass, however it's started, read and moved" (
-  length: TestLength,
-  channels: Channels,
-  start: Int,
-  steps: Steps,
-) {
-  file = sample_file(length, channels, start)
-  pass = plain_clip.decode(file)
-  var player = Player(Clip.open(file), start), position = start.floor_mod(length)
+fn expect_one_pass(file: [u8], start: Int, steps: [Step]) {
+  (pass, source) = (plain_clip.decode(file), Clip.open(file))
+  (length, channels) = (source.length, source.channels())
+  var player = Player(source, start), position = start.floor_mod(length)
   for step in steps + [Step.play(50)] {
     match step {
       :play(count) => {
@@ -58,4 +53,25 @@ test "a player agrees with one decoded pass, however it's started, read and move
 
     expect player.position == position
   }
+}
+
+test "a player agrees with one decoded pass, however it's started, read and moved" (
+  length: TestLength,
+  channels: Channels,
+  start: Int,
+  steps: Steps,
+) {
+  expect_one_pass(sample_file(length, channels, start), start, steps)
+}
+
+// A group of the index has 32 frames, and a stretch starts in the middle of a frame.
+test "so does one that seeks between any two of the index's groups, and over their edges" {
+  (length, group) = (70_001, 32 * frame_size)
+  places = [0, group - 1540, group - 515, group + 509, 2 * group - 515, 2 * group + 509, length - 3]
+  var steps = List<Step>()
+  for from in places {
+    for to in places { steps += [Step.seek(from), :play(6), :seek(to), :play(6)] }
+  }
+
+  expect_one_pass(sample_file(length, each(1, 2), 1), 0, steps)
 }

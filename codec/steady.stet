@@ -8,7 +8,7 @@ import ./dct { short_size }
 import ./lapped { Direction, Frame, Reach, Slope }
 import ./layout { FrameLayout, Window, frame_size }
 import ./rows { Points, Row, Turns, lanes, row_size }
-import ./sound { Sound, max_channels }
+import ./sound { Channels, Sound, max_channels }
 
 const half = frame_size / 2
 
@@ -180,51 +180,141 @@ pub fn to_pairs(edit frame: Frame) {
 // The finished samples from the middle of one frame to the middle of the next, and the rest of that
 // frame, which can't be finished until the one after is known.
 pub type Stretch {
-  pub readonly samples: [i16; frame_size * max_channels],  // In stereo, left and right alternate.
-  tails: [[i32; half]; max_channels],
+  pub readonly samples: Samples,
+  tails: [[Points; tail_rows]; max_channels],
   window: Window,
+  pub readonly last: ProofOnly<Frame>,  // This is the frame that it has the rest of.
 }
+  claim @window == @last.layout.window
+  claim every channel in 0..@last.channels {
+    every row in 0..tail_rows {
+      @tails[channel][row] == tail_row(@last.values[channel], row * row_size)
+    }
+  }
+
+// In stereo, left and right alternate.
+pub type Samples = [i16; frame_size * max_channels]
+
+const tail_rows = half / row_size
 
 pub inline fn Stretch.silent() -> Stretch {
   Stretch {
     samples: [0; frame_size * max_channels],
-    tails: [[0; half]; max_channels],
+    tails: [[Points { re: [0; lanes], im: [0; lanes] }; tail_rows]; max_channels],
     window: :long,
+    last: proof_only(Frame.silent(FrameLayout { size: frame_size, window: :long }, 1)),
+  }
+}
+
+// Whether a stretch holds the samples between the middles of two frames.
+pub spec fn Stretch.is_between(self, before: Frame, next: Frame) -> Bool {
+  every at in 0..frame_size * next.channels {
+    @samples[at] == sample_between(before, next, next.channels, at)
+  }
+}
+
+// One of those samples, which depends on nothing but the two frames.
+pub spec fn sample_between(before: Frame, next: Frame, channels: Channels, at: Int) -> i16 {
+  opaque
+
+  require 0 <= at < frame_size * channels
+
+  (place, channel) = if channels == 1 { (at, 0) } else { (at / 2, at % 2) }
+  row = place - place % row_size
+  values = if row < half {
+    rows_between(before, next, channel, row).0
+  } else {
+    rows_between(before, next, channel, frame_size - row_size - row).1
+  }
+
+  sample_of(values, place % row_size)
+}
+
+spec fn rows_between(before: Frame, next: Frame, channel: Int, at: Int) -> (Points, Points) {
+  opaque
+
+  require 0 <= channel < max_channels, 0 <= at <= half - row_size
+
+  slope = slope_between(before.layout.window, next.layout.window)
+  unfolded(tail_row(before.values[channel], at), next.values[channel], at, slope)
+}
+
+spec fn sample_of(values: Points, k: Int) -> i16 {
+  require 0 <= k < row_size
+
+  lapped.to_sample(if k < lanes { values.re[k] } else { values.im[k - lanes] })
+}
+
+// Whether a stretch's samples are right for some distance from both of its ends.
+spec fn has_ends(samples: Samples, before: Frame, next: Frame, distance: Int) -> Bool {
+  every at in 0..frame_size * next.channels {
+    distance * next.channels <= at < (frame_size - distance) * next.channels
+      or samples[at] == sample_between(before, next, next.channels, at)
   }
 }
 
 // Moves on to the stretch that ends in the middle of a frame, which to_pairs has prepared. Its
 // samples are right if the last call was given the frame before.
 pub simd fn Stretch.advance(edit self, next: Frame) {
+  spec before = old @last
+  spec follows = before.channels == next.channels
+
+  claim @last == next
+  claim if follows { @is_between(before, next) }
+
   slope = slope_between(@window, next.layout.window)
   @window = next.layout.window
-  for at in 0..half by row_size {
+  for row in 0..tail_rows {
+    invariant @window == next.layout.window
+    invariant every channel in 0..next.channels {
+      every other in 0..tail_rows {
+        @tails[channel][other]
+          == if other < row {
+            tail_row(next.values[channel], other * row_size)
+          } else {
+            (old @tails)[channel][other]
+          }
+      }
+    }
+
+    invariant if follows { has_ends(@samples, before, next, row * row_size) }
+
+    at = row * row_size
     mirror = frame_size - row_size - at
-    (early, late) = unfold_rows(edit @tails[0], next.values[0], at, slope)
+    (early, late) = unfolded(@tails[0][row], next.values[0], at, slope)
+    prove if follows { (early, late) == rows_between(before, next, 0, at) }
+    @tails[0][row] = tail_row(next.values[0], at)
     if next.channels == 1 {
-      @write_mono(at, early)
-      @write_mono(mirror, late)
+      write_mono(edit @samples, at, early)
+      write_mono(edit @samples, mirror, late)
     } else {
-      (early_right, late_right) = unfold_rows(edit @tails[1], next.values[1], at, slope)
-      @write_stereo(at, early.re, early_right.re)
-      @write_stereo(at + lanes, early.im, early_right.im)
-      @write_stereo(mirror, late.re, late_right.re)
-      @write_stereo(mirror + lanes, late.im, late_right.im)
+      (early_right, late_right) = unfolded(@tails[1][row], next.values[1], at, slope)
+      prove if follows {
+        (early_right, late_right) == rows_between(before, next, 1, at)
+      }
+
+      @tails[1][row] = tail_row(next.values[1], at)
+      write_stereo(edit @samples, at, early, early_right)
+      write_stereo(edit @samples, mirror, late, late_right)
     }
   }
+
+  @last = proof_only(next)
 }
 
-// Returns 32 values of a stretch and the 32 that mirror them, and replaces their part of the tail.
-inline fn unfold_rows(
-  edit tail: [i32; half],
-  next: Pairs,
-  at: Int,
-  slope: [Turns],
-) -> (Points, Points) {
+// Returns 32 of the values in a frame's second half.
+inline fn tail_row(pairs: Pairs, at: Int) -> Points {
+  require 0 <= at <= half - row_size
+
+  Points { re: rows.load(pairs, half + at), im: rows.load(pairs, half - lanes - at) }
+}
+
+// Returns 32 values of a stretch and the 32 that mirror them.
+inline fn unfolded(before: Points, next: Pairs, at: Int, slope: [Turns]) -> (Points, Points) {
+  require 0 <= at <= half - row_size
+
   mirror = half - row_size - at
-  (before, outer, inner) =
-    (Points.load(tail, at), Points.load(next, half + at), Points.load(next, mirror))
-  Points { re: outer.re, im: inner.im }.store(edit tail, at)
+  (outer, inner) = (Points.load(next, half + at), Points.load(next, mirror))
   var early = Points { re: outer.im, im: before.re }, late = Points { re: inner.re, im: before.im }
   (count, from_edge) = (slope.size / 2, mirror / row_size)
   if from_edge < count {
@@ -235,22 +325,59 @@ inline fn unfold_rows(
   (dct.unpaired(early.im, late.im), dct.unpaired(late.re, early.re))
 }
 
-inline fn Stretch.write_mono(edit self, at: Int, values: Points) {
+inline fn write_mono(edit samples: Samples, at: Int, values: Points) {
+  require 0 <= at <= frame_size - row_size
+
+  claim every k in 0..samples.size {
+    samples[k] == if at <= k < at + row_size { sample_of(values, k - at) } else { (old samples)[k] }
+  }
+
   var both = [i16(0); row_size]
   for k in 0..row_size {
     both[k] = lapped.to_sample(if k < lanes { values.re[k] } else { values.im[k - lanes] })
   }
 
-  for k in 0..row_size { @samples[at + k] = both[k] }
+  for k in 0..row_size { samples[at + k] = both[k] }
 }
 
-inline fn Stretch.write_stereo(edit self, at: Int, left: Row, right: Row) {
+inline fn write_stereo(edit samples: Samples, at: Int, left: Points, right: Points) {
+  require 0 <= at <= frame_size - row_size
+
+  claim every k in 0..samples.size {
+    samples[k]
+      == if at <= k / 2 < at + row_size {
+        sample_of(if k % 2 == 0 { left } else { right }, k / 2 - at)
+      } else {
+        (old samples)[k]
+      }
+  }
+
+  interleave(edit samples, at, left.re, right.re)
+  interleave(edit samples, at + lanes, left.im, right.im)
+}
+
+inline fn interleave(edit samples: Samples, at: Int, left: Row, right: Row) {
+  require 0 <= at <= frame_size - lanes
+
+  claim every k in 0..samples.size {
+    samples[k]
+      == if at <= k / 2 < at + lanes {
+        lapped.to_sample(if k % 2 == 0 { left[k / 2 - at] } else { right[k / 2 - at] })
+      } else {
+        (old samples)[k]
+      }
+  }
+
   var both = [i16(0); 2 * lanes]
   for k in 0..lanes {
+    invariant every done in 0..2 * k {
+      both[done] == lapped.to_sample(if done % 2 == 0 { left[done / 2] } else { right[done / 2] })
+    }
+
     (both[2 * k], both[2 * k + 1]) = (lapped.to_sample(left[k]), lapped.to_sample(right[k]))
   }
 
-  for k in 0..2 * lanes { @samples[2 * at + k] = both[k] }
+  for k in 0..2 * lanes { samples[2 * at + k] = both[k] }
 }
 
 // Runs a loop through the transform and back, with no quantisation.
