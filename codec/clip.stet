@@ -161,11 +161,8 @@ fn check_frames(bytes: [u8], length: Length, reader: Reader) fails Damaged {
     is_in_place = frame % group_frames != 0 or bytes.load_le64(group_at(frame)) == u64(start)
     end = start + stored_size(bytes, frame)
     if not is_in_place or end > bytes.size { fail :bad_frame(frame) }
-    reader.check(
-      bytes[start..],
-      stored_size(bytes, frame),
-      layout.size_of_frame(length, frame),
-    ) catch _ {
+    size = layout.size_of_frame(length, frame)
+    if not reader.accepts(bytes[start..], stored_size(bytes, frame), size) {
       fail :bad_frame(frame)
     }
 

@@ -19,6 +19,10 @@ import ./stereo
 // noise.
 pub fn decode(reader: Reader, bytes: [u8], stored: u16, seed: u64, edit frame: Frame)
     fails Malformed {
+  require stored <= bytes.size
+
+  claim succeeds == reader.accepts(bytes, stored, old frame.layout.size)
+
   if frame.layout.size < frame_size {
     frame = frames.decode(bytes[..stored], frame.layout.size, reader.settings, seed)
     return

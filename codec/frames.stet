@@ -7,7 +7,7 @@ import cursor
 import cursor/low_bits { Reader, Writer }
 import ./bands { Bands, max_bands }
 import ./lapped { Frame }
-import ./layout { FrameLayout, FrameSize, Window, frame_size }
+import ./layout { FrameLayout, FrameSize, Window, frame_size, max_blocks }
 import ./masking { Cutoff, Energy, Priority }
 import ./pyramid { Width }
 import ./quantiser { CodedBand, Detail, Plan }
@@ -89,38 +89,45 @@ fn write_with(
   }
 }
 
-// Fails on exactly the bytes that `decode` fails on, but skips the work of rebuilding them.
-pub fn check(bytes: [u8], size: FrameSize, settings: Settings) fails Malformed {
-  _ = read_with(bytes, size, settings, (_, _, _, _) => {})
+// All that a frame's bits say, with its bands by block and channel.
+pub type Coded {
+  layout: FrameLayout,
+  channels: Channels,
+  is_coupled: Bool,
+  bands: [[[CodedBand; max_bands]; max_channels]; max_blocks],
 }
 
 // Returns a frame's coefficients. The same seed always gives the same noise.
-pub fn decode(bytes: [u8], size: FrameSize, settings: Settings, seed: u64) -> Frame
-    fails Malformed {
-  var frame = Frame.silent(FrameLayout { size, window: :long }, settings.channels)
-  mode = read_with(bytes, size, settings, (channel, start, width, coded) => {
-    signs = scramble(seed +% u64(channel * frame_size + start))
-    coded.rebuild(signs, edit frame.values[channel][start..start + width])
-  })
+pub fn Coded.rebuild(self, seed: u64) -> Frame {
+  var frame = Frame.silent(@layout, @channels)
+  for block in 0..@layout.block_count() {
+    (start, end) = @layout.block(block)
+    for at, band in Bands(end - start, @layout.window).all() {
+      for channel in 0..@channels {
+        signs = scramble(seed +% u64(channel * frame_size + start + band.start))
+        edit values = frame.values[channel][start + band.start..start + band.end()]
+        @bands[block][channel][at].rebuild(signs, edit values)
+      }
+    }
+  }
 
-  frame.layout.window = mode.window
-  if mode.is_coupled { stereo.exchange(edit frame) }
+  if @is_coupled { stereo.exchange(edit frame) }
   frame
 }
 
-// What a frame's first bits say.
-data Mode { window: Window, is_coupled: Bool }
+// Only parsing can refuse a frame, so one that has been parsed once will always decode.
+pub fn decode(bytes: [u8], size: FrameSize, settings: Settings, seed: u64) -> Frame
+    fails Malformed {
+  claim succeeds == (parse(bytes, size, settings) succeeds)
 
-// Calls visit with the channel, start and width of each band that isn't silent.
-inline fn read_with(
-  bytes: [u8],
-  size: FrameSize,
-  settings: Settings,
-  visit: fn(Int, Int, Width, CodedBand),
-) -> Mode fails Malformed {
+  parse(bytes, size, settings).rebuild(seed)
+}
+
+pub fn parse(bytes: [u8], size: FrameSize, settings: Settings) -> Coded fails Malformed {
   var reader = low_bits.reader(bytes)
   shape = FrameLayout { size, window: Window.all[read_bits(edit reader, 1)] }
   is_coupled = settings.channels == 2 and read_bits(edit reader, 1) == 1
+  var coded = [[[CodedBand {}; max_bands]; max_channels]; max_blocks]
   var by_channel: [Energies; max_channels] = [[0; max_bands]; max_channels]
   for block in 0..shape.block_count() {
     (start, end) = shape.block(block)
@@ -142,14 +149,13 @@ inline fn read_with(
         if energies[at] == 0 { continue }
         plan = Demand { width: band.width, priority: priorities[at] }.plan(settings.cutoff)
         detail = read_detail(edit reader, band.width, plan)
-        coded = CodedBand { energy: energies[at], plan, detail }
-        visit(channel, start + band.start, band.width, coded)
+        coded[block][channel][at] = CodedBand { energy: energies[at], plan, detail }
       }
     }
   }
 
   if reader.align() != 0 or reader.remaining() > 0 { fail Malformed {} }
-  Mode { window: shape.window, is_coupled }
+  Coded { layout: shape, channels: settings.channels, is_coupled, bands: coded }
 }
 
 inline fn read_detail(edit reader: Reader, width: Width, plan: Plan) -> Detail fails Malformed {

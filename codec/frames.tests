@@ -42,7 +42,7 @@ test "a frame reads back, at the size that its survey foretold" (
   bytes = encode(frame, settings)
   expect bytes.size
     == (bits + demands.sum(demand => demand.plan(settings.cutoff).bits())).ceil_div(8)
-  expect check(bytes, shape.size, settings) succeeds
+  expect parse(bytes, shape.size, settings) succeeds
   expect decode(bytes, shape.size, settings, 0).layout == shape
 }
 
@@ -63,10 +63,10 @@ test "a frame that's cut short or has bytes left over is refused" {
   settings = Settings { ..mono, cutoff: 0 }
   bytes = encode(noise_frame(FrameLayout { size: 1024, window: :long }, 1, 1), settings)
   for size in 0..bytes.size {
-    expect check(bytes[..size], 1024, settings) fails Malformed {}
+    expect parse(bytes[..size], 1024, settings) fails Malformed {}
   }
 
-  expect check(bytes + [0], 1024, settings) fails Malformed {}
+  expect parse(bytes + [0], 1024, settings) fails Malformed {}
 }
 
 // Returns a frame of two bands with no details.
@@ -79,8 +79,8 @@ fn with_energies(first: Int, second: Int) -> List<u8> {
 }
 
 test "a frame that's impossibly loud or quiet is refused" {
-  expect check(with_energies(42, 42), 2, mono) succeeds
-  expect check(with_energies(42, 43), 2, mono) fails Malformed {}
-  expect check(with_energies(44, 1), 2, mono) fails Malformed {}
-  expect check(with_energies(5, -1), 2, mono) fails Malformed {}
+  expect parse(with_energies(42, 42), 2, mono) succeeds
+  expect parse(with_energies(42, 43), 2, mono) fails Malformed {}
+  expect parse(with_energies(44, 1), 2, mono) fails Malformed {}
+  expect parse(with_energies(5, -1), 2, mono) fails Malformed {}
 }

@@ -25,16 +25,18 @@ pub fn Reader.new(settings: Settings) -> Reader {
   Reader { settings, hearings: Hearings(settings.sample_rate) }
 }
 
-// Checks a frame of any size, which is the first `stored` of some bytes.
-pub fn Reader.check(self, bytes: [u8], stored: u16, size: FrameSize) fails Malformed {
+// Whether a frame of any size is well formed. It's the first `stored` of some bytes.
+pub fn Reader.accepts(self, bytes: [u8], stored: u16, size: FrameSize) -> Bool {
   require stored <= bytes.size
 
   if size == frame_size {
     var contents = Contents {}
-    @read(bytes, stored, edit contents)
+    @read(bytes, stored, edit contents) catch _ { return false }
   } else {
-    frames.check(bytes[..stored], size, @settings)
+    _ = frames.parse(bytes[..stored], size, @settings) catch _ { return false }
   }
+
+  true
 }
 
 // Reads a full frame into empty contents. It may look beyond the frame's `stored` bytes, which

@@ -5,13 +5,12 @@ import ./layout { FrameLayout }
 const no_details = Settings { sample_rate: 48_000, channels: 2, cutoff: masking.highest_cutoff }
 
 fn is_accepted(bytes: [u8], stored: Size, settings: Settings) -> Bool {
-  Reader(settings).check(bytes, u16(stored), frame_size) catch _ { return false }
-  true
+  Reader(settings).accepts(bytes, u16(stored), frame_size)
 }
 
 fn expect_same_verdict(bytes: [u8], stored: Size, settings: Settings) {
   var is_good = true
-  frames.check(bytes[..stored], frame_size, settings) catch _ { is_good = false }
+  _ = frames.parse(bytes[..stored], frame_size, settings) catch _ { is_good = false }
   expect is_accepted(bytes, stored, settings) == is_good
 }
 
