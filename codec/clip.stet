@@ -24,6 +24,10 @@ const header_size = 27
 const group_frames = 32
 const group_size = 8 + 2 * group_frames
 
+// No loop has more frames than this, and no list has more bytes.
+const max_frames = layout.frame_count(0xffff_ffff)
+const max_size = 1 << 48
+
 pub type Damaged =
   | wrong_format
   | truncated
@@ -72,7 +76,7 @@ pub fn pack(length: Length, settings: Settings, runs: [Run]) -> List<u8> {
     var start = file.size
     for size in run.sizes {
       if frame % group_frames == 0 { file.store_le64(group_at(frame), u64(start)) }
-      file.store_le16(group_at(frame) + 8 + 2 * (frame % group_frames), size)
+      file.store_le16(size_place(frame), size)
       (frame, start) = (frame + 1, start + size)
     }
 
@@ -98,6 +102,36 @@ fn group_at(frame: Int) -> Int { header_size + frame / group_frames * group_size
 
 // A compressed loop that has been checked from end to end. It borrows the file's bytes.
 pub type Clip { bytes: [u8], pub readonly length: Length, reader: Reader }
+  claim overhead(@length) <= @bytes.size
+  claim every frame in 0..layout.frame_count(@length) {
+    is_playable(@bytes, @length, @reader, frame)
+  }
+
+// Where the index says that a frame starts.
+spec fn start_of(bytes: [u8], frame: Int) -> Int {
+  require bytes.size <= max_size, 0 <= frame < max_frames, size_place(frame) + 2 <= bytes.size
+
+  claim result >= 0
+
+  if frame % group_frames == 0 {
+    bytes.load_le64(group_at(frame))
+  } else {
+    start_of(bytes, frame - 1) + stored_size(bytes, frame - 1)
+  }
+}
+
+// Whether the index leads to a frame that's inside the file, and well formed.
+spec fn is_playable(bytes: [u8], length: Length, reader: Reader, frame: Int) -> Bool {
+  bytes.size <= max_size
+    and 0 <= frame < layout.frame_count(length)
+    and size_place(frame) + 2 <= bytes.size
+    and start_of(bytes, frame) + stored_size(bytes, frame) <= bytes.size
+    and reader.accepts(
+      bytes[start_of(bytes, frame)..],
+      stored_size(bytes, frame),
+      layout.size_of_frame(length, frame),
+    )
+}
 
 pub fn Clip.sample_rate(self) -> SampleRate { @reader.settings.sample_rate }
 pub fn Clip.channels(self) -> Channels { @reader.settings.channels }
@@ -156,8 +190,18 @@ fn check_seal(bytes: [u8]) fails Damaged {
 }
 
 fn check_frames(bytes: [u8], length: Length, reader: Reader) fails Damaged {
+  require overhead(length) <= bytes.size
+
+  claim if succeeds {
+    every frame in 0..layout.frame_count(length) { is_playable(bytes, length, reader, frame) }
+  }
+
   var start = overhead(length)
   for frame in 0..layout.frame_count(length) {
+    invariant 0 <= start <= bytes.size
+    invariant frame == 0 or start == start_of(bytes, frame - 1) + stored_size(bytes, frame - 1)
+    invariant every earlier in 0..frame { is_playable(bytes, length, reader, earlier) }
+
     is_in_place = frame % group_frames != 0 or bytes.load_le64(group_at(frame)) == u64(start)
     end = start + stored_size(bytes, frame)
     if not is_in_place or end > bytes.size { fail :bad_frame(frame) }
@@ -172,30 +216,46 @@ fn check_frames(bytes: [u8], length: Length, reader: Reader) fails Damaged {
   if start < bytes.size { fail :trailing_bytes }
 }
 
-fn stored_size(bytes: [u8], frame: Int) -> u16 {
-  bytes.load_le16(group_at(frame) + 8 + 2 * (frame % group_frames))
+fn size_place(frame: Int) -> Int { group_at(frame) + 8 + 2 * (frame % group_frames) }
+
+fn stored_size(bytes: [u8], frame: Int) -> u16 { bytes.load_le16(size_place(frame)) }
+
+fn find_start(bytes: [u8], frame: Int) -> Int {
+  require 0 <= frame < max_frames, size_place(frame) + 2 <= bytes.size
+
+  claim result == start_of(bytes, frame)
+
+  var start = Int(bytes.load_le64(group_at(frame)))
+  sizes = bytes[group_at(frame) + 8..size_place(frame)]
+  for at in 0..sizes.size / 2 {
+    invariant start == start_of(bytes, frame - frame % group_frames + at)
+
+    start += sizes.load_le16(2 * at)
+  }
+
+  start
 }
 
 pub fn coefficients(clip: Clip, frame: Int) -> Frame {
   require 0 <= frame < layout.frame_count(clip.length)
 
-  var start = Int(clip.bytes.load_le64(group_at(frame)))
-  sizes = clip.bytes[group_at(frame) + 8..][..2 * (frame % group_frames)]
-  for at in 0..sizes.size / 2 { start += sizes.load_le16(2 * at) }
+  shape = FrameLayout { size: layout.size_of_frame(clip.length, frame), window: :long }
+  var result = Frame.silent(shape, clip.channels())
+  decode_frame(clip, frame, edit result) catch _ { never }
+  result
+}
+
+fn decode_frame(clip: Clip, frame: Int, edit out: Frame) fails frames.Malformed {
+  require 0 <= frame < layout.frame_count(clip.length)
+  proved require out.layout.size == layout.size_of_frame(clip.length, frame)
+
+  // Playing never refuses a frame of a file that has opened.
+  claim never fails
+
+  start = find_start(clip.bytes, frame)
+  prove is_playable(clip.bytes, clip.length, clip.reader, frame)
 
   // The checksum is in the seed, so that two loops that play together don't share their noise.
   seed = (u64(clip.bytes.load_le32(checksum_at)) << 32) +% (u64(frame) << 16)
-  shape = FrameLayout { size: layout.size_of_frame(clip.length, frame), window: :long }
-  var result = Frame.silent(shape, clip.channels())
-  decoder.decode(
-    clip.reader,
-    clip.bytes[start..],
-    stored_size(clip.bytes, frame),
-    seed,
-    edit result,
-  ) catch _ {
-    panic("every frame was checked when the clip was opened")
-  }
-
-  result
+  decoder.decode(clip.reader, clip.bytes[start..], stored_size(clip.bytes, frame), seed, edit out)
 }
