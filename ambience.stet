@@ -23,6 +23,14 @@ pub type Player = player.Player
 // Compresses one pass of a loop. The whole file fits in bit_rate kilobits a second for each
 // channel.
 pub fn encode(input: Sound, bit_rate: BitRate = 32) -> List<u8> fails BitRateTooLow {
+  // The file is never taken for a cut or damaged one. That its frames are accepted is only tested.
+  claim if succeeds { clip.is_sealed(result) }
+  claim if succeeds and Clip.open(result) returns opened {
+    opened.length * opened.channels() == input.samples.size
+      and opened.channels() == input.channels
+      and opened.sample_rate() == input.sample_rate
+  }
+
   encoder.encode(input, bit_rate)
 }
 

@@ -67,12 +67,17 @@ pub fn Run.add(edit self, frame: [u8]) {
 pub fn pack(length: Length, settings: Settings, runs: [Run]) -> List<u8> {
   require runs.sum(run => run.sizes.size) == layout.frame_count(length)
 
-  claim has_length(result, length)
+  claim describes(result, length, settings.sample_rate, settings.channels)
+  claim has_cutoff(result, settings.cutoff)
+  claim is_sealed(result)
+  claim result.size == overhead(length) + runs.sum(run => run.bytes.size)
 
   var file = List<u8>(), frame = 0
   file.reserve_exact(overhead(length) + runs.sum(run => run.bytes.size))
   file.grow_to(overhead(length), 0)
-  for run in runs {
+  for at, run in runs {
+    invariant file.size == overhead(length) + runs[..at].sum(done => done.bytes.size)
+
     var start = file.size
     for size in run.sizes {
       if frame % group_frames == 0 { file.store_le64(group_at(frame), u64(start)) }
@@ -83,19 +88,38 @@ pub fn pack(length: Length, settings: Settings, runs: [Run]) -> List<u8> {
     file.extend(run.bytes)
   }
 
+  write_header(edit file, length, settings)
+  file
+}
+
+fn write_header(edit file: [u8], length: Length, settings: Settings) {
+  require file.size >= header_size
+
+  claim describes(file, length, settings.sample_rate, settings.channels)
+  claim has_cutoff(file, settings.cutoff)
+  claim is_sealed(file)
+
   file[..checksum_at].copy_from(magic)
   file.store_le64(size_at, u64(file.size))
   file.store_le32(length_at, u32(length))
   file.store_le32(sample_rate_at, u32(settings.sample_rate))
   file.store_le16(cutoff_at, u16.wrap(settings.cutoff))
   file[channels_at] = u8(settings.channels)
+  spec covered = file[size_at..]
   file.store_le32(checksum_at, crc.crc32(0, file[size_at..]))
-  file
+  prove file[size_at..] == covered
 }
 
-// Whether a file's header gives this length for its loop.
-pub spec fn has_length(bytes: [u8], length: Int) -> Bool {
-  bytes.size >= header_size and bytes.load_le32(length_at) == length
+// Whether a file's header says this of its loop.
+pub spec fn describes(bytes: [u8], length: Int, sample_rate: Int, channels: Int) -> Bool {
+  bytes.size >= header_size
+    and bytes.load_le32(length_at) == length
+    and bytes.load_le32(sample_rate_at) == sample_rate
+    and bytes[channels_at] == channels
+}
+
+spec fn has_cutoff(bytes: [u8], cutoff: Int) -> Bool {
+  bytes.size >= header_size and i16.wrap(bytes.load_le16(cutoff_at)) == cutoff
 }
 
 fn group_at(frame: Int) -> Int { header_size + frame / group_frames * group_size }
@@ -138,7 +162,15 @@ pub fn Clip.channels(self) -> Channels { @reader.settings.channels }
 
 // Checks every frame, and not just the checksum, so that even a forged file can't fail as it plays.
 pub fn Clip.open(bytes: [u8]) -> Clip fails Damaged {
-  claim if succeeds { is_sealed(bytes) and has_length(bytes, result.length) }
+  claim if succeeds {
+    is_sealed(bytes) and has_cutoff(bytes, result.reader.settings.cutoff)
+  }
+
+  claim if succeeds {
+    describes(bytes, result.length, result.sample_rate(), result.channels())
+  }
+
+  claim if is_sealed(bytes) { never fails :wrong_format | :truncated | :bad_checksum }
   claim never allocates
   claim never panics
 

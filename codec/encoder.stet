@@ -29,7 +29,10 @@ BitRateTooLow is Shown {
 }
 
 pub fn encode(input: Sound, bit_rate: BitRate) -> List<u8> fails BitRateTooLow {
-  claim if succeeds { clip.has_length(result, input.samples.size / input.channels) }
+  claim if succeeds { clip.is_sealed(result) }
+  claim if succeeds {
+    clip.describes(result, input.samples.size / input.channels, input.sample_rate, input.channels)
+  }
 
   length = input.length()
   windows = attacks.choose_windows(input)
