@@ -31,6 +31,13 @@ pub fn encode(input: Sound, bit_rate: BitRate = 32) -> List<u8> fails BitRateToo
       and opened.sample_rate() == input.sample_rate
   }
 
+  // Its bits are at most the bit rate times the seconds, or times a tenth of a second. This rests
+  // on a check at the end of encoder.encode, which panics rather than return a larger file.
+  claim if succeeds {
+    8 * result.size * input.sample_rate <= 1000 * bit_rate * input.samples.size
+      or 8 * result.size <= 100 * bit_rate * input.channels
+  }
+
   encoder.encode(input, bit_rate)
 }
 

@@ -29,7 +29,11 @@ BitRateTooLow is Shown {
 }
 
 pub fn encode(input: Sound, bit_rate: BitRate) -> List<u8> fails BitRateTooLow {
-  claim if succeeds { clip.is_sealed(result) }
+  claim if succeeds {
+    clip.is_sealed(result) and fits(result.size, input, bit_rate)
+  }
+
+  claim if fails too_low { too_low.needed > bit_rate }
   claim if succeeds {
     clip.describes(result, input.samples.size / input.channels, input.sample_rate, input.channels)
   }
@@ -138,12 +142,24 @@ fn write(
   run
 }
 
-// A loop counts as lasting at least a tenth of a second, which leaves room for its header.
+// Whether a bit rate allows a file of some size. A loop counts as lasting at least a tenth of a
+// second, which leaves room for its header.
+spec fn fits(size: Int, input: Sound, bit_rate: Int) -> Bool {
+  8 * size * input.sample_rate <= 1000 * bit_rate * input.samples.size
+    or 8 * size <= 100 * bit_rate * input.channels
+}
+
 fn allowed_size(input: Sound, bit_rate: BitRate) -> Int {
+  claim fits(result, input, bit_rate) and not fits(result + 1, input, bit_rate)
+
   bit_rate * bytes_per_kilobit * charged_tenths(input) / (10 * input.sample_rate)
 }
 
 fn rate_for_size(input: Sound, size: Int) -> Int {
+  require size > 0
+
+  claim fits(size, input, result) and not fits(size, input, result - 1)
+
   scaled = i128(size) * 10 * input.sample_rate
   Int((scaled - 1) / (bytes_per_kilobit * charged_tenths(input)) + 1)
 }
@@ -155,15 +171,23 @@ fn charged_tenths(input: Sound) -> Int {
   input.channels * max(10 * input.length(), input.sample_rate)
 }
 
+// Returns the bits that it takes to meet some demands.
+fn bits_to_meet(demands: [(Demand, Int)], cutoff: Cutoff) -> Int {
+  demands.sum(((demand, count)) => count * demand.plan(cutoff).bits())
+}
+
 fn lowest_cutoff_within(bits: Int, demands: [(Demand, Int)]) -> Cutoff {
+  claim result == masking.highest_cutoff or bits_to_meet(demands, result) <= bits
+  claim result == masking.lowest_cutoff or bits_to_meet(demands, result - 1) > bits
+
   var low: Cutoff = masking.lowest_cutoff, high: Cutoff = masking.highest_cutoff
   while low < high {
+    invariant low <= high
+    invariant high == masking.highest_cutoff or bits_to_meet(demands, high) <= bits
+    invariant low == masking.lowest_cutoff or bits_to_meet(demands, low - 1) > bits
+
     middle = (low + high) >> 1
-    if demands.sum(((demand, count)) => count * demand.plan(middle).bits()) <= bits {
-      high = middle
-    } else {
-      low = middle + 1
-    }
+    if bits_to_meet(demands, middle) <= bits { high = middle } else { low = middle + 1 }
   }
 
   high
