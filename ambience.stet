@@ -48,6 +48,8 @@ pub fn decode(source: Clip) -> List<i16> {
     result[at] == player.sample_at(source, at / source.channels(), at % source.channels())
   }
 
+  claim terminates
+
   var samples = List.filled(source.length * source.channels(), i16(0)), playing = Player(source)
   playing.play(edit samples)
   samples

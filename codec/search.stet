@@ -59,6 +59,8 @@ pub inline fn Search.new() -> Search {
 pub simd fn Search.find(edit self, targets: [Row], widths: Row, pulses: Row, edit shapes: Numbers) {
   require targets.size <= max_width
 
+  claim terminates
+
   simd512.enable()
   totals = @make_keys(targets, widths)
 
@@ -72,6 +74,8 @@ pub simd fn Search.find(edit self, targets: [Row], widths: Row, pulses: Row, edi
   var dot: Sums = [0; lanes], energy: Sums = [0; lanes], left = rows.of<u64>(0, k => wanted[k])
   var last = [u32(0); lanes], used = 0
   for rank in 0..count {
+    invariant every k in 0..lanes { left[k] <= max_pulses }
+
     last = next_largest(@keys[..targets.size], last)
     keys = rows.of<u64>(0, k => if i32(rank) < widths[k] { last[k] } else { 0 })
     magnitudes = rows.of<Magnitude>(0, k => (keys[k] >> row_bits) & magnitude_mask)
@@ -86,7 +90,12 @@ pub simd fn Search.find(edit self, targets: [Row], widths: Row, pulses: Row, edi
   }
 
   // Each of the others goes where it makes dot² / energy largest.
+  spec var rounds = max_pulses
   while rows.lanes_where(k => left[k] > 0) != 0 {
+    invariant every k in 0..lanes { left[k] <= rounds }
+
+    decreases rounds
+
     reach = min(used + 1, count)
     best = if most <= small_pulses {
       @best_of<small_pulses>(reach, dot, energy)
@@ -112,6 +121,7 @@ pub simd fn Search.find(edit self, targets: [Row], widths: Row, pulses: Row, edi
     dot = rows.of<u64>(0, k => if left[k] > 0 { best.dot[k] } else { dot[k] })
     energy = rows.of<u64>(0, k => if left[k] > 0 { best.energy[k] } else { energy[k] })
     for k in 0..lanes { left[k] -= min(left[k], 1) }
+    spec rounds -= 1
   }
 
   @write_shapes(used, targets, edit shapes)
