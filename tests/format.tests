@@ -4,12 +4,26 @@
 import ambience { Clip }
 import crc
 
-// A tenth of a second of the market. It has both windows, and coupled and uncoupled frames.
-const saved: [u8] = embed "market.amb"
+// These were all written, and their samples summed, by the codec from before it was tuned.
+const saved = embed "saved/"
 
-test "a file from the first version of the format still gives the same samples" {
+// Returns a saved file's length, sample rate and channels, and the checksum of its samples.
+fn contents_of(name: Str) -> (Int, Int, Int, u32) {
+  (_, file) = saved.first_where(entry => entry.0 == "{name}.amb") else panic("that file is saved")
+  clip = Clip.open(file)
   var bytes = List<u8>()
-  for sample in ambience.decode(Clip.open(saved)) { bytes.put_le16(u16.wrap(sample)) }
-  expect bytes.size == 4 * 4801
-  expect crc.crc32(0, bytes) == 0x054a_cb23
+  for sample in ambience.decode(clip) { bytes.put_le16(u16.wrap(sample)) }
+  expect bytes.size == 2 * clip.length * clip.channels()
+  (clip.length, clip.sample_rate(), clip.channels(), crc.crc32(0, bytes))
+}
+
+// The first has both windows, and coupled and uncoupled frames. The next two have two and three
+// groups in their index, and the fourth has all the bits that its bands can use.
+test contents_of {
+  "market"       => (4801, 48_000, 2, 0x054a_cb23)
+  "rain_mono"    => (35_001, 22_050, 1, 0x7a30_7f24)
+  "wind_long"    => (67_000, 44_100, 2, 0xcbf0_7bb1)
+  "market_dense" => (5121, 8000, 1, 0x853a_aefc)
+  "rain_96k"     => (6000, 96_000, 2, 0x5436_8c49)
+  "tiny"         => (9, 48_000, 1, 0x7a5b_3fb3)
 }
