@@ -28,8 +28,9 @@ Bits are packed lowest first, and padded with zeros to a whole byte.
 2. In stereo, one bit that's 1 if the channels are (left + right) / √2 and (left - right) / √2.
 3. For each block, and within it for each channel:
    1. Each band's energy, from 0 for silence to 43, in steps of 3 dB. It's stored as a change from
-      the band below, or after the first block from the same band of the block before. The changes
-      0, 1, -1, 2… are numbered from 1, and written in Elias's gamma code.
+      the band below, or after the first block from the same band of the latest block that had it,
+      or from 0 if none did. The changes 0, 1, -1, 2… are numbered from 1, and written in Elias's
+      gamma code.
    2. For each band that isn't silent: its fine energy, its share of noise, and its shape's index.
 
 The widths of those three fields aren't stored. They follow from the energies and the cutoff, by

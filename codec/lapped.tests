@@ -82,3 +82,77 @@ test "the coefficients are the textbook MDCT's, across the join and at a switch"
     expect (F64(coefficients[offset + bin]) / F64(1 << extra_bits) - exact).abs() < 0.25
   }
 }
+
+// Returns a frame whose blocks have the largest norm that the transform allows. All of it is in one
+// coefficient, or else comes out in one place, which is some sixteenths of the way along.
+fn loudest_frame(shape: FrameLayout, is_click: Bool, sixteenths: Int) -> Frame {
+  var frame = Frame.silent(shape, 1)
+  for block in 0..shape.block_count() {
+    (start, end) = shape.block(block)
+    along = if block % 2 == 0 { sixteenths } else { 16 - sixteenths }
+    frame.values[0][start + (end - start - 1) * along / 16] = (1 << 29) - 256
+  }
+
+  if is_click { frame.transform_blocks() }
+  frame
+}
+
+// The textbook inverse MDCT of a ring of mono frames, in steps of a sample.
+fn plain_synthesis(frames: [Frame]) -> List<F64> {
+  var blocks = List<List<i32>>(), start = 0
+  for frame in frames {
+    for block in 0..frame.layout.block_count() {
+      (from, to) = frame.layout.block(block)
+      blocks.push(copy frame.values[0][from..to])
+    }
+  }
+
+  length = blocks.sum(block => block.size)
+  var samples = List.filled(length, 0.0)
+  for index, block in blocks {
+    size = block.size
+    back = min(size, blocks[(index - 1).floor_mod(blocks.size)].size) / 2
+    ahead = min(size, blocks[(index + 1) % blocks.size].size) / 2
+    cosines = List.filled_by(8 * size, at => (pi * F64(at) / F64(4 * size)).cos())
+    for at in -back..size + ahead {
+      var sum = 0.0
+      for bin, value in block {
+        sum += F64(value) * cosines[(2 * at + 1).abs() * (2 * bin + 1) % cosines.size]
+      }
+
+      height = plain_slope(F64(at) + 0.5, back) * plain_slope(F64(size - at) - 0.5, ahead)
+      samples[(start + at).floor_mod(length)] += sum * height * (2.0 / F64(size)).sqrt() / 128.0
+    }
+
+    start += size
+  }
+
+  samples
+}
+
+// The transforms' inner loops have no guards, so only their answers would show an overflow. Clicks
+// in neighbouring blocks mirror each other, so that they add up where they're unfolded.
+test "the loudest tones and clicks come out as the textbook's, in the seam and outside it" {
+  set_time_limit(120s)
+  (length, is_click, sixteenths) = (4500, each(false, true), each(0, 7, 16))
+  windows = windows_from(each(0b00000, 0b11111, 0b01010), length)
+  frames = List.filled_by(windows.size, index => {
+    shape = FrameLayout { size: layout.size_of_frame(length, index), window: windows[index] }
+    loudest_frame(shape, is_click, if index % 2 == 0 { sixteenths } else { 16 - sixteenths })
+  })
+
+  var played = List<i16>(), stretch = steady.Stretch.silent()
+  for index in 0..=layout.first_seam_frame(length) {
+    var pairs = copy frames[index]
+    steady.to_pairs(edit pairs)
+    stretch.advance(pairs)
+    if index > 0 { played.extend(stretch.samples[..frame_size]) }
+  }
+
+  played.extend(synthesise_seam(length, index => frames[index]))
+  exact = plain_synthesis(frames)
+  for at, sample in played[..length] {
+    expected = exact[(at + layout.steady_start(length)) % length].clamp(-32_768.0, 32_767.0)
+    expect (F64(sample) - expected).abs() <= 1.0
+  }
+}
