@@ -77,24 +77,44 @@ Encoding three minutes of stereo needs 4 MB beyond the samples, the file include
 
 ## What's proved
 
-- A clip has the length of the sound that was encoded, and `decode` returns that many samples.
-- A player's position goes around in exactly that length, whatever the starting point, the seeks and
-  the buffers' sizes were. Which samples it plays there is only tested.
+These are about calls that return. Only `Clip.open` is proved never to panic.
+
+- If an encoded file opens, its clip has the sound's length, sample rate and channels, and `decode`
+  returns that many samples. The file has the right size and checksum in its header, so it's never
+  refused as truncated or for its checksum.
+- A player's position goes around in exactly that length. Each sample that `play` or `decode` gives
+  depends only on the clip and its place in the loop, whatever the pass, the starting point, the
+  seeks and the buffers' sizes were. That it sounds like the original is only tested.
 - A file that opens is refused once it's cut short anywhere, or any one byte is changed.
 - No bytes can make `Clip.open` panic.
-- Opening, starting, seeking and playing never allocate, and a call of `play` always ends.
+- Once a file has opened, the index leads a player to each frame, and it never refuses one. The
+  arithmetic that turns a frame into samples is only tested.
+- Opening, starting, seeking and playing never allocate.
+- `play`, `decode` and the encoder's pulse search always end.
+- `BitRateTooLow` always asks for a higher rate than it was given.
 
-## What's only tested or checked
+## What's checked at run time
 
-- Each sample depends only on the clip and its place in the loop, whatever the pass, the starting
-  point, the seeks and the buffers' sizes were.
-- Every byte of a file and every sample is the same as from the plain codec in tests/plain, and the
-  same forged frames are refused. test/full_size.sh compares builds with and without AVX-512.
+- That a file fits its bit rate is checked on every call of `encode`, which would panic rather than
+  return a larger one. The limit that it checks is proved to be the rate times the loop's duration,
+  or a tenth of a second. That the check never fails is only tested.
+- Nearly 200 indexes, sums and conversions aren't proved safe, and keep a guard that would panic.
+  `stet check ambience.stet -v` lists them.
+
+## What's only tested
+
 - With quantisation bypassed, each sample comes back to within one step, across window switches and
-  the join. The transform is also compared with a floating-point MDCT.
-- An encoded file opens, and one that opens plays without a panic or an overflow, even if it was
-  forged. The transforms' inner loops have no overflow guards, and rely on a limit that `open` checks.
+  the join. test/every_length.sh tries full-scale sounds of every length up to five frames, and so
+  every size of block. The transform is also compared with a floating-point MDCT.
+- An encoded file's index and frames are accepted when it's opened.
+- A file that opens plays without a panic or an overflow, even if it was forged. The transforms'
+  inner loops have no overflow guards, and rely on a limit that `open` checks. tests/forged.tests
+  checks that the loudest files keep each block's norm under 2^29, and codec/lapped.tests compares
+  tones and clicks of that norm with floating point.
+- Every byte of a file and every sample is the same as from the plain codec in tests/plain, and the
+  same forged frames are refused. test/full_size.sh compares builds with and without AVX-512, and
+  runs that are allowed 1, 2, 3 and 7 cores.
+- The files in tests/saved still give the same samples.
 - The sound is close to the original, has no click or extra error at the join, and has no noise
   ahead of a drip. These are measurements, and nobody has judged it by ear.
 - Damage to several bytes is left to a CRC-32, which misses about one case in four billion.
-- That a file fits its bit rate is checked on every call of `encode`.
