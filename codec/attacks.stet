@@ -46,12 +46,17 @@ pub fn choose_windows(sound: Sound) -> List<Window> {
   windows
 }
 
+// Hops are counted from the loop's start, and no loop is longer than this.
+type Hop = Int where 0 <= it <= (1 << 32) / hop_size
+
 // A hop has an energy for each lag and channel.
 type Energies = [Int; 2 * max_channels]
 
 // Returns where the attacks among some hops start.
-simd fn find_attacks(sound: Sound, first: Int, end: Int) -> List<Int> {
-  var starts = List<Int>(), recent: [Energies; history] = [[0; 4]; history], sums: Energies = [0; 4]
+simd fn find_attacks(sound: Sound, first: Hop, end: Hop) -> List<Size> {
+  var starts = List<Size>()
+  var recent: [Energies; history] = [[0; 4]; history]
+  var sums: Energies = [0; 4]
 
   // The hops before the loop's start are at its end.
   for hop in first - history..end {
@@ -77,6 +82,8 @@ inline fn hop_energies(sound: Sound, start: Int) -> Energies {
 }
 
 fn wrapped_energies(sound: Sound, start: Int) -> Energies {
+  require -history * hop_size <= start <= 1 << 32
+
   var samples = [i16(0); (longest_lag + hop_size) * max_channels]
   var from = ((start - longest_lag) * sound.channels).floor_mod(sound.samples.size)
   for edit sample in samples {

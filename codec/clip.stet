@@ -28,6 +28,8 @@ const group_size = 8 + 2 * group_frames
 const max_frames = layout.frame_count(0xffff_ffff)
 const max_size = 1 << 48
 
+type FrameNumber = Int where 0 <= it < max_frames
+
 pub type Damaged =
   | wrong_format
   | truncated
@@ -122,7 +124,7 @@ spec fn has_cutoff(bytes: [u8], cutoff: Int) -> Bool {
   bytes.size >= header_size and i16.wrap(bytes.load_le16(cutoff_at)) == cutoff
 }
 
-fn group_at(frame: Int) -> Int { header_size + frame / group_frames * group_size }
+fn group_at(frame: FrameNumber) -> Int { header_size + frame / group_frames * group_size }
 
 // A compressed loop that has been checked from end to end. It borrows the file's bytes.
 pub type Clip { bytes: [u8], pub readonly length: Length, reader: Reader }
@@ -248,9 +250,13 @@ fn check_frames(bytes: [u8], length: Length, reader: Reader) fails Damaged {
   if start < bytes.size { fail :trailing_bytes }
 }
 
-fn size_place(frame: Int) -> Int { group_at(frame) + 8 + 2 * (frame % group_frames) }
+fn size_place(frame: FrameNumber) -> Int { group_at(frame) + 8 + 2 * (frame % group_frames) }
 
-fn stored_size(bytes: [u8], frame: Int) -> u16 { bytes.load_le16(size_place(frame)) }
+fn stored_size(bytes: [u8], frame: FrameNumber) -> u16 {
+  require size_place(frame) + 2 <= bytes.size
+
+  bytes.load_le16(size_place(frame))
+}
 
 fn find_start(bytes: [u8], frame: Int) -> Int {
   require 0 <= frame < max_frames, size_place(frame) + 2 <= bytes.size

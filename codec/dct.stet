@@ -11,7 +11,7 @@ pub const short_size = 128
 const long_turns = pair_turns(long_size)
 const short_turns = pair_turns(short_size)
 
-fn pair_turns(size: Int) -> List<Turns> {
+inline fn pair_turns(size: Int) -> List<Turns> {
   List.filled_by(size / 2 / lanes, row => {
     Turns.by(lane => fixed.turn(-(8 * (row * lanes + lane) + 1), 16 * size))
   })
@@ -37,6 +37,8 @@ pub fn transform(edit block: [i32], edit other: [i32]) {
 }
 
 fn by_pairs(edit block: [i32]) {
+  require block.size == long_size or block.size == short_size
+
   pair_up(edit block)
   if block.size == long_size { transform_long(edit block) } else { transform_shorts(edit block) }
   unpair(edit block)
@@ -138,11 +140,11 @@ const chirp_bits = 24
 // convolution with a chirp, between two rotations. It's much slower than by_pairs, but only the
 // last two frames of a loop need it.
 fn by_chirp<n>(edit block: [i32], edit other: [i32]) {
-  require 1 <= block.size <= n / 2
+  require 1 <= block.size <= n / 2, other.size <= n / 2
 
   var outer = [i32(0); n], spectrum = [i32(0); 2 * n]
   fill_rotations(edit outer, block.size, k => (-(2 * k + 1) * (2 * k + 1), 16 * block.size))
-  fill_chirp(edit spectrum, block.size)
+  fill_chirp<n>(edit spectrum, block.size)
   fft.transform(edit spectrum)
   convolve<n>(edit block, outer, spectrum)
   if not other.is_empty() { convolve<n>(edit other, outer, spectrum) }
@@ -163,6 +165,8 @@ inline fn fill_rotations(edit signal: [i32], count: Size, fraction_at: fn(Int) -
 
 // Replaces the angles in a signal's first real parts.
 simd fn angles_to_rotations(edit signal: [i32], count: Size) {
+  require 2 * count <= signal.size, signal.size % row_size == 0
+
   for first in 0..count by lanes {
     edit re = signal[2 * first..][..lanes]
     var im = [i32(0); lanes]
@@ -176,8 +180,9 @@ simd fn angles_to_rotations(edit signal: [i32], count: Size) {
 }
 
 // The chirp is scaled by √(n / 2 size), so that each bin of its spectrum is near 1, and below 2.
-fn fill_chirp(edit signal: [i32], size: Size) {
-  n = signal.size / 2
+fn fill_chirp<n>(edit signal: [i32; 2 * n], size: Size) {
+  require 1 <= size <= n / 2
+
   height = ((n << (2 * chirp_bits)) / (2 * size)).isqrt()
   fill_rotations(edit signal, size, k => (k * k, 4 * size))
   for k in 0..size {

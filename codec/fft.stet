@@ -16,11 +16,11 @@ const quarters_of_256 = List.filled_by(4, row => quarter_turns(256, lane => row 
 const quarters_of_64 = [quarter_turns(64, lane => lane)]
 const quarters_of_16 = quarter_turns(16, lane => lane / 4)
 
-fn half_turns(size: Int) -> List<Turns> {
+inline fn half_turns(size: Int) -> List<Turns> {
   List.filled_by(size / 2 / lanes, row => Turns.by(lane => fixed.turn(-row * lanes - lane, size)))
 }
 
-fn quarter_turns(size: Int, place_of: fn(Int) -> Int) -> [Turns; 3] {
+inline fn quarter_turns(size: Int, place_of: fn(Int) -> Int) -> [Turns; 3] {
   [
     Turns.by(lane => fixed.turn(-place_of(lane), size)),
     Turns.by(lane => fixed.turn(-2 * place_of(lane), size)),

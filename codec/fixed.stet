@@ -34,6 +34,8 @@ pub inline fn scale(value: Int, fraction: Int) -> Int { round_off(value * fracti
 
 // Returns the rotation by numerator / denominator of a turn.
 pub fn turn(numerator: Int, denominator: Int) -> Rotation {
+  require 0 < denominator <= 1 << 30
+
   rotation_by(angle_of(numerator, denominator))
 }
 

@@ -95,7 +95,7 @@ pub type Coded {
   channels: Channels,
   is_coupled: Bool,
   bands: [[[CodedBand; max_bands]; max_channels]; max_blocks],
-}
+} where channels == 2 or not is_coupled
 
 // Returns a frame's coefficients. The same seed always gives the same noise.
 pub fn Coded.rebuild(self, seed: u64) -> Frame {
@@ -169,11 +169,15 @@ inline fn read_detail(edit reader: Reader, width: Width, plan: Plan) -> Detail f
 // In a frame's first block, an energy is predicted from the band below. After that it's predicted
 // from the same band of the block before, which `energies` still holds.
 fn predict(energies: Energies, block: Int, at: Int) -> Energy {
+  require 0 <= at < max_bands
+
   if block == 0 and at > 0 { energies[at - 1] } else { energies[at] }
 }
 
 // The changes 0, 1, -1, 2, -2… are numbered from 1, and written in Elias's gamma code.
 fn write_change(change: Int, edit writer: Writer) {
+  require -(1 << max_low_width) < change < 1 << max_low_width
+
   number = if change > 0 { 2 * change } else { 1 - 2 * change }
   low_width = number.bit_width() - 1
   writer.unary(u32(low_width))

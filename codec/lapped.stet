@@ -29,6 +29,8 @@ pub inline fn Frame.silent(layout: FrameLayout, channels: Channels) -> Frame {
 
 // Returns the coefficients of one frame of a loop, given the windows of all its frames.
 pub fn analyse(sound: Sound, windows: [Window], frame: Int) -> Frame {
+  require 0 <= frame < layout.frame_count(sound.length()) <= windows.size
+
   var before = load(sound, windows, layout.frame_before(sound.length(), frame))
   var here = load(sound, windows, frame)
   var after = load(sound, windows, layout.frame_after(sound.length(), frame))
@@ -97,6 +99,8 @@ pub inline fn to_sample(value: i32) -> i16 {
 }
 
 simd fn load(sound: Sound, windows: [Window], index: Int) -> Frame {
+  require 0 <= index < layout.frame_count(sound.length()) <= windows.size
+
   start = layout.frame_start(sound.length(), index)
   size = layout.size_of_frame(sound.length(), index)
   samples = sound.samples[start * sound.channels..(start + size) * sound.channels]
@@ -149,6 +153,8 @@ pub type Slope { reach: Reach, cos: [i32; max_reach], sin: [i32; max_reach] }
 // The window is Vorbis's, sin(π/2 sin² x). Its leakage falls fast enough that wind's loud rumble
 // stays out of the higher bands.
 pub fn Slope.new(reach: Reach) -> Slope {
+  claim result.reach == reach
+
   if reach == max_reach { return long_slope }
   if reach == dct.short_size / 2 { short_slope } else { work_out_slope(reach) }
 }
@@ -157,6 +163,8 @@ const long_slope = work_out_slope(max_reach)
 const short_slope = work_out_slope(dct.short_size / 2)
 
 simd fn work_out_slope(reach: Reach) -> Slope {
+  claim result.reach == reach
+
   var slope = Slope { reach, cos: [0; max_reach], sin: [0; max_reach] }
   var angles = [u32(0); max_reach]
   for at in 0..reach { angles[at] = u32((2 * at + 1) * fixed.one / (4 * reach)) }
@@ -170,7 +178,11 @@ simd fn work_out_slope(reach: Reach) -> Slope {
   slope
 }
 
-pub fn Slope.at(self, at: Int) -> Rotation { Rotation { cos: @cos[at], sin: @sin[at] } }
+pub fn Slope.at(self, at: Int) -> Rotation {
+  require 0 <= at < max_reach
+
+  Rotation { cos: @cos[at], sin: @sin[at] }
+}
 
 // Mixes each value with its mirror image across an edge. The cosine transform is even at a block's
 // start and odd at its end, so the two sides have opposite signs.

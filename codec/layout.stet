@@ -48,10 +48,14 @@ pub fn frame_at(length: Length, position: Int) -> Int {
 
 // The frames form a ring, so the last comes before the first.
 pub fn frame_before(length: Length, frame: Int) -> Int {
+  require 0 <= frame < frame_count(length)
+
   if frame == 0 { frame_count(length) - 1 } else { frame - 1 }
 }
 
 pub fn frame_after(length: Length, frame: Int) -> Int {
+  require 0 <= frame < frame_count(length)
+
   if frame == frame_count(length) - 1 { 0 } else { frame + 1 }
 }
 

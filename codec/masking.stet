@@ -144,13 +144,18 @@ data Ear { pitch: u16, quiet: u16, breadth: u16 }
 
 // The table stops at 24 kHz, since nothing above that is heard either.
 const hertz_step = 25
-const ears_by_step = List.filled_by(24_000 / hertz_step + 1, step => model_ear(step * hertz_step))
+const highest_hertz = 24_000
+
+const ears_by_step =
+  List.filled_by(highest_hertz / hertz_step + 1, step => model_ear(step * hertz_step))
 
 fn Ear.at(hertz: Size) -> Ear { ears_by_step[min(hertz / hertz_step, ears_by_step.size - 1)] }
 
 // Pitch follows Traunmüller's formula, 26.81 f / (1960 + f), and breadth follows from its slope.
 // The threshold is the treble term of Terhardt's, which is kHz⁴ / 1000 dB above one sample step.
 fn model_ear(hertz: Int) -> Ear {
+  require 0 <= hertz <= highest_hertz
+
   Ear {
     pitch: u16(429 * hertz / (1960 + hertz)),
     quiet: u16((hertz / 100).pow(4) * log_steps / 30_000_000),

@@ -52,7 +52,7 @@ pub fn index_of(shape: [i32]) -> Int {
 }
 
 // What it takes to scale a shape: its sum of squares, and how many of its numbers are 0.
-pub data Tally { squares: Int, zeros: Int }
+pub data Tally { squares: Size, zeros: Size }
 
 // Writes the shape that has an index.
 pub fn shape_at(index: Int, pulses: Pulses, edit shape: [i32]) -> Tally {

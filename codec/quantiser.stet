@@ -14,17 +14,22 @@ import ./tables
 pub data Plan {
   pulses: PlannedPulses = 0,
   index_bits: FieldBits = 0,
-  fine_bits: FieldBits = 0,
-  noise_bits: FieldBits = 0,
+  fine_bits: PlannedFineBits = 0,
+  noise_bits: PlannedNoiseBits = 0,
 }
 
 // These are bytes to keep the table of plans small.
 pub type PlannedPulses = u8 where it <= pyramid.max_pulses
 pub type FieldBits = u8 where it <= pyramid.max_index_bits
+pub type PlannedFineBits = u8 where it <= max_fine_bits
+pub type PlannedNoiseBits = u8 where it <= noise_bits
 
 // What's stored for a band, apart from its energy. `fine` refines that, `index` numbers its shape,
 // and `noise` is how many eighths of its energy lie between the pulses.
-pub data Detail { fine: Int = 0, noise: Int = 0, index: Int = 0 }
+pub data Detail { fine: Fine = 0, noise: Eighths = 0, index: Int = 0 }
+
+pub type Fine = Int where 0 <= it < 1 << max_fine_bits
+pub type Eighths = Int where 0 <= it <= all_noise
 
 pub data CodedBand { energy: Energy = 0, plan: Plan = Plan {}, detail: Detail = Detail {} }
 
@@ -111,6 +116,8 @@ type Mantissa = u64 where it < 2 * fixed.one
 fn sum_of_squares(values: [i32]) -> Int { values.sum(value => Int(value) * value) }
 
 pub fn quantise(band: [i32], plan: Plan) -> Detail {
+  require 1 <= band.size <= max_width
+
   if plan.pulses == 0 { return Detail {} }
 
   var shape = [i32(0); max_width]
@@ -212,7 +219,7 @@ fn inverse_root_row(numbers: Row) -> Row {
   })
 }
 
-fn inverse_root(number: Int) -> i32 {
+fn inverse_root(number: Size) -> i32 {
   if number == 0 { 0 } else { i32((fixed.one * fixed.one / number).isqrt()) }
 }
 

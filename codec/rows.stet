@@ -139,7 +139,7 @@ pub inline fn times_root_half(row: Row) -> Row {
 // result needs no shift, and the cosine is negated, since an i32 can hold -2^31 and not 2^31.
 pub type Turns { minus_cos: [Wide; 2], sin: [Wide; 2] }
 
-pub fn Turns.by(rotation_at: fn(Int) -> Rotation) -> Turns {
+pub inline fn Turns.by(rotation_at: fn(Int) -> Rotation) -> Turns {
   var turns = Turns { minus_cos: [[0; lanes / 2]; 2], sin: [[0; lanes / 2]; 2] }
   for lane in 0..lanes {
     rotation = rotation_at(lane)

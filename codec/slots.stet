@@ -111,7 +111,7 @@ pub const all_fields: [Fields; class_count * plans_per_class] =
 pub const all_heads: [u32; class_count * plans_per_class] =
   tables.filled_by(at => all_fields[at].head)
 
-fn fields_of(width: Int, bits: Size) -> Fields {
+fn fields_of(width: pyramid.Width, bits: Size) -> Fields {
   plan = Plan.within(bits, width)
   Fields {
     most: (u64(pyramid.shape_count(width, plan.pulses)) << (plan.fine_bits + plan.noise_bits)) - 1,

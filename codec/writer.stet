@@ -113,6 +113,8 @@ const priority_bits = 13
 pub const packed_demand_count = slots.class_count << priority_bits
 
 pub fn unpack(demand: Int) -> Demand {
+  require 0 <= demand < packed_demand_count
+
   Demand {
     width: 4 << (demand >> priority_bits),
     priority: i32(demand % (1 << priority_bits) + lowest_cutoff),
