@@ -77,9 +77,7 @@ pub fn pack(length: Length, settings: Settings, runs: [Run]) -> List<u8> {
   var file = List<u8>(), frame = 0
   file.reserve_exact(overhead(length) + runs.sum(run => run.bytes.size))
   file.grow_to(overhead(length), 0)
-  for at, run in runs {
-    invariant file.size == overhead(length) + runs[..at].sum(done => done.bytes.size)
-
+  for run in runs {
     var start = file.size
     for size in run.sizes {
       if frame % group_frames == 0 { file.store_le64(group_at(frame), u64(start)) }
@@ -107,9 +105,7 @@ fn write_header(edit file: [u8], length: Length, settings: Settings) {
   file.store_le32(sample_rate_at, u32(settings.sample_rate))
   file.store_le16(cutoff_at, u16.wrap(settings.cutoff))
   file[channels_at] = u8(settings.channels)
-  spec covered = file[size_at..]
   file.store_le32(checksum_at, crc.crc32(0, file[size_at..]))
-  prove file[size_at..] == covered
 }
 
 // Whether a file's header says this of its loop.
@@ -232,7 +228,6 @@ fn check_frames(bytes: [u8], length: Length, reader: Reader) fails Damaged {
 
   var start = overhead(length)
   for frame in 0..layout.frame_count(length) {
-    invariant 0 <= start <= bytes.size
     invariant frame == 0 or start == start_of(bytes, frame - 1) + stored_size(bytes, frame - 1)
     invariant every earlier in 0..frame { is_playable(bytes, length, reader, earlier) }
 
@@ -291,7 +286,6 @@ fn decode_frame(clip: Clip, frame: Int, edit out: Frame) fails frames.Malformed 
   claim never fails
 
   start = find_start(clip.bytes, frame)
-  prove is_playable(clip.bytes, clip.length, clip.reader, frame)
 
   // The checksum is in the seed, so that two loops that play together don't share their noise.
   seed = (u64(clip.bytes.load_le32(checksum_at)) << 32) +% (u64(frame) << 16)

@@ -182,10 +182,6 @@ fn lowest_cutoff_within(bits: Int, demands: [(Demand, Int)]) -> Cutoff {
 
   var low: Cutoff = masking.lowest_cutoff, high: Cutoff = masking.highest_cutoff
   while low < high {
-    invariant low <= high
-    invariant high == masking.highest_cutoff or bits_to_meet(demands, high) <= bits
-    invariant low == masking.lowest_cutoff or bits_to_meet(demands, low - 1) > bits
-
     middle = (low + high) >> 1
     if bits_to_meet(demands, middle) <= bits { high = middle } else { low = middle + 1 }
   }

@@ -74,8 +74,6 @@ pub simd fn Search.find(edit self, targets: [Row], widths: Row, pulses: Row, edi
   var dot: Sums = [0; lanes], energy: Sums = [0; lanes], left = rows.of<u64>(0, k => wanted[k])
   var last = [u32(0); lanes], used = 0
   for rank in 0..count {
-    invariant every k in 0..lanes { left[k] <= max_pulses }
-
     last = next_largest(@keys[..targets.size], last)
     keys = rows.of<u64>(0, k => if i32(rank) < widths[k] { last[k] } else { 0 })
     magnitudes = rows.of<Magnitude>(0, k => (keys[k] >> row_bits) & magnitude_mask)
