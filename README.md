@@ -113,7 +113,7 @@ These are about calls that return. Only `Clip.open` is proved never to panic.
   tones and clicks of that norm with floating point.
 - Every byte of a file and every sample is the same as from the plain codec in tests/plain, and the
   same forged frames are refused. test/full_size.sh compares builds with and without AVX-512, and
-  runs that are allowed 1, 2, 3 and 7 cores.
+  test/cores.sh compares runs that are allowed 1, 2, 3 and 7 cores.
 - The files in tests/saved still give the same samples.
 - The sound is close to the original, has no click or extra error at the join, and has no noise
   ahead of a drip. These are measurements, and nobody has judged it by ear.

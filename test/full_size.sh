@@ -7,11 +7,6 @@ trap 'rm -r "$folder"' EXIT
 stet build examples/full_size.stet -o "$folder/widest"
 "$folder/widest"
 
-# The files have to match the same checksums however many cores share the encoding.
-for cores in 1 2 3 7; do
-  STET_CORES=$cores "$folder/widest"
-done
-
 # This is the code that a processor without AVX-512 runs.
 stet build examples/full_size.stet --no-avx512 -o "$folder/narrower"
 "$folder/narrower"
