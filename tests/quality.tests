@@ -2,7 +2,9 @@
 
 import ambience { Channels, Clip, Sound }
 import math { tau }
+import random
 import ../examples/scenes { Scene }
+import ./rumble
 
 fn coded(samples: [i16], channels: Channels, bit_rate: Int) -> List<i16> {
   file = ambience.encode(Sound { sample_rate: 48_000, channels, samples }, bit_rate)
@@ -36,6 +38,22 @@ test "more bits sound closer, and the loudness is kept at any rate" {
 
   expect ratios[1] > least
   expect ratios[0] + 3.0 < ratios[1] < ratios[2] - 3.0
+}
+
+// The third differences of an error leave out most of its rumble, and keep any hiss.
+test "a steady rumble comes back close, and without hiss" {
+  var rng = random.new(1)
+  samples = rumble.synthesise(48_000, 80.0, 3, 2500.0, edit rng)
+  (bit_rate, least, most_hiss) = each((12, 22.0, 150), (32, 39.0, 12))
+  result = coded(samples, 1, bit_rate)
+  expect decibels(power(samples) / error_power(result, samples)) > least
+
+  var hiss = errors(result, samples)
+  for _ in 0..3 {
+    hiss = List.filled_by(hiss.size - 8, at => hiss[at + 8] - hiss[at])
+  }
+
+  expect hiss.sum(value => value * value) < most_hiss * hiss.size
 }
 
 // A smooth sound hides nothing. A click would show as a sudden change in the error's slope.
