@@ -1,5 +1,7 @@
-import random
+import math { tau }
+import random { Rng }
 import ../examples/scenes { Scene }
+import /tests/rumble
 
 // Returns the frames that get short windows, in quiet stereo noise with a click on the right.
 fn short_frames(click_at: Int?) -> List<Int> {
@@ -33,4 +35,31 @@ test "drips and clatter get short windows, and wind doesn't" {
   expect 3 <= short_percent(:rain) <= 25
   expect 2 <= short_percent(:market) <= 25
   expect short_percent(:wind) == 0
+}
+
+// Returns noise of any pitch from 20 Hz to 1,280 Hz, and of any steepness and loudness.
+fn steady_noise(length: Size, edit rng: Rng) -> List<i16> {
+  (hertz, level) = (20.0 * 2.0.pow(6.0 * rng.float()), 4000.0 * rng.float())
+  rumble.synthesise(length, hertz, rng.below(7), level, edit rng)
+}
+
+// Even steady noise has a real jump now and then.
+test "steady noise seldom gets a short window" (seed: Int) {
+  var rng = random.new(seed)
+  samples = steady_noise(64 * 1024, edit rng)
+  windows = choose_windows(Sound { sample_rate: 48_000, channels: 1, samples })
+  expect windows.count(window => window == :short) <= windows.size / 6
+}
+
+test "but a drip or a thump that stands out from it always does" (seed: Int) {
+  var rng = random.new(seed)
+  var samples = steady_noise(6000, edit rng).map(sample => sample / 256)
+  (start, hertz) = (rng.below(6000), 100.0 * 2.0.pow(7.0 * rng.float()))
+  for time in 0..2000 {
+    ring = 20_000.0 * (-F64(time) / 200.0).exp() * (tau * hertz * F64(time) / 48_000.0).sin()
+    samples[(start + time) % 6000] += i16(ring.to_int() else panic("a sine is finite"))
+  }
+
+  windows = choose_windows(Sound { sample_rate: 48_000, channels: 1, samples })
+  expect windows[layout.frame_at(6000, start)] == :short
 }
