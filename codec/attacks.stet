@@ -15,10 +15,14 @@ const hop_size = 64
 const history = 8
 const attack_ratio = 6
 
+// A hop is too short to hold a cycle of a rumble, whose energy swings that much by chance. So a
+// rise in a smooth sound has to be steeper.
+const smooth_attack_ratio = 32
+
 // A rise that stays below a few steps of a sample is too quiet to matter.
 const least_energy = hop_size * 8 * 8
 
-// Energy is measured in the differences between samples that are this far apart, which leaves out
+// Energy is measured in the differences between samples that are this far apart, which weakens
 // rumble. The first lag favours clicks, and the second the lower pitch of drips.
 const lags = [1, longest_lag]
 const longest_lag = 8
@@ -63,8 +67,12 @@ simd fn find_attacks(sound: Sound, first: Hop, end: Hop) -> List<Size> {
     energies = hop_energies(sound, hop * hop_size)
     var is_attack = false
     for k, energy in energies {
-      is_attack =
-        is_attack | ((energy > least_energy) & (energy * history > attack_ratio * sums[k]))
+      if (energy > least_energy) & (energy * history > attack_ratio * sums[k]) {
+        is_attack = is_attack
+          or energy * history > smooth_attack_ratio * sums[k]
+          or not is_smooth(sound, k % max_channels, hop * hop_size, lags[k / max_channels], energy)
+      }
+
       sums[k] += energy - recent[hop & (history - 1)][k]
     }
 
@@ -73,6 +81,24 @@ simd fn find_attacks(sound: Sound, first: Hop, end: Hop) -> List<Size> {
   }
 
   starts
+}
+
+// Whether taking a hop's differences again leaves at most a quarter of their energy. At the longest
+// lag and 48 kHz, that's so below about 500 Hz.
+fn is_smooth(sound: Sound, channel: Int, start: Int, lag: Int, energy: Int) -> Bool {
+  var bends = 0
+  for at in start..start + hop_size {
+    bend = sample_at(sound, channel, at)
+      - 2 * sample_at(sound, channel, at - lag)
+      + sample_at(sound, channel, at - 2 * lag)
+    bends += bend * bend
+  }
+
+  4 * bends <= energy
+}
+
+inline fn sample_at(sound: Sound, channel: Int, position: Int) -> Int {
+  sound.samples[position.floor_mod(sound.length()) * sound.channels + channel]
 }
 
 inline fn hop_energies(sound: Sound, start: Int) -> Energies {

@@ -14,8 +14,8 @@ const time_limit = 30s
 // the two a lane at a time, on one core. This holds the built program to the same answers.
 table checksums(scene: Scene) -> (u32, u32) {
   :rain   => (0x6b1d_6e7c, 0x2f5f_9e00)
-  :wind   => (0x2e54_1715, 0x5c21_4699)
-  :market => (0x9ddd_5a2b, 0x0e7b_4a3b)
+  :wind   => (0x784f_d6cf, 0x6f6b_539c)
+  :market => (0x0ea7_ff5f, 0x91df_634b)
 }
 
 fn checksum(samples: [i16]) -> u32 {

@@ -1,4 +1,4 @@
-// Compares the package with the plain codec in plain/, which is the code from before it was tuned.
+// Compares the package with the plain codec in plain/, which does the same without the tuning.
 // They have to agree on every byte and every sample.
 
 import ambience { BitRate, Channels, Clip, SampleRate, Sound }
@@ -9,6 +9,7 @@ import ./plain/attacks
 import ./plain/clip
 import ./plain/encoder
 import ./plain/lapped
+import ./rumble
 
 fn expect_same(sound: Sound, bit_rate: BitRate) {
   expect ambience.bypass(sound) == lapped.round_trip(sound, attacks.choose_windows(sound))
@@ -29,6 +30,13 @@ test "each scene gives the plain codec's bytes and samples" {
 test "so does a loop whose index has several groups" {
   samples = Scene.market.synthesise(70_001)
   expect_same(Sound { sample_rate: 48_000, channels: 2, samples }, 32)
+}
+
+// This one is close to the line between a smooth sound and an attack.
+test "so does a rumble" {
+  var rng = random.new(1)
+  samples = rumble.synthesise(30_000, 160.0, 2, 4000.0, edit rng)
+  expect_same(Sound { sample_rate: 48_000, channels: each(1, 2), samples }, 32)
 }
 
 // Some of these are as loud as a sound can be, and some give many coefficients the same size.

@@ -13,10 +13,14 @@ const hop_size = 64
 const history = 8
 const attack_ratio = 6
 
+// A hop is too short to hold a cycle of a rumble, whose energy swings that much by chance. So a
+// rise in a smooth sound has to be steeper.
+const smooth_attack_ratio = 32
+
 // A rise that stays below a few steps of a sample is too quiet to matter.
 const least_energy = hop_size * 8 * 8
 
-// Energy is measured in the differences between samples that are this far apart, which leaves out
+// Energy is measured in the differences between samples that are this far apart, which weakens
 // rumble. The first lag favours clicks, and the second the lower pitch of drips.
 const lags = [1, 8]
 
@@ -33,7 +37,9 @@ pub fn choose_windows(sound: Sound) -> List<Window> {
 
       for start in 0..length by hop_size {
         energy = hop_energy(sound, channel, start, lag)
-        if energy > least_energy and energy * history > attack_ratio * recent.sum() {
+        is_smooth = 4 * bend_energy(sound, channel, start, lag) <= energy
+        ratio = if is_smooth { smooth_attack_ratio } else { attack_ratio }
+        if energy > least_energy and energy * history > ratio * recent.sum() {
           // The attack also reaches into any block that overlaps this hop.
           for position in [start - hop_size, start + hop_size - 1] {
             windows[layout.frame_at(length, position.floor_mod(length))] = :short
@@ -62,6 +68,22 @@ fn hop_energy(sound: Sound, channel: Int, start: Int, lag: Int) -> Int {
     change = Int(sound.samples[now * sound.channels + channel])
       - sound.samples[then * sound.channels + channel]
     energy += change * change
+  }
+
+  energy
+}
+
+// The energy of a hop's second differences.
+fn bend_energy(sound: Sound, channel: Int, start: Int, lag: Int) -> Int {
+  var energy = 0
+  for at in start..start + hop_size {
+    var bend = 0
+    for back, weight in [1, -2, 1] {
+      position = (at - back * lag).floor_mod(sound.length())
+      bend += weight * sound.samples[position * sound.channels + channel]
+    }
+
+    energy += bend * bend
   }
 
   energy
