@@ -121,3 +121,9 @@ test "a sound in the centre stays there, and so does one at the side" {
   at_left = coded(List.filled_by(rain.size, at => if at % 2 == 0 { rain[at] } else { 0 }), 2, 16)
   expect power(channel_of(at_left, 1)) == 0.0 and power(at_left) > power(rain) / 8.0
 }
+
+test "a faint tick on the left leaves the right silent" {
+  var samples = List.filled(2 * 10_240, i16(0))
+  samples[2 * 4600] = 28
+  expect channel_of(coded(samples, 2, 32), 1).count(sample => sample != 0) == 0
+}
