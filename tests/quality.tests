@@ -127,3 +127,35 @@ test "a faint tick on the left leaves the right silent" {
   samples[2 * 4600] = 28
   expect channel_of(coded(samples, 2, 32), 1).count(sample => sample != 0) == 0
 }
+
+// Returns silence with some ticks, tones and bursts of noise in it. Half of them are faint.
+fn sparse_sounds(length: Size, edit rng: random.Rng) -> List<i16> {
+  var samples = List.filled(length, i16(0))
+  for _ in 0..rng.below(2 + length / 2000) {
+    (start, size) = (rng.below(length), [1, 1 + rng.below(3000)][rng.below(2)])
+    level = [64.0, 32_000.0][rng.below(2)] * rng.float()
+    (pitch, noise) = (rng.float() / 2.0, F64(rng.below(2)))
+    for time in 0..size {
+      samples[(start + time) % length] = sine(level, 0.25 + pitch * F64(time) + noise * rng.float())
+    }
+  }
+
+  samples
+}
+
+// A sound spreads over the windows that hold it, and the longest has 2,048 samples.
+fn expect_silence_kept(original: [i16], result: [i16]) {
+  var quiet_for = 0
+  for at in -2047..original.size + 2047 {
+    quiet_for = if original[at.floor_mod(original.size)] == 0 { quiet_for + 1 } else { 0 }
+    if quiet_for > 2 * 2047 { expect result[at - 2047] == 0 }
+  }
+}
+
+test "a channel is silent away from its own sounds, whatever the other has" (seed: Int) {
+  var rng = random.new(seed)
+  length = 1 + rng.below(60_000)
+  sides = [sparse_sounds(length, edit rng), sparse_sounds(length, edit rng)]
+  result = coded(List.filled_by(2 * length, at => sides[at % 2][at / 2]), 2, 24 + rng.below(64))
+  for channel, side in sides { expect_silence_kept(side, channel_of(result, channel)) }
+}
