@@ -19,5 +19,6 @@
 - The bit rate is a ceiling. A simple sound may need less, and above about 90 kbit/s for each channel at 48 kHz, a higher rate adds little.
 - A position outside the loop, even a negative one, wraps around it.
 - A steady rumble isn't a sudden sound. Below about 500 Hz at 48 kHz, a sound has to jump by 15 dB to get short windows, where a higher one needs 8 dB.
-- Digital silence stays silent, and a sound that quantisation pushes past full scale clips.
+- Digital silence in a channel stays silent, except within 2,047 samples of a sound in that channel.
+- A sound that quantisation pushes past full scale clips.
 - A saved file always gives the same samples. Changing the bands, the masking model or the quantiser needs a new format.

@@ -10,6 +10,10 @@ import ./rows { Row, lanes }
 pub simd fn is_worth_coupling(frame: Frame) -> Bool {
   require frame.channels == 2
 
+  // The sum and difference are filled with different noise, which wouldn't cancel in a silent
+  // channel.
+  if frame.values.any(values => values.all(value => value == 0)) { return false }
+
   // A last row may go past the frame's size, where the values are 0 and save nothing.
   var savings: Row = [0; lanes]
   for at in 0..frame.layout.size by lanes {

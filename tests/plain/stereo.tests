@@ -10,6 +10,10 @@ import ./lapped { Frame, extra_bits }
 pub fn is_worth_coupling(frame: Frame) -> Bool {
   require frame.channels == 2
 
+  // The sum and difference are filled with different noise, which wouldn't cancel in a silent
+  // channel.
+  if frame.values.any(values => values.all(value => value == 0)) { return false }
+
   var saving = 0
   for at in 0..frame.layout.size {
     (left, right) = (frame.values[0][at], frame.values[1][at])
