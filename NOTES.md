@@ -1,6 +1,7 @@
 # Notes
 
 ## Open questions
+- Is rule 4 worth a new file format? It isn't fully met. The last two frames can be half the usual size, and then a hum or a whistle has up to 6 dB more error in them at 12 kbit/s, and 4 dB at 32. Broad noise, 64 kbit/s and lengths that are a multiple of 1,024 showed next to none. The cure is to give those frames more bits, or to share the remainder among more frames, and either changes the format.
 - The spec doesn't say what a recording is. Here it's 16-bit samples, mono or stereo, at any sample rate.
 - The spec doesn't size its "small rounding error". Here it's one step of a 16-bit sample.
 

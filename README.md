@@ -29,7 +29,7 @@ fn main() {
 
 | Call | What it does |
 |-|-|
-| `encode(sound, bit_rate: 32)` | Returns a file. The rate is in kbit/s for each channel, and 12 to 64 suits 48 kHz. If it's too low, `BitRateTooLow` says what's needed. |
+| `encode(sound, bit_rate: 32)` | Returns a file. The rate is in kbit/s for each channel, and 12 to 64 suits 48 kHz, though dense crackle can need 24. If it's too low, `BitRateTooLow` says what's needed. |
 | `Clip.open(bytes)` | Checks a whole file, and borrows it. A clip has `length`, `sample_rate()` and `channels()`. |
 | `Player(clip, position: 0)` | Starts anywhere. A player is about 21 KB, and any number can share a clip. |
 | `player.play(edit out)`, `player.seek(position)` | Fills a buffer, or jumps. |
@@ -39,6 +39,9 @@ fn main() {
 Lengths and positions count the samples of one channel. In stereo, left and right alternate, so
 samples and buffers need an even size. An odd one is a caller's mistake and panics, as does an empty
 sound. A recording should already loop, since the codec keeps any click that it has at its ends.
+
+For a hum or a whistle at 32 kbit/s or less, make the length a multiple of 1,024 if you can.
+Otherwise the last two frames are smaller, and may have up to about 6 dB more error than the rest.
 
 ## The demo
 
@@ -115,6 +118,9 @@ These are about calls that return. Only `Clip.open` is proved never to panic.
   same forged frames are refused. test/full_size.sh compares builds with and without AVX-512, and
   test/cores.sh compares runs that are allowed 1, 2, 3 and 7 cores.
 - The files in tests/saved still give the same samples.
-- The sound is close to the original, has no click or extra error at the join, and has no noise
-  ahead of a drip. These are measurements, and nobody has judged it by ear.
+- The sound is close to the original, has no click at the join, and has no noise ahead of a drip.
+  Wind has under 3 dB more error at the join than elsewhere, but a tone can have more, as above.
+  These are measurements, and nobody has judged it by ear.
+- Drips and thumps get short windows, and steady noise seldom does. A channel stays silent away from
+  its own sounds.
 - Damage to several bytes is left to a CRC-32, which misses about one case in four billion.
