@@ -2,6 +2,7 @@
 
 import ambience { BitRate, Clip, Sound }
 import math { tau }
+import random { Rng }
 
 const sample_rate = 48_000
 
@@ -56,6 +57,49 @@ pub fn Recording.measure(self, bit_rate: BitRate) -> (Size, List<Errors>) {
   })
 
   (file.size, errors)
+}
+
+// Returns a steady tone for each channel, of any pitch and level, with or without overtones.
+pub fn draw_recording(longest: Size, edit rng: Rng) -> Recording {
+  var length = rng.between(16_384, longest)
+
+  // The last two frames are smallest if the length is just over a multiple of 1,024.
+  if rng.below(2) == 0 { length -= length % 1024 - rng.below([2, 200][rng.below(2)]) }
+  tones = List.filled_by(1 + rng.below(2), _ => {
+    // Half of the pitches are spread evenly over the octaves, and half over the hertz.
+    highest = F64(length / 2 - 1)
+    cycles = [highest.pow(rng.float()), highest * rng.float()][rng.below(2)]
+    Tone {
+      cycles: cycles.ceil().to_int_clamped(1, length),
+      harmonics: [1, 1, 4, 2 + rng.below(20)][rng.below(4)],
+      level: [12_000.0, 16_000.0 * 0.001.pow(rng.float())][rng.below(2)],
+      phase: [0.0, rng.float()][rng.below(2)],
+    }
+  })
+
+  Recording { length, tones }
+}
+
+// Favours the low rates, which have no bits to spare.
+pub fn draw_bit_rate(edit rng: Rng) -> BitRate { rng.between(12, [12, 20, 64][rng.below(3)]) }
+
+// How many decibels more error a recording has near its join than elsewhere, in its worst channel.
+// A channel counts under `at_finest` if it's over 3 dB, and a higher rate would gain nothing there.
+pub data Excess { avoidable: F64 = 0.0, at_finest: F64 = 0.0 }
+
+// If the bit rate is too low, this takes the lowest that isn't.
+pub fn Recording.excess(self, bit_rate: BitRate) -> Excess {
+  (_, errors) = @measure(bit_rate) catch e { @measure(e.needed) }
+  var excess = Excess {}
+  for channel, found in errors {
+    if found.excess() > 3.0 and found.near_join < @measure(0xffff).1[channel].near_join + 0.1 {
+      excess.at_finest = max(excess.at_finest, found.excess())
+    } else {
+      excess.avoidable = max(excess.avoidable, found.excess())
+    }
+  }
+
+  excess
 }
 
 // Returns the highest mean of 1,024 squares in a row, in decibels.

@@ -1,5 +1,6 @@
 // A hum or a whistle hides no error, so it shows whether the join is coded as well as the rest.
 
+import random
 import ../examples/tones { Recording, Tone }
 
 // Each has a length, cycles, harmonics and a bit rate, then the most bytes that it may take, and
@@ -29,4 +30,12 @@ test "nor does either of two tones in stereo" {
 test "a tone in a whole number of frames is even and close" {
   (_, errors) = Recording { length: 28_672, tones: [Tone { cycles: 140 }] }.measure(12)
   expect errors[0].excess().abs() <= 1.0 and errors[0].whole <= -38.0
+}
+
+// test/many_tones.sh draws thousands more, and longer ones.
+test "any steady tone has at most 3 dB more error near the join than elsewhere" {
+  set_time_limit(120s)
+  var rng = random.new(each(0..100))
+  recording = tones.draw_recording(20_000, edit rng)
+  expect recording.excess(tones.draw_bit_rate(edit rng)).avoidable <= 3.0
 }
