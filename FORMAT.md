@@ -2,10 +2,13 @@
 
 Numbers are little-endian, and lengths count the samples of one channel.
 
+There are two formats. `AMB2` lets a frame have a boost, which gives it more bits than its
+neighbours. A file in which no frame has one is written as `AMB1`.
+
 | Offset | Bytes | Field |
 |-|-|-|
-| 0 | 4 | `AMB1` |
-| 4 | 4 | CRC-32 of everything after this field |
+| 0 | 4 | `AMB1` or `AMB2` |
+| 4 | 4 | CRC-32 of everything after this field. In `AMB2` every bit is inverted, so that one changed byte can't turn one format into the other |
 | 8 | 8 | The file's size |
 | 16 | 4 | The loop's length, from 1 |
 | 20 | 4 | Sample rate, from 1 |
@@ -18,7 +21,15 @@ A loop has one frame for each 1,024 samples, rounded up. The last two frames sha
 evenly, and the last one gets the odd sample.
 
 The index has a record for each group of 32 frames: 8 bytes for the offset of the group's first
-frame, and then 2 bytes for the size of each of its frames.
+frame, and then 2 bytes for each of its frames. Their low 12 bits are the frame's size, and their
+high 4 are its boost. In `AMB1`, a boost other than 0 is refused.
+
+A frame's cutoff is the header's, less 64 for each step that its boost gives, but no lower than
+-4096. A step is 3 dB.
+
+| Boost | 0 | 1 | 2 | 3 | 4 | 5 | 6 | 7 | 8 | 9 | 10 | 11 | 12 | 13 | 14 | 15 |
+|-|-|-|-|-|-|-|-|-|-|-|-|-|-|-|-|-|
+| Steps | 0 | 1 | 2 | 3 | 4 | 6 | 8 | 10 | 13 | 16 | 20 | 25 | 31 | 38 | 45 | 53 |
 
 ## A frame
 
@@ -33,7 +44,8 @@ Bits are packed lowest first, and padded with zeros to a whole byte.
       gamma code.
    2. For each band that isn't silent: its fine energy, its share of noise, and its shape's index.
 
-The widths of those three fields aren't stored. They follow from the energies and the cutoff, by
-codec/masking.stet and codec/quantiser.stet, and may all be zero. The bands are in codec/bands.stet.
+The widths of those three fields aren't stored. They follow from the energies and the frame's
+cutoff, by codec/masking.stet and codec/quantiser.stet, and may all be zero. The bands are in
+codec/bands.stet.
 
 A block is refused if 2^energy, summed over its bands and channels, is more than 2^43.

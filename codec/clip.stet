@@ -5,11 +5,25 @@ import ./decoder
 import ./frames { Settings }
 import ./lapped { Frame }
 import ./layout { FrameLayout, Length }
-import ./masking { Cutoff }
+import ./masking { Boost, Cutoff }
 import ./reader { Reader }
 import ./sound { Channels, SampleRate }
 
-const magic = "AMB1"
+// The second format lets a frame have a boost. A file that has none is written in the first.
+//
+// The checksum doesn't cover the magic. So the second format stores it inverted, and a file whose
+// magic has changed to the other one is still refused.
+table Format | magic: Str | checksum_mask: u32 {
+  first      | "AMB1"     | 0
+  second     | "AMB2"     | 0xffff_ffff
+}
+
+const version_at = 3
+
+// This is only a guess until the seal has been checked.
+fn format_of(bytes: [u8]) -> Format {
+  if bytes.size > version_at and bytes[version_at] == '2' { :second } else { :first }
+}
 
 // Where the header's fields are. The checksum covers everything from size_at on.
 const checksum_at = 4
@@ -20,9 +34,13 @@ const cutoff_at = 24
 const channels_at = 26
 const header_size = 27
 
-// The index has an offset for each group of frames, and a size for each frame.
+// The index has an offset for each group of frames, and an entry for each frame, which has its size
+// in the low bits and its boost above them.
 const group_frames = 32
 const group_size = 8 + 2 * group_frames
+const size_bits = 12
+
+type StoredSize = u16 where it < 1 << size_bits
 
 // No loop has more frames than this, and no list has more bytes.
 const max_frames = layout.frame_count(0xffff_ffff)
@@ -57,8 +75,8 @@ pub fn overhead(length: Length) -> Int {
   header_size + 8 * count.ceil_div(group_frames) + 2 * count
 }
 
-// Some encoded frames, end to end.
-pub data Run { bytes: List<u8> = [], sizes: List<u16> = [] }
+// Some encoded frames that have the same boost, end to end.
+pub data Run { boost: Boost = 0, bytes: List<u8> = [], sizes: List<StoredSize> = [] }
 
 pub fn Run.add(edit self, frame: [u8]) {
   @bytes.extend(frame)
@@ -81,31 +99,32 @@ pub fn pack(length: Length, settings: Settings, runs: [Run]) -> List<u8> {
     var start = file.size
     for size in run.sizes {
       if frame % group_frames == 0 { file.store_le64(group_at(frame), u64(start)) }
-      file.store_le16(size_place(frame), size)
+      file.store_le16(entry_at(frame), size | (u16(run.boost) << size_bits))
       (frame, start) = (frame + 1, start + size)
     }
 
     file.extend(run.bytes)
   }
 
-  write_header(edit file, length, settings)
+  format: Format = if runs.any(run => run.boost > 0) { :second } else { :first }
+  write_header(edit file, format, length, settings)
   file
 }
 
-fn write_header(edit file: [u8], length: Length, settings: Settings) {
+fn write_header(edit file: [u8], format: Format, length: Length, settings: Settings) {
   require file.size >= header_size
 
   claim describes(file, length, settings.sample_rate, settings.channels)
   claim has_cutoff(file, settings.cutoff)
   claim is_sealed(file)
 
-  file[..checksum_at].copy_from(magic)
+  file[..checksum_at].copy_from(format.magic)
   file.store_le64(size_at, u64(file.size))
   file.store_le32(length_at, u32(length))
   file.store_le32(sample_rate_at, u32(settings.sample_rate))
   file.store_le16(cutoff_at, u16.wrap(settings.cutoff))
   file[channels_at] = u8(settings.channels)
-  file.store_le32(checksum_at, crc.crc32(0, file[size_at..]))
+  file.store_le32(checksum_at, crc.crc32(0, file[size_at..]) ^ format.checksum_mask)
 }
 
 // Whether a file's header says this of its loop.
@@ -131,7 +150,7 @@ pub type Clip { bytes: [u8], pub readonly length: Length, reader: Reader }
 
 // Where the index says that a frame starts.
 spec fn start_of(bytes: [u8], frame: Int) -> Int {
-  require bytes.size <= max_size, 0 <= frame < max_frames, size_place(frame) + 2 <= bytes.size
+  require bytes.size <= max_size, 0 <= frame < max_frames, entry_at(frame) + 2 <= bytes.size
 
   claim result >= 0
 
@@ -146,12 +165,13 @@ spec fn start_of(bytes: [u8], frame: Int) -> Int {
 spec fn is_playable(bytes: [u8], length: Length, reader: Reader, frame: Int) -> Bool {
   bytes.size <= max_size
     and 0 <= frame < layout.frame_count(length)
-    and size_place(frame) + 2 <= bytes.size
+    and entry_at(frame) + 2 <= bytes.size
     and start_of(bytes, frame) + stored_size(bytes, frame) <= bytes.size
     and reader.accepts(
       bytes[start_of(bytes, frame)..],
       stored_size(bytes, frame),
       layout.size_of_frame(length, frame),
+      boost_of(bytes, frame),
     )
 }
 
@@ -189,9 +209,10 @@ pub fn Clip.open(bytes: [u8]) -> Clip fails Damaged {
 // Whether a file has the size and the checksum that it was written with.
 pub spec fn is_sealed(bytes: [u8]) -> Bool {
   bytes.size >= header_size
-    and bytes[..checksum_at] == magic.bytes
+    and bytes[..checksum_at] == format_of(bytes).magic.bytes
     and bytes.load_le64(size_at) == bytes.size
-    and bytes.load_le32(checksum_at) == crc.crc32_of(0, bytes[size_at..])
+    and bytes.load_le32(checksum_at)
+      == crc.crc32_of(0, bytes[size_at..]) ^ format_of(bytes).checksum_mask
 }
 
 pub proof fn a_cut_breaks_the_seal(bytes: [u8], size: Int) {
@@ -205,18 +226,27 @@ pub proof fn a_changed_byte_breaks_the_seal(bytes: [u8], at: Int, byte: u8) {
 
   claim not is_sealed(bytes.with_item_at(at, byte))
 
+  spec changed = bytes.with_item_at(at, byte)
   if at >= size_at {
+    prove format_of(changed) == format_of(bytes)
+    prove changed[size_at..] == bytes[size_at..].with_item_at(at - size_at, byte)
+    prove changed.load_le32(checksum_at) == bytes.load_le32(checksum_at)
     crc.crc32_shows_change(0, bytes[size_at..], at - size_at, byte)
+  } else {
+    prove changed[size_at..] == bytes[size_at..]
   }
 }
 
 fn check_seal(bytes: [u8]) fails Damaged {
   claim succeeds == is_sealed(bytes)
 
-  if not magic.starts_with(bytes.first_items(magic.size)) { fail :wrong_format }
+  format = format_of(bytes)
+  if not format.magic.starts_with(bytes.first_items(checksum_at)) { fail :wrong_format }
   if bytes.size < header_size or u64(bytes.size) < bytes.load_le64(size_at) { fail :truncated }
   if u64(bytes.size) > bytes.load_le64(size_at) { fail :trailing_bytes }
-  if bytes.load_le32(checksum_at) != crc.crc32(0, bytes[size_at..]) { fail :bad_checksum }
+  if bytes.load_le32(checksum_at) != crc.crc32(0, bytes[size_at..]) ^ format.checksum_mask {
+    fail :bad_checksum
+  }
 }
 
 fn check_frames(bytes: [u8], length: Length, reader: Reader) fails Damaged {
@@ -234,8 +264,9 @@ fn check_frames(bytes: [u8], length: Length, reader: Reader) fails Damaged {
     is_in_place = frame % group_frames != 0 or bytes.load_le64(group_at(frame)) == u64(start)
     end = start + stored_size(bytes, frame)
     if not is_in_place or end > bytes.size { fail :bad_frame(frame) }
-    size = layout.size_of_frame(length, frame)
-    if not reader.accepts(bytes[start..], stored_size(bytes, frame), size) {
+    (size, boost) = (layout.size_of_frame(length, frame), boost_of(bytes, frame))
+    if boost > 0 and format_of(bytes) == :first { fail :bad_frame(frame) }
+    if not reader.accepts(bytes[start..], stored_size(bytes, frame), size, boost) {
       fail :bad_frame(frame)
     }
 
@@ -245,25 +276,31 @@ fn check_frames(bytes: [u8], length: Length, reader: Reader) fails Damaged {
   if start < bytes.size { fail :trailing_bytes }
 }
 
-fn size_place(frame: FrameNumber) -> Int { group_at(frame) + 8 + 2 * (frame % group_frames) }
+fn entry_at(frame: FrameNumber) -> Int { group_at(frame) + 8 + 2 * (frame % group_frames) }
 
 fn stored_size(bytes: [u8], frame: FrameNumber) -> u16 {
-  require size_place(frame) + 2 <= bytes.size
+  require entry_at(frame) + 2 <= bytes.size
 
-  bytes.load_le16(size_place(frame))
+  bytes.load_le16(entry_at(frame)) % (1 << size_bits)
+}
+
+fn boost_of(bytes: [u8], frame: FrameNumber) -> Boost {
+  require entry_at(frame) + 2 <= bytes.size
+
+  bytes.load_le16(entry_at(frame)) >> size_bits
 }
 
 fn find_start(bytes: [u8], frame: Int) -> Int {
-  require 0 <= frame < max_frames, size_place(frame) + 2 <= bytes.size
+  require 0 <= frame < max_frames, entry_at(frame) + 2 <= bytes.size
 
   claim result == start_of(bytes, frame)
 
   var start = Int(bytes.load_le64(group_at(frame)))
-  sizes = bytes[group_at(frame) + 8..size_place(frame)]
-  for at in 0..sizes.size / 2 {
+  entries = bytes[group_at(frame) + 8..entry_at(frame)]
+  for at in 0..entries.size / 2 {
     invariant start == start_of(bytes, frame - frame % group_frames + at)
 
-    start += sizes.load_le16(2 * at)
+    start += entries.load_le16(2 * at) % (1 << size_bits)
   }
 
   start
@@ -286,8 +323,9 @@ fn decode_frame(clip: Clip, frame: Int, edit out: Frame) fails frames.Malformed 
   claim never fails
 
   start = find_start(clip.bytes, frame)
+  (stored, boost) = (stored_size(clip.bytes, frame), boost_of(clip.bytes, frame))
 
   // The checksum is in the seed, so that two loops that play together don't share their noise.
   seed = (u64(clip.bytes.load_le32(checksum_at)) << 32) +% (u64(frame) << 16)
-  decoder.decode(clip.reader, clip.bytes[start..], stored_size(clip.bytes, frame), seed, edit out)
+  decoder.decode(clip.reader, clip.bytes[start..], stored, boost, seed, edit out)
 }

@@ -10,16 +10,18 @@ fn pack_frames(length: Length, with_settings: Settings, encoded: [List<u8>]) -> 
 }
 
 // Returns a file whose frames are silent, except that the last has one coefficient.
-fn sample_file(length: Length) -> List<u8> {
+fn sample_file(length: Length, boost: Boost = 0) -> List<u8> {
   count = layout.frame_count(length)
-  encoded = List.filled_by(count, index => {
+  runs = List.filled_by(count, index => {
     var frame =
       Frame.silent(FrameLayout { size: layout.size_of_frame(length, index), window: :long }, 1)
     if index == count - 1 { frame.values[0][0] = 1 << 20 }
-    frames.encode(frame, settings)
+    var run = Run { boost }
+    run.add(frames.encode(frame, settings.boosted(boost)))
+    run
   })
 
-  pack_frames(length, settings, encoded)
+  pack(length, settings, runs)
 }
 
 fn resealed(take file: List<u8>) -> List<u8> {
@@ -36,9 +38,17 @@ test "the header and index, worked by hand" {
   expect file[27..] == [37, 0, 0, 0, 0, 0, 0, 0, 1, 0, 0b1110]
 }
 
+test "a boost takes the second format, worked by hand" {
+  file = pack(3, settings, [Run { boost: 5, bytes: [0b1110], sizes: [1] }])
+  expect file[..4] == "AMB2".bytes
+  expect file.load_le32(4) == ~crc.crc32(0, file[8..])
+  expect file[8..35] == pack_frames(3, settings, [[0b1110]])[8..35]
+  expect file[35..] == [1, 0x50, 0b1110]
+}
+
 test "each frame is found, in any group of the index" {
   count = each(1, 32, 33, 70)
-  file = sample_file(1024 * count - 5)
+  file = sample_file(1024 * count - 5, each(0, masking.max_boost))
   clip = Clip.open(file)
   expect clip.length == 1024 * count - 5 and clip.sample_rate() == 44_100 and clip.channels() == 1
   for frame in 0..count {
@@ -47,19 +57,34 @@ test "each frame is found, in any group of the index" {
 }
 
 test "a file that's cut short anywhere, or has grown, is refused" {
-  file = sample_file(3000)
+  file = sample_file(3000, each(0, 1))
   for size in 0..file.size { expect Clip.open(file[..size]) fails :truncated }
   expect Clip.open(file + [0]) fails :trailing_bytes
   expect Clip.open("RIFF") fails :wrong_format
 }
 
 test "a file with any bit flipped is refused" {
-  var file = sample_file(3000)
+  var file = sample_file(3000, each(0, 1))
   for bit in 0..8 * file.size {
     file[bit / 8] ^= u8(1) << (bit % 8)
     expect Clip.open(file) fails _
     file[bit / 8] ^= u8(1) << (bit % 8)
   }
+}
+
+test "a file whose magic has changed to the other format's is refused" {
+  (boost, other) = each((0, "AMB2"), (1, "AMB1"))
+  var file = sample_file(3000, boost)
+  file[..4].copy_from(other)
+  expect Clip.open(file) fails :bad_checksum
+  file[..4].copy_from("AMB3")
+  expect Clip.open(file) fails :wrong_format
+}
+
+test "the first format has no boosts" {
+  var file = sample_file(3000, 1)
+  file[..4].copy_from("AMB1")
+  expect Clip.open(resealed(file)) fails :bad_frame(0)
 }
 
 fn forged(at: Int, bytes: [u8]) -> List<u8> {

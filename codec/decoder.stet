@@ -7,6 +7,7 @@ import cpu/simd512
 import ./frames { Malformed }
 import ./lapped { Frame }
 import ./layout { frame_size }
+import ./masking { Boost }
 import ./pyramid { max_width }
 import ./quantiser { FineBits, Height, NoiseBits, all_noise }
 import ./reader { Contents, Reader }
@@ -17,19 +18,19 @@ import ./stereo
 
 // Fills a silent frame from the first `stored` of some bytes. The same seed always gives the same
 // noise.
-pub fn decode(reader: Reader, bytes: [u8], stored: u16, seed: u64, edit frame: Frame)
+pub fn decode(reader: Reader, bytes: [u8], stored: u16, boost: Boost, seed: u64, edit frame: Frame)
     fails Malformed {
   require stored <= bytes.size
 
-  claim succeeds == reader.accepts(bytes, stored, old frame.layout.size)
+  claim succeeds == reader.accepts(bytes, stored, old frame.layout.size, boost)
 
   if frame.layout.size < frame_size {
-    frame = frames.decode(bytes[..stored], frame.layout.size, reader.settings, seed)
+    frame = frames.decode(bytes[..stored], frame.layout.size, reader.settings.boosted(boost), seed)
     return
   }
 
   var contents = Contents {}, numbers: Numbers = [[0; lanes]; max_width]
-  reader.read(bytes, stored, edit contents)
+  reader.read(bytes, stored, boost, edit contents)
   frame.layout.window = contents.window
   places = slots.places_of(contents.window, frame.channels)
 

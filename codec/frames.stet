@@ -8,7 +8,7 @@ import cursor/low_bits { Reader, Writer }
 import ./bands { Bands, max_bands }
 import ./lapped { Frame }
 import ./layout { FrameLayout, FrameSize, Window, frame_size, max_blocks }
-import ./masking { Cutoff, Energy, Priority }
+import ./masking { Boost, Cutoff, Energy, Priority }
 import ./pyramid { Width }
 import ./quantiser { CodedBand, Detail, Plan }
 import ./sound { Channels, SampleRate, max_channels }
@@ -16,6 +16,10 @@ import ./stereo
 
 // What all of a loop's frames share.
 pub data Settings { sample_rate: SampleRate, channels: Channels, cutoff: Cutoff }
+
+pub fn Settings.boosted(self, boost: Boost) -> Settings {
+  Settings { ..self, cutoff: masking.boosted(@cutoff, boost) }
+}
 
 // The bits aren't a frame that the encoder could have written.
 pub data Malformed {}

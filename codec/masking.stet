@@ -133,6 +133,16 @@ pub type Cutoff = Int where lowest_cutoff <= it <= highest_cutoff
 pub const lowest_cutoff = -4096
 pub const highest_cutoff = 4096
 
+// A boost lowers one frame's cutoff by some steps of 3 dB, so that it's coded more finely. Even the
+// largest leaves the highest cutoff above every band, so a loop that fits can fit with any boosts.
+const boost_steps: [u8; 16] = [0, 1, 2, 3, 4, 6, 8, 10, 13, 16, 20, 25, 31, 38, 45, 53]
+pub const max_boost = boost_steps.size - 1
+pub type Boost = Int where 0 <= it <= max_boost
+
+pub fn boosted(cutoff: Cutoff, boost: Boost) -> Cutoff {
+  max(cutoff - Int(boost_steps[boost]) * log_steps, lowest_cutoff)
+}
+
 // Returns the bits that a band deserves. One more for each coefficient lowers its error by 6 dB.
 pub fn deserved_bits(width: Width, priority: Priority, cutoff: Cutoff) -> Size {
   width * max(Int(priority) - cutoff, 0) / (2 * log_steps)

@@ -18,13 +18,28 @@ test "an equally loud band matters less in the treble, and least where it can't 
   expect deserved_bits(64, even[40], even[30] - 10 * log_steps) == 0
 }
 
-test "no band deserves bits at the highest cutoff" (
+test "no band deserves bits at the highest cutoff, whatever its boost" (
   energies: [Energy; max_bands],
   sample_rate: SampleRate,
+  boost: Boost,
 ) {
   for priority in priorities(Bands(1024, :long), energies, sample_rate)[..max_bands] {
-    expect deserved_bits(64, priority, highest_cutoff) == 0
+    expect deserved_bits(64, priority, boosted(highest_cutoff, boost)) == 0
   }
+}
+
+test "nor does the loudest band that there can be" {
+  var energies: [Energy; max_bands] = [0; max_bands]
+  energies[0] = max_energy
+  priority = priorities(Bands(1, :long), energies, 1)[0]
+  expect deserved_bits(64, priority, boosted(highest_cutoff, max_boost)) == 0
+}
+
+test boosted {
+  100, 0    => 100
+  100, 1    => 36
+  100, 15   => -3292
+  -4000, 15 => -4096
 }
 
 test deserved_bits {

@@ -5,7 +5,7 @@ import cursor/low_bits
 import ./bands { BandCount }
 import ./frames { Malformed, Settings, max_low_width }
 import ./layout { FrameSize, Window, frame_size }
-import ./masking { Energies, Energy, max_energy, padded_bands }
+import ./masking { Boost, Energies, Energy, max_energy, padded_bands }
 import ./rows { Row, lanes }
 import ./slots { Hearings, all_fields, max_slots }
 import ./sound { max_channels }
@@ -26,14 +26,14 @@ pub fn Reader.new(settings: Settings) -> Reader {
 }
 
 // Whether a frame of any size is well formed. It's the first `stored` of some bytes.
-pub fn Reader.accepts(self, bytes: [u8], stored: u16, size: FrameSize) -> Bool {
+pub fn Reader.accepts(self, bytes: [u8], stored: u16, size: FrameSize, boost: Boost) -> Bool {
   require stored <= bytes.size
 
   if size == frame_size {
     var contents = Contents {}
-    @read(bytes, stored, edit contents) catch _ { return false }
+    @read(bytes, stored, boost, edit contents) catch _ { return false }
   } else {
-    _ = frames.parse(bytes[..stored], size, @settings) catch _ { return false }
+    _ = frames.parse(bytes[..stored], size, @settings.boosted(boost)) catch _ { return false }
   }
 
   true
@@ -41,9 +41,10 @@ pub fn Reader.accepts(self, bytes: [u8], stored: u16, size: FrameSize) -> Bool {
 
 // Reads a full frame into empty contents. It may look beyond the frame's `stored` bytes, which
 // saves a test on each read, but then the frame is refused.
-pub simd fn Reader.read(self, bytes: [u8], stored: u16, edit contents: Contents) fails Malformed {
+pub simd fn Reader.read(self, bytes: [u8], stored: u16, boost: Boost, edit contents: Contents)
+    fails Malformed {
   simd512.enable()
-  channels = @settings.channels
+  Settings { channels, cutoff, .. } = @settings.boosted(boost)
   first = low_bits.peek_at(bytes, 0)
   contents.window = if first & 1 == 0 { :long } else { :short }
   contents.is_coupled = channels == 2 and first & 2 != 0
@@ -58,8 +59,7 @@ pub simd fn Reader.read(self, bytes: [u8], stored: u16, edit contents: Contents)
       edit energies = by_channel[channel]
       position =
         read_energies(bytes, position, blocks.bands, block == 0, edit energies, edit is_loud)
-      choices =
-        blocks.choose_fields(@hearings.priorities(contents.window, energies), @settings.cutoff)
+      choices = blocks.choose_fields(@hearings.priorities(contents.window, energies), cutoff)
       var slot = block * channels + channel
       for at in 0..blocks.bands {
         invariant slot == block * channels + channel + at * blocks.count * channels

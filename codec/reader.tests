@@ -5,7 +5,7 @@ import ./layout { FrameLayout }
 const no_details = Settings { sample_rate: 48_000, channels: 2, cutoff: masking.highest_cutoff }
 
 fn is_accepted(bytes: [u8], stored: Size, settings: Settings) -> Bool {
-  Reader(settings).accepts(bytes, u16(stored), frame_size)
+  Reader(settings).accepts(bytes, u16(stored), frame_size, 0)
 }
 
 fn expect_same_verdict(bytes: [u8], stored: Size, settings: Settings) {

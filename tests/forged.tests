@@ -71,16 +71,19 @@ fn forged_frame(shape: FrameLayout, settings: Settings, edit rng: Rng) -> List<u
   writer.finish()
 }
 
-fn forged_file(length: Int, settings: Settings, edit rng: Rng) -> List<u8> {
-  var run = Run {}
-  for frame in 0..layout.frame_count(length) {
-    size = layout.size_of_frame(length, frame)
-    run.add(
-      forged_frame(FrameLayout { size, window: Window.all[rng.below(2)] }, settings, edit rng)
-    )
-  }
+fn forged_file(length: Int, settings: Settings, has_boosts: Bool, edit rng: Rng) -> List<u8> {
+  runs = List.filled_by(layout.frame_count(length), frame => {
+    shape = FrameLayout {
+      size: layout.size_of_frame(length, frame),
+      window: Window.all[rng.below(2)],
+    }
 
-  clip.pack(length, settings, [run])
+    var run = Run { boost: if has_boosts { any_below(masking.max_boost + 1, edit rng) } else { 0 } }
+    run.add(forged_frame(shape, settings.boosted(run.boost), edit rng))
+    run
+  })
+
+  clip.pack(length, settings, runs)
 }
 
 // codec/lapped.tests tries the transforms on blocks of this norm.
@@ -101,6 +104,7 @@ fn expect_to_play(file: [u8]) {
 
 test "the loudest files play, and stay within the transform's limit" (
   channels: Channels,
+  has_boosts: Bool,
   seed: Int,
 ) {
   set_time_limit(120s)
@@ -109,10 +113,14 @@ test "the loudest files play, and stay within the transform's limit" (
   cutoff =
     [masking.lowest_cutoff, masking.highest_cutoff, rng.between(-500, 800)][min(rng.below(5), 2)]
   length = 1 + rng.below([20, 1100, 5200, 5200][rng.below(4)])
-  expect_to_play(forged_file(length, Settings { sample_rate, channels, cutoff }, edit rng))
+  expect_to_play(
+    forged_file(length, Settings { sample_rate, channels, cutoff }, has_boosts, edit rng)
+  )
 }
 
 test "so does one whose short blocks have different numbers of bands" {
   var rng = random.new(each(0..4))
-  expect_to_play(forged_file(10, Settings { sample_rate: 1, channels: 1, cutoff: -447 }, edit rng))
+  expect_to_play(
+    forged_file(10, Settings { sample_rate: 1, channels: 1, cutoff: -447 }, false, edit rng)
+  )
 }

@@ -1,7 +1,7 @@
 // The masking model and the quantiser's tables are part of the file format, so tuning one would
 // make old files unplayable, or change their sound. If this fails, the format needs a new magic.
 
-import ambience { Clip }
+import ambience { Clip, Player }
 import crc
 
 // These were all written, and their samples summed, by the codec from before it was tuned.
@@ -26,4 +26,29 @@ test contents_of {
   "market_dense" => (5121, 8000, 1, 0x853a_aefc)
   "rain_96k"     => (6000, 96_000, 2, 0x5436_8c49)
   "tiny"         => (9, 48_000, 1, 0x7a5b_3fb3)
+}
+
+test "a saved file gives those samples from any starting point" {
+  (_, file) = saved[each(0..saved.size)]
+  clip = Clip.open(file)
+  pass = ambience.decode(clip)
+  var buffer = List.filled(600 * clip.channels(), i16(0))
+  for start in 0..clip.length by 1 + clip.length / 23 {
+    var player = Player(clip, start)
+    player.play(edit buffer)
+    expect buffer
+      == List.filled_by(buffer.size, at => pass[(start * clip.channels() + at) % pass.size])
+  }
+}
+
+test "a saved file is refused if it's cut, or a byte of its header or index has any other value" {
+  var file = copy saved[each(0..saved.size)].1
+  expect Clip.open(file[..file.size - 1]) fails :truncated
+  for at in 0..37 {
+    for change in 1..=255 {
+      file[at] ^= u8(change)
+      expect Clip.open(file) fails _
+      file[at] ^= u8(change)
+    }
+  }
 }

@@ -5,8 +5,6 @@ import ./frames { Settings }
 import ./lapped
 import ./layout { Length }
 
-const magic = "AMB1"
-
 // Where the header's fields are. The checksum covers everything from size_at on.
 const checksum_at = 4
 const size_at = 8
@@ -16,7 +14,7 @@ const cutoff_at = 24
 const channels_at = 26
 const header_size = 27
 
-// The index has an offset for each group of frames, and a size for each frame.
+// The index has an offset for each group of frames, and a size and a boost for each frame.
 const group_frames = 32
 const group_size = 8 + 2 * group_frames
 
@@ -37,7 +35,7 @@ pub fn pack(length: Length, settings: Settings, encoded: [List<u8>]) -> List<u8>
     file.extend(bytes)
   }
 
-  file[..checksum_at].copy_from(magic)
+  file[..checksum_at].copy_from("AMB1")
   file.store_le64(size_at, u64(file.size))
   file.store_le32(length_at, u32(length))
   file.store_le32(sample_rate_at, u32(settings.sample_rate))
@@ -60,9 +58,15 @@ pub fn decode(file: [u8]) -> List<i16> fails frames.Malformed {
 
   var start = overhead(length), folded = List<lapped.Frame>(), samples = List<i16>()
   for index in 0..layout.frame_count(length) {
-    end = start + file.load_le16(group_at(index) + 8 + 2 * (index % group_frames))
+    entry = Int(file.load_le16(group_at(index) + 8 + 2 * (index % group_frames)))
+    (end, boost) = (start + entry % 4096, entry / 4096)
     seed = (u64(file.load_le32(checksum_at)) << 32) +% (u64(index) << 16)
-    var frame = frames.decode(file[start..end], layout.size_of_frame(length, index), settings, seed)
+    var frame = frames.decode(
+      file[start..end],
+      layout.size_of_frame(length, index),
+      settings.boosted(boost),
+      seed,
+    )
     frame.transform_blocks()
     folded.push(frame)
     start = end

@@ -16,6 +16,10 @@ import ./stereo
 // What all of a loop's frames share.
 pub data Settings { sample_rate: SampleRate, channels: Channels, cutoff: Cutoff }
 
+pub fn Settings.boosted(self, boost: Int) -> Settings {
+  Settings { ..self, cutoff: masking.boosted(@cutoff, boost) }
+}
+
 // The bits aren't a frame that the encoder could have written.
 pub data Malformed {}
 

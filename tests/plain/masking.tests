@@ -62,6 +62,14 @@ pub type Cutoff = Int where lowest_cutoff <= it <= highest_cutoff
 pub const lowest_cutoff = -4096
 pub const highest_cutoff = 4096
 
+// A boost lowers one frame's cutoff by some steps of 3 dB.
+const boost_steps = [0, 1, 2, 3, 4, 6, 8, 10, 13, 16, 20, 25, 31, 38, 45, 53]
+pub const max_boost = 15
+
+pub fn boosted(cutoff: Cutoff, boost: Int) -> Cutoff {
+  max(cutoff - boost_steps[boost] * log_steps, lowest_cutoff)
+}
+
 // Returns the bits that a band deserves. One more for each coefficient lowers its error by 6 dB.
 pub fn deserved_bits(width: Width, priority: Priority, cutoff: Cutoff) -> Size {
   width * max(priority - cutoff, 0) / (2 * log_steps)
