@@ -8,6 +8,7 @@ import parallel
 import ./attacks
 import ./clip { Run }
 import ./frames { Demand, Settings }
+import ./lapped { Frame }
 import ./layout { Window, frame_size }
 import ./masking { Cutoff }
 import ./slots { Hearings }
@@ -38,45 +39,64 @@ pub fn encode(input: Sound, bit_rate: BitRate) -> List<u8> fails BitRateTooLow {
     clip.describes(result, input.samples.size / input.channels, input.sample_rate, input.channels)
   }
 
-  length = input.length()
-  windows = attacks.choose_windows(input)
-  hearings = Hearings(input.sample_rate)
-  Survey { fixed_bits, demands, couplings } = survey(input, windows, hearings)
+  found = survey(input)
   allowed = allowed_size(input, bit_rate)
-  if fixed_bits > 8 * allowed {
-    fail BitRateTooLow { needed: rate_for_size(input, fixed_bits.ceil_div(8)) }
+  if found.fixed_bits > 8 * allowed {
+    fail BitRateTooLow { needed: rate_for_size(input, found.fixed_bits.ceil_div(8)) }
   }
 
-  cutoff = lowest_cutoff_within(8 * allowed - fixed_bits, demands)
+  cutoff = lowest_cutoff_within(8 * allowed - found.fixed_bits, found.demands)
   settings = Settings { sample_rate: input.sample_rate, channels: input.channels, cutoff }
-  runs = in_jobs(windows.size, (first, end) => {
-    write(input, windows, couplings, hearings, settings, first, end)
-  })
-
-  file = clip.pack(length, settings, runs)
+  runs = parallel.map(found.jobs, job => write(input, found, settings, job))
+  file = clip.pack(input.length(), settings, runs)
   if file.size > allowed { panic("the frames are no larger than their survey foretold") }
   file
 }
 
-// Shares a loop's frames among the cores, in runs. A run also has to fold the frame before it.
-inline fn in_jobs<T>(frame_count: Size, job: pure fn(Int, Int) -> T) -> List<T> {
+// Some frames in a row, for one core to work on. Each frame near the join is a job by itself, which
+// has a place in the lists of those frames.
+data Job { first: Size, end: Size, place: Size? = none }
+
+// A job also has to fold the frame before it, so the others are longer.
+fn jobs_for(frame_count: Size) -> List<Job> {
+  start = min(layout.frames_after_join, frame_count)
+  end = max(frame_count - layout.frames_before_join, start)
   size = (frame_count / 32).clamp(4, 64)
-  parallel.filled_by(frame_count.ceil_div(size), at => {
-    job(at * size, min((at + 1) * size, frame_count))
-  })
+  var jobs = List<Job>()
+  for first in 0..start { jobs.push(Job { first, end: first + 1, place: first }) }
+  for first in start..end by size { jobs.push(Job { first, end: min(first + size, end) }) }
+  for first in end..frame_count {
+    jobs.push(Job { first, end: first + 1, place: start + first - end })
+  }
+
+  jobs
 }
 
-// The bits that a loop needs even if none of its demands is met, each demand with how often it's
-// made, and which of its full frames have their channels coupled.
-data Survey { fixed_bits: Int, demands: List<(Demand, Int)>, couplings: List<Bool> }
+// What the first pass finds.
+data Survey {
+  windows: List<Window>,
+  hearings: Hearings,
+  jobs: List<Job>,
+  fixed_bits: Int,                    // The loop needs these even if none of its demands is met.
+  couplings: List<Bool> = [],         // Whether each full frame has its channels coupled.
+  demands: List<(Demand, Int)> = [],  // Each has how often it's made.
+  near_frames: List<Frame> = [],
+}
 
-fn survey(input: Sound, windows: [Window], hearings: Hearings) -> Survey {
-  parts = in_jobs(windows.size, (first, end) => survey_part(input, windows, hearings, first, end))
-  var result = Survey { fixed_bits: 8 * clip.overhead(input.length()), demands: [], couplings: [] }
+fn survey(input: Sound) -> Survey {
+  var result = Survey {
+    windows: attacks.choose_windows(input),
+    hearings: Hearings(input.sample_rate),
+    jobs: jobs_for(layout.frame_count(input.length())),
+    fixed_bits: 8 * clip.overhead(input.length()),
+  }
+
+  parts = parallel.map(result.jobs, job => survey_part(input, result.windows, result.hearings, job))
   var counts = List<u32>()
   for part in take parts {
     result.fixed_bits += part.fixed_bits
     result.couplings.extend(part.couplings)
+    if part.near_frame is some(frame) { result.near_frames.push(frame) }
     for demand in part.odd_demands { result.demands.push((demand, 1)) }
     if not part.demands.is_empty() { counts.grow_to(writer.packed_demand_count, 0) }
     for demand in part.demands { counts[demand] += 1 }
@@ -94,14 +114,16 @@ data Part {
   demands: List<PackedDemand> = [],
   odd_demands: List<Demand> = [],
   couplings: List<Bool> = [],
+  near_frame: Box<Frame>? = none,
 }
 
-fn survey_part(input: Sound, windows: [Window], hearings: Hearings, first: Int, end: Int) -> Part {
+fn survey_part(input: Sound, windows: [Window], hearings: Hearings, job: Job) -> Part {
   var part = Part {}, surveyor = Surveyor(hearings)
   part.demands.reserve_exact(
-    windows[first..end].sum(window => slots.places_of(window, input.channels).count)
+    windows[job.first..job.end].sum(window => slots.places_of(window, input.channels).count)
   )
-  steady.analyse_each(input, windows, first, end, (_, edit frame) => {
+  steady.analyse_each(input, windows, job.first, job.end, (_, edit frame) => {
+    if job.place is not none { part.near_frame = Box.of(frame) }
     is_full = frame.layout.size == frame_size
     is_coupled = is_full and frame.channels == 2 and stereo.is_worth_coupling(frame)
     if is_coupled { stereo.exchange(edit frame) }
@@ -119,20 +141,12 @@ fn survey_part(input: Sound, windows: [Window], hearings: Hearings, first: Int, 
   part
 }
 
-fn write(
-  input: Sound,
-  windows: [Window],
-  couplings: [Bool],
-  hearings: Hearings,
-  settings: Settings,
-  first: Int,
-  end: Int,
-) -> Run {
-  var run = Run {}, output = Writer(hearings, settings.cutoff)
-  steady.analyse_each(input, windows, first, end, (index, edit frame) => {
-    if couplings[index] { stereo.exchange(edit frame) }
+fn write(input: Sound, found: Survey, settings: Settings, job: Job) -> Run {
+  var run = Run {}, output = Writer(found.hearings, settings.cutoff)
+  found.each_frame(input, job, (index, edit frame) => {
+    if found.couplings[index] { stereo.exchange(edit frame) }
     if frame.layout.size == frame_size {
-      output.encode(frame, couplings[index], edit run)
+      output.encode(frame, found.couplings[index], edit run)
     } else {
       run.add(frames.encode(frame, settings))
     }
@@ -140,6 +154,16 @@ fn write(
 
   run.bytes.shrink_to_fit()
   run
+}
+
+// The frames near the join are slow to transform, so the survey has kept their coefficients.
+inline fn Survey.each_frame(self, input: Sound, job: Job, visit: fn(Int, edit Frame)) {
+  if job.place is some(place) {
+    var frame = copy @near_frames[place]
+    visit(job.first, edit frame)
+  } else {
+    steady.analyse_each(input, @windows, job.first, job.end, visit)
+  }
 }
 
 // Whether a bit rate allows a file of some size. A loop counts as lasting at least a tenth of a

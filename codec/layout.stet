@@ -82,6 +82,12 @@ pub fn place_in_seam(length: Length, position: Int) -> Int {
   if position >= end { position - end } else { position + length - end }
 }
 
+// The frames near the join are the first two and the last four. They're all that overlap a loop's
+// first 1,024 samples or its last 2,048, and they include any of an odd size.
+pub const frames_after_join = 2
+pub const frames_before_join = 4
+pub const frames_near_join = frames_after_join + frames_before_join
+
 // A frame is one long block, or several short ones if it has a sudden sound.
 pub type Window = long | short
 
