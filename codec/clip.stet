@@ -83,6 +83,10 @@ pub fn Run.add(edit self, frame: [u8]) {
   @sizes.push(u16(frame.size))
 }
 
+pub fn packed_size(length: Length, runs: [Run]) -> Int {
+  overhead(length) + runs.sum(run => run.bytes.size)
+}
+
 // Returns the file that holds some runs of frames.
 pub fn pack(length: Length, settings: Settings, runs: [Run]) -> List<u8> {
   require runs.sum(run => run.sizes.size) == layout.frame_count(length)
@@ -93,7 +97,7 @@ pub fn pack(length: Length, settings: Settings, runs: [Run]) -> List<u8> {
   claim result.size == overhead(length) + runs.sum(run => run.bytes.size)
 
   var file = List<u8>(), frame = 0
-  file.reserve_exact(overhead(length) + runs.sum(run => run.bytes.size))
+  file.reserve_exact(packed_size(length, runs))
   file.grow_to(overhead(length), 0)
   for run in runs {
     var start = file.size
@@ -311,21 +315,35 @@ pub fn coefficients(clip: Clip, frame: Int) -> Frame {
 
   shape = FrameLayout { size: layout.size_of_frame(clip.length, frame), window: :long }
   var result = Frame.silent(shape, clip.channels())
-  decode_frame(clip, frame, edit result) catch _ { never }
+
+  // Playing never refuses a frame of a file that has opened.
+  decode_frame(clip.bytes, clip.reader, frame, edit result) catch _ { never }
   result
 }
 
-fn decode_frame(clip: Clip, frame: Int, edit out: Frame) fails frames.Malformed {
-  require 0 <= frame < layout.frame_count(clip.length)
-  proved require out.layout.size == layout.size_of_frame(clip.length, frame)
+// Does the same for a file that has just been packed, without the time that it takes to open it.
+pub fn packed_coefficients(bytes: [u8], length: Length, reader: Reader, frame: Int) -> Frame {
+  require 0 <= frame < layout.frame_count(length)
 
-  // Playing never refuses a frame of a file that has opened.
-  claim never fails
+  shape = FrameLayout { size: layout.size_of_frame(length, frame), window: :long }
+  var result = Frame.silent(shape, reader.settings.channels)
+  decode_frame(bytes, reader, frame, edit result) catch _ {
+    panic("an encoded frame is well formed")
+  }
 
-  start = find_start(clip.bytes, frame)
-  (stored, boost) = (stored_size(clip.bytes, frame), boost_of(clip.bytes, frame))
+  result
+}
 
-  // The checksum is in the seed, so that two loops that play together don't share their noise.
-  seed = (u64(clip.bytes.load_le32(checksum_at)) << 32) +% (u64(frame) << 16)
-  decoder.decode(clip.reader, clip.bytes[start..], stored, boost, seed, edit out)
+fn decode_frame(bytes: [u8], reader: Reader, frame: FrameNumber, edit out: Frame)
+    fails frames.Malformed {
+  start = find_start(bytes, frame)
+  (stored, boost) = (stored_size(bytes, frame), boost_of(bytes, frame))
+  decoder.decode(reader, bytes[start..], stored, boost, seed_of(bytes, frame), edit out)
+}
+
+// The checksum is in the seed, so that two loops that play together don't share their noise.
+pub fn seed_of(bytes: [u8], frame: FrameNumber) -> u64 {
+  require bytes.size >= header_size
+
+  (u64(bytes.load_le32(checksum_at)) << 32) +% (u64(frame) << 16)
 }

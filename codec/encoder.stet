@@ -3,11 +3,15 @@
 // The first pass finds what every band would cost at any cutoff, which needs only its energy. The
 // second codes the frames at the lowest cutoff that fits. One cutoff serves the whole loop, so its
 // quality is steady, and busy moments get more bits than calm ones.
+//
+// That gives a draft, which nearly always stands. But if join.stet finds that its join is coded
+// less well than the rest, the frames there are boosted and written again.
 
 import parallel
 import ./attacks
 import ./clip { Run }
 import ./frames { Demand, Settings }
+import ./join { Boosts, Judge }
 import ./lapped { Frame }
 import ./layout { Window, frame_size }
 import ./masking { Cutoff }
@@ -45,12 +49,37 @@ pub fn encode(input: Sound, bit_rate: BitRate) -> List<u8> fails BitRateTooLow {
     fail BitRateTooLow { needed: rate_for_size(input, found.fixed_bits.ceil_div(8)) }
   }
 
-  cutoff = lowest_cutoff_within(8 * allowed - found.fixed_bits, found.demands)
+  spare_bits = 8 * allowed - found.fixed_bits
+  var judge = Judge(input), draft = write_all(input, found, spare_bits, judge.boosts)
+  loop {
+    file = clip.pack(input.length(), draft.settings, draft.runs)
+    if file.size > allowed { panic("the frames are no larger than their survey foretold") }
+    if judge.accepts(file, draft.settings, found.near_frames) { return file }
+
+    // The survey allows for the worst padding, so a draft has some bytes to spare, and a long one
+    // has plenty. The other frames only have to change if those run out.
+    for at, job in found.jobs {
+      if job.place is not none {
+        draft.runs[at] = write(input, found, draft.settings, judge.boosts, job)
+      }
+    }
+
+    if clip.packed_size(input.length(), draft.runs) > allowed {
+      draft = write_all(input, found, spare_bits, judge.boosts)
+    }
+  }
+}
+
+// A loop's frames, with a run for each job.
+data Draft { settings: Settings, runs: List<Run> }
+
+fn write_all(input: Sound, found: Survey, spare_bits: Int, boosts: Boosts) -> Draft {
+  cutoff = lowest_cutoff_within(spare_bits, found, boosts)
   settings = Settings { sample_rate: input.sample_rate, channels: input.channels, cutoff }
-  runs = parallel.map(found.jobs, job => write(input, found, settings, job))
-  file = clip.pack(input.length(), settings, runs)
-  if file.size > allowed { panic("the frames are no larger than their survey foretold") }
-  file
+  Draft {
+    settings,
+    runs: parallel.map(found.jobs, job => write(input, found, settings, boosts, job)),
+  }
 }
 
 // Some frames in a row, for one core to work on. Each frame near the join is a job by itself, which
@@ -72,14 +101,18 @@ fn jobs_for(frame_count: Size) -> List<Job> {
   jobs
 }
 
+// Each demand, with how often it's made.
+type Demands = List<(Demand, Int)>
+
 // What the first pass finds.
 data Survey {
   windows: List<Window>,
   hearings: Hearings,
   jobs: List<Job>,
-  fixed_bits: Int,                    // The loop needs these even if none of its demands is met.
-  couplings: List<Bool> = [],         // Whether each full frame has its channels coupled.
-  demands: List<(Demand, Int)> = [],  // Each has how often it's made.
+  fixed_bits: Int,             // The loop needs these even if none of its demands is met.
+  couplings: List<Bool> = [],  // Whether each full frame has its channels coupled.
+  demands: Demands = [],       // These leave out the frames near the join.
+  near_demands: List<Demands> = [],
   near_frames: List<Frame> = [],
 }
 
@@ -96,10 +129,14 @@ fn survey(input: Sound) -> Survey {
   for part in take parts {
     result.fixed_bits += part.fixed_bits
     result.couplings.extend(part.couplings)
-    if part.near_frame is some(frame) { result.near_frames.push(frame) }
-    for demand in part.odd_demands { result.demands.push((demand, 1)) }
-    if not part.demands.is_empty() { counts.grow_to(writer.packed_demand_count, 0) }
-    for demand in part.demands { counts[demand] += 1 }
+    if part.near_frame is some(frame) {
+      demands = part.odd_demands + part.demands.map(demand => writer.unpack(demand))
+      result.near_demands.push(demands.map(demand => (demand, 1)))
+      result.near_frames.push(frame)
+    } else {
+      counts.grow_to(writer.packed_demand_count, 0)
+      for demand in part.demands { counts[demand] += 1 }
+    }
   }
 
   for demand, count in counts {
@@ -141,14 +178,16 @@ fn survey_part(input: Sound, windows: [Window], hearings: Hearings, job: Job) ->
   part
 }
 
-fn write(input: Sound, found: Survey, settings: Settings, job: Job) -> Run {
-  var run = Run {}, output = Writer(found.hearings, settings.cutoff)
+fn write(input: Sound, found: Survey, settings: Settings, boosts: Boosts, job: Job) -> Run {
+  var run = Run { boost: if job.place is some(place) { boosts[place] } else { 0 } }
+  boosted = settings.boosted(run.boost)
+  var output = Writer(found.hearings, boosted.cutoff)
   found.each_frame(input, job, (index, edit frame) => {
     if found.couplings[index] { stereo.exchange(edit frame) }
     if frame.layout.size == frame_size {
       output.encode(frame, found.couplings[index], edit run)
     } else {
-      run.add(frames.encode(frame, settings))
+      run.add(frames.encode(frame, boosted))
     }
   })
 
@@ -200,14 +239,23 @@ fn bits_to_meet(demands: [(Demand, Int)], cutoff: Cutoff) -> Int {
   demands.sum(((demand, count)) => count * demand.plan(cutoff).bits())
 }
 
-fn lowest_cutoff_within(bits: Int, demands: [(Demand, Int)]) -> Cutoff {
-  claim result == masking.highest_cutoff or bits_to_meet(demands, result) <= bits
-  claim result == masking.lowest_cutoff or bits_to_meet(demands, result - 1) > bits
+fn Survey.bits_at(self, cutoff: Cutoff, boosts: Boosts) -> Int {
+  var bits = bits_to_meet(@demands, cutoff)
+  for place, demands in @near_demands {
+    bits += bits_to_meet(demands, masking.boosted(cutoff, boosts[place]))
+  }
+
+  bits
+}
+
+fn lowest_cutoff_within(bits: Int, found: Survey, boosts: Boosts) -> Cutoff {
+  claim result == masking.highest_cutoff or found.bits_at(result, boosts) <= bits
+  claim result == masking.lowest_cutoff or found.bits_at(result - 1, boosts) > bits
 
   var low: Cutoff = masking.lowest_cutoff, high: Cutoff = masking.highest_cutoff
   while low < high {
     middle = (low + high) >> 1
-    if bits_to_meet(demands, middle) <= bits { high = middle } else { low = middle + 1 }
+    if found.bits_at(middle, boosts) <= bits { high = middle } else { low = middle + 1 }
   }
 
   high

@@ -8,6 +8,7 @@
 // This module takes frames of any size, and is used in a loop's seam. steady.stet gives the same
 // answers faster, for the full frames that make up the rest.
 
+import parallel
 import ./dct
 import ./fixed { Rotation }
 import ./layout { FrameLayout, Length, Window, frame_size }
@@ -60,13 +61,34 @@ pub inline fn synthesise_seam(length: Length, coefficients_of: fn(Int) -> Frame)
   var before = unfolded_inside(coefficients_of(first))
   for frame in first..layout.frame_count(length) {
     var after = unfolded_inside(coefficients_of(layout.frame_after(length, frame)))
-    lap_frames(edit before, edit after, :unfold)
-    done += before.write(before.layout.size / 2, before.layout.size, edit seam[done..])
-    done += after.write(0, after.layout.size / 2, edit seam[done..])
+    done += write_across(edit before, edit after, edit seam[done..])
     before = copy after
   }
 
   seam
+}
+
+// Returns the samples from the middle of the first of some frames in a row to the middle of the
+// last, given their coefficients. Unlike synthesise_seam, it allocates and uses every core.
+pub fn synthesise(coefficients: [Frame]) -> List<i16> {
+  var frames = parallel.map(coefficients, frame => unfolded_inside(frame))
+  var samples = List.filled(frames.sum(frame => frame.layout.size * frame.channels), i16(0))
+  var done = 0
+  for at in 1..frames.size {
+    frames.edit_two(at - 1, at, (edit before, edit after) => {
+      done += write_across(edit before, edit after, edit samples[done..])
+    })
+  }
+
+  samples.truncate(done)
+  samples
+}
+
+// Writes the samples between the middles of two frames, and returns how many that makes.
+fn write_across(edit before: Frame, edit after: Frame, edit out: [i16]) -> Int {
+  lap_frames(edit before, edit after, :unfold)
+  done = before.write(before.layout.size / 2, before.layout.size, edit out)
+  done + after.write(0, after.layout.size / 2, edit out[done..])
 }
 
 fn unfolded_inside(take frame: Frame) -> Frame {

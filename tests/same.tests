@@ -5,6 +5,7 @@ import ambience { BitRate, Channels, Clip, SampleRate, Sound }
 import crc
 import random
 import ../examples/scenes { Scene }
+import ../examples/tones { Recording, Tone }
 import ./plain/attacks
 import ./plain/clip
 import ./plain/encoder
@@ -37,6 +38,22 @@ test "so does a rumble" {
   var rng = random.new(1)
   samples = rumble.synthesise(30_000, 160.0, 2, 4000.0, edit rng)
   expect_same(Sound { sample_rate: 48_000, channels: each(1, 2), samples }, 32)
+}
+
+// The first fits in its draft's spare bytes, and the second doesn't. The third needs large boosts,
+// and the last is stereo.
+test "so does a tone whose join is boosted" {
+  (length, parts, bit_rate) = each(
+    (28_673, [Tone { cycles: 140 }][..], 12),
+    (32_344, [Tone { cycles: 630 }][..], 12),
+    (17_501, [Tone { cycles: 7102 }][..], 16),
+    (28_673, [Tone { cycles: 140 }, Tone { cycles: 558 }][..], 12),
+  )
+
+  samples = Recording { length, tones: parts }.samples()
+  sound = Sound { sample_rate: 48_000, channels: parts.size, samples }
+  expect ambience.encode(sound, bit_rate).starts_with("AMB2")
+  expect_same(sound, bit_rate)
 }
 
 // Some of these are as loud as a sound can be, and some give many coefficients the same size.

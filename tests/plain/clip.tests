@@ -2,7 +2,7 @@
 
 import crc
 import ./frames { Settings }
-import ./lapped
+import ./lapped { Frame }
 import ./layout { Length }
 
 // Where the header's fields are. The checksum covers everything from size_at on.
@@ -25,23 +25,28 @@ pub fn overhead(length: Length) -> Int {
 }
 
 // Returns the file that holds some encoded frames.
-pub fn pack(length: Length, settings: Settings, encoded: [List<u8>]) -> List<u8> {
+pub fn pack(length: Length, settings: Settings, encoded: [List<u8>], boosts: [Int]) -> List<u8> {
   require encoded.size == layout.frame_count(length)
 
   var file = List.filled(overhead(length), u8(0))
   for frame, bytes in encoded {
     if frame % group_frames == 0 { file.store_le64(group_at(frame), u64(file.size)) }
-    file.store_le16(group_at(frame) + 8 + 2 * (frame % group_frames), u16(bytes.size))
+    file.store_le16(
+      group_at(frame) + 8 + 2 * (frame % group_frames),
+      u16(bytes.size + 4096 * boosts[frame]),
+    )
     file.extend(bytes)
   }
 
-  file[..checksum_at].copy_from("AMB1")
+  has_boosts = boosts.any(boost => boost > 0)
+  file[..checksum_at].copy_from(if has_boosts { "AMB2" } else { "AMB1" })
   file.store_le64(size_at, u64(file.size))
   file.store_le32(length_at, u32(length))
   file.store_le32(sample_rate_at, u32(settings.sample_rate))
   file.store_le16(cutoff_at, u16.wrap(settings.cutoff))
   file[channels_at] = u8(settings.channels)
-  file.store_le32(checksum_at, crc.crc32(0, file[size_at..]))
+  checksum = crc.crc32(0, file[size_at..])
+  file.store_le32(checksum_at, if has_boosts { ~checksum } else { checksum })
   file
 }
 
@@ -49,6 +54,10 @@ fn group_at(frame: Int) -> Int { header_size + frame / group_frames * group_size
 
 // Fails if a frame is malformed. The header and the index have to be sound.
 pub fn decode(file: [u8]) -> List<i16> fails frames.Malformed {
+  synthesise(Int(file.load_le32(length_at)), coefficients(file))
+}
+
+pub fn coefficients(file: [u8]) -> List<Frame> fails frames.Malformed {
   length = Int(file.load_le32(length_at))
   settings = Settings {
     sample_rate: Int(file.load_le32(sample_rate_at)),
@@ -56,22 +65,27 @@ pub fn decode(file: [u8]) -> List<i16> fails frames.Malformed {
     cutoff: Int(i16.wrap(file.load_le16(cutoff_at))),
   }
 
-  var start = overhead(length), folded = List<lapped.Frame>(), samples = List<i16>()
+  var start = overhead(length), result = List<Frame>()
   for index in 0..layout.frame_count(length) {
     entry = Int(file.load_le16(group_at(index) + 8 + 2 * (index % group_frames)))
     (end, boost) = (start + entry % 4096, entry / 4096)
-    seed = (u64(file.load_le32(checksum_at)) << 32) +% (u64(index) << 16)
-    var frame = frames.decode(
-      file[start..end],
-      layout.size_of_frame(length, index),
-      settings.boosted(boost),
-      seed,
+    size = layout.size_of_frame(length, index)
+    result.push(
+      frames.decode(file[start..end], size, settings.boosted(boost), seed_of(file, index))
     )
-    frame.transform_blocks()
-    folded.push(frame)
     start = end
   }
 
+  result
+}
+
+pub fn seed_of(file: [u8], frame: Int) -> u64 {
+  (u64(file.load_le32(checksum_at)) << 32) +% (u64(frame) << 16)
+}
+
+pub fn synthesise(length: Length, all_coefficients: [Frame]) -> List<i16> {
+  var folded = copy all_coefficients, samples = List<i16>()
+  for edit frame in folded { frame.transform_blocks() }
   for index, here in folded {
     before = folded[layout.frame_before(length, index)]
     after = folded[layout.frame_after(length, index)]

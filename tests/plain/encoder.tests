@@ -2,12 +2,14 @@
 //
 // The first pass finds what every band would cost at any cutoff, which needs only its energy. The
 // second codes the frames at the lowest cutoff that fits. One cutoff serves the whole loop, so its
-// quality is steady, and busy moments get more bits than calm ones.
+// quality is steady, and busy moments get more bits than calm ones. Then the frames near the
+// join are boosted, if they need to be.
 
 import ./attacks
 import ./clip
 import ./frames { Demand, Settings }
-import ./lapped
+import ./join
+import ./lapped { Frame }
 import ./masking { Cutoff }
 import /codec/sound { Sound }
 
@@ -26,12 +28,11 @@ BitRateTooLow is Shown {
 pub fn encode(input: Sound, bit_rate: BitRate) -> List<u8> fails BitRateTooLow {
   length = input.length()
   windows = attacks.choose_windows(input)
-  var demands = List<Demand>(), fixed_bits = 8 * clip.overhead(length)
-  for frame in 0..windows.size {
-    coefficients = lapped.analyse(input, windows, frame)
-
+  originals = List.filled_by(windows.size, frame => lapped.analyse(input, windows, frame))
+  var demands = List.filled(windows.size, List<Demand>()), fixed_bits = 8 * clip.overhead(length)
+  for index, frame in originals {
     // Up to seven bits may pad a frame to a whole byte.
-    fixed_bits += frames.survey(coefficients, input.sample_rate, edit demands) + 7
+    fixed_bits += frames.survey(frame, input.sample_rate, edit demands[index]) + 7
   }
 
   allowed = allowed_size(input, bit_rate)
@@ -39,15 +40,29 @@ pub fn encode(input: Sound, bit_rate: BitRate) -> List<u8> fails BitRateTooLow {
     fail BitRateTooLow { needed: rate_for_size(input, fixed_bits.ceil_div(8)) }
   }
 
-  cutoff = lowest_cutoff_within(8 * allowed - fixed_bits, demands)
-  settings = Settings { sample_rate: input.sample_rate, channels: input.channels, cutoff }
-  encoded = List.filled_by(windows.size, frame => {
-    frames.encode(lapped.analyse(input, windows, frame), settings)
+  var boosts = List.filled(windows.size, 0), to_beat = Map<Int, Int>()
+  cutoff = lowest_cutoff_within(8 * allowed - fixed_bits, demands, boosts)
+  var settings = Settings { sample_rate: input.sample_rate, channels: input.channels, cutoff }
+  loop {
+    var file = write(length, originals, settings, boosts)
+    if file.size > allowed {
+      settings.cutoff = lowest_cutoff_within(8 * allowed - fixed_bits, demands, boosts)
+      file = write(length, originals, settings, boosts)
+    }
+
+    if file.size > allowed { panic("the frames are no larger than their survey foretold") }
+    next = join.next_boosts(input, originals, file, settings, boosts, edit to_beat)
+    if next == boosts { return file }
+    boosts = next
+  }
+}
+
+fn write(length: Int, originals: [Frame], settings: Settings, boosts: [Int]) -> List<u8> {
+  encoded = List.filled_by(originals.size, frame => {
+    frames.encode(originals[frame], settings.boosted(boosts[frame]))
   })
 
-  file = clip.pack(length, settings, encoded)
-  if file.size > allowed { panic("the frames are no larger than their survey foretold") }
-  file
+  clip.pack(length, settings, encoded, boosts)
 }
 
 // A loop counts as lasting at least a tenth of a second, which leaves room for its header.
@@ -67,15 +82,16 @@ fn charged_tenths(input: Sound) -> Int {
   input.channels * max(10 * input.length(), input.sample_rate)
 }
 
-fn lowest_cutoff_within(bits: Int, demands: [Demand]) -> Cutoff {
+fn lowest_cutoff_within(bits: Int, demands: [List<Demand>], boosts: [Int]) -> Cutoff {
   var low: Cutoff = masking.lowest_cutoff, high: Cutoff = masking.highest_cutoff
   while low < high {
     middle = (low + high) >> 1
-    if demands.sum(demand => demand.plan(middle).bits()) <= bits {
-      high = middle
-    } else {
-      low = middle + 1
+    var needed = 0
+    for frame, wanted in demands {
+      needed += wanted.sum(demand => demand.plan(masking.boosted(middle, boosts[frame])).bits())
     }
+
+    if needed <= bits { high = middle } else { low = middle + 1 }
   }
 
   high

@@ -1,0 +1,193 @@
+// Plays a draft of a file, to find out whether its join is coded as well as the rest.
+//
+// For a hum or a whistle, it may not be. The last two frames are smaller, which spreads a tone over
+// more coefficients and moves the bands' edges, and a tone's error swings widely from one frame to
+// the next. The energies don't foretell that, so the error is measured.
+
+import parallel
+import ./clip
+import ./frames { Settings }
+import ./lapped { Frame }
+import ./layout { Length, frame_size, frames_after_join, frames_near_join }
+import ./masking { Boost, max_boost }
+import ./reader { Reader }
+import ./sound { Sound, max_channels }
+import ./steady { Stretch }
+
+// A shorter loop has too little else to compare its join with, or to take bits from.
+const shortest_loop = 16 * frame_size
+
+// These samples are near the join. "Elsewhere" starts right after them, and stops at a margin
+// before the loop's end.
+const samples_before = 2 * frame_size
+const samples_after = frame_size
+const margin = 3 * frame_size
+
+// No more than this is played, so that a long loop is judged as quickly as a short one. A worse
+// place that comes later only makes the join better by comparison.
+const furthest = 64 * frame_size
+
+// For each channel, this is the highest sum of squares of frame_size values in a row.
+type Peaks = [Int; max_channels]
+
+// Lists of the frames near the join are in the file's order.
+pub type Boosts = [Boost; frames_near_join]
+
+fn near_frame(length: Length, place: Int) -> Int {
+  if place < frames_after_join {
+    place
+  } else {
+    layout.frame_count(length) - frames_near_join + place
+  }
+}
+
+// Chooses the boosts of the frames near a loop's join, from one draft to the next.
+pub type Judge {
+  input: Sound,
+  pub readonly boosts: Boosts = [0; frames_near_join],
+
+  // A join that has been uneven has to get better. It isn't enough that the rest gets worse.
+  to_beat: [Int?; max_channels] = [none; max_channels],
+}
+
+pub fn Judge.new(input: Sound) -> Judge { Judge { input } }
+
+// Takes a draft that has the current boosts, and the true coefficients of the frames near its join.
+// Either accepts it, or raises some boosts for the next one.
+pub fn Judge.accepts(edit self, file: [u8], settings: Settings, originals: [Frame]) -> Bool {
+  length = @input.length()
+  if length < shortest_loop or settings.cutoff == masking.lowest_cutoff { return true }
+
+  reader = Reader(settings)
+  coded = parallel.filled_by(frames_near_join, place => {
+    clip.packed_coefficients(file, length, reader, near_frame(length, place))
+  })
+
+  errors = errors_near(@input, coded)
+  rough = @rough_channels(errors, errors_elsewhere(@input, file, reader, errors))
+  if rough.is_empty() { return true }
+
+  finest = parallel.filled_by(frames_near_join, place => {
+    coded_finely(originals[place], settings, clip.seed_of(file, near_frame(length, place)))
+  })
+
+  (least, before) = (errors_near(@input, finest), @boosts)
+  open = List.filled_by(frames_near_join, place => place).filter(place => before[place] < max_boost)
+  for channel in rough {
+    // The last 0.1 dB isn't worth what it would cost the rest.
+    if 50 * errors[channel] <= 51 * least[channel] { continue }
+
+    gains = List.filled_by(frames_near_join, place => {
+      error = mean_error(coded[place], originals[place], channel)
+      max(error - mean_error(finest[place], originals[place], channel), 0)
+    })
+
+    // Bits are taken from the whole loop, so they only go to the frames with the most to gain.
+    for place in open {
+      if open.all(other => gains[other] <= 2 * gains[place]) { @boosts[place] = before[place] + 1 }
+    }
+  }
+
+  @boosts == before
+}
+
+// Returns the channels whose join should be better.
+fn Judge.rough_channels(edit self, near: Peaks, elsewhere: Peaks) -> List<Int> {
+  var rough = List<Int>()
+  for channel in 0..@input.channels {
+    edit to_beat = @to_beat[channel]
+    is_good = is_even(near[channel], elsewhere[channel])
+      and not (to_beat is some(error) and near[channel] >= error)
+    if not is_good and not is_louder_at_join(@input, channel) {
+      to_beat = to_beat else near[channel]
+      rough.push(channel)
+    }
+  }
+
+  rough
+}
+
+// The join may have 2.8 dB more error.
+fn is_even(near: Int, elsewhere: Int) -> Bool { 10 * near <= 19 * elsewhere }
+
+// A sound that's over 3 dB louder near the join isn't steady, and hides more error there.
+fn is_louder_at_join(input: Sound, channel: Int) -> Bool {
+  var elsewhere = Meter {}
+  elsewhere.add(input, samples_after, end_of_elsewhere(input.length()), at => input.samples[at])
+  peaks_near(input, (_, sample) => sample)[channel] > 2 * elsewhere.peaks[channel]
+}
+
+// Returns what a frame would be played from if it had every bit that it can use.
+fn coded_finely(frame: Frame, settings: Settings, seed: u64) -> Frame {
+  finest = Settings { ..settings, cutoff: masking.lowest_cutoff }
+  frames.decode(frames.encode(frame, finest), frame.layout.size, finest, seed) catch _ {
+    panic("an encoded frame is well formed")
+  }
+}
+
+fn mean_error(coded: Frame, original: Frame, channel: Int) -> Int {
+  var sum = 0
+  for at, value in coded.values[channel] {
+    sum += (Int(value) - original.values[channel][at]).pow(2)
+  }
+
+  sum / original.layout.size
+}
+
+fn errors_near(input: Sound, coded: [Frame]) -> Peaks {
+  played = lapped.synthesise(coded[frames_after_join..] + coded[..frames_after_join])
+  start = near_frame(input.length(), frames_after_join) * frame_size + frame_size / 2
+  peaks_near(input, (at, sample) => Int(played[at - start * input.channels]) - sample)
+}
+
+// Takes a value for each sample near the join. After the join, its index goes on counting up.
+inline fn peaks_near(input: Sound, value_of: fn(Int, i16) -> Int) -> Peaks {
+  (length, size) = (input.length(), input.samples.size)
+  var meter = Meter {}
+  meter.add(input, length - samples_before, length, at => value_of(at, input.samples[at]))
+  meter.add(input, length, length + samples_after, at => value_of(at, input.samples[at - size]))
+  meter.peaks
+}
+
+// Returns the worst errors elsewhere, or stops at some that show the join to be even.
+fn errors_elsewhere(input: Sound, file: [u8], reader: Reader, near: Peaks) -> Peaks {
+  var meter = Meter {}, stretch = Stretch.silent()
+  end = end_of_elsewhere(input.length())
+  for start in -frame_size / 2..end by frame_size {
+    var frame = clip.packed_coefficients(file, input.length(), reader, start.ceil_div(frame_size))
+    steady.to_pairs(edit frame)
+    stretch.advance(frame)
+    meter.add(input, max(start, samples_after), min(start + frame_size, end), at => {
+      Int(stretch.samples[at - start * input.channels]) - input.samples[at]
+    })
+
+    if is_even(near[0], meter.peaks[0]) and is_even(near[1], meter.peaks[1]) { break }
+  }
+
+  meter.peaks
+}
+
+fn end_of_elsewhere(length: Length) -> Int { min(length - margin, furthest) }
+
+// Keeps each channel's latest frame_size squares, and their sum.
+type Meter {
+  squares: [[Int; frame_size]; max_channels] = [[0; frame_size]; max_channels],
+  sums: [Int; max_channels] = [0; max_channels],
+  peaks: Peaks = [0; max_channels],
+}
+
+// Takes a value for each sample from one position up to another, given its index in the sound.
+inline fn Meter.add(edit self, input: Sound, start: Int, end: Int, value_at: fn(Int) -> Int) {
+  for channel in 0..input.channels {
+    var sum = @sums[channel], peak = @peaks[channel]
+    for position in start..end {
+      value = value_at(position * input.channels + channel)
+      edit oldest = @squares[channel][position & (frame_size - 1)]
+      sum += value * value - oldest
+      oldest = value * value
+      peak = max(peak, sum)
+    }
+
+    (@sums[channel], @peaks[channel]) = (sum, peak)
+  }
+}
