@@ -4,7 +4,8 @@
 import ambience { Clip, Player }
 import crc
 
-// These were all written, and their samples summed, by the codec from before it was tuned.
+// The boosted ones are in the second format. The others were written, and their samples summed, by
+// the codec from before it was tuned.
 const saved = embed "saved/"
 
 // Returns a saved file's length, sample rate and channels, and the checksum of its samples.
@@ -20,12 +21,14 @@ fn contents_of(name: Str) -> (Int, Int, Int, u32) {
 // The first has both windows, and coupled and uncoupled frames. The next two have two and three
 // groups in their index, and the fourth has all the bits that its bands can use.
 test contents_of {
-  "market"       => (4801, 48_000, 2, 0x054a_cb23)
-  "rain_mono"    => (35_001, 22_050, 1, 0x7a30_7f24)
-  "wind_long"    => (67_000, 44_100, 2, 0xcbf0_7bb1)
-  "market_dense" => (5121, 8000, 1, 0x853a_aefc)
-  "rain_96k"     => (6000, 96_000, 2, 0x5436_8c49)
-  "tiny"         => (9, 48_000, 1, 0x7a5b_3fb3)
+  "market"          => (4801, 48_000, 2, 0x054a_cb23)
+  "rain_mono"       => (35_001, 22_050, 1, 0x7a30_7f24)
+  "wind_long"       => (67_000, 44_100, 2, 0xcbf0_7bb1)
+  "market_dense"    => (5121, 8000, 1, 0x853a_aefc)
+  "rain_96k"        => (6000, 96_000, 2, 0x5436_8c49)
+  "tiny"            => (9, 48_000, 1, 0x7a5b_3fb3)
+  "hum_boosted"     => (28_673, 48_000, 2, 0xf69b_c7e1)
+  "whistle_boosted" => (17_501, 48_000, 1, 0xac66_9d28)
 }
 
 test "a saved file gives those samples from any starting point" {

@@ -1,23 +1,23 @@
 // A hum or a whistle hides no error, so it shows whether the join is coded as well as the rest.
 
+import ambience { Sound }
 import random
 import ../examples/tones { Recording, Tone }
 
-// Each has a length, cycles, harmonics and a bit rate, then the most bytes that it may take, and
-// an error that its join only gets below if it has more bits than other frames.
-const hard_tones = [
-  (48_228, 3898, 4, 16, 2009, -9.65),
-  (28_673, 140, 1, 12, 896, -27.65),
-  (32_344, 630, 1, 12, 1010, -26.45),
-  (25_601, 502, 1, 16, 1066, -35.65),
-]
+test "a tone has no burst of distortion at the join, and the rest doesn't pay for that" {
+  (length, tone, bit_rate, most_bytes, near_join, whole) = each(
+    (48_228, Tone { cycles: 3898, harmonics: 4 }, 16, 2009, -9.65, -18.2),
+    (28_673, Tone { cycles: 140 }, 12, 896, -27.65, -35.6),
+    (32_344, Tone { cycles: 630 }, 12, 1010, -26.45, -32.8),
+    (25_601, Tone { cycles: 502 }, 16, 1066, -35.65, -41.0),
+  )
 
-test "a tone has no burst of distortion at the join" {
-  (length, cycles, harmonics, bit_rate, most_bytes, unaided) = hard_tones[each(0..hard_tones.size)]
-  (size, errors) = Recording { length, tones: [Tone { cycles, harmonics }] }.measure(bit_rate)
+  (size, errors) = Recording { length, tones: [tone] }.measure(bit_rate)
   expect errors[0].excess() <= 3.0
-  expect errors[0].near_join < unaided
   expect size <= most_bytes
+
+  // With no boosts, both of these are just over their limits.
+  expect errors[0].near_join < near_join and errors[0].whole < whole
 }
 
 test "nor does either of two tones in stereo" {
@@ -38,4 +38,14 @@ test "any steady tone has at most 3 dB more error near the join than elsewhere" 
   var rng = random.new(each(0..100))
   recording = tones.draw_recording(20_000, edit rng)
   expect recording.excess(tones.draw_bit_rate(edit rng)).avoidable <= 3.0
+}
+
+test "a clatter at the join doesn't take the bits of a quiet background" {
+  var rng = random.new(1)
+  samples = List.filled_by(20_000, at => {
+    level = if at < 500 or at > 19_000 { 20_000 } else { 500 }
+    i16(rng.between(-level, level))
+  })
+
+  expect ambience.encode(Sound { sample_rate: 48_000, channels: 1, samples }).starts_with("AMB1")
 }

@@ -40,6 +40,17 @@ test "more bits sound closer, and the loudness is kept at any rate" {
   expect ratios[0] + 3.0 < ratios[1] < ratios[2] - 3.0
 }
 
+test "the demo's scenes are as close as they've always been" {
+  set_time_limit(120s)
+  (scene, at_32, at_12) =
+    each((Scene.rain, 10.2, 5.3), (Scene.wind, 22.8, 11.1), (Scene.market, 20.6, 5.4))
+  samples = scene.synthesise(8 * 48_000 + 123)
+  for (bit_rate, least) in [(32, at_32), (12, at_12)] {
+    expect decibels(power(samples) / error_power(coded(samples, 2, bit_rate), samples))
+      >= least - 0.2
+  }
+}
+
 // The third differences of an error leave out most of its rumble, and keep any hiss.
 test "a steady rumble comes back close, and without hiss" {
   var rng = random.new(1)

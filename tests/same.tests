@@ -40,12 +40,13 @@ test "so does a rumble" {
   expect_same(Sound { sample_rate: 48_000, channels: each(1, 2), samples }, 32)
 }
 
-// The first fits in its draft's spare bytes, and the second doesn't. The third needs large boosts,
-// and the last is stereo.
+// The first two fit in their drafts' spare bytes, and the third needs a higher cutoff. The second
+// is too long for all of it to be played, and the last is stereo.
 test "so does a tone whose join is boosted" {
+  set_time_limit(120s)
   (length, parts, bit_rate) = each(
     (28_673, [Tone { cycles: 140 }][..], 12),
-    (32_344, [Tone { cycles: 630 }][..], 12),
+    (175_105, [Tone { cycles: 70_945 }][..], 12),
     (17_501, [Tone { cycles: 7102 }][..], 16),
     (28_673, [Tone { cycles: 140 }, Tone { cycles: 558 }][..], 12),
   )
