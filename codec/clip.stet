@@ -313,11 +313,8 @@ fn find_start(bytes: [u8], frame: Int) -> Int {
 pub fn coefficients(clip: Clip, frame: Int) -> Frame {
   require 0 <= frame < layout.frame_count(clip.length)
 
-  shape = FrameLayout { size: layout.size_of_frame(clip.length, frame), window: :long }
-  var result = Frame.silent(shape, clip.channels())
-
-  // Playing never refuses a frame of a file that has opened.
-  decode_frame(clip.bytes, clip.reader, frame, edit result) catch _ { never }
+  var result = silent_frame(clip.length, clip.channels(), frame)
+  decode_frame(clip, frame, edit result) catch _ { never }
   result
 }
 
@@ -325,16 +322,29 @@ pub fn coefficients(clip: Clip, frame: Int) -> Frame {
 pub fn packed_coefficients(bytes: [u8], length: Length, reader: Reader, frame: Int) -> Frame {
   require 0 <= frame < layout.frame_count(length)
 
-  shape = FrameLayout { size: layout.size_of_frame(length, frame), window: :long }
-  var result = Frame.silent(shape, reader.settings.channels)
-  decode_frame(bytes, reader, frame, edit result) catch _ {
+  var result = silent_frame(length, reader.settings.channels, frame)
+  decode_stored(bytes, reader, frame, edit result) catch _ {
     panic("an encoded frame is well formed")
   }
 
   result
 }
 
-fn decode_frame(bytes: [u8], reader: Reader, frame: FrameNumber, edit out: Frame)
+inline fn silent_frame(length: Length, channels: Channels, frame: Int) -> Frame {
+  Frame.silent(FrameLayout { size: layout.size_of_frame(length, frame), window: :long }, channels)
+}
+
+fn decode_frame(clip: Clip, frame: Int, edit out: Frame) fails frames.Malformed {
+  require 0 <= frame < layout.frame_count(clip.length)
+  proved require out.layout.size == layout.size_of_frame(clip.length, frame)
+
+  // Playing never refuses a frame of a file that has opened.
+  claim never fails
+
+  decode_stored(clip.bytes, clip.reader, frame, edit out)
+}
+
+inline fn decode_stored(bytes: [u8], reader: Reader, frame: FrameNumber, edit out: Frame)
     fails frames.Malformed {
   start = find_start(bytes, frame)
   (stored, boost) = (stored_size(bytes, frame), boost_of(bytes, frame))
