@@ -104,6 +104,18 @@ test "so does any sound" (channels: Channels, odd_rate: SampleRate, seed: Int) {
   expect_same(Sound { sample_rate, channels, samples }, 1 + rng.below(4 << rng.below(8)))
 }
 
+test "so does a sound that's long enough to have its join played, even with no bits to spare" {
+  set_time_limit(120s)
+  seed = each(0..24)
+  var rng = random.new(seed)
+  channels = 1 + rng.below(2)
+  samples = patchwork(rng.between(16_384, 18_000) * channels, seed)
+  sound = Sound { sample_rate: [8000, 48_000, 96_000][rng.below(3)], channels, samples }
+  var lowest = 1
+  _ = ambience.encode(sound, 1) catch e { lowest = e.needed }
+  expect_same(sound, lowest + [0, 4, 30][rng.below(3)])
+}
+
 test "a forged frame is refused or played as it is by the plain codec" (seed: Int) {
   var rng = random.new(seed)
   (length, channels) = (1 + rng.below(5000), 1 + rng.below(2))
