@@ -29,7 +29,7 @@ fn main() {
 
 | Call | What it does |
 |-|-|
-| `encode(sound, bit_rate: 32)` | Returns a file. The rate is in kbit/s for each channel, and 12 to 64 suits 48 kHz, though dense crackle can need 24. If it's too low, `BitRateTooLow` says what's needed. |
+| `encode(sound, bit_rate: 32)` | Returns a file. The rate is in kbit/s for each channel, and 12 to 64 suits 48 kHz, though dense crackle can need 24, and a buzz 20. If it's too low, `BitRateTooLow` says what's needed. If that's over 65,535, no rate will do. |
 | `Clip.open(bytes)` | Checks a whole file, and borrows it. A clip has `length`, `sample_rate()` and `channels()`. |
 | `Player(clip, position: 0)` | Starts anywhere. A player is about 21 KB, and any number can share a clip. |
 | `player.play(edit out)`, `player.seek(position)` | Fills a buffer, or jumps. |
@@ -40,8 +40,10 @@ Lengths and positions count the samples of one channel. In stereo, left and righ
 samples and buffers need an even size. An odd one is a caller's mistake and panics, as does an empty
 sound. A recording should already loop, since the codec keeps any click that it has at its ends.
 
-For a hum or a whistle at 32 kbit/s or less, make the length a multiple of 1,024 if you can.
-Otherwise the last two frames are smaller, and may have up to about 6 dB more error than the rest.
+A steady hum or whistle of 16,384 samples or more has at most 3 dB more error near the join than
+elsewhere. The exception is a join that's already coded as finely as the codec can, so that a higher
+rate gains nothing there. Of 200,000 drawn tones, about 400 were like that, and the worst had 9.9 dB
+more.
 
 ## The demo
 
@@ -57,6 +59,10 @@ padded, and the last overlaps the first like any other pair. Each frame is one M
 around a sudden sound. Each band is an energy and a pyramid-quantised shape, and what gets too few
 bits is filled with noise of the right energy. The masking model runs on the stored energies, in
 the player too, so a file needn't say where its bits went. FORMAT.md has the bytes.
+
+The encoder plays the join of what it has written. If that has more error than the rest, it gives
+the frames there more bits and tries again. Such a file is in the second format, which versions of
+this package from before it can't open. Files in either format open with the same call.
 
 Full frames are transformed and coded in vectors, 16 values or bands at a time. A loop's last two
 frames take a slower path, so a player decodes the samples around them once and keeps those. That
@@ -75,6 +81,9 @@ are its times on a busy Xeon server with four cores:
 | With AVX-512 | 0.33 s, or 1 s on one core | 40 ms | 2.3 s |
 | With only AVX2 | 0.6 s | 90 ms | 4.4 s |
 | The plain codec, from before tuning | 5.2 s | 130 ms | 13 s |
+
+Playing the join adds up to about 0.1 ms to `encode`. About 3 in 100 tones, and fewer broad sounds,
+need more bits there, which usually takes another 1 to 3 ms, and at worst about 20.
 
 Encoding three minutes of stereo needs 4 MB beyond the samples, the file included.
 
@@ -101,7 +110,7 @@ These are about calls that return. Only `Clip.open` is proved never to panic.
 - That a file fits its bit rate is checked on every call of `encode`, which would panic rather than
   return a larger one. The limit that it checks is proved to be the rate times the loop's duration,
   or a tenth of a second. That the check never fails is only tested.
-- Nearly 200 indexes, sums and conversions aren't proved safe, and keep a guard that would panic.
+- About 225 indexes, sums and conversions aren't proved safe, and keep a guard that would panic.
   `stet check ambience.stet -v` lists them.
 
 ## What's only tested
@@ -117,10 +126,11 @@ These are about calls that return. Only `Clip.open` is proved never to panic.
 - Every byte of a file and every sample is the same as from the plain codec in tests/plain, and the
   same forged frames are refused. test/full_size.sh compares builds with and without AVX-512, and
   test/cores.sh compares runs that are allowed 1, 2, 3 and 7 cores.
-- The files in tests/saved still give the same samples.
+- The files in tests/saved, of both formats, still give the same samples.
 - The sound is close to the original, has no click at the join, and has no noise ahead of a drip.
-  Wind has under 3 dB more error at the join than elsewhere, but a tone can have more, as above.
-  These are measurements, and nobody has judged it by ear.
+  Wind and steady tones have at most 3 dB more error at the join than elsewhere, apart from the
+  exception above. test/many_tones.sh draws 8,000 tones. These are measurements, and nobody has
+  judged it by ear.
 - Drips and thumps get short windows, and steady noise seldom does. A channel stays silent away from
   its own sounds.
 - Damage to several bytes is left to a CRC-32, which misses about one case in four billion.
