@@ -232,8 +232,6 @@ pub proof fn a_changed_byte_breaks_the_seal(bytes: [u8], at: Int, byte: u8) {
 
   spec changed = bytes.with_item_at(at, byte)
   if at >= size_at {
-    prove format_of(changed) == format_of(bytes)
-    prove changed[size_at..] == bytes[size_at..].with_item_at(at - size_at, byte)
     prove changed.load_le32(checksum_at) == bytes.load_le32(checksum_at)
     crc.crc32_shows_change(0, bytes[size_at..], at - size_at, byte)
   } else {
