@@ -1,7 +1,7 @@
 # Notes
 
 ## Open questions
-- May a tone with overtones be refused at a low rate, as dense crackle may? About 1 in 70 drawn tones is, nearly all at 12 kbit/s, since its bands' energies alone don't fit. Here it is refused, with the rate that it needs, which was at most about 20.
+- Which reason should a refusal give when the mixer is full and the clip's rate is out of range too? Here it's the rate, since making room wouldn't help.
 
 ## Rules that must always hold
 1. With quantisation bypassed, I get my sound back to within one step, across every window switch and the join.
@@ -12,6 +12,9 @@
 6. Playing never allocates.
 7. A file is never larger than the bit rate that I asked for allows.
 8. A file that I saved earlier sounds exactly as it did.
+9. The same requests at the same output samples give the same mix, however I cut it into buffers.
+10. Starting, fading, stopping and mixing never allocate.
+11. A converted loop never drifts, and I can't hear its join.
 
 ## Other rules
 - A recording is 16-bit samples, mono or stereo, at any sample rate.
@@ -20,8 +23,16 @@
 - A loop has from 1 to 2^32 - 1 samples in each channel, which is over a day at 48 kHz.
 - The bit rate covers the whole file, header included. A loop of under a tenth of a second may use the bytes of a tenth.
 - The bit rate is a ceiling. A simple sound may need less, and above about 90 kbit/s for each channel at 48 kHz, a higher rate adds little.
+- Any sound, a buzz included, may be refused at a low bit rate. The refusal says what's needed.
 - A position outside the loop, even a negative one, wraps around it.
 - A steady rumble isn't a sudden sound. Below about 500 Hz at 48 kHz, a sound has to jump by 15 dB to get short windows, where a higher one needs 8 dB.
 - Digital silence in a channel stays silent, except within 2,047 samples of a sound in that channel.
 - A sound that quantisation pushes past full scale clips.
 - Changing the bands, the masking model or the quantiser needs a new format.
+- A mixer has a rate from 8,000 to 192,000, and up to 16 layers. It refuses a seventeenth, and a clip whose rate is outside that range. A refusal changes nothing. Every request takes effect at the next output sample.
+- Each side of the mix is the sum of every layer's sample times its level, over 65,536, rounded to the nearest with halves going up. Only that is clipped. A converted sample is a whole number, and may be past full scale.
+- The k-th of a fade's n samples has the square root of (a² × (n − k) + b² × k) / n, rounded down. A new fade starts from the levels of the last sample that was mixed, or from those of a later start or jump.
+- A stopped layer is gone after its fade's last sample, unless a fade calls that off. A second stop replaces the first. A layer at level 0 stays, keeps moving, and costs next to no time.
+- A handle does nothing once its layer has gone. It's only for the mixer that gave it, or a copy of that.
+- Output sample j of a layer lies at its start plus j × the clip's rate / the mixer's rate, and depends only on the clip, the mixer's rate and that place.
+- Rule 11 is measured against an ideal conversion of what the clip decodes to, in every 1,024 output samples in a row. A loud tone below 0.4 of the lower rate has an error at least 60 dB below it, and one above 0.6 of the mixer's rate comes out at least 60 dB down.
