@@ -12,7 +12,7 @@ import ./steady { Stretch }
 //
 // The seam's odd frames are much slower to transform, so it's decoded once and kept.
 pub type Player {
-  clip: Clip,
+  pub readonly clip: Clip,
   pub readonly position: Int,  // This is the next sample to be played, counted in one channel.
   frame: Int,                  // This is 0 until there's a stretch.
   stretch: Stretch,

@@ -1,0 +1,9 @@
+import ambience { Channels, SampleRate, Sound }
+import random
+
+// Returns a file of loud noise.
+pub fn noise_file(length: Int, channels: Channels, sample_rate: SampleRate = 48_000) -> List<u8> {
+  var rng = random.new(length)
+  samples = List.filled_by(length * channels, _ => i16(rng.between(-20_000, 20_000)))
+  ambience.encode(Sound { sample_rate, channels, samples }, 500)
+}
