@@ -7,7 +7,7 @@ pub const root_half = (one * one / 2).isqrt()
 
 // An angle is stored as a multiple of 2^-32 of a turn.
 const quarter_turn = 1 << 30
-const half_pi = 1_686_629_713
+pub const half_pi = 1_686_629_713
 
 // A point on the unit circle.
 pub data Rotation { cos: i32, sin: i32 }
