@@ -1,4 +1,4 @@
-// A fixed-point lossy codec for sounds that play as loops.
+// A fixed-point lossy codec for sounds that play as loops, and a mixer for them.
 
 pub module
 
@@ -9,6 +9,9 @@ import ./codec/layout
 import ./codec/player
 import ./codec/sound
 import ./codec/steady
+import ./mixer/fade
+import ./mixer/filter
+import ./mixer/mixer
 
 pub type Sound = sound.Sound
 pub type Channels = sound.Channels
@@ -19,6 +22,15 @@ pub type BitRateTooLow = encoder.BitRateTooLow
 pub type Clip = clip.Clip
 pub type Damaged = clip.Damaged
 pub type Player = player.Player
+pub type Mixer = mixer.Mixer
+pub type MixerRate = filter.Rate
+pub type Handle = mixer.Handle
+pub type Refused = mixer.Refused
+pub type Level = fade.Level
+pub type FadeLength = fade.FadeLength
+
+// The level at which a layer is as loud as it was recorded.
+pub const full: Level = fade.full
 
 // Compresses one pass of a loop. The whole file fits in bit_rate kilobits a second for each
 // channel.
