@@ -5,16 +5,26 @@
 
 import math { tau }
 
-// Returns `count` samples at `rate`, from a position in one pass of a mono loop.
-pub fn convert(pass: [i16], clip_rate: Int, position: Int, rate: Int, count: Size) -> List<F64> {
+// Returns `count` samples at `rate`, from a position in one pass of a mono loop. The band is in
+// hundredths of the lower rate.
+pub fn convert(
+  pass: [i16],
+  clip_rate: Int,
+  position: Int,
+  rate: Int,
+  count: Size,
+  band: (Int, Int) = (0, 50),
+) -> List<F64> {
   (length, lower) = (pass.size, min(clip_rate, rate))
   values =
     List.filled_by(length, at => Complex { re: F64(pass[(position + at).floor_mod(length)]) })
-  var tones = turned_sums(values, -1, length, lower * length / (2 * clip_rate) + 1)
+  least = (band.0 * lower * length).ceil_div(100 * clip_rate)
+  most = min(band.1 * lower * length / (100 * clip_rate), length / 2)
+  var tones = turned_sums(values, -1, length, most + 1)
   for cycles, edit tone in tones {
-    // Any other tone has a mirror image, at minus its pitch.
-    is_single = cycles == 0 or 2 * cycles * clip_rate == lower * length
-    tone = tone.times(Complex { re: (if is_single { 1.0 } else { 2.0 }) / F64(length) })
+    // Most tones have a mirror image, at minus their pitch.
+    copies = if cycles < least { 0 } else if cycles == 0 or 2 * cycles == length { 1 } else { 2 }
+    tone = tone.times(Complex { re: F64(copies) / F64(length) })
   }
 
   turned_sums(tones, clip_rate, rate * length, count).map(sum => sum.re)
