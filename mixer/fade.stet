@@ -38,10 +38,29 @@ pub fn Fade.is_silent_after(self, count: Int) -> Bool {
 }
 
 // Fills `out` with the levels of the samples that follow the first `done`.
-pub fn Fade.write_levels(self, done: Int, edit out: [Level]) {
+//
+// An exact root is slow, so it's only worked out where a guess in floating point is wrong.
+pub inline fn Fade.write_levels(self, done: Int, edit out: [Level]) {
   require done >= 0
 
   claim every at in 0..out.size { out[at] == @level_after(done + at + 1) }
 
-  for at in 0..out.size { out[at] = @level_after(done + at + 1) }
+  moving = max(min(@length - done, out.size), 0)
+  out[moving..].fill(@to)
+  if moving == 0 { return }
+
+  // These are of a level's square, times the fade's length.
+  step = @to * @to - @from * @from
+  start = @from * @from * @length + step * done
+  (first, rise) = (F64(start + step) / F64(@length), F64(step) / F64(@length))
+  for at in 0..moving {
+    out[at] = (first + rise * F64(i32(at))).sqrt().to_int_clamped(0, full)
+  }
+
+  for at in 0..moving {
+    (guess, target) = (out[at], start + step * (at + 1))
+    if not guess * guess * @length <= target < (guess + 1) * (guess + 1) * @length {
+      out[at] = @level_after(done + at + 1)
+    }
+  }
 }

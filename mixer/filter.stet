@@ -102,9 +102,17 @@ pub inline fn Filter.apply(self, left: [i16], right: [i16], part: Int) -> (i32, 
   phase_rows = @rows[phase * @row_count..(phase + 1) * @row_count]
   var left_sums: Sums = [0; lanes / 2], right_sums: Sums = [0; lanes / 2]
   for at in 0..@row_count {
+    // This takes the guards off the sums, which would double the loop's time.
+    invariant every k in 0..lanes / 2 {
+      -at * max_pair <= left_sums[k] <= at * max_pair
+        and -at * max_pair <= right_sums[k] <= at * max_pair
+    }
+
     weights = phase_rows[at].weights_at(between)
-    add_products(edit left_sums, left[at * lanes..(at + 1) * lanes], weights)
-    add_products(edit right_sums, right[at * lanes..(at + 1) * lanes], weights)
+    left_pairs = pairs_of(left[at * lanes..(at + 1) * lanes], weights)
+    right_pairs = pairs_of(right[at * lanes..(at + 1) * lanes], weights)
+    for k in 0..lanes / 2 { left_sums[k] += left_pairs[k] }
+    for k in 0..lanes / 2 { right_sums[k] += right_pairs[k] }
   }
 
   (@total(left_sums), @total(right_sums))
@@ -121,18 +129,21 @@ inline fn Row.weights_at(self, between: i16) -> [Blended; lanes] {
 // Products are added in pairs, and each pair loses a few bits, so that 32 hold the sum of any
 // number of rows. That takes less than a tenth of a step off a sample.
 const dropped_bits = 7
+const max_pair = 1 << (31 - dropped_bits)
 
 type Sums = [i32; lanes / 2]
+type Pair = i32 where -max_pair <= it <= max_pair
 
-inline fn add_products(edit sums: Sums, samples: [i16], weights: [Blended; lanes]) {
+inline fn pairs_of(samples: [i16], weights: [Blended; lanes]) -> [Pair; lanes / 2] {
   require samples.size == lanes
 
-  var pairs: Sums = [0; lanes / 2]
+  var sums: Sums = [0; lanes / 2], pairs: [Pair; lanes / 2] = [0; lanes / 2]
   for k in 0..lanes / 2 {
-    pairs[k] = i32(samples[2 * k]) * weights[2 * k] + i32(samples[2 * k + 1]) * weights[2 * k + 1]
+    sums[k] = i32(samples[2 * k]) * weights[2 * k] + i32(samples[2 * k + 1]) * weights[2 * k + 1]
   }
 
-  for k in 0..lanes / 2 { sums[k] += pairs[k] >> dropped_bits }
+  for k in 0..lanes / 2 { pairs[k] = sums[k] >> dropped_bits }
+  pairs
 }
 
 inline fn Filter.total(self, sums: Sums) -> i32 {

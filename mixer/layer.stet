@@ -74,5 +74,7 @@ simd fn add_side(samples: [i32], side: Fade, done: Int, edit sums: [Int]) {
 
   var levels: [Level; max_count] = [0; max_count]
   side.write_levels(done, edit levels[..samples.size])
-  for at in 0..samples.size { sums[at] += samples[at] * levels[at] }
+
+  // Vectors multiply 32-bit numbers much faster.
+  for at in 0..samples.size { sums[at] += Int(samples[at]) * i32(levels[at]) }
 }
