@@ -5,7 +5,7 @@
 
 import /codec/clip { Clip }
 import ./filter { Filter, Rate }
-import ./window { Window }
+import ./window { Window, looped }
 
 // This many samples at the highest ratio, with the most taps, fit in a window.
 pub const max_count = (window.capacity - filter.max_taps) / filter.max_ratio
@@ -17,9 +17,80 @@ pub type Converter {
   filter: Filter?,  // This is none if the rates are the same.
   window: Window,
 }
+  claim @clip_rate == @window.player.clip.sample_rate()
+  claim (@filter is none) == (@clip_rate == @rate)
+  claim if @filter is some(active) { active == Filter(@clip_rate, @rate) }
+
+// What a clip has on each side at position + part / the mixer's rate. It depends on nothing else,
+// since the filter comes from the two rates.
+spec fn value_at(source: Clip, used: Filter?, position: Int, part: Int) -> (i32, i32) {
+  opaque
+
+  active = used else return (looped(source, position, 0), looped(source, position, 1))
+  (first, taps) = (position - active.lead(), active.taps())
+  active.apply(run_of(source, first, taps, 0), run_of(source, first, taps, 1), part)
+}
+
+spec fn run_of(source: Clip, first: Int, count: Int, side: Int) -> [i16] {
+  require count >= 0, 0 <= side <= 1
+
+  claim result.size == count
+  claim every at in 0..count { result[at] == looped(source, first + at, side) }
+
+  if count == 0 {
+    []
+  } else {
+    run_of(source, first, count - 1, side) + [looped(source, first + count - 1, side)]
+  }
+}
+
+pub proof fn every_pass_is_the_same(source: Clip, used: Filter?, position: Int, part: Int) {
+  require 0 <= part < filter.max_rate
+
+  claim value_at(source, used, position + source.length, part)
+    == value_at(source, used, position, part)
+
+  if used is some(active) {
+    spec first = position - active.lead()
+    runs_repeat(source, first, active.taps(), 0)
+    runs_repeat(source, first, active.taps(), 1)
+  } else {
+    window.a_loop_repeats(source, position, 0)
+    window.a_loop_repeats(source, position, 1)
+  }
+}
+
+proof fn runs_repeat(source: Clip, first: Int, count: Int, side: Int) {
+  require count >= 0, 0 <= side <= 1
+
+  claim run_of(source, first + source.length, count, side) == run_of(source, first, count, side)
+
+  if count > 0 {
+    runs_repeat(source, first, count - 1, side)
+    window.a_loop_repeats(source, first + count - 1, side)
+  }
+}
+
+// Sample j lies at the start plus j × the clip's rate / the mixer's rate.
+pub spec fn Converter.sample(self, j: Int) -> (i32, i32) {
+  require j >= 0
+
+  value_at(@window.player.clip, @filter, @start + j * @clip_rate / @rate, j * @clip_rate % @rate)
+}
+
+pub spec fn Converter.is_of(self, source: Clip, start: Int, rate: Rate) -> Bool {
+  identical(@window.player.clip, source) and @start == start and @rate == rate
+}
+
+// Whether two converters differ only in the samples that they have at hand.
+pub spec fn Converter.is_like(self, other: Converter) -> Bool {
+  @is_of(other.window.player.clip, other.start, other.rate) and identical(@filter, other.filter)
+}
 
 // The clip's rate has to be a Rate. The position wraps around the loop.
 pub fn Converter.new(source: Clip, position: Int, rate: Rate) -> Converter {
+  claim result.is_of(source, position.floor_mod(source.length), rate)
+
   clip_rate = Rate(source.sample_rate())
   Converter {
     clip_rate,
@@ -34,18 +105,60 @@ pub fn Converter.new(source: Clip, position: Int, rate: Rate) -> Converter {
 pub fn Converter.write(edit self, done: Int, edit left: [i32], edit right: [i32]) {
   require done >= 0, 0 < left.size <= max_count, right.size == left.size
 
+  claim @is_like(old self)
+  claim every at in 0..left.size { (left[at], right[at]) == @sample(done + at) }
+
   travelled = i128(done) * @clip_rate
   (position, part) = (@start + Int(travelled / @rate), Int(travelled % @rate))
   if @filter is some(active) {
     span = (part + (left.size - 1) * @clip_rate) / @rate + active.taps()
     @window.cover(position - active.lead(), span)
     convert(active, @window, part, @clip_rate, @rate, edit left, edit right)
+    prove every at in 0..left.size { (left[at], right[at]) == @sample(done + at) } by {
+      spec place = part + at * @clip_rate
+      steps_add_up(done, at, @clip_rate, @rate)
+      prove place / @rate + active.taps() <= span
+      a_window_has_the_taps(active, @window, position, span, place, @rate)
+    }
   } else {
     @window.cover(position, left.size)
     for at in 0..left.size {
       (left[at], right[at]) = (@window.left[at], @window.right[at])
     }
   }
+}
+
+proof fn steps_add_up(done: Int, more: Int, clip_rate: Rate, rate: Rate) {
+  require done >= 0, more >= 0
+
+  spec place = done * clip_rate % rate + more * clip_rate
+
+  claim (done + more) * clip_rate / rate == done * clip_rate / rate + place / rate
+  claim (done + more) * clip_rate % rate == place % rate
+}
+
+proof fn a_window_has_the_taps(
+  active: Filter,
+  from: Window,
+  position: Int,
+  span: Int,
+  place: Int,
+  rate: Rate,
+) {
+  require place >= 0, place / rate + active.taps() <= span <= window.capacity
+  require every at in 0..span {
+    from.left[at] == looped(from.player.clip, position - active.lead() + at, 0)
+      and from.right[at] == looped(from.player.clip, position - active.lead() + at, 1)
+  }
+
+  claim filtered(active, from, place, rate)
+    == value_at(from.player.clip, active, position + place / rate, place % rate)
+
+  spec first = place / rate
+  spec start = position + first - active.lead()
+  prove from.left[first..first + active.taps()] == run_of(from.player.clip, start, active.taps(), 0)
+  prove from.right[first..first + active.taps()]
+    == run_of(from.player.clip, start, active.taps(), 1)
 }
 
 // The window starts at the first sample's first tap.
@@ -60,11 +173,21 @@ simd fn convert(
 ) {
   require 0 <= part < rate, left.size <= max_count, right.size == left.size
 
-  for at in 0..left.size {
-    place = part + at * clip_rate
-    first = place / rate
-    end = first + active.taps()
-    (left[at], right[at]) =
-      active.apply(from.left[first..end], from.right[first..end], place % rate)
+  claim every at in 0..left.size {
+    (left[at], right[at]) == filtered(active, from, part + at * clip_rate, rate)
   }
+
+  for at in 0..left.size {
+    invariant every earlier in 0..at {
+      (left[earlier], right[earlier]) == filtered(active, from, part + earlier * clip_rate, rate)
+    }
+
+    (left[at], right[at]) = filtered(active, from, part + at * clip_rate, rate)
+  }
+}
+
+inline fn filtered(active: Filter, from: Window, place: Int, rate: Rate) -> (i32, i32) {
+  first = place / rate
+  end = first + active.taps()
+  active.apply(from.left[first..end], from.right[first..end], place % rate)
 }

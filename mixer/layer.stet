@@ -13,7 +13,35 @@ pub type Time = Int where it >= 0
 // The latest fade, which may have ended long ago.
 pub data Course { began: Time, left: Fade, right: Fade, is_stopping: Bool }
 
-pub type Layer { began: Time, course: Course, converter: Converter }
+pub type Layer {
+  pub readonly began: Time,
+  pub readonly course: Course,
+  pub readonly converter: Converter,
+}
+  claim @began <= @course.began
+  claim @course.left.length == @course.right.length
+  claim if @course.is_stopping { @course.left.to == 0 and @course.right.to == 0 }
+
+// Its sample times its level, on the left, which is side 0, or the right.
+pub spec fn Layer.product(self, time: Int, side: Int) -> Int {
+  opaque
+
+  if time < @course.began { return 0 }
+  (left, right) = @converter.sample(time - @began)
+  k = time - @course.began + 1
+  if side == 0 { left * @course.left.level_at(k) } else { right * @course.right.level_at(k) }
+}
+
+// Whether two layers differ only in the samples that they have at hand.
+pub spec fn Layer.is_like(self, other: Layer) -> Bool {
+  @began == other.began and @course == other.course and @converter.is_like(other.converter)
+}
+
+pub proof fn a_layer_that_has_gone_is_silent(layer: Layer, now: Time, later: Int, side: Int) {
+  require layer.course.began <= now <= later, not layer.is_there(now)
+
+  claim layer.product(later, side) == 0
+}
 
 pub fn Layer.new(
   source: Clip,
@@ -23,6 +51,10 @@ pub fn Layer.new(
   left: Level,
   right: Level,
 ) -> Layer {
+  claim result.converter.is_of(source, position.floor_mod(source.length), rate)
+  claim result.began == now and result.course.began == now and not result.course.is_stopping
+  claim result.course.left == Fade.steady(left) and result.course.right == Fade.steady(right)
+
   Layer {
     began: now,
     course: Course {
@@ -48,6 +80,10 @@ pub fn Layer.fade(
   length: FadeLength,
   is_stopping: Bool,
 ) {
+  proved require @course.began <= now, not is_stopping or (left == 0 and right == 0)
+
+  claim @is_faded(old self, now, left, right, length, is_stopping)
+
   done = now - @course.began
   @course = Course {
     began: now,
@@ -57,9 +93,40 @@ pub fn Layer.fade(
   }
 }
 
+// Whether this is `before` with a new fade, which starts at `now` from the levels that it had
+// reached.
+pub spec fn Layer.is_faded(
+  self,
+  before: Layer,
+  now: Time,
+  left: Level,
+  right: Level,
+  length: FadeLength,
+  is_stopping: Bool,
+) -> Bool {
+  @began == before.began
+    and @converter.is_like(before.converter)
+    and before.course.began <= now
+    and @course.began == now
+    and @course.is_stopping == is_stopping
+    and @course.left.from == before.course.left.level_at(now - before.course.began)
+    and @course.right.from == before.course.right.level_at(now - before.course.began)
+    and @course.left.to == left
+    and @course.right.to == right
+    and @course.left.length == length
+}
+
 // Adds each of its samples from `now` on, times its level, to each side's sums.
 pub fn Layer.add_to(edit self, now: Time, edit left: [Int], edit right: [Int]) {
   require 0 < left.size <= max_count, right.size == left.size
+
+  proved require @course.began <= now
+
+  claim @is_like(old self)
+  claim every at in 0..left.size {
+    left[at] == (old left)[at] + (old self).product(now + at, 0)
+      and right[at] == (old right)[at] + (old self).product(now + at, 1)
+  }
 
   (done, count) = (now - @course.began, left.size)
   if @course.left.is_silent_after(done) and @course.right.is_silent_after(done) { return }
@@ -70,7 +137,11 @@ pub fn Layer.add_to(edit self, now: Time, edit left: [Int], edit right: [Int]) {
 }
 
 simd fn add_side(samples: [i32], side: Fade, done: Int, edit sums: [Int]) {
-  require samples.size <= max_count, sums.size == samples.size
+  require samples.size <= max_count, sums.size == samples.size, done >= 0
+
+  claim every at in 0..sums.size {
+    sums[at] == (old sums)[at] + samples[at] * side.level_at(done + at + 1)
+  }
 
   var levels: [Level; max_count] = [0; max_count]
   side.write_levels(done, edit levels[..samples.size])

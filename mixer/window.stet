@@ -14,24 +14,58 @@ const piece_length = 256
 
 type Count = Int where 0 <= it <= capacity
 
-// Positions here don't wrap. They run on through every pass, and back before the first.
+// What a loop has on the left, which is side 0, or the right. A mono clip feeds both. Positions
+// here run on through every pass, and back before the first.
+pub spec fn looped(source: Clip, position: Int, side: Int) -> i16 {
+  opaque
+
+  require 0 <= side <= 1
+
+  player.sample_at(source, position.floor_mod(source.length), min(side, source.channels() - 1))
+}
+
+pub proof fn a_loop_repeats(source: Clip, position: Int, side: Int) {
+  require 0 <= side <= 1
+
+  claim looped(source, position + source.length, side) == looped(source, position, side)
+
+  prove (position + source.length).floor_mod(source.length) == position.floor_mod(source.length)
+}
+
 pub type Window {
-  player: Player,
+  pub readonly player: Player,
   first: Int,
   held: Count,
   pub readonly left: [i16; capacity],
   pub readonly right: [i16; capacity],
 }
+  claim every at in 0..@held {
+    @left[at] == looped(@player.clip, @first + at, 0)
+      and @right[at] == looped(@player.clip, @first + at, 1)
+  }
 
 pub fn Window.new(source: Clip) -> Window {
+  claim identical(result.player.clip, source)
+
   Window { player: Player(source), first: 0, held: 0, left: [0; capacity], right: [0; capacity] }
 }
 
-// Makes each side begin with the `count` samples from position `first` on. A mono clip feeds both.
+// Makes each side begin with the `count` samples from position `first` on.
 pub fn Window.cover(edit self, first: Int, count: Count) {
+  claim identical(@player.clip, old @player.clip)
+  claim every at in 0..count {
+    @left[at] == looped(@player.clip, first + at, 0)
+      and @right[at] == looped(@player.clip, first + at, 1)
+  }
+
+  claim terminates
+
   @move_to(first)
   var piece = [i16(0); piece_length * max_channels]
   while @held < count {
+    invariant identical(@player.clip, old @player.clip) and @first == first
+    decreases count - @held
+
     @read(edit piece[..min(count - @held, piece_length) * @player.clip.channels()])
   }
 }
@@ -46,15 +80,41 @@ fn Window.move_to(edit self, first: Int) {
 
 // Adds as many samples as fit in `piece`.
 fn Window.read(edit self, edit piece: [i16]) {
+  claim identical(@player.clip, old @player.clip) and @first == old @first
+  claim @held == old @held + piece.size / @player.clip.channels()
+
   @player.seek(@first + @held)
   @player.play(edit piece)
   end = @held + piece.size / @player.clip.channels()
+  prove every at in 0..end - @held {
+    piece[at * @player.clip.channels()] == looped(@player.clip, @first + @held + at, 0)
+      and piece[(at + 1) * @player.clip.channels() - 1]
+        == looped(@player.clip, @first + @held + at, 1)
+  } by {
+    wrapping_first_changes_nothing(@first + @held, at, @player.clip.length)
+    cases @player.clip.channels()
+  }
+
   split(piece, edit @left[@held..end], edit @right[@held..end])
   @held = end
 }
 
+proof fn wrapping_first_changes_nothing(position: Int, ahead: Int, length: Int) {
+  require length > 0, ahead >= 0
+
+  claim (position.floor_mod(length) + ahead) % length == (position + ahead).floor_mod(length)
+}
+
 simd fn split(samples: [i16], edit left: [i16], edit right: [i16]) {
   require right.size == left.size, samples.size == left.size or samples.size == 2 * left.size
+
+  claim every at in 0..left.size {
+    if samples.size == left.size {
+      left[at] == samples[at] and right[at] == samples[at]
+    } else {
+      left[at] == samples[2 * at] and right[at] == samples[2 * at + 1]
+    }
+  }
 
   if samples.size == left.size {
     left.copy_from(samples)
