@@ -1,6 +1,7 @@
 # Notes
 
 ## Open questions
+- Do the 60 dB of conversion apply to a tone that the codec has turned into broad noise? It does that to many tones above about 19 kHz, and at 32 kbit/s or less to some in a clip at over 15 times the mixer's rate. No filter can remove the noise that's below the mixer's limit, or match the ideal right at that limit, and encoding has to stay as it is. Here such a tone misses the 60 dB, by up to about 40.
 - Which reason should a refusal give when the mixer is full and the clip's rate is out of range too? Here it's the rate, since making room wouldn't help.
 
 ## Rules that must always hold
@@ -35,4 +36,4 @@
 - A stopped layer is gone after its fade's last sample, unless a fade calls that off. A second stop replaces the first. A layer at level 0 stays, keeps moving, and costs next to no time.
 - A handle does nothing once its layer has gone. It's only for the mixer that gave it, or a copy of that.
 - Output sample j of a layer lies at its start plus j × the clip's rate / the mixer's rate, and depends only on the clip, the mixer's rate and that place.
-- Rule 11 is measured against an ideal conversion of what the clip decodes to, in every 1,024 output samples in a row. A loud tone below 0.4 of the lower rate has an error at least 60 dB below it, and one above 0.6 of the mixer's rate comes out at least 60 dB down.
+- Rule 11 is measured against an ideal conversion of what the clip decodes to, in every 1,024 output samples in a row. A loud tone below 0.4 of the lower rate has an error at least 60 dB below it, and one above 0.6 of the mixer's rate comes out at least 60 dB down. That's apart from the codec's noise, in the first open question.

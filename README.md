@@ -2,7 +2,8 @@
 
 A fixed-point lossy codec for a game's looping background sound, such as rain, wind or a market. It
 stores 16-bit mono or stereo loops of any length, at a 24th of their size by default, and plays them
-with no join, straight from the compressed bytes.
+with no join, straight from the compressed bytes. A mixer fades up to 16 of them into one output,
+whatever their sample rates.
 
 ## Using it
 
@@ -45,12 +46,55 @@ elsewhere. The exception is a join that's already coded as finely as the codec c
 rate gains nothing there. Of 200,000 drawn tones, about 400 were like that, and the worst had 9.9 dB
 more.
 
+## Mixing
+
+```stet
+import local/ambience { Clip, Mixer, full }
+
+fn walk_indoors(rain: Clip, market: Clip) {
+  // Only this allocates, about 1.3 MB. Use your device's rate.
+  var mixer = Mixer(48_000), buffer = [i16(0); 2 * 256]
+  outdoors = mixer.start(rain)
+  mixer.mix(edit buffer)
+
+  // Crossfade over two seconds.
+  indoors = mixer.start(market, left: 0, right: 0)
+  mixer.fade(indoors, left: full, right: full, length: 96_000)
+  mixer.stop(outdoors, length: 96_000)
+
+  // A game would send each buffer to the device.
+  while mixer.has(outdoors) { mixer.mix(edit buffer) }
+}
+```
+
+| Call | What it does |
+|-|-|
+| `Mixer(sample_rate)` | Makes an empty mixer, at a rate from 8,000 to 192,000. |
+| `mixer.start(clip, position: 0, left: full, right: full)` | Starts a layer, and returns its `Handle`. It fails with `Refused.rate_out_of_range` if the clip's rate isn't from 8,000 to 192,000, or else with `Refused.no_room` if there are 16 layers. The clip's file has to last as long as the mixer is used. |
+| `mixer.fade(handle, left, right, length)` | Goes from the levels that the layer has reached to new ones, over 0 to 100,000,000 output samples. It replaces any fade or stop. |
+| `mixer.stop(handle, length)` | Fades to 0, after which the layer is gone and its handle does nothing. |
+| `mixer.has(handle)` | Says whether the layer is still there. |
+| `mixer.mix(edit out)` | Fills a buffer with 16-bit stereo. |
+
+A level is from 0 to `full`, which is 65,536 and as loud as the recording. A mono clip feeds both
+sides. A fade moves a level's square in a straight line, so a crossfade doesn't dip. Every request
+takes effect at the next output sample. A level, a length or a mixer's rate that's out of range is a
+caller's mistake and panics, as does a buffer of an odd size. Use a handle only with the mixer that
+gave it, since in another it could name some other layer.
+
+A clip at another rate is converted. Sound below 0.45 of the lower rate is kept, and sound above
+0.55 of it is removed. The mixer converts what a clip decodes to, the codec's noise included, so a
+tone that the codec has smeared can have an error less than 60 dB below it. That happens to many
+tones above about 19 kHz, and at 32 kbit/s or less to some in a clip whose rate is over 15 times the
+mixer's.
+
 ## The demo
 
     stet build examples/demo.stet -o tmp/demo && tmp/demo
 
 That synthesises the three scenes, and writes each to demo/ as an original WAV, a compressed file,
-and a WAV of two passes, with the join in the middle.
+and a WAV of two passes, with the join in the middle. It also writes walk.wav, which goes from a
+windy hill through rain into the market, as examples/walk.stet mixes it.
 
 ## How it works
 
@@ -68,6 +112,10 @@ Full frames are transformed and coded in vectors, 16 values or bands at a time. 
 frames take a slower path, so a player decodes the samples around them once and keeps those. That
 one call of `play` takes up to about 0.3 ms. Encoding uses every core, and gives the same file on
 any number of them. Playing stays on the caller's thread.
+
+The mixer works out each layer's place and level from the number of the output sample, so nothing
+drifts, and a layer at level 0 is just skipped. It converts with a windowed sinc that spans 64
+samples of the lower rate, and reads across the join as it does anywhere else.
 
 ## Speed
 
@@ -87,6 +135,17 @@ need more bits there, which usually takes another 1 to 3 ms, and at worst about 
 
 Encoding three minutes of stereo needs 4 MB beyond the samples, the file included.
 
+examples/full_mix.stet times a minute of 16 stereo layers at 48 kHz, on one core of that server. All
+of them are fading all the time, and a buffer has 256 samples.
+
+| The clips' rate | With AVX-512 | With only AVX2 | At level 0 |
+|-|-|-|-|
+| 44.1 kHz | 2.1 s | 2.3 s | 8 ms |
+| 48 kHz | 0.8 s | 1.0 s | 8 ms |
+| 192 kHz | 4.0 s | 4.6 s | 9 ms |
+
+Starting a layer that has to be converted takes about 0.1 ms.
+
 ## What's proved
 
 These are about calls that return. Only `Clip.open` is proved never to panic.
@@ -101,16 +160,27 @@ These are about calls that return. Only `Clip.open` is proved never to panic.
 - No bytes can make `Clip.open` panic.
 - Once a file has opened, the index leads a player to each frame, and it never refuses one. The
   arithmetic that turns a frame into samples is only tested.
-- Opening, starting, seeking and playing never allocate.
-- `play`, `decode` and the encoder's pulse search always end.
+- Opening, starting, seeking and playing never allocate. Nor do a mixer's `start`, `fade`, `stop`,
+  `has` and `mix`.
+- `play`, `decode`, `mix` and the encoder's pulse search always end.
 - `BitRateTooLow` always asks for a higher rate than it was given.
+- Each sample of a mix is the sum of every layer's sample times its level, rounded and then clipped.
+  It depends only on the requests so far and their times, and not on where buffers ended.
+- A fade has exactly the levels that NOTES.md gives, starts from those that the layer had reached,
+  and never overshoots. A layer that has gone is silent, and its handle changes nothing. Starting,
+  fading or stopping one layer leaves the others as they were.
+- A layer is refused only for its clip's rate or for want of room, and that changes nothing. When a
+  stopped layer's room comes free is only tested.
+- A layer at the mixer's rate has a player's samples. In any other, sample j is the filter's value at
+  the start plus j × the clip's rate / the mixer's rate, which is the same on every pass. That the
+  filter's value is close to the ideal one is only tested.
 
 ## What's checked at run time
 
 - That a file fits its bit rate is checked on every call of `encode`, which would panic rather than
   return a larger one. The limit that it checks is proved to be the rate times the loop's duration,
   or a tenth of a second. That the check never fails is only tested.
-- About 225 indexes, sums and conversions aren't proved safe, and keep a guard that would panic.
+- About 250 indexes, sums and conversions aren't proved safe, and keep a guard that would panic.
   `stet check ambience.stet -v` lists them.
 
 ## What's only tested
@@ -133,4 +203,10 @@ These are about calls that return. Only `Clip.open` is proved never to panic.
   judged it by ear.
 - Drips and thumps get short windows, and steady noise seldom does. A channel stays silent away from
   its own sounds.
+- A converted tone has an error at least 60 dB below it in every 1,024 samples, across the join too,
+  and typically 80. One that's too high for the mixer comes out at least 60 dB down.
+  test/many_conversions.sh draws 300 tones and pairs of rates. Where the codec has left more noise
+  than that near half of the lower rate, it only asks for less error than that noise.
+- The mixer agrees with a plain model under drawn requests. test/full_mix.sh runs it for an hour, and
+  through the longest fade.
 - Damage to several bytes is left to a CRC-32, which misses about one case in four billion.
