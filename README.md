@@ -171,9 +171,9 @@ These are about calls that return. Only `Clip.open` is proved never to panic.
   fading or stopping one layer leaves the others as they were.
 - A layer is refused only for its clip's rate or for want of room, and that changes nothing. When a
   stopped layer's room comes free is only tested.
-- A layer at the mixer's rate has a player's samples. In any other, sample j is the filter's value at
-  the start plus j × the clip's rate / the mixer's rate, which is the same on every pass. That the
-  filter's value is close to the ideal one is only tested.
+- A layer at the mixer's rate has a player's samples. In any other, sample j is the filter's value
+  at the start plus j × the clip's rate / the mixer's rate, which is the same on every pass. That
+  the filter's value is close to the ideal one is only tested.
 
 ## What's checked at run time
 
@@ -207,6 +207,6 @@ These are about calls that return. Only `Clip.open` is proved never to panic.
   and typically 80. One that's too high for the mixer comes out at least 60 dB down.
   test/many_conversions.sh draws 300 tones and pairs of rates. Where the codec has left more noise
   than that near half of the lower rate, it only asks for less error than that noise.
-- The mixer agrees with a plain model under drawn requests. test/full_mix.sh runs it for an hour, and
-  through the longest fade.
+- The mixer agrees with a plain model under drawn requests. test/full_mix.sh runs it for an hour,
+  and through the longest fade.
 - Damage to several bytes is left to a CRC-32, which misses about one case in four billion.

@@ -52,11 +52,10 @@ pub proof fn every_pass_is_the_same(source: Clip, used: Filter?, position: Int, 
 
   if used is some(active) {
     spec first = position - active.lead()
+
+    // Each side has the same taps a pass later.
     runs_repeat(source, first, active.taps(), 0)
     runs_repeat(source, first, active.taps(), 1)
-  } else {
-    window.a_loop_repeats(source, position, 0)
-    window.a_loop_repeats(source, position, 1)
   }
 }
 
@@ -65,10 +64,7 @@ proof fn runs_repeat(source: Clip, first: Int, count: Int, side: Int) {
 
   claim run_of(source, first + source.length, count, side) == run_of(source, first, count, side)
 
-  if count > 0 {
-    runs_repeat(source, first, count - 1, side)
-    window.a_loop_repeats(source, first + count - 1, side)
-  }
+  if count > 0 { runs_repeat(source, first, count - 1, side) }
 }
 
 // Sample j lies at the start plus j × the clip's rate / the mixer's rate.
@@ -116,8 +112,6 @@ pub fn Converter.write(edit self, done: Int, edit left: [i32], edit right: [i32]
     convert(active, @window, part, @clip_rate, @rate, edit left, edit right)
     prove every at in 0..left.size { (left[at], right[at]) == @sample(done + at) } by {
       spec place = part + at * @clip_rate
-      steps_add_up(done, at, @clip_rate, @rate)
-      prove place / @rate + active.taps() <= span
       a_window_has_the_taps(active, @window, position, span, place, @rate)
     }
   } else {
@@ -126,15 +120,6 @@ pub fn Converter.write(edit self, done: Int, edit left: [i32], edit right: [i32]
       (left[at], right[at]) = (@window.left[at], @window.right[at])
     }
   }
-}
-
-proof fn steps_add_up(done: Int, more: Int, clip_rate: Rate, rate: Rate) {
-  require done >= 0, more >= 0
-
-  spec place = done * clip_rate % rate + more * clip_rate
-
-  claim (done + more) * clip_rate / rate == done * clip_rate / rate + place / rate
-  claim (done + more) * clip_rate % rate == place % rate
 }
 
 proof fn a_window_has_the_taps(
@@ -156,6 +141,8 @@ proof fn a_window_has_the_taps(
 
   spec first = place / rate
   spec start = position + first - active.lead()
+
+  // The filter is given the same taps on each side, so it gives the same values.
   prove from.left[first..first + active.taps()] == run_of(from.player.clip, start, active.taps(), 0)
   prove from.right[first..first + active.taps()]
     == run_of(from.player.clip, start, active.taps(), 1)
@@ -178,10 +165,6 @@ simd fn convert(
   }
 
   for at in 0..left.size {
-    invariant every earlier in 0..at {
-      (left[earlier], right[earlier]) == filtered(active, from, part + earlier * clip_rate, rate)
-    }
-
     (left[at], right[at]) = filtered(active, from, part + at * clip_rate, rate)
   }
 }

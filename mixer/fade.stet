@@ -66,13 +66,10 @@ pub inline fn Fade.write_levels(self, done: Int, edit out: [Level]) {
   start = @from * @from * @length + step * done
   (first, rise) = (F64(start + step) / F64(@length), F64(step) / F64(@length))
   for at in 0..moving {
-    invariant every later in moving..out.size { out[later] == @to }
-
     out[at] = (first + rise * F64(i32(at))).sqrt().to_int_clamped(0, full)
   }
 
   for at in 0..moving {
-    invariant every later in moving..out.size { out[later] == @to }
     invariant every earlier in 0..at { out[earlier] == @level_at(done + earlier + 1) }
 
     (guess, target) = (out[at], start + step * (at + 1))

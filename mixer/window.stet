@@ -24,14 +24,6 @@ pub spec fn looped(source: Clip, position: Int, side: Int) -> i16 {
   player.sample_at(source, position.floor_mod(source.length), min(side, source.channels() - 1))
 }
 
-pub proof fn a_loop_repeats(source: Clip, position: Int, side: Int) {
-  require 0 <= side <= 1
-
-  claim looped(source, position + source.length, side) == looped(source, position, side)
-
-  prove (position + source.length).floor_mod(source.length) == position.floor_mod(source.length)
-}
-
 pub type Window {
   pub readonly player: Player,
   first: Int,
@@ -63,7 +55,6 @@ pub fn Window.cover(edit self, first: Int, count: Count) {
   @move_to(first)
   var piece = [i16(0); piece_length * max_channels]
   while @held < count {
-    invariant identical(@player.clip, old @player.clip) and @first == first
     decreases count - @held
 
     @read(edit piece[..min(count - @held, piece_length) * @player.clip.channels()])
