@@ -15,3 +15,7 @@ awk '/^```stet/ { inside = (++count == 1); next } /^```/ { inside = 0 } inside' 
 stet build -o tmp/main
 tmp/main > printed
 echo "3971 bytes, now at 156" | diff - printed
+
+sed "s#^import ambience#import local/ambience#" "$project/examples/every_call.stet" > src/main.stet
+stet build -o tmp/main
+tmp/main
