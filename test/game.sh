@@ -1,21 +1,50 @@
 #!/bin/sh
-# Adds the package to a new game outside the project, as README.md says to. Stet has rules for an
-# added package that it doesn't apply inside the project, so no other test can see a break of those.
+# Adds the package to a new game outside the project, as README.md says to, and uses it there. Stet
+# has rules for an added package that it doesn't apply inside the project, so no other test can see
+# one of those broken. An argument gives the package another name.
 set -e
+name=${1:-local/ambience}
 project=$PWD
 folder=$(mktemp -d)
 trap 'rm -rf "$folder"' EXIT
 
-stet new "$folder/game" tool empty
-cd "$folder/game"
-stet add "$project" local/ambience
+cd "$folder"
+sed "s#local/ambience#$name#g" "$project/README.md" > README.md
+sed "s#^import ambience#import $name#" "$project/examples/every_call.stet" > every_call.stet
+awk '/^```/ { file = /stet/ ? sprintf("example_%02d.stet", ++count) : ""; next }
+  file { print > file }' README.md
 
-awk '/^```stet/ { inside = (++count == 1); next } /^```/ { inside = 0 } inside' \
-  "$project/README.md" > src/main.stet
-stet build -o tmp/main
-tmp/main > printed
-echo "3971 bytes, now at 156" | diff - printed
+# The command is README.md's own, so that it can't go out of date.
+add=$(grep -o 'stet add [^`]*' README.md | sed 's#PATH/TO/THIS/FOLDER#"$project"#')
+stet new game tool empty
+cd game
+eval "$add"
 
-sed "s#^import ambience#import local/ambience#" "$project/examples/every_call.stet" > src/main.stet
-stet build -o tmp/main
-tmp/main
+# Prints a main for an example that has none. One that isn't called here is only built.
+main_for() {
+  if grep -q '^fn walk_indoors(' "$1"; then
+    cat <<'END'
+fn main() {
+  samples = List.filled_by(48_000, at => i16(at % 200 * 50 - 5000))
+  rain = ambience.encode(ambience.Sound { sample_rate: 44_100, channels: 1, samples }, 32)
+  market = ambience.encode(ambience.Sound { sample_rate: 48_000, channels: 1, samples }, 32)
+  walk_indoors(Clip.open(rain), Clip.open(market))
+  Console.print("walked indoors")
+}
+END
+  elif ! grep -q '^fn main(' "$1"; then
+    echo 'fn main() {}'
+  fi
+}
+
+for program in ../example_*.stet ../every_call.stet; do
+  echo "trying $(basename "$program")"
+  { cat "$program"; main_for "$program"; } > src/main.stet
+  stet build -o tmp/main
+  tmp/main >> ../printed
+done
+
+diff - ../printed <<'END'
+3971 bytes, now at 156
+walked indoors
+END
