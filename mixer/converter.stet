@@ -3,7 +3,7 @@
 // Each sample's place is worked out from its number alone, so no error builds up, and samples that
 // nobody hears can just be left out.
 
-import /codec/clip { Clip }
+import ../codec/clip { Clip }
 import ./filter { Filter, Rate }
 import ./window { Window, looped }
 

@@ -4,9 +4,9 @@
 // up to 0.45 of that rate, and passes next to nothing from 0.55. A tone only needs 0.4 and 0.6, but
 // the codec's noise spreads to either side of a tone, and has to be converted with it.
 
-import /codec/fixed
-import /codec/rows { lanes }
-import /codec/tables
+import ../codec/fixed
+import ../codec/rows { lanes }
+import ../codec/tables
 
 pub const min_rate = 8000
 pub const max_rate = 192_000

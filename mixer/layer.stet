@@ -3,7 +3,7 @@
 // A time is the number of an output sample. A layer knows when it began and when its fade did, so
 // it needn't be told as time passes, and it can't depend on where buffers end.
 
-import /codec/clip { Clip }
+import ../codec/clip { Clip }
 import ./converter { Converter, max_count }
 import ./fade { Fade, FadeLength, Level }
 import ./filter { Rate }

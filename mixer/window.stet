@@ -3,9 +3,9 @@
 // The runs that a converter asks for overlap. A player that went back for the overlap would often
 // have to decode its frames again.
 
-import /codec/clip { Clip }
-import /codec/player { Player }
-import /codec/sound { max_channels }
+import ../codec/clip { Clip }
+import ../codec/player { Player }
+import ../codec/sound { max_channels }
 
 pub const capacity = 4608
 
