@@ -1,7 +1,7 @@
 import math { tau }
 import random { Rng }
 import ../examples/scenes { Scene }
-import /tests/rumble
+import ../tests/rumble
 
 // Returns the frames that get short windows, in quiet stereo noise with a click on the right.
 fn short_frames(click_at: Int?) -> List<Int> {

@@ -1,7 +1,7 @@
 import random
 import ./encoder
 import ./sound { Channels, Sound }
-import /tests/plain/clip as plain_clip
+import ../tests/plain/clip as plain_clip
 
 type TestLength = Int where 1 <= it <= 7200
 type Count = Int where 0 <= it <= 2500

@@ -1,5 +1,5 @@
 import ambience
-import /codec/sound { Channels }
+import ../codec/sound { Channels }
 import ./helpers
 
 type TestLength = Int where 1 <= it <= 5000

@@ -4,12 +4,12 @@
 import ambience { Channels, Clip }
 import random { Rng }
 import cursor/low_bits { Writer }
-import /codec/bands { Bands, max_bands }
-import /codec/clip { Run }
-import /codec/frames { Demand, Settings }
-import /codec/layout { FrameLayout, Window }
-import /codec/masking { Energy, max_energy }
-import /codec/pyramid
+import ../codec/bands { Bands, max_bands }
+import ../codec/clip { Run }
+import ../codec/frames { Demand, Settings }
+import ../codec/layout { FrameLayout, Window }
+import ../codec/masking { Energy, max_energy }
+import ../codec/pyramid
 import ./plain/clip as plain_clip
 
 type Energies = [Energy; max_bands]

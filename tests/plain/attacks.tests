@@ -4,7 +4,7 @@
 // smear of noise before a drip, where nothing masks it.
 
 import ./layout { Window }
-import /codec/sound { Sound }
+import ../../codec/sound { Sound }
 
 // The loop is examined in hops of half a short block, which is also how far one overlaps the next.
 const hop_size = 64

@@ -11,7 +11,7 @@ import ./frames { Demand, Settings }
 import ./join
 import ./lapped { Frame }
 import ./masking { Cutoff }
-import /codec/sound { Sound }
+import ../../codec/sound { Sound }
 
 // Kilobits a second, for each channel.
 pub type BitRate = Int where 1 <= it <= 0xffff

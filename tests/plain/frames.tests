@@ -10,7 +10,7 @@ import ./layout { FrameLayout, FrameSize, Window, frame_size }
 import ./masking { Cutoff, Energy, Priority }
 import ./pyramid { Width }
 import ./quantiser { CodedBand, Detail, Plan }
-import /codec/sound { Channels, SampleRate, max_channels }
+import ../../codec/sound { Channels, SampleRate, max_channels }
 import ./stereo
 
 // What all of a loop's frames share.

@@ -4,7 +4,7 @@ import ./clip
 import ./frames { Settings }
 import ./lapped { Frame }
 import ./masking { max_boost }
-import /codec/sound { Sound }
+import ../../codec/sound { Sound }
 
 // Returns the boosts for the next draft, which are the same if this one will do. Once a channel has
 // been rough, `to_beat` has the error that it then had.

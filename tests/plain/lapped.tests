@@ -8,7 +8,7 @@
 import ./dct
 import ./fixed { Rotation }
 import ./layout { FrameLayout, Window, frame_size }
-import /codec/sound { Channels, Sound, max_channels }
+import ../../codec/sound { Channels, Sound, max_channels }
 
 // Samples get this many fraction bits, which absorb the transform's rounding errors.
 pub const extra_bits = 7

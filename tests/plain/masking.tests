@@ -6,7 +6,7 @@
 import ./bands { Bands, max_bands }
 import ./fixed { log_steps }
 import ./pyramid { Width }
-import /codec/sound { SampleRate }
+import ../../codec/sound { SampleRate }
 
 // A band's sum of squares is about 2^energy, in steps of a 16-bit sample. 0 stands for silence.
 pub const max_energy = 43
