@@ -1,8 +1,7 @@
 # Notes
 
 ## Open questions
-- Do the 60 dB of conversion apply to a tone that the codec has turned into broad noise? It does that to many tones above about 19 kHz, and at 32 kbit/s or less to some in a clip at over 15 times the mixer's rate. No filter can remove the noise that's below the mixer's limit, or match the ideal right at that limit, and encoding has to stay as it is. Here such a tone misses the 60 dB, by up to about 40.
-- Which reason should a refusal give when the mixer is full and the clip's rate is out of range too? Here it's the rate, since making room wouldn't help.
+None.
 
 ## Rules that must always hold
 1. With quantisation bypassed, I get my sound back to within one step, across every window switch and the join.
@@ -16,6 +15,7 @@
 9. The same requests at the same output samples give the same mix, however I cut it into buffers.
 10. Starting, fading, stopping and mixing never allocate.
 11. A converted loop never drifts, and I can't hear its join.
+12. A game that adds the package as README.md says can build with it, and README.md's examples work there as shown.
 
 ## Other rules
 - A recording is 16-bit samples, mono or stereo, at any sample rate.
@@ -30,10 +30,11 @@
 - Digital silence in a channel stays silent, except within 2,047 samples of a sound in that channel.
 - A sound that quantisation pushes past full scale clips.
 - Changing the bands, the masking model or the quantiser needs a new format.
-- A mixer has a rate from 8,000 to 192,000, and up to 16 layers. It refuses a seventeenth, and a clip whose rate is outside that range. A refusal changes nothing. Every request takes effect at the next output sample.
+- A mixer has a rate from 8,000 to 192,000, and up to 16 layers. It refuses a seventeenth, and a clip whose rate is outside that range. If both apply, the refusal names the rate. A refusal changes nothing. Every request takes effect at the next output sample.
 - Each side of the mix is the sum of every layer's sample times its level, over 65,536, rounded to the nearest with halves going up. Only that is clipped. A converted sample is a whole number, and may be past full scale.
 - The k-th of a fade's n samples has the square root of (a² × (n − k) + b² × k) / n, rounded down. A new fade starts from the levels of the last sample that was mixed, or from those of a later start or jump.
 - A stopped layer is gone after its fade's last sample, unless a fade calls that off. A second stop replaces the first. A layer at level 0 stays, keeps moving, and costs next to no time.
 - A handle does nothing once its layer has gone. It's only for the mixer that gave it, or a copy of that.
 - Output sample j of a layer lies at its start plus j × the clip's rate / the mixer's rate, and depends only on the clip, the mixer's rate and that place.
-- Rule 11 is measured against an ideal conversion of what the clip decodes to, in every 1,024 output samples in a row. A loud tone below 0.4 of the lower rate has an error at least 60 dB below it, and one above 0.6 of the mixer's rate comes out at least 60 dB down. That's apart from the codec's noise, in the first open question.
+- Rule 11 is measured against an ideal conversion of what the clip decodes to, in every 1,024 output samples in a row. A loud tone below 0.4 of the lower rate has an error at least 60 dB below it, and one above 0.6 of the mixer's rate comes out at least 60 dB down.
+- Those 60 dB are about conversion, and not about noise that the codec has already added. Where it has left more noise than that near half of the lower rate, the error need only be less than that noise. Noise that it has left below that limit isn't part of a tone that has to be removed.

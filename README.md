@@ -7,7 +7,8 @@ whatever their sample rates.
 
 ## Using it
 
-Add the package with `stet add PATH/TO/THIS/FOLDER local/ambience`.
+Add the package with `stet add PATH/TO/THIS/FOLDER local/ambience`. You can use another scope in
+place of `local`, if your imports do too.
 
 ```stet
 import local/ambience { Clip, Player, Sound }
@@ -209,4 +210,7 @@ These are about calls that return. Only `Clip.open` is proved never to panic.
   than that near half of the lower rate, it only asks for less error than that noise.
 - The mixer agrees with a plain model under drawn requests. test/full_mix.sh runs it for an hour,
   and through the longest fade.
+- A new game can add the package and use it, with no edits or grants. test/game.sh makes one outside
+  this project, adds the package by the command above, and builds and runs this page's examples
+  there, and examples/every_call.stet. test/game_renamed.sh does the same under another name.
 - Damage to several bytes is left to a CRC-32, which misses about one case in four billion.
