@@ -10,19 +10,21 @@ None.
 4. I can't hear the join: it's coded as well as any other place in the loop.
 5. A truncated or damaged file is refused when I open it, and never crashes my game.
 6. Playing never allocates.
-7. A file is never larger than the bit rate that I asked for allows.
-8. A file that I saved earlier sounds exactly as it did.
+7. Apart from what its name adds, a file is never larger than the bit rate that I asked for allows.
+8. A file that I saved earlier sounds exactly as it did, even after I name it.
 9. The same requests at the same output samples give the same mix, however I cut it into buffers.
 10. Starting, fading, stopping and mixing never allocate.
 11. A converted loop never drifts, and I can't hear its join.
 12. A game that adds the package as README.md says can build with it, and README.md's examples work there as shown.
+13. A file gives back exactly the name that it was last given.
+14. Taking the name off gives back the file from before it was named, byte for byte.
 
 ## Other rules
 - A recording is 16-bit samples, mono or stereo, at any sample rate.
 - Rule 4 is measured on steady tones, with or without overtones, in loops of 16,384 samples or more. In each channel, the worst 1,024 samples in a row within the last 2,048 and the first 1,024 have at most 3 dB more error than the worst that leave out the first 1,024 and the last 3,072. That has to come from a better join, and not only from a worse rest. The exception is a join that's within 0.1 dB of the finest that the codec can do.
 - Any sound of that length gets more bits at its join if it has over 2.8 dB more error there, unless it's also over 3 dB louder there. The encoder compares it with no more than the first 65,536 samples. A shorter loop's join never gets more bits.
 - A loop has from 1 to 2^32 - 1 samples in each channel, which is over a day at 48 kHz.
-- The bit rate covers the whole file, header included. A loop of under a tenth of a second may use the bytes of a tenth.
+- The bit rate covers the whole of an encoded file, header included. A name doesn't count, and may add its own bytes and at most 32 more. A loop of under a tenth of a second may use the bytes of a tenth.
 - The bit rate is a ceiling. A simple sound may need less, and above about 90 kbit/s for each channel at 48 kHz, a higher rate adds little.
 - Any sound, a buzz included, may be refused at a low bit rate. The refusal says what's needed.
 - A position outside the loop, even a negative one, wraps around it.
@@ -30,6 +32,10 @@ None.
 - Digital silence in a channel stays silent, except within 2,047 samples of a sound in that channel.
 - A sound that quantisation pushes past full scale clips.
 - Changing the bands, the masking model or the quantiser needs a new format.
+- A name is any text of up to 255 bytes in UTF-8, and nothing is trimmed. A file with no name gives the empty one, and reading a name never allocates.
+- Naming works on a file of any format, and returns a new one. It replaces any name as if that had never been given, and the empty name takes it off.
+- Naming refuses bytes that wouldn't open, for the same reason as opening gives, whatever the name. Otherwise it refuses a longer name, with a failure of another type.
+- Rule 5 covers a file's name too.
 - A mixer has a rate from 8,000 to 192,000, and up to 16 layers. It refuses a seventeenth, and a clip whose rate is outside that range. If both apply, the refusal names the rate. A refusal changes nothing. Every request takes effect at the next output sample.
 - Each side of the mix is the sum of every layer's sample times its level, over 65,536, rounded to the nearest with halves going up. Only that is clipped. A converted sample is a whole number, and may be past full scale.
 - The k-th of a fade's n samples has the square root of (a² × (n − k) + b² × k) / n, rounded down. A new fade starts from the levels of the last sample that was mixed, or from those of a later start or jump.
