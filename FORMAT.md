@@ -3,7 +3,8 @@
 Numbers are little-endian, and lengths count the samples of one channel.
 
 There are two formats. `AMB2` lets a frame have a boost, which gives it more bits than its
-neighbours. A file in which no frame has one is written as `AMB1`.
+neighbours. A file in which no frame has one is written as `AMB1`. Either can be put inside a
+named file, which the last section describes.
 
 | Offset | Bytes | Field |
 |-|-|-|
@@ -49,3 +50,18 @@ cutoff, by codec/masking.stet and codec/quantiser.stet, and may all be zero. The
 codec/bands.stet.
 
 A block is refused if 2^energy, summed over its bands and channels, is more than 2^43.
+
+## A named file
+
+| Offset | Bytes | Field |
+|-|-|-|
+| 0 | 4 | `AMBN` |
+| 4 | 4 | CRC-32 of everything after this field, xored with 0x55555555, so that one changed byte can't turn it into another format |
+| 8 | 8 | The file's size |
+| 16 | 1 | The name's size, from 1 |
+| 17 | | The name, in UTF-8 |
+| | | The whole of an `AMB1` or `AMB2` file, unchanged |
+
+The inner file's offsets count from its own start. Its checksum seeds the noise in its frames, and
+the outer one doesn't, so a name never changes the sound. A file with the empty name is just the
+inner file.

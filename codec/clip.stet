@@ -9,20 +9,27 @@ import ./masking { Boost, Cutoff }
 import ./reader { Reader }
 import ./sound { Channels, SampleRate }
 
-// The second format lets a frame have a boost. A file that has none is written in the first.
+// The second format lets a frame have a boost. A file that has none is written in the first. A
+// named file holds a name, and then the whole of a file in one of those two. That keeps its own
+// checksum, which seeds its noise, so a name can't change the sound.
 //
-// The checksum doesn't cover the magic. So the second format stores it inverted, and a file whose
-// magic has changed to the other one is still refused.
+// The checksum doesn't cover the magic. So each format stores it under its own mask, and a file
+// whose magic has changed to another one is still refused.
 table Format | magic: Str | checksum_mask: u32 {
   first      | "AMB1"     | 0
   second     | "AMB2"     | 0xffff_ffff
+  named      | "AMBN"     | 0x5555_5555
 }
 
 const version_at = 3
 
 // This is only a guess until the seal has been checked.
 fn format_of(bytes: [u8]) -> Format {
-  if bytes.size > version_at and bytes[version_at] == '2' { :second } else { :first }
+  match bytes.get(version_at) {
+    some('2') => :second
+    some('N') => :named
+    else => :first
+  }
 }
 
 // Where the header's fields are. The checksum covers everything from size_at on.
@@ -33,6 +40,10 @@ const sample_rate_at = 20
 const cutoff_at = 24
 const channels_at = 26
 const header_size = 27
+
+// A named file has these after its size.
+const name_size_at = 16
+const name_at = 17
 
 // The index has an offset for each group of frames, and an entry for each frame, which has its size
 // in the low bits and its boost above them.
@@ -93,7 +104,7 @@ pub fn pack(length: Length, settings: Settings, runs: [Run]) -> List<u8> {
 
   claim describes(result, length, settings.sample_rate, settings.channels)
   claim has_cutoff(result, settings.cutoff)
-  claim is_sealed(result)
+  claim is_sealed(result) and not is_named(result)
   claim result.size == overhead(length) + runs.sum(run => run.bytes.size)
 
   var file = List<u8>(), frame = 0
@@ -120,7 +131,7 @@ fn write_header(edit file: [u8], format: Format, length: Length, settings: Setti
 
   claim describes(file, length, settings.sample_rate, settings.channels)
   claim has_cutoff(file, settings.cutoff)
-  claim is_sealed(file)
+  claim is_sealed(file) and format_of(file) == format
 
   file[..checksum_at].copy_from(format.magic)
   file.store_le64(size_at, u64(file.size))
@@ -146,7 +157,12 @@ spec fn has_cutoff(bytes: [u8], cutoff: Int) -> Bool {
 fn group_at(frame: FrameNumber) -> Int { header_size + frame / group_frames * group_size }
 
 // A compressed loop that has been checked from end to end. It borrows the file's bytes.
-pub type Clip { bytes: [u8], pub readonly length: Length, reader: Reader }
+pub type Clip {
+  pub readonly name: Str,  // This is empty if the file has none.
+  bytes: [u8],             // This is the file without its name.
+  pub readonly length: Length,
+  reader: Reader,
+}
   claim overhead(@length) <= @bytes.size
   claim every frame in 0..layout.frame_count(@length) {
     is_playable(@bytes, @length, @reader, frame)
@@ -185,11 +201,11 @@ pub fn Clip.channels(self) -> Channels { @reader.settings.channels }
 // Checks every frame, and not just the checksum, so that even a forged file can't fail as it plays.
 pub fn Clip.open(bytes: [u8]) -> Clip fails Damaged {
   claim if succeeds {
-    is_sealed(bytes) and has_cutoff(bytes, result.reader.settings.cutoff)
+    is_sealed(bytes) and has_cutoff(without_name(bytes), result.reader.settings.cutoff)
   }
 
   claim if succeeds {
-    describes(bytes, result.length, result.sample_rate(), result.channels())
+    describes(without_name(bytes), result.length, result.sample_rate(), result.channels())
   }
 
   claim if is_sealed(bytes) { never fails :wrong_format | :truncated | :bad_checksum }
@@ -197,6 +213,35 @@ pub fn Clip.open(bytes: [u8]) -> Clip fails Damaged {
   claim never panics
 
   check_seal(bytes)
+  (name, unnamed) = split_name(bytes)
+  Clip { ..open_unnamed(unnamed), name }
+}
+
+pub spec fn is_named(bytes: [u8]) -> Bool { format_of(bytes) == :named }
+
+spec fn without_name(bytes: [u8]) -> [u8] {
+  if is_named(bytes) { bytes[name_at + Int(bytes[name_size_at])..] } else { bytes }
+}
+
+// Returns a sealed file's name, and the file that it would be without one.
+fn split_name(bytes: [u8]) -> (Str, [u8]) fails Damaged {
+  require bytes.size >= header_size
+
+  if format_of(bytes) != :named { return ("", bytes) }
+  end = name_at + Int(bytes[name_size_at])
+  if end == name_at or end > bytes.size { fail :bad_header }
+  name = bytes[name_at..end].utf8() else fail :bad_header
+
+  // The outer seal has held, so a file that's wrong inside wasn't just cut or damaged.
+  unnamed = bytes[end..]
+  check_seal(unnamed) catch _ { fail :bad_header }
+  if format_of(unnamed) == :named { fail :bad_header }
+  (name, unnamed)
+}
+
+fn open_unnamed(bytes: [u8]) -> Clip fails Damaged {
+  require bytes.size >= header_size
+
   length = Length.of(Int(bytes.load_le32(length_at))) else fail :bad_header
   settings = Settings {
     sample_rate: SampleRate.of(Int(bytes.load_le32(sample_rate_at))) else fail :bad_header,
@@ -207,7 +252,7 @@ pub fn Clip.open(bytes: [u8]) -> Clip fails Damaged {
   if overhead(length) > bytes.size { fail :bad_header }
   reader = Reader(settings)
   check_frames(bytes, length, reader)
-  Clip { bytes, length, reader }
+  Clip { name: "", bytes, length, reader }
 }
 
 // Whether a file has the size and the checksum that it was written with.

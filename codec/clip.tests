@@ -105,6 +105,63 @@ test "an impossible file is refused even if its checksum is right" {
   expect Clip.open(resealed(sample_file(3000) + [0])) fails :trailing_bytes
 }
 
+// Builds a named file as FORMAT.md describes it, around whatever follows its size.
+fn named_by_hand(contents: [u8]) -> List<u8> {
+  var covered = List<u8>(), file = copy "AMBN".bytes
+  covered.put_le64(u64(16 + contents.size))
+  covered.extend(contents)
+  file.put_le32(crc.crc32(0, covered) ^ 0x5555_5555)
+  file + covered
+}
+
+test "a named file opens with its name, and with the frames of the file inside it" {
+  inside = sample_file(3000, each(0, 1))
+  file = named_by_hand(concat([[4], "wind", inside]))
+  (named, unnamed) = (Clip.open(file), Clip.open(inside))
+  expect named.name == "wind" and unnamed.name == ""
+  expect named.length == 3000 and named.sample_rate() == 44_100 and named.channels() == 1
+  for frame in 0..3 {
+    expect coefficients(named, frame) == coefficients(unnamed, frame)
+  }
+}
+
+test "a named file is refused if it's cut anywhere, has grown, or has any byte changed" {
+  var file = named_by_hand(concat([[4], "wind", sample_file(3000, each(0, 1))]))
+  expect Clip.open(file + [0]) fails :trailing_bytes
+  for at in 0..file.size {
+    expect Clip.open(file[..at]) fails :truncated
+    for change in 1..=255 {
+      file[at] ^= u8(change)
+      expect Clip.open(file) fails _
+      file[at] ^= u8(change)
+    }
+  }
+}
+
+test "an impossible named file is refused even if its checksum is right" {
+  inside = sample_file(3000)
+  var changed = copy inside
+  changed[checksum_at] ^= 1
+  contents = each(
+    concat([[0], inside]),                                             // The name is empty.
+    concat([[255], "wind", inside]),                                   // It runs past the end.
+    concat([[2, 0xc3, 0x28], inside]),                                 // It isn't UTF-8.
+    concat([[3], "wind", inside]),                                     // Its size is wrong.
+    concat([[11], "rain, light"]),                                     // Nothing follows it.
+    concat([[4], "wind", inside[..inside.size - 1]]),                  // A cut file does.
+    concat([[4], "wind", inside, [0]]),                                // One that has grown does.
+    concat([[4], "wind", changed]),                                    // A damaged one does.
+    concat([[4], "wind", named_by_hand(concat([[1], "a", inside]))]),  // A named one does.
+  )
+
+  expect Clip.open(named_by_hand(contents)) fails :bad_header
+}
+
+test "the frames inside a named file are checked too" {
+  file = named_by_hand(concat([[4], "wind", forged(header_size + 10, [255, 255])]))
+  expect Clip.open(file) fails :bad_frame(1)
+}
+
 fn energy(frame: Frame) -> F64 {
   var sum = 0.0
   for values in frame.values {

@@ -35,7 +35,7 @@ BitRateTooLow is Shown {
 
 pub fn encode(input: Sound, bit_rate: BitRate) -> List<u8> fails BitRateTooLow {
   claim if succeeds {
-    clip.is_sealed(result) and fits(result.size, input, bit_rate)
+    clip.is_sealed(result) and not clip.is_named(result) and fits(result.size, input, bit_rate)
   }
 
   claim if fails too_low { too_low.needed > bit_rate }
