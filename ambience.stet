@@ -21,6 +21,7 @@ pub type BitRate = encoder.BitRate
 pub type BitRateTooLow = encoder.BitRateTooLow
 pub type Clip = clip.Clip
 pub type Damaged = clip.Damaged
+pub type NameTooLong = clip.NameTooLong
 pub type Player = player.Player
 pub type Mixer = mixer.Mixer
 pub type MixerRate = filter.Rate
@@ -51,6 +52,12 @@ pub fn encode(input: Sound, bit_rate: BitRate = 32) -> List<u8> fails BitRateToo
   }
 
   encoder.encode(input, bit_rate)
+}
+
+// Returns a copy of a file that has this name, in place of any that it had. The empty name takes a
+// name off. A file that wouldn't open is refused for that, whatever the name.
+pub fn with_name(file: [u8], name: Str) -> List<u8> fails Damaged | NameTooLong {
+  clip.named_file(Clip.open(file), name)
 }
 
 // Returns one whole pass of a loop. To stream it instead, use a Player.

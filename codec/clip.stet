@@ -45,6 +45,8 @@ const header_size = 27
 const name_size_at = 16
 const name_at = 17
 
+const max_name_size = 255
+
 // The index has an offset for each group of frames, and an entry for each frame, which has its size
 // in the low bits and its boost above them.
 const group_frames = 32
@@ -77,6 +79,15 @@ Damaged is Shown {
       :bad_header => "the file's header is impossible"
       :bad_frame(frame) => "frame {frame} of the file is impossible"
     }
+  }
+}
+
+// The size is in bytes of UTF-8.
+pub data NameTooLong { size: Int }
+
+NameTooLong is Shown {
+  fn text(self) -> Text {
+    "the name has {@size} bytes, and the most is {max_name_size}"
   }
 }
 
@@ -133,12 +144,19 @@ fn write_header(edit file: [u8], format: Format, length: Length, settings: Setti
   claim has_cutoff(file, settings.cutoff)
   claim is_sealed(file) and format_of(file) == format
 
-  file[..checksum_at].copy_from(format.magic)
-  file.store_le64(size_at, u64(file.size))
   file.store_le32(length_at, u32(length))
   file.store_le32(sample_rate_at, u32(settings.sample_rate))
   file.store_le16(cutoff_at, u16.wrap(settings.cutoff))
   file[channels_at] = u8(settings.channels)
+  seal(edit file, format)
+}
+
+// Writes the magic, the checksum and the size, once the rest of a file is in place.
+fn seal(edit file: [u8], format: Format) {
+  require file.size >= header_size
+
+  file[..checksum_at].copy_from(format.magic)
+  file.store_le64(size_at, u64(file.size))
   file.store_le32(checksum_at, crc.crc32(0, file[size_at..]) ^ format.checksum_mask)
 }
 
@@ -253,6 +271,21 @@ fn open_unnamed(bytes: [u8]) -> Clip fails Damaged {
   reader = Reader(settings)
   check_frames(bytes, length, reader)
   Clip { name: "", bytes, length, reader }
+}
+
+// Returns the clip's file with this name in place of any that it had.
+pub fn named_file(clip: Clip, name: Str) -> List<u8> fails NameTooLong {
+  if name.size > max_name_size { fail NameTooLong { size: name.size } }
+  if name.is_empty() { return copy clip.bytes }
+
+  var file = List<u8>()
+  file.reserve_exact(name_at + name.size + clip.bytes.size)
+  file.grow_to(name_size_at, 0)
+  file.push(u8(name.size))
+  file.extend(name)
+  file.extend(clip.bytes)
+  seal(edit file, :named)
+  file
 }
 
 // Whether a file has the size and the checksum that it was written with.

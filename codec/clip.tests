@@ -125,6 +125,11 @@ test "a named file opens with its name, and with the frames of the file inside i
   }
 }
 
+test "a named file is written as FORMAT.md says" {
+  inside = sample_file(3000, each(0, 1))
+  expect named_file(Clip.open(inside), "wind") == named_by_hand(concat([[4], "wind", inside]))
+}
+
 test "a named file is refused if it's cut anywhere, has grown, or has any byte changed" {
   var file = named_by_hand(concat([[4], "wind", sample_file(3000, each(0, 1))]))
   expect Clip.open(file + [0]) fails :trailing_bytes
