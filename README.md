@@ -32,7 +32,8 @@ fn main() {
 | Call | What it does |
 |-|-|
 | `encode(sound, bit_rate: 32)` | Returns a file. The rate is in kbit/s for each channel, and 12 to 64 suits 48 kHz, though dense crackle can need 24, and a buzz 20. If it's too low, `BitRateTooLow` says what's needed. If that's over 65,535, no rate will do. |
-| `Clip.open(bytes)` | Checks a whole file, and borrows it. A clip has `length`, `sample_rate()` and `channels()`. |
+| `with_name(file, name)` | Returns a copy of a file that has this name. |
+| `Clip.open(bytes)` | Checks a whole file, and borrows it. A clip has `name`, `length`, `sample_rate()` and `channels()`. |
 | `Player(clip, position: 0)` | Starts anywhere. A player is about 21 KB, and any number can share a clip. |
 | `player.play(edit out)`, `player.seek(position)` | Fills a buffer, or jumps. |
 | `decode(clip)` | Returns one whole pass as a list. |
@@ -46,6 +47,33 @@ A steady hum or whistle of 16,384 samples or more has at most 3 dB more error ne
 elsewhere. The exception is a join that's already coded as finely as the codec can, so that a higher
 rate gains nothing there. Of 200,000 drawn tones, about 400 were like that, and the worst had 9.9 dB
 more.
+
+## Naming a file
+
+```stet
+import local/ambience { Clip, Sound }
+
+fn main() {
+  samples = List.filled_by(48_000, at => i16(at % 200 * 50 - 5000))
+  file = ambience.encode(Sound { sample_rate: 48_000, channels: 1, samples })
+
+  // Name a new file, or one that you saved earlier. You don't need its recording.
+  named = ambience.with_name(file, "rain, light")
+
+  // A named file opens like any other. Reading its name doesn't allocate.
+  clip = Clip.open(named)
+  Console.print("playing {clip.name}, from {named.size} bytes")
+}
+```
+
+A name is any text of up to 255 bytes in UTF-8, and comes back exactly as you gave it. A file with
+no name gives the empty one. Naming a file again replaces its name, and the empty name takes it off,
+which gives back the file as it was. A name doesn't change the sound. It adds its own bytes and 17
+more, which don't count towards the bit rate. Versions of this package from before names can't open
+a named file.
+
+`with_name` fails with the same `Damaged` as `Clip.open` if the file wouldn't open, whatever the
+name. Otherwise a longer name fails with `NameTooLong`, which has its `size` in bytes.
 
 ## Mixing
 

@@ -7,6 +7,8 @@ fn main() {
   encode_and_decode()
   refuse_a_low_bit_rate()
   refuse_a_cut_file()
+  name_and_rename()
+  refuse_to_name()
   play_and_seek()
   mix_to_one_side()
   convert_from_any_position()
@@ -62,6 +64,36 @@ fn refuse_a_cut_file() {
   file = buzz_file(48_000)
   _ = Clip.open(file[..file.size - 1]) catch Damaged.truncated { return }
   panic("a cut file opened")
+}
+
+fn name_and_rename() {
+  file = buzz_file(48_000)
+  if Clip.open(file).name != "" { panic("an encoded file has a name") }
+  named = ambience.with_name(ambience.with_name(file, "rain, light"), "wind")
+  if Clip.open(named).name != "wind" { panic("the last name didn't come back") }
+  if ambience.with_name(named, "") != file { panic("taking a name off changed the file") }
+}
+
+fn naming_refusal(file: [u8], name: Str) -> Text {
+  _ = ambience.with_name(file, name) catch refused {
+    return match refused {
+      Damaged(damage) => "damaged: {damage}"
+      ambience.NameTooLong(long) => "too long: {long}"
+    }
+  }
+
+  panic("a file was named")
+}
+
+fn refuse_to_name() {
+  (file, name) = (buzz_file(48_000), "é".repeat(128))
+  if naming_refusal(file, name) != "too long: the name has 256 bytes, and the most is 255" {
+    panic("a long name was refused for another reason")
+  }
+
+  if naming_refusal(file[..file.size - 1], name) != "damaged: the file is incomplete" {
+    panic("a cut file was refused for another reason")
+  }
 }
 
 fn play_and_seek() {

@@ -41,7 +41,17 @@ fn main() {
     if sums != checksums(scene) { panic("the answers aren't the plain codec's") }
     if file.size > 8000 * length / sample_rate { panic("the file is over its bit rate") }
     if max(encoded - started, played - encoded) > time_limit { panic("that was too slow") }
+    try_longest_name(file)
   }
+}
+
+fn try_longest_name(file: [u8]) {
+  name = "雨".repeat(85)
+  named = ambience.with_name(file, name)
+  clip = Clip.open(named)
+  if clip.name != name { panic("the name didn't come back") }
+  if ambience.decode(clip) != ambience.decode(Clip.open(file)) { panic("a name changed the sound") }
+  if ambience.with_name(named, "") != file { panic("taking a name off changed the file") }
 }
 
 // Starts in the middle of the loop, and compares all that's played with one pass from its start.

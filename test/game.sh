@@ -46,5 +46,6 @@ done
 
 diff - ../printed <<'END'
 3971 bytes, now at 156
+playing rain, light, from 3999 bytes
 walked indoors
 END
