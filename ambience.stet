@@ -57,7 +57,27 @@ pub fn encode(input: Sound, bit_rate: BitRate = 32) -> List<u8> fails BitRateToo
 // Returns a copy of a file that has this name, in place of any that it had. The empty name takes a
 // name off. A file that wouldn't open is refused for that, whatever the name.
 pub fn with_name(file: [u8], name: Str) -> List<u8> fails Damaged | NameTooLong {
+  claim if Clip.open(file) fails damage { fails Damaged(refusal) and refusal == damage }
+  claim if Clip.open(file) succeeds {
+    if name.size > 255 { fails NameTooLong(long) and long.size == name.size } else { succeeds }
+  }
+
+  claim if succeeds { Clip.open(result) returns named and named.name == name }
+  claim if succeeds { result.size <= file.size + name.size + 32 }
+
   clip.named_file(Clip.open(file), name)
+}
+
+pub proof fn only_the_last_name_counts(file: [u8], first: Str, last: Str) {
+  claim if with_name(file, first) returns named and with_name(file, last) returns direct {
+    with_name(named, last) returns renamed and renamed == direct
+  }
+}
+
+pub proof fn taking_a_name_off_restores_the_file(file: [u8], name: Str) {
+  claim if Clip.open(file) returns before and before.name == "" {
+    if with_name(file, name) returns named { with_name(named, "") returns bare and bare == file }
+  }
 }
 
 // Returns one whole pass of a loop. To stream it instead, use a Player.

@@ -155,6 +155,9 @@ fn write_header(edit file: [u8], format: Format, length: Length, settings: Setti
 fn seal(edit file: [u8], format: Format) {
   require file.size >= header_size
 
+  claim is_sealed(file) and format_of(file) == format
+  claim file[size_at + 8..] == (old file)[size_at + 8..]
+
   file[..checksum_at].copy_from(format.magic)
   file.store_le64(size_at, u64(file.size))
   file.store_le32(checksum_at, crc.crc32(0, file[size_at..]) ^ format.checksum_mask)
@@ -226,6 +229,11 @@ pub fn Clip.open(bytes: [u8]) -> Clip fails Damaged {
     describes(without_name(bytes), result.length, result.sample_rate(), result.channels())
   }
 
+  claim succeeds == (is_whole(bytes) and open_unnamed(without_name(bytes)) succeeds)
+  claim if succeeds {
+    result.name.bytes == name_of(bytes) and result.bytes == without_name(bytes)
+  }
+
   claim if is_sealed(bytes) { never fails :wrong_format | :truncated | :bad_checksum }
   claim never allocates
   claim never panics
@@ -237,13 +245,33 @@ pub fn Clip.open(bytes: [u8]) -> Clip fails Damaged {
 
 pub spec fn is_named(bytes: [u8]) -> Bool { format_of(bytes) == :named }
 
+spec fn name_of(bytes: [u8]) -> [u8] {
+  if is_named(bytes) { bytes[name_at..name_at + Int(bytes[name_size_at])] } else { [] }
+}
+
+// Whether a file is sealed, and any name that it has is text that's followed by an unnamed file.
+spec fn is_whole(bytes: [u8]) -> Bool {
+  is_sealed(bytes)
+    and if is_named(bytes) {
+      0 < bytes[name_size_at] <= bytes.size - name_at
+        and is_utf8(name_of(bytes))
+        and is_sealed(without_name(bytes))
+        and not is_named(without_name(bytes))
+    }
+}
+
 spec fn without_name(bytes: [u8]) -> [u8] {
   if is_named(bytes) { bytes[name_at + Int(bytes[name_size_at])..] } else { bytes }
 }
 
 // Returns a sealed file's name, and the file that it would be without one.
 fn split_name(bytes: [u8]) -> (Str, [u8]) fails Damaged {
-  require bytes.size >= header_size
+  proved require is_sealed(bytes)
+
+  claim if is_whole(bytes) { succeeds } else { fails :bad_header }
+  claim if succeeds {
+    result.0.bytes == name_of(bytes) and result.1 == without_name(bytes)
+  }
 
   if format_of(bytes) != :named { return ("", bytes) }
   end = name_at + Int(bytes[name_size_at])
@@ -275,6 +303,13 @@ fn open_unnamed(bytes: [u8]) -> Clip fails Damaged {
 
 // Returns the clip's file with this name in place of any that it had.
 pub fn named_file(clip: Clip, name: Str) -> List<u8> fails NameTooLong {
+  proved require is_sealed(clip.bytes) and not is_named(clip.bytes)
+
+  claim if name.size > 255 { fails long and long.size == name.size } else { succeeds }
+  claim if succeeds {
+    is_whole(result) and name_of(result) == name.bytes and without_name(result) == clip.bytes
+  }
+
   if name.size > max_name_size { fail NameTooLong { size: name.size } }
   if name.is_empty() { return copy clip.bytes }
 
