@@ -136,6 +136,7 @@ the player too, so a file needn't say where its bits went. FORMAT.md has the byt
 The encoder plays the join of what it has written. If that has more error than the rest, it gives
 the frames there more bits and tries again. Such a file is in the second format, which versions of
 this package from before it can't open. Files in either format open with the same call.
+A named file holds its name and then the whole of one of those, unchanged.
 
 Full frames are transformed and coded in vectors, 16 values or bands at a time. A loop's last two
 frames take a slower path, so a player decodes the samples around them once and keeps those. That
@@ -179,18 +180,26 @@ Starting a layer that has to be converted takes about 0.1 ms.
 
 These are about calls that return. Only `Clip.open` is proved never to panic.
 
-- If an encoded file opens, its clip has the sound's length, sample rate and channels, and `decode`
-  returns that many samples. The file has the right size and checksum in its header, so it's never
-  refused as truncated or for its checksum.
+- If an encoded file opens, its clip has no name, and the sound's length, sample rate and channels,
+  and `decode` returns that many samples. The file has the right size and checksum in its header, so
+  it's never refused as truncated or for its checksum.
 - A player's position goes around in exactly that length. Each sample that `play` or `decode` gives
   depends only on the clip and its place in the loop, whatever the pass, the starting point, the
   seeks and the buffers' sizes were. That it sounds like the original is only tested.
-- A file that opens is refused once it's cut short anywhere, or any one byte is changed.
+- A file that opens, named or not, is refused once it's cut short anywhere, or any one byte is
+  changed.
+- A file that opens can be given any name of up to 255 bytes. The result opens with exactly that
+  name, and has grown by at most the name's bytes and 32. Its clip is the same in every other way,
+  down to its frames' bytes. That it then plays the same samples is only tested.
+- Naming a file twice gives the same bytes as giving it only the second name. Naming an unnamed file
+  and taking the name off gives back its bytes.
+- `with_name` refuses a file that wouldn't open for the same reason as `Clip.open`, whatever the
+  name. Otherwise it only refuses a name of over 255 bytes, and says how many that has.
 - No bytes can make `Clip.open` panic.
 - Once a file has opened, the index leads a player to each frame, and it never refuses one. The
   arithmetic that turns a frame into samples is only tested.
 - Opening, starting, seeking and playing never allocate. Nor do a mixer's `start`, `fade`, `stop`,
-  `has` and `mix`.
+  `has` and `mix`. A clip's name is a field that borrows the file's bytes.
 - `play`, `decode`, `mix` and the encoder's pulse search always end.
 - `BitRateTooLow` always asks for a higher rate than it was given.
 - Each sample of a mix is the sum of every layer's sample times its level, rounded and then clipped.
@@ -206,9 +215,9 @@ These are about calls that return. Only `Clip.open` is proved never to panic.
 
 ## What's checked at run time
 
-- That a file fits its bit rate is checked on every call of `encode`, which would panic rather than
-  return a larger one. The limit that it checks is proved to be the rate times the loop's duration,
-  or a tenth of a second. That the check never fails is only tested.
+- That an encoded file fits its bit rate is checked on every call of `encode`, which would panic
+  rather than return a larger one. The limit that it checks is proved to be the rate times the
+  loop's duration, or a tenth of a second. That the check never fails is only tested.
 - About 250 indexes, sums and conversions aren't proved safe, and keep a guard that would panic.
   `stet check ambience.stet -v` lists them.
 
@@ -225,7 +234,7 @@ These are about calls that return. Only `Clip.open` is proved never to panic.
 - Every byte of a file and every sample is the same as from the plain codec in tests/plain, and the
   same forged frames are refused. test/full_size.sh compares builds with and without AVX-512, and
   test/cores.sh compares runs that are allowed 1, 2, 3 and 7 cores.
-- The files in tests/saved, of both formats, still give the same samples.
+- The files in tests/saved, of both formats, still give the same samples, with or without a name.
 - The sound is close to the original, has no click at the join, and has no noise ahead of a drip.
   Wind and steady tones have at most 3 dB more error at the join than elsewhere, apart from the
   exception above. test/many_tones.sh draws 8,000 tones. These are measurements, and nobody has

@@ -42,6 +42,7 @@ pub fn encode(input: Sound, bit_rate: BitRate = 32) -> List<u8> fails BitRateToo
     opened.length * opened.channels() == input.samples.size
       and opened.channels() == input.channels
       and opened.sample_rate() == input.sample_rate
+      and opened.name == ""
   }
 
   // Its bits are at most the bit rate times the seconds, or times a tenth of a second. This rests
@@ -77,6 +78,13 @@ pub proof fn only_the_last_name_counts(file: [u8], first: Str, last: Str) {
 pub proof fn taking_a_name_off_restores_the_file(file: [u8], name: Str) {
   claim if Clip.open(file) returns before and before.name == "" {
     if with_name(file, name) returns named { with_name(named, "") returns bare and bare == file }
+  }
+}
+
+// That it then plays the same samples is only tested.
+pub proof fn naming_changes_nothing_else_in_a_clip(file: [u8], name: Str) {
+  claim if Clip.open(file) returns before and with_name(file, name) returns named {
+    Clip.open(named) returns after and after.differs_only_in_name(before)
   }
 }
 

@@ -10,8 +10,8 @@ import ./reader { Reader }
 import ./sound { Channels, SampleRate }
 
 // The second format lets a frame have a boost. A file that has none is written in the first. A
-// named file holds a name, and then the whole of a file in one of those two. That keeps its own
-// checksum, which seeds its noise, so a name can't change the sound.
+// named file holds a name, and then the whole of a file in one of those two. The inner file keeps
+// its own checksum, which seeds its noise, so a name can't change the sound.
 //
 // The checksum doesn't cover the magic. So each format stores it under its own mask, and a file
 // whose magic has changed to another one is still refused.
@@ -219,6 +219,10 @@ spec fn is_playable(bytes: [u8], length: Length, reader: Reader, frame: Int) -> 
 pub fn Clip.sample_rate(self) -> SampleRate { @reader.settings.sample_rate }
 pub fn Clip.channels(self) -> Channels { @reader.settings.channels }
 
+pub spec fn Clip.differs_only_in_name(self, other: Clip) -> Bool {
+  @bytes == other.bytes and @length == other.length and identical(@reader, other.reader)
+}
+
 // Checks every frame, and not just the checksum, so that even a forged file can't fail as it plays.
 pub fn Clip.open(bytes: [u8]) -> Clip fails Damaged {
   claim if succeeds {
@@ -227,6 +231,10 @@ pub fn Clip.open(bytes: [u8]) -> Clip fails Damaged {
 
   claim if succeeds {
     describes(without_name(bytes), result.length, result.sample_rate(), result.channels())
+  }
+
+  claim if succeeds {
+    open_unnamed(without_name(bytes)) returns inner and result.differs_only_in_name(inner)
   }
 
   claim succeeds == (is_whole(bytes) and open_unnamed(without_name(bytes)) succeeds)
