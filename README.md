@@ -178,16 +178,25 @@ Starting a layer that has to be converted takes about 0.1 ms.
 
 ## What's proved
 
-These are about calls that return. Only `Clip.open` is proved never to panic.
+No bytes can make `Clip.open` panic. No other call is proved never to panic, so the rest of these
+rules are about calls that return.
 
-- If an encoded file opens, its clip has no name, and the sound's length, sample rate and channels,
-  and `decode` returns that many samples. The file has the right size and checksum in its header, so
-  it's never refused as truncated or for its checksum.
-- A player's position goes around in exactly that length. Each sample that `play` or `decode` gives
-  depends only on the clip and its place in the loop, whatever the pass, the starting point, the
-  seeks and the buffers' sizes were. That it sounds like the original is only tested.
+Encoding and playing:
+
+- An encoded file is never refused as truncated or for its checksum. That it opens is only tested.
+  If it does, its clip has no name, and has the sound's length, sample rate and channels. `decode`
+  returns as many samples as the sound had.
+- `BitRateTooLow` always asks for a higher rate than it was given. That this rate is enough is only
+  tested.
 - A file that opens, named or not, is refused once it's cut short anywhere, or any one byte is
   changed.
+- Once a file has opened, a player finds each of its frames, and never refuses one.
+- Every pass through a loop has exactly the clip's length. Each sample that `play` or `decode` gives
+  depends only on the clip and its place in the loop, whatever the pass, the starting point, the
+  seeks and the buffers' sizes were. That it sounds like the original is only tested.
+
+Names:
+
 - A file that opens can be given any name of up to 255 bytes. The result opens with exactly that
   name, and has grown by at most the name's bytes and 32. Its clip is the same in every other way,
   down to its frames' bytes. That it then plays the same samples is only tested.
@@ -195,23 +204,29 @@ These are about calls that return. Only `Clip.open` is proved never to panic.
   and taking the name off gives back its bytes.
 - `with_name` refuses a file that wouldn't open for the same reason as `Clip.open`, whatever the
   name. Otherwise it only refuses a name of over 255 bytes, and says how many that has.
-- No bytes can make `Clip.open` panic.
-- Once a file has opened, the index leads a player to each frame, and it never refuses one. The
-  arithmetic that turns a frame into samples is only tested.
-- Opening, starting, seeking and playing never allocate. Nor do a mixer's `start`, `fade`, `stop`,
-  `has` and `mix`. A clip's name is a field that borrows the file's bytes.
-- `play`, `decode`, `mix` and the encoder's pulse search always end.
-- `BitRateTooLow` always asks for a higher rate than it was given.
+
+Mixing:
+
 - Each sample of a mix is the sum of every layer's sample times its level, rounded and then clipped.
   It depends only on the requests so far and their times, and not on where buffers ended.
-- A fade has exactly the levels that NOTES.md gives, starts from those that the layer had reached,
-  and never overshoots. A layer that has gone is silent, and its handle changes nothing. Starting,
-  fading or stopping one layer leaves the others as they were.
-- A layer is refused only for its clip's rate or for want of room, and that changes nothing. When a
-  stopped layer's room comes free is only tested.
-- A layer at the mixer's rate has a player's samples. In any other, sample j is the filter's value
-  at the start plus j × the clip's rate / the mixer's rate, which is the same on every pass. That
-  the filter's value is close to the ideal one is only tested.
+- Fading or stopping a layer that the mixer `has` gives exactly the levels in NOTES.md. They start
+  from those that the layer had reached, and never overshoot. Any other handle changes nothing.
+- Starting, fading or stopping one layer leaves the others as they were. A layer that has gone is
+  silent.
+- A layer is refused only for its clip's rate or for want of room, and that changes nothing.
+- A layer at the mixer's rate has a player's samples. A converted layer never drifts, and has the
+  same value at the same place on every pass. That this is close to an ideal conversion is only
+  tested.
+
+Those rules rely on the mixer knowing which layers it has, and that's only tested: that there's room
+for 16, that `has` stays true until a layer's stop has ended, and that its room is then free.
+
+Memory and time:
+
+- Opening, starting, seeking and playing never allocate. Nor do a mixer's `start`, `fade`, `stop`,
+  `has` and `mix`. Reading a clip's name can't, since it's just a field that borrows from the file.
+- `play`, `decode` and `mix` always end. So does the encoder's pulse search, but that all of
+  `encode` does is only tested.
 
 ## What's checked at run time
 
