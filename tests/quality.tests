@@ -1,31 +1,9 @@
 // What a listener would notice, measured through the package's public calls.
 
-import ambience { Channels, Clip, Sound }
-import math { tau }
 import random
 import ../examples/scenes { Scene }
+import ./measures { channel_of, coded, decibels, error_power, errors, power, sine }
 import ./rumble
-
-fn coded(samples: [i16], channels: Channels, bit_rate: Int) -> List<i16> {
-  file = ambience.encode(Sound { sample_rate: 48_000, channels, samples }, bit_rate)
-  ambience.decode(Clip.open(file))
-}
-
-fn power(samples: [i16]) -> F64 {
-  F64(samples.sum(sample => Int(sample) * sample)) / F64(samples.size)
-}
-
-fn errors(a: [i16], b: [i16]) -> List<Int> { List.filled_by(a.size, at => Int(a[at]) - b[at]) }
-
-fn error_power(a: [i16], b: [i16]) -> F64 {
-  F64(errors(a, b).sum(error => error * error)) / F64(a.size)
-}
-
-fn decibels(ratio: F64) -> F64 { 10.0 * ratio.log10() }
-
-fn sine(level: F64, turns: F64) -> i16 {
-  i16((level * (tau * turns).sin()).round().to_int() else panic("a sine is finite"))
-}
 
 test "more bits sound closer, and the loudness is kept at any rate" {
   (scene, least) = each((Scene.rain, 4.0), (Scene.wind, 20.0), (Scene.market, 17.0))
@@ -118,10 +96,6 @@ test "a sound at full scale clips, and doesn't wrap around" {
   samples = List.filled_by(6000, at => if at / period % 2 == 0 { i16(32_767) } else { -32_768 })
   result = coded(samples, channels, 96)
   for at, sample in samples { expect result[at].sign() == sample.sign() }
-}
-
-fn channel_of(samples: [i16], channel: Int) -> List<i16> {
-  List.filled_by(samples.size / 2, at => samples[2 * at + channel])
 }
 
 test "a sound in the centre stays there, and so does one at the side" {

@@ -1,0 +1,29 @@
+// Codes sounds at 48 kHz and measures what comes back, for other tests to use.
+
+import ambience { Channels, Clip, Sound }
+import math { tau }
+
+pub fn coded(samples: [i16], channels: Channels, bit_rate: Int) -> List<i16> {
+  file = ambience.encode(Sound { sample_rate: 48_000, channels, samples }, bit_rate)
+  ambience.decode(Clip.open(file))
+}
+
+pub fn power(samples: [i16]) -> F64 {
+  F64(samples.sum(sample => Int(sample) * sample)) / F64(samples.size)
+}
+
+pub fn errors(a: [i16], b: [i16]) -> List<Int> { List.filled_by(a.size, at => Int(a[at]) - b[at]) }
+
+pub fn error_power(a: [i16], b: [i16]) -> F64 {
+  F64(errors(a, b).sum(error => error * error)) / F64(a.size)
+}
+
+pub fn decibels(ratio: F64) -> F64 { 10.0 * ratio.log10() }
+
+pub fn sine(level: F64, turns: F64) -> i16 {
+  i16((level * (tau * turns).sin()).round().to_int() else panic("a sine is finite"))
+}
+
+pub fn channel_of(samples: [i16], channel: Int) -> List<i16> {
+  List.filled_by(samples.size / 2, at => samples[2 * at + channel])
+}
