@@ -20,10 +20,15 @@ pub fn error_power(a: [i16], b: [i16]) -> F64 {
 
 pub fn decibels(ratio: F64) -> F64 { 10.0 * ratio.log10() }
 
-pub fn sine(level: F64, turns: F64) -> i16 {
-  i16((level * (tau * turns).sin()).round().to_int() else panic("a sine is finite"))
-}
+pub fn sine(level: F64, turns: F64) -> i16 { rounded(level * (tau * turns).sin()) }
 
 pub fn channel_of(samples: [i16], channel: Int) -> List<i16> {
   List.filled_by(samples.size / 2, at => samples[2 * at + channel])
 }
+
+// Returns how many decibels a mono sound's error is below it.
+pub fn closeness(samples: [i16], bit_rate: Int) -> F64 {
+  decibels(power(samples) / error_power(coded(samples, 1, bit_rate), samples))
+}
+
+pub fn rounded(value: F64) -> i16 { i16(value.round().to_int() else panic("a sample is finite")) }
