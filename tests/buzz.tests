@@ -1,8 +1,9 @@
 // A buzz has a sharp edge in every cycle, but it's a steady sound.
 
-import ambience { Sound }
+import ambience { Channels, Sound }
 import math { tau }
-import ./measures { closeness, rounded }
+import random { Rng }
+import ./measures { closeness, coded, decibels, error_power, power, rounded }
 
 fn sawtooth(length: Size, period: Int) -> List<i16> {
   List.filled_by(length, at => i16(at % period * 50 - 25 * period))
@@ -26,4 +27,28 @@ test "and one that has no overtones above 20 kHz" {
   })
 
   expect closeness(List.filled_by(48_000, at => cycle[at % 400]), 32) >= 14.0
+}
+
+// Returns a sawtooth or a square wave of 50 to 240 Hz, at any level. It may have a whole number of
+// cycles, or of samples in each cycle, or neither.
+fn any_buzz(length: Size, edit rng: Rng) -> List<i16> {
+  drawn = 48_000.0 / (50.0 + 190.0 * rng.float())
+  period = [F64(length) / (F64(length) / drawn).round(), drawn.round(), drawn][rng.below(3)]
+  level = 32_767.0 * [1.0, 0.3, 0.001.pow(rng.float())][rng.below(3)]
+  (phase, is_square) = (rng.float(), rng.below(2) == 0)
+  List.filled_by(length, at => {
+    turns = phase + F64(at) / period
+    part = turns - turns.floor()
+    rounded(level * (2.0 * (if is_square { part.round() } else { part }) - 1.0))
+  })
+}
+
+test "any low buzz is accepted at 16 kbit/s, and is close at 32" (channels: Channels, seed: Int) {
+  set_time_limit(120s)
+  var rng = random.new(seed)
+  length = rng.between(16_384, [16_600, 30_000][rng.below(2)])
+  sides = List.filled_by(channels, _ => any_buzz(length, edit rng))
+  samples = List.filled_by(length * channels, at => sides[at % channels][at / channels])
+  expect ambience.encode(Sound { sample_rate: 48_000, channels, samples }, 16) succeeds
+  expect decibels(power(samples) / error_power(coded(samples, channels, 32), samples)) >= 12.0
 }
