@@ -31,7 +31,7 @@ fn main() {
 
 | Call | What it does |
 |-|-|
-| `encode(sound, bit_rate: 32)` | Returns a file. The rate is in kbit/s for each channel, and 12 to 64 suits 48 kHz, though dense crackle can need 24, and a buzz 20. If it's too low, `BitRateTooLow` says what's needed. If that's over 65,535, no rate will do. |
+| `encode(sound, bit_rate: 32)` | Returns a file. The rate is in kbit/s for each channel, and 12 to 64 suits 48 kHz, though dense crackle can need 24, and a buzz 16. If it's too low, `BitRateTooLow` says what's needed. If that's over 65,535, no rate will do. |
 | `with_name(file, name)` | Returns a copy of a file that has this name. |
 | `Clip.open(bytes)` | Checks a whole file, and borrows it. A clip has `name`, `length`, `sample_rate()` and `channels()`. |
 | `Player(clip, position: 0)` | Starts anywhere. A player is about 21 KB, and any number can share a clip. |
@@ -47,6 +47,11 @@ A steady hum or whistle of 16,384 samples or more has at most 3 dB more error ne
 elsewhere. The exception is a join that's already coded as finely as the codec can, so that a higher
 rate gains nothing there. Of 200,000 drawn tones, about 400 were like that, and the worst had 9.9 dB
 more.
+
+Drips, thumps and clatter get short windows, so that no noise comes ahead of them. A buzz doesn't,
+and fast clicks count as one. The rule is that a click isn't sudden if each of the three spans of
+1,024 samples before it had a moment with a third of its power. At 48 kHz, that takes about 47
+clicks a second or more, and the first 40 ms of them can still get short windows.
 
 ## Naming a file
 
@@ -256,6 +261,8 @@ Memory and time:
   judged it by ear.
 - Drips and thumps get short windows, and steady noise seldom does. A channel stays silent away from
   its own sounds.
+- A sawtooth or a square wave of 50 to 240 Hz, in a loop of 16,384 samples or more at 48 kHz, is
+  accepted at 16 kbit/s. At 32, its error is at least 12 dB below it.
 - A converted tone has an error at least 60 dB below it in every 1,024 samples, across the join too,
   and typically 80. One that's too high for the mixer comes out at least 60 dB down.
   test/many_conversions.sh draws 300 tones and pairs of rates. Where the codec has left more noise

@@ -27,6 +27,17 @@ const least_energy = hop_size * 8 * 8
 const lags = [1, longest_lag]
 const longest_lag = 8
 
+// Each edge of a buzz is a rise too, but short windows would only waste its bits. So a rise isn't
+// an attack if each of the last few spans had a hop with at least a third of its energy. A span
+// holds a whole cycle of 50 Hz at 48 kHz, and an edge may be split between two hops.
+const span_hops = 16
+const buzz_spans = 3
+const buzz_ratio = 3
+
+// The latest hops' energies are kept in a ring.
+const ring_size = 64
+type Ring = [Energies; ring_size]
+
 // This many hops make one job for a core.
 const job_hops = 1024
 
@@ -59,28 +70,43 @@ type Energies = [Int; 2 * max_channels]
 // Returns where the attacks among some hops start.
 simd fn find_attacks(sound: Sound, first: Hop, end: Hop) -> List<Size> {
   var starts = List<Size>()
-  var recent: [Energies; history] = [[0; 4]; history]
+  var recent: Ring = [[0; 4]; ring_size]
   var sums: Energies = [0; 4]
 
   // The hops before the loop's start are at its end.
-  for hop in first - history..end {
+  for hop in first - buzz_spans * span_hops..end {
     energies = hop_energies(sound, hop * hop_size)
     var is_attack = false
     for k, energy in energies {
-      if (energy > least_energy) & (energy * history > attack_ratio * sums[k]) {
+      is_rise = (energy > least_energy) & (energy * history > attack_ratio * sums[k])
+      if is_rise and hop >= first and not is_buzz(recent, hop, k, energy) {
         is_attack = is_attack
           or energy * history > smooth_attack_ratio * sums[k]
           or not is_smooth(sound, k % max_channels, hop * hop_size, lags[k / max_channels], energy)
       }
 
-      sums[k] += energy - recent[hop & (history - 1)][k]
+      sums[k] += energy - recent[(hop - history) & (ring_size - 1)][k]
     }
 
-    recent[hop & (history - 1)] = energies
-    if is_attack and hop >= first { starts.push(hop * hop_size) }
+    recent[hop & (ring_size - 1)] = energies
+    if is_attack { starts.push(hop * hop_size) }
   }
 
   starts
+}
+
+// Whether a rise in one of a hop's energies is like what every recent span has had.
+fn is_buzz(recent: Ring, hop: Int, k: Int, energy: Int) -> Bool {
+  for span in 0..buzz_spans {
+    var peak = 0
+    for back in span * span_hops + 1..=(span + 1) * span_hops {
+      peak = max(peak, recent[(hop - back) & (ring_size - 1)][k])
+    }
+
+    if buzz_ratio * peak < energy { return false }
+  }
+
+  true
 }
 
 // Whether taking a hop's differences again leaves at most a quarter of their energy. At the longest
@@ -108,7 +134,7 @@ inline fn hop_energies(sound: Sound, start: Int) -> Energies {
 }
 
 fn wrapped_energies(sound: Sound, start: Int) -> Energies {
-  require -history * hop_size <= start <= 1 << 32
+  require -ring_size * hop_size <= start <= 1 << 32
 
   var samples = [i16(0); (longest_lag + hop_size) * max_channels]
   var from = ((start - longest_lag) * sound.channels).floor_mod(sound.samples.size)

@@ -25,6 +25,28 @@ test "silence and a loop of one sample have no attacks" {
   expect not choose_windows(Sound { sample_rate: 48_000, channels: 1, samples }).has(:short)
 }
 
+// Returns the frames that get short windows, in a loop that has some clicks from sample 2,200 on.
+fn short_frames_of_clicks(count: Int, spacing: Int) -> List<Int> {
+  var samples = List.filled(12 * 1024, i16(0))
+  for click in 0..count { samples[(2200 + click * spacing) % samples.size] = 9000 }
+  windows = choose_windows(Sound { sample_rate: 48_000, channels: 1, samples })
+  List.filled_by(windows.size, frame => frame).filter(frame => windows[frame] == :short)
+}
+
+test short_frames_of_clicks {
+  3, 700   => [2, 3]                    // A short rattle is still sudden.
+  8, 1024  => [2, 3, 4]                 // So is the start of a buzz.
+  12, 1024 => []                        // One that goes right round has no start.
+  8, 1088  => [2, 3, 4, 5, 6, 7, 8, 9]  // These are too far apart to be a buzz.
+}
+
+test "a click that stands out from a buzz gets a short window" {
+  var samples = List.filled_by(12_000, at => i16(at % 400 * 10 - 2000))
+  samples[5500] = 9000
+  windows = choose_windows(Sound { sample_rate: 48_000, channels: 1, samples })
+  expect windows[5] == :short and windows.count(window => window == :short) == 1
+}
+
 fn short_percent(scene: Scene) -> Int {
   samples = scene.synthesise(96_000)
   windows = choose_windows(Sound { sample_rate: 48_000, channels: 2, samples })

@@ -13,9 +13,9 @@ const time_limit = 30s
 // Checksums of each scene's file and of one pass of it, from the plain codec. The tests compare
 // the two a lane at a time, on one core. This holds the built program to the same answers.
 table checksums(scene: Scene) -> (u32, u32) {
-  :rain   => (0x6b1d_6e7c, 0x2f5f_9e00)
-  :wind   => (0x784f_d6cf, 0x6f6b_539c)
-  :market => (0x0ea7_ff5f, 0x91df_634b)
+  :rain   => (0x0ba1_f6e4, 0x440f_1c5a)
+  :wind   => (0xdba0_b227, 0x8a8e_8236)
+  :market => (0x0a53_c533, 0xf0d9_ddd4)
 }
 
 fn checksum(samples: [i16]) -> u32 {

@@ -40,6 +40,13 @@ test "so does a rumble" {
   expect_same(Sound { sample_rate: 48_000, channels: each(1, 2), samples }, 32)
 }
 
+// Its edges vary, so that only some of them are taken for a buzz.
+test "so does an uneven buzz" {
+  var rng = random.new(1)
+  samples = List.filled_by(30_000, at => i16(if at % 700 == 0 { rng.below(20_000) } else { 0 }))
+  expect_same(Sound { sample_rate: 48_000, channels: each(1, 2), samples }, 64)
+}
+
 // The first two fit in their drafts' spare bytes, and the third needs a higher cutoff. The second
 // is too long for all of it to be played, and the last is stereo.
 test "so does a tone whose join is boosted" {

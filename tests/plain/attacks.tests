@@ -24,29 +24,36 @@ const least_energy = hop_size * 8 * 8
 // rumble. The first lag favours clicks, and the second the lower pitch of drips.
 const lags = [1, 8]
 
+// A rise is part of a buzz if each of three spans before it had a hop with a third of its energy.
+const span_hops = 16
+const lookback = 3 * span_hops
+
 pub fn choose_windows(sound: Sound) -> List<Window> {
   length = sound.length()
   var windows = List.filled(layout.frame_count(length), Window.long)
   for channel in 0..sound.channels {
     for lag in lags {
       // These are the hops before the loop's start, which are at its end.
-      var recent = [0; history]
-      for hop in 0..history {
-        recent[hop] = hop_energy(sound, channel, (hop - history) * hop_size, lag)
-      }
+      var earlier = List.filled_by(
+        lookback,
+        hop => hop_energy(sound, channel, (hop - lookback) * hop_size, lag),
+      )
 
       for start in 0..length by hop_size {
         energy = hop_energy(sound, channel, start, lag)
         is_smooth = 4 * bend_energy(sound, channel, start, lag) <= energy
         ratio = if is_smooth { smooth_attack_ratio } else { attack_ratio }
-        if energy > least_energy and energy * history > ratio * recent.sum() {
+        is_rise =
+          energy > least_energy and energy * history > ratio * earlier.last_items(history).sum()
+        spans = earlier.last_items(lookback).chunks(span_hops)
+        if is_rise and not spans.all(span => span.any(other => 3 * other >= energy)) {
           // The attack also reaches into any block that overlaps this hop.
           for position in [start - hop_size, start + hop_size - 1] {
             windows[layout.frame_at(length, position.floor_mod(length))] = :short
           }
         }
 
-        recent[start / hop_size % history] = energy
+        earlier.push(energy)
       }
     }
   }
