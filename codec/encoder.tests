@@ -1,6 +1,9 @@
-import random
+import ambience
+import math { tau }
+import random { Rng }
 import ./clip { Clip }
 import ../examples/scenes { Scene }
+import ../tests/measures { error_power, rounded }
 
 test "a file uses nearly all of its bit rate, and no more" {
   samples = each(Scene.all).synthesise(48_000)
@@ -43,4 +46,53 @@ test "the jobs take each frame once, and those near the join by themselves" {
   }
 
   expect done == count and near == min(count, 6)
+}
+
+// Returns a hum that may have a faint tick, drip or clatter near its join.
+fn disturbed_hum(length: Size, edit rng: Rng) -> List<i16> {
+  (cycles, level) = (F64(1 + rng.below(length / 200)), 16_000.0 * 0.05.pow(rng.float()))
+  var samples =
+    List.filled_by(length, at => rounded(level * (tau * cycles * F64(at) / F64(length)).sin()))
+  (start, size) = (rng.between(-1500, 500), [0, 10, 1 + rng.below(500)][rng.below(3)])
+  (peak, pitch, noise) = (level * rng.float(), rng.float() / 2.0, F64(rng.below(2)))
+  for time in 0..size {
+    turns = pitch * F64(time) + noise * rng.float()
+    samples[(start + time).floor_mod(length)] += rounded(peak * (tau * turns).sin())
+  }
+
+  samples
+}
+
+fn without_boosts(input: Sound, bit_rate: BitRate) -> List<u8> {
+  found = survey(input)
+  spare_bits = 8 * allowed_size(input, bit_rate) - found.fixed_bits
+  draft = write_all(input, found, spare_bits, [0; layout.frames_near_join])
+  clip.pack(input.length(), draft.settings, draft.runs)
+}
+
+fn errors_by_channel(file: [u8], sides: [List<i16>]) -> List<F64> {
+  played = ambience.decode(Clip.open(file))
+  List.filled_by(sides.size, channel => {
+    side = sides[channel]
+    error_power(List.filled_by(side.size, at => played[at * sides.size + channel]), side)
+  })
+}
+
+test "boosts never add more than 3 dB to a channel's error over the whole loop" {
+  set_time_limit(120s)
+  var rng = random.new(each(0..60))
+  (length, channels) = (rng.between(6144, [24_000, 24_000, 65_536][rng.below(3)]), 1 + rng.below(2))
+  sides = List.filled_by(channels, _ => disturbed_hum(length, edit rng))
+  samples = List.filled_by(length * channels, at => sides[at % channels][at / channels])
+  input = Sound { sample_rate: 48_000, channels, samples }
+  var bit_rate = rng.between(12, 20)
+  file = encode(input, bit_rate) catch e {
+    bit_rate = e.needed
+    encode(input, bit_rate)
+  }
+
+  before = errors_by_channel(without_boosts(input, bit_rate), sides)
+  for channel, error in errors_by_channel(file, sides) {
+    expect error <= 10.0.pow(0.3) * before[channel]
+  }
 }
