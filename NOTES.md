@@ -7,7 +7,7 @@ None.
 1. With quantisation bypassed, I get my sound back to within one step, across every window switch and the join.
 2. Every pass through a loop has exactly as many samples as I encoded, whatever that number is.
 3. I hear the same samples at the same place in the loop, on every pass and wherever I started.
-4. I can't hear the join: it's coded as well as any other place in the loop.
+4. I can't hear the join: it's coded as well as any other place in the loop, as far as rule 15 allows.
 5. A truncated or damaged file is refused when I open it, and never crashes my game.
 6. Playing never allocates.
 7. Apart from what its name adds, a file is never larger than the bit rate that I asked for allows.
@@ -18,11 +18,13 @@ None.
 12. A game that adds the package as README.md says can build with it, and README.md's examples work there as shown.
 13. A file gives back exactly the name that it was last given.
 14. Taking the name off gives back the file from before it was named, byte for byte.
+15. Making the join better never ruins the rest of the loop.
 
 ## Other rules
 - A recording is 16-bit samples, mono or stereo, at any sample rate.
 - Rule 4 is measured on steady tones, with or without overtones, in loops of 16,384 samples or more. In each channel, the worst 1,024 samples in a row within the last 2,048 and the first 1,024 have at most 3 dB more error than the worst that leave out the first 1,024 and the last 3,072. That has to come from a better join, and not only from a worse rest. The exception is a join that's within 0.1 dB of the finest that the codec can do.
 - Any sound of that length gets more bits at its join if it has over 2.8 dB more error there, unless it's also over 3 dB louder there. The encoder compares it with no more than the first 65,536 samples. A shorter loop's join never gets more bits.
+- Rule 15 means that extra bits at the join add at most 3 dB to either channel's error over the whole loop, compared with giving it none. A loop of over 65,536 samples is judged on its join and 16 pieces that are spread evenly over it. Where rules 4 and 15 can't both be kept, the file has the best join that the encoder found within this limit.
 - A loop has from 1 to 2^32 - 1 samples in each channel, which is over a day at 48 kHz.
 - The bit rate covers the whole of an encoded file, header included. A name doesn't count, and may add its own bytes and at most 32 more. A loop of under a tenth of a second may use the bytes of a tenth.
 - The bit rate is a ceiling. A simple sound may need less, and above about 90 kbit/s for each channel at 48 kHz, a higher rate adds little.

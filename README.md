@@ -48,6 +48,11 @@ elsewhere. The exception is a join that's already coded as finely as the codec c
 rate gains nothing there. Of 200,000 drawn tones, about 400 were like that, and the worst had 9.9 dB
 more.
 
+The join's extra bits come from the rest of the loop, so there's a limit on them. They never add
+more than 3 dB to either channel's error over the whole loop, compared with giving the join none.
+A loop of over 65,536 samples is judged on about that many, spread evenly over it. Where this limit
+and the 3 dB at the join can't both be kept, the limit wins, and the join stays rougher.
+
 Drips, thumps and clatter get short windows, so that no noise comes ahead of them. A buzz doesn't,
 and fast clicks count as one. The rule is that a click isn't sudden if each of the three spans of
 1,024 samples before it had a moment with a third of its power. At 48 kHz, that takes about 47
@@ -139,7 +144,7 @@ bits is filled with noise of the right energy. The masking model runs on the sto
 the player too, so a file needn't say where its bits went. FORMAT.md has the bytes.
 
 The encoder plays the join of what it has written. If that has more error than the rest, it gives
-the frames there more bits and tries again. Such a file is in the second format, which versions of
+the frames there more bits and tries again, until the whole loop would suffer. Such a file is in the second format, which versions of
 this package from before it can't open. Files in either format open with the same call.
 A named file holds its name and then the whole of one of those, unchanged.
 
@@ -259,6 +264,9 @@ Memory and time:
   Wind and steady tones have at most 3 dB more error at the join than elsewhere, apart from the
   exception above. test/many_tones.sh draws 8,000 tones. These are measurements, and nobody has
   judged it by ear.
+- The join's extra bits add at most 3 dB to a channel's error. The encoder measures that in each
+  file that gets them, and codec/encoder.tests measures it again on drawn hums with a sound near the
+  join.
 - Drips and thumps get short windows, and steady noise seldom does. A channel stays silent away from
   its own sounds.
 - A sawtooth or a square wave of 50 to 240 Hz, in a loop of 16,384 samples or more at 48 kHz, is

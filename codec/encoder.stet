@@ -5,13 +5,14 @@
 // quality is steady, and busy moments get more bits than calm ones.
 //
 // That gives a draft, which nearly always stands. But if join.stet finds that its join is coded
-// less well than the rest, the frames there are boosted and written again.
+// less well than the rest, the frames there are boosted and written again, so long as that doesn't
+// cost the rest too much.
 
 import parallel
 import ./attacks
 import ./clip { Run }
 import ./frames { Demand, Settings }
-import ./join { Boosts, Judge }
+import ./join { Advice, Boosts, Judge }
 import ./lapped { Frame }
 import ./layout { Window, frame_size }
 import ./masking { Cutoff }
@@ -49,37 +50,73 @@ pub fn encode(input: Sound, bit_rate: BitRate) -> List<u8> fails BitRateTooLow {
     fail BitRateTooLow { needed: rate_for_size(input, found.fixed_bits.ceil_div(8)) }
   }
 
-  spare_bits = 8 * allowed - found.fixed_bits
-  var judge = Judge(input), draft = write_all(input, found, spare_bits, judge.boosts)
+  var judge = Judge(input)
+  draft = write_all(input, found, allowed, [0; layout.frames_near_join])
+  var file = draft.pack(input)
+  if judge.verdict(file, draft.settings, draft.boosts, found.near_frames) is :rough(advice) {
+    file = mend_join(input, found, allowed, draft, advice, edit judge).pack(input)
+  }
+
+  if file.size > allowed { panic("the frames are no larger than their survey foretold") }
+  file
+}
+
+// Returns the first draft whose join is good. If the boosts that it would take are harmful, this
+// settles for the best join that came before them.
+fn mend_join(
+  input: Sound,
+  found: Survey,
+  allowed: Int,
+  first: Draft,
+  advice: Advice,
+  edit judge: Judge,
+) -> Draft {
+  var best = copy first, least = advice.roughness
+  var draft = first.with_boosts(input, found, allowed, advice.next)
   loop {
-    file = clip.pack(input.length(), draft.settings, draft.runs)
-    if file.size > allowed { panic("the frames are no larger than their survey foretold") }
-    if judge.accepts(file, draft.settings, found.near_frames) { return file }
-
-    // The survey allows for the worst padding, so a draft has some bytes to spare, and a long one
-    // has plenty. The other frames only have to change if those run out.
-    for at, job in found.jobs {
-      if job.place is not none {
-        draft.runs[at] = write(input, found, draft.settings, judge.boosts, job)
+    match judge.verdict(draft.pack(input), draft.settings, draft.boosts, found.near_frames) {
+      :good => return draft
+      :harmful => return best
+      :rough(Advice { roughness, next }) => {
+        if roughness < least { (best, least) = (draft, roughness) }
+        draft = draft.with_boosts(input, found, allowed, next)
       }
-    }
-
-    if clip.packed_size(input.length(), draft.runs) > allowed {
-      draft = write_all(input, found, spare_bits, judge.boosts)
     }
   }
 }
 
 // A loop's frames, with a run for each job.
-data Draft { settings: Settings, runs: List<Run> }
+data Draft { settings: Settings, boosts: Boosts, runs: List<Run> }
 
-fn write_all(input: Sound, found: Survey, spare_bits: Int, boosts: Boosts) -> Draft {
-  cutoff = lowest_cutoff_within(spare_bits, found, boosts)
+fn Draft.pack(self, input: Sound) -> List<u8> { clip.pack(input.length(), @settings, @runs) }
+
+// Writes a draft at the lowest cutoff that fits in `allowed` bytes.
+fn write_all(input: Sound, found: Survey, allowed: Int, boosts: Boosts) -> Draft {
+  cutoff = lowest_cutoff_within(8 * allowed - found.fixed_bits, found, boosts)
   settings = Settings { sample_rate: input.sample_rate, channels: input.channels, cutoff }
   Draft {
     settings,
+    boosts,
     runs: parallel.map(found.jobs, job => write(input, found, settings, boosts, job)),
   }
+}
+
+// The survey allows for the worst padding, so a draft has some bytes to spare, and a long one has
+// plenty. The frames away from the join only have to change if those run out.
+fn Draft.with_boosts(
+  take self,
+  input: Sound,
+  found: Survey,
+  allowed: Int,
+  boosts: Boosts,
+) -> Draft {
+  @boosts = boosts
+  for at, job in found.jobs {
+    if job.place is not none { @runs[at] = write(input, found, @settings, boosts, job) }
+  }
+
+  if clip.packed_size(input.length(), @runs) <= allowed { return self }
+  write_all(input, found, allowed, boosts)
 }
 
 // Some frames in a row, for one core to work on. Each frame near the join is a job by itself, which

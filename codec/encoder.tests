@@ -64,10 +64,8 @@ fn disturbed_hum(length: Size, edit rng: Rng) -> List<i16> {
 }
 
 fn without_boosts(input: Sound, bit_rate: BitRate) -> List<u8> {
-  found = survey(input)
-  spare_bits = 8 * allowed_size(input, bit_rate) - found.fixed_bits
-  draft = write_all(input, found, spare_bits, [0; layout.frames_near_join])
-  clip.pack(input.length(), draft.settings, draft.runs)
+  boosts: Boosts = [0; layout.frames_near_join]
+  write_all(input, survey(input), allowed_size(input, bit_rate), boosts).pack(input)
 }
 
 fn errors_by_channel(file: [u8], sides: [List<i16>]) -> List<F64> {

@@ -5,6 +5,7 @@
 // the next. The energies don't foretell that, so the error is measured.
 
 import parallel
+import ./audition { Heard }
 import ./clip
 import ./frames { Settings }
 import ./lapped { Frame }
@@ -41,10 +42,18 @@ fn near_frame(length: Length, place: Int) -> Int {
   }
 }
 
-// Chooses the boosts of the frames near a loop's join, from one draft to the next.
+pub type Verdict =
+  | good  // The join is even, or it can't be any finer.
+  | rough(Advice)
+  | harmful  // The boosts have cost the whole loop too much.
+
+// The roughness is only for comparing drafts, and `next` has the boosts that are most worth trying.
+pub data Advice { roughness: Int, next: Boosts }
+
+// Judges a loop's drafts. The first has no boosts, and the others are compared with it.
 pub type Judge {
   input: Sound,
-  pub readonly boosts: Boosts = [0; frames_near_join],
+  unboosted: Heard? = none,
 
   // A join that has been uneven has to get better. It isn't enough that the rest gets worse.
   to_beat: [Int?; max_channels] = [none; max_channels],
@@ -52,27 +61,37 @@ pub type Judge {
 
 pub fn Judge.new(input: Sound) -> Judge { Judge { input } }
 
-// Takes a draft that has the current boosts, and the true coefficients of the frames near its join.
-// Either accepts it, or raises some boosts for the next one.
-pub fn Judge.accepts(edit self, file: [u8], settings: Settings, originals: [Frame]) -> Bool {
+// Takes a draft's file, and the true coefficients of the frames near its join.
+pub fn Judge.verdict(
+  edit self,
+  file: [u8],
+  settings: Settings,
+  boosts: Boosts,
+  originals: [Frame],
+) -> Verdict {
   length = @input.length()
-  if length < shortest_loop or settings.cutoff == masking.lowest_cutoff { return true }
+  if length < shortest_loop or settings.cutoff == masking.lowest_cutoff { return :good }
 
   reader = Reader(settings)
+  if @unboosted is some(before) and is_harmed(before, audition.sample(@input, file, reader)) {
+    return :harmful
+  }
+
   coded = parallel.filled_by(frames_near_join, place => {
     clip.packed_coefficients(file, length, reader, near_frame(length, place))
   })
 
   errors = errors_near(@input, coded)
   rough = @rough_channels(errors, errors_elsewhere(@input, file, reader, errors))
-  if rough.is_empty() { return true }
+  if rough.is_empty() { return :good }
 
   finest = parallel.filled_by(frames_near_join, place => {
     coded_finely(originals[place], settings, clip.seed_of(file, near_frame(length, place)))
   })
 
-  (least, before) = (errors_near(@input, finest), @boosts)
-  open = List.filled_by(frames_near_join, place => place).filter(place => before[place] < max_boost)
+  least = errors_near(@input, finest)
+  var next = copy boosts
+  open = List.filled_by(frames_near_join, place => place).filter(place => boosts[place] < max_boost)
   for channel in rough {
     // The last 0.1 dB isn't worth what it would cost the rest.
     if 50 * errors[channel] <= 51 * least[channel] { continue }
@@ -84,11 +103,33 @@ pub fn Judge.accepts(edit self, file: [u8], settings: Settings, originals: [Fram
 
     // Bits are taken from the whole loop, so they only go to the frames with the most to gain.
     for place in open {
-      if open.all(other => gains[other] <= 2 * gains[place]) { @boosts[place] = before[place] + 1 }
+      if open.all(other => gains[other] <= 2 * gains[place]) { next[place] = boosts[place] + 1 }
     }
   }
 
-  @boosts == before
+  if next == boosts { return :good }
+  if @unboosted is none { @unboosted = audition.sample(@input, file, reader) }
+  :rough(Advice { roughness: @roughness(errors), next })
+}
+
+// Boosts may add up to 3 dB to each channel's error.
+fn is_harmed(before: Heard, after: Heard) -> Bool {
+  for channel, totals in after {
+    if 100 * totals.error > 199 * before[channel].error { return true }
+  }
+
+  false
+}
+
+// Adds up how many thousandths of each channel's error near the join have been gained or lost since
+// it was first uneven.
+fn Judge.roughness(self, near: Peaks) -> Int {
+  var sum = 0
+  for channel, to_beat in @to_beat {
+    if to_beat is some(error) { sum += 1000 * near[channel] / error - 1000 }
+  }
+
+  sum
 }
 
 // Returns the channels whose join should be better.

@@ -3,9 +3,11 @@
 
 import ambience { BitRate, Channels, Clip, SampleRate, Sound }
 import crc
+import math { tau }
 import random
 import ../examples/scenes { Scene }
 import ../examples/tones { Recording, Tone }
+import ./measures { rounded }
 import ./plain/attacks
 import ./plain/clip
 import ./plain/encoder
@@ -62,6 +64,18 @@ test "so does a tone whose join is boosted" {
   sound = Sound { sample_rate: 48_000, channels: parts.size, samples }
   expect ambience.encode(sound, bit_rate).starts_with("AMB2")
   expect_same(sound, bit_rate)
+}
+
+// The second is too long for all of it to be played.
+test "so does a hum whose join can't have all the bits that it wants" {
+  set_time_limit(120s)
+  samples = List.filled_by(each(24_000, 72_000), at => {
+    rounded(
+      8000.0 * ((tau * F64(at) / 800.0).sin() + if at < 10 { F64(at * at).sin() } else { 0.0 })
+    )
+  })
+
+  expect_same(Sound { sample_rate: 48_000, channels: 1, samples }, 12)
 }
 
 // Some of these are as loud as a sound can be, and some give many coefficients the same size.

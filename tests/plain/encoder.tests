@@ -40,21 +40,43 @@ pub fn encode(input: Sound, bit_rate: BitRate) -> List<u8> fails BitRateTooLow {
     fail BitRateTooLow { needed: rate_for_size(input, fixed_bits.ceil_div(8)) }
   }
 
-  var boosts = List.filled(windows.size, 0), to_beat = Map<Int, Int>()
-  cutoff = lowest_cutoff_within(8 * allowed - fixed_bits, demands, boosts)
-  var settings = Settings { sample_rate: input.sample_rate, channels: input.channels, cutoff }
-  loop {
-    var file = write(length, originals, settings, boosts)
-    if file.size > allowed {
-      settings.cutoff = lowest_cutoff_within(8 * allowed - fixed_bits, demands, boosts)
-      file = write(length, originals, settings, boosts)
-    }
-
-    if file.size > allowed { panic("the frames are no larger than their survey foretold") }
-    next = join.next_boosts(input, originals, file, settings, boosts, edit to_beat)
-    if next == boosts { return file }
-    boosts = next
+  task = Task { input, originals, demands, allowed, spare_bits: 8 * allowed - fixed_bits }
+  first = task.draft(List.filled(windows.size, 0), none)
+  var draft = copy first, best = copy first, least = 0, to_beat = Map<Int, Int>()
+  while not join.is_harmful(input, draft.file, first.file) {
+    next =
+      join.next_boosts(input, originals, draft.file, draft.settings, draft.boosts, edit to_beat)
+    if next == draft.boosts { return draft.file }
+    roughness = join.roughness(input, draft.file, to_beat)
+    if roughness < least { (best, least) = (draft, roughness) }
+    draft = task.draft(next, draft.settings)
   }
+
+  best.file
+}
+
+data Task {
+  input: Sound,
+  originals: [Frame],
+  demands: [List<Demand>],
+  allowed: Int,
+  spare_bits: Int,
+}
+
+data Draft { settings: Settings, boosts: List<Int>, file: List<u8> }
+
+// Keeps an earlier draft's settings, if they still fit.
+fn Task.draft(self, boosts: [Int], earlier: Settings?) -> Draft {
+  if earlier is some(settings) {
+    file = write(@input.length(), @originals, settings, boosts)
+    if file.size <= @allowed { return Draft { settings, boosts, file } }
+  }
+
+  cutoff = lowest_cutoff_within(@spare_bits, @demands, boosts)
+  settings = Settings { sample_rate: @input.sample_rate, channels: @input.channels, cutoff }
+  file = write(@input.length(), @originals, settings, boosts)
+  if file.size > @allowed { panic("the frames are no larger than their survey foretold") }
+  Draft { settings, boosts, file }
 }
 
 fn write(length: Int, originals: [Frame], settings: Settings, boosts: [Int]) -> List<u8> {

@@ -1,10 +1,33 @@
 // Plays a whole draft, and gives more bits to the frames near its join if that's rough.
 
+import ./audition
 import ./clip
 import ./frames { Settings }
 import ./lapped { Frame }
 import ./masking { max_boost }
 import ../../codec/sound { Sound }
+
+// Whether a draft has over 3 dB more error than one with no boosts, in either channel.
+pub fn is_harmful(input: Sound, file: [u8], unboosted: [u8]) -> Bool {
+  List.filled_by(input.channels, channel => channel).any(channel => {
+    100 * audition.sampled_error(input, file, channel)
+      > 199 * audition.sampled_error(input, unboosted, channel)
+  })
+}
+
+pub fn roughness(input: Sound, file: [u8], to_beat: Map<Int, Int>) -> Int {
+  coded = clip.coefficients(file) catch _ { panic("an encoded frame is well formed") }
+  var sum = 0
+  for channel, error in to_beat {
+    sum += 1000 * worst_near(errors_of(coded, side_of(input, channel), channel)) / error - 1000
+  }
+
+  sum
+}
+
+fn side_of(input: Sound, channel: Int) -> List<Int> {
+  List.filled_by(input.length(), at => Int(input.samples[at * input.channels + channel]))
+}
 
 // Returns the boosts for the next draft, which are the same if this one will do. Once a channel has
 // been rough, `to_beat` has the error that it then had.
@@ -32,7 +55,7 @@ pub fn next_boosts(
   }
 
   for channel in 0..input.channels {
-    sound = List.filled_by(input.length(), at => Int(input.samples[at * input.channels + channel]))
+    sound = side_of(input, channel)
     if worst_near(sound) > 2 * worst_elsewhere(sound) { continue }
 
     errors = errors_of(coded, sound, channel)
