@@ -12,7 +12,7 @@ import parallel
 import ./attacks
 import ./clip { Run }
 import ./frames { Demand, Settings }
-import ./join { Advice, Boosts, Judge }
+import ./join { Boosts, Judge, Verdict }
 import ./lapped { Frame }
 import ./layout { Window, frame_size }
 import ./masking { Cutoff }
@@ -54,35 +54,52 @@ pub fn encode(input: Sound, bit_rate: BitRate) -> List<u8> fails BitRateTooLow {
   draft = write_all(input, found, allowed, [0; layout.frames_near_join])
   var file = draft.pack(input)
   if judge.verdict(file, draft.settings, draft.boosts, found.near_frames) is :rough(advice) {
-    file = mend_join(input, found, allowed, draft, advice, edit judge).pack(input)
+    var search = Search { input, found, allowed, judge, best: draft, roughness: advice.roughness }
+    search.run(advice.next)
+    file = search.best.pack(input)
   }
 
   if file.size > allowed { panic("the frames are no larger than their survey foretold") }
   file
 }
 
-// Returns the first draft whose join is good. If the boosts that it would take are harmful, this
-// settles for the best join that came before them.
-fn mend_join(
-  input: Sound,
-  found: Survey,
-  allowed: Int,
-  first: Draft,
-  advice: Advice,
-  edit judge: Judge,
-) -> Draft {
-  var best = copy first, least = advice.roughness
-  var draft = first.with_boosts(input, found, allowed, advice.next)
+// Looks for a draft whose join is good. Failing that, `best` is the least rough that isn't harmful.
+type Search { input: Sound, found: Survey, allowed: Int, judge: Judge, best: Draft, roughness: Int }
+
+fn Search.run(edit self, advised: Boosts) {
+  var draft = @best.with_boosts(@input, @found, @allowed, advised)
   loop {
-    match judge.verdict(draft.pack(input), draft.settings, draft.boosts, found.near_frames) {
-      :good => return draft
-      :harmful => return best
-      :rough(Advice { roughness, next }) => {
-        if roughness < least { (best, least) = (draft, roughness) }
-        draft = draft.with_boosts(input, found, allowed, next)
-      }
+    match @consider(draft) {
+      :good => return
+      :rough(advice) => draft = draft.with_boosts(@input, @found, @allowed, advice.next)
+      :harmful => break
     }
   }
+
+  // The judge's advice cost too much, but a smaller step or another frame may not.
+  loop {
+    start = copy @best
+    for place, boost in start.boosts {
+      if boost == masking.max_boost { continue }
+      var boosts = copy start.boosts
+      boosts[place] = boost + 1
+      if @consider(start.with_boosts(@input, @found, @allowed, boosts)) is :good { return }
+    }
+
+    if @best.boosts == start.boosts { return }
+  }
+}
+
+fn Search.consider(edit self, draft: Draft) -> Verdict {
+  verdict = @judge.verdict(draft.pack(@input), draft.settings, draft.boosts, @found.near_frames)
+  match verdict {
+    :good => @best = draft
+    :rough(advice) if advice.roughness < @roughness =>
+      (@best, @roughness) = (draft, advice.roughness)
+    :rough(_) | :harmful => {}
+  }
+
+  verdict
 }
 
 // A loop's frames, with a run for each job.

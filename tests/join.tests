@@ -29,6 +29,15 @@ test "nor does either of two tones in stereo" {
   expect size <= 1792
 }
 
+test "a join is made even one frame at a time, where boosting several would cost too much" {
+  (length, tone) = each(
+    (18_813, Tone { cycles: 6575, harmonics: 4 }),
+    (19_457, Tone { cycles: 114, harmonics: 4 }),
+  )
+  (_, errors) = Recording { length, tones: [tone] }.measure(12)
+  expect errors[0].excess() <= 3.0
+}
+
 test "a tone in a whole number of frames is even and close" {
   (_, errors) = Recording { length: 28_672, tones: [Tone { cycles: 140 }] }.measure(12)
   expect errors[0].excess().abs() <= 1.0 and errors[0].whole <= -38.0

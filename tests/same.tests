@@ -50,13 +50,15 @@ test "so does an uneven buzz" {
 }
 
 // The first two fit in their drafts' spare bytes, and the third needs a higher cutoff. The second
-// is too long for all of it to be played, and the last is stereo.
+// is too long for all of it to be played. The fourth is boosted a frame at a time, and the last is
+// stereo.
 test "so does a tone whose join is boosted" {
   set_time_limit(120s)
   (length, parts, bit_rate) = each(
     (28_673, [Tone { cycles: 140 }][..], 12),
     (175_105, [Tone { cycles: 70_945 }][..], 12),
     (17_501, [Tone { cycles: 7102 }][..], 16),
+    (18_813, [Tone { cycles: 6575, harmonics: 4 }][..], 12),
     (28_673, [Tone { cycles: 140 }, Tone { cycles: 558 }][..], 12),
   )
 

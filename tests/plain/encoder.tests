@@ -52,7 +52,26 @@ pub fn encode(input: Sound, bit_rate: BitRate) -> List<u8> fails BitRateTooLow {
     draft = task.draft(next, draft.settings)
   }
 
-  best.file
+  // One more step is tried for each frame by itself, for as long as that helps.
+  loop {
+    start = copy best
+    for frame in join.near_frames(windows.size) {
+      if start.boosts[frame] == masking.max_boost { continue }
+      var boosts = copy start.boosts
+      boosts[frame] += 1
+      draft = task.draft(boosts, start.settings)
+      if join.is_harmful(input, draft.file, first.file) { continue }
+      if join.next_boosts(input, originals, draft.file, draft.settings, boosts, edit to_beat)
+          == boosts {
+        return draft.file
+      }
+
+      roughness = join.roughness(input, draft.file, to_beat)
+      if roughness < least { (best, least) = (draft, roughness) }
+    }
+
+    if best.boosts == start.boosts { return best.file }
+  }
 }
 
 data Task {

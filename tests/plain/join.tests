@@ -25,6 +25,8 @@ pub fn roughness(input: Sound, file: [u8], to_beat: Map<Int, Int>) -> Int {
   sum
 }
 
+pub fn near_frames(count: Int) -> List<Int> { [0, 1, count - 4, count - 3, count - 2, count - 1] }
+
 fn side_of(input: Sound, channel: Int) -> List<Int> {
   List.filled_by(input.length(), at => Int(input.samples[at * input.channels + channel]))
 }
@@ -42,8 +44,7 @@ pub fn next_boosts(
   var next = copy boosts
   if input.length() < 16_384 or settings.cutoff == masking.lowest_cutoff { return next }
 
-  count = originals.size
-  near = [0, 1, count - 4, count - 3, count - 2, count - 1]
+  near = near_frames(originals.size)
   coded = clip.coefficients(file) catch _ { panic("an encoded frame is well formed") }
   var finest = copy coded
   for index in near {
