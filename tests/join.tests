@@ -22,6 +22,17 @@ test "a tone has no burst of distortion at the join, and the rest doesn't pay fo
   expect errors[0].near_join < near_join and errors[0].whole < whole
 }
 
+test "nor does a tone in a loop of a fifth of a second or less" {
+  (length, cycles, bit_rate, most_bytes, near_join) =
+    each((6331, 77, 16, 263, -26.15), (9437, 1623, 12, 294, -12.75))
+  (size, errors) = Recording { length, tones: [Tone { cycles }] }.measure(bit_rate)
+  expect errors[0].excess() <= 3.0
+  expect size <= most_bytes
+
+  // With no boosts, this is just over its limit.
+  expect errors[0].near_join < near_join
+}
+
 test "nor does either of two tones in stereo" {
   recording = Recording { length: 28_673, tones: [Tone { cycles: 140 }, Tone { cycles: 558 }] }
   (size, errors) = recording.measure(12)
