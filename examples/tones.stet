@@ -60,8 +60,8 @@ pub fn Recording.measure(self, bit_rate: BitRate) -> (Size, List<Errors>) {
 }
 
 // Returns a steady tone for each channel, of any pitch and level, with or without overtones.
-pub fn draw_recording(longest: Size, edit rng: Rng) -> Recording {
-  var length = rng.between(16_384, longest)
+pub fn draw_recording(shortest: Size, longest: Size, edit rng: Rng) -> Recording {
+  var length = rng.between(shortest, longest)
 
   // The last two frames are smallest if the length is just over a multiple of 1,024.
   if rng.below(2) == 0 { length -= length % 1024 - rng.below([2, 200][rng.below(2)]) }

@@ -5,4 +5,4 @@ folder=$(mktemp -d)
 trap 'rm -r "$folder"' EXIT
 
 stet build examples/many_tones.stet -o "$folder/many_tones"
-"$folder/many_tones" 8000
+"$folder/many_tones" 8000 4000

@@ -58,7 +58,8 @@ test "a tone in a whole number of frames is even and close" {
 test "any steady tone has at most 3 dB more error near the join than elsewhere" {
   set_time_limit(120s)
   var rng = random.new(each(0..100))
-  recording = tones.draw_recording(20_000, edit rng)
+  (shortest, longest) = each((6144, 16_383), (16_384, 20_000))
+  recording = tones.draw_recording(shortest, longest, edit rng)
   expect recording.excess(tones.draw_bit_rate(edit rng)).avoidable <= 3.0
 }
 
