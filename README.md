@@ -43,15 +43,18 @@ Lengths and positions count the samples of one channel. In stereo, left and righ
 samples and buffers need an even size. An odd one is a caller's mistake and panics, as does an empty
 sound. A recording should already loop, since the codec keeps any click that it has at its ends.
 
-A steady hum or whistle of 16,384 samples or more has at most 3 dB more error near the join than
-elsewhere. The exception is a join that's already coded as finely as the codec can, so that a higher
-rate gains nothing there. Of 200,000 drawn tones, about 400 were like that, and the worst had 9.9 dB
+A steady hum or whistle of 6,144 samples or more has at most 3 dB more error near the join than
+elsewhere. A shorter loop has no such promise. The exception is a join that's already coded as
+finely as the codec can, so that a higher rate gains nothing there but the chance of other noise.
+About 1 in 500 drawn tones is like that, or 1 in 70 under 16,384 samples, and the worst had 15 dB
 more.
 
 The join's extra bits come from the rest of the loop, so there's a limit on them. They never add
 more than 3 dB to either channel's error over the whole loop, compared with giving the join none.
 A loop of over 65,536 samples is judged on about that many, spread evenly over it. Where this limit
-and the 3 dB at the join can't both be kept, the limit wins, and the join stays rougher.
+and the 3 dB at the join can't both be kept, the limit wins, and the join stays rougher. That
+happens to about 1 in 1,000 drawn tones of under 16,384 samples, and to fewer longer ones. A higher
+rate helps.
 
 Drips, thumps and clatter get short windows, so that no noise comes ahead of them. A buzz doesn't,
 and fast clicks count as one. The rule is that a click isn't sudden if each of the three spans of
@@ -262,7 +265,7 @@ Memory and time:
 - The files in tests/saved, of both formats, still give the same samples, with or without a name.
 - The sound is close to the original, has no click at the join, and has no noise ahead of a drip.
   Wind and steady tones have at most 3 dB more error at the join than elsewhere, apart from the
-  exception above. test/many_tones.sh draws 8,000 tones. These are measurements, and nobody has
+  exceptions above. test/many_tones.sh draws 12,000 tones. These are measurements, and nobody has
   judged it by ear.
 - The join's extra bits add at most 3 dB to a channel's error. The encoder measures that in each
   file that gets them, and codec/encoder.tests measures it again on drawn hums with a sound near the

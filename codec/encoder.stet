@@ -120,20 +120,17 @@ fn write_all(input: Sound, found: Survey, allowed: Int, boosts: Boosts) -> Draft
 
 // The survey allows for the worst padding, so a draft has some bytes to spare, and a long one has
 // plenty. The frames away from the join only have to change if those run out.
-fn Draft.with_boosts(
-  take self,
-  input: Sound,
-  found: Survey,
-  allowed: Int,
-  boosts: Boosts,
-) -> Draft {
-  @boosts = boosts
+fn Draft.with_boosts(self, input: Sound, found: Survey, allowed: Int, boosts: Boosts) -> Draft {
+  var runs = copy @runs
   for at, job in found.jobs {
-    if job.place is not none { @runs[at] = write(input, found, @settings, boosts, job) }
+    if job.place is not none { runs[at] = write(input, found, @settings, boosts, job) }
   }
 
-  if clip.packed_size(input.length(), @runs) <= allowed { return self }
-  write_all(input, found, allowed, boosts)
+  if clip.packed_size(input.length(), runs) > allowed {
+    return write_all(input, found, allowed, boosts)
+  }
+
+  Draft { settings: @settings, boosts, runs }
 }
 
 // Some frames in a row, for one core to work on. Each frame near the join is a job by itself, which

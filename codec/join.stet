@@ -15,8 +15,8 @@ import ./reader { Reader }
 import ./sound { Sound, max_channels }
 import ./steady { Stretch }
 
-// A shorter loop has too little else to compare its join with, or to take bits from.
-const shortest_loop = 16 * frame_size
+// A shorter loop has too little else to compare its join with.
+const shortest_loop = 6 * frame_size
 
 // These samples are near the join. "Elsewhere" starts right after them, and stops at a margin
 // before the loop's end.
@@ -151,11 +151,13 @@ fn Judge.rough_channels(edit self, near: Peaks, elsewhere: Peaks) -> List<Int> {
 // The join may have 2.8 dB more error.
 fn is_even(near: Int, elsewhere: Int) -> Bool { 10 * near <= 19 * elsewhere }
 
-// A sound that's over 3 dB louder near the join isn't steady, and hides more error there.
+// A sound that's over 3 dB louder near the join isn't steady, and hides more error there. In a
+// short loop, elsewhere may hold just the quiet part of a deep tone's cycle, so it takes 15 dB.
 fn is_louder_at_join(input: Sound, channel: Int) -> Bool {
   var elsewhere = Meter {}
   elsewhere.add(input, samples_after, end_of_elsewhere(input.length()), at => input.samples[at])
-  peaks_near(input, (_, sample) => sample)[channel] > 2 * elsewhere.peaks[channel]
+  ratio = if input.length() < 16 * frame_size { 32 } else { 2 }
+  peaks_near(input, (_, sample) => sample)[channel] > ratio * elsewhere.peaks[channel]
 }
 
 // Returns what a frame would be played from if it had every bit that it can use.

@@ -40,6 +40,11 @@ test "nor does either of two tones in stereo" {
   expect size <= 1792
 }
 
+test "nor does a tone that's so deep that it's louder at the join" {
+  (_, errors) = Recording { length: 6323, tones: [Tone { cycles: 1, harmonics: 4 }] }.measure(12)
+  expect errors[0].excess() <= 3.0
+}
+
 test "a join is made even one frame at a time, where boosting several would cost too much" {
   (length, tone) = each(
     (18_813, Tone { cycles: 6575, harmonics: 4 }),
@@ -65,8 +70,9 @@ test "any steady tone has at most 3 dB more error near the join than elsewhere" 
 
 test "a clatter at the join doesn't take the bits of a quiet background" {
   var rng = random.new(1)
-  samples = List.filled_by(20_000, at => {
-    level = if at < 500 or at > 19_000 { 20_000 } else { 500 }
+  length = each(8000, 20_000)
+  samples = List.filled_by(length, at => {
+    level = if at < 500 or at > length - 1000 { 20_000 } else { 500 }
     i16(rng.between(-level, level))
   })
 

@@ -50,14 +50,15 @@ test "so does an uneven buzz" {
 }
 
 // The first two fit in their drafts' spare bytes, and the third needs a higher cutoff. The second
-// is too long for all of it to be played. The fourth is boosted a frame at a time, and the last is
-// stereo.
+// is too long for all of it to be played. The fourth is short, the fifth is boosted a frame at a
+// time, and the last is stereo.
 test "so does a tone whose join is boosted" {
   set_time_limit(120s)
   (length, parts, bit_rate) = each(
     (28_673, [Tone { cycles: 140 }][..], 12),
     (175_105, [Tone { cycles: 70_945 }][..], 12),
     (17_501, [Tone { cycles: 7102 }][..], 16),
+    (6331, [Tone { cycles: 77 }][..], 16),
     (18_813, [Tone { cycles: 6575, harmonics: 4 }][..], 12),
     (28_673, [Tone { cycles: 140 }, Tone { cycles: 558 }][..], 12),
   )
@@ -132,7 +133,7 @@ test "so does a sound that's long enough to have its join played, even with no b
   seed = each(0..24)
   var rng = random.new(seed)
   channels = 1 + rng.below(2)
-  samples = patchwork(rng.between(16_384, 18_000) * channels, seed)
+  samples = patchwork(rng.between(6144, 18_000) * channels, seed)
   sound = Sound { sample_rate: [8000, 48_000, 96_000][rng.below(3)], channels, samples }
   var lowest = 1
   _ = ambience.encode(sound, 1) catch e { lowest = e.needed }

@@ -42,7 +42,7 @@ pub fn next_boosts(
   edit to_beat: Map<Int, Int>,
 ) -> List<Int> {
   var next = copy boosts
-  if input.length() < 16_384 or settings.cutoff == masking.lowest_cutoff { return next }
+  if input.length() < 6144 or settings.cutoff == masking.lowest_cutoff { return next }
 
   near = near_frames(originals.size)
   coded = clip.coefficients(file) catch _ { panic("an encoded frame is well formed") }
@@ -57,7 +57,9 @@ pub fn next_boosts(
 
   for channel in 0..input.channels {
     sound = side_of(input, channel)
-    if worst_near(sound) > 2 * worst_elsewhere(sound) { continue }
+    if worst_near(sound) > (if sound.size < 16_384 { 32 } else { 2 }) * worst_elsewhere(sound) {
+      continue
+    }
 
     errors = errors_of(coded, sound, channel)
     error = worst_near(errors)
