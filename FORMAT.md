@@ -2,14 +2,14 @@
 
 Numbers are little-endian, and lengths count the samples of one channel.
 
-There are two formats. `AMB2` lets a frame have a boost, which gives it more bits than its
-neighbours. A file in which no frame has one is written as `AMB1`. Either can be put inside a
-named file, which the last section describes.
+There are three formats. `AMB2` lets a frame have a boost, which gives it more bits than its
+neighbours, and `AMB3` lets it have pans too. A file is written in the earliest that can hold it.
+Any of them can be put inside a named file, which the last section describes.
 
 | Offset | Bytes | Field |
 |-|-|-|
-| 0 | 4 | `AMB1` or `AMB2` |
-| 4 | 4 | CRC-32 of everything after this field. In `AMB2` every bit is inverted, so that one changed byte can't turn one format into the other |
+| 0 | 4 | `AMB1`, `AMB2` or `AMB3` |
+| 4 | 4 | CRC-32 of everything after this field. In `AMB2` every bit is inverted, and in `AMB3` it's xored with 0x33333333, so that one changed byte can't turn one format into another |
 | 8 | 8 | The file's size |
 | 16 | 4 | The loop's length, from 1 |
 | 20 | 4 | Sample rate, from 1 |
@@ -37,8 +37,10 @@ A frame's cutoff is the header's, less 64 for each step that its boost gives, bu
 Bits are packed lowest first, and padded with zeros to a whole byte.
 
 1. One bit for the window: 0 for one long block, or 1 for eight short ones.
-2. In stereo, one bit that's 1 if the channels are (left + right) / √2 and (left - right) / √2.
-3. For each block, and within it for each channel:
+2. In stereo, one bit that's 1 if the channels are coupled.
+3. If they are, there may be seven zeros and then pans. No energy starts with so many zeros, and
+   only `AMB3` allows them.
+4. For each block, and within it for each channel:
    1. Each band's energy, from 0 for silence to 43, in steps of 3 dB. It's stored as a change from
       the band below, or after the first block from the same band of the latest block that had it,
       or from 0 if none did. The changes 0, 1, -1, 2… are numbered from 1, and written in Elias's
@@ -51,6 +53,18 @@ codec/bands.stet.
 
 A block is refused if 2^energy, summed over its bands and channels, is more than 2^43.
 
+### Pans
+
+A coupled frame's channels are c × left + s × right and s × left - c × right, where c² + s² = 1.
+Each band has a pan from -31 to 31, which is the same in every block, and (s / c)² is 1.25 to the
+power of that. But at -31 s is 0, and at 31 c is. codec/stereo.stet has the rounding.
+
+Every pan starts as 0, which gives (left + right) / √2 and (left - right) / √2. Then there are pairs
+of numbers, each coded as a change of energy is. The first is how many bands to go up, starting from
+just below the first band. The second is added to the pan of that band and all above it. A first
+number of 0 ends the list. One that's negative or goes past the 42nd band is refused, and so is a
+pan that's out of range.
+
 ## A named file
 
 | Offset | Bytes | Field |
@@ -60,7 +74,7 @@ A block is refused if 2^energy, summed over its bands and channels, is more than
 | 8 | 8 | The file's size |
 | 16 | 1 | The name's size, from 1 |
 | 17 | | The name, in UTF-8 |
-| | | The whole of an `AMB1` or `AMB2` file, unchanged |
+| | | The whole of an `AMB1`, `AMB2` or `AMB3` file, unchanged |
 
 The inner file's offsets count from its own start. Its checksum seeds the noise in its frames, and
 the outer one doesn't, so a name never changes the sound. A file with the empty name is just the

@@ -9,15 +9,17 @@ import ./masking { Boost, Cutoff }
 import ./reader { Reader }
 import ./sound { Channels, SampleRate }
 
-// The second format lets a frame have a boost. A file that has none is written in the first. A
-// named file holds a name, and then the whole of a file in one of those two. The inner file keeps
-// its own checksum, which seeds its noise, so a name can't change the sound.
+// The second format lets a frame have a boost, and the third lets it have pans too. A file is
+// written in the earliest that can hold it. A named file holds a name, and then the whole of a file
+// in one of those. The inner file keeps its own checksum, which seeds its noise, so a name can't
+// change the sound.
 //
 // The checksum doesn't cover the magic. So each format stores it under its own mask, and a file
 // whose magic has changed to another one is still refused.
 table Format | magic: Str | checksum_mask: u32 {
   first      | "AMB1"     | 0
   second     | "AMB2"     | 0xffff_ffff
+  third      | "AMB3"     | 0x3333_3333
   named      | "AMBN"     | 0x5555_5555
 }
 
@@ -27,6 +29,7 @@ const version_at = 3
 fn format_of(bytes: [u8]) -> Format {
   match bytes.get(version_at) {
     some('2') => :second
+    some('3') => :third
     some('N') => :named
     else => :first
   }
@@ -118,21 +121,28 @@ pub fn pack(length: Length, settings: Settings, runs: [Run]) -> List<u8> {
   claim is_sealed(result) and not is_named(result)
   claim result.size == overhead(length) + runs.sum(run => run.bytes.size)
 
-  var file = List<u8>(), frame = 0
+  var file = List<u8>(), frame = 0, has_pans = false
   file.reserve_exact(packed_size(length, runs))
   file.grow_to(overhead(length), 0)
   for run in runs {
     var start = file.size
+    file.extend(run.bytes)
     for size in run.sizes {
+      has_pans = has_pans or frames.has_pans(file[start..start + size], settings.channels)
       if frame % group_frames == 0 { file.store_le64(group_at(frame), u64(start)) }
       file.store_le16(entry_at(frame), size | (u16(run.boost) << size_bits))
       (frame, start) = (frame + 1, start + size)
     }
-
-    file.extend(run.bytes)
   }
 
-  format: Format = if runs.any(run => run.boost > 0) { :second } else { :first }
+  format: Format = if has_pans {
+    :third
+  } else if runs.any(run => run.boost > 0) {
+    :second
+  } else {
+    :first
+  }
+
   write_header(edit file, format, length, settings)
   file
 }
@@ -389,6 +399,10 @@ fn check_frames(bytes: [u8], length: Length, reader: Reader) fails Damaged {
     if not is_in_place or end > bytes.size { fail :bad_frame(frame) }
     (size, boost) = (layout.size_of_frame(length, frame), boost_of(bytes, frame))
     if boost > 0 and format_of(bytes) == :first { fail :bad_frame(frame) }
+    if format_of(bytes) != :third and frames.has_pans(bytes[start..], reader.settings.channels) {
+      fail :bad_frame(frame)
+    }
+
     if not reader.accepts(bytes[start..], stored_size(bytes, frame), size, boost) {
       fail :bad_frame(frame)
     }

@@ -72,12 +72,14 @@ test "a file with any bit flipped is refused" {
   }
 }
 
-test "a file whose magic has changed to the other format's is refused" {
+test "a file whose magic has changed to another format's is refused" {
   (boost, other) = each((0, "AMB2"), (1, "AMB1"))
   var file = sample_file(3000, boost)
   file[..4].copy_from(other)
   expect Clip.open(file) fails :bad_checksum
   file[..4].copy_from("AMB3")
+  expect Clip.open(file) fails :bad_checksum
+  file[..4].copy_from("AMB4")
   expect Clip.open(file) fails :wrong_format
 }
 
@@ -85,6 +87,17 @@ test "the first format has no boosts" {
   var file = sample_file(3000, 1)
   file[..4].copy_from("AMB1")
   expect Clip.open(resealed(file)) fails :bad_frame(0)
+}
+
+// This is a silent stereo frame of one sample, whose pan is -1.
+const panned_frame: List<u8> = [0b000000_10, 0b1_110_010_0, 0b11]
+
+test "pans take the third format, and the others have none" {
+  var file = pack_frames(1, Settings { ..settings, channels: 2 }, [panned_frame])
+  expect file[..4] == "AMB3".bytes and Clip.open(file) succeeds
+  expect file.load_le32(4) == crc.crc32(0, file[8..]) ^ 0x3333_3333
+  seal(edit file, each(Format.first, Format.second))
+  expect Clip.open(file) fails :bad_frame(0)
 }
 
 fn forged(at: Int, bytes: [u8]) -> List<u8> {

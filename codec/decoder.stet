@@ -39,7 +39,7 @@ pub fn decode(reader: Reader, bytes: [u8], stored: u16, boost: Boost, seed: u64,
     rebuild_row(contents, places, row * lanes, seed, edit numbers, edit frame)
   }
 
-  if contents.is_coupled { stereo.exchange(edit frame) }
+  if contents.coupling is some(pans) { stereo.exchange(edit frame, pans) }
 }
 
 simd fn rebuild_row(

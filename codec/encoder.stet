@@ -19,7 +19,7 @@ import ./masking { Cutoff }
 import ./slots { Hearings }
 import ./sound { Sound }
 import ./steady
-import ./stereo
+import ./stereo { Coupling }
 import ./writer { PackedDemand, Surveyor, Writer }
 
 // Kilobits a second, for each channel.
@@ -160,9 +160,9 @@ data Survey {
   windows: List<Window>,
   hearings: Hearings,
   jobs: List<Job>,
-  fixed_bits: Int,             // The loop needs these even if none of its demands is met.
-  couplings: List<Bool> = [],  // Whether each full frame has its channels coupled.
-  demands: Demands = [],       // These leave out the frames near the join.
+  fixed_bits: Int,                 // The loop needs these even if none of its demands is met.
+  couplings: List<Coupling> = [],  // Only a full frame has one here.
+  demands: Demands = [],           // These leave out the frames near the join.
   near_demands: List<Demands> = [],
   near_frames: List<Frame> = [],
 }
@@ -201,7 +201,7 @@ data Part {
   fixed_bits: Int = 0,
   demands: List<PackedDemand> = [],
   odd_demands: List<Demand> = [],
-  couplings: List<Bool> = [],
+  couplings: List<Coupling> = [],
   near_frame: Box<Frame>? = none,
 }
 
@@ -213,11 +213,11 @@ fn survey_part(input: Sound, windows: [Window], hearings: Hearings, job: Job) ->
   steady.analyse_each(input, windows, job.first, job.end, (_, edit frame) => {
     if job.place is not none { part.near_frame = Box.of(frame) }
     is_full = frame.layout.size == frame_size
-    is_coupled = is_full and frame.channels == 2 and stereo.is_worth_coupling(frame)
-    if is_coupled { stereo.exchange(edit frame) }
-    part.couplings.push(is_coupled)
+    coupling = if is_full { stereo.choose_coupling(frame) } else { none }
+    if coupling is some(pans) { stereo.exchange(edit frame, pans) }
+    part.couplings.push(coupling)
     bits = if is_full {
-      surveyor.survey(frame, edit part.demands)
+      surveyor.survey(frame, coupling, edit part.demands)
     } else {
       frames.survey(frame, input.sample_rate, edit part.odd_demands)
     }
@@ -234,7 +234,7 @@ fn write(input: Sound, found: Survey, settings: Settings, boosts: Boosts, job: J
   boosted = settings.boosted(run.boost)
   var output = Writer(found.hearings, boosted.cutoff)
   found.each_frame(input, job, (index, edit frame) => {
-    if found.couplings[index] { stereo.exchange(edit frame) }
+    if found.couplings[index] is some(pans) { stereo.exchange(edit frame, pans) }
     if frame.layout.size == frame_size {
       output.encode(frame, found.couplings[index], edit run)
     } else {

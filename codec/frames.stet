@@ -12,7 +12,7 @@ import ./masking { Boost, Cutoff, Energy, Priority }
 import ./pyramid { Width }
 import ./quantiser { CodedBand, Detail, Plan }
 import ./sound { Channels, SampleRate, max_channels }
-import ./stereo
+import ./stereo { Coupling, Pans }
 
 // What all of a loop's frames share.
 pub data Settings { sample_rate: SampleRate, channels: Channels, cutoff: Cutoff }
@@ -62,12 +62,9 @@ fn write_with(
   write_detail: fn(edit Writer, [i32], Demand),
 ) {
   var frame = copy original
-  writer.put(Int(frame.layout.window), 1)
-  if frame.channels == 2 {
-    is_coupled = stereo.is_worth_coupling(frame)
-    if is_coupled { stereo.exchange(edit frame) }
-    writer.put(Int(is_coupled), 1)
-  }
+  coupling = stereo.choose_coupling(frame)
+  if coupling is some(pans) { stereo.exchange(edit frame, pans) }
+  write_mode(frame, coupling, edit writer)
 
   var by_channel: [Energies; max_channels] = [[0; max_bands]; max_channels]
   for block in 0..frame.layout.block_count() {
@@ -97,9 +94,9 @@ fn write_with(
 pub type Coded {
   layout: FrameLayout,
   channels: Channels,
-  is_coupled: Bool,
+  coupling: Coupling,
   bands: [[[CodedBand; max_bands]; max_channels]; max_blocks],
-} where channels == 2 or not is_coupled
+} where channels == 2 or coupling is none
 
 // Returns a frame's coefficients. The same seed always gives the same noise.
 pub fn Coded.rebuild(self, seed: u64) -> Frame {
@@ -115,7 +112,7 @@ pub fn Coded.rebuild(self, seed: u64) -> Frame {
     }
   }
 
-  if @is_coupled { stereo.exchange(edit frame) }
+  if @coupling is some(pans) { stereo.exchange(edit frame, pans) }
   frame
 }
 
@@ -129,8 +126,8 @@ pub fn decode(bytes: [u8], size: FrameSize, settings: Settings, seed: u64) -> Fr
 
 pub fn parse(bytes: [u8], size: FrameSize, settings: Settings) -> Coded fails Malformed {
   var reader = low_bits.reader(bytes)
-  shape = FrameLayout { size, window: Window.all[read_bits(edit reader, 1)] }
-  is_coupled = settings.channels == 2 and read_bits(edit reader, 1) == 1
+  (window, coupling) = read_mode(edit reader, settings.channels)
+  shape = FrameLayout { size, window }
   var coded = [[[CodedBand {}; max_bands]; max_channels]; max_blocks]
   var by_channel: [Energies; max_channels] = [[0; max_bands]; max_channels]
   for block in 0..shape.block_count() {
@@ -159,7 +156,7 @@ pub fn parse(bytes: [u8], size: FrameSize, settings: Settings) -> Coded fails Ma
   }
 
   if reader.align() != 0 or reader.remaining() > 0 { fail Malformed {} }
-  Coded { layout: shape, channels: settings.channels, is_coupled, bands: coded }
+  Coded { layout: shape, channels: settings.channels, coupling, bands: coded }
 }
 
 inline fn read_detail(edit reader: Reader, width: Width, plan: Plan) -> Detail fails Malformed {
@@ -168,6 +165,59 @@ inline fn read_detail(edit reader: Reader, width: Width, plan: Plan) -> Detail f
   index = read_bits(edit reader, plan.index_bits)
   if index >= pyramid.shape_count(width, plan.pulses) { fail Malformed {} }
   Detail { fine, noise, index }
+}
+
+// A coupled frame has these zeros before its pans, unless they're all 0. No energy starts with so
+// many, so the frames of the formats that had no pans mean what they always did.
+const pans_mark_size = max_low_width + 1
+
+pub fn has_pans(bytes: [u8], channels: Channels) -> Bool {
+  first = low_bits.peek_at(bytes, 0)
+  channels == 2 and first & 2 != 0 and (first >> 2).trailing_zeros() >= pans_mark_size
+}
+
+// Writes what comes before a frame's blocks.
+pub fn write_mode(frame: Frame, coupling: Coupling, edit writer: Writer) {
+  writer.put(Int(frame.layout.window), 1)
+  if frame.channels == 2 { writer.put(Int(coupling is not none), 1) }
+  pans = coupling else return
+  if pans == stereo.centred { return }
+
+  writer.put(0, pans_mark_size)
+  var last_band = -1, last_pan = 0
+  for band, pan in pans {
+    if pan == last_pan { continue }
+    write_change(band - last_band, edit writer)
+    write_change(pan - last_pan, edit writer)
+    (last_band, last_pan) = (band, pan)
+  }
+
+  write_change(0, edit writer)
+}
+
+pub inline fn read_mode(edit reader: Reader, channels: Channels) -> (Window, Coupling)
+    fails Malformed {
+  window = Window.all[read_bits(edit reader, 1)]
+  if channels == 1 or read_bits(edit reader, 1) == 0 { return (window, none) }
+  if reader.peek().trailing_zeros() < pans_mark_size { return (window, stereo.centred) }
+  _ = read_bits(edit reader, pans_mark_size)
+  (window, read_pans(edit reader))
+}
+
+fn read_pans(edit reader: Reader) -> Pans fails Malformed {
+  var pans = copy stereo.centred, band = -1
+  loop {
+    invariant -1 <= band < max_bands
+    decreases max_bands - band
+
+    distance = read_change(edit reader)
+    if distance == 0 { return pans }
+    if distance < 0 or distance >= max_bands - band { fail Malformed {} }
+    band += distance
+    pan = pans[band] + read_change(edit reader)
+    if pan.abs() > stereo.max_pan { fail Malformed {} }
+    for edit later in pans[band..] { later = i8(pan) }
+  }
 }
 
 // In a frame's first block, an energy is predicted from the band below. After that it's predicted

@@ -84,3 +84,34 @@ test "a frame that's impossibly loud or quiet is refused" {
   expect parse(with_energies(44, 1), 2, mono) fails Malformed {}
   expect parse(with_energies(5, -1), 2, mono) fails Malformed {}
 }
+
+fn mode_bytes(pans: Pans) -> List<u8> {
+  var writer = Writer.new()
+  write_mode(Frame.silent(FrameLayout { size: 1, window: :long }, 2), pans, edit writer)
+  writer.finish()
+}
+
+test "a frame's pans, worked by hand" {
+  expect mode_bytes(stereo.centred) == [0b10]
+
+  // After seven zeros, the first band is 1 on, which is 010. Its change of -1 is 011, and 1 ends.
+  expect mode_bytes([-1; max_bands]) == [0b000000_10, 0b1_110_010_0]
+}
+
+test "any pans come back" (pans: Pans) {
+  bytes = mode_bytes(pans)
+  var reader = low_bits.reader(bytes)
+  expect read_mode(edit reader, 2) == (Window.long, pans)
+  expect has_pans(bytes, 2) == (pans != stereo.centred) and not has_pans(bytes, 1)
+}
+
+test "a pan that's beyond a side or the last band, or out of order, is refused" {
+  var writer = Writer.new()
+  for change in each([1, 32][..], [1, -31, 1, -1][..], [43, 1][..], [5, 1, -1, 1][..]) + [0] {
+    write_change(change, edit writer)
+  }
+
+  bytes = writer.finish()
+  var reader = low_bits.reader(bytes)
+  expect read_pans(edit reader) fails Malformed {}
+}

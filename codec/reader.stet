@@ -9,12 +9,13 @@ import ./masking { Boost, Energies, Energy, max_energy, padded_bands }
 import ./rows { Row, lanes }
 import ./slots { Hearings, all_fields, max_slots }
 import ./sound { max_channels }
+import ./stereo { Coupling }
 import ./tables
 
 // A frame's first bits, and each slot's head and details.
 pub data Contents {
   window: Window = :long,
-  is_coupled: Bool = false,
+  coupling: Coupling = none,
   heads: [u32; max_slots] = [0; max_slots],
   details: [u64; max_slots] = [0; max_slots],
 }
@@ -43,18 +44,20 @@ pub fn Reader.accepts(self, bytes: [u8], stored: u16, size: FrameSize, boost: Bo
 // saves a test on each read, but then the frame is refused.
 pub simd fn Reader.read(self, bytes: [u8], stored: u16, boost: Boost, edit contents: Contents)
     fails Malformed {
+  require stored <= bytes.size
+
   simd512.enable()
   Settings { channels, cutoff, .. } = @settings.boosted(boost)
-  first = low_bits.peek_at(bytes, 0)
-  contents.window = if first & 1 == 0 { :long } else { :short }
-  contents.is_coupled = channels == 2 and first & 2 != 0
+  var start = low_bits.reader(bytes[..stored])
+  (contents.window, contents.coupling) = frames.read_mode(edit start, channels)
   blocks = slots.blocks_of(contents.window)
-  var by_channel: [Energies; max_channels] = [[0; padded_bands]; max_channels], position = channels
+  var by_channel: [Energies; max_channels] = [[0; padded_bands]; max_channels]
+  var position = start.position
   for block in 0..blocks.count {
     var is_loud = false
     for channel in 0..channels {
       // A channel that ends past the frame is refused below, so the position can't run away.
-      invariant 0 <= position <= 8 * Int(stored) + 2
+      invariant 0 <= position <= 8 * Int(stored)
 
       edit energies = by_channel[channel]
       position =

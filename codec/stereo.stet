@@ -1,13 +1,47 @@
 // Couples a stereo frame's channels, by coding their sum and difference.
 //
-// That saves bits where they're alike. It also keeps a sound in the centre, since noise that was
-// filled in for left and right separately would spread it out.
+// That saves bits where they're alike. It also keeps a sound together, since noise that was filled
+// in for left and right separately would spread it out. But noise in a plain sum and difference is
+// as loud on one side as on the other. So each band has a pan, which weights them.
 
+import ./bands { Bands, max_bands }
+import ./fixed { Rotation }
 import ./lapped { Frame, extra_bits }
 import ./rows { Row, lanes }
+import ./tables
+
+// 0 is the centre, and each step to the left or the right leaves the other side 4/5 of its power,
+// which is about 1 dB less. The last step leaves it none.
+pub const max_pan = 31
+pub type Pan = i8 where -max_pan <= it <= max_pan
+
+// A band has the same pan in each of a frame's blocks.
+pub type Pans = [Pan; max_bands]
+pub const centred: Pans = [0; max_bands]
+
+// A frame has pans if its channels are coupled.
+pub type Coupling = Pans?
+
+const directions: [Rotation; 2 * max_pan + 1] =
+  tables.filled_by(at => work_out_direction(at - max_pan))
+
+// A pan's sum takes `cos` of the left and `sin` of the right.
+pub inline fn direction_of(pan: Pan) -> Rotation { directions[Int(pan) + max_pan] }
+
+fn work_out_direction(pan: Int) -> Rotation {
+  var ratio = if pan.abs() == max_pan { 0 } else { fixed.one }
+  for _ in 0..pan.abs() { ratio = ratio * 4 / 5 }
+  share = fixed.one * fixed.one / (fixed.one + ratio) * fixed.one
+  (near, far) = (i32(share.isqrt()), i32((fixed.one * fixed.one - share).isqrt()))
+  if pan < 0 { Rotation { cos: near, sin: far } } else { Rotation { cos: far, sin: near } }
+}
+
+pub fn choose_coupling(frame: Frame) -> Coupling {
+  if frame.channels == 2 and is_worth_coupling(frame) { centred } else { none }
+}
 
 // Whether the sum and difference look cheaper, by at least an eighth of a bit for each pair.
-pub simd fn is_worth_coupling(frame: Frame) -> Bool {
+simd fn is_worth_coupling(frame: Frame) -> Bool {
   require frame.channels == 2
 
   // The sum and difference are filled with different noise, which wouldn't cancel in a silent
@@ -30,10 +64,43 @@ pub simd fn is_worth_coupling(frame: Frame) -> Bool {
 // Returns how many of 32 bits a coefficient doesn't need.
 inline fn spare(coefficient: i32) -> i32 { i32((coefficient.abs() >> extra_bits).leading_zeros()) }
 
-// Turns left and right into mid and side, or back again. It keeps their total energy.
-pub simd fn exchange(edit frame: Frame) {
+// Turns left and right into their weighted sum and difference, or back again. It keeps their total
+// energy.
+pub simd fn exchange(edit frame: Frame, pans: Pans) {
   require frame.channels == 2
 
+  if pans == centred { return exchange_centred(edit frame) }
+  for block in 0..frame.layout.block_count() {
+    (start, end) = frame.layout.block(block)
+    division = Bands(end - start, frame.layout.window)
+    var from = start
+    for at, band in division.all() {
+      // Bands in a row that have the same pan are done together.
+      if at + 1 < division.all().size and pans[at + 1] == pans[at] { continue }
+      to = start + band.end()
+      reflect(
+        edit frame.values[0][from..to],
+        edit frame.values[1][from..to],
+        direction_of(pans[at]),
+      )
+      from = to
+    }
+  }
+}
+
+// This keeps the norm of each pair, so nothing wraps.
+inline fn reflect(edit firsts: [i32], edit seconds: [i32], direction: Rotation) {
+  require firsts.size == seconds.size
+
+  for at in 0..firsts.size {
+    (a, b) = (Int(firsts[at]), Int(seconds[at]))
+    firsts[at] = fixed.narrow(a * direction.cos +% b * direction.sin, fixed.fraction_bits)
+    seconds[at] = fixed.narrow(a * direction.sin -% b * direction.cos, fixed.fraction_bits)
+  }
+}
+
+// This gives the same values with half of the products.
+inline fn exchange_centred(edit frame: Frame) {
   for at in 0..frame.layout.size by lanes {
     (a, b) = rotate(rows.load(frame.values[0], at), rows.load(frame.values[1], at))
     rows.store(edit frame.values[0], at, a)

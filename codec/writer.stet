@@ -4,6 +4,7 @@
 import cpu/simd
 import cpu/simd512
 import cursor/low_bits
+import ./bands
 import ./clip { Run }
 import ./fixed { log_steps }
 import ./frames { Demand }
@@ -17,6 +18,7 @@ import ./search { Search }
 import ./shapes { Numbers, narrow_pulses }
 import ./slots { Blocks, Class, Hearings, all_fields, head_byte, max_slots }
 import ./sound { SampleRate, max_channels }
+import ./stereo { Coupling }
 
 // A channel's sums of squares, of each 4 coefficients, then of each 8, and so on up to 64. Every
 // band starts at a multiple of its width, so each has its sum here.
@@ -129,7 +131,12 @@ pub inline fn Surveyor.new(hearings: Hearings) -> Surveyor {
 
 // Lists the demands of a frame whose channels are already coupled if they're to be. Returns how
 // many bits it needs even if none of them is met.
-pub simd fn Surveyor.survey(edit self, frame: Frame, edit demands: List<PackedDemand>) -> Int {
+pub simd fn Surveyor.survey(
+  edit self,
+  frame: Frame,
+  coupling: Coupling,
+  edit demands: List<PackedDemand>,
+) -> Int {
   simd512.enable()
   simd.enable_gathers()
   blocks = slots.blocks_of(frame.layout.window)
@@ -151,12 +158,20 @@ pub simd fn Surveyor.survey(edit self, frame: Frame, edit demands: List<PackedDe
     }
   }
 
-  frame.channels + sizes.sum()
+  mode_of(frame, coupling).1 + sizes.sum()
 }
 
-// A band's energy takes at most 13 bits, and its details fewer than 64. A write needs 8 spare
-// bytes.
-const max_frame_bytes = 1 + max_slots * (13 + 64) / 8 + 8
+// Returns the bits that come before a frame's blocks, and how many there are.
+fn mode_of(frame: Frame, coupling: Coupling) -> (List<u8>, Int) {
+  var output = low_bits.Writer.new()
+  frames.write_mode(frame, coupling, edit output)
+  count = 8 * output.out.size + output.pending
+  (output.finish(), count)
+}
+
+// A change takes at most 13 bits. A band's energy is one, and its pan may take two. Its details
+// take fewer than 64 bits, and a write needs 8 spare bytes.
+const max_frame_bytes = 2 + (bands.max_bands * 2 * 13 + max_slots * (13 + 64)) / 8 + 8
 
 pub type Writer {
   hearings: Hearings,
@@ -189,11 +204,11 @@ pub inline fn Writer.new(hearings: Hearings, cutoff: Cutoff) -> Writer {
 }
 
 // Adds a frame to a run. Its channels are already coupled if they're to be.
-pub fn Writer.encode(edit self, frame: Frame, is_coupled: Bool, edit run: Run) {
+pub fn Writer.encode(edit self, frame: Frame, coupling: Coupling, edit run: Run) {
   @plan(frame)
   places = slots.places_of(frame.layout.window, frame.channels)
   for first in 0..places.count by lanes { @quantise_row(frame, places, first) }
-  size = @write(frame, is_coupled)
+  size = @write(frame, coupling)
   run.add(@bytes[..size])
 }
 
@@ -329,12 +344,13 @@ inline fn noise_of(targets: [Row], shapes: [Row]) -> [Byte; lanes] {
 type Power = u64 where it < 1 << 58
 
 // Packs the frame into `bytes`, and returns its size.
-simd fn Writer.write(edit self, frame: Frame, is_coupled: Bool) -> Size {
+simd fn Writer.write(edit self, frame: Frame, coupling: Coupling) -> Size {
   blocks = slots.blocks_of(frame.layout.window)
   streams = blocks.count * frame.channels
-  var word = u64(Int(frame.layout.window) + 2 * Int(is_coupled))
-  var count: Int = frame.channels
-  var at = 0
+  (mode, mode_bits) = mode_of(frame, coupling)
+  var at = mode_bits / 8, count = mode_bits % 8
+  @bytes[..at].copy_from(mode[..at])
+  var word = if count > 0 { u64(mode[at]) } else { 0 }
   for stream, codes in @codes[..streams] {
     for group in 0..blocks.bands by 4 {
       for band in group..group + 4 {

@@ -37,6 +37,24 @@ fn put_change(change: Int, edit writer: Writer) {
   writer.put(number, number.bit_width() - 1)
 }
 
+// A third of the frames are uncoupled, a third are centred, and a third have pans.
+fn put_coupling(edit rng: Rng, edit writer: Writer) {
+  kind = rng.below(3)
+  writer.put(min(kind, 1), 1)
+  if kind < 2 { return }
+
+  writer.put(0, 7)
+  var band = -1, pan = 0
+  while band < max_bands - 1 and rng.below(10) > 0 {
+    (distance, next) = (1 + any_below(max_bands - 1 - band, edit rng), any_below(63, edit rng) - 31)
+    put_change(distance, edit writer)
+    put_change(next - pan, edit writer)
+    (band, pan) = (band + distance, next)
+  }
+
+  put_change(0, edit writer)
+}
+
 fn put_details(demand: Demand, settings: Settings, edit rng: Rng, edit writer: Writer) {
   plan = demand.plan(settings.cutoff)
   writer.put(any_below(1 << Int(plan.fine_bits), edit rng), plan.fine_bits)
@@ -48,7 +66,7 @@ fn put_details(demand: Demand, settings: Settings, edit rng: Rng, edit writer: W
 fn forged_frame(shape: FrameLayout, settings: Settings, edit rng: Rng) -> List<u8> {
   var writer = Writer.new(), before: [Energies; 2] = [[0; max_bands]; 2]
   writer.put(Int(shape.window), 1)
-  if settings.channels == 2 { writer.put(rng.below(2), 1) }
+  if settings.channels == 2 { put_coupling(edit rng, edit writer) }
   for block in 0..shape.block_count() {
     (start, end) = shape.block(block)
     division = Bands(end - start, shape.window)

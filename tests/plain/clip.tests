@@ -39,14 +39,22 @@ pub fn pack(length: Length, settings: Settings, encoded: [List<u8>], boosts: [In
   }
 
   has_boosts = boosts.any(boost => boost > 0)
-  file[..checksum_at].copy_from(if has_boosts { "AMB2" } else { "AMB1" })
+  has_pans = encoded.any(bytes => frames.has_pans(bytes, settings.channels))
+  (magic, mask): (Str, u32) = if has_pans {
+    ("AMB3", 0x3333_3333)
+  } else if has_boosts {
+    ("AMB2", 0xffff_ffff)
+  } else {
+    ("AMB1", 0)
+  }
+
+  file[..checksum_at].copy_from(magic)
   file.store_le64(size_at, u64(file.size))
   file.store_le32(length_at, u32(length))
   file.store_le32(sample_rate_at, u32(settings.sample_rate))
   file.store_le16(cutoff_at, u16.wrap(settings.cutoff))
   file[channels_at] = u8(settings.channels)
-  checksum = crc.crc32(0, file[size_at..])
-  file.store_le32(checksum_at, if has_boosts { ~checksum } else { checksum })
+  file.store_le32(checksum_at, crc.crc32(0, file[size_at..]) ^ mask)
   file
 }
 
@@ -70,6 +78,10 @@ pub fn coefficients(file: [u8]) -> List<Frame> fails frames.Malformed {
     entry = Int(file.load_le16(group_at(index) + 8 + 2 * (index % group_frames)))
     (end, boost) = (start + entry % 4096, entry / 4096)
     size = layout.size_of_frame(length, index)
+    if frames.has_pans(file[start..end], settings.channels) and not file.starts_with("AMB3") {
+      fail frames.Malformed {}
+    }
+
     result.push(
       frames.decode(file[start..end], size, settings.boosted(boost), seed_of(file, index))
     )

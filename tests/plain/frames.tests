@@ -64,7 +64,7 @@ fn write_with(
   writer.put(Int(frame.layout.window), 1)
   if frame.channels == 2 {
     is_coupled = stereo.is_worth_coupling(frame)
-    if is_coupled { stereo.exchange(edit frame) }
+    if is_coupled { stereo.exchange(edit frame, [0; max_bands]) }
     writer.put(Int(is_coupled), 1)
   }
 
@@ -107,12 +107,30 @@ pub fn decode(bytes: [u8], size: FrameSize, settings: Settings, seed: u64) -> Fr
   })
 
   frame.layout.window = mode.window
-  if mode.is_coupled { stereo.exchange(edit frame) }
+  if mode.is_coupled { stereo.exchange(edit frame, mode.pans) }
   frame
 }
 
 // What a frame's first bits say.
-data Mode { window: Window, is_coupled: Bool }
+data Mode { window: Window, is_coupled: Bool, pans: [Int; max_bands] }
+
+// Whether a stereo frame is coupled, and has seven zeros after that.
+pub fn has_pans(bytes: [u8], channels: Channels) -> Bool {
+  channels == 2 and bytes.le16(0) is some(bits) and bits & 0b1_1111_1110 == 0b10
+}
+
+fn read_pans(edit reader: Reader) -> [Int; max_bands] fails Malformed {
+  var pans = [0; max_bands], band = -1
+  loop {
+    distance = read_change(edit reader)
+    if distance == 0 { return pans }
+    band += distance
+    if distance < 0 or band >= max_bands { fail Malformed {} }
+    change = read_change(edit reader)
+    for at in band..max_bands { pans[at] += change }
+    if pans[band].abs() > 31 { fail Malformed {} }
+  }
+}
 
 // Calls visit with the channel, start and width of each band that isn't silent.
 fn read_with(
@@ -124,6 +142,12 @@ fn read_with(
   var reader = low_bits.reader(bytes)
   shape = FrameLayout { size, window: Window.all[read_bits(edit reader, 1)] }
   is_coupled = settings.channels == 2 and read_bits(edit reader, 1) == 1
+  var pans = [0; max_bands]
+  if has_pans(bytes, settings.channels) {
+    _ = read_bits(edit reader, 7)
+    pans = read_pans(edit reader)
+  }
+
   var by_channel: [Energies; max_channels] = [[0; max_bands]; max_channels]
   for block in 0..shape.block_count() {
     (start, end) = shape.block(block)
@@ -152,7 +176,7 @@ fn read_with(
   }
 
   if reader.align() != 0 or reader.remaining() > 0 { fail Malformed {} }
-  Mode { window: shape.window, is_coupled }
+  Mode { window: shape.window, is_coupled, pans }
 }
 
 fn read_detail(edit reader: Reader, width: Width, plan: Plan) -> Detail fails Malformed {

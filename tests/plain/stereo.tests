@@ -3,6 +3,7 @@
 // That saves bits where they're alike. It also keeps a sound in the centre, since noise that was
 // filled in for left and right separately would spread it out.
 
+import ./bands { Bands }
 import ./fixed
 import ./lapped { Frame, extra_bits }
 
@@ -26,13 +27,31 @@ pub fn is_worth_coupling(frame: Frame) -> Bool {
 
 fn cost(coefficient: i32) -> Int { (coefficient.abs() >> extra_bits).bit_width() }
 
-// Turns left and right into mid and side, or back again. It keeps their total energy.
-pub fn exchange(edit frame: Frame) {
+// Turns left and right into their weighted sum and difference, or back again. Each band has a pan,
+// from -31 on the left to 31 on the right.
+pub fn exchange(edit frame: Frame, pans: [Int]) {
   require frame.channels == 2
 
-  for at in 0..frame.layout.size {
-    (frame.values[0][at], frame.values[1][at]) = rotate(frame.values[0][at], frame.values[1][at])
+  for block in 0..frame.layout.block_count() {
+    (start, end) = frame.layout.block(block)
+    for index, band in Bands(end - start, frame.layout.window).all() {
+      (cos, sin) = weights(pans[index])
+      for at in start + band.start..start + band.end() {
+        (a, b) = (Int(frame.values[0][at]), Int(frame.values[1][at]))
+        frame.values[0][at] = i32(fixed.round_off(a * cos + b * sin, 30))
+        frame.values[1][at] = i32(fixed.round_off(a * sin - b * cos, 30))
+      }
+    }
   }
+}
+
+// Returns how much of the left and of the right a pan's sum takes.
+pub fn weights(pan: Int) -> (Int, Int) {
+  var ratio = 1 << 30
+  for _ in 0..pan.abs() { ratio = ratio * 4 / 5 }
+  share = if pan.abs() == 31 { 1 << 60 } else { ((1 << 60) / ((1 << 30) + ratio)) << 30 }
+  (near, far) = (share.isqrt(), ((1 << 60) - share).isqrt())
+  if pan < 0 { (near, far) } else { (far, near) }
 }
 
 fn rotate(a: i32, b: i32) -> (i32, i32) {
