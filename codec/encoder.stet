@@ -16,6 +16,7 @@ import ./join { Boosts, Judge, Verdict }
 import ./lapped { Frame }
 import ./layout { Window, frame_size }
 import ./masking { Cutoff }
+import ./panning
 import ./slots { Hearings }
 import ./sound { Sound }
 import ./steady
@@ -213,7 +214,7 @@ fn survey_part(input: Sound, windows: [Window], hearings: Hearings, job: Job) ->
   steady.analyse_each(input, windows, job.first, job.end, (_, edit frame) => {
     if job.place is not none { part.near_frame = Box.of(frame) }
     is_full = frame.layout.size == frame_size
-    coupling = if is_full { stereo.choose_coupling(frame) } else { none }
+    coupling = if is_full { panning.choose_coupling(frame) } else { none }
     if coupling is some(pans) { stereo.exchange(edit frame, pans) }
     part.couplings.push(coupling)
     bits = if is_full {

@@ -9,6 +9,7 @@ import ./bands { Bands, max_bands }
 import ./lapped { Frame }
 import ./layout { FrameLayout, FrameSize, Window, frame_size, max_blocks }
 import ./masking { Boost, Cutoff, Energy, Priority }
+import ./panning
 import ./pyramid { Width }
 import ./quantiser { CodedBand, Detail, Plan }
 import ./sound { Channels, SampleRate, max_channels }
@@ -62,7 +63,7 @@ fn write_with(
   write_detail: fn(edit Writer, [i32], Demand),
 ) {
   var frame = copy original
-  coupling = stereo.choose_coupling(frame)
+  coupling = panning.choose_coupling(frame)
   if coupling is some(pans) { stereo.exchange(edit frame, pans) }
   write_mode(frame, coupling, edit writer)
 

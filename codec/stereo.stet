@@ -36,12 +36,8 @@ fn work_out_direction(pan: Int) -> Rotation {
   if pan < 0 { Rotation { cos: near, sin: far } } else { Rotation { cos: far, sin: near } }
 }
 
-pub fn choose_coupling(frame: Frame) -> Coupling {
-  if frame.channels == 2 and is_worth_coupling(frame) { centred } else { none }
-}
-
 // Whether the sum and difference look cheaper, by at least an eighth of a bit for each pair.
-simd fn is_worth_coupling(frame: Frame) -> Bool {
+pub simd fn is_worth_coupling(frame: Frame) -> Bool {
   require frame.channels == 2
 
   // The sum and difference are filled with different noise, which wouldn't cancel in a silent

@@ -1,4 +1,5 @@
 import ./frames { Settings }
+import ./panning
 import ./stereo
 import ./uneven { uneven_frame }
 
@@ -9,7 +10,7 @@ test "a full frame is surveyed and written as it is one band at a time" (
 ) {
   original = uneven_frame(window, settings.channels, seed)
   var frame = copy original, expected = List<Demand>(), demands = List<PackedDemand>()
-  coupling = stereo.choose_coupling(frame)
+  coupling = panning.choose_coupling(frame)
   if coupling is some(pans) { stereo.exchange(edit frame, pans) }
   hearings = Hearings(settings.sample_rate)
   var surveyor = Surveyor(hearings), writer = Writer(hearings, settings.cutoff)

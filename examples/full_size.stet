@@ -13,9 +13,9 @@ const time_limit = 30s
 // Checksums of each scene's file and of one pass of it, from the plain codec. The tests compare
 // the two a lane at a time, on one core. This holds the built program to the same answers.
 table checksums(scene: Scene) -> (u32, u32) {
-  :rain   => (0x0ba1_f6e4, 0x440f_1c5a)
-  :wind   => (0xdba0_b227, 0x8a8e_8236)
-  :market => (0x0a53_c533, 0xf0d9_ddd4)
+  :rain   => (0x1895_1a39, 0x5ace_8cdd)
+  :wind   => (0xc84c_b36b, 0x677e_4b2f)
+  :market => (0xbaea_2cbd, 0xcbcc_5c12)
 }
 
 fn checksum(samples: [i16]) -> u32 {

@@ -28,10 +28,11 @@ test "a forged file with a good checksum is refused, or else plays" (seed: Int) 
   set_time_limit(120s)
   var rng = random.new(seed)
   original = rain_file(1 + rng.below(3500))
+  mask = original.load_le32(4) ^ crc.crc32(0, original[8..])
   for _ in 0..40 {
     var file = copy original
     for _ in 0..=rng.below(3) { file[rng.below(file.size)] ^= u8(1) << rng.below(8) }
-    file.store_le32(4, crc.crc32(0, file[8..]))
+    file.store_le32(4, crc.crc32(0, file[8..]) ^ mask)
     clip = Clip.open(file) catch _ { continue }
     expect ambience.decode(clip).size == clip.length * clip.channels()
   }

@@ -13,6 +13,7 @@ import ./plain/clip
 import ./plain/encoder
 import ./plain/lapped
 import ./rumble
+import ./sides { any_steady_sound }
 
 fn expect_same(sound: Sound, bit_rate: BitRate) {
   expect ambience.bypass(sound) == lapped.round_trip(sound, attacks.choose_windows(sound))
@@ -81,6 +82,13 @@ test "so does a hum whose join can't have all the bits that it wants" {
   expect_same(Sound { sample_rate: 48_000, channels: 1, samples }, 12)
 }
 
+test "so does a sound whose bands are in many places" (seed: Int) {
+  set_time_limit(120s)
+  var rng = random.new(seed)
+  samples = any_steady_sound(1 + rng.below(4000), edit rng)
+  expect_same(Sound { sample_rate: 48_000, channels: 2, samples }, rng.between(12, 40))
+}
+
 // Some of these are as loud as a sound can be, and some give many coefficients the same size.
 type Texture = silence | hiss | noise | square | clicks | centred
 
@@ -145,10 +153,11 @@ test "a forged frame is refused or played as it is by the plain codec" (seed: In
   (length, channels) = (1 + rng.below(5000), 1 + rng.below(2))
   sound = Sound { sample_rate: 48_000, channels, samples: patchwork(length * channels, seed) }
   original = ambience.encode(sound, 40 + rng.below(80))
+  mask = original.load_le32(4) ^ crc.crc32(0, original[8..])
   for _ in 0..8 {
     var file = copy original
     file[rng.between(clip.overhead(length), file.size - 1)] ^= u8(1) << rng.below(8)
-    file.store_le32(4, crc.crc32(0, file[8..]))
+    file.store_le32(4, crc.crc32(0, file[8..]) ^ mask)
     expected = clip.decode(file) catch _ {
       expect Clip.open(file) fails :bad_frame(_)
       continue

@@ -71,7 +71,7 @@ fn any_pan(edit rng: Rng) -> (F64, F64) {
 }
 
 // Returns up to three hisses and two tones, each in its own place.
-fn any_steady_sound(length: Size, edit rng: Rng) -> List<i16> {
+pub fn any_steady_sound(length: Size, edit rng: Rng) -> List<i16> {
   var sides = List.filled(length, (0.0, 0.0))
   for _ in 0..[1, 1, 2, 3][rng.below(4)] {
     (level, (left, right)) = (1200.0 * 0.1.pow(rng.float()), any_pan(edit rng))

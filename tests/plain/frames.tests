@@ -8,6 +8,7 @@ import ./bands { Bands, max_bands }
 import ./lapped { Frame }
 import ./layout { FrameLayout, FrameSize, Window, frame_size }
 import ./masking { Cutoff, Energy, Priority }
+import ./panning
 import ./pyramid { Width }
 import ./quantiser { CodedBand, Detail, Plan }
 import ../../codec/sound { Channels, SampleRate, max_channels }
@@ -64,8 +65,12 @@ fn write_with(
   writer.put(Int(frame.layout.window), 1)
   if frame.channels == 2 {
     is_coupled = stereo.is_worth_coupling(frame)
-    if is_coupled { stereo.exchange(edit frame, [0; max_bands]) }
     writer.put(Int(is_coupled), 1)
+    if is_coupled {
+      pans = panning.choose_pans(frame)
+      stereo.exchange(edit frame, pans)
+      if pans.any(pan => pan != 0) { write_pans(pans, edit writer) }
+    }
   }
 
   var by_channel: [Energies; max_channels] = [[0; max_bands]; max_channels]
@@ -117,6 +122,21 @@ data Mode { window: Window, is_coupled: Bool, pans: [Int; max_bands] }
 // Whether a stereo frame is coupled, and has seven zeros after that.
 pub fn has_pans(bytes: [u8], channels: Channels) -> Bool {
   channels == 2 and bytes.le16(0) is some(bits) and bits & 0b1_1111_1110 == 0b10
+}
+
+fn write_pans(pans: [Int], edit writer: Writer) {
+  writer.put(0, 7)
+  var band = -1
+  for at, pan in pans {
+    change = pan - (pans.get(at - 1) else 0)
+    if change != 0 {
+      write_change(at - band, edit writer)
+      write_change(change, edit writer)
+      band = at
+    }
+  }
+
+  write_change(0, edit writer)
 }
 
 fn read_pans(edit reader: Reader) -> [Int; max_bands] fails Malformed {
