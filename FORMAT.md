@@ -3,7 +3,7 @@
 Numbers are little-endian, and lengths count the samples of one channel.
 
 There are three formats. `AMB2` lets a frame have a boost, which gives it more bits than its
-neighbours, and `AMB3` lets it have pans too. A file is written in the earliest that can hold it.
+neighbours, and `AMB3` adds pans and trims. A file is written in the earliest that can hold it.
 Any of them can be put inside a named file, which the last section describes.
 
 | Offset | Bytes | Field |
@@ -14,9 +14,13 @@ Any of them can be put inside a named file, which the last section describes.
 | 16 | 4 | The loop's length, from 1 |
 | 20 | 4 | Sample rate, from 1 |
 | 24 | 2 | Cutoff, signed, from -4096 to 4096. Bands of lower priority get no bits |
-| 26 | 1 | Channels, 1 or 2 |
+| 26 | 1 | Channels, 1 or 2. But `AMB3` is always stereo, and has its trims here |
 | 27 | | The index |
 | | | The frames, in order, with nothing between or after them |
+
+A trim is from -11 to 4, and is stored with 11 added. The left's has the low four bits. It
+multiplies all of its side's coefficients by 2^(trim / 16), once they're left and right again. In
+the other formats, both are 0.
 
 A loop has one frame for each 1,024 samples, rounded up. The last two frames share what's left
 evenly, and the last one gets the odd sample.

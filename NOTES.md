@@ -19,12 +19,15 @@ None.
 13. A file gives back exactly the name that it was last given.
 14. Taking the name off gives back the file from before it was named, byte for byte.
 15. Making the join better never ruins the rest of the loop.
+16. A steady sound stays on the side where I put it.
 
 ## Other rules
 - A recording is 16-bit samples, mono or stereo, at any sample rate.
 - Rule 4 is measured on steady tones, with or without overtones, in loops of 6,144 samples or more. In each channel, the worst 1,024 samples in a row within the last 2,048 and the first 1,024 have at most 3 dB more error than the worst that leave out the first 1,024 and the last 3,072. That has to come from a better join, and not only from a worse rest. The exception is a join that's within 0.1 dB of the finest that the codec can do, or that misses that only by the chance of the filled-in noise.
 - Any sound of that length gets more bits at its join if it has over 2.8 dB more error there, unless it's also over 3 dB louder there, or 15 dB in a loop of under 16,384 samples. The encoder compares it with no more than the first 65,536 samples. The join of a loop of under 6,144 samples never gets more bits.
 - Rule 15 means that extra bits at the join add at most 3 dB to either channel's error over the whole loop, compared with giving it none. A loop of over 65,536 samples is judged on its join and 16 pieces that are spread evenly over it. Where rules 4 and 15 can't both be kept, the file has the best join that the encoder found within this limit.
+- Rule 16 is measured on a steady hiss, with or without a tone, at 48 kHz and 12 kbit/s or more. Each side comes back within 1 dB of its recorded power. A panned sound isn't spread out to get there, and equal sides stay equal, sample for sample.
+- A stereo side that would be over 0.75 dB too loud or too quiet over the whole loop is turned down or up, by as little as brings it within that. It's never turned up by more than 1.5 dB.
 - A loop has from 1 to 2^32 - 1 samples in each channel, which is over a day at 48 kHz.
 - The bit rate covers the whole of an encoded file, header included. A name doesn't count, and may add its own bytes and at most 32 more. A loop of under a tenth of a second may use the bytes of a tenth.
 - The bit rate is a ceiling. A simple sound may need less, and above about 90 kbit/s for each channel at 48 kHz, a higher rate adds little.

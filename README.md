@@ -56,6 +56,10 @@ and the 3 dB at the join can't both be kept, the limit wins, and the join stays 
 happens to about 1 in 1,000 drawn tones of under 16,384 samples, and to fewer longer ones. A higher
 rate helps.
 
+In stereo, a steady sound stays on its side. At 48 kHz and 12 kbit/s or more, each side of a steady
+hiss, with or without a tone, comes back within 1 dB of its recorded power, and equal sides stay
+equal. Only a hiss that's so loud that it clips much of the time can come back quieter than that.
+
 Drips, thumps and clatter get short windows, so that no noise comes ahead of them. A buzz doesn't,
 and fast clicks count as one. The rule is that a click isn't sudden if each of the three spans of
 1,024 samples before it had a moment with a third of its power. At 48 kHz, that takes about 47
@@ -147,9 +151,15 @@ bits is filled with noise of the right energy. The masking model runs on the sto
 the player too, so a file needn't say where its bits went. FORMAT.md has the bytes.
 
 The encoder plays the join of what it has written. If that has more error than the rest, it gives
-the frames there more bits and tries again, until the whole loop would suffer. Such a file is in the second format, which versions of
-this package from before it can't open. Files in either format open with the same call.
-A named file holds its name and then the whole of one of those, unchanged.
+the frames there more bits and tries again, until the whole loop would suffer.
+
+Alike channels are coded as their sum and difference. Each band has a pan that weights those, so
+that its noise is on the same side as its sound. The encoder also plays a stereo file, and if a side
+is still too loud or too quiet, the file gets a trim that corrects it.
+
+A file with more bits at its join is in the second format, and one with pans or trims is in the
+third, as most stereo files are. Versions of this package from before a format can't open it. The
+encoder chooses the format, and they all open with the same call. A named file holds its name and then the whole of one of those, unchanged.
 
 Full frames are transformed and coded in vectors, 16 values or bands at a time. A loop's last two
 frames take a slower path, so a player decodes the samples around them once and keeps those. That
@@ -262,7 +272,7 @@ Memory and time:
 - Every byte of a file and every sample is the same as from the plain codec in tests/plain, and the
   same forged frames are refused. test/full_size.sh compares builds with and without AVX-512, and
   test/cores.sh compares runs that are allowed 1, 2, 3 and 7 cores.
-- The files in tests/saved, of both formats, still give the same samples, with or without a name.
+- The files in tests/saved, of all three formats, still give the same samples, with or without a name.
 - The sound is close to the original, has no click at the join, and has no noise ahead of a drip.
   Wind and steady tones have at most 3 dB more error at the join than elsewhere, apart from the
   exceptions above. test/many_tones.sh draws 12,000 tones. These are measurements, and nobody has
@@ -270,6 +280,8 @@ Memory and time:
 - The join's extra bits add at most 3 dB to a channel's error. The encoder measures that in each
   file that gets them, and codec/encoder.tests measures it again on drawn hums with a sound near the
   join.
+- Each side of a steady stereo sound keeps its power, and a panned hiss isn't spread out.
+  tests/sides.tests draws hisses and tones in any place.
 - Drips and thumps get short windows, and steady noise seldom does. A channel stays silent away from
   its own sounds.
 - A sawtooth or a square wave of 50 to 240 Hz, in a loop of 16,384 samples or more at 48 kHz, is

@@ -10,7 +10,7 @@ import ./steady { Stretch }
 
 // Sums of squares in one channel. They have a scale that depends on how much was played, so only
 // their ratios mean anything.
-pub data Totals { error: i128 = 0 }
+pub data Totals { recorded: i128 = 0, played: i128 = 0, error: i128 = 0 }
 
 pub type Heard = [Totals; max_channels]
 
@@ -19,11 +19,21 @@ const piece_size = 4
 
 // This many pieces cover a loop of 65,536 samples. In a longer one they're spread out evenly, and
 // stand for the others, so that it's judged as quickly.
-const most_pieces = 16
+const sampled_pieces = 16
 
 pub fn sample(input: Sound, file: [u8], reader: Reader) -> Heard {
-  pieces = layout.first_seam_frame(input.length()).ceil_div(piece_size)
-  count = min(pieces, most_pieces)
+  play(input, file, reader, min(piece_count(input), sampled_pieces))
+}
+
+pub fn whole(input: Sound, file: [u8], reader: Reader) -> Heard {
+  play(input, file, reader, piece_count(input))
+}
+
+fn piece_count(input: Sound) -> Int { layout.first_seam_frame(input.length()).ceil_div(piece_size) }
+
+// Plays the seam and `count` pieces.
+fn play(input: Sound, file: [u8], reader: Reader, count: Int) -> Heard {
+  pieces = piece_count(input)
   parts = parallel.filled_by(count + 1, at => {
     if at == 0 { return play_seam(input, file, reader) }
     play_piece(input, file, reader, (2 * at - 1) * pieces / (2 * count))
@@ -32,7 +42,11 @@ pub fn sample(input: Sound, file: [u8], reader: Reader) -> Heard {
   var heard = [Totals {}; max_channels]
   for at, part in parts {
     weight = if count == pieces { 1 } else if at == 0 { count } else { pieces }
-    for channel, edit totals in heard { totals.error += weight * part[channel].error }
+    for channel, edit totals in heard {
+      totals.recorded += weight * part[channel].recorded
+      totals.played += weight * part[channel].played
+      totals.error += weight * part[channel].error
+    }
   }
 
   heard
@@ -72,16 +86,32 @@ fn play_piece(input: Sound, file: [u8], reader: Reader, piece: Int) -> Heard {
 }
 
 // Adds some recorded samples, and as many of those that were played, to the totals.
-fn compare(recorded: [i16], played: [i16], channels: Channels, edit heard: Heard) {
-  require recorded.size <= played.size
+simd fn compare(recorded: [i16], played: [i16], channels: Channels, edit heard: Heard) {
+  require recorded.size <= played.size, recorded.size <= layout.max_seam_size * max_channels
 
   for channel in 0..channels {
-    var error = 0
-    for at in channel..recorded.size by channels {
-      gap = Int(played[at]) - recorded[at]
-      error += gap * gap
+    if channels == 1 {
+      heard[channel].add_channel<1>(recorded, played, channel)
+    } else {
+      heard[channel].add_channel<2>(recorded, played, channel)
     }
-
-    heard[channel].error += error
   }
+}
+
+inline fn Totals.add_channel<channels>(edit self, recorded: [i16], played: [i16], channel: Int) {
+  require 0 <= channel < channels
+  require recorded.size <= played.size, recorded.size <= layout.max_seam_size * max_channels
+
+  var before = 0, after = 0, both = 0
+  for position in 0..recorded.size / channels {
+    at = position * channels + channel
+    (was, now) = (i32(recorded[at]), i32(played[at]))
+    before += was * was
+    after += now * now
+    both += was * now
+  }
+
+  @recorded += before
+  @played += after
+  @error += before + after - 2 * both
 }

@@ -8,8 +8,9 @@ import ./layout { FrameLayout, Length }
 import ./masking { Boost, Cutoff }
 import ./reader { Reader }
 import ./sound { Channels, SampleRate }
+import ./stereo { Trims }
 
-// The second format lets a frame have a boost, and the third lets it have pans too. A file is
+// The second format lets a frame have a boost, and the third adds pans and trims. A file is
 // written in the earliest that can hold it. A named file holds a name, and then the whole of a file
 // in one of those. The inner file keeps its own checksum, which seeds its noise, so a name can't
 // change the sound.
@@ -43,6 +44,10 @@ const sample_rate_at = 20
 const cutoff_at = 24
 const channels_at = 26
 const header_size = 27
+
+// The third format is always stereo, and has the two trims in place of the number of channels.
+const trims_at = channels_at
+const trim_count = 16
 
 // A named file has these after its size.
 const name_size_at = 16
@@ -135,7 +140,7 @@ pub fn pack(length: Length, settings: Settings, runs: [Run]) -> List<u8> {
     }
   }
 
-  format: Format = if has_pans {
+  format: Format = if settings.channels == 2 and (has_pans or settings.trims != stereo.untrimmed) {
     :third
   } else if runs.any(run => run.boost > 0) {
     :second
@@ -148,7 +153,7 @@ pub fn pack(length: Length, settings: Settings, runs: [Run]) -> List<u8> {
 }
 
 fn write_header(edit file: [u8], format: Format, length: Length, settings: Settings) {
-  require file.size >= header_size
+  require file.size >= header_size, format != :third or settings.channels == 2
 
   claim describes(file, length, settings.sample_rate, settings.channels)
   claim has_cutoff(file, settings.cutoff)
@@ -157,7 +162,13 @@ fn write_header(edit file: [u8], format: Format, length: Length, settings: Setti
   file.store_le32(length_at, u32(length))
   file.store_le32(sample_rate_at, u32(settings.sample_rate))
   file.store_le16(cutoff_at, u16.wrap(settings.cutoff))
-  file[channels_at] = u8(settings.channels)
+  if format == :third {
+    (left, right) = (settings.trims[0] - stereo.min_trim, settings.trims[1] - stereo.min_trim)
+    file[trims_at] = u8(left + trim_count * right)
+  } else {
+    file[channels_at] = u8(settings.channels)
+  }
+
   seal(edit file, format)
 }
 
@@ -178,7 +189,21 @@ pub spec fn describes(bytes: [u8], length: Int, sample_rate: Int, channels: Int)
   bytes.size >= header_size
     and bytes.load_le32(length_at) == length
     and bytes.load_le32(sample_rate_at) == sample_rate
-    and bytes[channels_at] == channels
+    and channels_of(bytes) == channels
+}
+
+fn channels_of(bytes: [u8]) -> Int {
+  require bytes.size >= header_size
+
+  if format_of(bytes) == :third { 2 } else { bytes[channels_at] }
+}
+
+fn trims_of(bytes: [u8]) -> Trims {
+  require bytes.size >= header_size
+
+  if format_of(bytes) != :third { return stereo.untrimmed }
+  stored = Int(bytes[trims_at])
+  [stereo.min_trim + stored % trim_count, stereo.min_trim + stored / trim_count]
 }
 
 spec fn has_cutoff(bytes: [u8], cutoff: Int) -> Bool {
@@ -309,8 +334,9 @@ fn open_unnamed(bytes: [u8]) -> Clip fails Damaged {
   length = Length.of(Int(bytes.load_le32(length_at))) else fail :bad_header
   settings = Settings {
     sample_rate: SampleRate.of(Int(bytes.load_le32(sample_rate_at))) else fail :bad_header,
-    channels: Channels.of(Int(bytes[channels_at])) else fail :bad_header,
+    channels: Channels.of(channels_of(bytes)) else fail :bad_header,
     cutoff: Cutoff.of(Int(i16.wrap(bytes.load_le16(cutoff_at)))) else fail :bad_header,
+    trims: trims_of(bytes),
   }
 
   if overhead(length) > bytes.size { fail :bad_header }

@@ -96,8 +96,16 @@ test "pans take the third format, and the others have none" {
   var file = pack_frames(1, Settings { ..settings, channels: 2 }, [panned_frame])
   expect file[..4] == "AMB3".bytes and Clip.open(file) succeeds
   expect file.load_le32(4) == crc.crc32(0, file[8..]) ^ 0x3333_3333
+  file[channels_at] = 2
   seal(edit file, each(Format.first, Format.second))
   expect Clip.open(file) fails :bad_frame(0)
+}
+
+test "trims take the third format too, worked by hand" {
+  trimmed = Settings { ..settings, channels: 2, trims: [-1, 4] }
+  file = pack_frames(1, trimmed, [[0b11_00]])
+  expect file[..4] == "AMB3".bytes and file[trims_at] == 0xfa
+  expect Clip.open(file).reader.settings == trimmed
 }
 
 fn forged(at: Int, bytes: [u8]) -> List<u8> {
@@ -206,7 +214,13 @@ test "the loudest frames that a file may hold play without overflow" {
     }
   }
 
-  loud = Settings { ..settings, channels: 2, cutoff: masking.lowest_cutoff }
+  loud = Settings {
+    ..settings,
+    channels: 2,
+    cutoff: masking.lowest_cutoff,
+    trims: each([0, 0], [4, 4]),
+  }
+
   file = pack_frames(length, loud, [frames.encode(frame, loud)])
   opened = Clip.open(file)
   expect lapped.synthesise_seam(length, index => coefficients(opened, index)).has(32_767)

@@ -40,6 +40,7 @@ pub fn decode(reader: Reader, bytes: [u8], stored: u16, boost: Boost, seed: u64,
   }
 
   if contents.coupling is some(pans) { stereo.exchange(edit frame, pans) }
+  stereo.apply_trims(edit frame, reader.settings.trims)
 }
 
 simd fn rebuild_row(

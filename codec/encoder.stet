@@ -4,9 +4,9 @@
 // second codes the frames at the lowest cutoff that fits. One cutoff serves the whole loop, so its
 // quality is steady, and busy moments get more bits than calm ones.
 //
-// That gives a draft, which nearly always stands. But if join.stet finds that its join is coded
-// less well than the rest, the frames there are boosted and written again, so long as that doesn't
-// cost the rest too much.
+// That gives a draft, which nearly always stands. In stereo, trimming.stet checks its sides. And if
+// join.stet finds that its join is coded less well than the rest, the frames there are boosted and
+// written again, so long as that doesn't cost the rest too much.
 
 import parallel
 import ./attacks
@@ -17,10 +17,12 @@ import ./lapped { Frame }
 import ./layout { Window, frame_size }
 import ./masking { Cutoff }
 import ./panning
+import ./reader { Reader }
 import ./slots { Hearings }
 import ./sound { Sound }
 import ./steady
 import ./stereo { Coupling }
+import ./trimming
 import ./writer { PackedDemand, Surveyor, Writer }
 
 // Kilobits a second, for each channel.
@@ -112,11 +114,20 @@ fn Draft.pack(self, input: Sound) -> List<u8> { clip.pack(input.length(), @setti
 fn write_all(input: Sound, found: Survey, allowed: Int, boosts: Boosts) -> Draft {
   cutoff = lowest_cutoff_within(8 * allowed - found.fixed_bits, found, boosts)
   settings = Settings { sample_rate: input.sample_rate, channels: input.channels, cutoff }
-  Draft {
-    settings,
-    boosts,
-    runs: parallel.map(found.jobs, job => write(input, found, settings, boosts, job)),
+  runs = parallel.map(found.jobs, job => write(input, found, settings, boosts, job))
+  Draft { settings, boosts, runs }.trimmed(input)
+}
+
+// A side that clips gains less than it's given, so this may take a few tries.
+fn Draft.trimmed(take self, input: Sound) -> Draft {
+  if input.channels == 1 { return self }
+  for _ in 0..stereo.max_trim {
+    trims = trimming.next_trims(input, @pack(input), Reader(@settings))
+    if trims == @settings.trims { break }
+    @settings.trims = trims
   }
+
+  self
 }
 
 // The survey allows for the worst padding, so a draft has some bytes to spare, and a long one has
@@ -131,7 +142,7 @@ fn Draft.with_boosts(self, input: Sound, found: Survey, allowed: Int, boosts: Bo
     return write_all(input, found, allowed, boosts)
   }
 
-  Draft { settings: @settings, boosts, runs }
+  Draft { settings: @settings, boosts, runs }.trimmed(input)
 }
 
 // Some frames in a row, for one core to work on. Each frame near the join is a job by itself, which

@@ -13,10 +13,15 @@ import ./panning
 import ./pyramid { Width }
 import ./quantiser { CodedBand, Detail, Plan }
 import ./sound { Channels, SampleRate, max_channels }
-import ./stereo { Coupling, Pans }
+import ./stereo { Coupling, Pans, Trims }
 
 // What all of a loop's frames share.
-pub data Settings { sample_rate: SampleRate, channels: Channels, cutoff: Cutoff }
+pub data Settings {
+  sample_rate: SampleRate,
+  channels: Channels,
+  cutoff: Cutoff,
+  trims: Trims = stereo.untrimmed,
+}
 
 pub fn Settings.boosted(self, boost: Boost) -> Settings {
   Settings { ..self, cutoff: masking.boosted(@cutoff, boost) }
@@ -122,7 +127,9 @@ pub fn decode(bytes: [u8], size: FrameSize, settings: Settings, seed: u64) -> Fr
     fails Malformed {
   claim succeeds == (parse(bytes, size, settings) succeeds)
 
-  parse(bytes, size, settings).rebuild(seed)
+  var frame = parse(bytes, size, settings).rebuild(seed)
+  stereo.apply_trims(edit frame, settings.trims)
+  frame
 }
 
 pub fn parse(bytes: [u8], size: FrameSize, settings: Settings) -> Coded fails Malformed {

@@ -5,9 +5,10 @@
 // as loud on one side as on the other. So each band has a pan, which weights them.
 
 import ./bands { Bands, max_bands }
-import ./fixed { Rotation }
+import ./fixed { Rotation, log_steps }
 import ./lapped { Frame, extra_bits }
 import ./rows { Row, lanes }
+import ./sound { max_channels }
 import ./tables
 
 // 0 is the centre, and each step to the left or the right leaves the other side 4/5 of its power,
@@ -106,4 +107,24 @@ inline fn exchange_centred(edit frame: Frame) {
 
 inline fn rotate(a: Row, b: Row) -> (Row, Row) {
   (rows.times_root_half(rows.sum(a, b)), rows.times_root_half(rows.gap(a, b)))
+}
+
+// A trim makes one side of a whole loop louder or quieter, in steps of an eighth of 3 dB. A larger
+// one could take the loudest block past the transform's limit.
+pub const min_trim = -11
+pub const max_trim = 4
+pub type Trim = Int where min_trim <= it <= max_trim
+pub type Trims = [Trim; max_channels]
+pub const untrimmed: Trims = [0; max_channels]
+
+// Applies the trims to a frame of left and right.
+pub simd fn apply_trims(edit frame: Frame, trims: Trims) {
+  for channel in 0..frame.channels {
+    if trims[channel] == 0 { continue }
+    gain =
+      i32(fixed.root_of_log(2 * fixed.fraction_bits * log_steps + trims[channel] * log_steps / 8))
+    for edit value in frame.values[channel] {
+      value = fixed.narrow(Int(value) * gain, fixed.fraction_bits)
+    }
+  }
 }

@@ -13,9 +13,9 @@ const time_limit = 30s
 // Checksums of each scene's file and of one pass of it, from the plain codec. The tests compare
 // the two a lane at a time, on one core. This holds the built program to the same answers.
 table checksums(scene: Scene) -> (u32, u32) {
-  :rain   => (0x1895_1a39, 0x5ace_8cdd)
-  :wind   => (0xc84c_b36b, 0x677e_4b2f)
-  :market => (0xbaea_2cbd, 0xcbcc_5c12)
+  :rain   => (0x4de6_7266, 0x9c4a_87cc)
+  :wind   => (0xb323_121d, 0x3281_9ac4)
+  :market => (0x4401_d612, 0x7b12_2b8a)
 }
 
 fn checksum(samples: [i16]) -> u32 {

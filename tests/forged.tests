@@ -10,6 +10,7 @@ import ../codec/frames { Demand, Settings }
 import ../codec/layout { FrameLayout, Window }
 import ../codec/masking { Energy, max_energy }
 import ../codec/pyramid
+import ../codec/stereo { Trims }
 import ./plain/clip as plain_clip
 
 type Energies = [Energy; max_bands]
@@ -131,9 +132,9 @@ test "the loudest files play, and stay within the transform's limit" (
   cutoff =
     [masking.lowest_cutoff, masking.highest_cutoff, rng.between(-500, 800)][min(rng.below(5), 2)]
   length = 1 + rng.below([20, 1100, 5200, 5200][rng.below(4)])
-  expect_to_play(
-    forged_file(length, Settings { sample_rate, channels, cutoff }, has_boosts, edit rng)
-  )
+  trims: Trims = [-11 + any_below(16, edit rng), -11 + any_below(16, edit rng)]
+  settings = Settings { sample_rate, channels, cutoff, trims }
+  expect_to_play(forged_file(length, settings, has_boosts, edit rng))
 }
 
 test "so does one whose short blocks have different numbers of bands" {

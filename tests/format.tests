@@ -4,7 +4,8 @@
 import ambience { Clip, Player }
 import crc
 
-// The boosted ones are in the second format. The others were written, and their samples summed, by
+// The boosted ones are in the second format, and the panned one, which has a trim too, is in the
+// third. The others were written, and their samples summed, by
 // the codec from before it was tuned.
 const saved = embed "saved/"
 
@@ -29,6 +30,7 @@ test contents_of {
   "tiny"            => (9, 48_000, 1, 0x7a5b_3fb3)
   "hum_boosted"     => (28_673, 48_000, 2, 0xf69b_c7e1)
   "whistle_boosted" => (17_501, 48_000, 1, 0xac66_9d28)
+  "hiss_panned"     => (9000, 48_000, 2, 0xb556_16cd)
 }
 
 test "a saved file gives those samples from any starting point" {

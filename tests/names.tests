@@ -2,7 +2,7 @@
 
 import ambience { Clip, Damaged, Mixer, NameTooLong, Player, Sound, with_name }
 
-// These are of both unnamed formats, and some are from earlier versions of the package.
+// These are of all the unnamed formats, and some are from earlier versions of the package.
 const saved = embed "saved/"
 
 // This is the file in README.md's first example.
@@ -50,7 +50,7 @@ test "a name of over 255 bytes is refused" {
   expect "{NameTooLong { size: 256 }}" == "the name has 256 bytes, and the most is 255"
 }
 
-test "a saved file of either format can be named, and sounds exactly as it did" {
+test "a saved file of any format can be named, and sounds exactly as it did" {
   (_, file) = saved[each(0..saved.size)]
   named = with_name(file, "hum")
   expect Clip.open(named).name == "hum"

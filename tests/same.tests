@@ -89,6 +89,18 @@ test "so does a sound whose bands are in many places" (seed: Int) {
   expect_same(Sound { sample_rate: 48_000, channels: 2, samples }, rng.between(12, 40))
 }
 
+// Its trim takes two tries. The second is too long for all of it to be played at first.
+test "so does a hiss that has to be trimmed" {
+  set_time_limit(120s)
+  samples = List.filled_by(each(10_000, 140_000), at => {
+    rounded([32_767.0, 20_000.0][at % 2] * F64((at / 2).pow(2)).sin())
+  })
+
+  sound = Sound { sample_rate: 48_000, channels: 2, samples }
+  expect ambience.encode(sound, 12)[26] % 16 > 11
+  expect_same(sound, 12)
+}
+
 // Some of these are as loud as a sound can be, and some give many coefficients the same size.
 type Texture = silence | hiss | noise | square | clicks | centred
 

@@ -1,5 +1,6 @@
 // A hiss gets few bits, and is mostly filled in with noise. It still has to stay where it was put.
 
+import ambience { BitRateTooLow }
 import math { tau }
 import random { Rng }
 import ./measures { channel_of, coded, decibels, power, rounded }
@@ -51,6 +52,22 @@ test "a whistle on the left doesn't spill into the right" {
   expect_sides_kept(samples, coded(samples, 2, each(12, 32)))
 }
 
+// The whistle's band has the same energy in every frame, and that's stored in steps of 3 dB.
+test "a whistle's side keeps its power, whatever its level" {
+  (level, length) = (each(3000.0, 3200.0, 3400.0, 3600.0, 3800.0), each(9600, 80_000))
+  samples = stereo_by(length, at => {
+    whistle = level * (tau * 20_250.0 * F64(at) / 48_000.0).sin()
+    (300.0 * hiss(at) + whistle, 300.0 * hiss(at))
+  })
+
+  expect_sides_kept(samples, coded(samples, 2, 12))
+}
+
+test "so does a hiss that's loud enough to clip" {
+  samples = stereo_by(20_000, at => (32_767.0 * hiss(at), 20_000.0 * hiss(at)))
+  expect_sides_kept(samples, coded(samples, 2, 12))
+}
+
 // Returns white, dull or bright noise, whose power is 1.
 fn any_hiss(length: Size, edit rng: Rng) -> List<F64> {
   hertz = 300.0 * 20.0.pow(rng.float())
@@ -95,12 +112,30 @@ pub fn any_steady_sound(length: Size, edit rng: Rng) -> List<i16> {
   stereo_by(length, at => sides[at])
 }
 
+fn expect_drawn_sides_kept(seed: Int) {
+  var rng = random.new(seed)
+  length = rng.between(4800, [8000, 30_000, 80_000][rng.below(3)])
+  samples = any_steady_sound(length, edit rng)
+  result = coded(
+    samples,
+    2,
+    rng.between(12, [12, 32, 100][rng.below(3)]),
+  ) catch BitRateTooLow(low) {
+    // The header takes much of a short loop's bytes, and a few don't fit in what's left.
+    expect length < 16_384 and low.needed <= 16
+    coded(samples, 2, low.needed)
+  }
+
+  expect_sides_kept(samples, result)
+}
+
 test "each side of any steady sound keeps its power" (seed: Int) {
   set_time_limit(120s)
-  var rng = random.new(seed)
-  samples = any_steady_sound(rng.between(4800, [8000, 30_000, 80_000][rng.below(3)]), edit rng)
-  expect_sides_kept(samples, coded(samples, 2, rng.between(12, [12, 32, 100][rng.below(3)])))
+  expect_drawn_sides_kept(seed)
 }
+
+// The first is refused at 12 kbit/s, and the second needs a trim of over 1 dB.
+test "so do those that were hardest" { expect_drawn_sides_kept(each(545_460_846_656, 29_898)) }
 
 // Noise in a plain sum and difference would leave a correlation of 2ab / (a² + b²).
 test "a panned hiss isn't spread out" (seed: Int) {

@@ -4,16 +4,30 @@ import ./clip
 import ./layout
 import ../../codec/sound { Sound }
 
-// Returns a channel's sum of squared errors. In a long loop, 16 pieces stand for all but the seam.
-pub fn sampled_error(input: Sound, file: [u8], channel: Int) -> i128 {
+// Weighted sums of squares in one channel.
+pub data Totals { recorded: i128 = 0, played: i128 = 0, error: i128 = 0 }
+
+// In a long loop, 16 pieces stand for all but the seam.
+pub fn sample(input: Sound, file: [u8]) -> List<Totals> {
+  play(input, file, sample_weights(input.length()))
+}
+
+pub fn whole(input: Sound, file: [u8]) -> List<Totals> {
+  play(input, file, List.filled(input.length(), 1))
+}
+
+fn play(input: Sound, file: [u8], weights: [Int]) -> List<Totals> {
   played = clip.decode(file) catch _ { panic("an encoded frame is well formed") }
-  var sum: i128 = 0
-  for position, weight in sample_weights(input.length()) {
-    at = position * input.channels + channel
-    sum += i128(weight) * (Int(played[at]) - input.samples[at]).pow(2)
+  var heard = List.filled(input.channels, Totals {})
+  for at, sample in input.samples {
+    weight = i128(weights[at / input.channels])
+    edit totals = heard[at % input.channels]
+    totals.recorded += weight * Int(sample).pow(2)
+    totals.played += weight * Int(played[at]).pow(2)
+    totals.error += weight * (Int(played[at]) - sample).pow(2)
   }
 
-  sum
+  heard
 }
 
 fn sample_weights(length: Int) -> List<Int> {

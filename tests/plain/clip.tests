@@ -40,7 +40,7 @@ pub fn pack(length: Length, settings: Settings, encoded: [List<u8>], boosts: [In
 
   has_boosts = boosts.any(boost => boost > 0)
   has_pans = encoded.any(bytes => frames.has_pans(bytes, settings.channels))
-  (magic, mask): (Str, u32) = if has_pans {
+  (magic, mask): (Str, u32) = if has_pans or settings.trims != [0, 0] {
     ("AMB3", 0x3333_3333)
   } else if has_boosts {
     ("AMB2", 0xffff_ffff)
@@ -53,7 +53,13 @@ pub fn pack(length: Length, settings: Settings, encoded: [List<u8>], boosts: [In
   file.store_le32(length_at, u32(length))
   file.store_le32(sample_rate_at, u32(settings.sample_rate))
   file.store_le16(cutoff_at, u16.wrap(settings.cutoff))
-  file[channels_at] = u8(settings.channels)
+  file[channels_at] = u8(
+    if magic == "AMB3" {
+      settings.trims[0] + 11 + 16 * (settings.trims[1] + 11)
+    } else {
+      settings.channels
+    }
+  )
   file.store_le32(checksum_at, crc.crc32(0, file[size_at..]) ^ mask)
   file
 }
@@ -67,10 +73,12 @@ pub fn decode(file: [u8]) -> List<i16> fails frames.Malformed {
 
 pub fn coefficients(file: [u8]) -> List<Frame> fails frames.Malformed {
   length = Int(file.load_le32(length_at))
+  (is_third, byte) = (file.starts_with("AMB3"), Int(file[channels_at]))
   settings = Settings {
     sample_rate: Int(file.load_le32(sample_rate_at)),
-    channels: Int(file[channels_at]),
+    channels: if is_third { 2 } else { byte },
     cutoff: Int(i16.wrap(file.load_le16(cutoff_at))),
+    trims: if is_third { [byte % 16 - 11, byte / 16 - 11] } else { [0, 0] },
   }
 
   var start = overhead(length), result = List<Frame>()
@@ -78,7 +86,7 @@ pub fn coefficients(file: [u8]) -> List<Frame> fails frames.Malformed {
     entry = Int(file.load_le16(group_at(index) + 8 + 2 * (index % group_frames)))
     (end, boost) = (start + entry % 4096, entry / 4096)
     size = layout.size_of_frame(length, index)
-    if frames.has_pans(file[start..end], settings.channels) and not file.starts_with("AMB3") {
+    if frames.has_pans(file[start..end], settings.channels) and not is_third {
       fail frames.Malformed {}
     }
 

@@ -11,6 +11,7 @@ import ./frames { Demand, Settings }
 import ./join
 import ./lapped { Frame }
 import ./masking { Cutoff }
+import ./trimming
 import ../../codec/sound { Sound }
 
 // Kilobits a second, for each channel.
@@ -88,14 +89,25 @@ data Draft { settings: Settings, boosts: List<Int>, file: List<u8> }
 fn Task.draft(self, boosts: [Int], earlier: Settings?) -> Draft {
   if earlier is some(settings) {
     file = write(@input.length(), @originals, settings, boosts)
-    if file.size <= @allowed { return Draft { settings, boosts, file } }
+    if file.size <= @allowed { return @trimmed(Draft { settings, boosts, file }) }
   }
 
   cutoff = lowest_cutoff_within(@spare_bits, @demands, boosts)
   settings = Settings { sample_rate: @input.sample_rate, channels: @input.channels, cutoff }
   file = write(@input.length(), @originals, settings, boosts)
   if file.size > @allowed { panic("the frames are no larger than their survey foretold") }
-  Draft { settings, boosts, file }
+  @trimmed(Draft { settings, boosts, file })
+}
+
+fn Task.trimmed(self, take draft: Draft) -> Draft {
+  for _ in 0..if @input.channels == 2 { 4 } else { 0 } {
+    trims = trimming.next_trims(@input, draft.file, draft.settings.trims)
+    if trims == draft.settings.trims { break }
+    draft.settings.trims = trims
+    draft.file = write(@input.length(), @originals, draft.settings, draft.boosts)
+  }
+
+  draft
 }
 
 fn write(length: Int, originals: [Frame], settings: Settings, boosts: [Int]) -> List<u8> {

@@ -15,7 +15,12 @@ import ../../codec/sound { Channels, SampleRate, max_channels }
 import ./stereo
 
 // What all of a loop's frames share.
-pub data Settings { sample_rate: SampleRate, channels: Channels, cutoff: Cutoff }
+pub data Settings {
+  sample_rate: SampleRate,
+  channels: Channels,
+  cutoff: Cutoff,
+  trims: [Int; 2] = [0, 0],
+}
 
 pub fn Settings.boosted(self, boost: Int) -> Settings {
   Settings { ..self, cutoff: masking.boosted(@cutoff, boost) }
@@ -113,6 +118,7 @@ pub fn decode(bytes: [u8], size: FrameSize, settings: Settings, seed: u64) -> Fr
 
   frame.layout.window = mode.window
   if mode.is_coupled { stereo.exchange(edit frame, mode.pans) }
+  stereo.apply_trims(edit frame, settings.trims)
   frame
 }
 

@@ -9,10 +9,10 @@ import ../../codec/sound { Sound }
 
 // Whether a draft has over 3 dB more error than one with no boosts, in either channel.
 pub fn is_harmful(input: Sound, file: [u8], unboosted: [u8]) -> Bool {
-  List.filled_by(input.channels, channel => channel).any(channel => {
-    100 * audition.sampled_error(input, file, channel)
-      > 199 * audition.sampled_error(input, unboosted, channel)
-  })
+  (before, after) = (audition.sample(input, unboosted), audition.sample(input, file))
+  List
+    .filled_by(input.channels, channel => channel)
+    .any(channel => { 100 * after[channel].error > 199 * before[channel].error })
 }
 
 pub fn roughness(input: Sound, file: [u8], to_beat: Map<Int, Int>) -> Int {

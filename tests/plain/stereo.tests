@@ -54,6 +54,14 @@ pub fn weights(pan: Int) -> (Int, Int) {
   if pan < 0 { (near, far) } else { (far, near) }
 }
 
+// Each step of a trim is an eighth of 3 dB.
+pub fn apply_trims(edit frame: Frame, trims: [Int]) {
+  for channel in 0..frame.channels {
+    gain = fixed.root_of_log(30 * 128 + 8 * trims[channel])
+    for edit value in frame.values[channel] { value = i32(fixed.scale(value, gain)) }
+  }
+}
+
 fn rotate(a: i32, b: i32) -> (i32, i32) {
   (fixed.times_root_half(a + b), fixed.times_root_half(a - b))
 }
