@@ -1,6 +1,8 @@
 // The rate that a refusal asks for only holds the bands' energies, so its message has to warn.
 
 import ambience { BitRateTooLow, Sound }
+import random
+import ../examples/tones { Recording, Tone }
 import ./measures { closeness, sine }
 
 test "a refusal asks for the least rate that fits, and warns that it may be only noise" {
@@ -11,4 +13,24 @@ test "a refusal asks for the least rate that fits, and warns that it may be only
     == "this sound needs at least 8 kbit/s for each channel, and may be only noise without more"
   expect ambience.encode(sound, 8) succeeds
   expect closeness(samples, 12) >= 27.0
+}
+
+// README.md gives this margin.
+test "any tone of up to 12 kHz is refused with the warning, and is close with 4 kbit/s more" {
+  set_time_limit(120s)
+  var rng = random.new(each(0..100)), needed = 0
+  length = rng.between(6144, 30_000)
+  tone = Tone {
+    cycles: 1 + rng.below(length / [4, 40][rng.below(2)]),
+    level: 16_000.0 * 0.01.pow(rng.float()),
+    phase: rng.float(),
+  }
+
+  recording = Recording { length, tones: [tone] }
+  _ = recording.measure(1) catch refusal {
+    expect "{refusal}".ends_with(", and may be only noise without more")
+    needed = refusal.needed
+  }
+
+  expect needed > 1 and recording.measure(needed + 4).1[0].whole <= -14.0
 }
