@@ -31,7 +31,7 @@ None.
 - A loop has from 1 to 2^32 - 1 samples in each channel, which is over a day at 48 kHz.
 - The bit rate covers the whole of an encoded file, header included. A name doesn't count, and may add its own bytes and at most 32 more. A loop of under a tenth of a second may use the bytes of a tenth.
 - The bit rate is a ceiling. A simple sound may need less, and above about 90 kbit/s for each channel at 48 kHz, a higher rate adds little.
-- Any sound may be refused at a low bit rate, and the refusal says what's needed. But at 48 kHz, a steady sawtooth or square wave of 50 to 240 Hz, in a loop of 16,384 samples or more, is accepted at 16 kbit/s. At 32, its error is at least 12 dB below it.
+- Any sound may be refused at a low bit rate, and the refusal asks for the least rate that fits, with a warning that this may give only noise. But at 48 kHz, a steady sawtooth or square wave of 50 to 240 Hz, in a loop of 16,384 samples or more, is accepted at 16 kbit/s. At 32, its error is at least 12 dB below it.
 - A position outside the loop, even a negative one, wraps around it.
 - A steady rumble isn't a sudden sound. Below about 500 Hz at 48 kHz, a sound has to jump by 15 dB to get short windows, where a higher one needs 8 dB.
 - Digital silence in a channel stays silent, except within 2,047 samples of a sound in that channel.

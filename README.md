@@ -31,7 +31,7 @@ fn main() {
 
 | Call | What it does |
 |-|-|
-| `encode(sound, bit_rate: 32)` | Returns a file. The rate is in kbit/s for each channel, and 12 to 64 suits 48 kHz, though dense crackle can need 24, and a buzz 16. If it's too low, `BitRateTooLow` says what's needed. If that's over 65,535, no rate will do. |
+| `encode(sound, bit_rate: 32)` | Returns a file. The rate is in kbit/s for each channel, and 12 to 64 suits 48 kHz, though dense crackle can need 24, and a buzz 16. If it's too low, `BitRateTooLow` has the least rate that fits, which may give only noise. If that's over 65,535, no rate will do. |
 | `with_name(file, name)` | Returns a copy of a file that has this name. |
 | `Clip.open(bytes)` | Checks a whole file, and borrows it. A clip has `name`, `length`, `sample_rate()` and `channels()`. |
 | `Player(clip, position: 0)` | Starts anywhere. A player is about 21 KB, and any number can share a clip. |
@@ -42,6 +42,17 @@ fn main() {
 Lengths and positions count the samples of one channel. In stereo, left and right alternate, so
 samples and buffers need an even size. An odd one is a caller's mistake and panics, as does an empty
 sound. A recording should already loop, since the codec keeps any click that it has at its ends.
+
+**Don't just try again at the rate that a refusal asks for.** It's the least that fits, and the
+sound may be only noise without more. Add at least 4 kbit/s for a pure tone, or 12 for one with
+overtones, and then listen. These were measured on drawn tones at 48 kHz:
+
+| Tones | Little but noise at `needed` | Add | The error is then |
+|-|-|-|-|
+| 7,000 pure ones, up to 12 kHz | 3 in 10 | 4 kbit/s | at least 14 dB below all of them |
+| 4,800 with overtones, up to 2 kHz | 4 in 10 | 12 kbit/s | at least 10 dB below 99 in 100 |
+
+Higher tones can need far more, and one above about 16 kHz may be noise at any ordinary rate.
 
 A steady hum or whistle of 6,144 samples or more has at most 3 dB more error near the join than
 elsewhere. A shorter loop has no such promise. The exception is a join that's already coded as

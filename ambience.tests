@@ -20,7 +20,8 @@ test "a clip says what was encoded, and decodes to the same length" {
 test "failures say what's wrong" {
   expect "{Damaged.truncated}" == "the file is incomplete"
   expect "{Damaged.bad_frame(7)}" == "frame 7 of the file is impossible"
-  expect "{BitRateTooLow { needed: 9 }}" == "this sound needs at least 9 kbit/s for each channel"
+  expect "{BitRateTooLow { needed: 9 }}"
+    == "this sound needs at least 9 kbit/s for each channel, and may be only noise without more"
   expect "{Refused.no_room}" == "the mixer already has 16 layers"
   expect "{Refused.rate_out_of_range(7999)}" == "the clip's rate of 7999 isn't from 8000 to 192000"
 }

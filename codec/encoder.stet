@@ -28,12 +28,13 @@ import ./writer { PackedDemand, Surveyor, Writer }
 // Kilobits a second, for each channel.
 pub type BitRate = Int where 1 <= it <= 0xffff
 
-// Even the bands' energies don't fit in the bit rate. They would in `needed`.
+// Even the bands' energies don't fit in the bit rate. They would in `needed`, but that may leave no
+// bits for their shapes.
 pub data BitRateTooLow { needed: Int }
 
 BitRateTooLow is Shown {
   fn text(self) -> Text {
-    "this sound needs at least {@needed} kbit/s for each channel"
+    "this sound needs at least {@needed} kbit/s for each channel, and may be only noise without more"
   }
 }
 

@@ -22,7 +22,7 @@ pub data BitRateTooLow { needed: Int }
 
 BitRateTooLow is Shown {
   fn text(self) -> Text {
-    "this sound needs at least {@needed} kbit/s for each channel"
+    "this sound needs at least {@needed} kbit/s for each channel, and may be only noise without more"
   }
 }
 
