@@ -393,6 +393,12 @@ pub proof fn a_changed_byte_breaks_the_seal(bytes: [u8], at: Int, byte: u8) {
     crc.crc32_shows_change(0, bytes[size_at..], at - size_at, byte)
   } else {
     prove changed[size_at..] == bytes[size_at..]
+    if at < checksum_at {
+      prove changed.load_le32(checksum_at) == bytes.load_le32(checksum_at)
+    } else {
+      prove format_of(changed) == format_of(bytes)
+      prove changed.load_le32(checksum_at) != bytes.load_le32(checksum_at)
+    }
   }
 }
 

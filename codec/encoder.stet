@@ -21,7 +21,7 @@ import ./reader { Reader }
 import ./slots { Hearings }
 import ./sound { Sound }
 import ./steady
-import ./stereo { Coupling }
+import ./stereo { Coupling, Trims }
 import ./trimming
 import ./writer { PackedDemand, Surveyor, Writer }
 
@@ -57,7 +57,8 @@ pub fn encode(input: Sound, bit_rate: BitRate) -> List<u8> fails BitRateTooLow {
   var judge = Judge(input)
   draft = write_all(input, found, allowed, [0; layout.frames_near_join])
   var file = draft.pack(input)
-  if judge.verdict(file, draft.settings, draft.boosts, found.near_frames) is :rough(advice) {
+  verdict = judge.verdict(file, draft.settings(input), draft.boosts, found.near_frames)
+  if verdict is :rough(advice) {
     var search = Search { input, found, allowed, judge, best: draft, roughness: advice.roughness }
     search.run(advice.next)
     file = search.best.pack(input)
@@ -95,7 +96,8 @@ fn Search.run(edit self, advised: Boosts) {
 }
 
 fn Search.consider(edit self, draft: Draft) -> Verdict {
-  verdict = @judge.verdict(draft.pack(@input), draft.settings, draft.boosts, @found.near_frames)
+  file = draft.pack(@input)
+  verdict = @judge.verdict(file, draft.settings(@input), draft.boosts, @found.near_frames)
   match verdict {
     :good => @best = draft
     :rough(advice) if advice.roughness < @roughness =>
@@ -107,43 +109,60 @@ fn Search.consider(edit self, draft: Draft) -> Verdict {
 }
 
 // A loop's frames, with a run for each job.
-data Draft { settings: Settings, boosts: Boosts, runs: List<Run> }
+data Draft { cutoff: Cutoff, boosts: Boosts, trims: Trims = stereo.untrimmed, runs: List<Run> = [] }
 
-fn Draft.pack(self, input: Sound) -> List<u8> { clip.pack(input.length(), @settings, @runs) }
+fn Draft.settings(self, input: Sound) -> Settings {
+  Settings {
+    sample_rate: input.sample_rate,
+    channels: input.channels,
+    cutoff: @cutoff,
+    trims: @trims,
+  }
+}
+
+fn Draft.pack(self, input: Sound) -> List<u8> {
+  claim clip.is_sealed(result) and not clip.is_named(result)
+  claim clip.describes(result, input.length(), input.sample_rate, input.channels)
+
+  clip.pack(input.length(), @settings(input), @runs)
+}
 
 // Writes a draft at the lowest cutoff that fits in `allowed` bytes.
 fn write_all(input: Sound, found: Survey, allowed: Int, boosts: Boosts) -> Draft {
   cutoff = lowest_cutoff_within(8 * allowed - found.fixed_bits, found, boosts)
-  settings = Settings { sample_rate: input.sample_rate, channels: input.channels, cutoff }
-  runs = parallel.map(found.jobs, job => write(input, found, settings, boosts, job))
-  Draft { settings, boosts, runs }.trimmed(input)
-}
-
-// A side that clips gains less than it's given, so this may take a few tries.
-fn Draft.trimmed(take self, input: Sound) -> Draft {
-  if input.channels == 1 { return self }
-  for _ in 0..stereo.max_trim {
-    trims = trimming.next_trims(input, @pack(input), Reader(@settings))
-    if trims == @settings.trims { break }
-    @settings.trims = trims
-  }
-
-  self
+  var draft = Draft { cutoff, boosts }
+  settings = draft.settings(input)
+  draft.runs = parallel.map(found.jobs, job => write(input, found, settings, boosts, job))
+  draft.trim(input)
+  draft
 }
 
 // The survey allows for the worst padding, so a draft has some bytes to spare, and a long one has
 // plenty. The frames away from the join only have to change if those run out.
 fn Draft.with_boosts(self, input: Sound, found: Survey, allowed: Int, boosts: Boosts) -> Draft {
-  var runs = copy @runs
+  var draft = Draft { ..copy self, boosts }
   for at, job in found.jobs {
-    if job.place is not none { runs[at] = write(input, found, @settings, boosts, job) }
+    if job.place is not none {
+      draft.runs[at] = write(input, found, @settings(input), boosts, job)
+    }
   }
 
-  if clip.packed_size(input.length(), runs) > allowed {
+  if clip.packed_size(input.length(), draft.runs) > allowed {
     return write_all(input, found, allowed, boosts)
   }
 
-  Draft { settings: @settings, boosts, runs }.trimmed(input)
+  draft.trim(input)
+  draft
+}
+
+// A side that clips gains less than it's given, so this may take a few tries.
+fn Draft.trim(edit self, input: Sound) {
+  if input.channels == 1 { return }
+  for _ in 0..stereo.max_trim {
+    trims = trimming.next_trims(input, @pack(input), Reader(@settings(input)))
+    if trims == @trims { return }
+    @trims = trims
+  }
 }
 
 // Some frames in a row, for one core to work on. Each frame near the join is a job by itself, which

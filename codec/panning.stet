@@ -28,10 +28,12 @@ pub fn choose_coupling(frame: Frame) -> Coupling {
   overall = Balance(whole)
   usual: Pan = if overall.suits(0, 0) { 0 } else { overall.best_pan() }
   var faint = 1 + (min(whole.left, whole.right) >> faint_bits)
-  loop {
+  while faint < whole.left + whole.right {
     if pans_for(by_band, usual, faint) is some(pans) { return pans }
     faint *= 2
   }
+
+  [usual; max_bands]
 }
 
 // Returns none if that takes too many changes.
