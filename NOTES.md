@@ -1,7 +1,7 @@
 # Notes
 
 ## Open questions
-None.
+- Should a stereo sound be refused rather than lose its place? Keeping bands on their sides takes a few bits, so some stereo sounds need up to about 3 kbit/s more than they did. About 1 in 300 drawn hisses with tones, in loops of under 8,000 samples, is refused at its drawn rate of 12 kbit/s or a little more. Today the answer is yes.
 
 ## Rules that must always hold
 1. With quantisation bypassed, I get my sound back to within one step, across every window switch and the join.
@@ -27,7 +27,7 @@ None.
 - Any sound of that length gets more bits at its join if it has over 2.8 dB more error there, unless it's also over 3 dB louder there, or 15 dB in a loop of under 16,384 samples. The encoder compares it with no more than the first 65,536 samples. The join of a loop of under 6,144 samples never gets more bits.
 - Rule 15 means that extra bits at the join add at most 3 dB to either channel's error over the whole loop, compared with giving it none. A loop of over 65,536 samples is judged on its join and 16 pieces that are spread evenly over it. Where rules 4 and 15 can't both be kept, the file has the best join that the encoder found within this limit.
 - Rule 16 is measured on a steady hiss, with or without a tone, at 48 kHz and 12 kbit/s or more. Each side comes back within 1 dB of its recorded power. A panned sound isn't spread out to get there, and equal sides stay equal, sample for sample.
-- A stereo side that would be over 0.75 dB too loud or too quiet over the whole loop is turned down or up, by as little as brings it within that. It's never turned up by more than 1.5 dB.
+- A stereo side that would be over 0.75 dB too loud or too quiet over the whole loop is turned down or up, by as little as brings it within that. It's never turned up by more than 1.5 dB, or down by more than 4.1.
 - A loop has from 1 to 2^32 - 1 samples in each channel, which is over a day at 48 kHz.
 - The bit rate covers the whole of an encoded file, header included. A name doesn't count, and may add its own bytes and at most 32 more. A loop of under a tenth of a second may use the bytes of a tenth.
 - The bit rate is a ceiling. A simple sound may need less, and above about 90 kbit/s for each channel at 48 kHz, a higher rate adds little.

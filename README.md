@@ -55,10 +55,10 @@ overtones, and then listen. These were measured on drawn tones at 48 kHz:
 Higher tones can need far more, and one above about 16 kHz may be noise at any ordinary rate.
 
 A steady hum or whistle of 6,144 samples or more has at most 3 dB more error near the join than
-elsewhere. A shorter loop has no such promise. The exception is a join that's already coded as
-finely as the codec can, so that a higher rate gains nothing there but the chance of other noise.
-About 1 in 500 drawn tones is like that, or 1 in 70 under 16,384 samples, and the worst had 15 dB
-more.
+elsewhere. One exception is a join that's already coded as finely as the codec can, so that a higher
+rate gains nothing there but the chance of other noise. About 1 in 500 drawn tones is like that, or
+1 in 70 under 16,384 samples, and the worst had 15 dB more. A loop of under 6,144 samples has no
+such promise.
 
 The join's extra bits come from the rest of the loop, so there's a limit on them. They never add
 more than 3 dB to either channel's error over the whole loop, compared with giving the join none.
@@ -69,7 +69,8 @@ rate helps.
 
 In stereo, a steady sound stays on its side. At 48 kHz and 12 kbit/s or more, each side of a steady
 hiss, with or without a tone, comes back within 1 dB of its recorded power, and equal sides stay
-equal. Only a hiss that's so loud that it clips much of the time can come back quieter than that.
+equal. It can miss that if it's so loud that it clips much of the time, or fainter than one step of
+a sample. So did 1 in 10,000 drawn loops of under 500 samples, by chance.
 
 Drips, thumps and clatter get short windows, so that no noise comes ahead of them. A buzz doesn't,
 and fast clicks count as one. The rule is that a click isn't sudden if each of the three spans of
@@ -170,7 +171,8 @@ is still too loud or too quiet, the file gets a trim that corrects it.
 
 A file with more bits at its join is in the second format, and one with pans or trims is in the
 third, as most stereo files are. Versions of this package from before a format can't open it. The
-encoder chooses the format, and they all open with the same call. A named file holds its name and then the whole of one of those, unchanged.
+encoder chooses the format, and they all open with the same call. A named file holds its name and
+then the whole of one of those, unchanged.
 
 Full frames are transformed and coded in vectors, 16 values or bands at a time. A loop's last two
 frames take a slower path, so a player decodes the samples around them once and keeps those. That
@@ -194,10 +196,12 @@ are its times on a busy Xeon server with four cores:
 | With only AVX2 | 0.6 s | 90 ms | 4.4 s |
 | The plain codec, from before tuning | 5.2 s | 130 ms | 13 s |
 
-Playing the join adds up to about 0.1 ms to `encode`. About 3 in 100 tones, and fewer broad sounds,
-need more bits there, which usually takes another 1 to 3 ms, and at worst about 20.
+Playing the join and a stereo file's sides adds up to about 0.4 ms to `encode`. About 3 in 100
+tones, and fewer broad sounds, need more bits at the join, which usually takes another 1 to 3 ms. A
+hum with a click there usually takes about 10, and at worst about 100. A stereo file that may need a
+trim is played right through, which can double the time that it takes to encode.
 
-Encoding three minutes of stereo needs 4 MB beyond the samples, the file included.
+Encoding three minutes of stereo needs 5 MB beyond the samples, the file included.
 
 examples/full_mix.stet times a minute of 16 stereo layers at 48 kHz, on one core of that server. All
 of them are fading all the time, and a buffer has 256 samples.
@@ -267,7 +271,7 @@ Memory and time:
 - That an encoded file fits its bit rate is checked on every call of `encode`, which would panic
   rather than return a larger one. The limit that it checks is proved to be the rate times the
   loop's duration, or a tenth of a second. That the check never fails is only tested.
-- About 250 indexes, sums and conversions aren't proved safe, and keep a guard that would panic.
+- About 270 indexes, sums and conversions aren't proved safe, and keep a guard that would panic.
   `stet check ambience.stet -v` lists them.
 
 ## What's only tested
@@ -283,7 +287,8 @@ Memory and time:
 - Every byte of a file and every sample is the same as from the plain codec in tests/plain, and the
   same forged frames are refused. test/full_size.sh compares builds with and without AVX-512, and
   test/cores.sh compares runs that are allowed 1, 2, 3 and 7 cores.
-- The files in tests/saved, of all three formats, still give the same samples, with or without a name.
+- The files in tests/saved, of all three formats, still give the same samples, with or without a
+  name.
 - The sound is close to the original, has no click at the join, and has no noise ahead of a drip.
   Wind and steady tones have at most 3 dB more error at the join than elsewhere, apart from the
   exceptions above. test/many_tones.sh draws 12,000 tones. These are measurements, and nobody has
