@@ -85,21 +85,29 @@ test "a frame that's impossibly loud or quiet is refused" {
   expect parse(with_energies(5, -1), 2, mono) fails Malformed {}
 }
 
-fn mode_bytes(pans: Pans) -> List<u8> {
+// Returns the start of a frame, as far as its first energy.
+fn mode_bytes(pans: Pans, energy: Energy = 0) -> List<u8> {
   var writer = Writer.new()
   write_mode(Frame.silent(FrameLayout { size: 1, window: :long }, 2), pans, edit writer)
+  write_change(energy, edit writer)
   writer.finish()
 }
 
 test "a frame's pans, worked by hand" {
-  expect mode_bytes(stereo.centred) == [0b10]
+  expect mode_bytes(stereo.centred) == [0b1_10]
 
   // After seven zeros, the first band is 1 on, which is 010. Its change of -1 is 011, and 1 ends.
-  expect mode_bytes([-1; max_bands]) == [0b000000_10, 0b1_110_010_0]
+  expect mode_bytes([-1; max_bands]) == [0b000000_10, 0b1_110_010_0, 0b1]
 }
 
-test "any pans come back" (pans: Pans) {
-  bytes = mode_bytes(pans)
+test "no energy is taken for pans" {
+  bytes = mode_bytes(stereo.centred, each(0..=masking.max_energy))
+  var reader = low_bits.reader(bytes)
+  expect read_mode(edit reader, 2) == (Window.long, stereo.centred) and not has_pans(bytes, 2)
+}
+
+test "any pans come back" (pans: Pans, energy: Energy) {
+  bytes = mode_bytes(pans, energy)
   var reader = low_bits.reader(bytes)
   expect read_mode(edit reader, 2) == (Window.long, pans)
   expect has_pans(bytes, 2) == (pans != stereo.centred) and not has_pans(bytes, 1)
