@@ -203,7 +203,7 @@ trim is played right through, which can double the time that it takes to encode.
 
 Encoding three minutes of stereo needs 5 MB beyond the samples, the file included.
 
-examples/full_mix.stet times a minute of 16 stereo layers at 48 kHz, on one core of that server. All
+tests/programs/full_mix.stet times a minute of 16 stereo layers at 48 kHz, on one core of that server. All
 of them are fading all the time, and a buffer has 256 samples.
 
 | The clips' rate | With AVX-512 | With only AVX2 | At level 0 |
@@ -310,5 +310,5 @@ Memory and time:
   and through the longest fade.
 - A new game can add the package and use it, with no edits or grants. test/game.sh makes one outside
   this project, adds the package by the command above, and builds and runs this page's examples
-  there, and examples/every_call.stet. test/game_renamed.sh does the same under another name.
+  there, and tests/programs/every_call.stet. test/game_renamed.sh does the same under another name.
 - Damage to several bytes is left to a CRC-32, which misses about one case in four billion.

@@ -1,6 +1,6 @@
 import ambience { Sound }
 import math { tau }
-import ../examples/ideal
+import ../tests/helpers/ideal
 import ./helpers
 
 fn Converter.sides(edit self, done: Int, count: Size) -> (List<i32>, List<i32>) {

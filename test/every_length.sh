@@ -1,8 +1,6 @@
 #!/bin/sh
 # Tries a loop of every short length, which takes an optimised build.
-set -e
-folder=$(mktemp -d)
-trap 'rm -r "$folder"' EXIT
+. tests/programs/build.sh
 
-stet build examples/every_length.stet -o "$folder/every_length"
+build every_length
 "$folder/every_length"

@@ -1,12 +1,10 @@
 #!/bin/sh
 # Runs the largest loops through an optimised build, since only that one has vector code.
-set -e
-folder=$(mktemp -d)
-trap 'rm -r "$folder"' EXIT
+. tests/programs/build.sh
 
-stet build examples/full_size.stet -o "$folder/widest"
-"$folder/widest"
+build full_size
+"$folder/full_size"
 
 # This is the code that a processor without AVX-512 runs.
-stet build examples/full_size.stet --no-avx512 -o "$folder/narrower"
-"$folder/narrower"
+build full_size --no-avx512
+"$folder/full_size"

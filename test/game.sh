@@ -2,15 +2,14 @@
 # Adds the package to a new game outside the project, as README.md says to, and uses it there. Stet
 # has rules for an added package that it doesn't apply inside the project, so no other test can see
 # one of those broken. An argument gives the package another name.
-set -e
+. tests/programs/build.sh
+
 name=${1:-local/ambience}
 project=$PWD
-folder=$(mktemp -d)
-trap 'rm -rf "$folder"' EXIT
 
 cd "$folder"
 sed "s#local/ambience#$name#g" "$project/README.md" > README.md
-sed "s#^import ambience#import $name#" "$project/examples/every_call.stet" > every_call.stet
+sed "s#^import ambience#import $name#" "$project/tests/programs/every_call.stet" > every_call.stet
 awk '/^```/ { file = /stet/ ? sprintf("example_%02d.stet", ++count) : ""; next }
   file { print > file }' README.md
 

@@ -1,8 +1,6 @@
 #!/bin/sh
 # An ideal conversion is slow, so trying hundreds of tones and rates takes an optimised build.
-set -e
-folder=$(mktemp -d)
-trap 'rm -r "$folder"' EXIT
+. tests/programs/build.sh
 
-stet build examples/many_conversions.stet -o "$folder/many_conversions"
+build many_conversions
 "$folder/many_conversions" 300

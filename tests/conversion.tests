@@ -1,6 +1,6 @@
 // test/many_conversions.sh draws other tones and rates.
 
-import ../examples/conversion { Trial }
+import ./helpers/conversion { Trial }
 
 test "a converted tone repeats exactly from its first sample, with an error 60 dB below it" {
   set_time_limit(120s)

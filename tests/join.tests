@@ -3,7 +3,7 @@
 import ambience { Sound }
 import math { tau }
 import random
-import ../examples/tones { Recording, Tone }
+import ./helpers/tones { Recording, Tone }
 import ./measures { closeness, rounded }
 
 test "a tone has no burst of distortion at the join, and the rest doesn't pay for that" {

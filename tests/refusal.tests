@@ -2,7 +2,7 @@
 
 import ambience { BitRateTooLow, Sound }
 import random
-import ../examples/tones { Recording, Tone }
+import ./helpers/tones { Recording, Tone }
 import ./measures { closeness, sine }
 
 test "a refusal asks for the least rate that fits, and warns that it may be only noise" {

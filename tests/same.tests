@@ -6,7 +6,7 @@ import crc
 import math { tau }
 import random
 import ../examples/scenes { Scene }
-import ../examples/tones { Recording, Tone }
+import ./helpers/tones { Recording, Tone }
 import ./measures { rounded }
 import ./plain/attacks
 import ./plain/clip

@@ -4,7 +4,7 @@
 
 import parallel
 import random
-import ./tones { Excess }
+import ../../tests/helpers/tones { Excess }
 
 // The limit on what a join may cost holds back a few, and those have to be good at twice the rate.
 const tones_per_starved = 1000

@@ -6,7 +6,7 @@
 
 import parallel
 import random { Rng }
-import ./conversion { Trial }
+import ../../tests/helpers/conversion { Trial }
 
 const usual_rates = [8000, 11_025, 16_000, 22_050, 32_000, 44_100, 48_000, 96_000, 192_000]
 

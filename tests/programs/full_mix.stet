@@ -1,7 +1,7 @@
 // Runs the mixer's longest and busiest cases, and prints how long they took.
 
 import ambience { Clip, Handle, Mixer, Sound, full }
-import ./scenes { Scene }
+import ../../examples/scenes { Scene }
 
 const rate = 48_000
 const minute = 60 * rate

@@ -2,7 +2,7 @@
 
 import ambience { Clip, Player, Sound }
 import crc
-import ./scenes { Scene, channels, sample_rate }
+import ../../examples/scenes { Scene, channels, sample_rate }
 
 const length = 180 * sample_rate + 77
 const passes = 10

@@ -1,5 +1,5 @@
 // Uses everything that README.md describes, as a game would. test/game.sh builds this outside the
-// project, so it can't import any other example.
+// project, so it can't import any other file from here.
 
 import ambience { BitRateTooLow, Clip, Damaged, Handle, Mixer, Player, Refused, SampleRate, Sound }
 
