@@ -1,7 +1,7 @@
-import math { tau }
 import random { Rng }
 import ../examples/scenes { Scene }
-import ../tests/rumble
+import ../tests/helpers/rumble
+import ../tests/helpers/waves { rounded, tone_at }
 
 // Returns the frames that get short windows, in quiet stereo noise with a click on the right.
 fn short_frames(click_at: Int?) -> List<Int> {
@@ -78,8 +78,8 @@ test "but a drip or a thump that stands out from it always does" (seed: Int) {
   var samples = steady_noise(6000, edit rng).map(sample => sample / 256)
   (start, hertz) = (rng.below(6000), 100.0 * 2.0.pow(7.0 * rng.float()))
   for time in 0..2000 {
-    ring = 20_000.0 * (-F64(time) / 200.0).exp() * (tau * hertz * F64(time) / 48_000.0).sin()
-    samples[(start + time) % 6000] += i16(ring.to_int() else panic("a sine is finite"))
+    level = 20_000.0 * (-F64(time) / 200.0).exp()
+    samples[(start + time) % 6000] += rounded(level * tone_at(hertz, time))
   }
 
   windows = choose_windows(Sound { sample_rate: 48_000, channels: 1, samples })

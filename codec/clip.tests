@@ -1,5 +1,6 @@
 import ./bands { Bands }
 import ./layout { FrameLayout }
+import ../tests/helpers/checksums
 
 const settings = Settings { sample_rate: 44_100, channels: 1, cutoff: -300 }
 
@@ -24,9 +25,10 @@ fn sample_file(length: Length, boost: Boost = 0) -> List<u8> {
   pack(length, settings, runs)
 }
 
+// Mends the size and the checksum of a changed file, in any format.
 fn resealed(take file: List<u8>) -> List<u8> {
   file.store_le64(size_at, u64(file.size))
-  file.store_le32(checksum_at, crc.crc32(0, file[size_at..]))
+  checksums.mend(edit file)
   file
 }
 
@@ -97,8 +99,8 @@ test "pans take the third format, and the others have none" {
   expect file[..4] == "AMB3".bytes and Clip.open(file) succeeds
   expect file.load_le32(4) == crc.crc32(0, file[8..]) ^ 0x3333_3333
   file[channels_at] = 2
-  seal(edit file, each(Format.first, Format.second))
-  expect Clip.open(file) fails :bad_frame(0)
+  file[..4].copy_from(each("AMB1", "AMB2"))
+  expect Clip.open(resealed(file)) fails :bad_frame(0)
 }
 
 test "trims take the third format too, worked by hand" {

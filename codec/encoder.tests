@@ -3,7 +3,8 @@ import math { tau }
 import random { Rng }
 import ./clip { Clip }
 import ../examples/scenes { Scene }
-import ../tests/measures { error_power, rounded }
+import ../tests/helpers/measures { error_power }
+import ../tests/helpers/waves { rounded }
 
 test "a file uses nearly all of its bit rate, and no more" {
   samples = each(Scene.all).synthesise(48_000)

@@ -1,7 +1,9 @@
 import ambience { Sound }
 import math { tau }
 import ../tests/helpers/ideal
-import ./helpers
+import ../tests/helpers/measures { worst_stretch }
+import ../tests/helpers/mixing { noise_file }
+import ../tests/helpers/waves { rounded }
 
 fn Converter.sides(edit self, done: Int, count: Size) -> (List<i32>, List<i32>) {
   var left = List.filled(count, i32(0)), right = List.filled(count, i32(0))
@@ -22,7 +24,7 @@ test "a sample depends only on its place, even after years" (
   position: i32,
   seconds: u32,
 ) {
-  file = helpers.noise_file(length, 2, clip_rate)
+  file = noise_file(length, 2, clip_rate)
   var early = Converter(Clip.open(file), position, rate)
   var late = Converter(Clip.open(file), position + Int(seconds) * clip_rate, rate)
   (left, right) = early.sides(Int(seconds) * rate, 200)
@@ -35,8 +37,7 @@ test "each side of a short loop is close to an ideal conversion, across the join
   length = 2500
   cycles = [3, length * min(clip_rate, rate) * 39 / (100 * clip_rate)]
   samples = List.filled_by(2 * length, at => {
-    wave = (tau * F64(cycles[at % 2] * (at / 2)) / F64(length)).cos()
-    i16((12_000.0 * wave).to_int() else panic("a wave is finite"))
+    rounded(12_000.0 * (tau * F64(cycles[at % 2] * (at / 2)) / F64(length)).cos())
   })
 
   file = ambience.encode(Sound { sample_rate: clip_rate, channels: 2, samples }, 500)
@@ -47,6 +48,6 @@ test "each side of a short loop is close to an ideal conversion, across the join
     channel = List.filled_by(length, at => pass[2 * at + side])
     expected = ideal.convert(channel, clip_rate, -20, rate, found.size)
     errors = List.filled_by(found.size, at => F64(found[at]) - expected[at])
-    expect ideal.worst_stretch(errors, 12_000.0) <= -60.0
+    expect worst_stretch(errors, 12_000.0 * 12_000.0 / 2.0) <= -60.0
   }
 }

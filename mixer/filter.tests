@@ -1,4 +1,5 @@
 import math { tau }
+import ../tests/helpers/waves { rounded }
 
 // Returns a filter's worst error at a few places, as a fraction of a tone's peak. The tone is a
 // fraction of the lower rate, and should come out times `gain`.
@@ -20,9 +21,7 @@ fn worst_error(clip_rate: Rate, rate: Rate, pitch: F64, gain: F64) -> F64 {
 }
 
 fn tone(filter: Filter, wave: fn(F64) -> F64) -> List<i16> {
-  List.filled_by(filter.taps(), tap => {
-    i16((30_000.0 * wave(F64(tap - filter.lead()))).round().to_int() else panic("a wave is finite"))
-  })
+  List.filled_by(filter.taps(), tap => rounded(30_000.0 * wave(F64(tap - filter.lead()))))
 }
 
 type Thousandths = Int where 0 <= it <= 1000

@@ -1,13 +1,13 @@
 import ambience
 import ../codec/sound { Channels }
-import ./helpers
+import ../tests/helpers/mixing { noise_file }
 
 type TestLength = Int where 1 <= it <= 5000
 type Move = Int where -6000 <= it <= 6000
 type Runs = List<(Move, Count)> where it.size <= 5
 
 fn expect_runs(length: Int, channels: Channels, runs: [(Move, Count)]) {
-  file = helpers.noise_file(length, channels)
+  file = noise_file(length, channels)
   source = Clip.open(file)
   pass = ambience.decode(source)
   var window = Window(source), first = 0

@@ -3,7 +3,8 @@
 import ambience { Channels, Sound }
 import math { tau }
 import random { Rng }
-import ./measures { closeness, coded, decibels, error_power, power, rounded }
+import ./helpers/measures { closeness, coded, decibels, error_power, power }
+import ./helpers/waves { rounded }
 
 fn sawtooth(length: Size, period: Int) -> List<i16> {
   List.filled_by(length, at => i16(at % period * 50 - 25 * period))

@@ -1,8 +1,8 @@
 // Files that were changed after they were written, or that no encoder wrote.
 
 import ambience { Channels, Clip, Sound }
-import crc
 import random
+import ./helpers/checksums
 import ../examples/scenes { Scene }
 
 fn rain_file(length: Int) -> List<u8> {
@@ -28,11 +28,10 @@ test "a forged file with a good checksum is refused, or else plays" (seed: Int) 
   set_time_limit(120s)
   var rng = random.new(seed)
   original = rain_file(1 + rng.below(3500))
-  mask = original.load_le32(4) ^ crc.crc32(0, original[8..])
   for _ in 0..40 {
     var file = copy original
     for _ in 0..=rng.below(3) { file[rng.below(file.size)] ^= u8(1) << rng.below(8) }
-    file.store_le32(4, crc.crc32(0, file[8..]) ^ mask)
+    checksums.mend(edit file)
     clip = Clip.open(file) catch _ { continue }
     expect ambience.decode(clip).size == clip.length * clip.channels()
   }

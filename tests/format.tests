@@ -2,7 +2,7 @@
 // make old files unplayable, or change their sound. If this fails, the format needs a new magic.
 
 import ambience { Clip, Player }
-import crc
+import ./helpers/checksums
 
 // The boosted ones are in the second format, and the panned one, which has a trim too, is in the
 // third. The others were written, and their samples summed, by
@@ -13,10 +13,9 @@ const saved = embed "saved/"
 fn contents_of(name: Str) -> (Int, Int, Int, u32) {
   (_, file) = saved.first_where(entry => entry.0 == "{name}.amb") else panic("that file is saved")
   clip = Clip.open(file)
-  var bytes = List<u8>()
-  for sample in ambience.decode(clip) { bytes.put_le16(u16.wrap(sample)) }
-  expect bytes.size == 2 * clip.length * clip.channels()
-  (clip.length, clip.sample_rate(), clip.channels(), crc.crc32(0, bytes))
+  samples = ambience.decode(clip)
+  expect samples.size == clip.length * clip.channels()
+  (clip.length, clip.sample_rate(), clip.channels(), checksums.of_samples(samples))
 }
 
 // The first has both windows, and coupled and uncoupled frames. The next two have two and three

@@ -1,10 +1,10 @@
 // A hum or a whistle hides no error, so it shows whether the join is coded as well as the rest.
 
 import ambience { Sound }
-import math { tau }
 import random
+import ./helpers/measures { closeness }
 import ./helpers/tones { Recording, Tone }
-import ./measures { closeness, rounded }
+import ./helpers/waves { ticked_hum }
 
 test "a tone has no burst of distortion at the join, and the rest doesn't pay for that" {
   (length, tone, bit_rate, most_bytes, near_join, whole) = each(
@@ -82,11 +82,7 @@ test "a clatter at the join doesn't take the bits of a quiet background" {
 test "a tick at the join doesn't turn a hum into noise" {
   set_time_limit(120s)
   (length, bit_rate, least) = each((48_000, 12, 31.0), (24_000, 16, 29.0), (24_000, 20, 29.0))
-  samples = List.filled_by(length, at => {
-    tick = if at < 10 { F64(at * at).sin() } else { 0.0 }
-    rounded(8000.0 * ((tau * 60.0 * F64(at) / 48_000.0).sin() + tick))
-  })
-
+  samples = ticked_hum(length)
   expect samples[..4] == [0, 6795, -5929, 3485]
   expect closeness(samples, bit_rate) >= least
   file = ambience.encode(Sound { sample_rate: 48_000, channels: 1, samples }, bit_rate)

@@ -2,8 +2,8 @@
 
 import ambience { Clip, FadeLength, Handle, Level, Mixer, Sound, full }
 import random { Rng }
+import ./helpers/mixing { next, noise_file }
 import ../mixer/converter { Converter }
-import ../mixer/helpers { next, noise_file }
 
 data PlainLayer {
   samples: List<(Int, Int)>,

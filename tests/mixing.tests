@@ -1,7 +1,7 @@
 // Layers that are at the mixer's own rate, as a game sees them.
 
 import ambience { Clip, Handle, Level, Mixer, Player, Sound, full }
-import ../mixer/helpers { next, noise_file }
+import ./helpers/mixing { next, noise_file }
 
 test "with no layers there's silence" {
   var mixer = Mixer(each(8000, 48_000, 192_000))

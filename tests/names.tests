@@ -1,6 +1,7 @@
 // Giving a file a name, reading it, and taking it off.
 
 import ambience { Clip, Damaged, Mixer, NameTooLong, Player, Sound, with_name }
+import ./helpers/mixing { next }
 
 // These are of all the unnamed formats, and some are from earlier versions of the package.
 const saved = embed "saved/"
@@ -71,10 +72,9 @@ test "a named silence plays, and a mixer accepts it" {
 }
 
 fn mixed(file: [u8]) -> List<i16> {
-  var mixer = Mixer(48_000), out = List.filled(2 * 600, i16(0))
+  var mixer = Mixer(48_000)
   _ = mixer.start(Clip.open(file), position: -100)
-  mixer.mix(edit out)
-  out
+  next(edit mixer, 600)
 }
 
 test "a name doesn't change a mix, whether or not the clip is converted" {

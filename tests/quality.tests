@@ -1,9 +1,10 @@
 // What a listener would notice, measured through the package's public calls.
 
 import random
+import ./helpers/measures { channel_of, coded, decibels, error_power, errors, power }
+import ./helpers/rumble
+import ./helpers/waves { sine }
 import ../examples/scenes { Scene }
-import ./measures { channel_of, coded, decibels, error_power, errors, power, sine }
-import ./rumble
 
 test "more bits sound closer, and the loudness is kept at any rate" {
   (scene, least) = each((Scene.rain, 4.0), (Scene.wind, 20.0), (Scene.market, 17.0))

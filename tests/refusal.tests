@@ -2,8 +2,9 @@
 
 import ambience { BitRateTooLow, Sound }
 import random
+import ./helpers/measures { closeness }
 import ./helpers/tones { Recording, Tone }
-import ./measures { closeness, sine }
+import ./helpers/waves { sine }
 
 test "a refusal asks for the least rate that fits, and warns that it may be only noise" {
   samples = List.filled_by(48_000, at => sine(8000.0, 4500.0 * F64(at) / 48_000.0))

@@ -2,18 +2,17 @@
 // They have to agree on every byte and every sample.
 
 import ambience { BitRate, Channels, Clip, SampleRate, Sound }
-import crc
-import math { tau }
 import random
-import ../examples/scenes { Scene }
+import ./helpers/checksums
+import ./helpers/panned { any_steady_sound }
+import ./helpers/rumble
 import ./helpers/tones { Recording, Tone }
-import ./measures { rounded }
+import ./helpers/waves { hiss_at, stereo_by, ticked_hum }
 import ./plain/attacks
 import ./plain/clip
 import ./plain/encoder
 import ./plain/lapped
-import ./rumble
-import ./sides { any_steady_sound }
+import ../examples/scenes { Scene }
 
 fn expect_same(sound: Sound, bit_rate: BitRate) {
   expect ambience.bypass(sound) == lapped.round_trip(sound, attacks.choose_windows(sound))
@@ -73,12 +72,7 @@ test "so does a tone whose join is boosted" {
 // The second is too long for all of it to be played.
 test "so does a hum whose join can't have all the bits that it wants" {
   set_time_limit(120s)
-  samples = List.filled_by(each(24_000, 72_000), at => {
-    rounded(
-      8000.0 * ((tau * F64(at) / 800.0).sin() + if at < 10 { F64(at * at).sin() } else { 0.0 })
-    )
-  })
-
+  samples = ticked_hum(each(24_000, 72_000))
   expect_same(Sound { sample_rate: 48_000, channels: 1, samples }, 12)
 }
 
@@ -92,10 +86,7 @@ test "so does a sound whose bands are in many places" (seed: Int) {
 // Its trim takes two tries. The second is too long for all of it to be played at first.
 test "so does a hiss that has to be trimmed" {
   set_time_limit(120s)
-  samples = List.filled_by(each(10_000, 140_000), at => {
-    rounded([32_767.0, 20_000.0][at % 2] * F64((at / 2).pow(2)).sin())
-  })
-
+  samples = stereo_by(each(5000, 70_000), at => (32_767.0 * hiss_at(at), 20_000.0 * hiss_at(at)))
   sound = Sound { sample_rate: 48_000, channels: 2, samples }
   expect ambience.encode(sound, 12)[26] % 16 > 11
   expect_same(sound, 12)
@@ -165,11 +156,10 @@ test "a forged frame is refused or played as it is by the plain codec" (seed: In
   (length, channels) = (1 + rng.below(5000), 1 + rng.below(2))
   sound = Sound { sample_rate: 48_000, channels, samples: patchwork(length * channels, seed) }
   original = ambience.encode(sound, 40 + rng.below(80))
-  mask = original.load_le32(4) ^ crc.crc32(0, original[8..])
   for _ in 0..8 {
     var file = copy original
     file[rng.between(clip.overhead(length), file.size - 1)] ^= u8(1) << rng.below(8)
-    file.store_le32(4, crc.crc32(0, file[8..]) ^ mask)
+    checksums.mend(edit file)
     expected = clip.decode(file) catch _ {
       expect Clip.open(file) fails :bad_frame(_)
       continue

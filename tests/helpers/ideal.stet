@@ -30,17 +30,6 @@ pub fn convert(
   turned_sums(tones, clip_rate, rate * length, count).map(sum => sum.re)
 }
 
-// Returns how loud the worst 1,024 values in a row are, in decibels above a tone with some peak.
-pub fn worst_stretch(values: [F64], peak: F64) -> F64 {
-  var sum = values[..1024].sum(value => value * value), worst = sum
-  for at in 1024..values.size {
-    sum += values[at].powi(2) - values[at - 1024].powi(2)
-    worst = max(worst, sum)
-  }
-
-  10.0 * (worst / 1024.0 / (peak * peak / 2.0)).log10()
-}
-
 data Complex { re: F64 = 0.0, im: F64 = 0.0 }
 
 fn Complex.times(self, other: Complex) -> Complex {

@@ -1,8 +1,9 @@
+import ./waves { rounded }
+
 test "a tone under half of the lower rate is kept at its pitch, and one over it is removed" {
   pass = List.filled_by(101, at => {
     angle = tau * F64(at) / 101.0
-    sum = 9000.0 * (25.0 * angle).sin() + 9000.0 * (26.0 * angle).cos()
-    i16(sum.round().to_int() else panic("a sum is finite"))
+    rounded(9000.0 * (25.0 * angle).sin() + 9000.0 * (26.0 * angle).cos())
   })
 
   for at, value in convert(pass, 16_001, -7, 8000, 300) {

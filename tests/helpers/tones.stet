@@ -3,6 +3,8 @@
 import ambience { BitRate, Clip, Sound }
 import math { tau }
 import random { Rng }
+import ./measures { decibels, power, worst_stretch }
+import ./waves { rounded }
 
 const sample_rate = 48_000
 
@@ -23,7 +25,7 @@ pub fn Recording.samples(self) -> List<i16> {
         sum += tone.level / F64(h) * sines[h * (tone.cycles * at + start) % @length]
       }
 
-      samples[at * @tones.size + channel] = i16(sum.round().to_int() else panic("a sum is finite"))
+      samples[at * @tones.size + channel] = rounded(sum)
     }
   }
 
@@ -42,17 +44,17 @@ pub fn Recording.measure(self, bit_rate: BitRate) -> (Size, List<Errors>) {
   file = ambience.encode(Sound { sample_rate, channels, samples }, bit_rate)
   played = ambience.decode(Clip.open(file) catch _ { panic("an encoded file opens") })
   errors = List.filled_by(channels, channel => {
-    var power = 0, squares = List<Int>()
+    var recorded = List<i16>(), wrong = List<F64>()
     for at in channel..samples.size by channels {
-      power += Int(samples[at]).pow(2)
-      squares.push((Int(played[at]) - samples[at]).pow(2))
+      recorded.push(samples[at])
+      wrong.push(F64(Int(played[at]) - samples[at]))
     }
 
-    in_decibels = 10.0 * (F64(@length) / F64(power)).log10()
+    level = power(recorded)
     Errors {
-      near_join: in_decibels + worst_stretch(squares.last_items(2048) + squares.first_items(1024)),
-      elsewhere: in_decibels + worst_stretch(squares[1024..@length - 3072]),
-      whole: 10.0 * (F64(squares.sum()) / F64(power)).log10(),
+      near_join: worst_stretch(wrong.last_items(2048) + wrong.first_items(1024), level),
+      elsewhere: worst_stretch(wrong[1024..@length - 3072], level),
+      whole: decibels(wrong.sum(error => error * error) / F64(@length) / level),
     }
   })
 
@@ -100,15 +102,4 @@ pub fn Recording.excess(self, bit_rate: BitRate) -> Excess {
   }
 
   excess
-}
-
-// Returns the highest mean of 1,024 squares in a row, in decibels.
-fn worst_stretch(squares: [Int]) -> F64 {
-  var sum = squares[..1024].sum(), worst = sum
-  for at in 1024..squares.size {
-    sum += squares[at] - squares[at - 1024]
-    worst = max(worst, sum)
-  }
-
-  10.0 * (F64(worst) / 1024.0).log10()
 }

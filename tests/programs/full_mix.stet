@@ -2,6 +2,7 @@
 
 import ambience { Clip, Handle, Mixer, Sound, full }
 import ../../examples/scenes { Scene }
+import ../helpers/mixing { next }
 
 const rate = 48_000
 const minute = 60 * rate
@@ -23,12 +24,6 @@ fn encoded(scene: Scene, length: Size, sample_rate: Int) -> List<u8> {
 fn pass(edit mixer: Mixer, count: Int) {
   var buffer = [i16(0); 2 * 256]
   for done in 0..count by 256 { mixer.mix(edit buffer[..2 * min(count - done, 256)]) }
-}
-
-fn next(edit mixer: Mixer, count: Size) -> List<i16> {
-  var out = List.filled(2 * count, i16(0))
-  mixer.mix(edit out)
-  out
 }
 
 // Every layer has a new fade each second, so its levels change at almost every sample.

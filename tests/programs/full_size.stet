@@ -3,6 +3,7 @@
 import ambience { Clip, Player, Sound }
 import crc
 import ../../examples/scenes { Scene, channels, sample_rate }
+import ../helpers/checksums
 
 const length = 180 * sample_rate + 77
 const passes = 10
@@ -12,16 +13,10 @@ const time_limit = 30s
 
 // Checksums of each scene's file and of one pass of it, from the plain codec. The tests compare
 // the two a lane at a time, on one core. This holds the built program to the same answers.
-table checksums(scene: Scene) -> (u32, u32) {
+table plain_checksums(scene: Scene) -> (u32, u32) {
   :rain   => (0x4de6_7266, 0x9c4a_87cc)
   :wind   => (0xb323_121d, 0x3281_9ac4)
   :market => (0x4401_d612, 0x7b12_2b8a)
-}
-
-fn checksum(samples: [i16]) -> u32 {
-  var bytes = List<u8>()
-  bytes.put_le16s(samples, sample => u16.wrap(sample))
-  crc.crc32(0, bytes)
 }
 
 fn main() {
@@ -37,8 +32,8 @@ fn main() {
     Console.print("{scene.name}: encoded as {file.size} bytes in {encoded - started}")
     Console.print("  opened in {opened - encoded}, and half an hour played in {played - opened}")
 
-    sums = (crc.crc32(0, file), checksum(ambience.decode(clip)))
-    if sums != checksums(scene) { panic("the answers aren't the plain codec's") }
+    sums = (crc.crc32(0, file), checksums.of_samples(ambience.decode(clip)))
+    if sums != plain_checksums(scene) { panic("the answers aren't the plain codec's") }
     if file.size > 8000 * length / sample_rate { panic("the file is over its bit rate") }
     if max(encoded - started, played - encoded) > time_limit { panic("that was too slow") }
     try_longest_name(file)

@@ -1,3 +1,5 @@
+// Gives a mixer something to play, and takes its output.
+
 import ambience { Channels, Mixer, SampleRate, Sound }
 import random
 

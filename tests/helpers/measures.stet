@@ -1,7 +1,6 @@
-// Codes sounds at 48 kHz and measures what comes back, for other tests to use.
+// Codes sounds at 48 kHz and measures what comes back.
 
 import ambience { Channels, Clip, Sound }
-import math { tau }
 
 pub fn coded(samples: [i16], channels: Channels, bit_rate: Int) -> List<i16> {
   file = ambience.encode(Sound { sample_rate: 48_000, channels, samples }, bit_rate)
@@ -20,8 +19,6 @@ pub fn error_power(a: [i16], b: [i16]) -> F64 {
 
 pub fn decibels(ratio: F64) -> F64 { 10.0 * ratio.log10() }
 
-pub fn sine(level: F64, turns: F64) -> i16 { rounded(level * (tau * turns).sin()) }
-
 pub fn channel_of(samples: [i16], channel: Int) -> List<i16> {
   List.filled_by(samples.size / 2, at => samples[2 * at + channel])
 }
@@ -31,4 +28,13 @@ pub fn closeness(samples: [i16], bit_rate: Int) -> F64 {
   decibels(power(samples) / error_power(coded(samples, 1, bit_rate), samples))
 }
 
-pub fn rounded(value: F64) -> i16 { i16(value.round().to_int() else panic("a sample is finite")) }
+// Returns how loud the worst 1,024 values in a row are, in decibels above some power.
+pub fn worst_stretch(values: [F64], reference: F64) -> F64 {
+  var sum = values[..1024].sum(value => value * value), worst = sum
+  for at in 1024..values.size {
+    sum += values[at].powi(2) - values[at - 1024].powi(2)
+    worst = max(worst, sum)
+  }
+
+  decibels(worst / 1024.0 / reference)
+}

@@ -1,7 +1,8 @@
-// Steady low noise, such as deep wind or distant traffic, for other tests to use.
+// Steady low noise, such as deep wind or distant traffic.
 
 import math { tau }
 import random { Rng }
+import ./waves { rounded }
 
 // Returns a mono loop at 48 kHz, whose root mean square is `level`. It's white noise that falls by
 // 6 dB an octave above some pitch, for each of its filters.
@@ -18,5 +19,5 @@ pub fn synthesise(length: Size, hertz: F64, filters: Int, level: F64, edit rng: 
   }
 
   gain = level / (values.sum(value => value * value) / F64(length)).sqrt()
-  values.map(value => i16((value * gain).round().to_int_clamped(-32_768, 32_767)))
+  values.map(value => rounded((value * gain).clamp(-32_768.0, 32_767.0)))
 }
