@@ -1,4 +1,5 @@
 import ./examples/scenes { Scene }
+import ./tests/helpers/waves { buzz_file }
 
 fn stereo(samples: [i16]) -> Sound { Sound { sample_rate: 48_000, channels: 2, samples } }
 
@@ -15,6 +16,12 @@ test "a clip says what was encoded, and decodes to the same length" {
   opened = Clip.open(file)
   expect opened.length == 5001 and opened.sample_rate() == 44_100 and opened.channels() == 2
   expect decode(opened).size == samples.size
+}
+
+test "the least and the greatest positions wrap around the loop" {
+  file = buzz_file()
+  expect Player(Clip.open(file), Int.min_value()).position == 40_192
+  expect Player(Clip.open(file), Int.max_value()).position == 7807
 }
 
 test "failures say what's wrong" {

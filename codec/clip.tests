@@ -91,11 +91,12 @@ test "the first format has no boosts" {
   expect Clip.open(resealed(file)) fails :bad_frame(0)
 }
 
-// This is a silent stereo frame of one sample, whose pan is -1.
-const panned_frame: List<u8> = [0b000000_10, 0b1_110_010_0, 0b11]
+// These are silent stereo frames of one sample. The first has a pan of -1. The second has an empty
+// list of pans, which no encoder writes.
+const panned_frames: List<List<u8>> = [[0b000000_10, 0b1_110_010_0, 0b11], [0b000000_10, 0b11_1_0]]
 
 test "pans take the third format, and the others have none" {
-  var file = pack_frames(1, Settings { ..settings, channels: 2 }, [panned_frame])
+  var file = pack_frames(1, Settings { ..settings, channels: 2 }, [panned_frames[each(0, 1)]])
   expect file[..4] == "AMB3".bytes and Clip.open(file) succeeds
   expect file.load_le32(4) == crc.crc32(0, file[8..]) ^ 0x3333_3333
   file[channels_at] = 2

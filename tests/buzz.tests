@@ -1,14 +1,12 @@
 // A buzz has a sharp edge in every cycle, but it's a steady sound.
 
-import ambience { Channels, Sound }
+import ambience { Channels, Clip, Sound }
+import crc
 import math { tau }
 import random { Rng }
-import ./helpers/measures { closeness, coded, decibels, error_power, power }
-import ./helpers/waves { rounded }
-
-fn sawtooth(length: Size, period: Int) -> List<i16> {
-  List.filled_by(length, at => i16(at % period * 50 - 25 * period))
-}
+import ./helpers/checksums
+import ./helpers/measures { channel_of, closeness, coded, decibels, encoded, error_power, power }
+import ./helpers/waves { rounded, sawtooth }
 
 test "a low sawtooth is accepted at 12 kbit/s, and is close at 32" {
   samples = sawtooth(48_000, each(400, 320, 800))
@@ -28,6 +26,19 @@ test "and one that has no overtones above 20 kHz" {
   })
 
   expect closeness(List.filled_by(48_000, at => cycle[at % 400]), 32) >= 14.0
+}
+
+test "a sawtooth that's louder on the left gives exactly these bytes and samples" {
+  samples = sawtooth(48_000, 400).flat_map(left => [left, left / 2])
+  file = encoded(samples, 2, 32)
+  expect file.starts_with("AMB3") and file.size == 7959 and crc.crc32(0, file) == 0x3027_1bf4
+
+  played = ambience.decode(Clip.open(file))
+  expect checksums.of_samples(played) == 0x2929_2bc3
+  for channel in 0..2 {
+    side = channel_of(samples, channel)
+    expect decibels(power(side) / error_power(channel_of(played, channel), side)) >= 17.0
+  }
 }
 
 // Returns a sawtooth or a square wave of 50 to 240 Hz, at any level. It may have a whole number of

@@ -2,7 +2,7 @@
 
 import ambience { Sound }
 import random
-import ./helpers/measures { closeness }
+import ./helpers/measures { closeness, encoded }
 import ./helpers/tones { Recording, Tone }
 import ./helpers/waves { ticked_hum }
 
@@ -87,4 +87,10 @@ test "a tick at the join doesn't turn a hum into noise" {
   expect closeness(samples, bit_rate) >= least
   file = ambience.encode(Sound { sample_rate: 48_000, channels: 1, samples }, bit_rate)
   expect file.size <= 125 * bit_rate * length / 48_000
+}
+
+test "a join only gets extra bits in a loop of 6,144 samples or more" {
+  (length, magic) = each((6143, "AMB1"), (6144, "AMB2"))
+  file = encoded(ticked_hum(length), 1, 32)
+  expect file.starts_with(magic) and file.size == 508
 }

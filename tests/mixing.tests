@@ -2,6 +2,7 @@
 
 import ambience { Clip, Handle, Level, Mixer, Player, Sound, full }
 import ./helpers/mixing { next, noise_file }
+import ./helpers/waves { buzz_file }
 
 test "with no layers there's silence" {
   var mixer = Mixer(each(8000, 48_000, 192_000))
@@ -92,6 +93,34 @@ test "a stopped layer is gone after its last sample, unless a fade calls that of
     expect_levels(edit mixer, pass, 2, [56_755, full, full, full])
     expect mixer.has(layer)
   }
+}
+
+test "a second stop replaces the first" {
+  file = buzz_file()
+  var mixer = Mixer(48_000)
+  layer = mixer.start(Clip.open(file))
+  mixer.stop(layer, 4)
+  expect next(edit mixer, 2) == [-1186, -1186, -2636, -2636]
+
+  // The levels are now 40,131, 32,767, 23,170 and 0.
+  mixer.stop(layer, 4)
+  expect next(edit mixer, 3) == [-3215, -3215, -2340, -2340, -1579, -1579]
+  expect mixer.has(layer)
+  expect next(edit mixer, 1) == [0, 0]
+  expect not mixer.has(layer)
+}
+
+test "a handle works in a copy of its mixer, and leaves the original alone" {
+  file = buzz_file()
+  var original = Mixer(48_000)
+  layer = original.start(Clip.open(file))
+  expect next(edit original, 2) == [-1370, -1370, -3728, -3728]
+
+  var copied = copy original
+  copied.stop(layer, 0)
+  expect not copied.has(layer) and original.has(layer)
+  expect next(edit copied, 2) == [0, 0, 0, 0]
+  expect next(edit original, 2) == [-5250, -5250, -4681, -4681]
 }
 
 test "a seventeenth layer is refused until one has gone, and the old handle then does nothing" {

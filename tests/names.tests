@@ -2,20 +2,15 @@
 
 import ambience { Clip, Damaged, Mixer, NameTooLong, Player, Sound, with_name }
 import ./helpers/mixing { next }
+import ./helpers/waves { buzz_file }
 
 // These are of all the unnamed formats, and some are from earlier versions of the package.
 const saved = embed "saved/"
 
-// This is the file in README.md's first example.
-fn buzz() -> List<u8> {
-  samples = List.filled_by(48_000, at => i16(at % 200 * 50 - 5000))
-  ambience.encode(Sound { sample_rate: 48_000, channels: 1, samples }, bit_rate: 32)
-}
-
 fn shape_of(clip: Clip) -> (Int, Int, Int) { (clip.length, clip.sample_rate(), clip.channels()) }
 
 test "an encoded file has no name until it's given one" {
-  file = buzz()
+  file = buzz_file()
   expect Clip.open(file).name == ""
   named = with_name(file, "rain, light")
   expect named.size <= 4014
@@ -24,14 +19,14 @@ test "an encoded file has no name until it's given one" {
 }
 
 test "a second name replaces the first" {
-  file = buzz()
+  file = buzz_file()
   renamed = with_name(with_name(file, "rain, light"), "wind")
   expect Clip.open(renamed).name == "wind"
   expect renamed == with_name(file, "wind")
 }
 
 test "the empty name takes a name off" {
-  file = buzz()
+  file = buzz_file()
   expect file.size == 3971
   expect with_name(with_name(file, "wind"), "") == file
   expect with_name(file, "") == file
@@ -40,12 +35,12 @@ test "the empty name takes a name off" {
 test "a name comes back with all of its bytes" {
   (name, size) =
     each((" Küche 雨 ", 12), ("雨".repeat(85), 255), ("\0\n", 2), (" ", 1), ("AMB1", 4))
-  named = with_name(buzz(), name)
+  named = with_name(buzz_file(), name)
   expect Clip.open(named).name == name and Clip.open(named).name.size == size
 }
 
 test "a name of over 255 bytes is refused" {
-  file = buzz()
+  file = buzz_file()
   expect with_name(file, "é".repeat(128)) fails NameTooLong { size: 256 }
   expect with_name(with_name(file, "wind"), "a".repeat(70_000)) fails NameTooLong { size: 70_000 }
   expect "{NameTooLong { size: 256 }}" == "the name has 256 bytes, and the most is 255"
@@ -83,7 +78,7 @@ test "a name doesn't change a mix, whether or not the clip is converted" {
 }
 
 test "bytes that wouldn't open are refused for that, whatever the name" {
-  (file, name) = (buzz(), each("wind", "", "é".repeat(128)))
+  (file, name) = (buzz_file(), each("wind", "", "é".repeat(128)))
   expect with_name(file[..file.size - 1], name) fails Damaged.truncated
   expect with_name(file + [0], name) fails Damaged.trailing_bytes
   expect with_name("RIFF", name) fails Damaged.wrong_format

@@ -2,7 +2,7 @@
 
 import ambience { BitRateTooLow, Sound }
 import random
-import ./helpers/measures { closeness }
+import ./helpers/measures { closeness, encoded }
 import ./helpers/tones { Recording, Tone }
 import ./helpers/waves { sine }
 
@@ -14,6 +14,15 @@ test "a refusal asks for the least rate that fits, and warns that it may be only
     == "this sound needs at least 8 kbit/s for each channel, and may be only noise without more"
   expect ambience.encode(sound, 8) succeeds
   expect closeness(samples, 12) >= 27.0
+}
+
+test "a second of silence needs 4 kbit/s, and uses no more at any rate" {
+  silence = List.filled(48_000, i16(0))
+  expect encoded(silence, 1, 3) fails BitRateTooLow { needed: 4 }
+  file = encoded(silence, 1, 4)
+  (header, index, frames) = (27, 110, 47 * 6)
+  expect file.starts_with("AMB1") and file.size == header + index + frames
+  expect encoded(silence, 1, 65_535) == file
 }
 
 // README.md gives this margin.

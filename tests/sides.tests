@@ -2,7 +2,7 @@
 
 import ambience { BitRateTooLow }
 import random
-import ./helpers/measures { channel_of, coded, decibels, power }
+import ./helpers/measures { channel_of, coded, decibels, encoded, power }
 import ./helpers/panned { any_hiss, any_steady_sound }
 import ./helpers/waves { hiss_at, stereo_by, tone_at }
 
@@ -39,6 +39,17 @@ test "a whistle on the left doesn't spill into the right" {
   })
 
   expect_sides_kept(samples, coded(samples, 2, each(12, 32)))
+}
+
+test "a sound is refused rather than lose its place" {
+  samples = stereo_by(5200, at => {
+    (2000.0 * hiss_at(at) + 4000.0 * tone_at(15_000.0, at), 1000.0 * hiss_at(at))
+  })
+
+  expect encoded(samples, 2, 12) fails BitRateTooLow { needed: 13 }
+  file = encoded(samples, 2, 13)
+  expect file.starts_with("AMB3") and file.size == 348
+  expect_sides_kept(samples, coded(samples, 2, 13))
 }
 
 // The whistle's band has the same energy in every frame, and that's stored in steps of 3 dB.

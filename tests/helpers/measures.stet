@@ -2,8 +2,12 @@
 
 import ambience { Channels, Clip, Sound }
 
+pub fn encoded(samples: [i16], channels: Channels, bit_rate: Int) -> List<u8> {
+  ambience.encode(Sound { sample_rate: 48_000, channels, samples }, bit_rate)
+}
+
 pub fn coded(samples: [i16], channels: Channels, bit_rate: Int) -> List<i16> {
-  file = ambience.encode(Sound { sample_rate: 48_000, channels, samples }, bit_rate)
+  file = encoded(samples, channels, bit_rate)
   ambience.decode(Clip.open(file))
 }
 

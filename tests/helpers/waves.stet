@@ -1,5 +1,6 @@
 // Turns waves into samples, and has the sounds that several tests use. They're at 48 kHz.
 
+import ambience { Sound }
 import math { tau }
 
 // The value has to be within full scale.
@@ -21,6 +22,15 @@ pub fn stereo_by(length: Size, sides_at: fn(Int) -> (F64, F64)) -> List<i16> {
   }
 
   samples
+}
+
+pub fn sawtooth(length: Size, period: Int) -> List<i16> {
+  List.filled_by(length, at => i16(at % period * 50 - 25 * period))
+}
+
+// This is the file in README.md's first example.
+pub fn buzz_file() -> List<u8> {
+  ambience.encode(Sound { sample_rate: 48_000, channels: 1, samples: sawtooth(48_000, 200) }, 32)
 }
 
 // Returns a mono hum of 60 Hz, which has a tick in its first ten samples.
