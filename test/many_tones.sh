@@ -3,4 +3,4 @@
 . tests/programs/build.sh
 
 build many_tones
-"$folder/many_tones" 8000 4000
+"$folder/many_tones"
