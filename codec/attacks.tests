@@ -73,7 +73,7 @@ test "steady noise seldom gets a short window" (seed: Int) {
   expect windows.count(window => window == :short) <= windows.size / 6
 }
 
-test "but a drip or a thump that stands out from it always does" (seed: Int) {
+test "a drip or a thump that stands out from steady noise always gets a short window" (seed: Int) {
   var rng = random.new(seed)
   var samples = steady_noise(6000, edit rng).map(sample => sample / 256)
   (start, hertz) = (rng.below(6000), 100.0 * 2.0.pow(7.0 * rng.float()))

@@ -32,7 +32,7 @@ fn resealed(take file: List<u8>) -> List<u8> {
   file
 }
 
-test "the header and index, worked by hand" {
+test "the header and the index have the bytes that were worked out by hand" {
   file = pack_frames(3, settings, [[0b1110]])
   expect file[..4] == "AMB1".bytes
   expect file[8..16] == [38, 0, 0, 0, 0, 0, 0, 0]
@@ -104,7 +104,7 @@ test "pans take the third format, and the others have none" {
   expect Clip.open(resealed(file)) fails :bad_frame(0)
 }
 
-test "trims take the third format too, worked by hand" {
+test "trims take the third format, worked by hand" {
   trimmed = Settings { ..settings, channels: 2, trims: [-1, 4] }
   file = pack_frames(1, trimmed, [[0b11_00]])
   expect file[..4] == "AMB3".bytes and file[trims_at] == 0xfa
@@ -186,7 +186,7 @@ test "an impossible named file is refused even if its checksum is right" {
   expect Clip.open(named_by_hand(contents)) fails :bad_header
 }
 
-test "the frames inside a named file are checked too" {
+test "a named file is refused if a frame inside it is impossible" {
   file = named_by_hand(concat([[4], "wind", forged(header_size + 10, [255, 255])]))
   expect Clip.open(file) fails :bad_frame(1)
 }

@@ -13,7 +13,7 @@ fn noise_frame(shape: FrameLayout, channels: Channels, seed: Int) -> Frame {
   frame
 }
 
-test "a frame's bits, worked by hand" {
+test "a frame has the bits that were worked out by hand" {
   // A long window is 0. An energy of 2 is the change numbered 4, which is 001 and then 00.
   var frame = Frame.silent(FrameLayout { size: 1, window: :long }, 1)
   frame.values[0][0] = 2 << lapped.extra_bits
@@ -93,7 +93,7 @@ fn mode_bytes(pans: Pans, energy: Energy = 0) -> List<u8> {
   writer.finish()
 }
 
-test "a frame's pans, worked by hand" {
+test "a frame's pans have the bits that were worked out by hand" {
   expect mode_bytes(stereo.centred) == [0b1_10]
 
   // After seven zeros, the first band is 1 on, which is 010. Its change of -1 is 011, and 1 ends.

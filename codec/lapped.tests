@@ -25,7 +25,7 @@ test "a loop comes back across every sequence of windows" {
   expect_round_trip(loud_noise(each(4096, 3073, 3700), 1), 1, each(0..16))
 }
 
-test "so does one with full frames outside its seam" {
+test "a loop with full frames outside its seam comes back across every sequence of windows" {
   expect_round_trip(loud_noise(6000, 1), 1, each(0..16))
 }
 

@@ -28,7 +28,7 @@ test "no band deserves bits at the highest cutoff, whatever its boost" (
   }
 }
 
-test "nor does the loudest band that there can be" {
+test "the loudest band that there can be deserves no bits at the highest cutoff" {
   var energies: [Energy; max_bands] = [0; max_bands]
   energies[0] = max_energy
   priority = priorities(Bands(1, :long), energies, 1)[0]

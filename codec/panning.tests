@@ -17,7 +17,7 @@ test "a sound in one place gets one pan" {
   expect choose_coupling(noise_frame(each(Window.all), _ => levels)) == [i8(pan); max_bands]
 }
 
-test "a band that's elsewhere gets its own" {
+test "a band that's apart from the rest of a sound gets its own pan" {
   var expected = copy stereo.centred
   expected[36] = -max_pan
   expect choose_coupling(noise_frame(:long, at => if at / 64 == 10 {
@@ -27,7 +27,7 @@ test "a band that's elsewhere gets its own" {
   })) == expected
 }
 
-test "but only a few bands do" {
+test "a frame's pan changes only a few times from band to band" {
   frame = noise_frame(:long, at => (100, if at / 32 % 3 == 0 { 50 } else { 100 }))
   pans = choose_coupling(frame) else panic("the sides are alike")
   var changes = 0

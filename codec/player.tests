@@ -65,7 +65,7 @@ test "a player agrees with one decoded pass, however it's started, read and move
 }
 
 // A group of the index has 32 frames, and a stretch starts in the middle of a frame.
-test "so does one that seeks between any two of the index's groups, and over their edges" {
+test "a player agrees with one decoded pass as it seeks between the index's groups and over them" {
   (length, group) = (70_001, 32 * frame_size)
   places = [0, group - 1540, group - 515, group + 509, 2 * group - 515, 2 * group + 509, length - 3]
   var steps = List<Step>()

@@ -50,4 +50,4 @@ test "noise is filled in around a few pulses, but not around a pure tone" {
   expect result[9] < -840_000 and result.count(value => value != 0) == 1
 }
 
-test "silence stays silent" { expect code([0, 0, 0, 0], 20) == [0, 0, 0, 0] }
+test "a silent band stays silent" { expect code([0, 0, 0, 0], 20) == [0, 0, 0, 0] }

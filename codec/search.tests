@@ -43,7 +43,7 @@ test "shapes are the ones that are found one at a time" (most_pulses: pyramid.Pu
   expect_same_shapes(most_pulses, seed)
 }
 
-test "so are those where the products change size" {
+test "shapes are the ones that are found one at a time, where the products change size" {
   expect_same_shapes(each(5, small_pulses, small_pulses + 1, 63, pyramid.max_pulses), each(0..20))
 }
 

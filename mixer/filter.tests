@@ -58,7 +58,7 @@ test "the samples that add up to the most go past full scale, and don't overflow
   expect 65_536 < high < 98_304 and -98_304 < low < -65_536
 }
 
-test "silence stays silent" (clip_rate: Rate, rate: Rate) {
+test "filtered silence stays silent" (clip_rate: Rate, rate: Rate) {
   filter = Filter(clip_rate, rate)
   silence = List.filled(filter.taps(), i16(0))
   expect filter.apply(silence, silence, rate / 3) == (0, 0)

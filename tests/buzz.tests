@@ -16,9 +16,11 @@ test "a low sawtooth is accepted at 12 kbit/s, and is close at 32" {
   expect closeness(samples, 32) >= 14.0
 }
 
-test "so is ten seconds of one" { expect closeness(sawtooth(480_000, 400), 32) >= 14.0 }
+test "ten seconds of a low sawtooth are close at 32 kbit/s" {
+  expect closeness(sawtooth(480_000, 400), 32) >= 14.0
+}
 
-test "and one that has no overtones above 20 kHz" {
+test "a low sawtooth that has no overtones above 20 kHz is close at 32 kbit/s" {
   cycle = List.filled_by(400, at => {
     var sum = 0.0
     for h in 1..=166 { sum += 6000.0 / F64(h) * (tau * F64(h * at) / 400.0).sin() }

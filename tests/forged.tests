@@ -137,7 +137,7 @@ test "the loudest files play, and stay within the transform's limit" (
   expect_to_play(forged_file(length, settings, has_boosts, edit rng))
 }
 
-test "so does one whose short blocks have different numbers of bands" {
+test "a loud file plays even if its short blocks have different numbers of bands" {
   var rng = random.new(each(0..4))
   expect_to_play(
     forged_file(10, Settings { sample_rate: 1, channels: 1, cutoff: -447 }, false, edit rng)

@@ -32,7 +32,7 @@ test contents_of {
   "hiss_panned"     => (9000, 48_000, 2, 0xb556_16cd)
 }
 
-test "a saved file gives those samples from any starting point" {
+test "a saved file gives the same samples from any starting point" {
   (_, file) = saved[each(0..saved.size)]
   clip = Clip.open(file)
   pass = ambience.decode(clip)

@@ -22,7 +22,7 @@ test "a tone has no burst of distortion at the join, and the rest doesn't pay fo
   expect errors[0].near_join < near_join and errors[0].whole < whole
 }
 
-test "nor does a tone in a loop of a fifth of a second or less" {
+test "a tone in a loop of a fifth of a second or less has an even join" {
   (length, cycles, bit_rate, most_bytes, near_join) =
     each((6331, 77, 16, 263, -26.15), (9437, 1623, 12, 294, -12.75))
   (size, errors) = Recording { length, tones: [Tone { cycles }] }.measure(bit_rate)
@@ -33,14 +33,14 @@ test "nor does a tone in a loop of a fifth of a second or less" {
   expect errors[0].near_join < near_join
 }
 
-test "nor does either of two tones in stereo" {
+test "each of two tones in stereo has an even join" {
   recording = Recording { length: 28_673, tones: [Tone { cycles: 140 }, Tone { cycles: 558 }] }
   (size, errors) = recording.measure(12)
   expect errors[each(0, 1)].excess() <= 3.0
   expect size <= 1792
 }
 
-test "nor does a tone that's so deep that it's louder at the join" {
+test "a tone that's so deep that it's louder at the join still has an even join" {
   (_, errors) = Recording { length: 6323, tones: [Tone { cycles: 1, harmonics: 4 }] }.measure(12)
   expect errors[0].excess() <= 3.0
 }

@@ -87,7 +87,7 @@ test "a drip has no noise ahead of it, even across the join" {
   expect decibels(power(samples) / error_power(result, samples)) > 20.0
 }
 
-test "silence stays silent" {
+test "a silent loop stays silent" {
   silence = List.filled(6000, i16(0))
   expect coded(silence, each(1, 2), 32) == silence
 }

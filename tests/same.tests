@@ -30,20 +30,20 @@ test "each scene gives the plain codec's bytes and samples" {
   expect_same(Sound { sample_rate: 48_000, channels: each(1, 2), samples }, each(16, 32, 64, 200))
 }
 
-test "so does a loop whose index has several groups" {
+test "the plain codec agrees on a loop whose index has several groups" {
   samples = Scene.market.synthesise(70_001)
   expect_same(Sound { sample_rate: 48_000, channels: 2, samples }, 32)
 }
 
 // This one is close to the line between a smooth sound and an attack.
-test "so does a rumble" {
+test "the plain codec agrees on a rumble" {
   var rng = random.new(1)
   samples = rumble.synthesise(30_000, 160.0, 2, 4000.0, edit rng)
   expect_same(Sound { sample_rate: 48_000, channels: each(1, 2), samples }, 32)
 }
 
 // Its edges vary, so that only some of them are taken for a buzz.
-test "so does an uneven buzz" {
+test "the plain codec agrees on an uneven buzz" {
   var rng = random.new(1)
   samples = List.filled_by(30_000, at => i16(if at % 700 == 0 { rng.below(20_000) } else { 0 }))
   expect_same(Sound { sample_rate: 48_000, channels: each(1, 2), samples }, 64)
@@ -52,7 +52,7 @@ test "so does an uneven buzz" {
 // The first two fit in their drafts' spare bytes, and the third needs a higher cutoff. The second
 // is too long for all of it to be played. The fourth is short, the fifth is boosted a frame at a
 // time, and the last is stereo.
-test "so does a tone whose join is boosted" {
+test "the plain codec agrees on a tone whose join is boosted" {
   set_time_limit(120s)
   (length, parts, bit_rate) = each(
     (28_673, [Tone { cycles: 140 }][..], 12),
@@ -70,13 +70,13 @@ test "so does a tone whose join is boosted" {
 }
 
 // The second is too long for all of it to be played.
-test "so does a hum whose join can't have all the bits that it wants" {
+test "the plain codec agrees on a hum whose join can't have all the bits that it wants" {
   set_time_limit(120s)
   samples = ticked_hum(each(24_000, 72_000))
   expect_same(Sound { sample_rate: 48_000, channels: 1, samples }, 12)
 }
 
-test "so does a sound whose bands are in many places" (seed: Int) {
+test "the plain codec agrees on a sound whose bands are in many places" (seed: Int) {
   set_time_limit(120s)
   var rng = random.new(seed)
   samples = any_steady_sound(1 + rng.below(4000), edit rng)
@@ -84,7 +84,7 @@ test "so does a sound whose bands are in many places" (seed: Int) {
 }
 
 // Its trim takes two tries. The second is too long for all of it to be played at first.
-test "so does a hiss that has to be trimmed" {
+test "the plain codec agrees on a hiss that has to be trimmed" {
   set_time_limit(120s)
   samples = stereo_by(each(5000, 70_000), at => (32_767.0 * hiss_at(at), 20_000.0 * hiss_at(at)))
   sound = Sound { sample_rate: 48_000, channels: 2, samples }
@@ -118,28 +118,28 @@ fn patchwork(size: Size, seed: Int) -> List<i16> {
   samples
 }
 
-test "so do loops of the lengths where the frames change" {
+test "the plain codec agrees on loops of the lengths where the frames change" {
   length = each(1, 2, 7, 9, 127, 128, 129, 1023, 1024, 1025, 2047, 3072, 3073, 4095, 4096, 5121)
   channels = each(1, 2)
   samples = patchwork(length * channels, length)
   expect_same(Sound { sample_rate: 48_000, channels, samples }, 64)
 }
 
-test "so does each texture by itself" {
+test "the plain codec agrees on each texture by itself" {
   var rng = random.new(1)
   (texture, period, channels) = (each(Texture.all), each(1, 9999), each(1, 2))
   samples = List.filled_by(5500 * channels, at => texture.sample(at, period, edit rng))
   expect_same(Sound { sample_rate: 48_000, channels, samples }, 100)
 }
 
-test "so does any sound" (channels: Channels, odd_rate: SampleRate, seed: Int) {
+test "the plain codec agrees on any sound" (channels: Channels, odd_rate: SampleRate, seed: Int) {
   var rng = random.new(seed)
   samples = patchwork((1 + rng.below(8000)) * channels, seed)
   sample_rate = [8000, 44_100, 48_000, 96_000, odd_rate][rng.below(5)]
   expect_same(Sound { sample_rate, channels, samples }, 1 + rng.below(4 << rng.below(8)))
 }
 
-test "so does a sound that's long enough to have its join played, even with no bits to spare" {
+test "the plain codec agrees on a sound whose join is played, even with no bits to spare" {
   set_time_limit(120s)
   seed = each(0..24)
   var rng = random.new(seed)

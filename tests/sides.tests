@@ -63,7 +63,7 @@ test "a whistle's side keeps its power, whatever its level" {
   expect_sides_kept(samples, coded(samples, 2, 12))
 }
 
-test "so does a hiss that's loud enough to clip" {
+test "each side of a hiss that's loud enough to clip keeps its power" {
   samples = stereo_by(20_000, at => (32_767.0 * hiss_at(at), 20_000.0 * hiss_at(at)))
   expect_sides_kept(samples, coded(samples, 2, 12))
 }
@@ -91,7 +91,9 @@ test "each side of any steady sound keeps its power" (seed: Int) {
 }
 
 // The first is refused at 12 kbit/s, and the second needs a trim of over 1 dB.
-test "so do those that were hardest" { expect_drawn_sides_kept(each(545_460_846_656, 29_898)) }
+test "each side of the hardest drawn sounds keeps its power" {
+  expect_drawn_sides_kept(each(545_460_846_656, 29_898))
+}
 
 // Noise in a plain sum and difference would leave a correlation of 2ab / (a² + b²).
 test "a panned hiss isn't spread out" (seed: Int) {
