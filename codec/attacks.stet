@@ -36,7 +36,7 @@ const buzz_ratio = 3
 
 // The latest hops' energies are kept in a ring.
 const ring_size = 64
-type Ring = [Energies; ring_size]
+type Ring = [HopEnergies; ring_size]
 
 // This many hops make one job for a core.
 const job_hops = 1024
@@ -65,13 +65,13 @@ pub fn choose_windows(sound: Sound) -> List<Window> {
 type Hop = Int where 0 <= it <= (1 << 32) / hop_size
 
 // A hop has an energy for each lag and channel.
-type Energies = [Int; 2 * max_channels]
+type HopEnergies = [Int; 2 * max_channels]
 
 // Returns where the attacks among some hops start.
 simd fn find_attacks(sound: Sound, first: Hop, end: Hop) -> List<Size> {
   var starts = List<Size>()
   var recent: Ring = [[0; 4]; ring_size]
-  var sums: Energies = [0; 4]
+  var sums: HopEnergies = [0; 4]
 
   // The hops before the loop's start are at its end.
   for hop in first - buzz_spans * span_hops..end {
@@ -127,13 +127,13 @@ inline fn sample_at(sound: Sound, channel: Int, position: Int) -> Int {
   sound.samples[position.floor_mod(sound.length()) * sound.channels + channel]
 }
 
-inline fn hop_energies(sound: Sound, start: Int) -> Energies {
+inline fn hop_energies(sound: Sound, start: Int) -> HopEnergies {
   (length, channels) = (sound.length(), sound.channels)
   if start < longest_lag or start + hop_size > length { return wrapped_energies(sound, start) }
   measure(sound.samples[(start - longest_lag) * channels..(start + hop_size) * channels], channels)
 }
 
-fn wrapped_energies(sound: Sound, start: Int) -> Energies {
+fn wrapped_energies(sound: Sound, start: Int) -> HopEnergies {
   require -ring_size * hop_size <= start <= 1 << 32
 
   var samples = [i16(0); (longest_lag + hop_size) * max_channels]
@@ -147,14 +147,14 @@ fn wrapped_energies(sound: Sound, start: Int) -> Energies {
 }
 
 // Takes a hop's samples, with those of the longest lag before them.
-inline fn measure(samples: [i16], channels: Channels) -> Energies {
+inline fn measure(samples: [i16], channels: Channels) -> HopEnergies {
   if channels == 2 { return sum_changes<2>(samples) }
   sums = sum_changes<1>(samples)
   [sums[0] + sums[1], 0, sums[2] + sums[3], 0]
 }
 
 // Returns the energy at each lag, of the even samples and of the odd ones.
-inline fn sum_changes<channels>(samples: [i16]) -> Energies {
+inline fn sum_changes<channels>(samples: [i16]) -> HopEnergies {
   require samples.size == (longest_lag + hop_size) * channels
 
   var sums = [[u64(0); lanes / 2]; 4]
@@ -171,7 +171,7 @@ inline fn sum_changes<channels>(samples: [i16]) -> Energies {
   }
 
   totals = rows.pair_sums(rows.pair_sums(sums[0], sums[1]), rows.pair_sums(sums[2], sums[3]))
-  var energies: Energies = [0; 4]
+  var energies: HopEnergies = [0; 4]
   for k in 0..4 { energies[k] = Int(totals[2 * k] + totals[2 * k + 1]) }
   energies
 }

@@ -25,7 +25,7 @@ const log_widths = List.filled_by(pyramid.max_width, below => u16(fixed.log(belo
 // A number for each band of a block, padded to whole rows.
 pub const padded_bands = (max_bands + lanes - 1) / lanes * lanes
 pub type PerBand = [i32; padded_bands]
-pub type Energies = [u8; padded_bands]
+pub type PaddedEnergies = [u8; padded_bands]
 pub type Priorities = [Priority; padded_bands]
 
 // How the ear treats each band of one kind of block.
@@ -67,7 +67,7 @@ pub fn priorities(
   energies: [Energy; max_bands],
   sample_rate: SampleRate,
 ) -> Priorities {
-  var padded: Energies = [0; padded_bands]
+  var padded: PaddedEnergies = [0; padded_bands]
   for at, energy in energies { padded[at] = u8(energy) }
   Hearing(bands, sample_rate).priorities(padded)
 }
@@ -76,7 +76,7 @@ pub fn priorities(
 //
 // A mask spreads along a straight slope in pitch. So if the levels are tilted by that slope, the
 // mask from either side is a running maximum.
-pub inline fn Hearing.priorities(self, energies: Energies) -> Priorities {
+pub inline fn Hearing.priorities(self, energies: PaddedEnergies) -> Priorities {
   if @count <= lanes { @rank<1>(energies) } else { @rank<padded_bands / lanes>(energies) }
 }
 
@@ -84,7 +84,7 @@ pub inline fn Hearing.priorities(self, energies: Energies) -> Priorities {
 type Level = i32 where -1 << 16 <= it <= 1 << 16
 type Tilted = i32 where -1 << 22 <= it <= 1 << 22
 
-inline fn Hearing.rank<row_count>(self, energies: Energies) -> Priorities {
+inline fn Hearing.rank<row_count>(self, energies: PaddedEnergies) -> Priorities {
   var levels: [[Level; lanes]; row_count] = [[0; lanes]; row_count]
   var from_below: [[Tilted; lanes]; row_count] = [[0; lanes]; row_count]
   var highest: [Tilted; lanes] = [inaudible; lanes], result: Priorities = [0; padded_bands]

@@ -5,7 +5,7 @@ import cursor/low_bits
 import ./bands { BandCount }
 import ./frames { Malformed, Settings, max_low_width }
 import ./layout { FrameSize, Window, frame_size }
-import ./masking { Boost, Energies, Energy, max_energy, padded_bands }
+import ./masking { Boost, PaddedEnergies, Energy, max_energy, padded_bands }
 import ./rows { Row, lanes }
 import ./slots { Hearings, all_fields, max_slots }
 import ./sound { max_channels }
@@ -51,7 +51,7 @@ pub simd fn Reader.read(self, bytes: [u8], stored: u16, boost: Boost, edit conte
   var start = low_bits.reader(bytes[..stored])
   (contents.window, contents.coupling) = frames.read_mode(edit start, channels)
   blocks = slots.blocks_of(contents.window)
-  var by_channel: [Energies; max_channels] = [[0; padded_bands]; max_channels]
+  var by_channel: [PaddedEnergies; max_channels] = [[0; padded_bands]; max_channels]
   var position = start.position
   for block in 0..blocks.count {
     var is_loud = false
@@ -97,7 +97,7 @@ const peek_size = 57
 // A block whose bands are all below this energy can't be too loud.
 const loud_energy = max_energy - 7
 
-fn is_too_loud(by_channel: [Energies], count: BandCount) -> Bool {
+fn is_too_loud(by_channel: [PaddedEnergies], count: BandCount) -> Bool {
   var headroom = 1 << max_energy
   for energies in by_channel {
     for value in energies[..count] {
@@ -110,30 +110,30 @@ fn is_too_loud(by_channel: [Energies], count: BandCount) -> Bool {
 }
 
 // The gamma codes that fit in a few bits, up to four of them. `ends` says where each one ends.
-const run_bits = 9
-data Run { changes: u32, ends: [u8; 4] }
+const group_bits = 9
+data CodeGroup { changes: u32, ends: [u8; 4] }
 
-const runs: [Run; 1 << run_bits] = tables.filled_by(bits => run_of(bits))
+const groups: [CodeGroup; 1 << group_bits] = tables.filled_by(bits => group_of(bits))
 
-// For each run, this is its size in the low six bits, and above that, one less than its count.
-const run_steps: [u8; 1 << run_bits] = tables.filled_by(bits => step_of(runs[bits]))
+// For each group, this is its size in the low six bits, and above that, one less than its count.
+const group_steps: [u8; 1 << group_bits] = tables.filled_by(bits => step_of(groups[bits]))
 
-fn run_of(bits: Int) -> Run {
-  var run = Run { changes: 0, ends: [0; 4] }, position = 0
+fn group_of(bits: Int) -> CodeGroup {
+  var group = CodeGroup { changes: 0, ends: [0; 4] }, position = 0
   for at in 0..4 {
     (change, size) = first_code(u64(bits >> position)) else break
     position += size
-    if position > run_bits { break }
-    run.changes |= u32(u8.wrap(change)) << (8 * at)
-    run.ends[at] = u8(position)
+    if position > group_bits { break }
+    group.changes |= u32(u8.wrap(change)) << (8 * at)
+    group.ends[at] = u8(position)
   }
 
-  run
+  group
 }
 
-fn step_of(run: Run) -> u8 {
-  count = run.ends.count(end => end > 0)
-  if count == 0 { 0 } else { run.ends[count - 1] | (u8(count - 1) << 6) }
+fn step_of(group: CodeGroup) -> u8 {
+  count = group.ends.count(end => end > 0)
+  if count == 0 { 0 } else { group.ends[count - 1] | (u8(count - 1) << 6) }
 }
 
 // Returns the change that's given by the gamma code in a word's lowest bits, and the code's size.
@@ -162,11 +162,11 @@ inline fn read_changes(
 
     var bits = low_bits.peek_at(bytes, position)
     spec before = done
-    for tried in 0..peek_size / run_bits {
+    for tried in 0..peek_size / group_bits {
       invariant before + tried <= done < count and start <= position <= start + 64 * done
 
-      run = Int(bits & ((1 << run_bits) - 1))
-      step = run_steps[run]
+      group = Int(bits & ((1 << group_bits) - 1))
+      step = group_steps[group]
       if step == 0 {
         (change, size) = first_code(low_bits.peek_at(bytes, position)) else fail Malformed {}
         changes[done] = u8.wrap(change)
@@ -175,9 +175,9 @@ inline fn read_changes(
         break
       }
 
-      changes.store_le32(done, runs[run].changes)
+      changes.store_le32(done, groups[group].changes)
       after = done + (step >> 6) + 1
-      if after >= count { return position + runs[run].ends[count - done - 1] }
+      if after >= count { return position + groups[group].ends[count - done - 1] }
       bits >>= step & 63
       (position, done) = (position + (step & 63), after)
     }
@@ -190,7 +190,7 @@ inline fn read_energies(
   start: Size,
   count: BandCount,
   is_first: Bool,
-  edit energies: Energies,
+  edit energies: PaddedEnergies,
   edit is_loud: Bool,
 ) -> Size fails Malformed {
   require start < 600_000, count > 0

@@ -6,7 +6,7 @@
 import ./bands { BandCount, Bands }
 import ./dct
 import ./layout { FrameLayout, Window, frame_size }
-import ./masking { Cutoff, Energies, Hearing, PerBand, Priorities, padded_bands }
+import ./masking { Cutoff, PaddedEnergies, Hearing, PerBand, Priorities, padded_bands }
 import ./pyramid
 import ./quantiser { Plan }
 import ./rows { Byte }
@@ -87,7 +87,7 @@ pub fn Hearings.new(sample_rate: SampleRate) -> Hearings {
 }
 
 // A silent band gets the lowest priority, which never deserves a bit.
-pub inline fn Hearings.priorities(self, window: Window, energies: Energies) -> Priorities {
+pub inline fn Hearings.priorities(self, window: Window, energies: PaddedEnergies) -> Priorities {
   var priorities = @by_window[Int(window)].priorities(energies)
   for at in 0..padded_bands {
     priorities[at] = if energies[at] == 0 { masking.lowest_cutoff } else { priorities[at] }

@@ -10,11 +10,11 @@ import ./fixed { log_steps }
 import ./frames { Demand }
 import ./lapped { Frame }
 import ./layout { Window, frame_size, max_blocks }
-import ./masking { Cutoff, Energies, PerBand, lowest_cutoff, padded_bands }
+import ./masking { Cutoff, PaddedEnergies, PerBand, lowest_cutoff, padded_bands }
+import ./pulse_search { PulseSearch }
 import ./pyramid { max_width }
 import ./quantiser { FineBits, NoiseBits, all_noise }
 import ./rows { Byte, Row, Squares, lanes }
-import ./search { Search }
 import ./shapes { Numbers, narrow_pulses }
 import ./slots { Blocks, Class, Hearings, all_fields, head_byte, max_slots }
 import ./sound { SampleRate, max_channels }
@@ -85,7 +85,7 @@ inline fn next_energies(
   levels: PerBand,
   blocks: Blocks,
   is_first: Bool,
-  edit energies: Energies,
+  edit energies: PaddedEnergies,
 ) -> Codes {
   var codes = Codes { bits: [0; padded_bands], sizes: [0; padded_bands] }
   var below: [Byte; lanes] = [0; lanes]
@@ -143,7 +143,7 @@ pub simd fn Surveyor.survey(
   var sizes: Row = [0; lanes]
   for channel in 0..frame.channels {
     add_squares(frame.values[channel], edit @sums[channel])
-    var energies: Energies = [0; padded_bands], packed = [u16(0); padded_bands]
+    var energies: PaddedEnergies = [0; padded_bands], packed = [u16(0); padded_bands]
     for block in 0..blocks.count {
       codes =
         next_energies(levels_of(@sums[channel], blocks, block), blocks, block == 0, edit energies)
@@ -183,7 +183,7 @@ pub type Writer {
   details: [u64; max_slots],
   targets: Numbers,
   shapes: Numbers,
-  search: Search,
+  search: PulseSearch,
   bytes: [u8; max_frame_bytes],
 }
 
@@ -198,7 +198,7 @@ pub inline fn Writer.new(hearings: Hearings, cutoff: Cutoff) -> Writer {
     details: [0; max_slots],
     targets: [[0; lanes]; max_width],
     shapes: [[0; lanes]; max_width],
-    search: Search.new(),
+    search: PulseSearch.new(),
     bytes: [0; max_frame_bytes],
   }
 }
@@ -220,7 +220,7 @@ simd fn Writer.plan(edit self, frame: Frame) {
   @choices.fill(0)
   for channel in 0..frame.channels {
     add_squares(frame.values[channel], edit @sums[channel])
-    var energies: Energies = [0; padded_bands]
+    var energies: PaddedEnergies = [0; padded_bands]
     for block in 0..blocks.count {
       levels = levels_of(@sums[channel], blocks, block)
       var slot = block * frame.channels + channel
@@ -262,7 +262,7 @@ simd fn Writer.quantise_row(edit self, frame: Frame, places: slots.Places, first
   var noise: [Byte; lanes] = [0; lanes]
   if rows.lanes_where(k => noise_bits[k] > 0) != 0 { noise = noise_of(targets, shapes) }
 
-  indexes = search.indexes_of(shapes, widths, are_narrow(pulses, widths))
+  indexes = pulse_search.indexes_of(shapes, widths, are_narrow(pulses, widths))
   lows = rows.of<u32>(0, k => {
     fine = ((@levels[first + k] & (log_steps - 1)) << fine_bits[k]) >> log_steps.trailing_zeros()
     u32(fine | if noise_bits[k] > 0 { noise[k] << fine_bits[k] } else { 0 })

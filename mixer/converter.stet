@@ -3,21 +3,21 @@
 // Each sample's place is worked out from its number alone, so no error builds up, and samples that
 // nobody hears can just be left out.
 
-import ../codec/clip { Clip }
+import ./excerpt { Excerpt, looped }
 import ./filter { Filter, Rate }
-import ./window { Window, looped }
+import ../codec/clip { Clip }
 
-// This many samples at the highest ratio, with the most taps, fit in a window.
-pub const max_count = (window.capacity - filter.max_taps) / filter.max_ratio
+// This many samples at the highest ratio, with the most taps, fit in an excerpt.
+pub const max_count = (excerpt.capacity - filter.max_taps) / filter.max_ratio
 
 pub type Converter {
   clip_rate: Rate,
   rate: Rate,
   start: Int where 0 <= it < 1 << 32,
   filter: Filter?,  // This is none if the rates are the same.
-  window: Window,
+  excerpt: Excerpt,
 }
-  claim @clip_rate == @window.player.clip.sample_rate()
+  claim @clip_rate == @excerpt.player.clip.sample_rate()
   claim (@filter is none) == (@clip_rate == @rate)
   claim if @filter is some(active) { active == Filter(@clip_rate, @rate) }
 
@@ -71,16 +71,16 @@ proof fn runs_repeat(source: Clip, first: Int, count: Int, side: Int) {
 pub spec fn Converter.sample(self, j: Int) -> (i32, i32) {
   require j >= 0
 
-  value_at(@window.player.clip, @filter, @start + j * @clip_rate / @rate, j * @clip_rate % @rate)
+  value_at(@excerpt.player.clip, @filter, @start + j * @clip_rate / @rate, j * @clip_rate % @rate)
 }
 
 pub spec fn Converter.is_of(self, source: Clip, start: Int, rate: Rate) -> Bool {
-  identical(@window.player.clip, source) and @start == start and @rate == rate
+  identical(@excerpt.player.clip, source) and @start == start and @rate == rate
 }
 
 // Whether two converters differ only in the samples that they have at hand.
 pub spec fn Converter.is_like(self, other: Converter) -> Bool {
-  @is_of(other.window.player.clip, other.start, other.rate) and identical(@filter, other.filter)
+  @is_of(other.excerpt.player.clip, other.start, other.rate) and identical(@filter, other.filter)
 }
 
 // The clip's rate has to be a Rate. The position wraps around the loop.
@@ -93,7 +93,7 @@ pub fn Converter.new(source: Clip, position: Int, rate: Rate) -> Converter {
     rate,
     start: position.floor_mod(source.length),
     filter: if clip_rate == rate { none } else { Filter(clip_rate, rate) },
-    window: Window(source),
+    excerpt: Excerpt(source),
   }
 }
 
@@ -108,29 +108,29 @@ pub fn Converter.write(edit self, done: Int, edit left: [i32], edit right: [i32]
   (position, part) = (@start + Int(travelled / @rate), Int(travelled % @rate))
   if @filter is some(active) {
     span = (part + (left.size - 1) * @clip_rate) / @rate + active.taps()
-    @window.cover(position - active.lead(), span)
-    convert(active, @window, part, @clip_rate, @rate, edit left, edit right)
+    @excerpt.cover(position - active.lead(), span)
+    convert(active, @excerpt, part, @clip_rate, @rate, edit left, edit right)
     prove every at in 0..left.size { (left[at], right[at]) == @sample(done + at) } by {
       spec place = part + at * @clip_rate
-      a_window_has_the_taps(active, @window, position, span, place, @rate)
+      an_excerpt_has_the_taps(active, @excerpt, position, span, place, @rate)
     }
   } else {
-    @window.cover(position, left.size)
+    @excerpt.cover(position, left.size)
     for at in 0..left.size {
-      (left[at], right[at]) = (@window.left[at], @window.right[at])
+      (left[at], right[at]) = (@excerpt.left[at], @excerpt.right[at])
     }
   }
 }
 
-proof fn a_window_has_the_taps(
+proof fn an_excerpt_has_the_taps(
   active: Filter,
-  from: Window,
+  from: Excerpt,
   position: Int,
   span: Int,
   place: Int,
   rate: Rate,
 ) {
-  require place >= 0, place / rate + active.taps() <= span <= window.capacity
+  require place >= 0, place / rate + active.taps() <= span <= excerpt.capacity
   require every at in 0..span {
     from.left[at] == looped(from.player.clip, position - active.lead() + at, 0)
       and from.right[at] == looped(from.player.clip, position - active.lead() + at, 1)
@@ -148,10 +148,10 @@ proof fn a_window_has_the_taps(
     == run_of(from.player.clip, start, active.taps(), 1)
 }
 
-// The window starts at the first sample's first tap.
+// The excerpt starts at the first sample's first tap.
 simd fn convert(
   active: Filter,
-  from: Window,
+  from: Excerpt,
   part: Int,
   clip_rate: Rate,
   rate: Rate,
@@ -169,7 +169,7 @@ simd fn convert(
   }
 }
 
-inline fn filtered(active: Filter, from: Window, place: Int, rate: Rate) -> (i32, i32) {
+inline fn filtered(active: Filter, from: Excerpt, place: Int, rate: Rate) -> (i32, i32) {
   first = place / rate
   end = first + active.taps()
   active.apply(from.left[first..end], from.right[first..end], place % rate)

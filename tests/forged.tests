@@ -4,6 +4,7 @@
 import ambience { Channels, Clip }
 import random { Rng }
 import cursor/low_bits { Writer }
+import ./plain/clip as plain_clip
 import ../codec/bands { Bands, max_bands }
 import ../codec/clip { Run }
 import ../codec/frames { Demand, Settings }
@@ -11,7 +12,6 @@ import ../codec/layout { FrameLayout, Window }
 import ../codec/masking { Energy, max_energy }
 import ../codec/pyramid
 import ../codec/stereo { Trims }
-import ./plain/clip as plain_clip
 
 type Energies = [Energy; max_bands]
 

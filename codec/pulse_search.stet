@@ -25,7 +25,7 @@ const excluded = 512
 // The candidates are the values that may get pulses, from the largest down. A candidate's place is
 // its row plus 1, or 0 if it's excluded. Its cost is what one more pulse would add to the shape's
 // sum of squares.
-pub type Search {
+pub type PulseSearch {
   keys: [[u32; lanes]; max_width],
   magnitudes: [[Magnitude; lanes]; max_width],
   places: [[Place; lanes]; max_width],
@@ -45,8 +45,8 @@ type Rate = u64 where it <= max_pulses << 32
 // an excluded candidate.
 const small_pulses = 60
 
-pub inline fn Search.new() -> Search {
-  Search {
+pub inline fn PulseSearch.new() -> PulseSearch {
+  PulseSearch {
     keys: [[0; lanes]; max_width],
     magnitudes: [[0; lanes]; max_width],
     places: [[0; lanes]; max_width],
@@ -56,7 +56,13 @@ pub inline fn Search.new() -> Search {
 
 // Finds shapes that point in nearly the same directions as the targets. Row n has each band's value
 // that's followed by n more, or 0 if the band is too narrow.
-pub simd fn Search.find(edit self, targets: [Row], widths: Row, pulses: Row, edit shapes: Numbers) {
+pub simd fn PulseSearch.find(
+  edit self,
+  targets: [Row],
+  widths: Row,
+  pulses: Row,
+  edit shapes: Numbers,
+) {
   require targets.size <= max_width
 
   claim terminates
@@ -131,7 +137,7 @@ type Factor = u64 where it < 1 << 32
 inline fn times(a: Factor, b: Factor) -> u64 { u64(u32(a)) * u32(b) }
 
 // Returns each band's sum of magnitudes.
-inline fn Search.make_keys(edit self, targets: [Row], widths: Row) -> [u32; lanes] {
+inline fn PulseSearch.make_keys(edit self, targets: [Row], widths: Row) -> [u32; lanes] {
   require targets.size <= max_width
 
   var peaks = [u32(0); lanes], totals = [u32(0); lanes]
@@ -175,7 +181,7 @@ type NextDot<most> = u64 where it <= (most + 1) * magnitude_mask
 type NextEnergy<most> = u64 where it <= most * most + excluded
 
 // Tries the first candidates of shapes that have at most `most` pulses.
-inline fn Search.best_of<most>(self, count: Int, dots: Sums, energies: Sums) -> Trial {
+inline fn PulseSearch.best_of<most>(self, count: Int, dots: Sums, energies: Sums) -> Trial {
   require 1 <= count <= max_width
 
   dot = rows.of<Dot<most>>(0, k => dots[k])
@@ -210,7 +216,7 @@ inline fn weigh<most>(dot: NextDot<most>, energy: NextEnergy<most>) -> u64 {
 }
 
 // Puts the first candidates' pulses back in their rows, with the targets' signs.
-inline fn Search.write_shapes(self, used: Int, targets: [Row], edit shapes: Numbers) {
+inline fn PulseSearch.write_shapes(self, used: Int, targets: [Row], edit shapes: Numbers) {
   require 0 <= used <= max_width, targets.size <= max_width
 
   for first in 0..targets.size by 4 {

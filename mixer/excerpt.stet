@@ -1,7 +1,7 @@
-// Keeps a run of a loop's samples at hand, with the two sides apart.
+// Keeps an excerpt of a loop's samples at hand, with the two sides apart.
 //
-// The runs that a converter asks for overlap. A player that went back for the overlap would often
-// have to decode its frames again.
+// The excerpts that a converter asks for overlap. A player that went back for the overlap would
+// often have to decode its frames again.
 
 import ../codec/clip { Clip }
 import ../codec/player { Player }
@@ -24,7 +24,7 @@ pub spec fn looped(source: Clip, position: Int, side: Int) -> i16 {
   player.sample_at(source, position.floor_mod(source.length), min(side, source.channels() - 1))
 }
 
-pub type Window {
+pub type Excerpt {
   pub readonly player: Player,
   first: Int,
   held: Count,
@@ -36,14 +36,14 @@ pub type Window {
       and @right[at] == looped(@player.clip, @first + at, 1)
   }
 
-pub fn Window.new(source: Clip) -> Window {
+pub fn Excerpt.new(source: Clip) -> Excerpt {
   claim identical(result.player.clip, source)
 
-  Window { player: Player(source), first: 0, held: 0, left: [0; capacity], right: [0; capacity] }
+  Excerpt { player: Player(source), first: 0, held: 0, left: [0; capacity], right: [0; capacity] }
 }
 
 // Makes each side begin with the `count` samples from position `first` on.
-pub fn Window.cover(edit self, first: Int, count: Count) {
+pub fn Excerpt.cover(edit self, first: Int, count: Count) {
   claim identical(@player.clip, old @player.clip)
   claim every at in 0..count {
     @left[at] == looped(@player.clip, first + at, 0)
@@ -62,7 +62,7 @@ pub fn Window.cover(edit self, first: Int, count: Count) {
 }
 
 // Keeps whatever it already has from there on.
-fn Window.move_to(edit self, first: Int) {
+fn Excerpt.move_to(edit self, first: Int) {
   kept = if first < @first { 0 } else { max(@first + @held - first, 0) }
   @left.copy_items(@held - kept, 0, kept)
   @right.copy_items(@held - kept, 0, kept)
@@ -70,7 +70,7 @@ fn Window.move_to(edit self, first: Int) {
 }
 
 // Adds as many samples as fit in `piece`.
-fn Window.read(edit self, edit piece: [i16]) {
+fn Excerpt.read(edit self, edit piece: [i16]) {
   claim identical(@player.clip, old @player.clip) and @first == old @first
   claim @held == old @held + piece.size / @player.clip.channels()
 

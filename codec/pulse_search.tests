@@ -16,7 +16,7 @@ fn any_target(width: Int, edit rng: random.Rng) -> List<i32> {
 fn expect_same_shapes(most_pulses: pyramid.Pulses, seed: Int) {
   var rng = random.new(seed), widths: Row = [0; lanes], pulses: Row = [0; lanes]
   var targets: Numbers = [[0; lanes]; max_width], shapes: Numbers = [[7; lanes]; max_width]
-  var expected = List<List<i32>>(), search = Search.new()
+  var expected = List<List<i32>>(), search = PulseSearch.new()
   for lane in 0..lanes {
     width = 4 << rng.below(5)
     var count = min(rng.between(0, 2 * most_pulses), most_pulses)
@@ -50,7 +50,7 @@ test "shapes are the ones that are found one at a time, where the products chang
 test "a band whose pulses are all placed at once waits for one that places them singly" {
   pulses = i32(each(small_pulses, max_pulses))
   var targets = [[i32(0); lanes]; 4], shapes: Numbers = [[7; lanes]; max_width]
-  var search = Search.new()
+  var search = PulseSearch.new()
   targets[0][0] = magnitude_mask
   search.find(targets, [4; lanes], [pulses; lanes], edit shapes)
   expect shapes[..4].map(row => row[0]) == [pulses, 0, 0, 0]
