@@ -27,8 +27,6 @@ pub inline fn narrow(value: Int, bits: Int) -> i32 {
   i32.wrap(u64.wrap(value +% (1 << (bits - 1))) >> bits)
 }
 
-pub inline fn times_root_half(value: i32) -> i32 { narrow(Int(value) * root_half, fraction_bits) }
-
 // Multiplies a value by a fraction.
 pub inline fn scale(value: Int, fraction: Int) -> Int { round_off(value * fraction, fraction_bits) }
 

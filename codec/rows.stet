@@ -128,8 +128,8 @@ pub inline fn scaled(row: Row, fractions: Row) -> Row {
 // Adding this rounds a product's top 32 bits to the nearest.
 const half = 1 << 31
 
-// Does fixed.times_root_half in each lane. 2^32 √½ is too large for a lane, but 2^32 (√½ - 1)
-// isn't.
+// Multiplies each lane by √½, and rounds to the nearest. 2^32 √½ is too large for a lane, but
+// 2^32 (√½ - 1) isn't.
 pub inline fn times_root_half(row: Row) -> Row {
   excess = 4 * (fixed.root_half - fixed.one)
   signal_sum(row, tops_by((parity, k) => Int(row[2 * k + parity]) * excess + half))
@@ -169,8 +169,6 @@ pub inline fn Points.store(self, edit signal: [i32], at: Int) {
   store(edit signal, at, @re)
   store(edit signal, at + lanes, @im)
 }
-
-pub inline fn Points.swapped(self) -> Points { Points { re: @im, im: @re } }
 
 pub inline fn Points.plus(self, other: Points) -> Points {
   Points { re: signal_sum(@re, other.re), im: signal_sum(@im, other.im) }

@@ -1,4 +1,4 @@
-// Compares the mixer with the ticket's rules, followed one sample at a time.
+// Compares the mixer with the rules in README.md and NOTES.md, followed one sample at a time.
 
 import ambience { Clip, FadeLength, Handle, Level, Mixer, Sound, full }
 import random { Rng }
@@ -84,7 +84,7 @@ fn draw_length(edit rng: Rng) -> FadeLength {
 
 const run_length = 1000
 
-test "any requests give the ticket's mix, however it's cut into buffers" (seed: Int) {
+test "any requests give the plain model's mix, however it's cut into buffers" (seed: Int) {
   set_time_limit(120s)
   files = [
     noise_file(701, 2),

@@ -7,7 +7,8 @@ import ../helpers/mixing { next }
 const rate = 48_000
 const minute = 60 * rate
 
-// The ticket asks for three seconds. This leaves room for a slow and busy machine.
+// A minute of 16 layers that are converted from 44.1 kHz should take at most three seconds. This
+// leaves room for a slow and busy machine.
 const time_limit = 12s
 
 fn main() {
