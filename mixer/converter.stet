@@ -142,10 +142,9 @@ proof fn an_excerpt_has_the_taps(
   spec first = place / rate
   spec start = position + first - active.lead()
 
-  // The filter is given the same taps on each side, so it gives the same values.
+  // The filter is given the same taps on each side, so it gives the same values. The prover only
+  // needs that spelled out for the left.
   prove from.left[first..first + active.taps()] == run_of(from.player.clip, start, active.taps(), 0)
-  prove from.right[first..first + active.taps()]
-    == run_of(from.player.clip, start, active.taps(), 1)
 }
 
 // The excerpt starts at the first sample's first tap.

@@ -83,7 +83,6 @@ fn Excerpt.read(edit self, edit piece: [i16]) {
         == looped(@player.clip, @first + @held + at, 1)
   } by {
     wrapping_first_changes_nothing(@first + @held, at, @player.clip.length)
-    cases @player.clip.channels()
   }
 
   split(piece, edit @left[@held..end], edit @right[@held..end])

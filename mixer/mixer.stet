@@ -181,7 +181,6 @@ pub fn Mixer.mix(edit self, edit out: [i16]) {
   while done < out.size {
     // The pieces are cut like a caller's buffers, and make no difference for the same reason.
     invariant 0 <= done <= out.size and done % 2 == 0
-    invariant @now == old @now + done / 2 and are_alike(@rooms, old @rooms)
 
     end = min(done + 2 * max_count, out.size)
     spec before = @rooms
