@@ -1,5 +1,6 @@
 import ./bands { Bands }
 import ./layout { FrameLayout }
+import ./panning
 import ../tests/helpers/checksums
 
 const settings = Settings { sample_rate: 44_100, channels: 1, cutoff: -300 }
@@ -18,7 +19,7 @@ fn sample_file(length: Length, boost: Boost = 0) -> List<u8> {
       Frame.silent(FrameLayout { size: layout.size_of_frame(length, index), window: :long }, 1)
     if index == count - 1 { frame.values[0][0] = 1 << 20 }
     var run = Run { boost }
-    run.add(frames.encode(frame, settings.boosted(boost)))
+    run.add(frames.encode(frame, none, settings.boosted(boost)))
     run
   })
 
@@ -224,7 +225,8 @@ test "the loudest frames that a file may hold play without overflow" {
     trims: each([0, 0], [4, 4]),
   }
 
-  file = pack_frames(length, loud, [frames.encode(frame, loud)])
+  coupling = panning.couple(edit frame)
+  file = pack_frames(length, loud, [frames.encode(frame, coupling, loud)])
   opened = Clip.open(file)
   expect lapped.synthesise_seam(length, index => coefficients(opened, index)).has(32_767)
 

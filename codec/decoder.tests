@@ -1,5 +1,6 @@
 import ./frames { Settings }
 import ./layout { FrameLayout, Window }
+import ./panning
 import ./uneven { uneven_frame }
 
 test "a full frame comes out as it does one band at a time" (
@@ -9,7 +10,9 @@ test "a full frame comes out as it does one band at a time" (
   seed: u64,
 ) {
   boosted = settings.boosted(boost)
-  bytes = frames.encode(uneven_frame(window, settings.channels, Int.wrap(seed)), boosted)
+  var original = uneven_frame(window, settings.channels, Int.wrap(seed))
+  coupling = panning.couple(edit original)
+  bytes = frames.encode(original, coupling, boosted)
   var frame = Frame.silent(FrameLayout { size: frame_size, window: :long }, settings.channels)
   decode(Reader(settings), bytes + [0xff, 0xff], u16(bytes.size), boost, seed, edit frame)
   expect frame == frames.decode(bytes, frame_size, boosted, seed)

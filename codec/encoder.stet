@@ -193,7 +193,7 @@ data Survey {
   hearings: Hearings,
   jobs: List<Job>,
   fixed_bits: Int,                 // The loop needs these even if none of its demands is met.
-  couplings: List<Coupling> = [],  // Only a full frame has one here.
+  couplings: List<Coupling> = [],  // Each frame has its own.
   demands: Demands = [],           // These leave out the frames near the join.
   near_demands: List<Demands> = [],
   near_frames: List<Frame> = [],
@@ -244,14 +244,12 @@ fn survey_part(input: Sound, windows: [Window], hearings: Hearings, job: Job) ->
   )
   steady.analyse_each(input, windows, job.first, job.end, (_, edit frame) => {
     if job.place is not none { part.near_frame = Box.of(frame) }
-    is_full = frame.layout.size == frame_size
-    coupling = if is_full { panning.choose_coupling(frame) } else { none }
-    if coupling is some(pans) { stereo.exchange(edit frame, pans) }
+    coupling = panning.couple(edit frame)
     part.couplings.push(coupling)
-    bits = if is_full {
+    bits = if frame.layout.size == frame_size {
       surveyor.survey(frame, coupling, edit part.demands)
     } else {
-      frames.survey(frame, input.sample_rate, edit part.odd_demands)
+      frames.survey(frame, coupling, input.sample_rate, edit part.odd_demands)
     }
 
     // Up to seven bits may pad a frame to a whole byte.
@@ -266,11 +264,12 @@ fn write(input: Sound, found: Survey, settings: Settings, boosts: Boosts, job: J
   boosted = settings.boosted(run.boost)
   var output = Writer(found.hearings, boosted.cutoff)
   found.each_frame(input, job, (index, edit frame) => {
-    if found.couplings[index] is some(pans) { stereo.exchange(edit frame, pans) }
+    coupling = found.couplings[index]
+    stereo.couple(edit frame, coupling)
     if frame.layout.size == frame_size {
-      output.encode(frame, found.couplings[index], edit run)
+      output.encode(frame, coupling, edit run)
     } else {
-      run.add(frames.encode(frame, boosted))
+      run.add(frames.encode(frame, coupling, boosted))
     }
   })
 

@@ -9,7 +9,6 @@ import ./bands { Bands, max_bands }
 import ./lapped { Frame }
 import ./layout { FrameLayout, FrameSize, Window, frame_size, max_blocks }
 import ./masking { Boost, Cutoff, Energy, Priority }
-import ./panning
 import ./pyramid { Width }
 import ./quantiser { CodedBand, Detail, Plan }
 import ./sound { Channels, SampleRate, max_channels }
@@ -39,16 +38,23 @@ pub fn Demand.plan(self, cutoff: Cutoff) -> Plan {
 
 type Energies = [Energy; max_bands]
 
-// Lists a frame's demands, and returns how many bits it needs even if none of them is met.
-pub fn survey(frame: Frame, sample_rate: SampleRate, edit demands: List<Demand>) -> Int {
+// Lists the demands of a frame whose channels are already coupled if they're to be. Returns how
+// many bits it needs even if none of them is met.
+pub fn survey(
+  frame: Frame,
+  coupling: Coupling,
+  sample_rate: SampleRate,
+  edit demands: List<Demand>,
+) -> Int {
   var writer = Writer.new()
-  write_with(frame, sample_rate, edit writer, (edit _, _, demand) => demands.push(demand))
+  write_with(frame, coupling, sample_rate, edit writer, (edit _, _, demand) => demands.push(demand))
   8 * writer.out.size + writer.pending
 }
 
-pub fn encode(frame: Frame, settings: Settings) -> List<u8> {
+// Returns a frame's bytes. Its channels are already coupled if they're to be.
+pub fn encode(frame: Frame, coupling: Coupling, settings: Settings) -> List<u8> {
   var output = Writer.new()
-  write_with(frame, settings.sample_rate, edit output, (edit writer, band, demand) => {
+  write_with(frame, coupling, settings.sample_rate, edit output, (edit writer, band, demand) => {
     plan = demand.plan(settings.cutoff)
     detail = quantiser.quantise(band, plan)
     writer.put(detail.fine, plan.fine_bits)
@@ -62,14 +68,12 @@ pub fn encode(frame: Frame, settings: Settings) -> List<u8> {
 
 // Writes everything but the bands' details, which it leaves to write_detail.
 fn write_with(
-  original: Frame,
+  frame: Frame,
+  coupling: Coupling,
   sample_rate: SampleRate,
   edit writer: Writer,
   write_detail: fn(edit Writer, [i32], Demand),
 ) {
-  var frame = copy original
-  coupling = panning.choose_coupling(frame)
-  if coupling is some(pans) { stereo.exchange(edit frame, pans) }
   write_mode(frame, coupling, edit writer)
 
   var by_channel: [Energies; max_channels] = [[0; max_bands]; max_channels]
@@ -179,11 +183,6 @@ inline fn read_detail(edit reader: Reader, width: Width, plan: Plan) -> Detail f
 // many, so the frames of the formats that had no pans mean what they always did.
 const pans_mark_size = max_low_width + 1
 
-pub fn has_pans(bytes: [u8], channels: Channels) -> Bool {
-  first = low_bits.peek_at(bytes, 0)
-  channels == 2 and first & 2 != 0 and (first >> 2).trailing_zeros() >= pans_mark_size
-}
-
 // Writes what comes before a frame's blocks.
 pub fn write_mode(frame: Frame, coupling: Coupling, edit writer: Writer) {
   writer.put(Int(frame.layout.window), 1)
@@ -205,11 +204,31 @@ pub fn write_mode(frame: Frame, coupling: Coupling, edit writer: Writer) {
 
 pub inline fn read_mode(edit reader: Reader, channels: Channels) -> (Window, Coupling)
     fails Malformed {
+  (window, sides) = read_up_to_pans(edit reader, channels)
+  match sides {
+    :apart => (window, none)
+    :centred => (window, stereo.centred)
+    :panned => (window, read_pans(edit reader))
+  }
+}
+
+// Whether a frame has a list of pans, even an empty one. One that ends too soon to say has none.
+pub fn has_pans(bytes: [u8], channels: Channels) -> Bool {
+  var reader = low_bits.reader(bytes)
+  (_, sides) = read_up_to_pans(edit reader, channels) catch _ { return false }
+  sides == :panned
+}
+
+// What a frame's first bits say of its channels.
+type Sides = apart | centred | panned
+
+inline fn read_up_to_pans(edit reader: Reader, channels: Channels) -> (Window, Sides)
+    fails Malformed {
   window = Window.all[read_bits(edit reader, 1)]
-  if channels == 1 or read_bits(edit reader, 1) == 0 { return (window, none) }
-  if reader.peek().trailing_zeros() < pans_mark_size { return (window, stereo.centred) }
+  if channels == 1 or read_bits(edit reader, 1) == 0 { return (window, :apart) }
+  if reader.peek().trailing_zeros() < pans_mark_size { return (window, :centred) }
   _ = read_bits(edit reader, pans_mark_size)
-  (window, read_pans(edit reader))
+  (window, :panned)
 }
 
 fn read_pans(edit reader: Reader) -> Pans fails Malformed {

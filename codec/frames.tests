@@ -1,4 +1,5 @@
 import random
+import ./panning
 
 const mono = Settings { sample_rate: 48_000, channels: 1, cutoff: masking.highest_cutoff }
 
@@ -17,7 +18,7 @@ test "a frame has the bits that were worked out by hand" {
   // A long window is 0. An energy of 2 is the change numbered 4, which is 001 and then 00.
   var frame = Frame.silent(FrameLayout { size: 1, window: :long }, 1)
   frame.values[0][0] = 2 << lapped.extra_bits
-  expect encode(frame, mono) == [0b00_100_0]
+  expect encode(frame, none, mono) == [0b00_100_0]
   expect decode([0b00_100_0], 1, mono, 0).values[0][0].abs() == 2 << lapped.extra_bits
 }
 
@@ -36,10 +37,10 @@ test "a frame reads back, at the size that its survey foretold" (
   settings: Settings,
   seed: Int,
 ) {
-  frame = noise_frame(shape, settings.channels, seed)
-  var demands = List<Demand>()
-  bits = survey(frame, settings.sample_rate, edit demands)
-  bytes = encode(frame, settings)
+  var frame = noise_frame(shape, settings.channels, seed), demands = List<Demand>()
+  coupling = panning.couple(edit frame)
+  bits = survey(frame, coupling, settings.sample_rate, edit demands)
+  bytes = encode(frame, coupling, settings)
   expect bytes.size
     == (bits + demands.sum(demand => demand.plan(settings.cutoff).bits())).ceil_div(8)
   expect parse(bytes, shape.size, settings) succeeds
@@ -50,7 +51,9 @@ test "with every bit that it can use, a frame's low bands come back closely" {
   shape = FrameLayout { size: each(1024, 777), window: each(Window.all) }
   settings = Settings { ..mono, channels: 2, cutoff: masking.lowest_cutoff }
   frame = noise_frame(shape, 2, 1)
-  result = decode(encode(frame, settings), shape.size, settings, 0)
+  var coupled = copy frame
+  coupling = panning.couple(edit coupled)
+  result = decode(encode(coupled, coupling, settings), shape.size, settings, 0)
   (start, _) = shape.block(shape.block_count() - 1)
   for channel in 0..2 {
     for at in start..start + 12 {
@@ -61,7 +64,7 @@ test "with every bit that it can use, a frame's low bands come back closely" {
 
 test "a frame that's cut short or has bytes left over is refused" {
   settings = Settings { ..mono, cutoff: 0 }
-  bytes = encode(noise_frame(FrameLayout { size: 1024, window: :long }, 1, 1), settings)
+  bytes = encode(noise_frame(FrameLayout { size: 1024, window: :long }, 1, 1), none, settings)
   for size in 0..bytes.size {
     expect parse(bytes[..size], 1024, settings) fails Malformed {}
   }

@@ -11,6 +11,7 @@ import ./frames { Settings }
 import ./lapped { Frame }
 import ./layout { Length, frame_size, frames_after_join, frames_near_join }
 import ./masking { Boost, max_boost }
+import ./panning
 import ./reader { Reader }
 import ./sound { Sound, max_channels }
 import ./steady { Stretch }
@@ -161,9 +162,11 @@ fn is_louder_at_join(input: Sound, channel: Int) -> Bool {
 }
 
 // Returns what a frame would be played from if it had every bit that it can use.
-fn coded_finely(frame: Frame, settings: Settings, seed: u64) -> Frame {
+fn coded_finely(original: Frame, settings: Settings, seed: u64) -> Frame {
   finest = Settings { ..settings, cutoff: masking.lowest_cutoff }
-  frames.decode(frames.encode(frame, finest), frame.layout.size, finest, seed) catch _ {
+  var frame = copy original
+  coupling = panning.couple(edit frame)
+  frames.decode(frames.encode(frame, coupling, finest), frame.layout.size, finest, seed) catch _ {
     panic("an encoded frame is well formed")
   }
 }

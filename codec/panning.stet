@@ -16,7 +16,15 @@ const most_changes = 6
 // A leak that's 30 dB below the quieter side isn't worth one.
 const faint_bits = 10
 
-pub fn choose_coupling(frame: Frame) -> Coupling {
+// Couples a frame's channels if that's worthwhile, and says how. A frame of any size goes through
+// this before it's surveyed or written.
+pub fn couple(edit frame: Frame) -> Coupling {
+  coupling = choose_coupling(frame)
+  stereo.couple(edit frame, coupling)
+  coupling
+}
+
+fn choose_coupling(frame: Frame) -> Coupling {
   if frame.channels == 1 or not stereo.is_worth_coupling(frame) { return none }
 
   var whole = Powers {}, by_band = [Balance {}; max_bands]

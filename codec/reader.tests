@@ -18,7 +18,7 @@ test "a full frame that's cut or has any bit flipped is judged as it is one band
   settings = Settings { ..no_details, channels: 1, cutoff: 100 }
   var frame = Frame.silent(FrameLayout { size: frame_size, window: each(Window.all) }, 1)
   for at in 0..40 { frame.values[0][at] = i32(at * at * at % 1000 * 50) }
-  var bytes = frames.encode(frame, settings)
+  var bytes = frames.encode(frame, none, settings)
   expect is_accepted(bytes, bytes.size, settings)
   for stored in 0..=bytes.size + 1 { expect_same_verdict(bytes + [0], stored, settings) }
   for bit in 0..8 * bytes.size {

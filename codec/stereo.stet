@@ -61,6 +61,11 @@ pub simd fn is_worth_coupling(frame: Frame) -> Bool {
 // Returns how many of 32 bits a coefficient doesn't need.
 inline fn spare(coefficient: i32) -> i32 { i32((coefficient.abs() >> extra_bits).leading_zeros()) }
 
+// Couples a frame of left and right in a way that has already been chosen.
+pub inline fn couple(edit frame: Frame, coupling: Coupling) {
+  if coupling is some(pans) { exchange(edit frame, pans) }
+}
+
 // Turns left and right into their weighted sum and difference, or back again. It keeps their total
 // energy.
 pub simd fn exchange(edit frame: Frame, pans: Pans) {
