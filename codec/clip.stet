@@ -2,6 +2,7 @@
 
 import crc
 import ./decoder
+import ./formats { Format, Needs, format_of }
 import ./frames { Settings }
 import ./lapped { Frame }
 import ./layout { FrameLayout, Length }
@@ -9,32 +10,6 @@ import ./masking { Boost, Cutoff }
 import ./reader { Reader }
 import ./sound { Channels, SampleRate }
 import ./stereo { Trims }
-
-// The second format lets a frame have a boost, and the third adds pans and trims. A file is
-// written in the earliest that can hold it. A named file holds a name, and then the whole of a file
-// in one of those. The inner file keeps its own checksum, which seeds its noise, so a name can't
-// change the sound.
-//
-// The checksum doesn't cover the magic. So each format stores it under its own mask, and a file
-// whose magic has changed to another one is still refused.
-table Format | magic: Str | checksum_mask: u32 {
-  first      | "AMB1"     | 0
-  second     | "AMB2"     | 0xffff_ffff
-  third      | "AMB3"     | 0x3333_3333
-  named      | "AMBN"     | 0x5555_5555
-}
-
-const version_at = 3
-
-// This is only a guess until the seal has been checked.
-fn format_of(bytes: [u8]) -> Format {
-  match bytes.get(version_at) {
-    some('2') => :second
-    some('3') => :third
-    some('N') => :named
-    else => :first
-  }
-}
 
 // Where the header's fields are. The checksum covers everything from size_at on.
 const checksum_at = 4
@@ -45,7 +20,7 @@ const cutoff_at = 24
 const channels_at = 26
 const header_size = 27
 
-// The third format is always stereo, and has the two trims in place of the number of channels.
+// A format that has trims keeps both in one byte, in place of the number of channels.
 const trims_at = channels_at
 const trim_count = 16
 
@@ -126,34 +101,31 @@ pub fn pack(length: Length, settings: Settings, runs: [Run]) -> List<u8> {
   claim is_sealed(result) and not is_named(result)
   claim result.size == overhead(length) + runs.sum(run => run.bytes.size)
 
-  var file = List<u8>(), frame = 0, has_pans = false
+  var file = List<u8>(), frame = 0
+  var needs = Needs {
+    boosts: runs.any(run => run.boost > 0),
+    trims: settings.channels == 2 and settings.trims != stereo.untrimmed,
+  }
+
   file.reserve_exact(packed_size(length, runs))
   file.grow_to(overhead(length), 0)
   for run in runs {
     var start = file.size
     file.extend(run.bytes)
     for size in run.sizes {
-      has_pans = has_pans or frames.has_pans(file[start..start + size], settings.channels)
+      needs.pans = needs.pans or frames.has_pans(file[start..start + size], settings.channels)
       if frame % group_frames == 0 { file.store_le64(group_at(frame), u64(start)) }
       file.store_le16(entry_at(frame), size | (u16(run.boost) << size_bits))
       (frame, start) = (frame + 1, start + size)
     }
   }
 
-  format: Format = if settings.channels == 2 and (has_pans or settings.trims != stereo.untrimmed) {
-    :third
-  } else if runs.any(run => run.boost > 0) {
-    :second
-  } else {
-    :first
-  }
-
-  write_header(edit file, format, length, settings)
+  write_header(edit file, formats.earliest_for(needs), length, settings)
   file
 }
 
 fn write_header(edit file: [u8], format: Format, length: Length, settings: Settings) {
-  require file.size >= header_size, format != :third or settings.channels == 2
+  require file.size >= header_size, not format.has_trims or settings.channels == 2
 
   claim describes(file, length, settings.sample_rate, settings.channels)
   claim has_cutoff(file, settings.cutoff)
@@ -162,7 +134,7 @@ fn write_header(edit file: [u8], format: Format, length: Length, settings: Setti
   file.store_le32(length_at, u32(length))
   file.store_le32(sample_rate_at, u32(settings.sample_rate))
   file.store_le16(cutoff_at, u16.wrap(settings.cutoff))
-  if format == :third {
+  if format.has_trims {
     (left, right) = (settings.trims[0] - stereo.min_trim, settings.trims[1] - stereo.min_trim)
     file[trims_at] = u8(left + trim_count * right)
   } else {
@@ -181,7 +153,7 @@ fn seal(edit file: [u8], format: Format) {
 
   file[..checksum_at].copy_from(format.magic)
   file.store_le64(size_at, u64(file.size))
-  file.store_le32(checksum_at, crc.crc32(0, file[size_at..]) ^ format.checksum_mask)
+  file.store_le32(checksum_at, crc.crc32(0, file[size_at..]) ^ format.mask)
 }
 
 // Whether a file's header says this of its loop.
@@ -195,13 +167,13 @@ pub spec fn describes(bytes: [u8], length: Int, sample_rate: Int, channels: Int)
 fn channels_of(bytes: [u8]) -> Int {
   require bytes.size >= header_size
 
-  if format_of(bytes) == :third { 2 } else { bytes[channels_at] }
+  if format_of(bytes).has_trims { 2 } else { bytes[channels_at] }
 }
 
 fn trims_of(bytes: [u8]) -> Trims {
   require bytes.size >= header_size
 
-  if format_of(bytes) != :third { return stereo.untrimmed }
+  if not format_of(bytes).has_trims { return stereo.untrimmed }
   stored = Int(bytes[trims_at])
   [stereo.min_trim + stored % trim_count, stereo.min_trim + stored / trim_count]
 }
@@ -372,8 +344,7 @@ pub spec fn is_sealed(bytes: [u8]) -> Bool {
   bytes.size >= header_size
     and bytes[..checksum_at] == format_of(bytes).magic.bytes
     and bytes.load_le64(size_at) == bytes.size
-    and bytes.load_le32(checksum_at)
-      == crc.crc32_of(0, bytes[size_at..]) ^ format_of(bytes).checksum_mask
+    and bytes.load_le32(checksum_at) == crc.crc32_of(0, bytes[size_at..]) ^ format_of(bytes).mask
 }
 
 pub proof fn a_cut_breaks_the_seal(bytes: [u8], size: Int) {
@@ -409,7 +380,7 @@ fn check_seal(bytes: [u8]) fails Damaged {
   if not format.magic.starts_with(bytes.first_items(checksum_at)) { fail :wrong_format }
   if bytes.size < header_size or u64(bytes.size) < bytes.load_le64(size_at) { fail :truncated }
   if u64(bytes.size) > bytes.load_le64(size_at) { fail :trailing_bytes }
-  if bytes.load_le32(checksum_at) != crc.crc32(0, bytes[size_at..]) ^ format.checksum_mask {
+  if bytes.load_le32(checksum_at) != crc.crc32(0, bytes[size_at..]) ^ format.mask {
     fail :bad_checksum
   }
 }
@@ -421,6 +392,7 @@ fn check_frames(bytes: [u8], length: Length, reader: Reader) fails Damaged {
     every frame in 0..layout.frame_count(length) { is_playable(bytes, length, reader, frame) }
   }
 
+  format = format_of(bytes)
   var start = overhead(length)
   for frame in 0..layout.frame_count(length) {
     invariant frame == 0 or start == start_of(bytes, frame - 1) + stored_size(bytes, frame - 1)
@@ -430,11 +402,8 @@ fn check_frames(bytes: [u8], length: Length, reader: Reader) fails Damaged {
     end = start + stored_size(bytes, frame)
     if not is_in_place or end > bytes.size { fail :bad_frame(frame) }
     (size, boost) = (layout.size_of_frame(length, frame), boost_of(bytes, frame))
-    if boost > 0 and format_of(bytes) == :first { fail :bad_frame(frame) }
-    if format_of(bytes) != :third and frames.has_pans(bytes[start..], reader.settings.channels) {
-      fail :bad_frame(frame)
-    }
-
+    pans = frames.has_pans(bytes[start..], reader.settings.channels)
+    if not format.allows(Needs { boosts: boost > 0, pans }) { fail :bad_frame(frame) }
     if not reader.accepts(bytes[start..], stored_size(bytes, frame), size, boost) {
       fail :bad_frame(frame)
     }
