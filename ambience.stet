@@ -4,9 +4,12 @@ pub module
 
 import ./codec/attacks
 import ./codec/clip
+import ./codec/damage
 import ./codec/encoder
 import ./codec/layout
+import ./codec/naming
 import ./codec/player
+import ./codec/seals
 import ./codec/sound
 import ./codec/steady
 import ./mixer/fade
@@ -20,8 +23,8 @@ pub type SampleRate = sound.SampleRate
 pub type BitRate = encoder.BitRate
 pub type BitRateTooLow = encoder.BitRateTooLow
 pub type Clip = clip.Clip
-pub type Damaged = clip.Damaged
-pub type NameTooLong = clip.NameTooLong
+pub type Damaged = damage.Damaged
+pub type NameTooLong = naming.NameTooLong
 pub type Player = player.Player
 pub type Mixer = mixer.Mixer
 pub type MixerRate = filter.Rate
@@ -37,7 +40,7 @@ pub const full: Level = fade.full
 // channel.
 pub fn encode(input: Sound, bit_rate: BitRate = 32) -> List<u8> fails BitRateTooLow {
   // The file is never taken for a cut or damaged one. That its frames are accepted is only tested.
-  claim if succeeds { clip.is_sealed(result) }
+  claim if succeeds { seals.is_sealed(result) }
   claim if succeeds and Clip.open(result) returns opened {
     opened.length * opened.channels() == input.samples.size
       and opened.channels() == input.channels
@@ -58,7 +61,7 @@ pub fn encode(input: Sound, bit_rate: BitRate = 32) -> List<u8> fails BitRateToo
 // Returns a copy of a file that has this name, in place of any that it had. The empty name takes a
 // name off. A file that wouldn't open is refused for that, whatever the name.
 pub fn with_name(file: [u8], name: Str) -> List<u8> fails Damaged | NameTooLong {
-  claim if Clip.open(file) fails damage { fails Damaged(refusal) and refusal == damage }
+  claim if Clip.open(file) fails reason { fails Damaged(refusal) and refusal == reason }
   claim if Clip.open(file) succeeds {
     if name.size > 255 { fails NameTooLong(long) and long.size == name.size } else { succeeds }
   }

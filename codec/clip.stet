@@ -1,34 +1,27 @@
 // The file that holds a loop's frames. FORMAT.md describes it.
 
-import crc
+import ./damage { Damaged }
 import ./decoder
-import ./formats { Format, Needs, format_of }
+import ./formats { Format, Needs, format_of, header_size }
 import ./frames { Settings }
 import ./lapped { Frame }
 import ./layout { FrameLayout, Length }
 import ./masking { Boost, Cutoff }
+import ./naming { NameTooLong, is_named, is_whole, name_of, split_name, without_name }
 import ./reader { Reader }
+import ./seals { check_seal, checksum_at, is_sealed, seal }
 import ./sound { Channels, SampleRate }
 import ./stereo { Trims }
 
-// Where the header's fields are. The checksum covers everything from size_at on.
-const checksum_at = 4
-const size_at = 8
+// Where the header's fields are, after the seal.
 const length_at = 16
 const sample_rate_at = 20
 const cutoff_at = 24
 const channels_at = 26
-const header_size = 27
 
 // A format that has trims keeps both in one byte, in place of the number of channels.
 const trims_at = channels_at
 const trim_count = 16
-
-// A named file has these after its size.
-const name_size_at = 16
-const name_at = 17
-
-const max_name_size = 255
 
 // The index has an offset for each group of frames, and an entry for each frame, which has its size
 // in the low bits and its boost above them.
@@ -43,36 +36,6 @@ const max_frames = layout.frame_count(0xffff_ffff)
 const max_size = 1 << 48
 
 type FrameNumber = Int where 0 <= it < max_frames
-
-pub type Damaged =
-  | wrong_format
-  | truncated
-  | trailing_bytes
-  | bad_checksum
-  | bad_header
-  | bad_frame(Int)
-
-Damaged is Shown {
-  fn text(self) -> Text {
-    match self {
-      :wrong_format => "this isn't an ambience file"
-      :truncated => "the file is incomplete"
-      :trailing_bytes => "there's more data after the end of the file"
-      :bad_checksum => "the file doesn't match its checksum"
-      :bad_header => "the file's header is impossible"
-      :bad_frame(frame) => "frame {frame} of the file is impossible"
-    }
-  }
-}
-
-// The size is in bytes of UTF-8.
-pub data NameTooLong { size: Int }
-
-NameTooLong is Shown {
-  fn text(self) -> Text {
-    "the name has {@size} bytes, and the most is {max_name_size}"
-  }
-}
 
 // Returns the size of a file's header and index.
 pub fn overhead(length: Length) -> Int {
@@ -142,18 +105,6 @@ fn write_header(edit file: [u8], format: Format, length: Length, settings: Setti
   }
 
   seal(edit file, format)
-}
-
-// Writes the magic, the checksum and the size, once the rest of a file is in place.
-fn seal(edit file: [u8], format: Format) {
-  require file.size >= header_size
-
-  claim is_sealed(file) and format_of(file) == format
-  claim file[size_at + 8..] == (old file)[size_at + 8..]
-
-  file[..checksum_at].copy_from(format.magic)
-  file.store_le64(size_at, u64(file.size))
-  file.store_le32(checksum_at, crc.crc32(0, file[size_at..]) ^ format.mask)
 }
 
 // Whether a file's header says this of its loop.
@@ -258,48 +209,6 @@ pub fn Clip.open(bytes: [u8]) -> Clip fails Damaged {
   Clip { ..open_unnamed(unnamed), name }
 }
 
-pub spec fn is_named(bytes: [u8]) -> Bool { format_of(bytes) == :named }
-
-spec fn name_of(bytes: [u8]) -> [u8] {
-  if is_named(bytes) { bytes[name_at..name_at + Int(bytes[name_size_at])] } else { [] }
-}
-
-// Whether a file is sealed, and any name that it has is text that's followed by an unnamed file.
-spec fn is_whole(bytes: [u8]) -> Bool {
-  is_sealed(bytes)
-    and if is_named(bytes) {
-      0 < bytes[name_size_at] <= bytes.size - name_at
-        and is_utf8(name_of(bytes))
-        and is_sealed(without_name(bytes))
-        and not is_named(without_name(bytes))
-    }
-}
-
-spec fn without_name(bytes: [u8]) -> [u8] {
-  if is_named(bytes) { bytes[name_at + Int(bytes[name_size_at])..] } else { bytes }
-}
-
-// Returns a sealed file's name, and the file that it would be without one.
-fn split_name(bytes: [u8]) -> (Str, [u8]) fails Damaged {
-  proved require is_sealed(bytes)
-
-  claim if is_whole(bytes) { succeeds } else { fails :bad_header }
-  claim if succeeds {
-    result.0.bytes == name_of(bytes) and result.1 == without_name(bytes)
-  }
-
-  if format_of(bytes) != :named { return ("", bytes) }
-  end = name_at + Int(bytes[name_size_at])
-  if end == name_at or end > bytes.size { fail :bad_header }
-  name = bytes[name_at..end].utf8() else fail :bad_header
-
-  // The outer seal has held, so a file that's wrong inside wasn't just cut or damaged.
-  unnamed = bytes[end..]
-  check_seal(unnamed) catch _ { fail :bad_header }
-  if format_of(unnamed) == :named { fail :bad_header }
-  (name, unnamed)
-}
-
 fn open_unnamed(bytes: [u8]) -> Clip fails Damaged {
   require bytes.size >= header_size
 
@@ -321,68 +230,7 @@ fn open_unnamed(bytes: [u8]) -> Clip fails Damaged {
 pub fn named_file(clip: Clip, name: Str) -> List<u8> fails NameTooLong {
   proved require is_sealed(clip.bytes) and not is_named(clip.bytes)
 
-  claim if name.size > 255 { fails long and long.size == name.size } else { succeeds }
-  claim if succeeds {
-    is_whole(result) and name_of(result) == name.bytes and without_name(result) == clip.bytes
-  }
-
-  if name.size > max_name_size { fail NameTooLong { size: name.size } }
-  if name.is_empty() { return copy clip.bytes }
-
-  var file = List<u8>()
-  file.reserve_exact(name_at + name.size + clip.bytes.size)
-  file.grow_to(name_size_at, 0)
-  file.push(u8(name.size))
-  file.extend(name)
-  file.extend(clip.bytes)
-  seal(edit file, :named)
-  file
-}
-
-// Whether a file has the size and the checksum that it was written with.
-pub spec fn is_sealed(bytes: [u8]) -> Bool {
-  bytes.size >= header_size
-    and bytes[..checksum_at] == format_of(bytes).magic.bytes
-    and bytes.load_le64(size_at) == bytes.size
-    and bytes.load_le32(checksum_at) == crc.crc32_of(0, bytes[size_at..]) ^ format_of(bytes).mask
-}
-
-pub proof fn a_cut_breaks_the_seal(bytes: [u8], size: Int) {
-  require is_sealed(bytes), 0 <= size < bytes.size
-
-  claim not is_sealed(bytes[..size])
-}
-
-pub proof fn a_changed_byte_breaks_the_seal(bytes: [u8], at: Int, byte: u8) {
-  require is_sealed(bytes), 0 <= at < bytes.size, byte != bytes[at]
-
-  claim not is_sealed(bytes.with_item_at(at, byte))
-
-  spec changed = bytes.with_item_at(at, byte)
-  if at >= size_at {
-    prove changed.load_le32(checksum_at) == bytes.load_le32(checksum_at)
-    crc.crc32_shows_change(0, bytes[size_at..], at - size_at, byte)
-  } else {
-    prove changed[size_at..] == bytes[size_at..]
-    if at < checksum_at {
-      prove changed.load_le32(checksum_at) == bytes.load_le32(checksum_at)
-    } else {
-      prove format_of(changed) == format_of(bytes)
-      prove changed.load_le32(checksum_at) != bytes.load_le32(checksum_at)
-    }
-  }
-}
-
-fn check_seal(bytes: [u8]) fails Damaged {
-  claim succeeds == is_sealed(bytes)
-
-  format = format_of(bytes)
-  if not format.magic.starts_with(bytes.first_items(checksum_at)) { fail :wrong_format }
-  if bytes.size < header_size or u64(bytes.size) < bytes.load_le64(size_at) { fail :truncated }
-  if u64(bytes.size) > bytes.load_le64(size_at) { fail :trailing_bytes }
-  if bytes.load_le32(checksum_at) != crc.crc32(0, bytes[size_at..]) ^ format.mask {
-    fail :bad_checksum
-  }
+  naming.add_name(clip.bytes, name)
 }
 
 fn check_frames(bytes: [u8], length: Length, reader: Reader) fails Damaged {

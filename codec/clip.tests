@@ -1,6 +1,8 @@
+import crc
 import ./bands { Bands }
 import ./layout { FrameLayout }
 import ./panning
+import ./seals { size_at }
 import ../tests/helpers/checksums
 
 const settings = Settings { sample_rate: 44_100, channels: 1, cutoff: -300 }

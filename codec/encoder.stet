@@ -16,8 +16,10 @@ import ./join { Boosts, Judge, Verdict }
 import ./lapped { Frame }
 import ./layout { Window, frame_size }
 import ./masking { Cutoff }
+import ./naming { is_named }
 import ./panning
 import ./reader { Reader }
+import ./seals { is_sealed }
 import ./slots { Hearings }
 import ./sound { Sound }
 import ./steady
@@ -40,7 +42,7 @@ BitRateTooLow is Shown {
 
 pub fn encode(input: Sound, bit_rate: BitRate) -> List<u8> fails BitRateTooLow {
   claim if succeeds {
-    clip.is_sealed(result) and not clip.is_named(result) and fits(result.size, input, bit_rate)
+    is_sealed(result) and not is_named(result) and fits(result.size, input, bit_rate)
   }
 
   claim if fails too_low { too_low.needed > bit_rate }
@@ -121,7 +123,7 @@ fn Draft.settings(self, input: Sound) -> Settings {
 }
 
 fn Draft.pack(self, input: Sound) -> List<u8> {
-  claim clip.is_sealed(result) and not clip.is_named(result)
+  claim is_sealed(result) and not is_named(result)
   claim clip.describes(result, input.length(), input.sample_rate, input.channels)
 
   clip.pack(input.length(), @settings(input), @runs)

@@ -28,6 +28,9 @@ pub fn earliest_for(needs: Needs) -> Format {
   Format.all.first_where(format => format.allows(needs)) else panic("some format allows it all")
 }
 
+// No file is shorter than a header, since even a named one has a header inside it.
+pub const header_size = 27
+
 const version_at = 3
 
 // This is only a guess until the seal has been checked.

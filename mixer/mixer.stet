@@ -1,12 +1,12 @@
 // Mixes several loops into one stereo output.
 
-import ../codec/clip { Clip }
-import ../codec/fixed
-import ../codec/sound { SampleRate }
 import ./converter { max_count }
 import ./fade { Fade, FadeLength, Level, full, level_bits }
 import ./filter { Rate, max_rate, min_rate }
 import ./layer { Course, Layer, Time }
+import ../codec/clip { Clip }
+import ../codec/fixed
+import ../codec/sound { SampleRate }
 
 pub const max_layers = 16
 
