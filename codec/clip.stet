@@ -1,139 +1,17 @@
-// The file that holds a loop's frames. FORMAT.md describes it.
+// Opens a file, and finds the coefficients of its frames. FORMAT.md describes the bytes.
 
 import ./damage { Damaged }
 import ./decoder
-import ./formats { Format, Needs, format_of, header_size }
-import ./frames { Settings }
+import ./formats { Needs, format_of, header_size }
+import ./frames
+import ./header { describes, has_cutoff }
+import ./index { FrameNumber, boost_of, entry_at, overhead, start_of, stored_size }
 import ./lapped { Frame }
 import ./layout { FrameLayout, Length }
-import ./masking { Boost, Cutoff }
 import ./naming { NameTooLong, is_named, is_whole, name_of, split_name, without_name }
 import ./reader { Reader }
-import ./seals { check_seal, checksum_at, is_sealed, seal }
+import ./seals { check_seal, checksum_at, is_sealed }
 import ./sound { Channels, SampleRate }
-import ./stereo { Trims }
-
-// Where the header's fields are, after the seal.
-const length_at = 16
-const sample_rate_at = 20
-const cutoff_at = 24
-const channels_at = 26
-
-// A format that has trims keeps both in one byte, in place of the number of channels.
-const trims_at = channels_at
-const trim_count = 16
-
-// The index has an offset for each group of frames, and an entry for each frame, which has its size
-// in the low bits and its boost above them.
-const group_frames = 32
-const group_size = 8 + 2 * group_frames
-const size_bits = 12
-
-type StoredSize = u16 where it < 1 << size_bits
-
-// No loop has more frames than this, and no list has more bytes.
-const max_frames = layout.frame_count(0xffff_ffff)
-const max_size = 1 << 48
-
-type FrameNumber = Int where 0 <= it < max_frames
-
-// Returns the size of a file's header and index.
-pub fn overhead(length: Length) -> Int {
-  count = layout.frame_count(length)
-  header_size + 8 * count.ceil_div(group_frames) + 2 * count
-}
-
-// Some encoded frames that have the same boost, end to end.
-pub data Run { boost: Boost = 0, bytes: List<u8> = [], sizes: List<StoredSize> = [] }
-
-pub fn Run.add(edit self, frame: [u8]) {
-  @bytes.extend(frame)
-  @sizes.push(u16(frame.size))
-}
-
-pub fn packed_size(length: Length, runs: [Run]) -> Int {
-  overhead(length) + runs.sum(run => run.bytes.size)
-}
-
-// Returns the file that holds some runs of frames.
-pub fn pack(length: Length, settings: Settings, runs: [Run]) -> List<u8> {
-  require runs.sum(run => run.sizes.size) == layout.frame_count(length)
-
-  claim describes(result, length, settings.sample_rate, settings.channels)
-  claim has_cutoff(result, settings.cutoff)
-  claim is_sealed(result) and not is_named(result)
-  claim result.size == overhead(length) + runs.sum(run => run.bytes.size)
-
-  var file = List<u8>(), frame = 0
-  var needs = Needs {
-    boosts: runs.any(run => run.boost > 0),
-    trims: settings.channels == 2 and settings.trims != stereo.untrimmed,
-  }
-
-  file.reserve_exact(packed_size(length, runs))
-  file.grow_to(overhead(length), 0)
-  for run in runs {
-    var start = file.size
-    file.extend(run.bytes)
-    for size in run.sizes {
-      needs.pans = needs.pans or frames.has_pans(file[start..start + size], settings.channels)
-      if frame % group_frames == 0 { file.store_le64(group_at(frame), u64(start)) }
-      file.store_le16(entry_at(frame), size | (u16(run.boost) << size_bits))
-      (frame, start) = (frame + 1, start + size)
-    }
-  }
-
-  write_header(edit file, formats.earliest_for(needs), length, settings)
-  file
-}
-
-fn write_header(edit file: [u8], format: Format, length: Length, settings: Settings) {
-  require file.size >= header_size, not format.has_trims or settings.channels == 2
-
-  claim describes(file, length, settings.sample_rate, settings.channels)
-  claim has_cutoff(file, settings.cutoff)
-  claim is_sealed(file) and format_of(file) == format
-
-  file.store_le32(length_at, u32(length))
-  file.store_le32(sample_rate_at, u32(settings.sample_rate))
-  file.store_le16(cutoff_at, u16.wrap(settings.cutoff))
-  if format.has_trims {
-    (left, right) = (settings.trims[0] - stereo.min_trim, settings.trims[1] - stereo.min_trim)
-    file[trims_at] = u8(left + trim_count * right)
-  } else {
-    file[channels_at] = u8(settings.channels)
-  }
-
-  seal(edit file, format)
-}
-
-// Whether a file's header says this of its loop.
-pub spec fn describes(bytes: [u8], length: Int, sample_rate: Int, channels: Int) -> Bool {
-  bytes.size >= header_size
-    and bytes.load_le32(length_at) == length
-    and bytes.load_le32(sample_rate_at) == sample_rate
-    and channels_of(bytes) == channels
-}
-
-fn channels_of(bytes: [u8]) -> Int {
-  require bytes.size >= header_size
-
-  if format_of(bytes).has_trims { 2 } else { bytes[channels_at] }
-}
-
-fn trims_of(bytes: [u8]) -> Trims {
-  require bytes.size >= header_size
-
-  if not format_of(bytes).has_trims { return stereo.untrimmed }
-  stored = Int(bytes[trims_at])
-  [stereo.min_trim + stored % trim_count, stereo.min_trim + stored / trim_count]
-}
-
-spec fn has_cutoff(bytes: [u8], cutoff: Int) -> Bool {
-  bytes.size >= header_size and i16.wrap(bytes.load_le16(cutoff_at)) == cutoff
-}
-
-fn group_at(frame: FrameNumber) -> Int { header_size + frame / group_frames * group_size }
 
 // A compressed loop that has been checked from end to end. It borrows the file's bytes.
 pub type Clip {
@@ -147,22 +25,9 @@ pub type Clip {
     is_playable(@bytes, @length, @reader, frame)
   }
 
-// Where the index says that a frame starts.
-spec fn start_of(bytes: [u8], frame: Int) -> Int {
-  require bytes.size <= max_size, 0 <= frame < max_frames, entry_at(frame) + 2 <= bytes.size
-
-  claim result >= 0
-
-  if frame % group_frames == 0 {
-    bytes.load_le64(group_at(frame))
-  } else {
-    start_of(bytes, frame - 1) + stored_size(bytes, frame - 1)
-  }
-}
-
 // Whether the index leads to a frame that's inside the file, and well formed.
 spec fn is_playable(bytes: [u8], length: Length, reader: Reader, frame: Int) -> Bool {
-  bytes.size <= max_size
+  bytes.size <= index.max_size
     and 0 <= frame < layout.frame_count(length)
     and entry_at(frame) + 2 <= bytes.size
     and start_of(bytes, frame) + stored_size(bytes, frame) <= bytes.size
@@ -212,25 +77,11 @@ pub fn Clip.open(bytes: [u8]) -> Clip fails Damaged {
 fn open_unnamed(bytes: [u8]) -> Clip fails Damaged {
   require bytes.size >= header_size
 
-  length = Length.of(Int(bytes.load_le32(length_at))) else fail :bad_header
-  settings = Settings {
-    sample_rate: SampleRate.of(Int(bytes.load_le32(sample_rate_at))) else fail :bad_header,
-    channels: Channels.of(channels_of(bytes)) else fail :bad_header,
-    cutoff: Cutoff.of(Int(i16.wrap(bytes.load_le16(cutoff_at)))) else fail :bad_header,
-    trims: trims_of(bytes),
-  }
-
+  (length, settings) = header.read(bytes)
   if overhead(length) > bytes.size { fail :bad_header }
   reader = Reader(settings)
   check_frames(bytes, length, reader)
   Clip { name: "", bytes, length, reader }
-}
-
-// Returns the clip's file with this name in place of any that it had.
-pub fn named_file(clip: Clip, name: Str) -> List<u8> fails NameTooLong {
-  proved require is_sealed(clip.bytes) and not is_named(clip.bytes)
-
-  naming.add_name(clip.bytes, name)
 }
 
 fn check_frames(bytes: [u8], length: Length, reader: Reader) fails Damaged {
@@ -246,9 +97,8 @@ fn check_frames(bytes: [u8], length: Length, reader: Reader) fails Damaged {
     invariant frame == 0 or start == start_of(bytes, frame - 1) + stored_size(bytes, frame - 1)
     invariant every earlier in 0..frame { is_playable(bytes, length, reader, earlier) }
 
-    is_in_place = frame % group_frames != 0 or bytes.load_le64(group_at(frame)) == u64(start)
     end = start + stored_size(bytes, frame)
-    if not is_in_place or end > bytes.size { fail :bad_frame(frame) }
+    if not index.is_in_place(bytes, frame, start) or end > bytes.size { fail :bad_frame(frame) }
     (size, boost) = (layout.size_of_frame(length, frame), boost_of(bytes, frame))
     pans = frames.has_pans(bytes[start..], reader.settings.channels)
     if not format.allows(Needs { boosts: boost > 0, pans }) { fail :bad_frame(frame) }
@@ -262,34 +112,11 @@ fn check_frames(bytes: [u8], length: Length, reader: Reader) fails Damaged {
   if start < bytes.size { fail :trailing_bytes }
 }
 
-fn entry_at(frame: FrameNumber) -> Int { group_at(frame) + 8 + 2 * (frame % group_frames) }
+// Returns the clip's file with this name in place of any that it had.
+pub fn named_file(clip: Clip, name: Str) -> List<u8> fails NameTooLong {
+  proved require is_sealed(clip.bytes) and not is_named(clip.bytes)
 
-fn stored_size(bytes: [u8], frame: FrameNumber) -> u16 {
-  require entry_at(frame) + 2 <= bytes.size
-
-  bytes.load_le16(entry_at(frame)) % (1 << size_bits)
-}
-
-fn boost_of(bytes: [u8], frame: FrameNumber) -> Boost {
-  require entry_at(frame) + 2 <= bytes.size
-
-  bytes.load_le16(entry_at(frame)) >> size_bits
-}
-
-fn find_start(bytes: [u8], frame: Int) -> Int {
-  require 0 <= frame < max_frames, entry_at(frame) + 2 <= bytes.size
-
-  claim result == start_of(bytes, frame)
-
-  var start = Int(bytes.load_le64(group_at(frame)))
-  entries = bytes[group_at(frame) + 8..entry_at(frame)]
-  for at in 0..entries.size / 2 {
-    invariant start == start_of(bytes, frame - frame % group_frames + at)
-
-    start += entries.load_le16(2 * at) % (1 << size_bits)
-  }
-
-  start
+  naming.add_name(clip.bytes, name)
 }
 
 pub fn coefficients(clip: Clip, frame: Int) -> Frame {
@@ -328,7 +155,7 @@ fn decode_frame(clip: Clip, frame: Int, edit out: Frame) fails frames.Malformed 
 
 inline fn decode_stored(bytes: [u8], reader: Reader, frame: FrameNumber, edit out: Frame)
     fails frames.Malformed {
-  start = find_start(bytes, frame)
+  start = index.find_start(bytes, frame)
   (stored, boost) = (stored_size(bytes, frame), boost_of(bytes, frame))
   decoder.decode(reader, bytes[start..], stored, boost, seed_of(bytes, frame), edit out)
 }

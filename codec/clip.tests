@@ -1,6 +1,10 @@
 import crc
 import ./bands { Bands }
+import ./frames { Settings }
+import ./header { channels_at, cutoff_at, length_at, sample_rate_at, trims_at }
 import ./layout { FrameLayout }
+import ./masking { Boost }
+import ./packing { Run, pack }
 import ./panning
 import ./seals { size_at }
 import ../tests/helpers/checksums

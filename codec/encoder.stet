@@ -10,13 +10,15 @@
 
 import parallel
 import ./attacks
-import ./clip { Run }
 import ./frames { Demand, Settings }
+import ./header { describes }
+import ./index { overhead }
 import ./join { Boosts, Judge, Verdict }
 import ./lapped { Frame }
 import ./layout { Window, frame_size }
 import ./masking { Cutoff }
 import ./naming { is_named }
+import ./packing { Run }
 import ./panning
 import ./reader { Reader }
 import ./seals { is_sealed }
@@ -47,7 +49,7 @@ pub fn encode(input: Sound, bit_rate: BitRate) -> List<u8> fails BitRateTooLow {
 
   claim if fails too_low { too_low.needed > bit_rate }
   claim if succeeds {
-    clip.describes(result, input.samples.size / input.channels, input.sample_rate, input.channels)
+    describes(result, input.samples.size / input.channels, input.sample_rate, input.channels)
   }
 
   found = survey(input)
@@ -124,9 +126,9 @@ fn Draft.settings(self, input: Sound) -> Settings {
 
 fn Draft.pack(self, input: Sound) -> List<u8> {
   claim is_sealed(result) and not is_named(result)
-  claim clip.describes(result, input.length(), input.sample_rate, input.channels)
+  claim describes(result, input.length(), input.sample_rate, input.channels)
 
-  clip.pack(input.length(), @settings(input), @runs)
+  packing.pack(input.length(), @settings(input), @runs)
 }
 
 // Writes a draft at the lowest cutoff that fits in `allowed` bytes.
@@ -149,7 +151,7 @@ fn Draft.with_boosts(self, input: Sound, found: Survey, allowed: Int, boosts: Bo
     }
   }
 
-  if clip.packed_size(input.length(), draft.runs) > allowed {
+  if packing.packed_size(input.length(), draft.runs) > allowed {
     return write_all(input, found, allowed, boosts)
   }
 
@@ -206,7 +208,7 @@ fn survey(input: Sound) -> Survey {
     windows: attacks.choose_windows(input),
     hearings: Hearings(input.sample_rate),
     jobs: jobs_for(layout.frame_count(input.length())),
-    fixed_bits: 8 * clip.overhead(input.length()),
+    fixed_bits: 8 * overhead(input.length()),
   }
 
   parts = parallel.map(result.jobs, job => survey_part(input, result.windows, result.hearings, job))

@@ -5,12 +5,12 @@ import cpu/simd
 import cpu/simd512
 import cursor/low_bits
 import ./bands
-import ./clip { Run }
 import ./fixed { log_steps }
 import ./frames { Demand }
 import ./lapped { Frame }
 import ./layout { Window, frame_size, max_blocks }
 import ./masking { Cutoff, PaddedEnergies, PerBand, lowest_cutoff, padded_bands }
+import ./packing { Run }
 import ./pulse_search { PulseSearch }
 import ./pyramid { max_width }
 import ./quantiser { FineBits, NoiseBits, all_noise }

@@ -6,10 +6,11 @@ import random { Rng }
 import cursor/low_bits { Writer }
 import ./plain/clip as plain_clip
 import ../codec/bands { Bands, max_bands }
-import ../codec/clip { Run }
+import ../codec/clip
 import ../codec/frames { Demand, Settings }
 import ../codec/layout { FrameLayout, Window }
 import ../codec/masking { Energy, max_energy }
+import ../codec/packing { Run }
 import ../codec/pyramid
 import ../codec/stereo { Trims }
 
@@ -102,7 +103,7 @@ fn forged_file(length: Int, settings: Settings, has_boosts: Bool, edit rng: Rng)
     run
   })
 
-  clip.pack(length, settings, runs)
+  packing.pack(length, settings, runs)
 }
 
 // codec/lapped.tests tries the transforms on blocks of this norm.
