@@ -1,12 +1,44 @@
-// Plays a file that has just been packed, and compares it with its recording over the whole loop.
+// Plays a file that has just been packed, and compares it with its recording.
 
 import parallel
 import ./clip
-import ./lapped
+import ./frames { Settings }
+import ./lapped { Frame }
 import ./layout { frame_size }
 import ./reader { Reader }
 import ./sound { Channels, Sound, max_channels }
-import ./steady { Stretch }
+import ./steady { Samples, Stretch }
+
+pub type Audition { pub readonly input: Sound, pub readonly file: [u8], reader: Reader }
+
+// Takes the settings that the file was packed with.
+pub fn Audition.new(input: Sound, file: [u8], settings: Settings) -> Audition {
+  Audition { input, file, reader: Reader(settings) }
+}
+
+pub fn Audition.coefficients(self, frame: Int) -> Frame {
+  clip.packed_coefficients(@file, @input.length(), @reader, frame)
+}
+
+pub type Listening = go_on | stop
+
+// Plays from the middle of one full frame to the middle of a later one. It gives `listen` the
+// position at which each stretch starts, and its samples.
+pub inline fn Audition.play_stretches(
+  self,
+  first: Int,
+  last: Int,
+  listen: fn(Int, Samples) -> Listening,
+) {
+  var stretch = Stretch.silent()
+  for frame in first..=last {
+    var pairs = @coefficients(frame)
+    steady.to_pairs(edit pairs)
+    stretch.advance(pairs)
+    if frame == first { continue }
+    if listen(frame * frame_size - frame_size / 2, stretch.samples) == :stop { return }
+  }
+}
 
 // Sums of squares in one channel. They have a scale that depends on how much was played, so only
 // their ratios mean anything.
@@ -21,22 +53,20 @@ const piece_size = 4
 // stand for the others, so that it's judged as quickly.
 const sampled_pieces = 16
 
-pub fn sample(input: Sound, file: [u8], reader: Reader) -> Heard {
-  play(input, file, reader, min(piece_count(input), sampled_pieces))
-}
+// Plays enough of the loop to stand for all of it.
+pub fn Audition.sample(self) -> Heard { @play(min(@piece_count(), sampled_pieces)) }
 
-pub fn whole(input: Sound, file: [u8], reader: Reader) -> Heard {
-  play(input, file, reader, piece_count(input))
-}
+pub fn Audition.whole(self) -> Heard { @play(@piece_count()) }
 
-fn piece_count(input: Sound) -> Int { layout.first_seam_frame(input.length()).ceil_div(piece_size) }
+fn Audition.piece_count(self) -> Int {
+  layout.first_seam_frame(@input.length()).ceil_div(piece_size)
+}
 
 // Plays the seam and `count` pieces.
-fn play(input: Sound, file: [u8], reader: Reader, count: Int) -> Heard {
-  pieces = piece_count(input)
+fn Audition.play(self, count: Int) -> Heard {
+  pieces = @piece_count()
   parts = parallel.filled_by(count + 1, at => {
-    if at == 0 { return play_seam(input, file, reader) }
-    play_piece(input, file, reader, (2 * at - 1) * pieces / (2 * count))
+    if at == 0 { @play_seam() } else { @play_piece((2 * at - 1) * pieces / (2 * count)) }
   })
 
   var heard = [Totals {}; max_channels]
@@ -52,35 +82,26 @@ fn play(input: Sound, file: [u8], reader: Reader, count: Int) -> Heard {
   heard
 }
 
-fn play_seam(input: Sound, file: [u8], reader: Reader) -> Heard {
-  (length, channels) = (input.length(), input.channels)
-  seam =
-    lapped.synthesise_seam(length, frame => clip.packed_coefficients(file, length, reader, frame))
-  before_join = input.samples[layout.steady_end(length) * channels..]
-  after_join = input.samples[..layout.steady_start(length) * channels]
+fn Audition.play_seam(self) -> Heard {
+  (length, channels) = (@input.length(), @input.channels)
+  seam = lapped.synthesise_seam(length, frame => @coefficients(frame))
+  before_join = @input.samples[layout.steady_end(length) * channels..]
+  after_join = @input.samples[..layout.steady_start(length) * channels]
   var heard = [Totals {}; max_channels]
   compare(before_join, seam, channels, edit heard)
   compare(after_join, seam[before_join.size..], channels, edit heard)
   heard
 }
 
-fn play_piece(input: Sound, file: [u8], reader: Reader, piece: Int) -> Heard {
-  (length, channels, first) = (input.length(), input.channels, piece * piece_size)
-  var heard = [Totals {}; max_channels], stretch = Stretch.silent()
-  for index in first..=min(first + piece_size, layout.first_seam_frame(length)) {
-    var frame = clip.packed_coefficients(file, length, reader, index)
-    steady.to_pairs(edit frame)
-    stretch.advance(frame)
-    if index > first {
-      start = (index * frame_size - frame_size / 2) * channels
-      compare(
-        input.samples[start..start + frame_size * channels],
-        stretch.samples,
-        channels,
-        edit heard,
-      )
-    }
-  }
+fn Audition.play_piece(self, piece: Int) -> Heard {
+  (channels, first) = (@input.channels, piece * piece_size)
+  last = min(first + piece_size, layout.first_seam_frame(@input.length()))
+  var heard = [Totals {}; max_channels]
+  @play_stretches(first, last, (start, played) => {
+    recorded = @input.samples[start * channels..(start + frame_size) * channels]
+    compare(recorded, played, channels, edit heard)
+    :go_on
+  })
 
   heard
 }

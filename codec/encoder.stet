@@ -10,6 +10,7 @@
 
 import parallel
 import ./attacks
+import ./audition { Audition }
 import ./frames { Demand, Settings }
 import ./header { describes }
 import ./index { overhead }
@@ -20,7 +21,6 @@ import ./masking { Cutoff }
 import ./naming { is_named }
 import ./packing { Run }
 import ./panning
-import ./reader { Reader }
 import ./seals { is_sealed }
 import ./slots { Hearings }
 import ./sound { Sound }
@@ -163,7 +163,8 @@ fn Draft.with_boosts(self, input: Sound, found: Survey, allowed: Int, boosts: Bo
 fn Draft.trim(edit self, input: Sound) {
   if input.channels == 1 { return }
   for _ in 0..stereo.max_trim {
-    trims = trimming.next_trims(input, @pack(input), Reader(@settings(input)))
+    file = @pack(input)
+    trims = trimming.next_trims(Audition(input, file, @settings(input)), @trims)
     if trims == @trims { return }
     @trims = trims
   }

@@ -5,16 +5,14 @@
 // the next. The energies don't foretell that, so the error is measured.
 
 import parallel
-import ./audition { Heard }
+import ./audition { Audition, Heard }
 import ./clip
 import ./frames { Settings }
 import ./lapped { Frame }
 import ./layout { Length, frame_size, frames_after_join, frames_near_join }
 import ./masking { Boost, max_boost }
 import ./panning
-import ./reader { Reader }
 import ./sound { Sound, max_channels }
-import ./steady { Stretch }
 
 // A shorter loop has too little else to compare its join with.
 const shortest_loop = 6 * frame_size
@@ -73,17 +71,14 @@ pub fn Judge.verdict(
   length = @input.length()
   if length < shortest_loop or settings.cutoff == masking.lowest_cutoff { return :good }
 
-  reader = Reader(settings)
-  if @unboosted is some(before) and is_harmed(before, audition.sample(@input, file, reader)) {
-    return :harmful
-  }
+  draft = Audition(@input, file, settings)
+  if @unboosted is some(before) and is_harmed(before, draft.sample()) { return :harmful }
 
-  coded = parallel.filled_by(frames_near_join, place => {
-    clip.packed_coefficients(file, length, reader, near_frame(length, place))
-  })
+  coded =
+    parallel.filled_by(frames_near_join, place => { draft.coefficients(near_frame(length, place)) })
 
   errors = errors_near(@input, coded)
-  rough = @rough_channels(errors, errors_elsewhere(@input, file, reader, errors))
+  rough = @rough_channels(errors, errors_elsewhere(draft, errors))
   if rough.is_empty() { return :good }
 
   finest = parallel.filled_by(frames_near_join, place => {
@@ -109,7 +104,7 @@ pub fn Judge.verdict(
   }
 
   if next == boosts { return :good }
-  if @unboosted is none { @unboosted = audition.sample(@input, file, reader) }
+  if @unboosted is none { @unboosted = draft.sample() }
   :rough(Advice { roughness: @roughness(errors), next })
 }
 
@@ -196,19 +191,18 @@ inline fn peaks_near(input: Sound, value_of: fn(Int, i16) -> Int) -> Peaks {
 }
 
 // Returns the worst errors elsewhere, or stops at some that show the join to be even.
-fn errors_elsewhere(input: Sound, file: [u8], reader: Reader, near: Peaks) -> Peaks {
-  var meter = Meter {}, stretch = Stretch.silent()
+fn errors_elsewhere(draft: Audition, near: Peaks) -> Peaks {
+  input = draft.input
   end = end_of_elsewhere(input.length())
-  for start in -frame_size / 2..end by frame_size {
-    var frame = clip.packed_coefficients(file, input.length(), reader, start.ceil_div(frame_size))
-    steady.to_pairs(edit frame)
-    stretch.advance(frame)
+  var meter = Meter {}
+  draft.play_stretches(0, (end - frame_size / 2).ceil_div(frame_size), (start, played) => {
     meter.add(input, max(start, samples_after), min(start + frame_size, end), at => {
-      Int(stretch.samples[at - start * input.channels]) - input.samples[at]
+      Int(played[at - start * input.channels]) - input.samples[at]
     })
 
-    if is_even(near[0], meter.peaks[0]) and is_even(near[1], meter.peaks[1]) { break }
-  }
+    is_enough = is_even(near[0], meter.peaks[0]) and is_even(near[1], meter.peaks[1])
+    if is_enough { :stop } else { :go_on }
+  })
 
   meter.peaks
 }

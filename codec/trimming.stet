@@ -3,18 +3,15 @@
 // A band's energy is stored in steps of 3 dB. Its errors usually average out, but a whistle can be
 // rounded the same way in every frame, and be most of its side's power.
 
-import ./audition { Heard, Totals }
-import ./reader { Reader }
-import ./sound { Sound }
+import ./audition { Audition, Heard, Totals }
 import ./stereo { Trims, max_trim, min_trim }
 
-// Returns the trims that a file should have, which are the reader's if those will do.
-pub fn next_trims(input: Sound, file: [u8], reader: Reader) -> Trims {
-  trims = reader.settings.trims
-  if audition.sample(input, file, reader).all(side => is_close(side)) { return trims }
+// Returns the trims that a draft should have, which are the ones that it has if those will do.
+pub fn next_trims(draft: Audition, trims: Trims) -> Trims {
+  if draft.sample().all(side => is_close(side)) { return trims }
 
   // A few pieces only give a rough idea, and a wrong one if the sound isn't steady.
-  corrected(trims, audition.whole(input, file, reader))
+  corrected(trims, draft.whole())
 }
 
 // Whether a side is within 0.4 dB.
