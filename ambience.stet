@@ -3,6 +3,7 @@
 pub module
 
 import ./codec/attacks
+import ./codec/budget
 import ./codec/clip
 import ./codec/damage
 import ./codec/encoder
@@ -20,8 +21,8 @@ pub type Sound = sound.Sound
 pub type Channels = sound.Channels
 pub type Length = layout.Length
 pub type SampleRate = sound.SampleRate
-pub type BitRate = encoder.BitRate
-pub type BitRateTooLow = encoder.BitRateTooLow
+pub type BitRate = budget.BitRate
+pub type BitRateTooLow = budget.BitRateTooLow
 pub type Clip = clip.Clip
 pub type Damaged = damage.Damaged
 pub type NameTooLong = naming.NameTooLong

@@ -32,23 +32,6 @@ test "the extremes of sample rate and bit rate work" {
   expect Clip.open(file).sample_rate() == sample_rate
 }
 
-test "the jobs take each frame once, and those near the join by themselves" {
-  count = each(1, 2, 3, 6, 7, 17, 5000)
-  var done = 0, near = 0
-  for job in jobs_for(count) {
-    expect job.first == done and job.end > done
-    expect job.place == if done < 2 or done >= count - 4 { near } else { none }
-    if job.place is not none {
-      expect job.end == done + 1
-      near += 1
-    }
-
-    done = job.end
-  }
-
-  expect done == count and near == min(count, 6)
-}
-
 // Returns a hum that may have a faint tick, drip or clatter near its join.
 fn disturbed_hum(length: Size, edit rng: Rng) -> List<i16> {
   (cycles, level) = (F64(1 + rng.below(length / 200)), 16_000.0 * 0.05.pow(rng.float()))
@@ -66,7 +49,7 @@ fn disturbed_hum(length: Size, edit rng: Rng) -> List<i16> {
 
 fn without_boosts(input: Sound, bit_rate: BitRate) -> List<u8> {
   boosts: Boosts = [0; layout.frames_near_join]
-  write_all(input, survey(input), allowed_size(input, bit_rate), boosts).pack(input)
+  write_all(input, Survey(input), allowed_size(input, bit_rate), boosts).pack(input)
 }
 
 fn errors_by_channel(file: [u8], sides: [List<i16>]) -> List<F64> {

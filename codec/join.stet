@@ -10,9 +10,10 @@ import ./clip
 import ./frames { Settings }
 import ./lapped { Frame }
 import ./layout { Length, frame_size, frames_after_join, frames_near_join }
-import ./masking { Boost, max_boost }
+import ./masking { max_boost }
 import ./panning
 import ./sound { Sound, max_channels }
+import ./survey { Boosts }
 
 // A shorter loop has too little else to compare its join with.
 const shortest_loop = 6 * frame_size
@@ -29,17 +30,6 @@ const furthest = 64 * frame_size
 
 // For each channel, this is the highest sum of squares of frame_size values in a row.
 type Peaks = [Int; max_channels]
-
-// Lists of the frames near the join are in the file's order.
-pub type Boosts = [Boost; frames_near_join]
-
-fn near_frame(length: Length, place: Int) -> Int {
-  if place < frames_after_join {
-    place
-  } else {
-    layout.frame_count(length) - frames_near_join + place
-  }
-}
 
 pub type Verdict =
   | good  // The join is even, or it can't be any finer.
@@ -74,15 +64,14 @@ pub fn Judge.verdict(
   draft = Audition(@input, file, settings)
   if @unboosted is some(before) and is_harmed(before, draft.sample()) { return :harmful }
 
-  coded =
-    parallel.filled_by(frames_near_join, place => { draft.coefficients(near_frame(length, place)) })
-
+  near = layout.near_join(layout.frame_count(length))
+  coded = parallel.map(near, frame => draft.coefficients(frame))
   errors = errors_near(@input, coded)
   rough = @rough_channels(errors, errors_elsewhere(draft, errors))
   if rough.is_empty() { return :good }
 
   finest = parallel.filled_by(frames_near_join, place => {
-    coded_finely(originals[place], settings, clip.seed_of(file, near_frame(length, place)))
+    coded_finely(originals[place], settings, clip.seed_of(file, near[place]))
   })
 
   least = errors_near(@input, finest)
@@ -177,7 +166,8 @@ fn mean_error(coded: Frame, original: Frame, channel: Int) -> Int {
 
 fn errors_near(input: Sound, coded: [Frame]) -> Peaks {
   played = lapped.synthesise(coded[frames_after_join..] + coded[..frames_after_join])
-  start = near_frame(input.length(), frames_after_join) * frame_size + frame_size / 2
+  first = layout.near_join(layout.frame_count(input.length()))[frames_after_join]
+  start = first * frame_size + frame_size / 2
   peaks_near(input, (at, sample) => Int(played[at - start * input.channels]) - sample)
 }
 

@@ -85,8 +85,16 @@ pub fn place_in_seam(length: Length, position: Int) -> Int {
 // The frames near the join are the first two and the last four. They're all that overlap a loop's
 // first 1,024 samples or its last 2,048, and they include any of an odd size.
 pub const frames_after_join = 2
-pub const frames_before_join = 4
+const frames_before_join = 4
 pub const frames_near_join = frames_after_join + frames_before_join
+
+// Returns them in the file's order, as every list about them is. A short loop has fewer.
+pub fn near_join(count: Size) -> List<Size> {
+  skipped = max(count - frames_near_join, 0)
+  List.filled_by(count - skipped, place => {
+    if place < frames_after_join { place } else { place + skipped }
+  })
+}
 
 // A frame is one long block, or several short ones if it has a sudden sound.
 pub type Window = long | short

@@ -18,6 +18,13 @@ test frame_at {
   0xffff_ffff, 0xffff_fffe => 0x3f_ffff
 }
 
+test near_join {
+  1  => [0]
+  5  => [0, 1, 2, 3, 4]
+  7  => [0, 1, 3, 4, 5, 6]
+  47 => [0, 1, 43, 44, 45, 46]
+}
+
 test "the frames form a ring" {
   expect frame_before(3000, 0) == 2 and frame_after(3000, 2) == 0
   expect frame_before(3000, 2) == 1 and frame_after(3000, 0) == 1
