@@ -8,22 +8,15 @@
 // join.stet finds that its join is coded less well than the rest, the frames there are boosted and
 // written again, so long as that doesn't cost the rest too much.
 
-import parallel
-import ./audition { Audition }
 import ./budget { BitRate, BitRateTooLow, allowed_size, fits, rate_for_size }
-import ./frames { Settings }
+import ./drafts { Draft, Drafter }
 import ./header { describes }
 import ./join { Judge, Verdict }
-import ./layout { frame_size }
-import ./masking { Cutoff }
+import ./masking
 import ./naming { is_named }
-import ./packing { Run }
 import ./seals { is_sealed }
 import ./sound { Sound }
-import ./stereo { Trims }
-import ./survey { Boosts, Job, Survey }
-import ./trimming
-import ./writer { Writer }
+import ./survey { Boosts, Survey }
 
 pub fn encode(input: Sound, bit_rate: BitRate) -> List<u8> fails BitRateTooLow {
   claim if succeeds {
@@ -35,35 +28,35 @@ pub fn encode(input: Sound, bit_rate: BitRate) -> List<u8> fails BitRateTooLow {
     describes(result, input.samples.size / input.channels, input.sample_rate, input.channels)
   }
 
-  found = Survey(input)
+  survey = Survey(input)
   allowed = allowed_size(input, bit_rate)
-  if found.fixed_bits > 8 * allowed {
-    fail BitRateTooLow { needed: rate_for_size(input, found.fixed_bits.ceil_div(8)) }
+  if survey.fixed_bits > 8 * allowed {
+    fail BitRateTooLow { needed: rate_for_size(input, survey.fixed_bits.ceil_div(8)) }
   }
 
-  var judge = Judge(input)
-  draft = write_all(input, found, allowed, [0; layout.frames_near_join])
-  var file = draft.pack(input)
-  verdict = judge.verdict(file, draft.settings(input), draft.boosts, found.near_frames)
+  drafter = Drafter { input, survey, allowed }
+  var judge = Judge(input), draft = drafter.unboosted()
+  verdict = judge.verdict(draft, drafter.survey.near_frames)
   if verdict is :rough(advice) {
-    var search = Search { input, found, allowed, judge, best: draft, roughness: advice.roughness }
+    var search = Search { drafter, judge, best: draft, roughness: advice.roughness }
     search.run(advice.next)
-    file = search.best.pack(input)
+    draft = search.best
   }
 
+  file = take draft.file
   if file.size > allowed { panic("the frames are no larger than their survey foretold") }
   file
 }
 
 // Looks for a draft whose join is good. Failing that, `best` is the least rough that isn't harmful.
-type Search { input: Sound, found: Survey, allowed: Int, judge: Judge, best: Draft, roughness: Int }
+type Search { drafter: Drafter, judge: Judge, best: Draft, roughness: Int }
 
 fn Search.run(edit self, advised: Boosts) {
-  var draft = @best.with_boosts(@input, @found, @allowed, advised)
+  var draft = @drafter.with_boosts(@best, advised)
   loop {
     match @consider(draft) {
       :good => return
-      :rough(advice) => draft = draft.with_boosts(@input, @found, @allowed, advice.next)
+      :rough(advice) => draft = @drafter.with_boosts(draft, advice.next)
       :harmful => break
     }
   }
@@ -75,7 +68,7 @@ fn Search.run(edit self, advised: Boosts) {
       if boost == masking.max_boost { continue }
       var boosts = copy start.boosts
       boosts[place] = boost + 1
-      if @consider(start.with_boosts(@input, @found, @allowed, boosts)) is :good { return }
+      if @consider(@drafter.with_boosts(start, boosts)) is :good { return }
     }
 
     if @best.boosts == start.boosts { return }
@@ -83,8 +76,7 @@ fn Search.run(edit self, advised: Boosts) {
 }
 
 fn Search.consider(edit self, draft: Draft) -> Verdict {
-  file = draft.pack(@input)
-  verdict = @judge.verdict(file, draft.settings(@input), draft.boosts, @found.near_frames)
+  verdict = @judge.verdict(draft, @drafter.survey.near_frames)
   match verdict {
     :good => @best = draft
     :rough(advice) if advice.roughness < @roughness =>
@@ -93,80 +85,4 @@ fn Search.consider(edit self, draft: Draft) -> Verdict {
   }
 
   verdict
-}
-
-// A loop's frames, with a run for each job.
-data Draft { cutoff: Cutoff, boosts: Boosts, trims: Trims = stereo.untrimmed, runs: List<Run> = [] }
-
-fn Draft.settings(self, input: Sound) -> Settings {
-  Settings {
-    sample_rate: input.sample_rate,
-    channels: input.channels,
-    cutoff: @cutoff,
-    trims: @trims,
-  }
-}
-
-fn Draft.pack(self, input: Sound) -> List<u8> {
-  claim is_sealed(result) and not is_named(result)
-  claim describes(result, input.length(), input.sample_rate, input.channels)
-
-  packing.pack(input.length(), @settings(input), @runs)
-}
-
-// Writes a draft at the lowest cutoff that fits in `allowed` bytes.
-fn write_all(input: Sound, found: Survey, allowed: Int, boosts: Boosts) -> Draft {
-  cutoff = found.lowest_cutoff_within(8 * allowed - found.fixed_bits, boosts)
-  var draft = Draft { cutoff, boosts }
-  settings = draft.settings(input)
-  draft.runs = parallel.map(found.jobs, job => write(input, found, settings, boosts, job))
-  draft.trim(input)
-  draft
-}
-
-// The survey allows for the worst padding, so a draft has some bytes to spare, and a long one has
-// plenty. The frames away from the join only have to change if those run out.
-fn Draft.with_boosts(self, input: Sound, found: Survey, allowed: Int, boosts: Boosts) -> Draft {
-  var draft = Draft { ..copy self, boosts }
-  for at, job in found.jobs {
-    if job.place is not none {
-      draft.runs[at] = write(input, found, @settings(input), boosts, job)
-    }
-  }
-
-  if packing.packed_size(input.length(), draft.runs) > allowed {
-    return write_all(input, found, allowed, boosts)
-  }
-
-  draft.trim(input)
-  draft
-}
-
-// A side that clips gains less than it's given, so this may take a few tries.
-fn Draft.trim(edit self, input: Sound) {
-  if input.channels == 1 { return }
-  for _ in 0..stereo.max_trim {
-    file = @pack(input)
-    trims = trimming.next_trims(Audition(input, file, @settings(input)), @trims)
-    if trims == @trims { return }
-    @trims = trims
-  }
-}
-
-fn write(input: Sound, found: Survey, settings: Settings, boosts: Boosts, job: Job) -> Run {
-  var run = Run { boost: if job.place is some(place) { boosts[place] } else { 0 } }
-  boosted = settings.boosted(run.boost)
-  var output = Writer(found.hearings, boosted.cutoff)
-  found.each_frame(input, job, (index, edit frame) => {
-    coupling = found.couplings[index]
-    stereo.couple(edit frame, coupling)
-    if frame.layout.size == frame_size {
-      output.encode(frame, coupling, edit run)
-    } else {
-      run.add(frames.encode(frame, coupling, boosted))
-    }
-  })
-
-  run.bytes.shrink_to_fit()
-  run
 }

@@ -48,8 +48,7 @@ fn disturbed_hum(length: Size, edit rng: Rng) -> List<i16> {
 }
 
 fn without_boosts(input: Sound, bit_rate: BitRate) -> List<u8> {
-  boosts: Boosts = [0; layout.frames_near_join]
-  write_all(input, Survey(input), allowed_size(input, bit_rate), boosts).pack(input)
+  Drafter { input, survey: Survey(input), allowed: allowed_size(input, bit_rate) }.unboosted().file
 }
 
 fn errors_by_channel(file: [u8], sides: [List<i16>]) -> List<F64> {

@@ -7,6 +7,7 @@
 import parallel
 import ./audition { Audition, Heard }
 import ./clip
+import ./drafts { Draft }
 import ./frames { Settings }
 import ./lapped { Frame }
 import ./layout { Length, frame_size, frames_after_join, frames_near_join }
@@ -50,14 +51,9 @@ pub type Judge {
 
 pub fn Judge.new(input: Sound) -> Judge { Judge { input } }
 
-// Takes a draft's file, and the true coefficients of the frames near its join.
-pub fn Judge.verdict(
-  edit self,
-  file: [u8],
-  settings: Settings,
-  boosts: Boosts,
-  originals: [Frame],
-) -> Verdict {
+// Takes a draft, and the true coefficients of the frames near its join.
+pub fn Judge.verdict(edit self, judged: Draft, originals: [Frame]) -> Verdict {
+  Draft { file, settings, boosts, .. } = judged
   length = @input.length()
   if length < shortest_loop or settings.cutoff == masking.lowest_cutoff { return :good }
 
