@@ -9,7 +9,7 @@ import ./reader { Reader }
 import ./sound { Channels, Sound, max_channels }
 import ./steady { Samples, Stretch }
 
-pub type Audition { pub readonly input: Sound, pub readonly file: [u8], reader: Reader }
+pub type Audition { pub readonly input: Sound, file: [u8], reader: Reader }
 
 // Takes the settings that the file was packed with.
 pub fn Audition.new(input: Sound, file: [u8], settings: Settings) -> Audition {

@@ -19,7 +19,6 @@ import ./trimming
 import ./writer { Writer }
 
 // Writes drafts of one sound, each within `allowed` bytes. The survey's fixed bits have to fit.
-// those.
 pub data Drafter { input: Sound, survey: Survey, allowed: Int }
 
 // A file that's ready to use. It keeps a run of frames for each job, for the next draft to reuse.

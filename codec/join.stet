@@ -5,12 +5,12 @@
 // the next. The energies don't foretell that, so the error is measured.
 
 import parallel
-import ./audition { Audition, Heard }
+import ./audition { Audition }
 import ./clip
 import ./drafts { Draft }
 import ./frames { Settings }
 import ./lapped { Frame }
-import ./layout { Length, frame_size, frames_after_join, frames_near_join }
+import ./layout { Length, frame_size, frames_after_join }
 import ./masking { max_boost }
 import ./panning
 import ./sound { Sound, max_channels }
@@ -32,54 +32,69 @@ const furthest = 64 * frame_size
 // For each channel, this is the highest sum of squares of frame_size values in a row.
 type Peaks = [Int; max_channels]
 
-pub type Verdict =
-  | good  // The join is even, or it can't be any finer.
-  | rough(Advice)
-  | harmful  // The boosts have cost the whole loop too much.
+// A join is good if it's even, or if it can't be any finer.
+pub type Verdict = good | rough(Advice)
 
 // The roughness is only for comparing drafts, and `next` has the boosts that are most worth trying.
 pub data Advice { roughness: Int, next: Boosts }
 
-// Judges a loop's drafts. The first has no boosts, and the others are compared with it.
+// Judges the joins of one loop's drafts.
 pub type Judge {
   input: Sound,
-  unboosted: Heard? = none,
+  originals: [Frame],  // These are the true coefficients of the frames near the join.
 
   // A join that has been uneven has to get better. It isn't enough that the rest gets worse.
   to_beat: [Int?; max_channels] = [none; max_channels],
 }
 
-pub fn Judge.new(input: Sound) -> Judge { Judge { input } }
+pub fn Judge.new(input: Sound, originals: [Frame]) -> Judge { Judge { input, originals } }
 
-// Takes a draft, and the true coefficients of the frames near its join.
-pub fn Judge.verdict(edit self, judged: Draft, originals: [Frame]) -> Verdict {
-  Draft { file, settings, boosts, .. } = judged
-  length = @input.length()
-  if length < shortest_loop or settings.cutoff == masking.lowest_cutoff { return :good }
+pub fn Judge.verdict(edit self, draft: Draft) -> Verdict {
+  if @input.length() < shortest_loop or draft.settings.cutoff == masking.lowest_cutoff {
+    return :good
+  }
 
-  draft = Audition(@input, file, settings)
-  if @unboosted is some(before) and is_harmed(before, draft.sample()) { return :harmful }
-
-  near = layout.near_join(layout.frame_count(length))
-  coded = parallel.map(near, frame => draft.coefficients(frame))
-  errors = errors_near(@input, coded)
-  rough = @rough_channels(errors, errors_elsewhere(draft, errors))
+  audition = Audition(@input, draft.file, draft.settings)
+  played = played_join(audition)
+  rough = @rough_channels(played.errors, errors_elsewhere(audition, played.errors))
   if rough.is_empty() { return :good }
 
-  finest = parallel.filled_by(frames_near_join, place => {
-    coded_finely(originals[place], settings, clip.seed_of(file, near[place]))
+  next = @next_boosts(draft.boosts, rough, played, @finest_join(draft))
+  if next == draft.boosts { return :good }
+  :rough(Advice { roughness: @roughness(played.errors), next })
+}
+
+// One way to code the frames near the join, with the errors that it gives there.
+data Join { frames: List<Frame>, errors: Peaks }
+
+fn played_join(audition: Audition) -> Join {
+  coded = parallel.map(frames_near(audition.input), frame => audition.coefficients(frame))
+  Join { errors: errors_near(audition.input, coded), frames: coded }
+}
+
+// Returns the join that a draft would have if those frames had every bit that they can use.
+fn Judge.finest_join(self, draft: Draft) -> Join {
+  near = frames_near(@input)
+  coded = parallel.filled_by(near.size, place => {
+    coded_finely(@originals[place], draft.settings, clip.seed_of(draft.file, near[place]))
   })
 
-  least = errors_near(@input, finest)
+  Join { errors: errors_near(@input, coded), frames: coded }
+}
+
+fn frames_near(input: Sound) -> List<Size> { layout.near_join(layout.frame_count(input.length())) }
+
+// Raises the boosts of the frames that could do the most for the rough channels, if any could.
+fn Judge.next_boosts(self, boosts: Boosts, rough: [Int], played: Join, finest: Join) -> Boosts {
   var next = copy boosts
-  open = List.filled_by(frames_near_join, place => place).filter(place => boosts[place] < max_boost)
+  open = List.filled_by(boosts.size, place => place).filter(place => boosts[place] < max_boost)
   for channel in rough {
     // The last 0.1 dB isn't worth what it would cost the rest.
-    if 50 * errors[channel] <= 51 * least[channel] { continue }
+    if 50 * played.errors[channel] <= 51 * finest.errors[channel] { continue }
 
-    gains = List.filled_by(frames_near_join, place => {
-      error = mean_error(coded[place], originals[place], channel)
-      max(error - mean_error(finest[place], originals[place], channel), 0)
+    gains = List.filled_by(boosts.size, place => {
+      error = mean_error(played.frames[place], @originals[place], channel)
+      max(error - mean_error(finest.frames[place], @originals[place], channel), 0)
     })
 
     // Bits are taken from the whole loop, so they only go to the frames with the most to gain.
@@ -88,18 +103,7 @@ pub fn Judge.verdict(edit self, judged: Draft, originals: [Frame]) -> Verdict {
     }
   }
 
-  if next == boosts { return :good }
-  if @unboosted is none { @unboosted = draft.sample() }
-  :rough(Advice { roughness: @roughness(errors), next })
-}
-
-// Boosts may add up to 3 dB to each channel's error.
-fn is_harmed(before: Heard, after: Heard) -> Bool {
-  for channel, totals in after {
-    if 100 * totals.error > 199 * before[channel].error { return true }
-  }
-
-  false
+  next
 }
 
 // Adds up how many thousandths of each channel's error near the join have been gained or lost since
@@ -162,8 +166,7 @@ fn mean_error(coded: Frame, original: Frame, channel: Int) -> Int {
 
 fn errors_near(input: Sound, coded: [Frame]) -> Peaks {
   played = lapped.synthesise(coded[frames_after_join..] + coded[..frames_after_join])
-  first = layout.near_join(layout.frame_count(input.length()))[frames_after_join]
-  start = first * frame_size + frame_size / 2
+  start = frames_near(input)[frames_after_join] * frame_size + frame_size / 2
   peaks_near(input, (at, sample) => Int(played[at - start * input.channels]) - sample)
 }
 
@@ -177,11 +180,11 @@ inline fn peaks_near(input: Sound, value_of: fn(Int, i16) -> Int) -> Peaks {
 }
 
 // Returns the worst errors elsewhere, or stops at some that show the join to be even.
-fn errors_elsewhere(draft: Audition, near: Peaks) -> Peaks {
-  input = draft.input
+fn errors_elsewhere(audition: Audition, near: Peaks) -> Peaks {
+  input = audition.input
   end = end_of_elsewhere(input.length())
   var meter = Meter {}
-  draft.play_stretches(0, (end - frame_size / 2).ceil_div(frame_size), (start, played) => {
+  audition.play_stretches(0, (end - frame_size / 2).ceil_div(frame_size), (start, played) => {
     meter.add(input, max(start, samples_after), min(start + frame_size, end), at => {
       Int(played[at - start * input.channels]) - input.samples[at]
     })

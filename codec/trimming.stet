@@ -7,11 +7,11 @@ import ./audition { Audition, Heard, Totals }
 import ./stereo { Trims, max_trim, min_trim }
 
 // Returns the trims that a draft should have, which are the ones that it has if those will do.
-pub fn next_trims(draft: Audition, trims: Trims) -> Trims {
-  if draft.sample().all(side => is_close(side)) { return trims }
+pub fn next_trims(audition: Audition, trims: Trims) -> Trims {
+  if audition.sample().all(side => is_close(side)) { return trims }
 
   // A few pieces only give a rough idea, and a wrong one if the sound isn't steady.
-  corrected(trims, draft.whole())
+  corrected(trims, audition.whole())
 }
 
 // Whether a side is within 0.4 dB.
