@@ -51,6 +51,9 @@ fn JoinSearch.boost_frames_singly(edit self) {
       var boosts = copy start.boosts
       boosts[place] = boost + 1
       draft = @drafter.with_boosts(start, boosts)
+
+      // Without this step, the prover reads through the whole writer, and doesn't finish.
+      prove draft.is_of(@drafter.input)
       if not @is_harmful(draft) and @consider(draft) is :good { return }
     }
 
