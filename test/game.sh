@@ -19,26 +19,9 @@ stet new game tool empty
 cd game
 eval "$add"
 
-# Prints a main for an example that has none. One that isn't called here is only built.
-main_for() {
-  if grep -q '^fn walk_indoors(' "$1"; then
-    cat <<'END'
-fn main() {
-  samples = List.filled_by(48_000, at => i16(at % 200 * 50 - 5000))
-  rain = ambience.encode(ambience.Sound { sample_rate: 44_100, channels: 1, samples }, 32)
-  market = ambience.encode(ambience.Sound { sample_rate: 48_000, channels: 1, samples }, 32)
-  walk_indoors(Clip.open(rain), Clip.open(market))
-  Console.print("walked indoors")
-}
-END
-  elif ! grep -q '^fn main(' "$1"; then
-    echo 'fn main() {}'
-  fi
-}
-
 for program in ../example_*.stet ../every_call.stet; do
   echo "trying $(basename "$program")"
-  { cat "$program"; main_for "$program"; } > src/main.stet
+  cp "$program" src/main.stet
   stet build -o tmp/main
   tmp/main >> ../printed
 done
@@ -46,5 +29,5 @@ done
 diff - ../printed <<'END'
 3971 bytes, now at 156
 playing rain, light, from 3999 bytes
-walked indoors
+indoors after 96000 samples
 END
